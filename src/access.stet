@@ -1,7 +1,12 @@
 // Who may see and do what. Queries and mutations get their rows from these functions, and don't
 // test the user themselves. One that takes a `Planner` can't be called for anyone else.
+import calls
 import ./roles { Planner }
 import ./state { Desk, State }
 
 // Every desk with its id, in the order that they were added.
 pub fn desks(db: State, _planner: Planner) -> List<(Text, Desk)> { db.desks.all().to_list() }
+
+pub fn desk(db: State, _planner: Planner, id: Str) -> Desk {
+  db.desks.get(id) else fail calls.not_found("That desk has been removed.")
+}

@@ -1,4 +1,8 @@
 // The hotel's desks, which planners keep.
+import calls { Edit, Seen }
+import fields
+import unicode
+import server/backend { Tx }
 import ./access
 import ./roles { Planner }
 import ./state { Desk, State }
@@ -6,10 +10,44 @@ import ./state { Desk, State }
 pub data DeskDetails { name: state.DeskName, usual_limit: state.Limit }
 pub data ListedDesk { key id: Text, details: DeskDetails }
 
+pub ListedDesk is fields.Fields
+
 fn details_of(desk: Desk) -> DeskDetails {
   DeskDetails { name: desk.name, usual_limit: desk.usual_limit }
 }
 
 export query list(planner: Planner, db: State) -> List<ListedDesk> {
   access.desks(db, planner).map(((id, desk)) => ListedDesk { id, details: details_of(desk) })
+}
+
+export mutation add(planner: Planner, edit db: State, edit tx: Tx, details: DeskDetails) -> Text {
+  id = tx.new_id()
+  save(edit db, planner, id, details)
+  id
+}
+
+export mutation change(
+  planner: Planner,
+  edit db: State,
+  id: Text,
+  details: Edit<DeskDetails>,
+) -> DeskDetails {
+  changed = details.over(details_of(access.desk(db, planner, id)))
+  save(edit db, planner, id, changed)
+  changed
+}
+
+fn save(edit db: State, planner: Planner, id: Str, details: DeskDetails) {
+  for (other_id, other) in access.desks(db, planner) {
+    if other_id != id and unicode.name_key(other.name) == unicode.name_key(details.name) {
+      fail calls.invalid("There's already a desk with that name.", field: "name")
+    }
+  }
+
+  db.desks.put(id, Desk { name: details.name, usual_limit: details.usual_limit })
+}
+
+export mutation remove(planner: Planner, edit db: State, id: Text, seen: Seen<DeskDetails>) {
+  seen.check_unchanged(details_of(access.desk(db, planner, id)))
+  db.desks.remove(id)
 }

@@ -1,11 +1,44 @@
 import test_tabs
 import server/scenarios
 import ./account { joined, signed_in }
+import ./helpers { add_desk, column, refusal }
 import ./main { play }
 
 test "a new hotel has no desks, and only a planner may look" with scenarios, test_tabs {
   play(() => {
     expect signed_in("admin").open_tab("/desks").is_visible("No desks yet")
     expect joined("ann").send(Server.desks.list()) fails e and e.kind is :forbidden
+  })
+}
+
+test "a planner adds, edits and removes a desk" with scenarios, test_tabs {
+  play(() => {
+    tab = signed_in("admin").open_tab("/desks")
+    tab.click("Add a desk")
+    tab.type("Name", "Spa")
+    tab.type("How many may leave together", "0")
+    tab.click("Add")
+    expect tab.is_visible("Enter a number from 1 to 999.")
+    tab.type("How many may leave together", "2")
+    tab.click("Add")
+    expect column(tab, 1) == ["Spa"] and column(tab, 2) == ["2"]
+
+    tab.click("Edit Spa")
+    tab.type("How many may leave together", "3")
+    tab.click("Save")
+    expect column(tab, 2) == ["3"]
+
+    tab.click("Remove Spa")
+    tab.click("Remove")
+    expect tab.is_visible("No desks yet")
+  })
+}
+
+test "two desks can't share a name, however it's typed" with scenarios {
+  play(() => {
+    planner = signed_in("admin")
+    _ = add_desk(planner, "Front desk", 2)
+    again = Server.desks.add(DeskDetails { name: " front DESK", usual_limit: 1 })
+    expect refusal(planner, again) == "There's already a desk with that name."
   })
 }
