@@ -10,6 +10,10 @@
 }
 
 .account-link { display: flex; align-items: center; gap: .5rem; color: inherit; text-decoration: none }
+.person { display: flex; align-items: center; gap: .65rem }
+.person b { font-weight: 550 }
+.person small { display: block }
+.desk-choice { min-width: 11rem }
 .short-form { max-width: 28rem }
 
 /* Signing in */

@@ -10,3 +10,8 @@ pub fn desks(db: State, _planner: Planner) -> List<(Text, Desk)> { db.desks.all(
 pub fn desk(db: State, _planner: Planner, id: Str) -> Desk {
   db.desks.get(id) else fail calls.not_found("That desk has been removed.")
 }
+
+// The ids of those who work at a desk.
+pub fn people_at(db: State, _planner: Planner, desk_id: Str) -> List<Text> {
+  db.postings.all_with_key(it => it.desk, desk_id).keys()
+}

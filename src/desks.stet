@@ -8,7 +8,7 @@ import ./roles { Planner }
 import ./state { Desk, State }
 
 pub data DeskDetails { name: state.DeskName, usual_limit: state.Limit }
-pub data ListedDesk { key id: Text, details: DeskDetails }
+pub data ListedDesk { key id: Text, details: DeskDetails, headcount: Int }
 
 pub ListedDesk is fields.Fields
 
@@ -17,7 +17,11 @@ fn details_of(desk: Desk) -> DeskDetails {
 }
 
 export query list(planner: Planner, db: State) -> List<ListedDesk> {
-  access.desks(db, planner).map(((id, desk)) => ListedDesk { id, details: details_of(desk) })
+  access.desks(db, planner).map(((id, desk)) => ListedDesk {
+    id,
+    details: details_of(desk),
+    headcount: access.people_at(db, planner, id).size,
+  })
 }
 
 export mutation add(planner: Planner, edit db: State, edit tx: Tx, details: DeskDetails) -> Text {
@@ -49,5 +53,9 @@ fn save(edit db: State, planner: Planner, id: Str, details: DeskDetails) {
 
 export mutation remove(planner: Planner, edit db: State, id: Text, seen: Seen<DeskDetails>) {
   seen.check_unchanged(details_of(access.desk(db, planner, id)))
+  if not access.people_at(db, planner, id).is_empty() {
+    fail calls.invalid("People still work at that desk. Move them to another first.")
+  }
+
   db.desks.remove(id)
 }

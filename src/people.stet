@@ -4,9 +4,12 @@
 //
 // Nothing here sets a password or an address, since whoever can do that can sign in as anyone, and
 // read what's private to them. People choose their own passwords, by a link that's mailed to them.
+import calls
+import fields
 import server/backend { After, Tx }
 import server/members
 import server/password_reset
+import ./access
 import ./account
 import ./account { UserName }
 import ./account_mail
@@ -26,29 +29,78 @@ pub fn add_first_admin() {
   )
 }
 
+pub table Account | label: Str {
+  active          | "Active"
+  invited         | "Invited"
+  disabled        | "Disabled"
+  absent          | "No account"
+}
+
+// `may_change` is about their account. Any planner can change anyone's desk.
 pub data Person {
   key id: Text,
   name: Text,
-  email: Text,
-  role: Role,
-  is_invited: Bool,
-  is_disabled: Bool,
-  may_change: Bool,
+  desk_id: Text?,
+  desk_name: Text,
+  email: Text = "",
+  role: Role = :member,
+  account: Account = :absent,
+  may_change: Bool = true,
 }
 
+pub Person is fields.Fields
+
 export query list(planner: Planner) -> List<Person> {
-  database.members().list().items.map(member => Person {
-    id: member.id,
-    name: account.name_of(database.state(), member.id),
+  db = database.state()
+  with_accounts = database.members().list().items.map(member => Person {
+    ..person(db, member.id),
     email: member.name,
     role: roles.with_rank(member.role),
-    is_invited: member.invited,
-    is_disabled: member.disabled,
+    account: if member.disabled { :disabled } else if member.invited { :invited } else { :active },
     may_change: member.role < planner.role
-      or (member.role == planner.role
-        and planner.role >= Role.admin.rank()
-        and member.id != planner.id),
+      or (planner.role >= Role.admin.rank() and member.id != planner.id),
   })
+
+  with_accounts + db.without_accounts.all().keys().map(id => person(db, id))
+}
+
+fn person(db: State, id: Str) -> Person {
+  desk_id = db.postings.get(id)
+  desk_name = db.desks.get(desk_id else "")?.name else "No desk"
+  Person { id, name: account.name_of(db, id), desk_id, desk_name }
+}
+
+export mutation set_desk(planner: Planner, edit db: State, edit tx: Tx, id: Text, desk_id: Text?) {
+  is_here = tx.members.get(id)?.disabled == false or db.without_accounts.has(id)
+  if not is_here {
+    fail calls.not_found("That person has been removed or disabled.")
+  }
+
+  post(edit db, planner, id, desk_id)
+}
+
+fn post(edit db: State, planner: Planner, person_id: Str, desk_id: Text?) {
+  if desk_id is some(id) {
+    _ = access.desk(db, planner, id)
+    db.postings.put(person_id, id)
+  } else {
+    db.postings.remove(person_id)
+  }
+}
+
+// For someone who has no email address, and reads their time from the printed sheet.
+export mutation add_without_account(
+  planner: Planner,
+  edit db: State,
+  edit tx: Tx,
+  name: UserName,
+  desk_id: Text?,
+) -> Text {
+  id = tx.new_id()
+  db.names.insert(id, name)
+  db.without_accounts.insert(id, tx.now)
+  post(edit db, planner, id, desk_id)
+  id
 }
 
 // Adds a member, and mails them a link. Until they've used it, inviting them again sends a new one.
@@ -58,13 +110,14 @@ export mutation invite(
   _: Planner,
   name: UserName,
   email: Text,
-  role: Role,
+  role: Role = :member,
+  desk_id: Text? = none,
 ) -> After<Invitation, ()> {
   account_mail.check_can_send()
-  After(Invitation { name, email, role })
+  After(Invitation { name, email, role, desk_id })
 }
 
-data Invitation { name: UserName, email: Text, role: Role }
+data Invitation { name: UserName, email: Text, role: Role, desk_id: Text? }
 
 Invitation is backend.Change {
   fn save(self, planner: Planner, edit db: State, edit tx: Tx) {
@@ -72,13 +125,20 @@ Invitation is backend.Change {
     member = password_reset.invite(edit tx, @email, members.as_staff(planner), database)
     members.set_role(edit tx, member.id, @role.rank(), members.as_staff(planner), database)
     db.names.put(member.id, @name)
+    if @desk_id is not none { post(edit db, planner, member.id, @desk_id) }
   }
 }
 
-// Removes someone who hasn't accepted, which ends their link and frees their address.
-export mutation withdraw(planner: Planner, edit db: State, edit tx: Tx, id: Text) {
-  members.withdraw_invitation(edit tx, id, members.as_staff(planner), database)
-  db.names.remove(id)
+// Removes someone who has no account, or who hasn't accepted their invitation. Their name stays,
+// since an earlier sheet may show it.
+export mutation remove(planner: Planner, edit db: State, edit tx: Tx, id: Text) {
+  if db.without_accounts.has(id) {
+    db.without_accounts.remove(id)
+  } else {
+    members.withdraw_invitation(edit tx, id, members.as_staff(planner), database)
+  }
+
+  db.postings.remove(id)
 }
 
 export mutation set_role(planner: Planner, edit _db: State, edit tx: Tx, id: Text, role: Role) {
@@ -86,16 +146,17 @@ export mutation set_role(planner: Planner, edit _db: State, edit tx: Tx, id: Tex
   members.set_role(edit tx, id, role.rank(), members.as_staff(planner), database)
 }
 
-// For someone who has left. They're signed out and can't sign in, and their rows stay.
+// For someone who has left. They can't sign in, and lose their desk, so no later sheet has them.
 export mutation set_disabled(
   planner: Planner,
-  edit _db: State,
+  edit db: State,
   edit tx: Tx,
   id: Text,
   is_disabled: Bool,
 ) {
   if is_disabled {
     members.disable(edit tx, id, members.as_staff(planner), database)
+    db.postings.remove(id)
   } else {
     members.enable(edit tx, id, members.as_staff(planner), database)
   }

@@ -17,9 +17,20 @@ pub type Limit = Int where 1 <= it <= 999, "Enter a number from 1 to 999."
 
 pub data Desk { name: DeskName, usual_limit: Limit }
 
+pub data PostingIndexes { desk: store.Index<Text> }
+
+pub PostingIndexes is store.Indexes<Text, Text> {
+  fn add_keys(edit self, _person_id: Text, desk_id: Text) { @desk.add(desk_id) }
+}
+
 pub type State {
   pub names: store.Table<Text, UserName> = store.Table(),  // by person
   pub desks: store.Table<Text, Desk> = store.Table(),      // by id
+  // each person's desk
+  pub postings: store.Table<Text, Text, store.InMemory, PostingIndexes> = store.Table(),
+
+  // The people who don't sign in, and when each was added. A planner asks for their breaks.
+  pub without_accounts: store.Table<Text, Moment> = store.Table(),
 }
 
 pub State is store.Tables
@@ -45,13 +56,15 @@ pub State is saved_state.Stored {
   // This runs after every change, whichever mutation, job or sign-up made it. If a rule is broken,
   // nothing is saved.
   fn rules(before: State, after: State, edit tx: saved_state.Tx) {
-    State { names, desks } = after
+    State { names, desks, postings, without_accounts } = after
     is_planner = tx.role >= Role.planner.rank()
 
     only_own_name = names.all_changes(before.names, (person_id, _, _) => person_id == tx.user_id)
     tx.guard_rule("only a planner sets someone else's name", is_planner or only_own_name)
 
     same_hotel = desks.all_changes(before.desks, (_, _, _) => false)
+      and postings.all_changes(before.postings, (_, _, _) => false)
+      and without_accounts.all_changes(before.without_accounts, (_, _, _) => false)
     tx.guard_rule("only a planner sets up the hotel", is_planner or same_hotel)
   }
 }

@@ -29,4 +29,6 @@ test "only a planner sets someone else's name" {
 test "only a planner sets up the hotel" {
   expect is_only_for_planners(db => db.desks.put("front", Desk { name: "Front", usual_limit: 9 }))
   expect is_only_for_planners(db => db.desks.put("spa", Desk { name: "Spa", usual_limit: 1 }))
+  expect is_only_for_planners(db => db.postings.put("ann", "front"))
+  expect is_only_for_planners(db => db.without_accounts.put("cy", Moment.epoch()))
 }

@@ -30,6 +30,7 @@ view DeskTable(all_desks: List<ListedDesk>) {
   live columns = [
     data_table.column("details.name", "Desk"),
     data_table.column("details.usual_limit", "May leave together"),
+    data_table.column("headcount", "People"),
     data_table.actions_column("Actions", width: 104),
   ]
   live table = data_table.table(all_desks, desk => desk.id, @columns, is_paged: false)
