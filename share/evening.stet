@@ -1,0 +1,53 @@
+// When an evening's waves begin and end. A time of day is a count of minutes since midnight.
+import time
+
+pub const midnight = 24 * 60
+
+// The sun sets between these hours all year in the Gulf, so anything else is a slip.
+pub type Sunset = time.TimeOfDay
+  where 16 <= it.hour < 20 and it.second == 0 and it.ms == 0, "Enter a time from 16:00 to 19:59."
+
+pub type BreakMinutes = Int where 5 <= it <= 120, "Enter from 5 to 120 minutes."
+
+// Wave 0 leaves at sunset, and each later one leaves as the one before it comes back.
+pub type Wave = Size
+
+pub data Evening { sunset: Sunset, break_minutes: BreakMinutes }
+
+pub fn minute_of(of_day: time.TimeOfDay) -> Int { of_day.hour * 60 + of_day.minute }
+
+// How many minutes after sunset a wave leaves.
+pub fn Evening.wait_for(self, wave: Wave) -> Int { wave * @break_minutes }
+
+pub fn Evening.start_of(self, wave: Wave) -> Int { minute_of(@sunset) + @wait_for(wave) }
+pub fn Evening.end_of(self, wave: Wave) -> Int { @start_of(wave) + @break_minutes }
+
+// How many waves are back by midnight.
+pub fn Evening.wave_count(self) -> Size {
+  claim every wave: Wave { (wave < result) == (@end_of(wave) <= midnight) }
+
+  (midnight - minute_of(@sunset)) / @break_minutes
+}
+
+// The first wave that hasn't left before this minute.
+pub fn Evening.next_wave(self, minute: Size) -> Wave {
+  claim every wave: Wave { (wave >= result) == (@start_of(wave) >= minute) }
+
+  max(0, minute - minute_of(@sunset)).ceil_div(@break_minutes)
+}
+
+pub proof fn waiting_counts_from_sunset(evening: Evening, wave: Wave) {
+  claim evening.wait_for(wave)
+    == evening.start_of(wave) - (evening.sunset.hour * 60 + evening.sunset.minute)
+  claim evening.wait_for(0) == 0
+}
+
+// So a limit on each wave is a limit on how many are away at any minute.
+pub proof fn waves_never_overlap(evening: Evening, earlier: Wave, later: Wave) {
+  claim if earlier < later { evening.end_of(earlier) <= evening.start_of(later) }
+}
+
+// Writes a time of day as in "18:05".
+pub fn clock(minute: Int) -> Text {
+  "{(minute / 60 % 24).zero_pad(2)}:{(minute % 60).zero_pad(2)}"
+}
