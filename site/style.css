@@ -14,6 +14,7 @@
 .person b { font-weight: 550 }
 .person small { display: block }
 .desk-choice { min-width: 11rem }
+.timetable { min-height: 8rem; max-height: 14rem }
 .short-form { max-width: 28rem }
 
 /* Signing in */

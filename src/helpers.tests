@@ -1,6 +1,7 @@
 // What the scenes share.
 import calls { ExportCall }
 import test_tabs { BrowserTab, css }
+import time
 import server/scenarios { TestClient }
 import ./desks { DeskDetails }
 
@@ -17,4 +18,9 @@ pub fn column(tab: BrowserTab, number: Int) -> List<Text> {
 
 pub fn add_desk(planner: TestClient, name: Str, limit: Int) -> Text {
   planner.send(Server.desks.add(DeskDetails { name, usual_limit: limit }))
+}
+
+// A scene starts on 1 March 2027, at 13:00 on the hotel's clock.
+pub fn march(day: Int) -> time.Date {
+  time.Date.of(2027, 3, day) else panic("March has no such day")
 }

@@ -1,8 +1,11 @@
 // What the server saves, and the rules that it follows. Rows are held in memory, and each change is
 // synced to a log on disk before the reply is sent.
+import time
 import server/members
 import server/saved_state
 import server/store
+import ../share/evening { Evening }
+import ./hotel_clock { Zone }
 import ./roles { Role }
 
 // A form shows the message that follows each `where`.
@@ -23,7 +26,10 @@ pub PostingIndexes is store.Indexes<Text, Text> {
   fn add_keys(edit self, _person_id: Text, desk_id: Text) { @desk.add(desk_id) }
 }
 
+pub data Day { evening: Evening, is_published: Bool = false }
+
 pub type State {
+  pub zone: Zone = :gulf,
   pub names: store.Table<Text, UserName> = store.Table(),  // by person
   pub desks: store.Table<Text, Desk> = store.Table(),      // by id
   // each person's desk
@@ -31,6 +37,8 @@ pub type State {
 
   // The people who don't sign in, and when each was added. A planner asks for their breaks.
   pub without_accounts: store.Table<Text, Moment> = store.Table(),
+
+  pub days: store.Table<time.Date, Day> = store.Table(),
 }
 
 pub State is store.Tables
@@ -56,15 +64,21 @@ pub State is saved_state.Stored {
   // This runs after every change, whichever mutation, job or sign-up made it. If a rule is broken,
   // nothing is saved.
   fn rules(before: State, after: State, edit tx: saved_state.Tx) {
-    State { names, desks, postings, without_accounts } = after
+    State { zone, names, desks, postings, without_accounts, days } = after
     is_planner = tx.role >= Role.planner.rank()
 
     only_own_name = names.all_changes(before.names, (person_id, _, _) => person_id == tx.user_id)
     tx.guard_rule("only a planner sets someone else's name", is_planner or only_own_name)
 
-    same_hotel = desks.all_changes(before.desks, (_, _, _) => false)
+    same_hotel = zone == before.zone
+      and days.all_changes(before.days, (_, _, _) => false)
+      and desks.all_changes(before.desks, (_, _, _) => false)
       and postings.all_changes(before.postings, (_, _, _) => false)
       and without_accounts.all_changes(before.without_accounts, (_, _, _) => false)
     tx.guard_rule("only a planner sets up the hotel", is_planner or same_hotel)
+
+    today = before.zone.local(tx.now).date
+    past_is_fixed = days.all_changes(before.days, (date, _, _) => date >= today)
+    tx.guard_rule("a day that's over never changes", past_is_fixed)
   }
 }

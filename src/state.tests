@@ -1,9 +1,17 @@
 // These tests break each rule in `State.rules` on purpose. The mutations never do, so nothing else
 // would notice if a rule were weakened or removed.
+import ../share/evening { evening_at }
+import ./helpers { march }
 
+fn a_day(is_published: Bool = false) -> Day {
+  Day { evening: evening_at("18:20", 20), is_published }
+}
+
+// Today is 2 March. Yesterday's sheet and today's are published.
 fn sample_state() -> State {
   var sample = State {}
   sample.desks.insert("front", Desk { name: "Front desk", usual_limit: 2 })
+  for day in 1..=3 { sample.days.insert(march(day), a_day(is_published: day < 3)) }
   sample
 }
 
@@ -11,7 +19,7 @@ fn sample_state() -> State {
 fn is_allowed(user_id: Str, make_edit: fn(edit State)) -> Bool {
   before = sample_state()
   role: Role = if user_id == "pat" { :planner } else { :member }
-  var after = copy before, tx = saved_state.fake_tx(user_id, Moment.epoch(), role.rank())
+  var after = copy before, tx = saved_state.fake_tx(user_id, march(2).start_of_day(), role.rank())
   make_edit(edit after)
   saved_state.run_rules(before, after, edit tx)
   tx.broken_rule is none
@@ -31,4 +39,12 @@ test "only a planner sets up the hotel" {
   expect is_only_for_planners(db => db.desks.put("spa", Desk { name: "Spa", usual_limit: 1 }))
   expect is_only_for_planners(db => db.postings.put("ann", "front"))
   expect is_only_for_planners(db => db.without_accounts.put("cy", Moment.epoch()))
+  expect is_only_for_planners(db => db.days.put(march(4), a_day()))
+  expect is_only_for_planners(db => { db.zone = :arabia })
+}
+
+test "a day that's over never changes" {
+  later = Day { evening: evening_at("18:30", 20), is_published: true }
+  expect is_allowed("pat", db => db.days.put(march(2), later))
+  expect not is_allowed("pat", db => db.days.put(march(1), later))
 }

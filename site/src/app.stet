@@ -3,6 +3,7 @@ import calls { CallError }
 import site
 import ./layout { Doorway }
 import ./account_screen
+import ./calendar_screen
 import ./desks_screen
 import ./home_screen
 import ./people_screen

@@ -64,6 +64,9 @@ view PlannerLinks() {
     <a href="/" aria-current={if @section == "" { "page" }}>
       <Icon name={icons.moon_star}/>"Home"
     </a>
+    <a href="/days" aria-current={if @section == "days" { "page" }}>
+      <Icon name={icons.calendar_days}/>"Sheets"
+    </a>
     <a href="/desks" aria-current={if @section == "desks" { "page" }}>
       <Icon name={icons.concierge_bell}/>"Desks"
     </a>

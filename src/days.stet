@@ -1,0 +1,50 @@
+// The days of Ramadan, which planners enter.
+import calls
+import time
+import server/backend { Now }
+import ../share/evening { BreakMinutes, Evening }
+import ../share/timetable
+import ./access
+import ./hotel_clock { Zone }
+import ./roles { Planner }
+import ./state { Day, State }
+
+pub data ListedDay { key date: time.Date, evening: Evening, is_published: Bool }
+pub data Calendar { today: time.Date, zone: Zone, days: List<ListedDay> }
+
+export query calendar(planner: Planner, db: State, now: Now) -> Calendar {
+  today = db.zone.local(now).date
+  days = access.days(db, planner, today)
+    .map(((date, day)) => ListedDay { date, evening: day.evening, is_published: day.is_published })
+
+  Calendar { today, zone: db.zone, days }
+}
+
+// Adds a day for each line of `sunsets`, beginning with `first_date`.
+export mutation add(
+  _: Planner,
+  edit db: State,
+  now: Now,
+  first_date: time.Date,
+  sunsets: Text,
+  break_minutes: BreakMinutes,
+) {
+  for offset, sunset in timetable.read_sunsets(sunsets) {
+    date = first_date.plus_days(offset)
+      else fail calls.invalid("That's too far ahead.", field: "first_date")
+    if date < db.zone.local(now).date {
+      fail calls.invalid("That day is over.", field: "first_date")
+    }
+
+    if db.days.has(date) {
+      fail calls.invalid(
+        "{date} already has a sunset. Open that day to change it.",
+        field: "first_date",
+      )
+    }
+
+    db.days.insert(date, Day { evening: Evening { sunset, break_minutes } })
+  }
+}
+
+export mutation set_zone(_: Planner, edit db: State, zone: Zone) { db.zone = zone }

@@ -1,0 +1,55 @@
+import test_tabs { css }
+import server/scenarios { wait }
+import ./account { signed_in }
+import ./helpers { march, refusal }
+import ./main { play }
+
+test "a planner pastes a timetable, and each sunset lands on its own day"
+    with scenarios, test_tabs {
+  play(() => {
+    tab = signed_in("admin").open_tab("/days")
+    expect tab.is_visible("No days yet")
+    tab.click("Add sunsets")
+    tab.type("Break length in minutes", "25")
+    tab.type("Sunsets, one day on each line", "6:20\n8:21\n6:22")
+    tab.click("Add")
+    expect tab.is_visible("Line 2 isn't a time from 16:00 to 19:59.")
+
+    tab.type("Sunsets, one day on each line", "6:20\n6:21\n6:22")
+    expect tab.is_visible("3 days, ending on Wed 3 Mar at 18:22.")
+    tab.click("Add")
+    expect tab.texts(css(".date")) == ["Today", "Tue 2 Mar", "Wed 3 Mar"]
+    expect tab.texts(css(".sunset")) == ["18:20", "18:21", "18:22"]
+
+    tab.click("Add sunsets")
+    expect tab.value("First day") == "2027-03-04" and tab.value("Break length in minutes") == "25"
+  })
+}
+
+test "no day is added if one of them is over, taken or off the calendar" with scenarios {
+  play(() => {
+    planner = signed_in("admin")
+    planner.send(Server.days.add(march(3), "18:22", 20))
+    expect refusal(planner, Server.days.add(march(2), "18:21\n18:30", 20))
+      == "2027-03-03 already has a sunset. Open that day to change it."
+    last_date = time.Date.of(9999, 12, 31) else never
+    expect refusal(planner, Server.days.add(last_date, "18:21\n18:22", 20))
+      == "That's too far ahead."
+    wait(11h)
+    expect refusal(planner, Server.days.add(march(1), "18:20\n18:21", 20)) == "That day is over."
+    expect planner.send(Server.days.calendar()).days.map(day => day.date) == [march(3)]
+  })
+}
+
+test "today follows the clock that the planner chooses" with scenarios, test_tabs {
+  play(() => {
+    planner = signed_in("admin")
+    planner.send(Server.days.add(march(1), "18:20\n18:21", 20))
+    wait(11h)
+    tab = planner.open_tab("/days")
+    expect tab.texts(css(".date")) == ["Mon 1 Mar", "Today"]
+    tab.click("The hotel's clock")
+    tab.click(Zone.arabia.label)
+    expect tab.texts(css(".date")) == ["Today", "Tue 2 Mar"]
+  })
+}
