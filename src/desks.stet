@@ -5,9 +5,10 @@ import unicode
 import server/backend { Tx }
 import ./access
 import ./roles { Planner }
+import ./rota { Limit }
 import ./state { Desk, State }
 
-pub data DeskDetails { name: state.DeskName, usual_limit: state.Limit }
+pub data DeskDetails { name: state.DeskName, usual_limit: Limit }
 pub data ListedDesk { key id: Text, details: DeskDetails, headcount: Int }
 
 pub ListedDesk is fields.Fields

@@ -7,6 +7,7 @@ import server/store
 import ../share/evening { Evening }
 import ./hotel_clock { Zone }
 import ./roles { Role }
+import ./rota { Limit }
 
 // A form shows the message that follows each `where`.
 pub type UserName = Text
@@ -14,9 +15,6 @@ pub type UserName = Text
 
 pub type DeskName = Text
   where not it.is_blank() and it.char_count() <= 40, "Enter a name of up to 40 characters."
-
-// How many people may leave a desk together.
-pub type Limit = Int where 1 <= it <= 999, "Enter a number from 1 to 999."
 
 pub data Desk { name: DeskName, usual_limit: Limit }
 

@@ -12,6 +12,7 @@ pub view NewDaysDialog(first_date: time.Date, break_minutes: Int, on.close) {
   var typed_sunsets = ""
 
   <FormDialog title="New days" on.close={on.close()}>
+    // allow(unchecked-edit): The form only adds days, and its first values are suggestions.
     <form
       on.submit={
         await Server.days.add(form)

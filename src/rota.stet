@@ -1,0 +1,73 @@
+// One desk's breaks on one day, and how they're shared out. Nothing here knows of the store.
+import ../share/evening { Wave }
+
+// How many people may leave a desk together.
+pub type Limit = Int where 1 <= it <= 999, "Enter a number from 1 to 999."
+
+// Staff ask for a break at iftar, or offer to go later.
+pub type Choice = iftar | later
+
+pub data Break { person_id: Text, wave: Wave }
+
+// No wave takes more people than the limit. A Rota that breaks that can't be made, or loaded.
+pub data Rota { limit: Limit, breaks: List<Break> = [] } where keeps_limit(@breaks, @limit)
+
+fn keeps_limit(breaks: [Break], limit: Int) -> Bool {
+  claim if limit >= 0 {
+    result == every wave: Wave { breaks.count(it => it.wave == wave) <= limit }
+  }
+
+  breaks.all(it => headcount(breaks, it.wave) <= limit)
+}
+
+fn headcount(breaks: [Break], wave: Wave) -> Int { breaks.count(it => it.wave == wave) }
+
+// ## Arranging the waves
+
+// Someone who has asked for a break. `waited` is their minutes on earlier days.
+pub data Candidate { person_id: Text, choice: Choice, waited: Size, asked_at: Moment }
+
+spec fn deserves_earlier(a: Candidate, b: Candidate) -> Bool {
+  if a.choice != b.choice { return a.choice is :iftar }
+  if a.waited != b.waited { return a.waited > b.waited }
+  a.asked_at < b.asked_at
+}
+
+fn in_turn(candidates: [Candidate]) -> List<Candidate> {
+  // Nobody is left out, and nobody is behind someone who deserves it less.
+  claim is_permutation(result, candidates)
+  claim every j in 0..result.size {
+    every i in 0..j { not deserves_earlier(result[j], result[i]) }
+  }
+
+  candidates.sorted_by(it => (it.choice is :later, -it.waited, it.asked_at))
+}
+
+// Fills each wave in turn, beginning with `first_wave`.
+pub fn arrange(candidates: [Candidate], limit: Limit, first_wave: Wave) -> Rota {
+  spec turns = in_turn(candidates)
+  claim result.limit == limit and result.breaks.size == candidates.size
+  claim every i in 0..turns.size {
+    result.breaks[i].person_id == turns[i].person_id
+      and result.breaks[i].wave == first_wave + i / limit
+  }
+
+  var breaks = List<Break>()
+  for turn, candidate in in_turn(candidates) {
+    invariant every wave: Wave {
+      headcount(breaks, wave)
+        == if wave < first_wave or wave > first_wave + turn / limit {
+          0
+        } else if wave < first_wave + turn / limit {
+          limit
+        } else {
+          turn % limit
+        }
+    }
+
+    breaks.push(Break { person_id: candidate.person_id, wave: first_wave + turn / limit })
+  }
+
+  prove keeps_limit(breaks, limit)
+  Rota { limit, breaks }
+}

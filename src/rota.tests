@@ -1,0 +1,42 @@
+fn candidate(
+  name: Str,
+  waited: Size,
+  choice: Choice = :iftar,
+  asked_after: Duration = 0s,
+) -> Candidate {
+  Candidate { person_id: name, choice, waited, asked_at: Moment.epoch() + asked_after }
+}
+
+fn waves(rota: Rota) -> Text { rota.breaks.map(it => "{it.person_id}:{it.wave}").join(" ") }
+
+test "those who have waited most go first, and offers to go later come last" {
+  candidates = [
+    candidate("ann", 0),
+    candidate("bo", 90, choice: :later),
+    candidate("cy", 40),
+    candidate("di", 20),
+    candidate("ed", 95, choice: :later),
+  ]
+
+  expect waves(arrange(candidates, 2, 0)) == "cy:0 di:0 ann:1 ed:1 bo:2"
+  expect waves(arrange(candidates, 4, 3)) == "cy:3 di:3 ann:3 ed:3 bo:4"
+  expect waves(arrange([], 2, 0)) == ""
+}
+
+test "a tie goes to whoever asked first" {
+  candidates = [candidate("ann", 20, asked_after: 1s), candidate("bo", 20)]
+  expect waves(arrange(candidates, 1, 0)) == "bo:0 ann:1"
+}
+
+test "over a month, nobody waits more than one evening's longest wait beyond anyone else" {
+  (people, limit) = (each(1..=9), each(1..=4))
+  var waited = List.filled(people, 0)
+  for _ in 0..30 {
+    rota = arrange(List.filled_by(people, i => candidate("{i}", waited[i])), limit, 0)
+    for taken in rota.breaks {
+      waited[taken.person_id.to_int() else never] += taken.wave * 20
+    }
+
+    expect (waited.max() else 0) - (waited.min() else 0) <= (people - 1) / limit * 20
+  }
+}
