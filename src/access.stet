@@ -2,8 +2,10 @@
 // test the user themselves. One that takes a `Planner` can't be called for anyone else.
 import calls
 import time
+import server/backend { User }
+import server/private_rows
 import ./roles { Planner }
-import ./state { Day, Desk, State }
+import ./state { Day, Desk, Request, State }
 
 // ## Desks
 
@@ -31,4 +33,33 @@ fn season(db: State, date: time.Date) -> List<(time.Date, Day)> {
 
 pub fn days(db: State, _planner: Planner, date: time.Date) -> List<(time.Date, Day)> {
   season(db, date)
+}
+
+// ## One person's own rows
+
+// The person whose requests and breaks a call is about. Only this file can make one, so staff can't
+// ask about a colleague.
+pub check Subject { pub readonly id: Text }
+
+pub fn myself(user: User) -> Subject {
+  claim result.id == user.id
+
+  Subject { id: user.id }
+}
+
+pub fn own_desk(db: State, subject: Subject) -> (Text, Desk)? {
+  id = try db.postings.get(subject.id)
+  (id, try db.desks.get(id))
+}
+
+// Someone who has no desk may be a stranger who has just joined, so they get no days.
+pub fn own_days(db: State, subject: Subject, today: time.Date) -> List<(time.Date, Day)> {
+  if db.postings.has(subject.id) { season(db, today) } else { [] }
+}
+
+pub fn own_request(db: State, subject: Subject, date: time.Date) -> Request? {
+  claim if result is not none { db.requests.row((date, subject.id))?.owner == subject.id }
+
+  stored = try db.requests.get((date, subject.id))
+  stored.read(private_rows.read_as(subject.id))
 }

@@ -2,6 +2,8 @@ import server/access_test { Customer }
 import server/scenarios { anonymous }
 import server/two_worlds
 import ./account { joined, signed_in }
+import ./helpers { add_desk, march, open_hotel, staff_at }
+import ./requests
 import ./main { play }
 import ./people { invited }
 
@@ -9,7 +11,7 @@ import ./people { invited }
 // finds each export by itself.
 test "each route keeps users apart" with scenarios {
   set_time_limit(5m)
-  access_test.run(play, set_up_users, [
+  access_test.run(play_in_hotel, set_up_users, [
     :shared("/_calls/account/join"),
     :shared("/_calls/reset/*"),
   ])
@@ -36,10 +38,19 @@ const only_for_admins = """
   /_calls/people/set_disabled /_calls/people/set_desk /_calls/people/add_without_account
   """
 
+fn play_in_hotel(scene: fn()) {
+  play(() => {
+    _ = open_hotel()
+    scene()
+  })
+}
+
 // This is called for each of two users, on one server. If the test can't make an export work, it
 // prints a line to add here, and a release waits for that.
 fn set_up_users(name: Str) -> Customer {
-  (user, signed_out, admin) = (joined(name), joined("old-{name}"), signed_in("admin"))
+  (signed_out, admin) = (joined("old-{name}"), signed_in("admin"))
+  user = staff_at(add_desk(admin, "Desk of {name}", 1), name)
+  user.send(Server.requests.ask(march(1), :iftar))
   expect signed_out.post("/_calls/sign_out", "").status() == 204
   ((planner, _), (leaver, leaver_id)) =
     (invited("planner-{name}", :planner), invited("left-{name}", :planner))

@@ -20,6 +20,13 @@ export query calendar(planner: Planner, db: State, now: Now) -> Calendar {
   Calendar { today, zone: db.zone, days }
 }
 
+// Returns a day that can still change.
+pub fn open_day(db: State, now: Moment, date: time.Date) -> Day {
+  day = db.days.get(date) else fail calls.not_found("That day has no sheet.")
+  if date < db.zone.local(now).date { fail calls.invalid("That day is over, so it can't change.") }
+  day
+}
+
 // Adds a day for each line of `sunsets`, beginning with `first_date`.
 export mutation add(
   _: Planner,

@@ -3,7 +3,10 @@ import calls { ExportCall }
 import test_tabs { BrowserTab, css }
 import time
 import server/scenarios { TestClient }
+import ./account { signed_in }
+import ./days
 import ./desks { DeskDetails }
+import ./people { invited }
 
 // The words that a call is refused with.
 pub fn refusal<T: Owned>(client: TestClient, call: ExportCall<T>) -> Text {
@@ -24,3 +27,15 @@ pub fn add_desk(planner: TestClient, name: Str, limit: Int) -> Text {
 pub fn march(day: Int) -> time.Date {
   time.Date.of(2027, 3, day) else panic("March has no such day")
 }
+
+pub data Hotel { planner: TestClient, spa: Text, kitchen: Text }
+
+// One may leave the spa at a time, and two the kitchen. The sun sets at 18:20, 18:21 and 18:22 on
+// the first three days of March, and a break lasts 20 minutes.
+pub fn open_hotel() -> Hotel {
+  planner = signed_in("admin")
+  planner.send(Server.days.add(march(1), "18:20\n18:21\n18:22", 20))
+  Hotel { spa: add_desk(planner, "Spa", 1), kitchen: add_desk(planner, "Kitchen", 2), planner }
+}
+
+pub fn staff_at(desk_id: Str, name: Str) -> TestClient { invited(name, desk_id: desk_id).0 }

@@ -5,7 +5,9 @@ import ./account
 import ./account_mail
 import ./days
 import ./desks
+import ./my_breaks
 import ./people
+import ./requests
 import ./reset
 import ./state { database }
 
@@ -21,7 +23,9 @@ pub fn add(edit router: backend.Router) {
   account.add_routes(edit router)
   days.add_routes(edit router)
   desks.add_routes(edit router)
+  my_breaks.add_routes(edit router)
   people.add_routes(edit router)
+  requests.add_routes(edit router)
   reset.add_routes(edit router)
   backend.add_sign_out(edit router, database)
   router.background(() => account_mail.send_codes(database))

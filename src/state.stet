@@ -2,12 +2,13 @@
 // synced to a log on disk before the reply is sent.
 import time
 import server/members
+import server/private_rows { Private }
 import server/saved_state
 import server/store
 import ../share/evening { Evening }
 import ./hotel_clock { Zone }
 import ./roles { Role }
-import ./rota { Limit }
+import ./rota { Choice, Limit }
 
 // A form shows the message that follows each `where`.
 pub type UserName = Text
@@ -26,6 +27,8 @@ pub PostingIndexes is store.Indexes<Text, Text> {
 
 pub data Day { evening: Evening, is_published: Bool = false }
 
+pub data Request { choice: Choice, asked_at: Moment }
+
 pub type State {
   pub zone: Zone = :gulf,
   pub names: store.Table<Text, UserName> = store.Table(),  // by person
@@ -37,6 +40,9 @@ pub type State {
   pub without_accounts: store.Table<Text, Moment> = store.Table(),
 
   pub days: store.Table<time.Date, Day> = store.Table(),
+
+  // By day and person, who owns it. These are private, since they show who is fasting.
+  pub requests: store.Table<(time.Date, Text), Private<Request>> = store.Table(),
 }
 
 pub State is store.Tables
@@ -62,7 +68,7 @@ pub State is saved_state.Stored {
   // This runs after every change, whichever mutation, job or sign-up made it. If a rule is broken,
   // nothing is saved.
   fn rules(before: State, after: State, edit tx: saved_state.Tx) {
-    State { zone, names, desks, postings, without_accounts, days } = after
+    State { zone, names, desks, postings, without_accounts, days, requests } = after
     is_planner = tx.role >= Role.planner.rank()
 
     only_own_name = names.all_changes(before.names, (person_id, _, _) => person_id == tx.user_id)
@@ -75,8 +81,12 @@ pub State is saved_state.Stored {
       and without_accounts.all_changes(before.without_accounts, (_, _, _) => false)
     tx.guard_rule("only a planner sets up the hotel", is_planner or same_hotel)
 
+    only_own_requests = requests.all_changes(before.requests, (key, _, _) => key.1 == tx.user_id)
+    tx.guard_rule("only you or a planner can change your request", is_planner or only_own_requests)
+
     today = before.zone.local(tx.now).date
     past_is_fixed = days.all_changes(before.days, (date, _, _) => date >= today)
+      and requests.all_changes(before.requests, (key, _, _) => key.0 >= today)
     tx.guard_rule("a day that's over never changes", past_is_fixed)
   }
 }

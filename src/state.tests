@@ -7,6 +7,11 @@ fn a_day(is_published: Bool = false) -> Day {
   Day { evening: evening_at("18:20", 20), is_published }
 }
 
+fn put_request(edit db: State, person_id: Str, day: Int) {
+  request = Request { choice: :iftar, asked_at: Moment.epoch() }
+  db.requests.put((march(day), person_id), Private(person_id, request))
+}
+
 // Today is 2 March. Yesterday's sheet and today's are published.
 fn sample_state() -> State {
   var sample = State {}
@@ -47,4 +52,10 @@ test "a day that's over never changes" {
   later = Day { evening: evening_at("18:30", 20), is_published: true }
   expect is_allowed("pat", db => db.days.put(march(2), later))
   expect not is_allowed("pat", db => db.days.put(march(1), later))
+  expect not is_allowed("pat", db => put_request(edit db, "ann", 1))
+}
+
+test "only you or a planner can change your request" {
+  expect is_allowed("ann", db => put_request(edit db, "ann", 3))
+  expect is_only_for_planners(db => put_request(edit db, "bo", 3))
 }

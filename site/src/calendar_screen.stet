@@ -51,9 +51,7 @@ view DayTile(day: ListedDay, today: time.Date) {
       class.over={day.date < today}
       aria-current={if day.date == today { "date" }}
     >
-      <span class="date">
-        if day.date == today { "Today" } else { "{wording.short_date(day.date)}" }
-      </span>
+      <span class="date">{wording.day_name(day.date, today)}</span>
       <span class="sunset"><Icon name={icons.sunset}/>{wording.sunset(day.evening)}</span>
       <small>"{day.evening.break_minutes} min"</small>
       if day.is_published {

@@ -1,0 +1,2 @@
+.choice-iftar[aria-pressed=true] { background: var(--primary); color: var(--primary-foreground) }
+.choice-later[aria-pressed=true] { background: var(--sun); color: #3a2400 }

@@ -1,0 +1,43 @@
+// The days that someone can still ask about.
+import time
+import ../../src/my_breaks { MyDay }
+import ../../src/requests
+import ./choice_buttons { ChoiceButtons }
+import ./wording
+
+pub view ComingDays(days: List<MyDay>, today: time.Date) {
+  live open_count = days.count(day => not day.is_published and day.choice is none)
+
+  <section class="wide">
+    <header>
+      <hgroup>
+        <h2>"Coming days"</h2>
+        <p>"Ask for the days that you work. Only you and the planners see this."</p>
+      </hgroup>
+      if @open_count > 1 {
+        <button on.click={await Server.requests.ask_for_open_days()}>
+          "Iftar on all {@open_count} open days"
+        </button>
+      }
+    </header>
+    if days.is_empty() {
+      <p class="empty">"The planner hasn't entered any more sunsets yet."</p>
+    }
+    <ul class="list coming">
+      for day in days {
+        <ComingDay day={day} name={wording.day_name(day.date, today)}/>
+      }
+    </ul>
+  </section>
+}
+
+view ComingDay(day: MyDay, name: Str) {
+  <li>
+    <div><b>{name}</b><small>"Sunset {wording.sunset(day.evening)}"</small></div>
+    <ChoiceButtons
+      about={name}
+      chosen={day.choice}
+      on.choose={await Server.requests.ask(day.date, value)}
+    />
+  </li>
+}

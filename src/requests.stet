@@ -1,0 +1,41 @@
+// Asking for a break.
+import calls
+import time
+import server/backend { Now, User }
+import server/private_rows { Private }
+import ./access
+import ./access { Subject }
+import ./days
+import ./rota { Choice }
+import ./state { Request, State }
+
+// A choice of none withdraws the request.
+export mutation ask(user: User, edit db: State, now: Now, date: time.Date, choice: Choice?) {
+  set_request(edit db, now, access.myself(user), date, choice)
+}
+
+// Asks for iftar on each day whose sheet isn't out yet, unless the user has already chosen.
+export mutation ask_for_open_days(user: User, edit db: State, now: Now) {
+  me = access.myself(user)
+  today = db.zone.local(now).date
+  for (date, day) in access.own_days(db, me, today) {
+    if date >= today and not day.is_published and access.own_request(db, me, date) is none {
+      set_request(edit db, now, me, date, :iftar)
+    }
+  }
+}
+
+fn set_request(edit db: State, now: Moment, subject: Subject, date: time.Date, choice: Choice?) {
+  if access.own_desk(db, subject) is none {
+    fail calls.forbidden("Only someone who works at a desk can have a break.")
+  }
+
+  _ = days.open_day(db, now, date)
+  if choice is some(chosen) {
+    // Changing one's mind doesn't lose one's place in a tie.
+    asked_at = access.own_request(db, subject, date)?.asked_at else now
+    db.requests.put((date, subject.id), Private(subject.id, Request { choice: chosen, asked_at }))
+  } else {
+    db.requests.remove((date, subject.id))
+  }
+}
