@@ -5,6 +5,7 @@ import time
 import server/backend { User }
 import server/private_rows
 import ./roles { Planner }
+import ./rota { Rota }
 import ./state { Day, Desk, Request, State }
 
 // ## Desks
@@ -33,6 +34,31 @@ fn season(db: State, date: time.Date) -> List<(time.Date, Day)> {
 
 pub fn days(db: State, _planner: Planner, date: time.Date) -> List<(time.Date, Day)> {
   season(db, date)
+}
+
+// ## Everyone's requests and breaks
+
+// A day's requests, by person.
+pub fn requests(db: State, _planner: Planner, date: time.Date) -> Map<Text, Request> {
+  var found = Map<Text, Request>()
+  for stored in db.requests.all().under(date).values() {
+    if stored.read(private_rows.read_as(stored.owner)) is some(request) {
+      found[stored.owner] = request
+    }
+  }
+
+  found
+}
+
+// A desk that has no rota yet has its usual limit, and no breaks.
+pub fn desk_rota(db: State, planner: Planner, date: time.Date, desk_id: Str) -> Rota {
+  usual = Rota { limit: desk(db, planner, desk_id).usual_limit }
+  saved_rota(db, date, desk_id) else usual
+}
+
+fn saved_rota(db: State, date: time.Date, desk_id: Str) -> Rota? {
+  stored = try db.rotas.get((date, desk_id))
+  stored.read(private_rows.read_as(state.planners))
 }
 
 // ## One person's own rows

@@ -57,7 +57,7 @@ fn set_up_users(name: Str) -> Customer {
   Customer {
     people: [user],
     staff: [copy admin, copy planner],  // They may see every user's data.
-    staff_only: ["/_calls/people/*", "/_calls/desks/*", "/_calls/days/*"],
+    staff_only: ["/_calls/people/*", "/_calls/desks/*", "/_calls/days/*", "/_calls/sheets/*"],
     refused: [(signed_out, "/_calls/account/me"), (planner, only_for_admins)],
     leavers: [(leaver, admin.new_call(Server.people.set_disabled(leaver_id, true)))],
   }

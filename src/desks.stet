@@ -58,5 +58,11 @@ export mutation remove(planner: Planner, edit db: State, id: Text, seen: Seen<De
     fail calls.invalid("People still work at that desk. Move them to another first.")
   }
 
+  if db.days.all()
+      .keys()
+      .any(date => not access.desk_rota(db, planner, date, id).breaks.is_empty()) {
+    fail calls.invalid("That desk is on a published sheet, so it has to stay.")
+  }
+
   db.desks.remove(id)
 }

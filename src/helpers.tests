@@ -1,12 +1,16 @@
 // What the scenes share.
-import calls { ExportCall }
+import calls { ExportCall, Seen }
 import test_tabs { BrowserTab, css }
 import time
 import server/scenarios { TestClient }
+import ../share/evening { clock }
 import ./account { signed_in }
 import ./days
 import ./desks { DeskDetails }
 import ./people { invited }
+import ./requests
+import ./rota { Choice }
+import ./sheets { Place, Sheet }
 
 // The words that a call is refused with.
 pub fn refusal<T: Owned>(client: TestClient, call: ExportCall<T>) -> Text {
@@ -39,3 +43,30 @@ pub fn open_hotel() -> Hotel {
 }
 
 pub fn staff_at(desk_id: Str, name: Str) -> TestClient { invited(name, desk_id: desk_id).0 }
+
+// Adds someone who asks for iftar on every day.
+pub fn fasting_at(desk_id: Str, name: Str) -> TestClient {
+  person = staff_at(desk_id, name)
+  person.send(Server.requests.ask_for_open_days())
+  person
+}
+
+pub fn ask(person: TestClient, day: Int, choice: Choice?) {
+  person.send(Server.requests.ask(march(day), choice))
+}
+
+pub fn Hotel.sheet(self, day: Int) -> Sheet { @planner.send(Server.sheets.page(march(day))).sheet }
+
+pub fn Hotel.publish(self, day: Int) { @planner.send(Server.sheets.publish(Seen.of(@sheet(day)))) }
+
+pub fn Hotel.place(self, day: Int, name: Str) -> Place {
+  places = @sheet(day).desks.flat_map(desk => desk.places)
+  places.first_where(place => place.name == name) else panic("they have no break")
+}
+
+// Everyone's time on a day's sheet, as in "ann 18:20, bo 18:40".
+pub fn Hotel.times(self, day: Int) -> Text {
+  sheet = @sheet(day)
+  places = sheet.desks.flat_map(desk => desk.places.sorted_by(place => place.wave))
+  places.map(place => "{place.name} {clock(sheet.evening.start_of(place.wave))}").join(", ")
+}

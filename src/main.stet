@@ -17,8 +17,9 @@ import ./people
 import ./routes
 import ./state { database }
 
-// Only these functions can look inside a saved request. This doesn't cover a copy, or a row's key.
-claim never uses private_rows.read_as except [access.own_request]
+// Only these functions can look inside a saved request or rota. This doesn't cover a copy, or a
+// key.
+claim never uses private_rows.read_as except [access.requests, access.desk_rota, access.own_request]
 
 fn main() {
   system.private_file_modes()  // so that this machine's other users can't read what it saves

@@ -30,7 +30,10 @@ fn set_request(edit db: State, now: Moment, subject: Subject, date: time.Date, c
     fail calls.forbidden("Only someone who works at a desk can have a break.")
   }
 
-  _ = days.open_day(db, now, date)
+  if days.open_day(db, now, date).is_published {
+    fail calls.invalid("The sheet has been published, so only a planner can change this break.")
+  }
+
   if choice is some(chosen) {
     // Changing one's mind doesn't lose one's place in a tie.
     asked_at = access.own_request(db, subject, date)?.asked_at else now

@@ -8,7 +8,7 @@ import server/store
 import ../share/evening { Evening }
 import ./hotel_clock { Zone }
 import ./roles { Role }
-import ./rota { Choice, Limit }
+import ./rota { Choice, Limit, Rota }
 
 // A form shows the message that follows each `where`.
 pub type UserName = Text
@@ -29,6 +29,19 @@ pub data Day { evening: Evening, is_published: Bool = false }
 
 pub data Request { choice: Choice, asked_at: Moment }
 
+pub data RotaIndexes { person: store.Index<(time.Date, Text)> }
+
+// The key is unique, so nobody has breaks at two desks on one day.
+pub RotaIndexes is store.Indexes<(time.Date, Text), Private<Rota>> {
+  fn add_keys(edit self, key: (time.Date, Text), stored: Private<Rota>) {
+    person_ids = stored.read_for_index(@person).breaks.map(it => it.person_id)
+    for person_id in person_ids { @person.add_unique((key.0, person_id)) }
+  }
+}
+
+// The owner of every rota.
+pub const planners = "planners"
+
 pub type State {
   pub zone: Zone = :gulf,
   pub names: store.Table<Text, UserName> = store.Table(),  // by person
@@ -43,9 +56,17 @@ pub type State {
 
   // By day and person, who owns it. These are private, since they show who is fasting.
   pub requests: store.Table<(time.Date, Text), Private<Request>> = store.Table(),
+
+  // By day and desk. A rota only has breaks once its day is published.
+  pub rotas: store.Table<(time.Date, Text), Private<Rota>, store.InMemory, RotaIndexes> =
+    store.Table(),
 }
 
 pub State is store.Tables
+
+pub fn State.put_rota(edit self, date: time.Date, desk_id: Str, take saved: Rota) {
+  @rotas.put((date, desk_id), Private(planners, saved))
+}
 
 pub const database = saved_state.Database<State>.new()
 
@@ -68,7 +89,7 @@ pub State is saved_state.Stored {
   // This runs after every change, whichever mutation, job or sign-up made it. If a rule is broken,
   // nothing is saved.
   fn rules(before: State, after: State, edit tx: saved_state.Tx) {
-    State { zone, names, desks, postings, without_accounts, days, requests } = after
+    State { zone, names, desks, postings, without_accounts, days, requests, rotas } = after
     is_planner = tx.role >= Role.planner.rank()
 
     only_own_name = names.all_changes(before.names, (person_id, _, _) => person_id == tx.user_id)
@@ -84,9 +105,13 @@ pub State is saved_state.Stored {
     only_own_requests = requests.all_changes(before.requests, (key, _, _) => key.1 == tx.user_id)
     tx.guard_rule("only you or a planner can change your request", is_planner or only_own_requests)
 
+    same_rotas = rotas.all_changes(before.rotas, (_, _, _) => false)
+    tx.guard_rule("a published break changes only through a planner", is_planner or same_rotas)
+
     today = before.zone.local(tx.now).date
     past_is_fixed = days.all_changes(before.days, (date, _, _) => date >= today)
       and requests.all_changes(before.requests, (key, _, _) => key.0 >= today)
+      and rotas.all_changes(before.rotas, (key, _, _) => key.0 >= today)
     tx.guard_rule("a day that's over never changes", past_is_fixed)
   }
 }

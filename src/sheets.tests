@@ -1,0 +1,125 @@
+import server/scenarios { kill, start, wait }
+import ./desks
+import ./helpers { ask, fasting_at, march, open_hotel, refusal }
+import ./main { play }
+import ./people
+import ./requests
+
+test "those who have waited most on earlier days go first, from each day's own sunset"
+    with scenarios {
+  play(() => {
+    hotel = open_hotel()
+    for name in ["ann", "bo", "cy"] { _ = fasting_at(hotel.spa, name) }
+    expect hotel.times(2) == "ann 18:21, bo 18:41, cy 19:01"  // A draft's minutes don't count.
+
+    hotel.publish(1)
+    hotel.publish(2)
+    expect hotel.times(1) == "ann 18:20, bo 18:40, cy 19:00"
+    expect hotel.times(2) == "cy 18:21, bo 18:41, ann 19:01"
+    expect hotel.times(3) == "ann 18:22, bo 18:42, cy 19:02"
+    expect [1, 2, 3].map(day => hotel.place(day, "bo").waited) == [0, 20, 40]
+  })
+}
+
+test "minutes count and not waves, they follow someone to a new desk, and later days don't count"
+    with scenarios {
+  play(() => {
+    hotel = open_hotel()
+    hotel.planner.send(Server.days.add(march(4), "18:30\n18:31", 5))
+    (ann, _) = (fasting_at(hotel.spa, "ann"), fasting_at(hotel.spa, "bo"))
+    for name in ["cy", "di"] { _ = fasting_at(hotel.kitchen, name) }
+    hotel.publish(3)
+    hotel.publish(4)
+    expect hotel.times(5).starts_with("bo 18:31, ann 18:36")
+    expect hotel.times(2).starts_with("ann 18:21, bo 18:41")
+
+    ask(ann, 5, none)
+    hotel.planner.send(Server.people.set_desk(hotel.place(5, "bo").person_id, hotel.kitchen))
+    expect hotel.times(5) == "bo 18:31, cy 18:31, di 18:36"
+  })
+}
+
+test "last year's waiting doesn't count" with scenarios {
+  play(() => {
+    (hotel, next_year) = (open_hotel(), march(1).plus_days(330) else never)
+    hotel.planner.send(Server.days.add(next_year, "18:00", 20))
+    for name in ["ann", "bo"] { _ = fasting_at(hotel.spa, name) }
+    hotel.publish(1)
+    sheet = hotel.planner.send(Server.sheets.page(next_year)).sheet
+    expect sheet.desks[0].places.map(place => place.waited) == [0, 0]
+  })
+}
+
+test "an offer to go later is taken up, and taking it back restores one's place" with scenarios {
+  play(() => {
+    hotel = open_hotel()
+    (ann, bo) = (fasting_at(hotel.spa, "ann"), fasting_at(hotel.spa, "bo"))
+    ask(ann, 1, :later)
+    expect hotel.times(1) == "bo 18:20, ann 18:40"
+    ask(ann, 1, :iftar)
+    expect hotel.times(1) == "ann 18:20, bo 18:40"
+
+    // Withdrawing does lose it.
+    for person in [bo, ann] {
+      ask(person, 1, none)
+      wait(1s)
+      ask(person, 1, :iftar)
+    }
+
+    expect hotel.times(1) == "bo 18:20, ann 18:40"
+  })
+}
+
+test "a sheet is only published as the planner saw it, once, and by a planner" with scenarios {
+  play(() => {
+    hotel = open_hotel()
+    stale = Server.sheets.publish(Seen.of(hotel.sheet(1)))
+    ann = fasting_at(hotel.spa, "ann")
+    expect refusal(hotel.planner, stale).starts_with("The waves have changed since you looked.")
+
+    fresh = Server.sheets.publish(Seen.of(hotel.sheet(1)))
+    expect ann.send(fresh) fails e and e.kind is :forbidden
+    hotel.planner.send(fresh)
+    expect refusal(hotel.planner, fresh) == "This sheet has already been published."
+  })
+}
+
+test "a published break outlasts a restart, its owner's wishes and a move of desk" with scenarios {
+  play(() => {
+    hotel = open_hotel()
+    ann = fasting_at(hotel.spa, "ann")
+    hotel.publish(1)
+    kill()
+    start([])
+    expect refusal(ann, Server.requests.ask(march(1), each(none, some(:later))))
+      == "The sheet has been published, so only a planner can change this break."
+
+    hotel.planner.send(Server.people.set_desk(hotel.place(1, "ann").person_id, hotel.kitchen))
+    expect hotel.sheet(1).desks.map(desk => desk.places.size) == [1, 0]
+    spa = Seen.of(hotel.planner.send(Server.desks.list())[0].details)
+    expect refusal(hotel.planner, Server.desks.remove(hotel.spa, spa))
+      == "That desk is on a published sheet, so it has to stay."
+  })
+}
+
+test "a sheet published after sunset starts at the next wave, and counts from sunset"
+    with scenarios {
+  play(() => {
+    hotel = open_hotel()
+    _ = fasting_at(hotel.spa, "ann")
+    wait(5h + 25m)
+    hotel.publish(1)
+    expect hotel.times(1) == "ann 18:40" and hotel.place(2, "ann").waited == 20
+  })
+}
+
+test "a sheet isn't published if it runs past midnight, or its day is over" with scenarios {
+  play(() => {
+    hotel = open_hotel()
+    hotel.planner.send(Server.days.add(march(4), "18:01", 120))
+    for name in ["ann", "bo", "cy"] { _ = fasting_at(hotel.spa, name) }
+    expect hotel.publish(4) fails e and e.message.starts_with("The waves would run past midnight.")
+    wait(11h)
+    expect hotel.publish(1) fails e and e.message == "That day is over, so it can't change."
+  })
+}
