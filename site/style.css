@@ -16,6 +16,7 @@
 .desk-choice { min-width: 11rem }
 .timetable { min-height: 8rem; max-height: 14rem }
 .short-form { max-width: 28rem }
+@media print { .screen-only, .shell > header { display: none !important } }
 
 /* Signing in */
 .doorway {

@@ -3,9 +3,9 @@ import calls
 import time
 import server/backend { Now }
 import ../share/evening { BreakMinutes, Evening }
+import ../share/hotel_clock { Zone }
 import ../share/timetable
 import ./access
-import ./hotel_clock { Zone }
 import ./roles { Planner }
 import ./state { Day, State }
 

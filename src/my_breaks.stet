@@ -2,8 +2,8 @@
 import time
 import server/backend { Now, User }
 import ../share/evening { Evening }
+import ../share/hotel_clock { LocalTime }
 import ./access
-import ./hotel_clock { LocalTime }
 import ./rota { Choice }
 import ./state { State }
 

@@ -4,10 +4,10 @@ import calls { Seen }
 import time
 import server/backend { Now }
 import ../share/evening { Evening, Wave }
+import ../share/hotel_clock { LocalTime }
 import ./access
 import ./account
 import ./days
-import ./hotel_clock { LocalTime }
 import ./roles { Planner }
 import ./rota { Candidate, Limit, Rota }
 import ./state { Day, State }

@@ -1,4 +1,5 @@
-import server/scenarios { kill, start, wait }
+import test_tabs { css }
+import server/scenarios { becomes_true, kill, start, wait }
 import ./desks
 import ./helpers { ask, fasting_at, march, open_hotel, refusal }
 import ./main { play }
@@ -121,5 +122,55 @@ test "a sheet isn't published if it runs past midnight, or its day is over" with
     expect hotel.publish(4) fails e and e.message.starts_with("The waves would run past midnight.")
     wait(11h)
     expect hotel.publish(1) fails e and e.message == "That day is over, so it can't change."
+  })
+}
+
+// ## Through the page
+
+test "the sheet shows each wave, its people and the day's figures" with scenarios, test_tabs {
+  play(() => {
+    hotel = open_hotel()
+    for name in ["ann", "bo", "cy"] { _ = fasting_at(hotel.spa, name) }
+    ask(fasting_at(hotel.kitchen, "di"), 2, :later)
+    tab = hotel.planner.open_tab("/days/2027-03-02")
+    expect tab.texts(css(".alert"))
+      == ["Monday 1 March isn't published yet, so its waiting isn't counted here."]
+
+    tab.click("Previous day")
+    tab.click("Publish sheet")
+    tab.click("Publish")
+    expect tab.is_visible("Published") and not tab.is_visible("Publish sheet")
+
+    tab.click("Next day")
+    expect tab.count(css(".alert")) == 0
+    expect tab.texts(css(".stats dd")) == ["18:21", "20 min", "2 of 4", "40 min", "19:21"]
+    expect tab.texts(css(".wave time")) == ["18:21", "18:41", "19:01", "18:21"]
+    expect tab.texts(css(".wave h3 small")) == ["Sunset", "+20 min", "+40 min", "Sunset"]
+    expect tab.texts(css(".place b")) == ["cy", "bo", "ann", "di"]
+    expect tab.texts(css(".place small"))
+      == [40, 20, 0, 0].map(minutes => "Has waited {minutes} min")
+    expect tab.texts(css("[aria-label=Kitchen] .badge")) == ["Offered"]
+    expect tab.texts(css(".free")) == ["1 free place"]
+  })
+}
+
+test "a draft follows new requests, and says when it's too late for it" with scenarios, test_tabs {
+  play(() => {
+    hotel = open_hotel()
+    tab = hotel.planner.open_tab("/days/2027-03-01")
+    expect tab.is_visible("Nobody works at a desk yet.")
+    _ = fasting_at(hotel.spa, "ann")
+    expect becomes_true(5s, () => tab.texts(css(".place b")) == ["ann"])
+
+    tab.hide()
+    wait(10h + 50m)
+    tab.show()
+    expect tab.is_visible("These waves run past midnight, so they can't be published.")
+    expect tab.is_visible("The sun has set, so this draft skips the waves that have left.")
+    tab.hide()
+    wait(10m)
+    tab.show()
+    expect tab.is_visible("This sheet was never published, so nobody's waiting was counted.")
+    expect not tab.is_visible("Publish sheet")
   })
 }

@@ -6,7 +6,7 @@ import server/private_rows { Private }
 import server/saved_state
 import server/store
 import ../share/evening { Evening }
-import ./hotel_clock { Zone }
+import ../share/hotel_clock { Zone }
 import ./roles { Role }
 import ./rota { Choice, Limit, Rota }
 

@@ -1,13 +1,14 @@
 // The page. Each screen is a view with an address, in one of the files that's imported here.
 import calls { CallError }
 import site
-import ./layout { Doorway }
 import ./account_screen
 import ./calendar_screen
 import ./desks_screen
 import ./home_screen
+import ./layout { Doorway }
 import ./people_screen
 import ./reset_screens
+import ./sheet_screen
 import ./sign_in { SignInForm }
 
 // The page's settings, which an ordinary app leaves as they are.

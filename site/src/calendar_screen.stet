@@ -2,8 +2,8 @@
 import icons { Icon }
 import time
 import widgets/menus
+import ../../share/hotel_clock { Zone }
 import ../../src/days { ListedDay }
-import ../../src/hotel_clock { Zone }
 import ./layout { Shell }
 import ./new_days { NewDaysDialog }
 import ./wording

@@ -19,3 +19,12 @@ pub table choice(chosen: Choice) -> Str {
   :iftar => "At iftar"
   :later => "Can go later"
 }
+
+// As in "Monday 1 March".
+pub fn long_date(date: time.Date) -> Text {
+  "{locale.date(date, :weekday)} {date.day} {locale.date(date, :month)}"
+}
+
+pub fn wait(minutes: Int) -> Text {
+  if minutes == 0 { "At sunset" } else { "{minutes} min after sunset" }
+}

@@ -1,6 +1,6 @@
 // The date and time at the hotel, whatever the server's or a phone's own zone is.
 import time
-import ../share/evening { midnight, minute_of }
+import ./evening { midnight, minute_of }
 
 // No Gulf country moves its clocks in summer.
 pub table Zone | offset: Duration | label: Str {
