@@ -5,7 +5,7 @@ import time
 import server/backend { User }
 import server/private_rows
 import ./roles { Planner }
-import ./rota { Rota }
+import ./rota { Break, Rota }
 import ./state { Day, Desk, Request, State }
 
 // ## Desks
@@ -88,4 +88,13 @@ pub fn own_request(db: State, subject: Subject, date: time.Date) -> Request? {
 
   stored = try db.requests.get((date, subject.id))
   stored.read(private_rows.read_as(subject.id))
+}
+
+// Someone's published break, and the id of its desk.
+pub fn own_break(db: State, subject: Subject, date: time.Date) -> (Text, Break)? {
+  claim if result is some((_, found)) { found.person_id == subject.id }
+
+  ((_, desk_id), _) = try db.rotas.find(it => it.person, (date, subject.id))
+  saved = try saved_rota(db, date, desk_id)
+  (desk_id, try saved.breaks.first_where(it => it.person_id == subject.id))
 }

@@ -2,10 +2,10 @@ import server/access_test { Customer }
 import server/scenarios { anonymous }
 import server/two_worlds
 import ./account { joined, signed_in }
-import ./helpers { add_desk, march, open_hotel, staff_at }
-import ./requests
+import ./helpers { add_desk, fasting_at, march, open_hotel, staff_at }
 import ./main { play }
 import ./people { invited }
+import ./requests
 
 // This fails if a user can see or change what's another's, or use what's only for planners. It
 // finds each export by itself.
@@ -29,6 +29,28 @@ test "only planners can tell what a member's email address is" with scenarios {
       () => admin.post_call(Server.people.invite("Ann", "ann@example.com", :member)),
       () => admin.post_call(Server.people.invite("Ann", "amy@example.com", :member)),
     )
+  })
+}
+
+test "a colleague at the same desk can't tell whether someone has asked" with scenarios {
+  set_time_limit(5m)
+  two_worlds.run(play, worlds => {
+    hotel = open_hotel()
+    (ann, bo) = (staff_at(hotel.spa, "ann"), fasting_at(hotel.spa, "bo"))
+    asking = Server.requests.ask(march(1), :iftar)
+    _ = worlds.secretly(owner: ann, outsiders: [bo, anonymous()], () => ann.post_call(asking))
+  })
+}
+
+// At the same desk, a colleague's own time can depend on it.
+test "nobody at another desk can tell whether someone has a break" with scenarios {
+  set_time_limit(5m)
+  two_worlds.run(play, worlds => {
+    hotel = open_hotel()
+    (ann, bo) = (staff_at(hotel.spa, "ann"), fasting_at(hotel.kitchen, "bo"))
+    asking = Server.requests.ask(march(1), :iftar)
+    _ = worlds.secretly(owner: ann, outsiders: [bo, joined("mal")], () => ann.post_call(asking))
+    hotel.publish(1)
   })
 }
 

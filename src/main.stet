@@ -19,7 +19,12 @@ import ./state { database }
 
 // Only these functions can look inside a saved request or rota. This doesn't cover a copy, or a
 // key.
-claim never uses private_rows.read_as except [access.requests, access.desk_rota, access.own_request]
+claim never uses private_rows.read_as except [
+  access.requests,
+  access.desk_rota,
+  access.own_request,
+  access.own_break,
+]
 
 fn main() {
   system.private_file_modes()  // so that this machine's other users can't read what it saves

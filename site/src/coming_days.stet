@@ -34,10 +34,15 @@ pub view ComingDays(days: List<MyDay>, today: time.Date) {
 view ComingDay(day: MyDay, name: Str) {
   <li>
     <div><b>{name}</b><small>"Sunset {wording.sunset(day.evening)}"</small></div>
-    <ChoiceButtons
-      about={name}
-      chosen={day.choice}
-      on.choose={await Server.requests.ask(day.date, value)}
-    />
+    if day.given is some(given) {
+      <span class="badge success">"Published"</span>
+      <time>{wording.span(day.evening, given.wave)}</time>
+    } else {
+      <ChoiceButtons
+        about={name}
+        chosen={day.choice}
+        on.choose={await Server.requests.ask(day.date, value)}
+      />
+    }
   </li>
 }

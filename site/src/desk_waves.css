@@ -1,4 +1,4 @@
-.desk { display: grid; gap: 1rem; align-items: start; break-inside: avoid }
+.desk { display: grid; gap: 1rem; align-items: start; border-top: 1px solid var(--border); break-inside: avoid }
 .desk > * { margin: 0 }
 @media (min-width: 60rem) {
   .desk { grid-template-columns: 11rem 1fr }
@@ -11,6 +11,7 @@
   display: flex;
   align-items: baseline;
   justify-content: space-between;
+  margin: 0;
   padding: .45rem .75rem;
   font: 600 1.05rem var(--font-sans);
   font-variant-numeric: tabular-nums;

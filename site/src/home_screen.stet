@@ -2,14 +2,23 @@
 import icons { Icon }
 import ../../src/my_breaks
 import ./coming_days { ComingDays }
+import ./earlier_days { EarlierDays }
 import ./layout { Shell }
+import ./tonight { Tonight }
 
 view HomeScreen() at "/" in Shell {
   live overview = await Server.my_breaks.overview()
 
   if @overview is some(mine) {
     <title>"My breaks"</title>
-    <ComingDays days={mine.days.filter(day => day.date >= mine.now.date)} today={mine.now.date}/>
+    today = mine.now.date
+    if mine.days.first_where(day => day.date == today) is some(day) {
+      <Tonight day={day} minute={mine.now.minute} desk_name={mine.desk_name}/>
+    }
+    <div class="columns">
+      <ComingDays days={mine.days.filter(day => day.date >= today)} today={today}/>
+      <EarlierDays days={mine.days.filter(day => day.date < today)}/>
+    </div>
   } else {
     <div class="empty">
       <Icon name={icons.moon_star}/>

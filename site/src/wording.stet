@@ -1,7 +1,7 @@
 // How the screens write dates, times and choices.
 import locale
 import time
-import ../../share/evening { clock, Evening }
+import ../../share/evening { clock, Evening, Wave }
 import ../../src/rota { Choice }
 
 // As in "Mon 1 Mar".
@@ -27,4 +27,12 @@ pub fn long_date(date: time.Date) -> Text {
 
 pub fn wait(minutes: Int) -> Text {
   if minutes == 0 { "At sunset" } else { "{minutes} min after sunset" }
+}
+
+pub fn span(evening: Evening, wave: Wave) -> Text {
+  "{clock(evening.start_of(wave))}–{clock(evening.end_of(wave))}"
+}
+
+pub fn length(minutes: Int) -> Text {
+  if minutes < 60 { "{minutes} min" } else { "{minutes / 60} h {minutes % 60} min" }
 }

@@ -1,0 +1,62 @@
+import test_tabs { BrowserTab, css, open_blank_tab }
+import server/scenarios { becomes_true, wait }
+import ./account { sign_in_by_form }
+import ./helpers { ask, fasting_at, open_hotel, staff_at }
+import ./main { play }
+
+fn news(tab: BrowserTab) -> Text { tab.texts(css(".tonight .news")).join(" ") }
+
+// A hidden tab doesn't keep asking the server, so hours pass quickly.
+fn come_back_after(tab: BrowserTab, absence: Duration) {
+  tab.hide()
+  wait(absence)
+  tab.show()
+}
+
+test "someone's time appears when it's published, and counts down" with scenarios, test_tabs {
+  play(() => {
+    hotel = open_hotel()
+    _ = fasting_at(hotel.spa, "ann")
+    (_, tab) = (staff_at(hotel.spa, "bo"), open_blank_tab())
+    tab.set_time_zone("Asia/Manila")  // The phone's own zone makes no difference.
+    tab.visit("/")
+    sign_in_by_form(tab, "bo", "a-password")
+    expect news(tab) == "You haven't asked for a break today."
+    tab.click("At iftar, Today")
+    expect tab.texts(css("h1")) == ["Sunset 18:20"] and news(tab).starts_with("You've asked")
+
+    hotel.publish(1)
+    expect becomes_true(5s, () => tab.texts(css("h1")) == ["Your break 18:40–19:00"])
+    expect tab.is_visible("Monday 1 March · Spa")
+      and tab.texts(css(".tonight text")) == ["Sunset", "18:20"]
+    expect news(tab) == "20 min after sunset. Starts in 5 h 40 min."
+    expect not tab.is_visible("No break, Today")
+
+    come_back_after(tab, 5h + 39m)
+    expect news(tab).ends_with("Starts in 1 min.")
+    come_back_after(tab, 1m)
+    expect news(tab).ends_with("It's your break now. Be back by 19:00.")
+    come_back_after(tab, 20m)
+    expect news(tab).ends_with("Your break is over.")
+  })
+}
+
+test "someone's minutes are listed and added up, without today's" with scenarios, test_tabs {
+  play(() => {
+    hotel = open_hotel()
+    (ann, _, cy) =
+      (fasting_at(hotel.spa, "ann"), fasting_at(hotel.spa, "bo"), staff_at(hotel.spa, "cy"))
+    ask(ann, 2, none)
+    for day in 1..=3 {
+      ask(cy, day, :later)
+      hotel.publish(day)
+    }
+
+    wait(48h)
+    tab = cy.open_tab("/")
+    expect tab.is_visible("You've waited 60 min so far") and hotel.place(3, "cy").waited == 60
+    expect tab.texts(css(".waits span")) == ["Tue 2 Mar", "20 min", "Mon 1 Mar", "40 min"]
+    expect tab.attribute(css(".waits li:first-child .bar"), "style")?.contains("50%") == true
+    expect tab.texts(css(".coming time")) == ["19:02–19:22"]
+  })
+}
