@@ -4,8 +4,9 @@ import calls
 import time
 import server/backend { User }
 import server/private_rows
+import ../share/evening { Wave }
 import ./roles { Planner }
-import ./rota { Break, Rota }
+import ./rota { Break, Choice, Rota }
 import ./state { Day, Desk, Request, State }
 
 // ## Desks
@@ -50,15 +51,13 @@ pub fn requests(db: State, _planner: Planner, date: time.Date) -> Map<Text, Requ
   found
 }
 
-// A desk that has no rota yet has its usual limit, and no breaks.
 pub fn desk_rota(db: State, planner: Planner, date: time.Date, desk_id: Str) -> Rota {
-  usual = Rota { limit: desk(db, planner, desk_id).usual_limit }
-  saved_rota(db, date, desk_id) else usual
+  _ = desk(db, planner, desk_id)
+  open_rota(db, date, desk_id)
 }
 
-fn saved_rota(db: State, date: time.Date, desk_id: Str) -> Rota? {
-  stored = try db.rotas.get((date, desk_id))
-  stored.read(private_rows.read_as(state.planners))
+fn open_rota(db: State, date: time.Date, desk_id: Str) -> Rota {
+  db.read_rota(private_rows.read_as(state.planners), date, desk_id) else panic("that desk exists")
 }
 
 // ## One person's own rows
@@ -95,6 +94,20 @@ pub fn own_break(db: State, subject: Subject, date: time.Date) -> (Text, Break)?
   claim if result is some((_, found)) { found.person_id == subject.id }
 
   ((_, desk_id), _) = try db.rotas.find(it => it.person, (date, subject.id))
-  saved = try saved_rota(db, date, desk_id)
+  saved = open_rota(db, date, desk_id)
   (desk_id, try saved.breaks.first_where(it => it.person_id == subject.id))
+}
+
+// This is here so that staff can join a rota without being given it.
+pub fn add_own_late_break(
+  edit db: State,
+  subject: Subject,
+  date: time.Date,
+  choice: Choice,
+  next_wave: Wave,
+) -> Wave {
+  desk_id = db.postings.get(subject.id) else panic("only someone at a desk can ask")
+  joined = open_rota(db, date, desk_id).with_late_break(subject.id, choice, next_wave)
+  db.put_rota(date, desk_id, joined)
+  joined.breaks[joined.breaks.size - 1].wave
 }

@@ -9,7 +9,8 @@ import ./days
 import ./rota { Choice }
 import ./state { Request, State }
 
-// A choice of none withdraws the request.
+// A choice of none withdraws the request. Once the sheet is published, a new request is late, and
+// gets a free place at once.
 export mutation ask(user: User, edit db: State, now: Now, date: time.Date, choice: Choice?) {
   set_request(edit db, now, access.myself(user), date, choice)
 }
@@ -30,15 +31,22 @@ fn set_request(edit db: State, now: Moment, subject: Subject, date: time.Date, c
     fail calls.forbidden("Only someone who works at a desk can have a break.")
   }
 
-  if days.open_day(db, now, date).is_published {
+  day = days.open_day(db, now, date)
+  if access.own_break(db, subject, date) is not none {
     fail calls.invalid("The sheet has been published, so only a planner can change this break.")
   }
 
-  if choice is some(chosen) {
-    // Changing one's mind doesn't lose one's place in a tie.
-    asked_at = access.own_request(db, subject, date)?.asked_at else now
-    db.requests.put((date, subject.id), Private(subject.id, Request { choice: chosen, asked_at }))
-  } else {
-    db.requests.remove((date, subject.id))
+  chosen = choice else return db.requests.remove((date, subject.id))
+
+  // Changing one's mind doesn't lose one's place in a tie.
+  asked_at = access.own_request(db, subject, date)?.asked_at else now
+  db.requests.put((date, subject.id), Private(subject.id, Request { choice: chosen, asked_at }))
+
+  if day.is_published {
+    next_wave = day.evening.next_wave(db.zone.local(now).minutes_into(date))
+    wave = access.add_own_late_break(edit db, subject, date, chosen, next_wave)
+    if wave >= day.evening.wave_count() {
+      fail calls.invalid("There's no free place left before midnight.")
+    }
   }
 }

@@ -7,7 +7,7 @@ pub type Limit = Int where 1 <= it <= 999, "Enter a number from 1 to 999."
 // Staff ask for a break at iftar, or offer to go later.
 pub type Choice = iftar | later
 
-pub data Break { person_id: Text, wave: Wave }
+pub data Break { person_id: Text, wave: Wave, is_late: Bool = false }
 
 // No wave takes more people than the limit. A Rota that breaks that can't be made, or loaded.
 pub data Rota { limit: Limit, breaks: List<Break> = [] } where keeps_limit(@breaks, @limit)
@@ -70,4 +70,42 @@ pub fn arrange(candidates: [Candidate], limit: Limit, first_wave: Wave) -> Rota 
 
   prove keeps_limit(breaks, limit)
   Rota { limit, breaks }
+}
+
+// ## Late requests
+
+// Adds a break in the first wave from `next_wave` on that has room. An offer to go later starts
+// from the last wave in use, which leaves the earlier free places for those who want iftar.
+pub fn Rota.with_late_break(self, person_id: Str, choice: Choice, next_wave: Wave) -> Rota {
+  claim result.limit == @limit and result.breaks.size == @breaks.size + 1
+  claim result.breaks[..@breaks.size] == @breaks
+  claim result.breaks[@breaks.size].person_id == person_id
+  claim result.breaks[@breaks.size].wave >= next_wave
+  claim if choice is :iftar {
+    every wave in next_wave..result.breaks[@breaks.size].wave {
+      @breaks.count(it => it.wave == wave) >= @limit
+    }
+  }
+
+  last_in_use = @breaks.map(it => it.wave).max() else 0
+  first_tried = if choice is :later { max(next_wave, last_in_use) } else { next_wave }
+  var wave: Wave = first_tried
+  while not @has_room(wave) {
+    invariant wave >= first_tried and every full in first_tried..wave { not @has_room(full) }
+
+    wave += 1
+  }
+
+  breaks = @breaks + [Break { person_id, wave, is_late: true }]
+  prove keeps_limit(breaks, @limit)
+  Rota { limit: @limit, breaks }
+}
+
+pub fn Rota.has_room(self, wave: Wave) -> Bool { headcount(@breaks, wave) < @limit }
+
+// Whether this has the limit and all the breaks of `earlier`, and perhaps more after them.
+pub fn Rota.extends(self, earlier: Rota) -> Bool {
+  @limit == earlier.limit
+    and @breaks.size >= earlier.breaks.size
+    and @breaks[..earlier.breaks.size] == earlier.breaks
 }

@@ -40,3 +40,15 @@ test "over a month, nobody waits more than one evening's longest wait beyond any
     expect (waited.max() else 0) - (waited.min() else 0) <= (people - 1) / limit * 20
   }
 }
+
+fn rota_of(limit: Limit, places: [(Str, Wave)]) -> Rota {
+  Rota { limit, breaks: places.map(((name, wave)) => Break { person_id: name, wave }) }
+}
+
+test "a late request takes the first free place that hasn't left, and a late offer goes last" {
+  rota = rota_of(2, [("ann", 0), ("bo", 0), ("cy", 1), ("di", 2), ("ed", 2), ("flo", 3)])
+  expect waves(rota.with_late_break("gus", :iftar, 0)) == waves(rota) + " gus:1"
+  expect waves(rota.with_late_break("gus", :iftar, 2)) == waves(rota) + " gus:3"
+  expect waves(rota.with_late_break("gus", :later, 0)) == waves(rota) + " gus:3"
+  expect waves(rota.with_late_break("gus", :later, 7)) == waves(rota) + " gus:7"
+}

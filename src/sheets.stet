@@ -14,7 +14,14 @@ import ./state { Day, State }
 import ./waiting
 
 // Someone's break. `waited` is their minutes on earlier days.
-pub data Place { key person_id: Text, name: Text, wave: Wave, has_offered: Bool, waited: Int }
+pub data Place {
+  key person_id: Text,
+  name: Text,
+  wave: Wave,
+  has_offered: Bool,
+  waited: Int,
+  is_late: Bool,
+}
 
 pub data DeskSheet { key id: Text, name: Text, limit: Limit, places: List<Place> }
 pub data Sheet { date: time.Date, evening: Evening, is_published: Bool, desks: List<DeskSheet> }
@@ -133,6 +140,7 @@ fn describe(
         wave: taken.wave,
         has_offered: candidate.choice is :later,
         waited: candidate.waited,
+        is_late: taken.is_late,
       }
     }),
   })

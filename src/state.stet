@@ -2,7 +2,7 @@
 // synced to a log on disk before the reply is sent.
 import time
 import server/members
-import server/private_rows { Private }
+import server/private_rows { Private, Reader }
 import server/saved_state
 import server/store
 import ../share/evening { Evening }
@@ -64,6 +64,12 @@ pub type State {
 
 pub State is store.Tables
 
+// A desk that has no rota for the day yet has its usual limit, and no breaks.
+pub fn State.read_rota(self, reader: Reader, date: time.Date, desk_id: Str) -> Rota? {
+  if @rotas.get((date, desk_id)) is some(stored) { return stored.read(reader) }
+  Rota { limit: (try @desks.get(desk_id)).usual_limit }
+}
+
 pub fn State.put_rota(edit self, date: time.Date, desk_id: Str, take saved: Rota) {
   @rotas.put((date, desk_id), Private(planners, saved))
 }
@@ -105,8 +111,27 @@ pub State is saved_state.Stored {
     only_own_requests = requests.all_changes(before.requests, (key, _, _) => key.1 == tx.user_id)
     tx.guard_rule("only you or a planner can change your request", is_planner or only_own_requests)
 
-    same_rotas = rotas.all_changes(before.rotas, (_, _, _) => false)
-    tx.guard_rule("a published break changes only through a planner", is_planner or same_rotas)
+    reader = private_rows.read_as(planners)
+    nobody_is_moved = rotas.all_changes(before.rotas, (key, _, _) => {
+      after.read_rota(reader, key.0, key.1) is some(new_rota)
+        and before.read_rota(reader, key.0, key.1) is some(old_rota)
+        and new_rota.extends(old_rota)
+    })
+
+    adds_own_break = rotas.all_changes(before.rotas, (key, _, _) => {
+      before.days.get(key.0)?.is_published == true
+        and after.read_rota(reader, key.0, key.1) is some(new_rota)
+        and before.read_rota(reader, key.0, key.1)?.breaks.size == new_rota.breaks.size - 1
+        and new_rota.breaks.last()?.person_id == tx.user_id
+    })
+
+    tx.guard_rule(
+      "a published break changes only through a planner",
+      is_planner or (nobody_is_moved and adds_own_break),
+    )
+
+    nobody_asks = requests.all_changes(before.requests, (_, _, request) => request is none)
+    tx.guard_rule("a late request never displaces anyone", nobody_asks or nobody_is_moved)
 
     today = before.zone.local(tx.now).date
     past_is_fixed = days.all_changes(before.days, (date, _, _) => date >= today)

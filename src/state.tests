@@ -2,6 +2,7 @@
 // would notice if a rule were weakened or removed.
 import ../share/evening { evening_at }
 import ./helpers { march }
+import ./rota { Break }
 
 fn a_day(is_published: Bool = false) -> Day {
   Day { evening: evening_at("18:20", 20), is_published }
@@ -12,11 +13,17 @@ fn put_request(edit db: State, person_id: Str, day: Int) {
   db.requests.put((march(day), person_id), Private(person_id, request))
 }
 
-// Today is 2 March. Yesterday's sheet and today's are published.
+fn put_breaks(edit db: State, day: Int, places: [(Str, Size)], limit: Limit = 2) {
+  breaks = places.map(((name, wave)) => Break { person_id: name, wave })
+  db.put_rota(march(day), "front", Rota { limit, breaks })
+}
+
+// Today is 2 March. Yesterday's sheet and today's are published, and Ann goes at sunset today.
 fn sample_state() -> State {
   var sample = State {}
   sample.desks.insert("front", Desk { name: "Front desk", usual_limit: 2 })
   for day in 1..=3 { sample.days.insert(march(day), a_day(is_published: day < 3)) }
+  put_breaks(edit sample, 2, [("ann", 0)])
   sample
 }
 
@@ -53,9 +60,32 @@ test "a day that's over never changes" {
   expect is_allowed("pat", db => db.days.put(march(2), later))
   expect not is_allowed("pat", db => db.days.put(march(1), later))
   expect not is_allowed("pat", db => put_request(edit db, "ann", 1))
+  expect not is_allowed("pat", db => put_breaks(edit db, 1, [("ann", 3)]))
 }
 
 test "only you or a planner can change your request" {
   expect is_allowed("ann", db => put_request(edit db, "ann", 3))
   expect is_only_for_planners(db => put_request(edit db, "bo", 3))
+}
+
+test "a published break changes only through a planner" {
+  expect is_only_for_planners(db => put_breaks(edit db, 2, [("ann", 1)]))
+  expect is_only_for_planners(db => put_breaks(edit db, 2, []))
+  expect is_only_for_planners(db => db.rotas.remove((march(2), "front")))
+  expect is_only_for_planners(db => db.days.put(march(2), a_day(is_published: false)))
+}
+
+test "staff can only add their own break, to a sheet that's published, within its limit" {
+  expect is_allowed("bo", db => put_breaks(edit db, 2, [("ann", 0), ("bo", 0)]))
+  expect not is_allowed("cy", db => put_breaks(edit db, 2, [("ann", 0), ("bo", 0)]))
+  expect not is_allowed("bo", db => put_breaks(edit db, 2, [("ann", 0), ("cy", 0), ("bo", 1)]))
+  expect not is_allowed("bo", db => put_breaks(edit db, 2, [("ann", 0), ("bo", 0)], limit: 3))
+  expect not is_allowed("bo", db => put_breaks(edit db, 3, [("bo", 0)]))
+}
+
+test "a late request never displaces anyone, whoever enters it" {
+  expect not is_allowed(each("bo", "pat"), db => {
+    put_request(edit db, "bo", 2)
+    put_breaks(edit db, 2, [("ann", 1), ("bo", 0)])
+  })
 }

@@ -1,7 +1,9 @@
 // The days that someone can still ask about.
 import time
+import widgets/dialog
 import ../../src/my_breaks { MyDay }
 import ../../src/requests
+import ../../src/rota { Choice }
 import ./choice_buttons { ChoiceButtons }
 import ./wording
 
@@ -32,11 +34,30 @@ pub view ComingDays(days: List<MyDay>, today: time.Date) {
 }
 
 view ComingDay(day: MyDay, name: Str) {
+  fn ask_late(choice: Choice) {
+    detail =
+      "You'll get a free place, and nobody is moved for you. Only a planner can then change it."
+    if await dialog.confirm(
+      "This sheet is already published",
+      detail: detail,
+      accept: "Join the sheet",
+    ) {
+      await Server.requests.ask(day.date, choice)
+    }
+  }
+
   <li>
     <div><b>{name}</b><small>"Sunset {wording.sunset(day.evening)}"</small></div>
     if day.given is some(given) {
       <span class="badge success">"Published"</span>
       <time>{wording.span(day.evening, given.wave)}</time>
+    } else if day.is_published {
+      <button aria-label="Ask late for iftar, {name}" on.click={await ask_late(:iftar)}>
+        "Ask late for iftar"
+      </button>
+      <button class="ghost" aria-label="Go last, {name}" on.click={await ask_late(:later)}>
+        "Go last"
+      </button>
     } else {
       <ChoiceButtons
         about={name}

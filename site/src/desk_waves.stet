@@ -50,6 +50,7 @@ view PlaceText(place: Place) {
     <b>{place.name}</b>
     <div class="reasons screen-only">
       <small>"Has waited {place.waited} min"</small>
+      if place.is_late { <span class="badge">"Late"</span> }
       if place.has_offered { <span class="badge warning">"Offered"</span> }
     </div>
   </div>

@@ -24,7 +24,7 @@ pub view Tonight(day: MyDay, minute: Int, desk_name: Str) {
 }
 
 table without_break(is_published: Bool, has_asked: Bool) -> Str {
-  true  | _     => "You aren't on today's sheet."
+  true  | _     => "You aren't on today's sheet, but you can still ask for a free place."
   false | true  => "You've asked for a break. Your time will be here once the sheet is published."
   false | false => "You haven't asked for a break today."
 }
