@@ -15,6 +15,7 @@
 .person small { display: block }
 .desk-choice { min-width: 11rem }
 .timetable { min-height: 8rem; max-height: 14rem }
+dialog.roomy { width: 40rem }
 .short-form { max-width: 28rem }
 @media print { .screen-only, .shell > header { display: none !important } }
 

@@ -72,6 +72,8 @@ pub fn myself(user: User) -> Subject {
   Subject { id: user.id }
 }
 
+pub fn on_behalf_of(_planner: Planner, person_id: Str) -> Subject { Subject { id: person_id } }
+
 pub fn own_desk(db: State, subject: Subject) -> (Text, Desk)? {
   id = try db.postings.get(subject.id)
   (id, try db.desks.get(id))

@@ -54,6 +54,10 @@ test "nobody at another desk can tell whether someone has a break" with scenario
   })
 }
 
+const only_for_planners = """
+  /_calls/days/* /_calls/desk_requests/* /_calls/desks/* /_calls/people/* /_calls/sheets/*
+  """
+
 // List what a lower role may use after `except`, so that a route that's added later is refused too.
 const only_for_admins = """
   /_calls/people/* except /_calls/people/list /_calls/people/invite /_calls/people/remove
@@ -79,7 +83,7 @@ fn set_up_users(name: Str) -> Customer {
   Customer {
     people: [user],
     staff: [copy admin, copy planner],  // They may see every user's data.
-    staff_only: ["/_calls/people/*", "/_calls/desks/*", "/_calls/days/*", "/_calls/sheets/*"],
+    staff_only: [only_for_planners],
     refused: [(signed_out, "/_calls/account/me"), (planner, only_for_admins)],
     leavers: [(leaver, admin.new_call(Server.people.set_disabled(leaver_id, true)))],
   }

@@ -6,6 +6,7 @@ import server/scenarios { TestClient }
 import ../share/evening { clock }
 import ./account { signed_in }
 import ./days
+import ./desk_requests
 import ./desks { DeskDetails }
 import ./people { invited }
 import ./requests
@@ -53,6 +54,14 @@ pub fn fasting_at(desk_id: Str, name: Str) -> TestClient {
 
 pub fn ask(person: TestClient, day: Int, choice: Choice?) {
   person.send(Server.requests.ask(march(day), choice))
+}
+
+// Adds people who have no accounts, and asks for iftar for each on every day, in this order.
+pub fn Hotel.add_fasting(self, desk_id: Str, names: [Str]) {
+  for name in names {
+    id = @planner.send(Server.people.add_without_account(name, desk_id))
+    @planner.send(Server.desk_requests.ask_for_open_days(id))
+  }
 }
 
 pub fn Hotel.sheet(self, day: Int) -> Sheet { @planner.send(Server.sheets.page(march(day))).sheet }

@@ -15,18 +15,27 @@ export mutation ask(user: User, edit db: State, now: Now, date: time.Date, choic
   set_request(edit db, now, access.myself(user), date, choice)
 }
 
-// Asks for iftar on each day whose sheet isn't out yet, unless the user has already chosen.
 export mutation ask_for_open_days(user: User, edit db: State, now: Now) {
-  me = access.myself(user)
+  fill_open_days(edit db, now, access.myself(user))
+}
+
+// Asks for iftar on each day whose sheet isn't out yet, unless it already has their request.
+pub fn fill_open_days(edit db: State, now: Moment, subject: Subject) {
   today = db.zone.local(now).date
-  for (date, day) in access.own_days(db, me, today) {
-    if date >= today and not day.is_published and access.own_request(db, me, date) is none {
-      set_request(edit db, now, me, date, :iftar)
+  for (date, day) in access.own_days(db, subject, today) {
+    if date >= today and not day.is_published and access.own_request(db, subject, date) is none {
+      set_request(edit db, now, subject, date, :iftar)
     }
   }
 }
 
-fn set_request(edit db: State, now: Moment, subject: Subject, date: time.Date, choice: Choice?) {
+pub fn set_request(
+  edit db: State,
+  now: Moment,
+  subject: Subject,
+  date: time.Date,
+  choice: Choice?,
+) {
   if access.own_desk(db, subject) is none {
     fail calls.forbidden("Only someone who works at a desk can have a break.")
   }

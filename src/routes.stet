@@ -4,6 +4,7 @@ import server/http
 import ./account
 import ./account_mail
 import ./days
+import ./desk_requests
 import ./desks
 import ./my_breaks
 import ./people
@@ -23,6 +24,7 @@ pub fn config() -> http.Config {
 pub fn add(edit router: backend.Router) {
   account.add_routes(edit router)
   days.add_routes(edit router)
+  desk_requests.add_routes(edit router)
   desks.add_routes(edit router)
   my_breaks.add_routes(edit router)
   people.add_routes(edit router)

@@ -1,9 +1,11 @@
 // One desk's part of a sheet, with a card for each wave.
 import ../../share/evening { clock, Wave }
 import ../../src/sheets { DeskSheet, Place, SheetPage }
+import ./requests_dialog { RequestsDialog }
 
 pub view DeskWaves(desk: DeskSheet, page: SheetPage) {
   live waves = desk.places.map(place => place.wave)
+  var is_entering_requests = false
 
   <section class="desk" aria-label={desk.name}>
     <header>
@@ -11,6 +13,15 @@ pub view DeskWaves(desk: DeskSheet, page: SheetPage) {
         <h2>{desk.name}</h2>
         <p>"{desk.limit} may leave at a time"</p>
       </hgroup>
+      if page.sheet.date >= page.now.date {
+        <button
+          class="small screen-only"
+          aria-label="Enter requests at {desk.name}"
+          on.click={@is_entering_requests = true}
+        >
+          "Requests"
+        </button>
+      }
     </header>
     if (@waves.min(), @waves.max()) is (some(first), some(last)) {
       <ol class="waves">
@@ -20,6 +31,9 @@ pub view DeskWaves(desk: DeskSheet, page: SheetPage) {
       <p class="muted">"Nobody here has asked for a break."</p>
     }
   </section>
+  if @is_entering_requests {
+    <RequestsDialog sheet={page.sheet} desk={desk} on.close={@is_entering_requests = false}/>
+  }
 }
 
 view WaveCard(wave: Wave, desk: DeskSheet, page: SheetPage) {

@@ -1,0 +1,58 @@
+// Where a planner enters requests for the people at one desk.
+import icons { Icon }
+import time
+import widgets/dialog
+import widgets/menus { Menu, MenuItem }
+import widgets/toasts
+import ../../src/desk_requests { Colleague }
+import ../../src/sheets { DeskSheet, Sheet }
+import ./choice_buttons { ChoiceButtons }
+
+pub view RequestsDialog(sheet: Sheet, desk: DeskSheet, on.close) {
+  live colleagues = Server.desk_requests.list(sheet.date, desk.id)
+
+  <dialog.Dialog class="roomy" aria-label="Requests" on.close={on.close()}>
+    <div class="stack">
+      <hgroup>
+        <h2>"Requests at {desk.name}"</h2>
+        <p>
+          if sheet.is_published {
+            "A new request gets a free place at once, and nobody is moved for it."
+          } else {
+            "Enter these for anyone who can't do it themselves."
+          }
+        </p>
+      </hgroup>
+      <ul class="list">
+        for colleague in @colleagues else [] {
+          <ColleagueRow colleague={colleague} date={sheet.date}/>
+        }
+      </ul>
+      <div class="row"><button class="end" on.click={on.close()}>"Done"</button></div>
+    </div>
+  </dialog.Dialog>
+}
+
+view ColleagueRow(colleague: Colleague, date: time.Date) {
+  fn ask_for_open_days() {
+    await Server.desk_requests.ask_for_open_days(colleague.id)
+    toasts.show("{colleague.name} has a request on every open day.", kind: :success)
+  }
+
+  <li>
+    <div>{colleague.name}</div>
+    if colleague.has_break {
+      <span class="badge success">"On the sheet"</span>
+    } else {
+      <ChoiceButtons
+        about={colleague.name}
+        chosen={colleague.choice}
+        on.choose={await Server.desk_requests.ask(date, colleague.id, value)}
+      />
+    }
+    <Menu class="ghost icon" aria-label="More for {colleague.name}">
+      view label() { <Icon name={icons.ellipsis}/> }
+      <MenuItem on.click={await ask_for_open_days()}>"Iftar on all open days"</MenuItem>
+    </Menu>
+  </li>
+}
