@@ -7,7 +7,7 @@ import ./access
 import ./rota { Choice }
 import ./state { State }
 
-pub data MyBreak { wave: Wave, desk_name: Text }
+pub data MyBreak { wave: Wave, moved_from: Wave?, desk_name: Text }
 
 pub data MyDay {
   key date: time.Date,
@@ -38,5 +38,5 @@ export query overview(user: User, db: State, now: Now) -> Overview? {
 fn my_break(db: State, me: access.Subject, date: time.Date) -> MyBreak? {
   (desk_id, given) = try access.own_break(db, me, date)
   desk = db.desks.get(desk_id) else panic("a desk that has breaks is never removed")
-  MyBreak { wave: given.wave, desk_name: desk.name }
+  MyBreak { wave: given.wave, moved_from: given.moved_from, desk_name: desk.name }
 }

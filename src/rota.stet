@@ -7,7 +7,8 @@ pub type Limit = Int where 1 <= it <= 999, "Enter a number from 1 to 999."
 // Staff ask for a break at iftar, or offer to go later.
 pub type Choice = iftar | later
 
-pub data Break { person_id: Text, wave: Wave, is_late: Bool = false }
+// `moved_from` is the wave that it had before a planner last moved it.
+pub data Break { person_id: Text, wave: Wave, is_late: Bool = false, moved_from: Wave? = none }
 
 // No wave takes more people than the limit. A Rota that breaks that can't be made, or loaded.
 pub data Rota { limit: Limit, breaks: List<Break> = [] } where keeps_limit(@breaks, @limit)
@@ -108,4 +109,31 @@ pub fn Rota.extends(self, earlier: Rota) -> Bool {
   @limit == earlier.limit
     and @breaks.size >= earlier.breaks.size
     and @breaks[..earlier.breaks.size] == earlier.breaks
+}
+
+// ## A planner's changes
+
+// This is none if a wave would be over the limit.
+pub fn with_limit(breaks: [Break], limit: Limit) -> Rota? {
+  if keeps_limit(breaks, limit) { Rota { limit, breaks } } else { none }
+}
+
+// `moves` has each person's new wave. A swap is two moves, which are made together.
+pub fn Rota.with_moves(self, moves: Map<Text, Wave>) -> Rota? {
+  claim if result is some(changed) {
+    changed.breaks.size == @breaks.size and every i, before in @breaks {
+      changed.breaks[i].person_id == before.person_id
+        and changed.breaks[i].wave == (moves.get(before.person_id) else before.wave)
+    }
+  }
+
+  with_limit(@breaks.map(it => it.moved_to(moves.get(it.person_id) else it.wave)), @limit)
+}
+
+fn Break.moved_to(self, wave: Wave) -> Break {
+  if wave == @wave { self } else { Break { ..self, wave, moved_from: @wave } }
+}
+
+pub fn Rota.without(self, person_id: Str) -> Rota {
+  Rota { limit: @limit, breaks: @breaks.filter(it => it.person_id != person_id) }
 }

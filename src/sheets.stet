@@ -21,6 +21,7 @@ pub data Place {
   has_offered: Bool,
   waited: Int,
   is_late: Bool,
+  is_moved: Bool,
 }
 
 pub data DeskSheet { key id: Text, name: Text, limit: Limit, places: List<Place> }
@@ -141,6 +142,7 @@ fn describe(
         has_offered: candidate.choice is :later,
         waited: candidate.waited,
         is_late: taken.is_late,
+        is_moved: taken.moved_from is not none,
       }
     }),
   })

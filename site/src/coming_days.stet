@@ -49,7 +49,11 @@ view ComingDay(day: MyDay, name: Str) {
   <li>
     <div><b>{name}</b><small>"Sunset {wording.sunset(day.evening)}"</small></div>
     if day.given is some(given) {
-      <span class="badge success">"Published"</span>
+      if given.moved_from is none {
+        <span class="badge success">"Published"</span>
+      } else {
+        <span class="badge warning">"Moved"</span>
+      }
       <time>{wording.span(day.evening, given.wave)}</time>
     } else if day.is_published {
       <button aria-label="Ask late for iftar, {name}" on.click={await ask_late(:iftar)}>

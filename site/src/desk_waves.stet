@@ -1,6 +1,7 @@
 // One desk's part of a sheet, with a card for each wave.
 import ../../share/evening { clock, Wave }
 import ../../src/sheets { DeskSheet, Place, SheetPage }
+import ./break_menu { BreakMenu }
 import ./requests_dialog { RequestsDialog }
 
 pub view DeskWaves(desk: DeskSheet, page: SheetPage) {
@@ -49,7 +50,12 @@ view WaveCard(wave: Wave, desk: DeskSheet, page: SheetPage) {
     </h3>
     <ul>
       for place in @places {
-        <li class="place"><PlaceText place={place}/></li>
+        <li class="place">
+          <PlaceText place={place}/>
+          if page.sheet.is_published and page.sheet.date >= page.now.date {
+            <BreakMenu place={place} desk={desk} page={page}/>
+          }
+        </li>
       }
       if @places.size < desk.limit {
         <li class="free">{(desk.limit - @places.size).with_noun("free place", "free places")}</li>
@@ -65,6 +71,7 @@ view PlaceText(place: Place) {
     <div class="reasons screen-only">
       <small>"Has waited {place.waited} min"</small>
       if place.is_late { <span class="badge">"Late"</span> }
+      if place.is_moved { <span class="badge primary">"Moved"</span> }
       if place.has_offered { <span class="badge warning">"Offered"</span> }
     </div>
   </div>

@@ -9,7 +9,7 @@
   color: white;
 }
 .words { display: grid; flex: 1 1 20rem; justify-items: start; gap: .75rem; padding-block: clamp(1.25rem, 4vw, 2.25rem) }
-.where { color: var(--sun); font-weight: 550 }
+.where, .moved { color: var(--sun); font-weight: 550 }
 .news { font-size: 1.05rem }
 h1 { font-size: 1.35rem; font-weight: 500 }
 time { display: block; font-size: clamp(2.75rem, 9vw, 4.25rem); font-weight: 600; line-height: 1.1 }

@@ -14,6 +14,9 @@ pub view Tonight(day: MyDay, minute: Int, desk_name: Str) {
         <p class="news">
           "{wording.wait(@evening.wait_for(given.wave))}. {countdown(@evening, given.wave, minute)}"
         </p>
+        if given.moved_from is some(wave) {
+          <p class="moved">"The planner moved this from {clock(@evening.start_of(wave))}."</p>
+        }
       } else {
         <h1>"Sunset " <time>{wording.sunset(@evening)}</time></h1>
         <p class="news">{without_break(day.is_published, has_asked: day.choice is not none)}</p>

@@ -1,0 +1,79 @@
+// The menu with which a planner changes one published break.
+import calls { Seen }
+import icons { Icon }
+import widgets/dialog
+import widgets/menus { Menu, MenuItem, Submenu }
+import ../../share/evening { clock, Wave }
+import ../../src/changes { Slot }
+import ../../src/sheets { DeskSheet, Place, Sheet, SheetPage }
+
+pub view BreakMenu(place: Place, desk: DeskSheet, page: SheetPage) {
+  live seen = as_seen(page.sheet, place)
+  live targets = waves_with_room(page, desk).filter(wave => wave != place.wave)
+  live partners =
+    desk.places.filter(other => other.wave != place.wave).sorted_by(other => other.wave)
+
+  fn remove() {
+    if await dialog.confirm(
+      "Take {place.name} off the sheet?",
+      detail: "Nobody else's time changes.",
+      accept: "Take off",
+      is_destructive: true,
+    ) {
+      await Server.changes.remove(@seen)
+    }
+  }
+
+  <Menu class="ghost icon screen-only" aria-label="Change the break of {place.name}">
+    view label() { <Icon name={icons.ellipsis_vertical}/> }
+    <Submenu disabled={@targets.is_empty()}>
+      view label() { "Move to" }
+      for wave in @targets {
+        <MenuItem on.click={await Server.changes.move(@seen, wave)}>
+          {wave_name(page, wave)}
+        </MenuItem>
+      }
+    </Submenu>
+    <Submenu disabled={@partners.is_empty()}>
+      view label() { "Swap with" }
+      for other in @partners {
+        <MenuItem on.click={await Server.changes.swap(@seen, as_seen(page.sheet, other))}>
+          "{other.name}, {wave_name(page, other.wave)}"
+        </MenuItem>
+      }
+    </Submenu>
+    <MenuItem on.click={await remove()}>"Take off the sheet…"</MenuItem>
+  </Menu>
+}
+
+fn as_seen(sheet: Sheet, place: Place) -> Seen<Slot> {
+  Seen.of(Slot {
+    date: sheet.date,
+    evening: sheet.evening,
+    person_id: place.person_id,
+    wave: place.wave,
+  })
+}
+
+// This goes one wave past those in use, or further if that one has already left.
+fn waves_with_room(page: SheetPage, desk: DeskSheet) -> List<Wave> {
+  evening = page.sheet.evening
+  last_in_use = desk.places.map(place => place.wave).max() else 0
+  last = max(last_in_use + 1, evening.next_wave(page.now.minutes_into(page.sheet.date)))
+  var waves = List<Wave>()
+  for wave in 0..min(last + 1, evening.wave_count()) {
+    if desk.places.count(place => place.wave == wave) < desk.limit { waves.push(wave) }
+  }
+
+  waves
+}
+
+// A wave that has left is still offered, so that the planner can record what really happened.
+fn wave_name(page: SheetPage, wave: Wave) -> Text {
+  start = page.sheet.evening.start_of(wave)
+  if start < page.now.minutes_into(page.sheet.date) {
+    "{clock(start)} (has left)"
+  } else {
+    clock(start)
+  }
+}

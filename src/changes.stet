@@ -1,0 +1,66 @@
+// What a planner can do to a break once it's published.
+import calls { Seen }
+import time
+import server/backend { Now }
+import ../share/evening { Evening, Wave }
+import ./access
+import ./days
+import ./roles { Planner }
+import ./sheets
+import ./state { State }
+
+// A break as the planner saw it. Another planner may have changed it since.
+pub data Slot { date: time.Date, evening: Evening, person_id: Text, wave: Wave }
+
+export mutation move(planner: Planner, edit db: State, now: Now, seen: Seen<Slot>, wave: Wave) {
+  desk_id = desk_of(db, planner, now, seen)
+  save_moves(edit db, planner, seen.value, desk_id, [(seen.value.person_id, wave)])
+}
+
+export mutation swap(
+  planner: Planner,
+  edit db: State,
+  now: Now,
+  seen: Seen<Slot>,
+  other: Seen<Slot>,
+) {
+  (first, second) = (seen.value, other.value)
+  desk_id = desk_of(db, planner, now, seen)
+  if desk_of(db, planner, now, other) != desk_id or first.date != second.date {
+    fail calls.invalid("Two breaks can only be swapped if they're at one desk on one day.")
+  }
+
+  moves = [(first.person_id, second.wave), (second.person_id, first.wave)]
+  save_moves(edit db, planner, first, desk_id, moves)
+}
+
+// Takes someone off the sheet, along with their request. Nobody moves up.
+export mutation remove(planner: Planner, edit db: State, now: Now, seen: Seen<Slot>) {
+  Slot { date, person_id, .. } = seen.value
+  desk_id = desk_of(db, planner, now, seen)
+  db.put_rota(date, desk_id, access.desk_rota(db, planner, date, desk_id).without(person_id))
+  db.requests.remove((date, person_id))
+}
+
+// Returns the break's desk, as long as the break is still as it was seen.
+fn desk_of(db: State, planner: Planner, now: Moment, seen: Seen<Slot>) -> Text {
+  Slot { date, person_id, .. } = seen.value
+  day = days.open_day(db, now, date)
+  (desk_id, saved) = access.own_break(db, access.on_behalf_of(planner, person_id), date)
+    else fail calls.invalid("That break is no longer on a published sheet.")
+
+  seen.check_unchanged(
+    Slot { date, evening: day.evening, person_id, wave: saved.wave },
+    message: "That break has changed since you looked. Check the sheet, and try again.",
+  )
+
+  desk_id
+}
+
+fn save_moves(edit db: State, planner: Planner, slot: Slot, desk_id: Str, moves: [(Text, Wave)]) {
+  changed = access.desk_rota(db, planner, slot.date, desk_id).with_moves(Map.of(moves, it => it))
+    else fail calls.invalid("That wave is full. Swap with someone who is in it instead.")
+
+  sheets.check_ends_by_midnight(slot.evening, changed)
+  db.put_rota(slot.date, desk_id, changed)
+}

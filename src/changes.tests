@@ -1,0 +1,101 @@
+import tasks
+import test_tabs { css, role }
+import server/scenarios { becomes_true, wait }
+import ./helpers { ask, fasting_at, Hotel, march, open_hotel, refusal, staff_at }
+import ./main { play }
+import ./requests
+
+pub fn slot(hotel: Hotel, name: Str, day: Int = 1) -> Seen<Slot> {
+  place = hotel.place(day, name)
+  Seen.of(Slot {
+    date: march(day),
+    evening: hotel.sheet(day).evening,
+    person_id: place.person_id,
+    wave: place.wave,
+  })
+}
+
+test "a planner swaps, removes and moves, and the person is told" with scenarios, test_tabs {
+  play(() => {
+    hotel = open_hotel()
+    phone = fasting_at(hotel.spa, "ann").open_tab("/")
+    hotel.add_fasting(hotel.spa, ["bo", "cy"])
+    hotel.publish(1)
+    tab = hotel.planner.open_tab("/days/2027-03-01")
+    for step in ["Change the break of ann", "Swap with", "cy, 19:00"] { tab.click(step) }
+    expect hotel.times(1) == "cy 18:20, bo 18:40, ann 19:00"
+    expect becomes_true(5s, () => phone.is_visible("The planner moved this from 18:20."))
+    expect phone.texts(css("h1")) == ["Your break 19:00–19:20"]
+
+    for step in ["Change the break of bo", "Take off the sheet…", "Take off"] { tab.click(step) }
+    expect hotel.times(1) == "cy 18:20, ann 19:00"
+
+    for step in ["Change the break of ann", "Move to"] { tab.click(step) }
+    expect tab.texts(role(:menuitem)).filter(text => text.has(':')) == ["18:40", "19:20"]
+    tab.click(role(:menuitem, name: "18:40"))
+    expect hotel.times(1) == "cy 18:20, ann 18:40"
+    expect tab.texts(css(".place .badge")) == ["Moved", "Moved"]
+    expect ["ann", "bo", "cy"].map(name => hotel.place(2, name).waited) == [20, 0, 0]
+  })
+}
+
+test "a move can't overfill a wave, pass midnight or cross desks or days" with scenarios {
+  play(() => {
+    hotel = open_hotel()
+    hotel.add_fasting(hotel.spa, ["ann", "bo"])
+    hotel.add_fasting(hotel.kitchen, ["cy"])
+    hotel.publish(1)
+    hotel.publish(2)
+    (planner, bo) = (hotel.planner, slot(hotel, "bo"))
+    expect refusal(planner, Server.changes.move(bo, 0)).starts_with("That wave is full.")
+    for wave in [17, 1 << 50] {
+      expect refusal(planner, Server.changes.move(bo, wave)).contains("past midnight")
+    }
+
+    for other in [slot(hotel, "cy"), slot(hotel, "ann", day: 2)] {
+      expect refusal(planner, Server.changes.swap(bo, other)).contains("at one desk on one day")
+    }
+
+    expect refusal(planner, Server.changes.remove(slot(hotel, "bo", day: 3)))
+      .contains("no longer on a published sheet")
+    expect hotel.times(1) == "ann 18:20, bo 18:40, cy 18:20"
+  })
+}
+
+test "a change is refused from staff, from a stale screen, and after midnight" with scenarios {
+  play(() => {
+    hotel = open_hotel()
+    ann = fasting_at(hotel.spa, "ann")
+    hotel.add_fasting(hotel.spa, ["bo"])
+    hotel.publish(1)
+    (stale, bo) = (slot(hotel, "ann"), slot(hotel, "bo"))
+    change = each(
+      Server.changes.move(stale, 3),
+      Server.changes.swap(bo, stale),
+      Server.changes.remove(stale),
+    )
+    expect ann.send(change) fails e and e.kind is :forbidden
+
+    hotel.planner.send(Server.changes.move(stale, 2))
+    expect refusal(hotel.planner, change).starts_with("That break has changed since you looked.")
+    wait(11h)
+    expect refusal(hotel.planner, change) == "That day is over, so it can't change."
+  })
+}
+
+test "a planner and a late request race for a free place, and one of them gets it" with scenarios {
+  play(() => {
+    hotel = open_hotel()
+    hotel.add_fasting(hotel.spa, ["ann", "bo"])
+    cy = staff_at(hotel.spa, "cy")
+    hotel.publish(1)
+    hotel.planner.send(Server.changes.remove(slot(hotel, "ann")))
+    racing = [
+      hotel.planner.new_call(Server.changes.move(slot(hotel, "bo"), 0)),
+      cy.new_call(Server.requests.ask(march(1), :iftar)),
+    ]
+
+    simulate(only: [], () => { _ = tasks.map_index(2, i => racing[i].send()) })
+    expect hotel.times(1) is "bo 18:20, cy 18:40" | "cy 18:20, bo 18:40"
+  })
+}
