@@ -4,6 +4,7 @@ import server/http
 import ./account
 import ./account_mail
 import ./changes
+import ./day_settings
 import ./days
 import ./desk_requests
 import ./desks
@@ -25,6 +26,7 @@ pub fn config() -> http.Config {
 pub fn add(edit router: backend.Router) {
   account.add_routes(edit router)
   changes.add_routes(edit router)
+  day_settings.add_routes(edit router)
   days.add_routes(edit router)
   desk_requests.add_routes(edit router)
   desks.add_routes(edit router)

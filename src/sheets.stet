@@ -43,7 +43,7 @@ export query page(planner: Planner, db: State, now: Now, date: time.Date) -> She
   dates = season.map(it => it.0)
   drafts = season.filter(it => not it.1.is_published).map(it => it.0)
   SheetPage {
-    sheet: describe(db, planner, date, day, rotas_for(db, planner, now, date, day)),
+    sheet: current(db, planner, now, date, day),
     now: local,
     previous: dates.last_where(other => other < date),
     next: dates.first_where(other => other > date),
@@ -77,6 +77,10 @@ pub fn check_ends_by_midnight(evening: Evening, checked: Rota) {
       "The waves would run past midnight. Shorten the break, or let more leave together."
     )
   }
+}
+
+pub fn current(db: State, planner: Planner, now: Moment, date: time.Date, day: Day) -> Sheet {
+  describe(db, planner, date, day, rotas_for(db, planner, now, date, day))
 }
 
 // The published or drafted rota of each desk that has people or breaks, by the desk's id.

@@ -1,12 +1,12 @@
 // One desk's part of a sheet, with a card for each wave.
 import ../../share/evening { clock, Wave }
-import ../../src/sheets { DeskSheet, Place, SheetPage }
+import ../../src/sheets { DeskSheet, Place, Sheet, SheetPage }
 import ./break_menu { BreakMenu }
+import ./day_menu { LimitEditor }
 import ./requests_dialog { RequestsDialog }
 
 pub view DeskWaves(desk: DeskSheet, page: SheetPage) {
   live waves = desk.places.map(place => place.wave)
-  var is_entering_requests = false
 
   <section class="desk" aria-label={desk.name}>
     <header>
@@ -14,15 +14,7 @@ pub view DeskWaves(desk: DeskSheet, page: SheetPage) {
         <h2>{desk.name}</h2>
         <p>"{desk.limit} may leave at a time"</p>
       </hgroup>
-      if page.sheet.date >= page.now.date {
-        <button
-          class="small screen-only"
-          aria-label="Enter requests at {desk.name}"
-          on.click={@is_entering_requests = true}
-        >
-          "Requests"
-        </button>
-      }
+      if page.sheet.date >= page.now.date { <DeskButtons desk={desk} sheet={page.sheet}/> }
     </header>
     if (@waves.min(), @waves.max()) is (some(first), some(last)) {
       <ol class="waves">
@@ -32,9 +24,30 @@ pub view DeskWaves(desk: DeskSheet, page: SheetPage) {
       <p class="muted">"Nobody here has asked for a break."</p>
     }
   </section>
-  if @is_entering_requests {
-    <RequestsDialog sheet={page.sheet} desk={desk} on.close={@is_entering_requests = false}/>
-  }
+}
+
+view DeskButtons(desk: DeskSheet, sheet: Sheet) {
+  var is_asking = false
+  var is_setting_limit = false
+
+  <div class="row screen-only">
+    <button class="small" aria-label="Enter requests at {desk.name}" on.click={@is_asking = true}>
+      "Requests"
+    </button>
+    <button
+      class="small"
+      aria-label="Change the limit at {desk.name}"
+      on.click={@is_setting_limit = true}
+    >
+      "Limit"
+    </button>
+    if @is_asking {
+      <RequestsDialog sheet={sheet} desk={desk} on.close={@is_asking = false}/>
+    }
+    if @is_setting_limit {
+      <LimitEditor date={sheet.date} desk={desk} on.close={@is_setting_limit = false}/>
+    }
+  </div>
 }
 
 view WaveCard(wave: Wave, desk: DeskSheet, page: SheetPage) {

@@ -6,6 +6,7 @@ import widgets/dialog
 import widgets/toasts
 import ../../share/evening { clock }
 import ../../src/sheets { Sheet, SheetPage }
+import ./day_menu { DayMenu }
 import ./desk_waves { DeskWaves }
 import ./layout { Shell }
 import ./wording
@@ -31,6 +32,7 @@ view SheetScreen(date: time.Date) at "/days/{date}" in Shell {
     </hgroup>
     <div class="row screen-only">
       <DayLinks page={@page}/>
+      if not @is_over { <DayMenu page={@page}/> }
       if @sheet.is_published {
         <button on.click={Window.print()}><Icon name={icons.printer}/>"Print"</button>
       } else if not @is_over {

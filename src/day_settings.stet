@@ -1,0 +1,101 @@
+// What a planner can change about a whole day.
+import calls { Edit, Seen }
+import time
+import server/backend { Now }
+import ../share/evening { Evening }
+import ./access
+import ./days
+import ./roles { Planner }
+import ./rota { Limit, Rota }
+import ./sheets
+import ./sheets { Sheet }
+import ./state { Day, State }
+
+// Everyone on a published sheet keeps their wave, so their times move with the sunset.
+export mutation set_evening(
+  planner: Planner,
+  edit db: State,
+  now: Now,
+  date: time.Date,
+  change: Edit<Evening>,
+) -> Evening {
+  day = days.open_day(db, now, date)
+  evening = change.over(day.evening)
+  if evening.break_minutes != day.evening.break_minutes and is_under_way(db, now, date, day) {
+    fail calls.invalid("The breaks have begun, so their length can't change.")
+  }
+
+  for (desk_id, _) in access.desks(db, planner) {
+    sheets.check_ends_by_midnight(evening, access.desk_rota(db, planner, date, desk_id))
+  }
+
+  db.days.put(date, Day { ..day, evening })
+  evening
+}
+
+// Sets how many may leave a desk together, for this day alone.
+export mutation set_limit(
+  planner: Planner,
+  edit db: State,
+  now: Now,
+  date: time.Date,
+  desk_id: Text,
+  change: Edit<Limit>,
+) -> Limit {
+  day = days.open_day(db, now, date)
+  saved = access.desk_rota(db, planner, date, desk_id)
+  limit = change.over(saved.limit)
+  if day.is_published {
+    changed = rota.with_limit(saved.breaks, limit)
+      else fail calls.invalid("A published wave has more people than that. Move them first.")
+    db.put_rota(date, desk_id, changed)
+  } else {
+    set_draft_limit(edit db, planner, date, desk_id, limit)
+  }
+
+  limit
+}
+
+// A draft that has the desk's usual limit goes on following it.
+fn set_draft_limit(edit db: State, planner: Planner, date: time.Date, desk_id: Str, limit: Limit) {
+  if limit == access.desk(db, planner, desk_id).usual_limit {
+    db.rotas.remove((date, desk_id))
+  } else {
+    db.put_rota(date, desk_id, Rota { limit })
+  }
+}
+
+// Makes a published sheet a draft again. Its requests stay, and are arranged afresh.
+export mutation take_back(planner: Planner, edit db: State, now: Now, seen: Seen<Sheet>) {
+  date = seen.value.date
+  day = days.open_day(db, now, date)
+  if is_under_way(db, now, date, day) {
+    fail calls.invalid("The breaks have begun, so they can only be changed one at a time.")
+  }
+
+  seen.check_unchanged(sheets.current(db, planner, now, date, day))
+  for (desk_id, _) in access.desks(db, planner) {
+    limit = access.desk_rota(db, planner, date, desk_id).limit
+    set_draft_limit(edit db, planner, date, desk_id, limit)
+  }
+
+  db.days.put(date, Day { ..day, is_published: false })
+}
+
+// For when the moon is sighted a day earlier or later than the timetable expected.
+export mutation remove(_: Planner, edit db: State, now: Now, date: time.Date) {
+  if days.open_day(db, now, date).is_published {
+    fail calls.invalid("That day's sheet has been published. Take it back first.")
+  }
+
+  for (_, person_id) in db.requests.all().under(date).keys() {
+    db.requests.remove((date, person_id))
+  }
+
+  for (_, desk_id) in db.rotas.all().under(date).keys() { db.rotas.remove((date, desk_id)) }
+  db.days.remove(date)
+}
+
+fn is_under_way(db: State, now: Moment, date: time.Date, day: Day) -> Bool {
+  day.is_published and db.zone.local(now).minutes_into(date) >= day.evening.start_of(0)
+}
