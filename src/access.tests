@@ -56,7 +56,7 @@ test "nobody at another desk can tell whether someone has a break" with scenario
 
 const only_for_planners = """
   /_calls/days/* /_calls/desk_requests/* /_calls/desks/* /_calls/people/* /_calls/sheets/*
-  /_calls/changes/* /_calls/day_settings/*
+  /_calls/changes/* /_calls/day_settings/* /_calls/waiting/*
   """
 
 // List what a lower role may use after `except`, so that a route that's added later is refused too.

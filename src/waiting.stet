@@ -1,6 +1,9 @@
 // How many minutes each person has waited.
+import fields
 import time
+import server/backend { Now }
 import ./access
+import ./account
 import ./roles { Planner }
 import ./state { Day, State }
 
@@ -27,4 +30,37 @@ pub fn minutes_before(db: State, planner: Planner, date: time.Date) -> Map<Text,
   }
 
   totals
+}
+
+pub data Tally {
+  key id: Text,
+  name: Text,
+  desk_name: Text,
+  breaks: Int,
+  at_sunset: Int,
+  minutes: Int,
+}
+
+pub Tally is fields.Fields
+
+// Everyone who has a desk, with their share of this Ramadan's published sheets.
+export query tallies(planner: Planner, db: State, now: Now) -> List<Tally> {
+  season = access.days(db, planner, db.zone.local(now).date)
+  by_day = season.map(((date, day)) => minutes_on(db, planner, date, day))
+  var found = List<Tally>()
+  for (desk_id, desk) in access.desks(db, planner) {
+    for id in access.people_at(db, planner, desk_id) {
+      waits = by_day.filter_map(minutes => copy minutes.get(id))
+      found.push(Tally {
+        id,
+        name: account.name_of(db, id),
+        desk_name: desk.name,
+        breaks: waits.size,
+        at_sunset: waits.count(minutes => minutes == 0),
+        minutes: waits.sum(),
+      })
+    }
+  }
+
+  found
 }

@@ -67,6 +67,9 @@ view PlannerLinks() {
     <a href="/days" aria-current={if @section == "days" { "page" }}>
       <Icon name={icons.calendar_days}/>"Sheets"
     </a>
+    <a href="/waiting" aria-current={if @section == "waiting" { "page" }}>
+      <Icon name={icons.hourglass}/>"Waiting"
+    </a>
     <a href="/desks" aria-current={if @section == "desks" { "page" }}>
       <Icon name={icons.concierge_bell}/>"Desks"
     </a>

@@ -1,0 +1,35 @@
+// The planner's table of who has waited how long.
+import extra/data_table { DataTable }
+import ../../src/waiting
+import ./layout { Shell }
+import ./minutes_bar { MinutesBar }
+
+view WaitingScreen() at "/waiting" in Shell {
+  live tallies = await Server.waiting.tallies()
+  live longest = @tallies.map(tally => tally.minutes).max() else 0
+  live columns = [
+    data_table.column("name", "Name"),
+    data_table.column("desk_name", "Desk", filter: true),
+    data_table.column("breaks", "Breaks"),
+    data_table.column("at_sunset", "At sunset"),
+    data_table.column("minutes", "Waited", width: 340),
+  ]
+  live table = data_table.table(@tallies, tally => tally.id, @columns, default_sort: "-minutes")
+
+  <title>"Waiting"</title>
+  <header>
+    <hgroup>
+      <h1>"Waiting"</h1>
+      <p>"Minutes from sunset to each break, over all of this Ramadan's published sheets."</p>
+    </hgroup>
+  </header>
+  <DataTable table={@table} label="Waiting" empty="Nobody works at a desk yet.">
+    view cell(tally, field) {
+      if field == "minutes" {
+        <MinutesBar minutes={tally.minutes} longest={@longest}/>
+      } else {
+        {@table.cell_text(tally, field)}
+      }
+    }
+  </DataTable>
+}
