@@ -1,7 +1,7 @@
 import test_tabs { css }
 import server/scenarios { wait }
 import ./account { signed_in }
-import ./helpers { march, refusal }
+import ./helpers { march, open_hotel, refusal }
 import ./main { play }
 
 test "a planner pastes a timetable, and each sunset lands on its own day"
@@ -51,5 +51,25 @@ test "today follows the clock that the planner chooses" with scenarios, test_tab
     tab.click("The hotel's clock")
     tab.click(Zone.arabia.label)
     expect tab.texts(css(".date")) == ["Today", "Tue 2 Mar"]
+  })
+}
+
+test "a planner's first screen leads to the next sheet to publish" with scenarios, test_tabs {
+  play(() => {
+    tab = signed_in("admin").open_tab("/")
+    expect tab.texts(css(".card h2")) == ["0 desks", "0 people at desks", "0 days to come"]
+    expect tab.is_visible("No sheet is waiting to be published")
+    tab.close()
+
+    hotel = open_hotel()
+    hotel.add_fasting(hotel.spa, ["ann", "bo", "cy"])
+    hotel.publish(2)
+    wait(11h)
+    home = hotel.planner.open_tab("/")
+    expect home.texts(css(".card h2")) == ["2 desks", "3 people at desks", "2 days to come"]
+    expect home.texts(css("h1")) == ["Next to publish Wed 3 Mar"] and home.is_visible("18:21")
+    expect home.attribute("Today's sheet", "href") == "/days/2027-03-02"
+    home.click("Check the draft")
+    expect home.address() == "/days/2027-03-03"
   })
 }

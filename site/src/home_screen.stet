@@ -1,13 +1,16 @@
 // The first screen, where everyone asks for breaks and sees their own.
 import icons { Icon }
+import ../../src/account
 import ../../src/my_breaks
 import ./coming_days { ComingDays }
 import ./earlier_days { EarlierDays }
 import ./layout { Shell }
+import ./planner_home { PlannerHome }
 import ./tonight { Tonight }
 
 view HomeScreen() at "/" in Shell {
   live overview = await Server.my_breaks.overview()
+  live me = await Server.account.me()
 
   if @overview is some(mine) {
     <title>"My breaks"</title>
@@ -19,6 +22,8 @@ view HomeScreen() at "/" in Shell {
       <ComingDays days={mine.days.filter(day => day.date >= today)} today={today}/>
       <EarlierDays days={mine.days.filter(day => day.date < today)}/>
     </div>
+  } else if @me.is_planner {
+    <PlannerHome/>
   } else {
     <div class="empty">
       <Icon name={icons.moon_star}/>
