@@ -25,12 +25,23 @@ fn headcount(breaks: [Break], wave: Wave) -> Int { breaks.count(it => it.wave ==
 
 // ## Arranging the waves
 
-// Someone who has asked for a break. `waited` is their minutes on earlier days.
-pub data Candidate { person_id: Text, choice: Choice, waited: Size, asked_at: Moment }
+// Someone's earlier days: the minutes that they waited, their breaks, and how many of those were at
+// sunset.
+pub data History { waited: Size = 0, breaks: Size = 0, at_sunset: Size = 0 }
+
+pub fn History.add(edit self, minutes: Size) {
+  @waited += minutes
+  @breaks += 1
+  if minutes == 0 { @at_sunset += 1 }
+}
+
+// Someone who has asked for a break.
+pub data Candidate { person_id: Text, choice: Choice, history: History, asked_at: Moment }
 
 spec fn deserves_earlier(a: Candidate, b: Candidate) -> Bool {
   if a.choice != b.choice { return a.choice is :iftar }
-  if a.waited != b.waited { return a.waited > b.waited }
+  if a.history.waited != b.history.waited { return a.history.waited > b.history.waited }
+  if a.history.at_sunset != b.history.at_sunset { return a.history.at_sunset < b.history.at_sunset }
   a.asked_at < b.asked_at
 }
 
@@ -41,7 +52,9 @@ fn in_turn(candidates: [Candidate]) -> List<Candidate> {
     every i in 0..j { not deserves_earlier(result[j], result[i]) }
   }
 
-  candidates.sorted_by(it => (it.choice is :later, -it.waited, it.asked_at))
+  candidates.sorted_by(
+    it => (it.choice is :later, -it.history.waited, it.history.at_sunset, it.asked_at)
+  )
 }
 
 // Fills each wave in turn, beginning with `first_wave`.

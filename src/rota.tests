@@ -4,7 +4,12 @@ fn candidate(
   choice: Choice = :iftar,
   asked_after: Duration = 0s,
 ) -> Candidate {
-  Candidate { person_id: name, choice, waited, asked_at: Moment.epoch() + asked_after }
+  Candidate {
+    person_id: name,
+    choice,
+    history: History { waited },
+    asked_at: Moment.epoch() + asked_after,
+  }
 }
 
 fn waves(rota: Rota) -> Text { rota.breaks.map(it => "{it.person_id}:{it.wave}").join(" ") }
@@ -23,22 +28,27 @@ test "those who have waited most go first, and offers to go later come last" {
   expect waves(arrange([], 2, 0)) == ""
 }
 
-test "a tie goes to whoever asked first" {
-  candidates = [candidate("ann", 20, asked_after: 1s), candidate("bo", 20)]
+test "a tie goes to whoever has had fewer breaks at sunset, and then to whoever asked first" {
+  var candidates: List<Candidate> = [candidate("ann", 20, asked_after: 1s), candidate("bo", 20)]
   expect waves(arrange(candidates, 1, 0)) == "bo:0 ann:1"
+  candidates[1].history.add(0)
+  expect waves(arrange(candidates, 1, 0)) == "ann:0 bo:1"
 }
 
-test "over a month, nobody waits more than one evening's longest wait beyond anyone else" {
-  (people, limit) = (each(1..=9), each(1..=4))
-  var waited = List.filled(people, 0)
+test "over a month the minutes stay within one evening's wait, and everyone gets a sunset" {
+  (people, limit) = (each(1..=12), each(1..=4))
+  var team = List.filled_by(people, i => candidate("{i}", 0))
   for _ in 0..30 {
-    rota = arrange(List.filled_by(people, i => candidate("{i}", waited[i])), limit, 0)
+    rota = arrange(team, limit, 0)
     for taken in rota.breaks {
-      waited[taken.person_id.to_int() else never] += taken.wave * 20
+      team[taken.person_id.to_int() else never].history.add(taken.wave * 20)
     }
 
+    waited = team.map(it => it.history.waited)
     expect (waited.max() else 0) - (waited.min() else 0) <= (people - 1) / limit * 20
   }
+
+  expect team.all(it => it.history.at_sunset > 0)
 }
 
 fn rota_of(limit: Limit, places: [(Str, Wave)]) -> Rota {

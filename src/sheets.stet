@@ -9,7 +9,7 @@ import ./access
 import ./account
 import ./days
 import ./roles { Planner }
-import ./rota { Candidate, Limit, Rota }
+import ./rota { Candidate, History, Limit, Rota }
 import ./state { Day, State }
 import ./waiting
 
@@ -111,13 +111,13 @@ fn rotas_for(
 }
 
 fn candidates(db: State, planner: Planner, date: time.Date) -> Map<Text, Candidate> {
-  waited = waiting.minutes_before(db, planner, date)
+  histories = waiting.histories_before(db, planner, date)
   var found = Map<Text, Candidate>()
   for person_id, request in access.requests(db, planner, date) {
     found[person_id] = Candidate {
       person_id,
       choice: request.choice,
-      waited: waited.get(person_id) else 0,
+      history: histories.get(person_id) else History {},
       asked_at: request.asked_at,
     }
   }
@@ -144,7 +144,7 @@ fn describe(
         name: account.name_of(db, taken.person_id),
         wave: taken.wave,
         has_offered: candidate.choice is :later,
-        waited: candidate.waited,
+        waited: candidate.history.waited,
         is_late: taken.is_late,
         is_moved: taken.moved_from is not none,
       }

@@ -17,7 +17,7 @@ test "those who have waited most on earlier days go first, from each day's own s
     hotel.publish(2)
     expect hotel.times(1) == "ann 18:20, bo 18:40, cy 19:00"
     expect hotel.times(2) == "cy 18:21, bo 18:41, ann 19:01"
-    expect hotel.times(3) == "ann 18:22, bo 18:42, cy 19:02"
+    expect hotel.times(3) == "bo 18:22, ann 18:42, cy 19:02"  // Only Bo has had no sunset.
     expect [1, 2, 3].map(day => hotel.place(day, "bo").waited) == [0, 20, 40]
   })
 }

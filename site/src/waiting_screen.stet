@@ -6,15 +6,16 @@ import ./minutes_bar { MinutesBar }
 
 view WaitingScreen() at "/waiting" in Shell {
   live tallies = await Server.waiting.tallies()
-  live longest = @tallies.map(tally => tally.minutes).max() else 0
+  live longest = @tallies.map(tally => tally.history.waited).max() else 0
   live columns = [
     data_table.column("name", "Name"),
     data_table.column("desk_name", "Desk", filter: true),
-    data_table.column("breaks", "Breaks"),
-    data_table.column("at_sunset", "At sunset"),
-    data_table.column("minutes", "Waited", width: 340),
+    data_table.column("history.breaks", "Breaks"),
+    data_table.column("history.at_sunset", "At sunset"),
+    data_table.column("history.waited", "Waited", width: 340),
   ]
-  live table = data_table.table(@tallies, tally => tally.id, @columns, default_sort: "-minutes")
+  live table =
+    data_table.table(@tallies, tally => tally.id, @columns, default_sort: "-history.waited")
 
   <title>"Waiting"</title>
   <header>
@@ -25,8 +26,8 @@ view WaitingScreen() at "/waiting" in Shell {
   </header>
   <DataTable table={@table} label="Waiting" empty="Nobody works at a desk yet.">
     view cell(tally, field) {
-      if field == "minutes" {
-        <MinutesBar minutes={tally.minutes} longest={@longest}/>
+      if field == "history.waited" {
+        <MinutesBar minutes={tally.history.waited} longest={@longest}/>
       } else {
         {@table.cell_text(tally, field)}
       }
