@@ -15,6 +15,7 @@
 .person small { display: block }
 .desk-choice { min-width: 11rem }
 .timetable { min-height: 8rem; max-height: 14rem }
+dialog { text-align: start; white-space: normal }
 dialog.roomy { width: 40rem }
 .short-form { max-width: 28rem }
 @media print { .screen-only, .shell > header { display: none !important } }
@@ -29,7 +30,7 @@ dialog.roomy { width: 40rem }
   padding: 1.5rem;
   background: var(--dusk);
 }
-.doorway > hgroup, .doorway > hgroup p, .doorway > h1 { color: white; text-align: center }
+.doorway > hgroup, .doorway > hgroup p, .doorway > h1, .doorway > p { color: white; text-align: center }
 .doorway > hgroup svg { width: 3rem; height: 3rem; margin-inline: auto; color: var(--sun) }
 .doorway .wordmark { font: 600 2rem var(--font-heading) }
 .sign-in { width: 100%; max-width: 24rem; margin-inline: auto }

@@ -58,7 +58,7 @@ test "a planner's first screen leads to the next sheet to publish" with scenario
   play(() => {
     tab = signed_in("admin").open_tab("/")
     expect tab.texts(css(".card h2")) == ["0 desks", "0 people at desks", "0 days to come"]
-    expect tab.is_visible("No sheet is waiting to be published")
+    expect tab.is_visible("No sheet is waiting to be published.")
     tab.close()
 
     hotel = open_hotel()

@@ -23,12 +23,14 @@ test "a planner adds, edits and removes a desk" with scenarios, test_tabs {
     tab.click("Add")
     expect column(tab, 1) == ["Spa"] and column(tab, 2) == ["2"]
 
-    tab.click("Edit Spa")
+    tab.click("More for Spa")
+    tab.click("Edit…")
     tab.type("How many may leave together", "3")
     tab.click("Save")
     expect column(tab, 2) == ["3"]
 
-    tab.click("Remove Spa")
+    tab.click("More for Spa")
+    tab.click("Remove…")
     tab.click("Remove")
     expect tab.is_visible("No desks yet")
   })

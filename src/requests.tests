@@ -18,6 +18,8 @@ test "staff choose day by day, or ask for all the open days at once" with scenar
     expect choices(tab) == ["No break", "Can go later", "No break"]
     tab.click("Iftar on all 2 open days")
     expect choices(tab) == ["At iftar", "Can go later", "At iftar"]
+    tab.resize(360, 740)
+    expect not tab.overflows_horizontally(css(".coming"))
     tab.click("No break, Today")
     expect choices(tab) == ["No break", "Can go later", "At iftar"]
   })

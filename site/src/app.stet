@@ -5,7 +5,7 @@ import ./account_screen
 import ./calendar_screen
 import ./desks_screen
 import ./home_screen
-import ./layout { Doorway }
+import ./layout { Backdrop, Layout }
 import ./people_screen
 import ./reset_screens
 import ./sheet_screen
@@ -17,12 +17,12 @@ const config = site.Config {}
 
 // This takes a screen's place if there's no such address, or if a query that the screen awaits is
 // refused.
-view ErrorPage(error: CallError) at else in Doorway {
+view ErrorPage(error: CallError) at else in Layout {
   // If a session has just ended, the layout is already offering a sign-in.
   if error.kind is :signed_out and not Server.session_ended {
-    <SignInForm/>
+    <Backdrop><SignInForm/></Backdrop>
   } else {
-    <div class="card stack">
+    <div class="empty">
       <h1>{error.message}</h1>
       <a href="/">"Go to the first page"</a>
     </div>

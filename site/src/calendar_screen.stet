@@ -24,6 +24,7 @@ view CalendarScreen() at "/days" in Shell {
       <Icon name={icons.plus}/>"Add sunsets"
     </button>
   </header>
+  <ZoneChoice chosen={@calendar.zone}/>
   if @calendar.days.is_empty() {
     <div class="empty">
       <Icon name={icons.sunset}/>
@@ -34,7 +35,6 @@ view CalendarScreen() at "/days" in Shell {
   <ol class="calendar">
     for day in @calendar.days { <DayTile day={day} today={@calendar.today}/> }
   </ol>
-  <ZoneChoice chosen={@calendar.zone}/>
   if @is_adding {
     <NewDaysDialog
       first_date={@next_free}
@@ -53,7 +53,7 @@ view DayTile(day: ListedDay, today: time.Date) {
     >
       <span class="date">{wording.day_name(day.date, today)}</span>
       <span class="sunset"><Icon name={icons.sunset}/>{wording.sunset(day.evening)}</span>
-      <small>"{day.evening.break_minutes} min"</small>
+      <small>"{day.evening.break_minutes} min breaks"</small>
       if day.is_published {
         <span class="badge success">"Published"</span>
       } else if day.date < today {

@@ -14,7 +14,7 @@ pub view ComingDays(days: List<MyDay>, today: time.Date) {
     <header>
       <hgroup>
         <h2>"Coming days"</h2>
-        <p>"Ask for the days that you work. Only you and the planners see this."</p>
+        <p>"Ask for the days that you work. Colleagues can't see your answers here."</p>
       </hgroup>
       if @open_count > 1 {
         <button on.click={await Server.requests.ask_for_open_days()}>

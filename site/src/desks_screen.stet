@@ -4,6 +4,7 @@ import editing { Draft }
 import icons { Icon }
 import extra/data_table
 import widgets/dialog
+import widgets/menus { Menu, MenuItem }
 import ../../src/desks { DeskDetails, ListedDesk }
 import ./form_dialog { FormButtons, FormDialog }
 import ./layout { Field, Shell }
@@ -31,36 +32,33 @@ view DeskTable(all_desks: List<ListedDesk>) {
     data_table.column("details.name", "Desk"),
     data_table.column("details.usual_limit", "May leave together"),
     data_table.column("headcount", "People"),
-    data_table.actions_column("Actions", width: 104),
+    data_table.actions_column("Actions"),
   ]
   live table = data_table.table(all_desks, desk => desk.id, @columns, is_paged: false)
 
   <data_table.Table table={@table} label="Desks" empty="No desks yet">
     view cell(desk, field) {
-      if field == "actions" { <DeskButtons desk={desk}/> } else { {@table.cell_text(desk, field)} }
+      if field == "actions" { <DeskMenu desk={desk}/> } else { {@table.cell_text(desk, field)} }
     }
   </data_table.Table>
 }
 
-view DeskButtons(desk: ListedDesk) {
+view DeskMenu(desk: ListedDesk) {
   live name = desk.details.name
   live decision = calls.deciding_on(desk.details)
   var is_editing = false
 
-  <button class="ghost icon" aria-label="Edit {@name}" on.click={@is_editing = true}>
-    <Icon name={icons.pencil}/>
-  </button>
-  <button
-    class="ghost icon"
-    aria-label="Remove {@name}"
-    on.click={
-      if await dialog.confirm("Remove {@name}?", accept: "Remove", is_destructive: true) {
-        await Server.desks.remove(desk.id, @decision.seen)
-      }
+  fn remove() {
+    if await dialog.confirm("Remove {@name}?", accept: "Remove", is_destructive: true) {
+      await Server.desks.remove(desk.id, @decision.seen)
     }
-  >
-    <Icon name={icons.trash}/>
-  </button>
+  }
+
+  <Menu class="ghost icon" aria-label="More for {@name}">
+    view label() { <Icon name={icons.ellipsis}/> }
+    <MenuItem on.click={@is_editing = true}>"Edit…"</MenuItem>
+    <MenuItem on.click={await remove()}>"Remove…"</MenuItem>
+  </Menu>
   if @is_editing { <DeskEditor desk={desk} on.close={@is_editing = false}/> }
 }
 

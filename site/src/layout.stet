@@ -24,7 +24,9 @@ pub view Layout(children: view()) {
 }
 
 // Goes around the screens that need no account.
-pub view Doorway(children: view()) in Layout {
+pub view Doorway(children: view()) in Layout { <Backdrop>children()</Backdrop> }
+
+pub view Backdrop(children: view()) {
   <main class="doorway">
     <hgroup>
       <Icon name={icons.sunset}/>

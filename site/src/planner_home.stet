@@ -27,7 +27,8 @@ view NextSheet(calendar: Calendar) {
     if @next_draft is some(draft) {
       <h1>"Next to publish " <time>{wording.day_name(draft.date, calendar.today)}</time></h1>
     } else {
-      <h1>"No sheet is waiting to be published"</h1>
+      <h1 class="greeting">"Ramadan Kareem"</h1>
+      <p class="news">"No sheet is waiting to be published."</p>
     }
     <div class="row">
       if @next_draft is some(draft) {

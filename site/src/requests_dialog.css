@@ -1,0 +1,2 @@
+li { flex-wrap: wrap; align-items: center }
+li > div { flex: 1 1 9rem }
