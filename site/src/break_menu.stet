@@ -8,10 +8,15 @@ import ../../src/changes { Slot }
 import ../../src/sheets { DeskSheet, Place, Sheet, SheetPage }
 
 pub view BreakMenu(place: Place, desk: DeskSheet, page: SheetPage) {
-  live seen = as_seen(page.sheet, place)
+  live decision = calls.deciding_on(slot_of(page.sheet, place))
   live targets = waves_with_room(page, desk).filter(wave => wave != place.wave)
   live partners =
     desk.places.filter(other => other.wave != place.wave).sorted_by(other => other.wave)
+
+  fn swap_with(other: Place) {
+    // allow(unchecked-edit): The item that was pressed names the other person's time.
+    await Server.changes.swap(@decision.seen, Seen.of(slot_of(page.sheet, other)))
+  }
 
   fn remove() {
     if await dialog.confirm(
@@ -20,7 +25,7 @@ pub view BreakMenu(place: Place, desk: DeskSheet, page: SheetPage) {
       accept: "Take off",
       is_destructive: true,
     ) {
-      await Server.changes.remove(@seen)
+      await Server.changes.remove(@decision.seen)
     }
   }
 
@@ -29,7 +34,7 @@ pub view BreakMenu(place: Place, desk: DeskSheet, page: SheetPage) {
     <Submenu disabled={@targets.is_empty()}>
       view label() { "Move to" }
       for wave in @targets {
-        <MenuItem on.click={await Server.changes.move(@seen, wave)}>
+        <MenuItem on.click={await Server.changes.move(@decision.seen, wave)}>
           {wave_name(page, wave)}
         </MenuItem>
       }
@@ -37,7 +42,7 @@ pub view BreakMenu(place: Place, desk: DeskSheet, page: SheetPage) {
     <Submenu disabled={@partners.is_empty()}>
       view label() { "Swap with" }
       for other in @partners {
-        <MenuItem on.click={await Server.changes.swap(@seen, as_seen(page.sheet, other))}>
+        <MenuItem on.click={await swap_with(other)}>
           "{other.name}, {wave_name(page, other.wave)}"
         </MenuItem>
       }
@@ -46,13 +51,8 @@ pub view BreakMenu(place: Place, desk: DeskSheet, page: SheetPage) {
   </Menu>
 }
 
-fn as_seen(sheet: Sheet, place: Place) -> Seen<Slot> {
-  Seen.of(Slot {
-    date: sheet.date,
-    evening: sheet.evening,
-    person_id: place.person_id,
-    wave: place.wave,
-  })
+fn slot_of(sheet: Sheet, place: Place) -> Slot {
+  Slot { date: sheet.date, evening: sheet.evening, person_id: place.person_id, wave: place.wave }
 }
 
 // This goes one wave past those in use, or further if that one has already left.
