@@ -88,11 +88,8 @@ export mutation remove(_: Planner, edit db: State, now: Now, date: time.Date) {
     fail calls.invalid("That day's sheet has been published. Take it back first.")
   }
 
-  for (_, person_id) in db.requests.all().under(date).keys() {
-    db.requests.remove((date, person_id))
-  }
-
-  for (_, desk_id) in db.rotas.all().under(date).keys() { db.rotas.remove((date, desk_id)) }
+  _ = db.requests.remove_range(:under(date))
+  _ = db.rotas.remove_range(:under(date))
   db.days.remove(date)
 }
 

@@ -23,8 +23,13 @@ export mutation ask_for_open_days(user: User, edit db: State, now: Now) {
 pub fn fill_open_days(edit db: State, now: Moment, subject: Subject) {
   today = db.zone.local(now).date
   for (date, day) in access.own_days(db, subject, today) {
+    invariant every key: (time.Date, Text) {
+      key.1 == subject.id or identical(db.requests.row(key), (old db).requests.row(key))
+    }
+
     if date >= today and not day.is_published and access.own_request(db, subject, date) is none {
-      set_request(edit db, now, subject, date, :iftar)
+      request = Request { choice: :iftar, asked_at: now }
+      db.requests.put((date, subject.id), Private(subject.id, request))
     }
   }
 }

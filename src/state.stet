@@ -93,23 +93,31 @@ pub State is saved_state.Stored {
   staff_role = Role.planner.rank()  // The lowest rank for an export that takes `Planner`.
 
   // This runs after every change, whichever mutation, job or sign-up made it. If a rule is broken,
-  // nothing is saved.
+  // nothing is saved. A `proved require` also has the prover show that no change can break its
+  // rule.
   fn rules(before: State, after: State, edit tx: saved_state.Tx) {
     State { zone, names, desks, postings, without_accounts, days, requests, rotas } = after
     is_planner = tx.role >= Role.planner.rank()
 
     only_own_name = names.all_changes(before.names, (person_id, _, _) => person_id == tx.user_id)
-    tx.guard_rule("only a planner sets someone else's name", is_planner or only_own_name)
+    kept_names =
+      tx.keeps_rule("only a planner sets someone else's name", is_planner or only_own_name)
+    proved require kept_names
 
     same_hotel = zone == before.zone
       and days.all_changes(before.days, (_, _, _) => false)
       and desks.all_changes(before.desks, (_, _, _) => false)
       and postings.all_changes(before.postings, (_, _, _) => false)
       and without_accounts.all_changes(before.without_accounts, (_, _, _) => false)
-    tx.guard_rule("only a planner sets up the hotel", is_planner or same_hotel)
+    kept_hotel = tx.keeps_rule("only a planner sets up the hotel", is_planner or same_hotel)
+    proved require kept_hotel
 
     only_own_requests = requests.all_changes(before.requests, (key, _, _) => key.1 == tx.user_id)
-    tx.guard_rule("only you or a planner can change your request", is_planner or only_own_requests)
+    kept_requests = tx.keeps_rule(
+      "only you or a planner can change your request",
+      is_planner or only_own_requests,
+    )
+    proved require kept_requests
 
     reader = private_rows.read_as(planners)
     nobody_is_moved = rotas.all_changes(before.rotas, (key, _, _) => {
@@ -125,13 +133,16 @@ pub State is saved_state.Stored {
         and new_rota.breaks.last()?.person_id == tx.user_id
     })
 
-    tx.guard_rule(
+    kept_breaks = tx.keeps_rule(
       "a published break changes only through a planner",
       is_planner or (nobody_is_moved and adds_own_break),
     )
+    proved require kept_breaks
 
     nobody_asks = requests.all_changes(before.requests, (_, _, request) => request is none)
-    tx.guard_rule("a late request never displaces anyone", nobody_asks or nobody_is_moved)
+    kept_places =
+      tx.keeps_rule("a late request never displaces anyone", nobody_asks or nobody_is_moved)
+    proved require kept_places
 
     today = before.zone.local(tx.now).date
     past_is_fixed = days.all_changes(before.days, (date, _, _) => date >= today)
