@@ -30,3 +30,4 @@ The brief is silent on these. Each says what the app does until the owner decide
 9. A day that's over never changes.
 
 ## Other rules
+- Nobody moves to another desk while they have a published break still to take at their old one.

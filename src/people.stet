@@ -76,15 +76,37 @@ export mutation set_desk(planner: Planner, edit db: State, edit tx: Tx, id: Text
     fail calls.not_found("That person has been removed or disabled.")
   }
 
-  post(edit db, planner, id, desk_id)
+  post(edit db, planner, tx.now, id, desk_id)
 }
 
-fn post(edit db: State, planner: Planner, person_id: Str, desk_id: Text?) {
+fn post(edit db: State, planner: Planner, now: Moment, person_id: Str, desk_id: Text?) {
   if desk_id is some(id) {
     _ = access.desk(db, planner, id)
+    check_no_break_elsewhere(db, planner, now, person_id, id)
     db.postings.put(person_id, id)
   } else {
     db.postings.remove(person_id)
+  }
+}
+
+// A break counts toward the limit of the desk that it was published at. Taken from another desk, it
+// could leave that one short.
+fn check_no_break_elsewhere(
+  db: State,
+  planner: Planner,
+  now: Moment,
+  person_id: Str,
+  desk_id: Str,
+) {
+  local = db.zone.local(now)
+  for (date, day) in access.days(db, planner, local.date) {
+    (at_desk, given) =
+      access.own_break(db, access.on_behalf_of(planner, person_id), date) else continue
+    if at_desk != desk_id and local.minutes_into(date) < day.evening.end_of(given.wave) {
+      fail calls.invalid(
+        "They have a break at another desk on {date}. Take them off that sheet first."
+      )
+    }
   }
 }
 
@@ -99,7 +121,7 @@ export mutation add_without_account(
   id = tx.new_id()
   db.names.insert(id, name)
   db.without_accounts.insert(id, tx.now)
-  post(edit db, planner, id, desk_id)
+  post(edit db, planner, tx.now, id, desk_id)
   id
 }
 
@@ -125,7 +147,7 @@ Invitation is backend.Change {
     member = password_reset.invite(edit tx, @email, members.as_staff(planner), database)
     members.set_role(edit tx, member.id, @role.rank(), members.as_staff(planner), database)
     db.names.put(member.id, @name)
-    if @desk_id is not none { post(edit db, planner, member.id, @desk_id) }
+    if @desk_id is not none { post(edit db, planner, tx.now, member.id, @desk_id) }
   }
 }
 
@@ -146,7 +168,7 @@ export mutation set_role(planner: Planner, edit _db: State, edit tx: Tx, id: Tex
   members.set_role(edit tx, id, role.rank(), members.as_staff(planner), database)
 }
 
-// For someone who has left. They can't sign in, and lose their desk, so no later sheet has them.
+// For someone who has left. They can't sign in, and lose their desk, so no draft has them.
 export mutation set_disabled(
   planner: Planner,
   edit db: State,

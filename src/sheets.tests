@@ -34,6 +34,7 @@ test "minutes count and not waves, they follow someone to a new desk, and later 
     expect hotel.times(5).starts_with("bo 18:31, ann 18:36")
     expect hotel.times(2).starts_with("ann 18:21, bo 18:41")
 
+    wait(96h)
     ask(ann, 5, none)
     hotel.planner.send(Server.people.set_desk(hotel.place(5, "bo").person_id, hotel.kitchen))
     expect hotel.times(5) == "bo 18:31, cy 18:31, di 18:36"
@@ -95,7 +96,12 @@ test "a published break outlasts a restart, its owner's wishes and a move of des
     expect refusal(ann, Server.requests.ask(march(1), each(none, some(:later))))
       == "The sheet has been published, so only a planner can change this break."
 
-    hotel.planner.send(Server.people.set_desk(hotel.place(1, "ann").person_id, hotel.kitchen))
+    moving = Server.people.set_desk(hotel.place(1, "ann").person_id, hotel.kitchen)
+    wait(5h + 39m)
+    expect refusal(hotel.planner, moving)
+      .starts_with("They have a break at another desk on 2027-03-01.")
+    wait(1m)
+    hotel.planner.send(moving)
     expect hotel.sheet(1).desks.map(desk => desk.places.size) == [1, 0]
     spa = Seen.of(hotel.planner.send(Server.desks.list())[0].details)
     expect refusal(hotel.planner, Server.desks.remove(hotel.spa, spa))
