@@ -10,8 +10,14 @@ pub type Choice = iftar | later
 // `moved_from` is the wave that it had before a planner last moved it.
 pub data Break { person_id: Text, wave: Wave, is_late: Bool = false, moved_from: Wave? = none }
 
-// No wave takes more people than the limit. A Rota that breaks that can't be made, or loaded.
-pub data Rota { limit: Limit, breaks: List<Break> = [] } where keeps_limit(@breaks, @limit)
+// No wave takes more people than the limit, and nobody has two breaks. A Rota that breaks either
+// rule can't be made, or loaded.
+pub data Rota { limit: Limit, breaks: List<Break> = [] }
+  where keeps_limit(@breaks, @limit) and has_nobody_twice(@breaks)
+
+fn has_nobody_twice(breaks: [Break]) -> Bool {
+  Set.of(breaks.map(it => it.person_id)).size == breaks.size
+}
 
 fn keeps_limit(breaks: [Break], limit: Int) -> Bool {
   claim if limit >= 0 {

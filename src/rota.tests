@@ -62,3 +62,8 @@ test "a late request takes the first free place that hasn't left, and a late off
   expect waves(rota.with_late_break("gus", :later, 0)) == waves(rota) + " gus:3"
   expect waves(rota.with_late_break("gus", :later, 7)) == waves(rota) + " gus:7"
 }
+
+test "a rota has nobody twice" {
+  (ann, bo) = (Break { person_id: "ann", wave: 0 }, Break { person_id: "bo", wave: 0 })
+  expect has_nobody_twice([ann, bo]) and not has_nobody_twice([ann, bo, ann.moved_to(1)])
+}

@@ -89,3 +89,9 @@ test "a late request never displaces anyone, whoever enters it" {
     put_breaks(edit db, 2, [("ann", 1), ("bo", 0)])
   })
 }
+
+test "nobody has breaks at two desks on one day" {
+  at_spa = Private(planners, Rota { limit: 1, breaks: [Break { person_id: "ann", wave: 1 }] })
+  expect sample_state().rotas.has_conflict((march(2), "spa"), at_spa)
+  expect not sample_state().rotas.has_conflict((march(3), "spa"), at_spa)
+}
