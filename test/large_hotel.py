@@ -1,0 +1,75 @@
+#!/usr/bin/env python3
+"""Publishes a whole Ramadan for 1,000 people on the built server, and checks every sheet."""
+import collections
+import datetime
+import http.cookiejar
+import json
+import os
+import subprocess
+import time
+import urllib.request
+import uuid
+
+DESKS, PEOPLE_AT_EACH, LIMIT, DAYS, BREAK_MINUTES = 10, 100, 18, 30, 20
+URL = os.environ["URL"].rstrip("/")
+browser = urllib.request.build_opener(urllib.request.HTTPCookieProcessor(http.cookiejar.CookieJar()))
+
+
+def call(export, **arguments):
+    headers = {"Content-Type": "application/json", "Idempotency-Key": str(uuid.uuid4()), "Origin": URL}
+    request = urllib.request.Request(f"{URL}/_calls/{export}", json.dumps(arguments).encode(), headers)
+    with browser.open(request, timeout=60) as reply:
+        return json.loads(reply.read() or "null")
+
+
+def wait_until_serving():
+    for _ in range(300):
+        try:
+            return browser.open(f"{URL}/healthz", timeout=5).close()
+        except OSError:
+            time.sleep(0.1)
+    raise SystemExit("The server didn't start.")
+
+
+def set_up_hotel(first_date):
+    call("days/add", first_date=str(first_date), sunsets="18:00\n" * DAYS, break_minutes=BREAK_MINUTES)
+    for desk in range(DESKS):
+        desk_id = call("desks/add", details={"name": f"Desk {desk}", "usual_limit": LIMIT})
+        for person in range(PEOPLE_AT_EACH):
+            name = f"Mohammed Abdul Rahman {desk}-{person}"
+            person_id = call("people/add_without_account", name=name, desk_id=desk_id)
+            call("desk_requests/ask_for_open_days", person_id=person_id)
+
+
+def check_desk(places, waited):
+    assert len({place["person_id"] for place in places}) == PEOPLE_AT_EACH
+    assert max(collections.Counter(place["wave"] for place in places).values()) == LIMIT
+    in_order = [waited[place["person_id"]] for place in sorted(places, key=lambda place: place["wave"])]
+    assert in_order == sorted(in_order, reverse=True)
+
+
+def publish_month(first_date):
+    waited = collections.Counter()
+    for day in range(DAYS):
+        date = str(first_date + datetime.timedelta(days=day))
+        call("sheets/publish", seen=call("sheets/page", date=date)["sheet"])
+        for desk in call("sheets/page", date=date)["sheet"]["desks"]:
+            check_desk(desk["places"], waited)
+            for place in desk["places"]:
+                waited[place["person_id"]] += place["wave"] * BREAK_MINUTES
+
+    assert len(waited) == DESKS * PEOPLE_AT_EACH
+    assert {tally["id"]: tally["history"]["waited"] for tally in call("waiting/tallies")} == waited
+
+
+settings = {"ADMIN_EMAIL": "admin@example.com", "ADMIN_PASSWORD": str(uuid.uuid4())}
+server = subprocess.Popen([os.environ["PROGRAM"]], env=os.environ | settings)
+try:
+    wait_until_serving()
+    call("account/sign_in", email=settings["ADMIN_EMAIL"], password=settings["ADMIN_PASSWORD"])
+    start = datetime.date.today() + datetime.timedelta(days=2)
+    set_up_hotel(start)
+    publish_month(start)
+finally:
+    server.terminate()
+    server.wait()
