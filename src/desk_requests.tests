@@ -42,3 +42,19 @@ test "staff can't ask for a colleague, and nobody can for a stranger" with scena
       == "Only someone who works at a desk can have a break."
   })
 }
+
+test "someone who has no desk is left off the sheet, and can ask late once they're back"
+    with scenarios {
+  play(() => {
+    hotel = open_hotel()
+    hotel.add_fasting(hotel.spa, ["ann", "bo"])
+    ann_id = hotel.place(1, "ann").person_id
+    hotel.planner.send(Server.people.set_desk(ann_id, none))
+    hotel.publish(1)
+    hotel.planner.send(Server.people.set_desk(ann_id, hotel.spa))
+    expect hotel.planner.send(Server.desk_requests.list(march(1), hotel.spa))[0].choice is none
+
+    hotel.planner.send(Server.desk_requests.ask(march(1), ann_id, :iftar))
+    expect hotel.times(1) == "bo 18:20, ann 18:40"
+  })
+}
