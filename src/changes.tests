@@ -26,6 +26,7 @@ test "a planner swaps, removes and moves, and the person is told" with scenarios
     expect hotel.times(1) == "cy 18:20, bo 18:40, ann 19:00"
     expect becomes_true(5s, () => phone.is_visible("The planner moved this from 18:20."))
     expect phone.texts(css("h1")) == ["Your break 19:00–19:20"]
+    expect phone.texts(css(".coming .badge")) == ["Moved"]
 
     for step in ["Change the break of bo", "Take off the sheet…", "Take off"] { tab.click(step) }
     expect hotel.times(1) == "cy 18:20, ann 19:00"
@@ -36,6 +37,23 @@ test "a planner swaps, removes and moves, and the person is told" with scenarios
     expect hotel.times(1) == "cy 18:20, ann 18:40"
     expect tab.texts(css(".place .badge")) == ["Moved", "Moved"]
     expect ["ann", "bo", "cy"].map(name => hotel.place(2, name).waited) == [20, 0, 0]
+  })
+}
+
+test "waves that have left are marked, and at midnight the buttons go" with scenarios, test_tabs {
+  play(() => {
+    hotel = open_hotel()
+    hotel.add_fasting(hotel.spa, ["ann"])
+    hotel.publish(1)
+    wait(5h + 45m)
+    tab = hotel.planner.open_tab("/days/2027-03-01")
+    for step in ["Change the break of ann", "Move to"] { tab.click(step) }
+    expect tab.texts(role(:menuitem)).filter(text => text.has(':')) == ["18:40 (has left)", "19:00"]
+
+    tab.hide()
+    wait(6h)
+    tab.show()
+    expect tab.texts(css("main button")) == ["Print"]
   })
 }
 

@@ -65,6 +65,16 @@ test "a desk's new limit changes the drafts, and no published sheet" with scenar
   })
 }
 
+test "a sheet isn't taken back from a screen that's out of date" with scenarios {
+  play(() => {
+    hotel = open_hotel()
+    hotel.publish(1)
+    stale = Server.day_settings.take_back(Seen.of(hotel.sheet(1)))
+    change_evening(hotel, "18:25", 20)
+    expect hotel.planner.send(stale) fails e and e.code == "changed_elsewhere"
+  })
+}
+
 test "once the breaks have begun, the sheet and the break length stay" with scenarios {
   play(() => {
     hotel = open_hotel()

@@ -44,3 +44,14 @@ test "two desks can't share a name, however it's typed" with scenarios {
     expect refusal(planner, again) == "There's already a desk with that name."
   })
 }
+
+test "a desk isn't edited or removed from a screen that's out of date" with scenarios {
+  play(() => {
+    planner = signed_in("admin")
+    (id, stale) = (add_desk(planner, "Spa", 2), DeskDetails { name: "Spa", usual_limit: 1 })
+    change = Edit.of(stale, DeskDetails { name: "Spa", usual_limit: 3 })
+    expect planner.send(Server.desks.change(id, change)) fails e and e.code == "changed_elsewhere"
+    expect planner.send(Server.desks.remove(id, Seen.of(stale))) fails e
+      and e.code == "changed_elsewhere"
+  })
+}

@@ -71,6 +71,17 @@ test "a late request moves nobody, even if it's from whoever has waited most"
   })
 }
 
+test "someone can join a published sheet with an offer to go last" with scenarios, test_tabs {
+  play(() => {
+    hotel = open_hotel()
+    hotel.publish(1)
+    tab = staff_at(hotel.spa, "ann").open_tab("/")
+    expect tab.is_visible("You aren't on today's sheet, but you can still ask for a free place.")
+    for step in ["Go last, Today", "Join the sheet"] { tab.click(step) }
+    expect hotel.place(1, "ann").has_offered
+  })
+}
+
 test "a late request isn't given a time that has gone, or one past midnight" with scenarios {
   play(() => {
     hotel = open_hotel()

@@ -143,6 +143,7 @@ test "the sheet shows each wave, its people and the day's figures" with scenario
       == ["Monday 1 March isn't published yet, so its waiting isn't counted here."]
 
     tab.click("Previous day")
+    expect tab.count(css(".place button")) == 0
     tab.click("Publish sheet")
     tab.click("Publish")
     expect tab.is_visible("Published") and not tab.is_visible("Publish sheet")
@@ -167,6 +168,7 @@ test "a draft follows new requests, and says when it's too late for it" with sce
     expect tab.is_visible("Nobody works at a desk yet.")
     _ = fasting_at(hotel.spa, "ann")
     expect becomes_true(5s, () => tab.texts(css(".place b")) == ["ann"])
+    expect tab.texts(css(".stats dd")) == ["18:20", "20 min", "1 of 1", "0 min", "18:40"]
 
     tab.hide()
     wait(10h + 50m)
@@ -177,6 +179,6 @@ test "a draft follows new requests, and says when it's too late for it" with sce
     wait(10m)
     tab.show()
     expect tab.is_visible("This sheet was never published, so nobody's waiting was counted.")
-    expect not tab.is_visible("Publish sheet")
+    expect not tab.is_visible("Publish sheet") and not tab.is_visible("Edit day")
   })
 }
