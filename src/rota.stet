@@ -72,6 +72,11 @@ pub fn arrange(candidates: [Candidate], limit: Limit, first_wave: Wave) -> Rota 
       and result.breaks[i].wave == first_wave + i / limit
   }
 
+  // Nobody waits while an earlier wave has room.
+  claim every taken in result.breaks {
+    every wave in first_wave..taken.wave { result.breaks.count(it => it.wave == wave) == limit }
+  }
+
   var breaks = List<Break>()
   for turn, candidate in in_turn(candidates) {
     invariant every wave: Wave {
@@ -88,7 +93,7 @@ pub fn arrange(candidates: [Candidate], limit: Limit, first_wave: Wave) -> Rota 
     breaks.push(Break { person_id: candidate.person_id, wave: first_wave + turn / limit })
   }
 
-  prove keeps_limit(breaks, limit)
+  prove keeps_limit(breaks, limit)  // So Rota's own test of the limit never fails here.
   Rota { limit, breaks }
 }
 
@@ -117,14 +122,18 @@ pub fn Rota.with_late_break(self, person_id: Str, choice: Choice, next_wave: Wav
   }
 
   breaks = @breaks + [Break { person_id, wave, is_late: true }]
-  prove keeps_limit(breaks, @limit)
+  prove keeps_limit(breaks, @limit)  // So Rota's own test of the limit never fails here.
   Rota { limit: @limit, breaks }
 }
 
-pub fn Rota.has_room(self, wave: Wave) -> Bool { headcount(@breaks, wave) < @limit }
+fn Rota.has_room(self, wave: Wave) -> Bool { headcount(@breaks, wave) < @limit }
 
 // Whether this has the limit and all the breaks of `earlier`, and perhaps more after them.
 pub fn Rota.extends(self, earlier: Rota) -> Bool {
+  claim if result {
+    every i, kept in earlier.breaks { @breaks.get(i) == kept }
+  }
+
   @limit == earlier.limit
     and @breaks.size >= earlier.breaks.size
     and @breaks[..earlier.breaks.size] == earlier.breaks
@@ -154,5 +163,7 @@ fn Break.moved_to(self, wave: Wave) -> Break {
 }
 
 pub fn Rota.without(self, person_id: Str) -> Rota {
+  claim every taken in @breaks { result.breaks.has(taken) == (taken.person_id != person_id) }
+
   Rota { limit: @limit, breaks: @breaks.filter(it => it.person_id != person_id) }
 }
