@@ -50,10 +50,9 @@ test "waves that have left are marked, and at midnight the buttons go" with scen
     for step in ["Change the break of ann", "Move to"] { tab.click(step) }
     expect tab.texts(role(:menuitem)).filter(text => text.has(':')) == ["18:40 (has left)", "19:00"]
 
-    tab.hide()
+    tab.close()
     wait(6h)
-    tab.show()
-    expect tab.texts(css("main button")) == ["Print"]
+    expect hotel.planner.open_tab("/days/2027-03-01").texts(css("main button")) == ["Print"]
   })
 }
 

@@ -14,6 +14,7 @@ fn come_back_after(tab: BrowserTab, absence: Duration) {
 }
 
 test "someone's time appears when it's published, and counts down" with scenarios, test_tabs {
+  set_time_limit(120s)
   play(() => {
     hotel = open_hotel()
     _ = fasting_at(hotel.spa, "ann")

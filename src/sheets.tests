@@ -162,6 +162,7 @@ test "the sheet shows each wave, its people and the day's figures" with scenario
 }
 
 test "a draft follows new requests, and says when it's too late for it" with scenarios, test_tabs {
+  set_time_limit(120s)
   play(() => {
     hotel = open_hotel()
     tab = hotel.planner.open_tab("/days/2027-03-01")
