@@ -8,6 +8,7 @@ The brief is silent on these. Each says what the app does until the owner decide
 - **Does a late request need the planner's approval?** No. It gets a free place at once.
 - **When does the count start again?** A day counts the 60 days before it, so all of this Ramadan counts and none of the last.
 - **Is waiting what the sheet says, or what happened?** What the published sheet says. Nobody clocks out, so a planner who wants it exact has to correct the sheet that evening.
+- **Should a printed sheet name people?** It does, for staff who have no account, though that shows who asked for a break. It leaves out their choices and minutes.
 
 ## Rules that always hold
 
@@ -27,7 +28,19 @@ The brief is silent on these. Each says what the app does until the owner decide
 6. A late request never displaces anyone, even if a planner enters it.
 7. Nobody but you or a planner can make, change or withdraw your request.
 8. Only a planner changes the desks, who works at them, the days or the hotel's clock.
-9. A day that's over never changes.
+9. A day that's over, by the hotel's clock, never changes.
 
 ## Other rules
 - Nobody moves to another desk while they have a published break still to take at their old one.
+- Someone who loses their desk, or is disabled, drops out of the drafts. Their published breaks stay until a planner takes them off.
+- Anyone can join with a code that's mailed to them, or be invited. A planner can also add someone who has no account, and ask for them. Their minutes don't pass to an account that they get later.
+- The hotel's clock is UTC+4 until a planner chooses UTC+3. A day is over at its midnight, and every break has to end by then.
+- A sunset is from 16:00 to 19:59, a break lasts 5 to 120 minutes, and up to 31 days can be added at once.
+- Only published sheets count toward anyone's minutes. A draft warns if an earlier day is still to be published.
+- An offer to go later still gets the sunset wave if that has room when the sheet is published.
+- A late request for iftar gets the first free place that hasn't left. A late offer gets the desk's last wave, or one after it.
+- A sheet that's published after sunset starts with the next wave that hasn't left.
+- A planner can move someone into a wave that has left, to record what happened. Taking someone off the sheet withdraws their request, and moves nobody up.
+- Correcting a published day's sunset or break length keeps everyone in their wave. From sunset on, the length is fixed and the sheet can't be taken back.
+- A desk's usual limit applies to each draft that has none of its own. A published sheet keeps its limit, which can't be lowered below one of its waves.
+- A desk can't be removed while anyone works at it, or if it has a published break.
