@@ -2,7 +2,7 @@ import test_tabs { css }
 import server/scenarios { wait }
 import ../share/evening { evening_at }
 import ./desks { DeskDetails }
-import ./helpers { Hotel, march, open_hotel, refusal }
+import ./helpers { Hotel, march, open_hotel, refusal, staff_at }
 import ./main { play }
 
 fn change_evening(hotel: Hotel, sunset: Str, break_minutes: Int) {
@@ -104,5 +104,19 @@ test "a draft day is removed with its requests and limits, but a published one s
     expect tab.texts(css(".calendar .badge")) == ["Published", "Draft"]
     hotel.planner.send(Server.days.add(march(3), "18:22", 20))
     expect hotel.times(3) == "" and hotel.sheet(3).desks[0].limit == 1
+  })
+}
+
+test "staff can't add days, change an evening or take a sheet back" with scenarios {
+  play(() => {
+    hotel = open_hotel()
+    ann = staff_at(hotel.spa, "ann")
+    hotel.publish(1)
+    change = Edit.of(hotel.sheet(1).evening, evening_at("18:00", 20))
+    expect ann.send(Server.days.add(march(4), "18:23", 20)) fails e and e.kind is :forbidden
+    expect ann.send(Server.day_settings.set_evening(march(1), change)) fails e
+      and e.kind is :forbidden
+    expect ann.send(Server.day_settings.take_back(Seen.of(hotel.sheet(1)))) fails e
+      and e.kind is :forbidden
   })
 }
