@@ -34,7 +34,7 @@ The brief is silent on these. Each says what the app does until the owner decide
 - Nobody moves to another desk while they have a published break still to take at their old one.
 - Someone who loses their desk, or is disabled, drops out of the drafts. Their published breaks stay until a planner takes them off.
 - Anyone can join with a code that's mailed to them, or be invited. A planner can also add someone who has no account, and ask for them. Their minutes don't pass to an account that they get later.
-- The hotel's clock is UTC+4 until a planner chooses UTC+3. A day is over at its midnight, and every break has to end by then.
+- The hotel's clock is UTC+4 until a planner chooses UTC+3. A day is over at its midnight, and every break has to end by then. UTC+3 can't be chosen in the first hour of a day at UTC+4, since that would bring back the day before.
 - A sunset is from 16:00 to 19:59, a break lasts 5 to 120 minutes, and up to 31 days can be added at once.
 - Only published sheets count toward anyone's minutes. A draft warns if an earlier day is still to be published.
 - An offer to go later still gets the sunset wave if that has room when the sheet is published.

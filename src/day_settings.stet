@@ -75,6 +75,8 @@ export mutation take_back(planner: Planner, edit db: State, now: Now, seen: Seen
 
   seen.check_unchanged(sheets.current(db, planner, now, date, day))
   for (desk_id, _) in access.desks(db, planner) {
+    invariant db.keeps_other_rotas(old db, date)
+
     limit = access.desk_rota(db, planner, date, desk_id).limit
     set_draft_limit(edit db, planner, date, desk_id, limit)
   }

@@ -37,6 +37,10 @@ export mutation add(
   break_minutes: BreakMinutes,
 ) {
   for offset, sunset in timetable.read_sunsets(sunsets) {
+    invariant every other: time.Date {
+      other >= db.zone.local(now).date or identical(db.days.row(other), (old db).days.row(other))
+    }
+
     date = first_date.plus_days(offset)
       else fail calls.invalid("That's too far ahead.", field: "first_date")
     if date < db.zone.local(now).date {
@@ -54,4 +58,10 @@ export mutation add(
   }
 }
 
-export mutation set_zone(_: Planner, edit db: State, zone: Zone) { db.zone = zone }
+export mutation set_zone(_: Planner, edit db: State, now: Now, zone: Zone) {
+  if zone.local(now).date < db.zone.local(now).date {
+    fail calls.invalid("That would bring back a day that's over. Choose it after 01:00.")
+  }
+
+  db.zone = zone
+}

@@ -1,5 +1,8 @@
+import calls { Edit }
 import test_tabs { css }
 import server/scenarios { wait }
+import ../share/evening { evening_at }
+import ./day_settings
 import ./account { signed_in }
 import ./helpers { march, open_hotel, refusal }
 import ./main { play }
@@ -45,12 +48,37 @@ test "today follows the clock that the planner chooses" with scenarios, test_tab
   play(() => {
     planner = signed_in("admin")
     planner.send(Server.days.add(march(1), "18:20\n18:21", 20))
+    planner.send(Server.days.set_zone(:arabia))
     wait(11h)
     tab = planner.open_tab("/days")
+    expect tab.texts(css(".date")) == ["Today", "Tue 2 Mar"]
+    tab.click("The hotel's clock")
+    tab.click(Zone.gulf.label)
     expect tab.texts(css(".date")) == ["Mon 1 Mar", "Today"]
+
     tab.click("The hotel's clock")
     tab.click(Zone.arabia.label)
-    expect tab.texts(css(".date")) == ["Today", "Tue 2 Mar"]
+    expect tab.is_visible("That would bring back a day that's over. Choose it after 01:00.")
+    expect tab.texts(css(".date")) == ["Mon 1 Mar", "Today"]
+  })
+}
+
+test "choosing another clock doesn't bring back a day that's over" with scenarios {
+  play(() => {
+    hotel = open_hotel()
+    hotel.publish(1)
+    change = Edit.of(hotel.sheet(1).evening, evening_at("18:00", 20))
+    correction = Server.day_settings.set_evening(march(1), change)
+    for pause in [11h, 10m, 49m] {  // until 00:00, 00:10 and 00:59
+      wait(pause)
+      expect refusal(hotel.planner, Server.days.set_zone(:arabia))
+        == "That would bring back a day that's over. Choose it after 01:00."
+      expect refusal(hotel.planner, correction) == "That day is over, so it can't change."
+    }
+
+    wait(1m)
+    hotel.planner.send(Server.days.set_zone(:arabia))
+    expect refusal(hotel.planner, correction) == "That day is over, so it can't change."
   })
 }
 

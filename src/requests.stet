@@ -24,7 +24,8 @@ pub fn fill_open_days(edit db: State, now: Moment, subject: Subject) {
   today = db.zone.local(now).date
   for (date, day) in access.own_days(db, subject, today) {
     invariant every key: (time.Date, Text) {
-      key.1 == subject.id or identical(db.requests.row(key), (old db).requests.row(key))
+      (key.1 == subject.id and key.0 >= today)
+        or identical(db.requests.row(key), (old db).requests.row(key))
     }
 
     if date >= today and not day.is_published and access.own_request(db, subject, date) is none {

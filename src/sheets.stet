@@ -64,6 +64,8 @@ export mutation publish(planner: Planner, edit db: State, now: Now, seen: Seen<S
   )
 
   for desk_id, arranged in rotas {
+    invariant db.keeps_other_rotas(old db, date)
+
     check_ends_by_midnight(day.evening, arranged)
     db.put_rota(date, desk_id, arranged)
   }

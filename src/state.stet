@@ -74,6 +74,13 @@ pub fn State.put_rota(edit self, date: time.Date, desk_id: Str, take saved: Rota
   @rotas.put((date, desk_id), Private(planners, saved))
 }
 
+// Whether the rotas of every day but `date` are as they were `before`.
+pub spec fn State.keeps_other_rotas(self, before: State, date: time.Date) -> Bool {
+  every key: (time.Date, Text) {
+    key.0 == date or identical(@rotas.row(key), before.rotas.row(key))
+  }
+}
+
 pub const database = saved_state.Database<State>.new()
 
 // Users sign in with an email address that they've shown is theirs. Their session is in a cookie.
@@ -148,6 +155,10 @@ pub State is saved_state.Stored {
     past_is_fixed = days.all_changes(before.days, (date, _, _) => date >= today)
       and requests.all_changes(before.requests, (key, _, _) => key.0 >= today)
       and rotas.all_changes(before.rotas, (key, _, _) => key.0 >= today)
-    tx.guard_rule("a day that's over never changes", past_is_fixed)
+    kept_past = tx.keeps_rule("a day that's over never changes", past_is_fixed)
+    proved require kept_past
+
+    kept_date = tx.keeps_rule("a day that's over stays over", zone.local(tx.now).date >= today)
+    proved require kept_date
   }
 }

@@ -28,10 +28,14 @@ fn sample_state() -> State {
 }
 
 // Returns whether the rules let `user_id` make this edit to the sample. Pat is the only planner.
-fn is_allowed(user_id: Str, make_edit: fn(edit State)) -> Bool {
+fn is_allowed(
+  user_id: Str,
+  make_edit: fn(edit State),
+  now: Moment = march(2).start_of_day(),
+) -> Bool {
   before = sample_state()
   role: Role = if user_id == "pat" { :planner } else { :member }
-  var after = copy before, tx = saved_state.fake_tx(user_id, march(2).start_of_day(), role.rank())
+  var after = copy before, tx = saved_state.fake_tx(user_id, now, role.rank())
   make_edit(edit after)
   saved_state.run_rules(before, after, edit tx)
   tx.broken_rule is none
@@ -61,6 +65,12 @@ test "a day that's over never changes" {
   expect not is_allowed("pat", db => db.days.put(march(1), later))
   expect not is_allowed("pat", db => put_request(edit db, "ann", 1))
   expect not is_allowed("pat", db => put_breaks(edit db, 1, [("ann", 3)]))
+}
+
+test "a day that's over stays over" {
+  hotel_midnight = march(2).start_of_day() - 4h
+  expect not is_allowed("pat", db => { db.zone = :arabia }, now: hotel_midnight + 59m)
+  expect is_allowed("pat", db => { db.zone = :arabia }, now: hotel_midnight + 1h)
 }
 
 test "only you or a planner can change your request" {
