@@ -17,7 +17,7 @@ export query list(planner: Planner, db: State, date: time.Date, desk_id: Text) -
     has_break = access.own_break(db, subject, date) is not none
 
     // Someone who had no desk when the sheet was published was left off it, and has to ask again.
-    is_left_off = not has_break and db.days.get(date)?.is_published == true
+    is_left_off = not has_break and db.is_published(date)
     choice = if is_left_off { none } else { access.own_request(db, subject, date)?.choice }
     Colleague { id, name: account.name_of(db, id), choice, has_break }
   })

@@ -99,18 +99,25 @@ pub fn arrange(candidates: [Candidate], limit: Limit, first_wave: Wave) -> Rota 
 
 // ## Late requests
 
+// A late request may have a wave that hasn't left and isn't full. An offer goes ahead of nobody.
+spec fn Rota.is_open(self, choice: Choice, next_wave: Wave, wave: Wave) -> Bool {
+  wave >= next_wave
+    and @breaks.count(it => it.wave == wave) < @limit
+    and (choice is :iftar or every taken in @breaks { taken.wave <= wave })
+}
+
+pub spec fn Rota.is_first_open(self, choice: Choice, next_wave: Wave, wave: Wave) -> Bool {
+  @is_open(choice, next_wave, wave)
+    and every earlier in 0..wave { not @is_open(choice, next_wave, earlier) }
+}
+
 // Adds a break in the first wave from `next_wave` on that has room. An offer to go later starts
 // from the last wave in use, which leaves the earlier free places for those who want iftar.
 pub fn Rota.with_late_break(self, person_id: Str, choice: Choice, next_wave: Wave) -> Rota {
   claim result.limit == @limit and result.breaks.size == @breaks.size + 1
   claim result.breaks[..@breaks.size] == @breaks
   claim result.breaks[@breaks.size].person_id == person_id
-  claim result.breaks[@breaks.size].wave >= next_wave
-  claim if choice is :iftar {
-    every wave in next_wave..result.breaks[@breaks.size].wave {
-      @breaks.count(it => it.wave == wave) >= @limit
-    }
-  }
+  claim @is_first_open(choice, next_wave, result.breaks[@breaks.size].wave)
 
   last_in_use = @breaks.map(it => it.wave).max() else 0
   first_tried = if choice is :later { max(next_wave, last_in_use) } else { next_wave }
@@ -143,16 +150,24 @@ pub fn Rota.extends(self, earlier: Rota) -> Bool {
 
 // This is none if a wave would be over the limit.
 pub fn with_limit(breaks: [Break], limit: Limit) -> Rota? {
+  claim if result is some(changed) { changed.limit == limit and changed.breaks == breaks }
+  claim (result is none) == any wave: Wave { breaks.count(it => it.wave == wave) > limit }
+
   if keeps_limit(breaks, limit) { Rota { limit, breaks } } else { none }
 }
 
 // `moves` has each person's new wave. A swap is two moves, which are made together.
 pub fn Rota.with_moves(self, moves: Map<Text, Wave>) -> Rota? {
   claim if result is some(changed) {
-    changed.breaks.size == @breaks.size and every i, before in @breaks {
+    changed.limit == @limit and changed.breaks.size == @breaks.size and every i, before in @breaks {
       changed.breaks[i].person_id == before.person_id
         and changed.breaks[i].wave == (moves.get(before.person_id) else before.wave)
     }
+  }
+
+  // The moves are only refused if they would overfill a wave.
+  claim (result is none) == any wave: Wave {
+    @breaks.count(it => (moves.get(it.person_id) else it.wave) == wave) > @limit
   }
 
   with_limit(@breaks.map(it => it.moved_to(moves.get(it.person_id) else it.wave)), @limit)
@@ -163,7 +178,9 @@ fn Break.moved_to(self, wave: Wave) -> Break {
 }
 
 pub fn Rota.without(self, person_id: Str) -> Rota {
+  claim result.limit == @limit and result.breaks.size <= @breaks.size
   claim every taken in @breaks { result.breaks.has(taken) == (taken.person_id != person_id) }
+  claim every taken in result.breaks { @breaks.has(taken) }
 
   Rota { limit: @limit, breaks: @breaks.filter(it => it.person_id != person_id) }
 }

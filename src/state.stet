@@ -64,6 +64,8 @@ pub type State {
 
 pub State is store.Tables
 
+pub fn State.is_published(self, date: time.Date) -> Bool { @days.get(date)?.is_published == true }
+
 // A desk that has no rota for the day yet has its usual limit, and no breaks.
 pub fn State.read_rota(self, reader: Reader, date: time.Date, desk_id: Str) -> Rota? {
   if @rotas.get((date, desk_id)) is some(stored) { return stored.read(reader) }
@@ -134,7 +136,7 @@ pub State is saved_state.Stored {
     })
 
     adds_own_break = rotas.all_changes(before.rotas, (key, _, _) => {
-      before.days.get(key.0)?.is_published == true
+      before.is_published(key.0)
         and after.read_rota(reader, key.0, key.1) is some(new_rota)
         and before.read_rota(reader, key.0, key.1)?.breaks.size == new_rota.breaks.size - 1
         and new_rota.breaks.last()?.person_id == tx.user_id
@@ -150,6 +152,18 @@ pub State is saved_state.Stored {
     kept_places =
       tx.keeps_rule("a late request never displaces anyone", nobody_asks or nobody_is_moved)
     proved require kept_places
+
+    // Otherwise a move could make room for itself by raising the limit.
+    limit_is_apart = rotas.all_changes(before.rotas, (key, _, _) => {
+      if not before.is_published(key.0) or not after.is_published(key.0) { return true }
+      old_rota = before.read_rota(reader, key.0, key.1) else return true
+      new_rota = after.read_rota(reader, key.0, key.1) else return true
+      new_rota.limit == old_rota.limit or new_rota.breaks == old_rota.breaks
+    })
+
+    kept_limit =
+      tx.keeps_rule("a change to published breaks leaves their limit alone", limit_is_apart)
+    proved require kept_limit
 
     today = before.zone.local(tx.now).date
     past_is_fixed = days.all_changes(before.days, (date, _, _) => date >= today)

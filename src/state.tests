@@ -100,6 +100,12 @@ test "a late request never displaces anyone, whoever enters it" {
   })
 }
 
+test "a change to published breaks leaves their limit alone" {
+  expect is_allowed("pat", db => put_breaks(edit db, 2, [("ann", 0)], limit: 3))
+  expect not is_allowed("pat", db => put_breaks(edit db, 2, [("ann", 1)], limit: 3))
+  expect not is_allowed("pat", db => put_breaks(edit db, 2, [], limit: 1))
+}
+
 test "nobody has breaks at two desks on one day" {
   at_spa = Private(planners, Rota { limit: 1, breaks: [Break { person_id: "ann", wave: 1 }] })
   expect sample_state().rotas.has_conflict((march(2), "spa"), at_spa)
