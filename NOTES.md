@@ -30,6 +30,11 @@ The brief is silent on these. Each says what the app does until the owner decide
 8. Only a planner changes the desks, who works at them, the days or the hotel's clock.
 9. A day that's over, by the hotel's clock, never changes.
 
+### The saved rows
+- Every break has a request, is on a published day and at a desk that exists, and ends by midnight.
+- A desk exists while anyone works at it, and a day while it has a request.
+- A request is private to the person that it's for, and a rota to the planners.
+
 ## Other rules
 - Nobody moves to another desk while they have a published break still to take at their old one.
 - Someone who loses their desk, or is disabled, drops out of the drafts. Their published breaks stay until a planner takes them off.

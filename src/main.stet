@@ -26,6 +26,7 @@ claim never uses private_rows.read_as except [
   access.own_break,
   access.add_own_late_break,
   state.State.rules,
+  state.State.invariants,
 ]
 
 fn main() {

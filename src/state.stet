@@ -1,14 +1,16 @@
 // What the server saves, and the rules that it follows. Rows are held in memory, and each change is
 // synced to a log on disk before the reply is sent.
+part soundness
+
 import time
 import server/members
 import server/private_rows { Private, Reader }
 import server/saved_state
 import server/store
-import ../share/evening { Evening }
+import ../share/evening { Evening, midnight }
 import ../share/hotel_clock { Zone }
 import ./roles { Role }
-import ./rota { Choice, Limit, Rota }
+import ./rota { Break, Choice, Limit, Rota }
 
 // A form shows the message that follows each `where`.
 pub type UserName = Text
@@ -174,5 +176,26 @@ pub State is saved_state.Stored {
 
     kept_date = tx.keeps_rule("a day that's over stays over", zone.local(tx.now).date >= today)
     proved require kept_date
+  }
+
+  // These run after every change too, and on all the rows when a new release starts.
+  fn invariants(before: State, after: State, edit checks: saved_state.Checks) {
+    reader = private_rows.read_as(planners)
+    checks.guard_rule("a private row has the right owner", after.has_right_owners(before))
+    checks.guard_rule("a desk that has people exists", after.postings_have_desks(before))
+    checks.guard_rule("a day that has requests exists", after.requests_have_days(before))
+    checks.guard_rule("every break has a request", after.breaks_have_requests(before, reader))
+    checks.guard_rule("a desk that has breaks exists", after.breaks_have_desks(before, reader))
+
+    are_published = after.breaks_suit_days(before, reader, (day, _) => day.is_published)
+    checks.guard_rule("a draft has no breaks", are_published)
+
+    end_in_time = after.breaks_suit_days(before, reader, (day, taken) => {
+      taken.wave < day.evening.wave_count()
+    })
+
+    checks.guard_rule("every break ends by midnight", end_in_time)
+
+    proved require if before.is_sound() and checks.have_passed() { after.is_sound() }
   }
 }

@@ -1,5 +1,5 @@
-// These tests break each rule in `State.rules` on purpose. The mutations never do, so nothing else
-// would notice if a rule were weakened or removed.
+// These tests break each rule in `State.rules` and `State.invariants` on purpose. The mutations
+// never do, so nothing else would notice if a rule were weakened or removed.
 import ../share/evening { evening_at }
 import ./helpers { march }
 import ./rota { Break }
@@ -8,8 +8,8 @@ fn a_day(is_published: Bool = false) -> Day {
   Day { evening: evening_at("18:20", 20), is_published }
 }
 
-fn put_request(edit db: State, person_id: Str, day: Int) {
-  request = Request { choice: :iftar, asked_at: Moment.epoch() }
+fn put_request(edit db: State, person_id: Str, day: Int, choice: Choice = :iftar) {
+  request = Request { choice, asked_at: Moment.epoch() }
   db.requests.put((march(day), person_id), Private(person_id, request))
 }
 
@@ -19,26 +19,32 @@ fn put_breaks(edit db: State, day: Int, places: [(Str, Size)], limit: Limit = 2)
 }
 
 // Today is 2 March. Yesterday's sheet and today's are published, and Ann goes at sunset today.
+// Bo and Cy asked too, but had no desk when it was published.
 fn sample_state() -> State {
   var sample = State {}
   sample.desks.insert("front", Desk { name: "Front desk", usual_limit: 2 })
   for day in 1..=3 { sample.days.insert(march(day), a_day(is_published: day < 3)) }
+  for person_id in ["ann", "bo", "cy"] { put_request(edit sample, person_id, 2, choice: :later) }
   put_breaks(edit sample, 2, [("ann", 0)])
   sample
 }
 
-// Returns whether the rules let `user_id` make this edit to the sample. Pat is the only planner.
-fn is_allowed(
+// Names the first rule that `user_id` breaks by this edit to the sample. Pat is the only planner.
+fn broken_rule(
   user_id: Str,
   make_edit: fn(edit State),
   now: Moment = march(2).start_of_day(),
-) -> Bool {
+) -> Text? {
   before = sample_state()
   role: Role = if user_id == "pat" { :planner } else { :member }
   var after = copy before, tx = saved_state.fake_tx(user_id, now, role.rank())
   make_edit(edit after)
   saved_state.run_rules(before, after, edit tx)
-  tx.broken_rule is none
+  tx.broken_rule.map(rule => "{rule}")
+}
+
+fn is_allowed(user_id: Str, make_edit: fn(edit State)) -> Bool {
+  broken_rule(user_id, make_edit) is none
 }
 
 fn is_only_for_planners(make_edit: fn(edit State)) -> Bool {
@@ -56,6 +62,7 @@ test "only a planner sets up the hotel" {
   expect is_only_for_planners(db => db.postings.put("ann", "front"))
   expect is_only_for_planners(db => db.without_accounts.put("cy", Moment.epoch()))
   expect is_only_for_planners(db => db.days.put(march(4), a_day()))
+  expect is_only_for_planners(db => db.days.put(march(3), a_day(is_published: true)))
   expect is_only_for_planners(db => { db.zone = :arabia })
 }
 
@@ -64,13 +71,15 @@ test "a day that's over never changes" {
   expect is_allowed("pat", db => db.days.put(march(2), later))
   expect not is_allowed("pat", db => db.days.put(march(1), later))
   expect not is_allowed("pat", db => put_request(edit db, "ann", 1))
-  expect not is_allowed("pat", db => put_breaks(edit db, 1, [("ann", 3)]))
+  expect broken_rule("pat", db => put_breaks(edit db, 1, [("ann", 3)]))
+    == "a day that's over never changes"
 }
 
 test "a day that's over stays over" {
   hotel_midnight = march(2).start_of_day() - 4h
-  expect not is_allowed("pat", db => { db.zone = :arabia }, now: hotel_midnight + 59m)
-  expect is_allowed("pat", db => { db.zone = :arabia }, now: hotel_midnight + 1h)
+  expect broken_rule("pat", db => { db.zone = :arabia }, now: hotel_midnight + 59m)
+    == "a day that's over stays over"
+  expect broken_rule("pat", db => { db.zone = :arabia }, now: hotel_midnight + 1h) is none
 }
 
 test "only you or a planner can change your request" {
@@ -82,7 +91,10 @@ test "a published break changes only through a planner" {
   expect is_only_for_planners(db => put_breaks(edit db, 2, [("ann", 1)]))
   expect is_only_for_planners(db => put_breaks(edit db, 2, []))
   expect is_only_for_planners(db => db.rotas.remove((march(2), "front")))
-  expect is_only_for_planners(db => db.days.put(march(2), a_day(is_published: false)))
+  expect is_only_for_planners(db => {
+    db.rotas.remove((march(2), "front"))
+    db.days.put(march(2), a_day(is_published: false))
+  })
 }
 
 test "staff can only add their own break, to a sheet that's published, within its limit" {
@@ -90,7 +102,8 @@ test "staff can only add their own break, to a sheet that's published, within it
   expect not is_allowed("cy", db => put_breaks(edit db, 2, [("ann", 0), ("bo", 0)]))
   expect not is_allowed("bo", db => put_breaks(edit db, 2, [("ann", 0), ("cy", 0), ("bo", 1)]))
   expect not is_allowed("bo", db => put_breaks(edit db, 2, [("ann", 0), ("bo", 0)], limit: 3))
-  expect not is_allowed("bo", db => put_breaks(edit db, 3, [("bo", 0)]))
+  expect broken_rule("bo", db => put_breaks(edit db, 3, [("bo", 0)]))
+    == "a published break changes only through a planner"
 }
 
 test "a late request never displaces anyone, whoever enters it" {
@@ -110,4 +123,54 @@ test "nobody has breaks at two desks on one day" {
   at_spa = Private(planners, Rota { limit: 1, breaks: [Break { person_id: "ann", wave: 1 }] })
   expect sample_state().rotas.has_conflict((march(2), "spa"), at_spa)
   expect not sample_state().rotas.has_conflict((march(3), "spa"), at_spa)
+}
+
+// ## How the rows agree
+
+test "every break has a request" {
+  rule = "every break has a request"
+  expect broken_rule("pat", db => put_breaks(edit db, 2, [("ann", 0), ("di", 0)])) == rule
+  expect broken_rule("ann", db => db.requests.remove((march(2), "ann"))) == rule
+  expect is_allowed("bo", db => db.requests.remove((march(2), "bo")))
+}
+
+test "a draft has no breaks" {
+  rule = "a draft has no breaks"
+  expect broken_rule("pat", db => db.days.put(march(2), a_day(is_published: false))) == rule
+  expect rule == broken_rule("pat", db => {
+    put_request(edit db, "ann", 3)
+    put_breaks(edit db, 3, [("ann", 0)])
+  })
+}
+
+test "a desk that has breaks exists" {
+  rule = "a desk that has breaks exists"
+  at_spa = Rota { limit: 1, breaks: [Break { person_id: "bo", wave: 0 }] }
+  expect broken_rule("pat", db => db.put_rota(march(2), "spa", at_spa)) == rule
+  expect broken_rule("pat", db => db.desks.remove("front")) == rule
+}
+
+test "every break ends by midnight" {
+  rule = "every break ends by midnight"
+  expect is_allowed("pat", db => put_breaks(edit db, 2, [("ann", 16)]))  // from 23:40 to 00:00
+  expect broken_rule("pat", db => put_breaks(edit db, 2, [("ann", 17)])) == rule
+  expect rule == broken_rule("pat", db => {
+    put_breaks(edit db, 2, [("ann", 16)])
+    db.days.put(march(2), Day { evening: evening_at("18:21", 20), is_published: true })
+  })
+}
+
+test "nobody works at a desk, or asks for a day, that doesn't exist" {
+  expect broken_rule("pat", db => db.postings.put("ann", "spa")) == "a desk that has people exists"
+  expect broken_rule("ann", db => put_request(edit db, "ann", 4))
+    == "a day that has requests exists"
+}
+
+test "a private row has the right owner" {
+  rule = "a private row has the right owner"
+  request = Private("bo", Request { choice: :iftar, asked_at: Moment.epoch() })
+  expect broken_rule("pat", db => db.requests.put((march(3), "ann"), request)) == rule
+  expect broken_rule("pat", db => db.rotas.put((march(3), "front"), Private("bo", Rota {
+    limit: 1,
+  }))) == rule
 }

@@ -1,0 +1,116 @@
+// How the saved rows agree with one another, which the rest of the server takes for granted.
+part of state
+
+// ## What's proved
+
+pub spec fn State.breaks_at(self, date: time.Date, desk_id: Str) -> [Break] {
+  stored = @rotas.row((date, desk_id)) else return []
+  saved = stored.read(private_rows.read_as(planners)) else return []
+  saved.breaks
+}
+
+pub spec fn State.is_sound(self) -> Bool {
+  @has_sound_breaks() and @has_sound_requests() and @has_sound_postings()
+}
+
+// Every break is on a published day, at a desk that exists, has a request, and ends by midnight.
+pub spec fn State.has_sound_breaks(self) -> Bool {
+  every key: (time.Date, Text) {
+    every taken in @breaks_at(key.0, key.1) {
+      @days.row(key.0) is some(day)
+        and day.is_published
+        and @desks.has(key.1)
+        and @requests.has((key.0, taken.person_id))
+        and day.evening.end_of(taken.wave) <= midnight
+    }
+  }
+}
+
+// Every request is for a day that exists, and belongs to the person that it's saved under.
+pub spec fn State.has_sound_requests(self) -> Bool {
+  every key: (time.Date, Text) {
+    if @requests.row(key) is some(stored) { stored.owner == key.1 and @days.has(key.0) }
+  }
+}
+
+pub spec fn State.has_sound_postings(self) -> Bool {
+  every person_id: Text {
+    if @postings.row(person_id) is some(desk_id) { @desks.has(desk_id) }
+  }
+}
+
+pub proof fn new_state_is_sound() { claim State {}.is_sound() }
+
+// ## What's checked
+
+fn State.all_breaks_at(
+  self,
+  reader: Reader,
+  key: (time.Date, Text),
+  rule: fn(Break) -> Bool,
+) -> Bool {
+  stored = @rotas.get(key) else return true
+  stored.read(reader) is some(saved) and saved.breaks.all(rule)
+}
+
+// Tests the breaks of each rota that has changed, and all those of each day that has.
+fn State.breaks_suit_days(
+  self,
+  before: State,
+  reader: Reader,
+  rule: fn(Day, Break) -> Bool,
+) -> Bool {
+  in_changed_rotas = @rotas.all_changes(before.rotas, (key, _, _) => {
+    found = @days.get(key.0)
+    @all_breaks_at(reader, key, taken => found is some(day) and rule(day, taken))
+  })
+
+  in_changed_rotas and @days.all_changes(before.days, (date, _, found) => {
+    @rotas.keys_in(:under(date)).all(key => {
+      @all_breaks_at(reader, key, taken => found is some(day) and rule(day, taken))
+    })
+  })
+}
+
+fn State.breaks_have_requests(self, before: State, reader: Reader) -> Bool {
+  in_changed_rotas = @rotas.all_changes(before.rotas, (key, _, _) => {
+    @all_breaks_at(reader, key, taken => @requests.has((key.0, taken.person_id)))
+  })
+
+  in_changed_rotas and @requests.all_changes(before.requests, (key, _, request) => {
+    request is not none or @rotas.count_by(it => it.person, key) == 0
+  })
+}
+
+fn State.breaks_have_desks(self, before: State, reader: Reader) -> Bool {
+  in_changed_rotas = @rotas.all_changes(before.rotas, (key, _, _) => {
+    @desks.has(key.1) or @all_breaks_at(reader, key, _ => false)
+  })
+
+  in_changed_rotas and @desks.all_changes(before.desks, (id, _, desk) => {
+    desk is not none
+      or @days.all().keys().all(date => @all_breaks_at(reader, (date, id), _ => false))
+  })
+}
+
+fn State.postings_have_desks(self, before: State) -> Bool {
+  @postings.all_new_values(before.postings, desk_id => desk_id, desk_id => @desks.has(desk_id))
+    and @desks.all_changes(before.desks, (id, _, desk) => {
+      desk is not none or @postings.count_by(it => it.desk, id) == 0
+    })
+}
+
+fn State.requests_have_days(self, before: State) -> Bool {
+  @requests.all_changes(before.requests, (key, _, request) => request is none or @days.has(key.0))
+    and @days.all_changes(before.days, (date, _, day) => {
+      day is not none or @requests.count_under(date) == 0
+    })
+}
+
+// A private row can be read by its owner, whatever its key says.
+fn State.has_right_owners(self, before: State) -> Bool {
+  @rotas.all_new_values(before.rotas, stored => stored.owner, owner => owner == planners)
+    and @requests.all_changes(before.requests, (key, _, request) => {
+      request is none or request?.owner == key.1
+    })
+}
