@@ -12,7 +12,11 @@ import ./state { Day, Desk, Request, State }
 // ## Desks
 
 // Every desk with its id, in the order that they were added.
-pub fn desks(db: State, _planner: Planner) -> List<(Text, Desk)> { db.desks.all().to_list() }
+pub fn desks(db: State, _planner: Planner) -> List<(Text, Desk)> {
+  claim identical(result, db.desks.entries())
+
+  db.desks.all().to_list()
+}
 
 pub fn desk(db: State, _planner: Planner, id: Str) -> Desk {
   db.desks.get(id) else fail calls.not_found("That desk has been removed.")
@@ -30,7 +34,10 @@ const days_counted = 60
 
 // The days of the Ramadan that `date` is in, and any that come after it.
 fn season(db: State, date: time.Date) -> List<(time.Date, Day)> {
-  db.days.all().from(date.plus_days(-days_counted) else date).to_list()
+  first = date.plus_days(-days_counted) else date
+
+  // A proof can't follow a walk `from` a date, and this table only grows by 30 rows a year.
+  db.days.all().to_list().filter(it => it.0 >= first)
 }
 
 pub fn days(db: State, _planner: Planner, date: time.Date) -> List<(time.Date, Day)> {
@@ -52,6 +59,12 @@ pub fn requests(db: State, _planner: Planner, date: time.Date) -> Map<Text, Requ
 }
 
 pub fn desk_rota(db: State, planner: Planner, date: time.Date, desk_id: Str) -> Rota {
+  claim succeeds == db.desks.has(desk_id)
+  claim if succeeds {
+    identical(result.breaks, db.breaks_at(date, desk_id))
+      and result.limit == db.limit_at(date, desk_id)
+  }
+
   _ = desk(db, planner, desk_id)
   open_rota(db, date, desk_id)
 }

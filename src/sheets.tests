@@ -52,6 +52,19 @@ test "last year's waiting doesn't count" with scenarios {
   })
 }
 
+test "a day counts the 60 days before it, and no more" with scenarios {
+  play(() => {
+    (hotel, sixty_later) = (open_hotel(), march(1).plus_days(60) else never)
+    hotel.planner.send(Server.days.add(sixty_later, "18:50\n18:51", 20))
+    hotel.add_fasting(hotel.spa, ["ann", "bo"])
+    hotel.publish(1)
+    for (date, minutes) in [(sixty_later, 20), (sixty_later.plus_days(1) else never, 0)] {
+      sheet = hotel.planner.send(Server.sheets.page(date)).sheet
+      expect sheet.desks[0].places.map(place => place.waited) == [minutes, 0]
+    }
+  })
+}
+
 test "an offer to go later is taken up, and taking it back restores one's place" with scenarios {
   play(() => {
     hotel = open_hotel()

@@ -9,6 +9,12 @@ pub spec fn State.breaks_at(self, date: time.Date, desk_id: Str) -> [Break] {
   saved.breaks
 }
 
+// The day's own limit for a desk, or else the desk's usual one.
+pub spec fn State.limit_at(self, date: time.Date, desk_id: Str) -> Limit? {
+  stored = @rotas.row((date, desk_id)) else return @desks.row(desk_id)?.usual_limit
+  stored.read(private_rows.read_as(planners))?.limit
+}
+
 pub spec fn State.is_sound(self) -> Bool {
   @has_sound_breaks() and @has_sound_requests() and @has_sound_postings()
 }
