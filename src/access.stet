@@ -24,6 +24,8 @@ pub fn desk(db: State, _planner: Planner, id: Str) -> Desk {
 
 // The ids of those who work at a desk.
 pub fn people_at(db: State, _planner: Planner, desk_id: Str) -> List<Text> {
+  claim every id: Text { result.has(id) == (db.postings.row(id) == desk_id) }
+
   db.postings.all_with_key(it => it.desk, desk_id).keys()
 }
 
@@ -47,11 +49,17 @@ pub fn days(db: State, _planner: Planner, date: time.Date) -> List<(time.Date, D
 // ## Everyone's requests and breaks
 
 // A day's requests, by person.
-pub fn requests(db: State, _planner: Planner, date: time.Date) -> Map<Text, Request> {
+pub fn requests(db: State, planner: Planner, date: time.Date) -> Map<Text, Request> {
+  claim every id: Text { result.get(id) == db.request_of(date, id) }
+
   var found = Map<Text, Request>()
-  for stored in db.requests.all().under(date).values() {
-    if stored.read(private_rows.read_as(stored.owner)) is some(request) {
-      found[stored.owner] = request
+  keys = db.requests.keys_in(:under(date))
+  for done, (_, person_id) in keys {
+    invariant every id, request in found { db.request_of(date, id) == request }
+    invariant every i in 0..done { found.get(keys[i].1) == db.request_of(date, keys[i].1) }
+
+    if own_request(db, on_behalf_of(planner, person_id), date) is some(request) {
+      found[person_id] = request
     }
   }
 
@@ -99,6 +107,7 @@ pub fn own_days(db: State, subject: Subject, today: time.Date) -> List<(time.Dat
 
 pub fn own_request(db: State, subject: Subject, date: time.Date) -> Request? {
   claim if result is not none { db.requests.row((date, subject.id))?.owner == subject.id }
+  claim result == db.request_of(date, subject.id)
 
   stored = try db.requests.get((date, subject.id))
   stored.read(private_rows.read_as(subject.id))

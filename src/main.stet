@@ -20,7 +20,6 @@ import ./state { database }
 // Only these functions can look inside a saved request or rota. This doesn't cover a copy, or a
 // key.
 claim never uses private_rows.read_as except [
-  access.requests,
   access.desk_rota,
   access.own_request,
   access.own_break,

@@ -3,13 +3,14 @@
 import calls { Seen }
 import time
 import server/backend { Now }
-import ../share/evening { Evening, Wave }
+import ../share/evening { Evening, midnight, Wave }
 import ../share/hotel_clock { LocalTime }
 import ./access
 import ./account
 import ./days
+import ./fairness { has_asked, is_fair }
 import ./roles { Planner }
-import ./rota { Candidate, History, Limit, Rota }
+import ./rota { Break, Candidate, History, Limit, Rota }
 import ./state { Day, State }
 import ./waiting
 
@@ -53,6 +54,12 @@ export query page(planner: Planner, db: State, now: Now, date: time.Date) -> She
 
 // Saves the draft, as long as it's still the one that the planner was looking at.
 export mutation publish(planner: Planner, edit db: State, now: Now, seen: Seen<Sheet>) {
+  claim if succeeds and (old db).is_sound() {
+    fairness.is_published_fairly(old db, db, now, seen.value.date)
+  }
+
+  claim if succeeds and (old db).is_sound() { db.has_sound_breaks() }
+
   date = seen.value.date
   day = days.open_day(db, now, date)
   if day.is_published { fail calls.invalid("This sheet has already been published.") }
@@ -65,6 +72,15 @@ export mutation publish(planner: Planner, edit db: State, now: Now, seen: Seen<S
 
   for desk_id, arranged in rotas {
     invariant db.keeps_other_rotas(old db, date)
+    invariant every id: Text {
+      if rotas.get(id) is some(saved) and not _rest.has(id) {
+        identical(db.breaks_at(date, id), saved.breaks)
+          and db.limit_at(date, id) == saved.limit
+          and ends_by_midnight(day.evening, saved.breaks)
+      } else {
+        identical(db.rotas.row((date, id)), (old db).rotas.row((date, id)))
+      }
+    }
 
     check_ends_by_midnight(day.evening, arranged)
     db.put_rota(date, desk_id, arranged)
@@ -73,7 +89,13 @@ export mutation publish(planner: Planner, edit db: State, now: Now, seen: Seen<S
   db.days.put(date, Day { ..day, is_published: true })
 }
 
+pub spec fn ends_by_midnight(evening: Evening, breaks: [Break]) -> Bool {
+  every taken in breaks { evening.end_of(taken.wave) <= midnight }
+}
+
 pub fn check_ends_by_midnight(evening: Evening, checked: Rota) {
+  claim succeeds == ends_by_midnight(evening, checked.breaks)
+
   if checked.breaks.any(it => it.wave >= evening.wave_count()) {
     fail calls.invalid(
       "The waves would run past midnight. Shorten the break, or let more leave together."
@@ -93,11 +115,26 @@ fn rotas_for(
   date: time.Date,
   day: Day,
 ) -> Map<Text, Rota> {
+  claim if succeeds and not day.is_published {
+    are_fair(db, date, fairness.next_wave(db, now, date, day), result)
+  }
+
   // If the sun has already set, nobody is given a time that has gone.
   first_wave = day.evening.next_wave(db.zone.local(now).minutes_into(date))
   asking = candidates(db, planner, date)
   var rotas = Map<Text, Rota>()
-  for (desk_id, _) in access.desks(db, planner) {
+  desks = access.desks(db, planner)
+  for done, (desk_id, _) in desks {
+    invariant day.is_published or every id, drafted in rotas {
+      db.desks.has(id)
+        and is_fair(db, date, id, first_wave, drafted.breaks)
+        and drafted.limit == db.limit_at(date, id)
+    }
+
+    invariant every i in 0..done {
+      rotas.has(desks[i].0) or every id: Text { db.postings.row(id) != desks[i].0 }
+    }
+
     saved = access.desk_rota(db, planner, date, desk_id)
     people = access.people_at(db, planner, desk_id)
     if people.is_empty() and saved.breaks.is_empty() { continue }
@@ -105,17 +142,90 @@ fn rotas_for(
     rotas[desk_id] = if day.is_published {
       saved
     } else {
-      rota.arrange(people.filter_map(id => copy asking.get(id)), saved.limit, first_wave)
+      draft(db, planner, date, desk_id, asking, first_wave)
     }
   }
 
   rotas
 }
 
+fn draft(
+  db: State,
+  planner: Planner,
+  date: time.Date,
+  desk_id: Str,
+  asking: Map<Text, Candidate>,
+  first_wave: Wave,
+) -> Rota {
+  proved require are_all_asking(db, date, asking)
+  claim if succeeds {
+    is_fair(db, date, desk_id, first_wave, result.breaks)
+      and result.limit == db.limit_at(date, desk_id)
+  }
+
+  limit = access.desk_rota(db, planner, date, desk_id).limit
+  here = access.people_at(db, planner, desk_id).filter_map(id => copy asking.get(id))
+  prove every candidate in here {
+    is_as_saved(db, date, candidate) and has_asked(db, date, desk_id, candidate.person_id)
+  }
+
+  prove every id: Text {
+    if has_asked(db, date, desk_id, id) {
+      asking.get(id) is some(candidate) and here.has(candidate)
+    }
+  }
+
+  arranged = rota.arrange(here, limit, first_wave)
+  prove fairness.has_all_who_asked(db, date, desk_id, arranged.breaks)
+  prove fairness.is_in_order(db, date, arranged.breaks)
+  arranged
+}
+
+spec fn are_fair(db: State, date: time.Date, first_wave: Wave, rotas: Map<Text, Rota>) -> Bool {
+  (every id, drafted in rotas {
+    db.desks.has(id)
+      and is_fair(db, date, id, first_wave, drafted.breaks)
+      and drafted.limit == db.limit_at(date, id)
+  })
+    and every person_id: Text {
+      if db.postings.row(person_id) is some(desk_id) and db.desks.has(desk_id) {
+        rotas.has(desk_id)
+      }
+    }
+}
+
+spec fn is_as_saved(db: State, date: time.Date, candidate: Candidate) -> Bool {
+  db.request_of(date, candidate.person_id) is some(request)
+    and candidate.choice == request.choice
+    and candidate.asked_at == request.asked_at
+    and waiting.adds_up(candidate.history, waiting.waits_before(db, date, candidate.person_id))
+}
+
+spec fn are_all_asking(db: State, date: time.Date, asking: Map<Text, Candidate>) -> Bool {
+  every id: Text {
+    if asking.get(id) is some(candidate) {
+      candidate.person_id == id and is_as_saved(db, date, candidate)
+    } else {
+      db.request_of(date, id) is none
+    }
+  }
+}
+
 fn candidates(db: State, planner: Planner, date: time.Date) -> Map<Text, Candidate> {
+  claim succeeds and are_all_asking(db, date, result)
+
   histories = waiting.histories_before(db, planner, date)
+  requests = access.requests(db, planner, date)
   var found = Map<Text, Candidate>()
-  for person_id, request in access.requests(db, planner, date) {
+  for person_id, request in requests {
+    invariant every id, candidate in found {
+      candidate.person_id == id and is_as_saved(db, date, candidate)
+    }
+
+    invariant every id: Text {
+      found.has(id) or _rest.has(id) or db.request_of(date, id) is none
+    }
+
     found[person_id] = Candidate {
       person_id,
       choice: request.choice,

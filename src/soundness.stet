@@ -15,6 +15,11 @@ pub spec fn State.limit_at(self, date: time.Date, desk_id: Str) -> Limit? {
   stored.read(private_rows.read_as(planners))?.limit
 }
 
+pub spec fn State.request_of(self, date: time.Date, person_id: Str) -> Request? {
+  stored = try @requests.row((date, person_id))
+  stored.read(private_rows.read_as(person_id))
+}
+
 pub spec fn State.is_sound(self) -> Bool {
   @has_sound_breaks() and @has_sound_requests() and @has_sound_postings()
 }

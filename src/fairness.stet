@@ -1,0 +1,80 @@
+// What a fair draft is, in terms of the saved rows alone. The claims in sheets.stet use this, and
+// nothing here runs.
+import time
+import ../share/evening { Wave }
+import ./rota { Break }
+import ./state { Day, State }
+import ./waiting { waits_before }
+
+// The day is published with its evening and its limits as they were, and each desk's breaks are
+// fair.
+pub spec fn is_published_fairly(before: State, after: State, now: Moment, date: time.Date) -> Bool {
+  day = before.days.row(date) else return false
+  after.days.row(date) == Day { evening: day.evening, is_published: true } and every desk_id: Text {
+    if before.desks.has(desk_id) {
+      is_fair(
+        before,
+        date,
+        desk_id,
+        next_wave(before, now, date, day),
+        after.breaks_at(date, desk_id),
+      ) and after.limit_at(date, desk_id) == before.limit_at(date, desk_id)
+    }
+  }
+}
+
+// The first wave that hasn't left, by the hotel's clock.
+pub spec fn next_wave(db: State, now: Moment, date: time.Date, day: Day) -> Wave {
+  day.evening.next_wave(db.zone.local(now).minutes_into(date))
+}
+
+// Rules 1, 3 and 4 of NOTES.md, for one desk's breaks.
+pub spec fn is_fair(
+  db: State,
+  date: time.Date,
+  desk_id: Str,
+  first_wave: Wave,
+  breaks: [Break],
+) -> Bool {
+  has_all_who_asked(db, date, desk_id, breaks)
+    and is_in_order(db, date, breaks)
+    and every turn, taken in breaks {
+      db.limit_at(date, desk_id) is some(limit) and taken.wave == first_wave + turn / limit
+    }
+}
+
+pub spec fn has_all_who_asked(db: State, date: time.Date, desk_id: Str, breaks: [Break]) -> Bool {
+  (every taken in breaks { has_asked(db, date, desk_id, taken.person_id) }) and every id: Text {
+    if has_asked(db, date, desk_id, id) {
+      any taken in breaks { taken.person_id == id }
+    }
+  }
+}
+
+pub spec fn has_asked(db: State, date: time.Date, desk_id: Str, person_id: Str) -> Bool {
+  db.postings.row(person_id) == desk_id and db.request_of(date, person_id) is not none
+}
+
+pub spec fn is_in_order(db: State, date: time.Date, breaks: [Break]) -> Bool {
+  every j in 0..breaks.size {
+    every i in 0..j {
+      not goes_before(db, date, breaks[j].person_id, breaks[i].person_id)
+    }
+  }
+}
+
+pub spec fn goes_before(db: State, date: time.Date, my_id: Str, your_id: Str) -> Bool {
+  mine = db.request_of(date, my_id) else return false
+  yours = db.request_of(date, your_id) else return false
+  if mine.choice != yours.choice { return mine.choice is :iftar }
+
+  my_waits = waits_before(db, date, my_id)
+  your_waits = waits_before(db, date, your_id)
+  if my_waits.sum() != your_waits.sum() { return my_waits.sum() > your_waits.sum() }
+
+  my_sunsets = my_waits.count(it => it == 0)
+  your_sunsets = your_waits.count(it => it == 0)
+  if my_sunsets != your_sunsets { return my_sunsets < your_sunsets }
+
+  mine.asked_at < yours.asked_at
+}
