@@ -115,7 +115,16 @@ pub fn own_request(db: State, subject: Subject, date: time.Date) -> Request? {
 
 // Someone's published break, and the id of its desk.
 pub fn own_break(db: State, subject: Subject, date: time.Date) -> (Text, Break)? {
-  claim if result is some((_, found)) { found.person_id == subject.id }
+  claim if result is some((desk_id, found)) {
+    found.person_id == subject.id and db.breaks_at(date, desk_id).has(found)
+  }
+
+  // No break of theirs is missed.
+  claim every desk_id: Text {
+    every taken in db.breaks_at(date, desk_id) {
+      taken.person_id != subject.id or (result is some((at_desk, _)) and at_desk == desk_id)
+    }
+  }
 
   ((_, desk_id), _) = try db.rotas.find(it => it.person, (date, subject.id))
   saved = open_rota(db, date, desk_id)
@@ -130,6 +139,18 @@ pub fn add_own_late_break(
   choice: Choice,
   next_wave: Wave,
 ) -> Wave {
+  claim db.postings.row(subject.id) is some(own_desk_id)
+    and db.rotas.differs_only_at(old db.rotas, (date, own_desk_id))
+    and db.rota_at(date, own_desk_id) is some(after)
+    and (old db).rota_at(date, own_desk_id) is some(before)
+    and after.extends(before)
+    and before.is_first_open(choice, next_wave, result)
+    and identical(
+      db.breaks_at(date, own_desk_id),
+      (old db).breaks_at(date, own_desk_id)
+        + [Break { person_id: subject.id, wave: result, is_late: true }],
+    )
+
   desk_id = db.postings.get(subject.id) else panic("only someone at a desk can ask")
   joined = open_rota(db, date, desk_id).with_late_break(subject.id, choice, next_wave)
   db.put_rota(date, desk_id, joined)

@@ -36,9 +36,19 @@ export mutation swap(
 
 // Takes someone off the sheet, along with their request. Nobody moves up.
 export mutation remove(planner: Planner, edit db: State, now: Now, seen: Seen<Slot>) {
+  claim if succeeds and (old db).is_sound() { db.has_sound_breaks() }
+
   Slot { date, person_id, .. } = seen.value
   desk_id = desk_of(db, planner, now, seen)
-  db.put_rota(date, desk_id, access.desk_rota(db, planner, date, desk_id).without(person_id))
+  rest = access.desk_rota(db, planner, date, desk_id).without(person_id)
+  prove if db.is_sound() { db.can_hold(date, desk_id, db.breaks_at(date, desk_id)) }
+  prove if db.is_sound() { db.can_hold(date, desk_id, rest.breaks) }
+  db.put_rota(date, desk_id, rest)
+  prove if (old db).is_sound() { db.has_sound_breaks() }
+  prove every id: Text {
+    every taken in db.breaks_at(date, id) { taken.person_id != person_id }
+  }
+
   db.requests.remove((date, person_id))
 }
 
@@ -58,9 +68,19 @@ fn desk_of(db: State, planner: Planner, now: Moment, seen: Seen<Slot>) -> Text {
 }
 
 fn save_moves(edit db: State, planner: Planner, slot: Slot, desk_id: Str, moves: [(Text, Wave)]) {
+  claim if succeeds and (old db).is_sound() and db.days.row(slot.date)?.evening == slot.evening {
+    db.has_sound_breaks()
+  }
+
   changed = access.desk_rota(db, planner, slot.date, desk_id).with_moves(Map.of(moves, it => it))
     else fail calls.invalid("That wave is full. Swap with someone who is in it instead.")
 
   sheets.check_ends_by_midnight(slot.evening, changed)
+  prove if db.is_sound() and db.days.row(slot.date)?.evening == slot.evening {
+    db.can_hold(slot.date, desk_id, changed.breaks)
+  } by {
+    prove db.can_hold(slot.date, desk_id, db.breaks_at(slot.date, desk_id))
+  }
+
   db.put_rota(slot.date, desk_id, changed)
 }

@@ -19,13 +19,20 @@ export mutation set_evening(
   date: time.Date,
   change: Edit<Evening>,
 ) -> Evening {
+  claim if succeeds and (old db).is_sound() { db.has_sound_breaks() }
+
   day = days.open_day(db, now, date)
   evening = change.over(day.evening)
   if evening.break_minutes != day.evening.break_minutes and is_under_way(db, now, date, day) {
     fail calls.invalid("The breaks have begun, so their length can't change.")
   }
 
-  for (desk_id, _) in access.desks(db, planner) {
+  desks = access.desks(db, planner)
+  for done, (desk_id, _) in desks {
+    invariant every i in 0..done {
+      sheets.ends_by_midnight(evening, db.breaks_at(date, desks[i].0))
+    }
+
     sheets.check_ends_by_midnight(evening, access.desk_rota(db, planner, date, desk_id))
   }
 
@@ -67,6 +74,8 @@ fn set_draft_limit(edit db: State, planner: Planner, date: time.Date, desk_id: S
 
 // Makes a published sheet a draft again. Its requests stay, and are arranged afresh.
 export mutation take_back(planner: Planner, edit db: State, now: Now, seen: Seen<Sheet>) {
+  claim if succeeds and (old db).is_sound() { db.has_sound_breaks() }
+
   date = seen.value.date
   day = days.open_day(db, now, date)
   if is_under_way(db, now, date, day) {
@@ -74,8 +83,13 @@ export mutation take_back(planner: Planner, edit db: State, now: Now, seen: Seen
   }
 
   seen.check_unchanged(sheets.current(db, planner, now, date, day))
-  for (desk_id, _) in access.desks(db, planner) {
+  desks = access.desks(db, planner)
+  for done, (desk_id, _) in desks {
     invariant db.keeps_other_rotas(old db, date)
+    invariant every i in 0..done { db.breaks_at(date, desks[i].0).is_empty() }
+    invariant every id: Text {
+      db.desks.has(id) or identical(db.rotas.row((date, id)), (old db).rotas.row((date, id)))
+    }
 
     limit = access.desk_rota(db, planner, date, desk_id).limit
     set_draft_limit(edit db, planner, date, desk_id, limit)

@@ -42,6 +42,8 @@ pub fn set_request(
   date: time.Date,
   choice: Choice?,
 ) {
+  claim if succeeds and (old db).is_sound() { db.has_sound_breaks() }
+
   if access.own_desk(db, subject) is none {
     fail calls.forbidden("Only someone who works at a desk can have a break.")
   }

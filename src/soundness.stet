@@ -9,6 +9,10 @@ pub spec fn State.breaks_at(self, date: time.Date, desk_id: Str) -> [Break] {
   saved.breaks
 }
 
+pub spec fn State.rota_at(self, date: time.Date, desk_id: Str) -> Rota? {
+  @read_rota(private_rows.read_as(planners), date, desk_id)
+}
+
 // The day's own limit for a desk, or else the desk's usual one.
 pub spec fn State.limit_at(self, date: time.Date, desk_id: Str) -> Limit? {
   stored = @rotas.row((date, desk_id)) else return @desks.row(desk_id)?.usual_limit
@@ -24,16 +28,18 @@ pub spec fn State.is_sound(self) -> Bool {
   @has_sound_breaks() and @has_sound_requests() and @has_sound_postings()
 }
 
-// Every break is on a published day, at a desk that exists, has a request, and ends by midnight.
 pub spec fn State.has_sound_breaks(self) -> Bool {
-  every key: (time.Date, Text) {
-    every taken in @breaks_at(key.0, key.1) {
-      @days.row(key.0) is some(day)
-        and day.is_published
-        and @desks.has(key.1)
-        and @requests.has((key.0, taken.person_id))
-        and day.evening.end_of(taken.wave) <= midnight
-    }
+  every key: (time.Date, Text) { @can_hold(key.0, key.1, @breaks_at(key.0, key.1)) }
+}
+
+// Each break is on a published day, at a desk that exists, has a request, and ends by midnight.
+pub spec fn State.can_hold(self, date: time.Date, desk_id: Str, breaks: [Break]) -> Bool {
+  every taken in breaks {
+    @days.row(date) is some(day)
+      and day.is_published
+      and @desks.has(desk_id)
+      and @requests.has((date, taken.person_id))
+      and day.evening.end_of(taken.wave) <= midnight
   }
 }
 

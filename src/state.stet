@@ -36,8 +36,24 @@ pub data RotaIndexes { person: store.Index<(time.Date, Text)> }
 // The key is unique, so nobody has breaks at two desks on one day.
 pub RotaIndexes is store.Indexes<(time.Date, Text), Private<Rota>> {
   fn add_keys(edit self, key: (time.Date, Text), stored: Private<Rota>) {
+    claim every added: (time.Date, Text) {
+      @person.has(added)
+        == ((old @person).has(added)
+          or (added.0 == key.0 and any taken in stored.read_for_index(old @person).breaks {
+            taken.person_id == added.1
+          }))
+    }
+
     person_ids = stored.read_for_index(@person).breaks.map(it => it.person_id)
-    for person_id in person_ids { @person.add_unique((key.0, person_id)) }
+    for done, person_id in person_ids {
+      invariant every added: (time.Date, Text) {
+        @person.has(added)
+          == ((old @person).has(added)
+            or (added.0 == key.0 and any i in 0..done { person_ids[i] == added.1 }))
+      }
+
+      @person.add_unique((key.0, person_id))
+    }
   }
 }
 
@@ -70,11 +86,27 @@ pub fn State.is_published(self, date: time.Date) -> Bool { @days.get(date)?.is_p
 
 // A desk that has no rota for the day yet has its usual limit, and no breaks.
 pub fn State.read_rota(self, reader: Reader, date: time.Date, desk_id: Str) -> Rota? {
+  // The rules and the code both call this, so only this claim would notice a mistake in it.
+  claim if reader.owner == planners {
+    result?.limit == @limit_at(date, desk_id)
+      and (result?.breaks else []) == @breaks_at(date, desk_id)
+  }
+
   if @rotas.get((date, desk_id)) is some(stored) { return stored.read(reader) }
   Rota { limit: (try @desks.get(desk_id)).usual_limit }
 }
 
 pub fn State.put_rota(edit self, date: time.Date, desk_id: Str, take saved: Rota) {
+  claim @rotas.differs_only_at(old @rotas, (date, desk_id))
+  claim identical(@rota_at(date, desk_id), some(old saved))
+  claim @limit_at(date, desk_id) == (old saved).limit
+  claim every key: (time.Date, Text) {
+    identical(
+      @breaks_at(key.0, key.1),
+      if key == (date, desk_id) { (old saved).breaks } else { (old self).breaks_at(key.0, key.1) },
+    )
+  }
+
   @rotas.put((date, desk_id), Private(planners, saved))
 }
 
@@ -176,6 +208,11 @@ pub State is saved_state.Stored {
 
     kept_date = tx.keeps_rule("a day that's over stays over", zone.local(tx.now).date >= today)
     proved require kept_date
+
+    // No change needs `invariants` to stop it from making the rows unsound.
+    if not tx.skips_proof {
+      proved require if before.is_sound() { after.is_sound() }
+    }
   }
 
   // These run after every change too, and on all the rows when a new release starts.
