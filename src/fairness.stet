@@ -1,8 +1,8 @@
-// What a fair draft is, in terms of the saved rows alone. The claims in sheets.stet use this, and
-// nothing here runs.
+// What a fair sheet is, in terms of the saved rows alone. The claims in sheets.stet and
+// requests.stet use this, and nothing here runs.
 import time
 import ../share/evening { Wave }
-import ./rota { Break }
+import ./rota { Break, Choice }
 import ./state { Day, State }
 import ./waiting { waits_before }
 
@@ -21,6 +21,24 @@ pub spec fn is_published_fairly(before: State, after: State, now: Moment, date: 
       ) and after.limit_at(date, desk_id) == before.limit_at(date, desk_id)
     }
   }
+}
+
+// Their desk's rota has gained one break, which is theirs and is in the first wave open to them.
+pub spec fn has_joined_fairly(
+  before: State,
+  after: State,
+  now: Moment,
+  date: time.Date,
+  person_id: Str,
+  choice: Choice,
+) -> Bool {
+  day = before.days.row(date) else return false
+  desk_id = before.postings.row(person_id) else return false
+  published = before.rota_at(date, desk_id) else return false
+  added = after.breaks_at(date, desk_id).last() else return false
+  after.breaks_at(date, desk_id) == before.breaks_at(date, desk_id) + [added]
+    and added.person_id == person_id
+    and published.is_first_open(choice, next_wave(before, now, date, day), added.wave)
 }
 
 // The first wave that hasn't left, by the hotel's clock.
@@ -77,4 +95,32 @@ pub spec fn goes_before(db: State, date: time.Date, my_id: Str, your_id: Str) ->
   if my_sunsets != your_sunsets { return my_sunsets < your_sunsets }
 
   mine.asked_at < yours.asked_at
+}
+
+// If I asked for iftar, whoever eats before me asked for it too, and has waited at least as long.
+pub proof fn nobody_is_passed_over(
+  db: State,
+  date: time.Date,
+  desk_id: Str,
+  first_wave: Wave,
+  breaks: [Break],
+  my_turn: Size,
+  your_turn: Size,
+) {
+  require is_fair(db, date, desk_id, first_wave, breaks)
+  require my_turn < breaks.size and your_turn < breaks.size
+  require db.request_of(date, breaks[my_turn].person_id)?.choice == Choice.iftar
+  require breaks[your_turn].wave < breaks[my_turn].wave
+
+  claim db.request_of(date, breaks[your_turn].person_id)?.choice == Choice.iftar
+  claim waits_before(db, date, breaks[your_turn].person_id).sum()
+    >= waits_before(db, date, breaks[my_turn].person_id).sum()
+}
+
+// A new break never starts in a minute that has gone, on the evening itself.
+pub proof fn nobody_gets_a_time_that_has_gone(db: State, now: Moment, day: Day, wave: Wave) {
+  spec local = db.zone.local(now)
+  claim if wave >= next_wave(db, now, local.date, day) {
+    day.evening.start_of(wave) >= local.minute
+  }
 }

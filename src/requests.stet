@@ -6,6 +6,7 @@ import server/private_rows { Private }
 import ./access
 import ./access { Subject }
 import ./days
+import ./fairness
 import ./rota { Choice }
 import ./state { Request, State }
 
@@ -42,7 +43,19 @@ pub fn set_request(
   date: time.Date,
   choice: Choice?,
 ) {
-  claim if succeeds and (old db).is_sound() { db.has_sound_breaks() }
+  spec before = old db
+  claim if succeeds and before.is_sound() { db.has_sound_breaks() }
+  claim if succeeds { db.request_of(date, subject.id)?.choice == choice }
+  claim if succeeds and before.is_published(date) and choice is some(late_choice) {
+    fairness.has_joined_fairly(before, db, now, date, subject.id, late_choice)
+  }
+
+  // Nobody at a desk is refused for a draft, unless its day is over.
+  claim if before.is_sound()
+      and before.postings.has(subject.id)
+      and before.days.row(date)?.is_published == false {
+    succeeds == (date >= before.zone.local(now).date)
+  }
 
   if access.own_desk(db, subject) is none {
     fail calls.forbidden("Only someone who works at a desk can have a break.")

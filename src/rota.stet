@@ -1,5 +1,5 @@
 // One desk's breaks on one day, and how they're shared out. Nothing here knows of the store.
-import ../share/evening { Wave }
+import ../share/evening { Evening, Wave }
 
 // How many people may leave a desk together.
 pub type Limit = Int where 1 <= it <= 999, "Enter a number from 1 to 999."
@@ -28,6 +28,22 @@ fn keeps_limit(breaks: [Break], limit: Int) -> Bool {
 }
 
 fn headcount(breaks: [Break], wave: Wave) -> Int { breaks.count(it => it.wave == wave) }
+
+// A desk is never short: at no minute are more people away than its limit.
+pub proof fn enough_stay_on_duty(saved: Rota, evening: Evening, minute: Int) {
+  claim saved.breaks.count(it => evening.start_of(it.wave) <= minute < evening.end_of(it.wave))
+    <= saved.limit
+
+  if saved.breaks.first_where(it => evening.start_of(it.wave) <= minute < evening.end_of(it.wave))
+      is some(away) {
+    prove every other in saved.breaks {
+      (evening.start_of(other.wave) <= minute < evening.end_of(other.wave))
+        == (other.wave == away.wave)
+    }
+
+    prove saved.breaks.count(it => it.wave == away.wave) <= saved.limit
+  }
+}
 
 // ## Arranging the waves
 
