@@ -1,11 +1,16 @@
+import calls { Edit, Seen }
 import server/access_test { Customer }
-import server/scenarios { anonymous }
+import server/scenarios { TestClient, anonymous }
 import server/two_worlds
 import ./account { joined, signed_in }
+import ./changes { Slot }
+import ./day_settings
+import ./days
 import ./helpers { add_desk, fasting_at, march, open_hotel, staff_at }
 import ./main { play }
 import ./people { invited }
 import ./requests
+import ./sheets { Sheet }
 
 // This fails if a user can see or change what's another's, or use what's only for planners. It
 // finds each export by itself.
@@ -22,13 +27,16 @@ test "each route keeps users apart" with scenarios {
 test "only planners can tell what a member's email address is" with scenarios {
   set_time_limit(5m)
   two_worlds.run(play, worlds => {
-    (admin, (bo, _)) = (signed_in("admin"), invited("bo"))
+    (admin, (bo, bo_id)) = (signed_in("admin"), invited("bo"))
+    sheet = open_hotel().sheet(1)
     _ = worlds.secretly_either(
       owner: admin,
       outsiders: [bo, anonymous()],
       () => admin.post_call(Server.people.invite("Ann", "ann@example.com", :member)),
       () => admin.post_call(Server.people.invite("Ann", "amy@example.com", :member)),
     )
+
+    for outsider in [bo, anonymous()] { guess_as_planner(outsider, sheet, bo_id) }
   })
 }
 
@@ -36,9 +44,10 @@ test "a colleague at the same desk can't tell whether someone has asked" with sc
   set_time_limit(5m)
   two_worlds.run(play, worlds => {
     hotel = open_hotel()
-    (ann, bo) = (staff_at(hotel.spa, "ann"), fasting_at(hotel.spa, "bo"))
-    asking = Server.requests.ask(march(1), :iftar)
+    ((ann, ann_id), bo) = (invited("ann", desk_id: hotel.spa), fasting_at(hotel.spa, "bo"))
+    (sheet, asking) = (hotel.sheet(1), Server.requests.ask(march(1), :iftar))
     _ = worlds.secretly(owner: ann, outsiders: [bo, anonymous()], () => ann.post_call(asking))
+    for outsider in [bo, anonymous()] { guess_as_planner(outsider, sheet, ann_id) }
   })
 }
 
@@ -47,11 +56,26 @@ test "nobody at another desk can tell whether someone has a break" with scenario
   set_time_limit(5m)
   two_worlds.run(play, worlds => {
     hotel = open_hotel()
-    (ann, bo) = (staff_at(hotel.spa, "ann"), fasting_at(hotel.kitchen, "bo"))
-    asking = Server.requests.ask(march(1), :iftar)
-    _ = worlds.secretly(owner: ann, outsiders: [bo, joined("mal")], () => ann.post_call(asking))
+    ((ann, ann_id), bo) = (invited("ann", desk_id: hotel.spa), fasting_at(hotel.kitchen, "bo"))
+    (mal, sheet, asking) = (joined("mal"), hotel.sheet(1), Server.requests.ask(march(1), :iftar))
+    _ = worlds.secretly(owner: ann, outsiders: [bo, mal], () => ann.post_call(asking))
     hotel.publish(1)
+    for outsider in [bo, mal] { guess_as_planner(outsider, sheet, ann_id) }
   })
+}
+
+// two_worlds can't make up these calls. A planner would learn from them whether the sheet is still
+// `guess`, and whether that person has the break at sunset.
+fn guess_as_planner(outsider: TestClient, guess: Sheet, person_id: Str) {
+  Sheet { date, evening, .. } = guess
+  slot = Seen.of(Slot { date, evening, person_id, wave: 0 })
+  _ = outsider.post_call(Server.days.add(date, "18:20", 20))
+  _ = outsider.post_call(Server.day_settings.set_evening(date, Edit.of(evening, evening)))
+  _ = outsider.post_call(Server.day_settings.take_back(Seen.of(guess)))
+  _ = outsider.post_call(Server.sheets.publish(Seen.of(guess)))
+  _ = outsider.post_call(Server.changes.move(slot, 0))
+  _ = outsider.post_call(Server.changes.swap(slot, slot))
+  _ = outsider.post_call(Server.changes.remove(slot))
 }
 
 const only_for_planners = """

@@ -5,7 +5,7 @@ import ../share/evening { Evening, Wave }
 import ../share/hotel_clock { LocalTime }
 import ./access
 import ./rota { Choice }
-import ./state { State }
+import ./state { Day, State }
 
 pub data MyBreak { wave: Wave, moved_from: Wave?, desk_name: Text }
 
@@ -19,8 +19,36 @@ pub data MyDay {
 
 pub data Overview { desk_name: Text, now: LocalTime, days: List<MyDay> }
 
+// A day shows its own evening, and the person's own choice. It shows their break if they have one,
+// and never anyone else's.
+spec fn is_as_saved(db: State, person_id: Str, shown: MyDay) -> Bool {
+  db.days.row(shown.date) == Day { evening: shown.evening, is_published: shown.is_published }
+    and shown.choice == db.request_of(shown.date, person_id)?.choice
+    and is_own_break(db, person_id, shown.date, shown.given)
+}
+
+spec fn is_own_break(db: State, person_id: Str, date: time.Date, shown: MyBreak?) -> Bool {
+  (every desk_id: Text {
+    every taken in db.breaks_at(date, desk_id) { taken.person_id != person_id or shown is not none }
+  })
+    and if shown is some(given) {
+      any desk_id: Text {
+        any taken in db.breaks_at(date, desk_id) {
+          taken.person_id == person_id and taken.wave == given.wave
+        }
+      }
+    }
+}
+
 // This is none for someone who has no desk.
 export query overview(user: User, db: State, now: Now) -> Overview? {
+  claim succeeds
+    and (result is none)
+      == not (db.postings.row(user.id) is some(desk_id) and db.desks.has(desk_id))
+  claim if succeeds and result is some(mine) {
+    every shown in mine.days { is_as_saved(db, user.id, shown) }
+  }
+
   me = access.myself(user)
   (_, desk) = try access.own_desk(db, me)
   local = db.zone.local(now)
@@ -36,6 +64,8 @@ export query overview(user: User, db: State, now: Now) -> Overview? {
 }
 
 fn my_break(db: State, me: access.Subject, date: time.Date) -> MyBreak? {
+  claim is_own_break(db, me.id, date, result)
+
   (desk_id, given) = try access.own_break(db, me, date)
   desk = db.desks.get(desk_id) else panic("a desk that has breaks is never removed")
   MyBreak { wave: given.wave, moved_from: given.moved_from, desk_name: desk.name }
