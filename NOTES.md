@@ -36,7 +36,7 @@ The brief is silent on these. Each says what the app does until the owner decide
 - A request is private to the person that it's for, and a rota to the planners.
 
 ## Other rules
-- Nobody moves to another desk while they have a published break still to take at their old one.
+- Nobody moves to another desk while they have a published break still to take at their old one. Once they have moved, that break can only be put in a wave that is already back.
 - Someone who loses their desk, or is disabled, drops out of the drafts. Their published breaks stay until a planner takes them off.
 - Anyone can join with a code that's mailed to them, or be invited. A planner can also add someone who has no account, and ask for them. Their minutes don't pass to an account that they get later.
 - The hotel's clock is UTC+4 until a planner chooses UTC+3. A day is over at its midnight, and every break has to end by then. UTC+3 can't be chosen in the first hour of a day at UTC+4, since that would bring back the day before.

@@ -4,6 +4,7 @@ import time
 import server/backend { Now }
 import ../share/evening { Evening, Wave }
 import ./access
+import ./account
 import ./days
 import ./roles { Planner }
 import ./sheets
@@ -14,7 +15,7 @@ pub data Slot { date: time.Date, evening: Evening, person_id: Text, wave: Wave }
 
 export mutation move(planner: Planner, edit db: State, now: Now, seen: Seen<Slot>, wave: Wave) {
   desk_id = desk_of(db, planner, now, seen)
-  save_moves(edit db, planner, seen.value, desk_id, [(seen.value.person_id, wave)])
+  save_moves(edit db, planner, now, seen.value, desk_id, [(seen.value.person_id, wave)])
 }
 
 export mutation swap(
@@ -31,7 +32,7 @@ export mutation swap(
   }
 
   moves = [(first.person_id, second.wave), (second.person_id, first.wave)]
-  save_moves(edit db, planner, first, desk_id, moves)
+  save_moves(edit db, planner, now, first, desk_id, moves)
 }
 
 // Takes someone off the sheet, along with their request. Nobody moves up.
@@ -67,7 +68,14 @@ fn desk_of(db: State, planner: Planner, now: Moment, seen: Seen<Slot>) -> Text {
   desk_id
 }
 
-fn save_moves(edit db: State, planner: Planner, slot: Slot, desk_id: Str, moves: [(Text, Wave)]) {
+fn save_moves(
+  edit db: State,
+  planner: Planner,
+  now: Moment,
+  slot: Slot,
+  desk_id: Str,
+  moves: [(Text, Wave)],
+) {
   claim if succeeds and (old db).is_sound() and db.days.row(slot.date)?.evening == slot.evening {
     db.has_sound_breaks()
   }
@@ -76,6 +84,7 @@ fn save_moves(edit db: State, planner: Planner, slot: Slot, desk_id: Str, moves:
     else fail calls.invalid("That wave is full. Swap with someone who is in it instead.")
 
   sheets.check_ends_by_midnight(slot.evening, changed)
+  check_still_at_desk(db, now, slot, desk_id, moves)
   prove if db.is_sound() and db.days.row(slot.date)?.evening == slot.evening {
     db.can_hold(slot.date, desk_id, changed.breaks)
   } by {
@@ -83,4 +92,19 @@ fn save_moves(edit db: State, planner: Planner, slot: Slot, desk_id: Str, moves:
   }
 
   db.put_rota(slot.date, desk_id, changed)
+}
+
+// A break that's still to be taken, by someone who has since moved, could leave their new desk
+// short.
+fn check_still_at_desk(db: State, now: Moment, slot: Slot, desk_id: Str, moves: [(Text, Wave)]) {
+  minute = db.zone.local(now).minutes_into(slot.date)
+  for (person_id, wave) in moves {
+    is_elsewhere = db.postings.get(person_id) is some(current) and current != desk_id
+    if is_elsewhere and minute < slot.evening.end_of(wave) {
+      name = account.name_of(db, person_id)
+      fail calls.invalid(
+        "{name} now works at another desk. Take them off this sheet, and ask for them there."
+      )
+    }
+  }
 }

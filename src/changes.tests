@@ -3,6 +3,7 @@ import test_tabs { css, role }
 import server/scenarios { becomes_true, wait }
 import ./helpers { ask, fasting_at, Hotel, march, open_hotel, refusal, staff_at }
 import ./main { play }
+import ./people
 import ./requests
 
 pub fn slot(hotel: Hotel, name: Str, day: Int = 1) -> Seen<Slot> {
@@ -76,6 +77,29 @@ test "a move can't overfill a wave, pass midnight or cross desks or days" with s
     expect refusal(planner, Server.changes.remove(slot(hotel, "bo", day: 3)))
       .contains("no longer on a published sheet")
     expect hotel.times(1) == "ann 18:20, bo 18:40, cy 18:20"
+  })
+}
+
+test "someone who has changed desks isn't given a later wave at their old one" with scenarios {
+  play(() => {
+    hotel = open_hotel()
+    hotel.add_fasting(hotel.kitchen, ["ann", "bo", "cy"])
+    hotel.add_fasting(hotel.spa, ["di", "ed"])
+    hotel.publish(1)
+    wait(5h + 40m)
+    (planner, ann, cy) = (hotel.planner, slot(hotel, "ann"), slot(hotel, "cy"))
+    planner.send(Server.people.set_desk(ann.value.person_id, hotel.spa))
+
+    // Ann would then leave the spa with Ed, though only one may.
+    change =
+      each(Server.changes.move(ann, 1), Server.changes.swap(ann, cy), Server.changes.swap(cy, ann))
+    wait(19m)
+    expect refusal(planner, change)
+      == "ann now works at another desk. Take them off this sheet, and ask for them there."
+
+    wait(1m)  // Once that wave is back, it's only a record of what happened.
+    planner.send(change)
+    expect hotel.place(1, "ann").wave == 1
   })
 }
 
