@@ -1,0 +1,320 @@
+// Runs generated actions on the server, and on a plain model that's written from NOTES.md and
+// shares none of the server's logic. After each one, both have to give the same answer and the same
+// sheets.
+import calls { Edit, Seen }
+import server/scenarios { kill, start, wait }
+import ../share/evening { clock, evening_at }
+import ../share/hotel_clock { Zone }
+import ./changes { Slot }
+import ./day_settings
+import ./days
+import ./desk_requests
+import ./helpers { Hotel, march, open_hotel }
+import ./main { play }
+import ./people
+import ./rota { Choice, Limit }
+import ./waiting
+
+type Person = ann | bo | cy | di
+type Desk = spa | kitchen
+type DayOfMarch = Int where 1 <= it <= 3
+type EarlyWave = Int where 0 <= it <= 4
+type SmallLimit = Int where 1 <= it <= 3
+
+table Timing | sunset: Int  | length: Int {
+  usual      | 18 * 60 + 20 | 20
+  late       | 18 * 60 + 45 | 20
+  short      | 18 * 60 + 20 | 7
+  long       | 18 * 60      | 120
+}
+
+// From 13:00, a long pause ends just after sunset, and a second one just after midnight.
+table Pause | minutes: Int {
+  short     | 20
+  long      | 335
+}
+
+type Action =
+  | ask(DayOfMarch, Person, Choice?)
+  | publish(DayOfMarch)
+  | take_back(DayOfMarch)
+  | move(DayOfMarch, Person, EarlyWave)
+  | swap(DayOfMarch, Person, Person)
+  | take_off(DayOfMarch, Person)
+  | set_limit(DayOfMarch, Desk, SmallLimit)
+  | set_evening(DayOfMarch, Timing)
+  | set_desk(Person, Desk?)
+  | set_zone(Zone)
+  | pause(Pause)
+  | restart
+
+// ## The model
+
+data Refused {}
+data Request { person: Person, choice: Choice }
+data Break { person: Person, desk: Desk, wave: Int }
+
+data Day {
+  sunset: Int,
+  length: Int = 20,
+  is_published: Bool = false,
+  limits: List<Int> = [1, 2],    // by desk
+  requests: List<Request> = [],  // in the order that they were made
+  breaks: List<Break> = [],
+}
+
+data Model {
+  days: List<Day>,
+  desks: Map<Person, Desk> = Map(),
+  utc_minute: Int = 9 * 60,  // since 1 March began
+  hours_ahead: Int = 4,
+}
+
+fn refuse_if(condition: Bool) {
+  if condition { fail Refused {} }
+}
+
+fn Day.start(self, wave: Int) -> Int { @sunset + wave * @length }
+
+fn Day.free_places(self, desk: Desk, wave: Int) -> Int {
+  @limits[Int(desk)] - @breaks.count(it => it.desk == desk and it.wave == wave)
+}
+
+fn Day.break_of(self, person: Person) -> Break {
+  @breaks.first_where(it => it.person == person) else fail Refused {}
+}
+
+// The hotel's clock, in minutes since that day began.
+fn Model.minute(self, number: Int) -> Int { @utc_minute + (@hours_ahead - (number - 1) * 24) * 60 }
+
+fn Model.waits(self, person: Person, before: Int) -> List<Int> {
+  @days[..before - 1].flat_map(
+    day => day.breaks.filter(it => it.person == person).map(it => day.start(it.wave) - day.sunset)
+  )
+}
+
+// Gives someone the first free place that hasn't left, from `first_wave` on.
+fn Model.place(self, edit day: Day, number: Int, person: Person, first_wave: Int) {
+  desk = @desks.get(person) else return
+
+  // A draft that was never published stays as midnight left it.
+  now = min(@minute(number), 24 * 60)
+  var wave = first_wave
+  while day.start(wave) < now or day.free_places(desk, wave) == 0 { wave += 1 }
+  day.breaks.push(Break { person, desk, wave })
+}
+
+// The day as it's published, or as it would be.
+fn Model.sheet(self, number: Int) -> Day {
+  var day = @days[number - 1]
+  if day.is_published { return day }
+  in_turn = day.requests.sorted_by(request => {
+    waits = @waits(request.person, number)
+    (request.choice is :later, -waits.sum(), waits.count(it => it == 0))
+  })
+
+  for request in in_turn { @place(edit day, number, request.person, 0) }
+  day
+}
+
+fn Model.ask(self, edit day: Day, number: Int, person: Person, wish: Choice?) {
+  desk = @desks.get(person) else fail Refused {}
+  refuse_if(day.breaks.any(it => it.person == person))
+  choice = wish else return day.requests.retain(it => it.person != person)
+  if day.requests.find_where(it => it.person == person) is some(at) {
+    day.requests[at].choice = choice
+  } else {
+    day.requests.push(Request { person, choice })
+  }
+
+  if day.is_published {
+    last_wave = day.breaks.filter(it => it.desk == desk).map(it => it.wave).max() else 0
+    @place(edit day, number, person, if choice is :later { last_wave } else { 0 })
+  }
+}
+
+fn Model.move(self, edit day: Day, number: Int, person: Person, wave: Int) {
+  desk = day.break_of(person).desk
+  refuse_if((@desks.get(person) else desk) != desk and @minute(number) < day.start(wave + 1))
+  for edit taken in day.breaks {
+    if taken.person == person { taken.wave = wave }
+  }
+}
+
+// Whatever the change, it's refused if the day is over, a wave is too full, or one passes midnight.
+fn Model.with_day(self, number: Int, change: fn(edit Day) fails Refused) -> Model {
+  refuse_if(@minute(number) >= 24 * 60)
+  var next = self
+  edit day = next.days[number - 1]
+  change(edit day)
+  for taken in day.breaks {
+    refuse_if(day.free_places(taken.desk, taken.wave) < 0 or day.start(taken.wave + 1) > 24 * 60)
+  }
+
+  next
+}
+
+fn Model.after(self, action: Action) -> Model {
+  match action {
+    :ask(number, person, wish) => @with_day(number, day => @ask(edit day, number, person, wish))
+    :publish(number) => @with_day(number, day => {
+      refuse_if(day.is_published)
+      day = Day { ..@sheet(number), is_published: true }
+    })
+    :take_back(number) => @with_day(number, day => {
+      refuse_if(day.is_published and @minute(number) >= day.sunset)
+      day = Day { ..day, is_published: false, breaks: [] }
+    })
+    :move(number, person, wave) => @with_day(number, day => @move(edit day, number, person, wave))
+    :swap(number, person, other) => @with_day(number, day => {
+      (first, second) = (day.break_of(person), day.break_of(other))
+      refuse_if(first.desk != second.desk)
+      @move(edit day, number, person, second.wave)
+      @move(edit day, number, other, first.wave)
+    })
+    :take_off(number, person) => @with_day(number, day => {
+      _ = day.break_of(person)
+      day.breaks.retain(it => it.person != person)
+      day.requests.retain(it => it.person != person)
+    })
+    :set_limit(number, desk, limit) => @with_day(number, day => { day.limits[Int(desk)] = limit })
+    :set_evening(number, timing) => @with_day(number, day => {
+      refuse_if(day.is_published and @minute(number) >= day.sunset and timing.length != day.length)
+      day = Day { ..day, sunset: timing.sunset, length: timing.length }
+    })
+    :set_desk(person, desk) => @with_desk(person, desk)
+    :set_zone(zone) => {
+      next = Model { ..self, hours_ahead: if zone is :gulf { 4 } else { 3 } }
+      refuse_if(next.minute(1) / (24 * 60) < @minute(1) / (24 * 60))
+      next
+    }
+    :pause(pause) => Model { ..self, utc_minute: @utc_minute + pause.minutes }
+    :restart => self
+  }
+}
+
+fn Model.with_desk(self, person: Person, new_desk: Desk?) -> Model {
+  var next = self
+  _ = next.desks.swap_remove(person)
+  desk = new_desk else return next
+  for index, day in @days {
+    for taken in day.breaks.filter(it => it.person == person and it.desk != desk) {
+      refuse_if(@minute(index + 1) < day.start(taken.wave + 1))
+    }
+  }
+
+  next.desks[person] = desk
+  next
+}
+
+// ## The server
+
+data Real { hotel: Hotel, person_ids: List<Text> }
+
+fn Real.id(self, person: Person) -> Text { @person_ids[Int(person)] }
+
+fn Real.desk_id(self, desk: Desk) -> Text {
+  if desk is :spa { @hotel.spa } else { @hotel.kitchen }
+}
+
+fn Real.slot(self, day: Int, person: Person) -> Seen<Slot> {
+  sheet = @hotel.sheet(day)
+  places = sheet.desks.flat_map(desk => desk.places)
+  wave = places.first_where(place => place.name == person.name)?.wave else 0
+  Seen.of(Slot { date: sheet.date, evening: sheet.evening, person_id: @id(person), wave })
+}
+
+fn Real.run(self, model: Model, action: Action) {
+  planner = @hotel.planner
+  match action {
+    :ask(day, person, wish) => planner.send(Server.desk_requests.ask(march(day), @id(person), wish))
+    :publish(day) => @hotel.publish(day)
+    :take_back(day) => planner.send(Server.day_settings.take_back(Seen.of(@hotel.sheet(day))))
+    :move(day, person, wave) => planner.send(Server.changes.move(@slot(day, person), wave))
+    :swap(day, person, other) =>
+      planner.send(Server.changes.swap(@slot(day, person), @slot(day, other)))
+    :take_off(day, person) => planner.send(Server.changes.remove(@slot(day, person)))
+    :set_limit(day, desk, limit) => {
+      change = Edit<Limit>.of(model.days[day - 1].limits[Int(desk)], limit)
+      _ = planner.send(Server.day_settings.set_limit(march(day), @desk_id(desk), change))
+    }
+    :set_evening(day, timing) => {
+      change = Edit.of(@hotel.sheet(day).evening, evening_at(clock(timing.sunset), timing.length))
+      _ = planner.send(Server.day_settings.set_evening(march(day), change))
+    }
+    :set_desk(person, desk) =>
+      planner.send(Server.people.set_desk(@id(person), desk.map(it => @desk_id(it))))
+    :set_zone(zone) => planner.send(Server.days.set_zone(zone))
+    :pause(pause) => wait(1m * pause.minutes)
+    :restart => {
+      kill()
+      start([])
+    }
+  }
+}
+
+fn Real.compare(self, model: Model) {
+  for number in 1..=3 {
+    (shown, day) = (@hotel.sheet(number), model.sheet(number))
+    expect shown.is_published == day.is_published
+    places = shown.desks.flat_map(desk => desk.places.map(place => {
+      "{place.name} {desk.name.lower_ascii()} {desk.limit} {shown.evening.start_of(place.wave)} {place.waited}"
+    }))
+
+    expected = day.breaks.map((Break { person, desk, wave }) => {
+      waited = model.waits(person, number).sum()
+      "{person.name} {desk.name} {day.limits[Int(desk)]} {day.start(wave)} {waited}"
+    })
+
+    expect places.sorted() == expected.sorted()
+  }
+
+  tallies = @hotel.planner.send(Server.waiting.tallies()).map(it => "{it.name} {it.history.waited}")
+  expect tallies.sorted()
+    == model.desks.map((person, _) => "{person.name} {model.waits(person, 4).sum()}").sorted()
+}
+
+// ## Running both
+
+// Ann, Bo and Cy are at the spa and Di is in the kitchen. The first sheet is out, without Cy.
+fn opening() -> List<Action> {
+  var actions =
+    Person.all.map(person => Action.set_desk(person, if person is :di { :kitchen } else { :spa }))
+  for day in 1..=3 {
+    for person in Person.all {
+      if day > 1 or person is not :cy { actions.push(:ask(day, person, :iftar)) }
+    }
+  }
+
+  actions.push(:publish(1))
+  actions
+}
+
+fn Real.step(self, edit model: Model, action: Action) {
+  wait(10ms)  // so that no two requests are made at the same moment
+  next = model.after(action) catch _ {
+    expect @run(model, action) fails e and e.kind is :invalid | :forbidden
+    return
+  }
+
+  @run(model, action)
+  model = next
+}
+
+type Actions = List<Action> where it.size <= 30
+
+test "the server agrees with a plain model" (actions: Actions) with scenarios {
+  set_time_limit(5m)
+  play(() => {
+    hotel = open_hotel()
+    person_ids =
+      Person.all.map(it => hotel.planner.send(Server.people.add_without_account(it.name, none)))
+    real = Real { hotel, person_ids }
+    var model = Model { days: [20, 21, 22].map(minute => Day { sunset: 18 * 60 + minute }) }
+    for action in opening() { real.step(edit model, action) }
+    for action in actions {
+      real.step(edit model, action)
+      real.compare(model)
+    }
+  })
+}
