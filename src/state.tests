@@ -19,13 +19,17 @@ fn put_breaks(edit db: State, day: Int, places: [(Str, Size)], limit: Limit = 2)
 }
 
 // Today is 2 March. Yesterday's sheet and today's are published, and Ann goes at sunset today.
-// Bo and Cy asked too, but had no desk when it was published.
+// Bo and Cy asked too, but had no desk when it was published. Ed, at the bar, has asked for
+// tomorrow.
 fn sample_state() -> State {
   var sample = State {}
   sample.desks.insert("front", Desk { name: "Front desk", usual_limit: 2 })
   for day in 1..=3 { sample.days.insert(march(day), a_day(is_published: day < 3)) }
   for person_id in ["ann", "bo", "cy"] { put_request(edit sample, person_id, 2, choice: :later) }
   put_breaks(edit sample, 2, [("ann", 0)])
+  sample.desks.insert("bar", Desk { name: "Bar", usual_limit: 1 })
+  sample.postings.insert("ed", "bar")
+  put_request(edit sample, "ed", 3)
   sample
 }
 
@@ -164,6 +168,11 @@ test "nobody works at a desk, or asks for a day, that doesn't exist" {
   expect broken_rule("pat", db => db.postings.put("ann", "spa")) == "a desk that has people exists"
   expect broken_rule("ann", db => put_request(edit db, "ann", 4))
     == "a day that has requests exists"
+}
+
+test "a desk that has people stays, and so does a day that has requests" {
+  expect broken_rule("pat", db => db.desks.remove("bar")) == "a desk that has people exists"
+  expect broken_rule("pat", db => db.days.remove(march(3))) == "a day that has requests exists"
 }
 
 test "a private row has the right owner" {
