@@ -51,8 +51,10 @@ pub fn asking_keeps_secret(
 
   if secret.person_id == user.id { return proof_only(true) }
   var one = copy db, other = copy db
+
   // allow(lost-edit): This copy is only for comparing the two replies.
   secret.save(edit other)
+
   // allow(lost-edit): So is this one.
   before = outcome(() => requests.ask(user, edit one, now, date, choice))
   after = outcome(() => requests.ask(user, edit other, now, date, choice))

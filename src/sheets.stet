@@ -119,18 +119,22 @@ fn rotas_for(
     are_fair(db, date, fairness.next_wave(db, now, date, day), result)
   }
 
+  // No desk that has people is left out.
+  claim if succeeds {
+    every person_id: Text {
+      if db.postings.row(person_id) is some(desk_id) and db.desks.has(desk_id) {
+        result.has(desk_id)
+      }
+    }
+  }
+
   // If the sun has already set, nobody is given a time that has gone.
   first_wave = day.evening.next_wave(db.zone.local(now).minutes_into(date))
   asking = candidates(db, planner, date)
   var rotas = Map<Text, Rota>()
   desks = access.desks(db, planner)
   for done, (desk_id, _) in desks {
-    invariant day.is_published or every id, drafted in rotas {
-      db.desks.has(id)
-        and is_fair(db, date, id, first_wave, drafted.breaks)
-        and drafted.limit == db.limit_at(date, id)
-    }
-
+    invariant day.is_published or are_fair(db, date, first_wave, rotas)
     invariant every i in 0..done {
       rotas.has(desks[i].0) or every id: Text { db.postings.row(id) != desks[i].0 }
     }
@@ -182,16 +186,11 @@ fn draft(
 }
 
 spec fn are_fair(db: State, date: time.Date, first_wave: Wave, rotas: Map<Text, Rota>) -> Bool {
-  (every id, drafted in rotas {
+  every id, drafted in rotas {
     db.desks.has(id)
       and is_fair(db, date, id, first_wave, drafted.breaks)
       and drafted.limit == db.limit_at(date, id)
-  })
-    and every person_id: Text {
-      if db.postings.row(person_id) is some(desk_id) and db.desks.has(desk_id) {
-        rotas.has(desk_id)
-      }
-    }
+  }
 }
 
 spec fn is_as_saved(db: State, date: time.Date, candidate: Candidate) -> Bool {
@@ -201,6 +200,7 @@ spec fn is_as_saved(db: State, date: time.Date, candidate: Candidate) -> Bool {
     and waiting.adds_up(candidate.history, waiting.waits_before(db, date, candidate.person_id))
 }
 
+// Whether `asking` has just those who have asked for that day, each under their own id.
 spec fn are_all_asking(db: State, date: time.Date, asking: Map<Text, Candidate>) -> Bool {
   every id: Text {
     if asking.get(id) is some(candidate) {

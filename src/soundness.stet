@@ -1,7 +1,7 @@
 // How the saved rows agree with one another, which the rest of the server takes for granted.
 part of state
 
-// ## What's proved
+// ## Reading private rows in a claim
 
 pub spec fn State.breaks_at(self, date: time.Date, desk_id: Str) -> [Break] {
   stored = @rotas.row((date, desk_id)) else return []
@@ -23,6 +23,8 @@ pub spec fn State.request_of(self, date: time.Date, person_id: Str) -> Request? 
   stored = try @requests.row((date, person_id))
   stored.read(private_rows.read_as(person_id))
 }
+
+// ## What's proved
 
 pub spec fn State.is_sound(self) -> Bool {
   @has_sound_breaks() and @has_sound_requests() and @has_sound_postings()
