@@ -233,6 +233,9 @@ pub State is saved_state.Stored {
 
     checks.guard_rule("every break ends by midnight", end_in_time)
 
-    proved require if before.is_sound() and checks.have_passed() { after.is_sound() }
+    // So a release only starts on rows that are sound. Each part is proved apart, which is quicker.
+    proved require if before.is_sound() and checks.have_passed() { after.has_sound_breaks() }
+    proved require if before.is_sound() and checks.have_passed() { after.has_sound_requests() }
+    proved require if before.is_sound() and checks.have_passed() { after.has_sound_postings() }
   }
 }
