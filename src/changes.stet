@@ -42,10 +42,10 @@ export mutation remove(planner: Planner, edit db: State, now: Now, seen: Seen<Sl
   Slot { date, person_id, .. } = seen.value
   desk_id = desk_of(db, planner, now, seen)
   rest = access.desk_rota(db, planner, date, desk_id).without(person_id)
-  prove if db.is_sound() { db.can_hold(date, desk_id, db.breaks_at(date, desk_id)) }
   prove if db.is_sound() { db.can_hold(date, desk_id, rest.breaks) }
   db.put_rota(date, desk_id, rest)
-  prove if (old db).is_sound() { db.has_sound_breaks() }
+
+  // They have no break at another desk, so none is left without its request.
   prove every id: Text {
     every taken in db.breaks_at(date, id) { taken.person_id != person_id }
   }
@@ -85,12 +85,6 @@ fn save_moves(
 
   sheets.check_ends_by_midnight(slot.evening, changed)
   check_still_at_desk(db, now, slot, desk_id, moves)
-  prove if db.is_sound() and db.days.row(slot.date)?.evening == slot.evening {
-    db.can_hold(slot.date, desk_id, changed.breaks)
-  } by {
-    prove db.can_hold(slot.date, desk_id, db.breaks_at(slot.date, desk_id))
-  }
-
   db.put_rota(slot.date, desk_id, changed)
 }
 

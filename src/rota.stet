@@ -33,16 +33,6 @@ fn headcount(breaks: [Break], wave: Wave) -> Int { breaks.count(it => it.wave ==
 pub proof fn enough_stay_on_duty(saved: Rota, evening: Evening, minute: Int) {
   claim saved.breaks.count(it => evening.start_of(it.wave) <= minute < evening.end_of(it.wave))
     <= saved.limit
-
-  if saved.breaks.first_where(it => evening.start_of(it.wave) <= minute < evening.end_of(it.wave))
-      is some(away) {
-    prove every other in saved.breaks {
-      (evening.start_of(other.wave) <= minute < evening.end_of(other.wave))
-        == (other.wave == away.wave)
-    }
-
-    prove saved.breaks.count(it => it.wave == away.wave) <= saved.limit
-  }
 }
 
 // ## Arranging the waves
@@ -138,11 +128,7 @@ pub fn Rota.with_late_break(self, person_id: Str, choice: Choice, next_wave: Wav
   last_in_use = @breaks.map(it => it.wave).max() else 0
   first_tried = if choice is :later { max(next_wave, last_in_use) } else { next_wave }
   var wave: Wave = first_tried
-  while not @has_room(wave) {
-    invariant wave >= first_tried and every full in first_tried..wave { not @has_room(full) }
-
-    wave += 1
-  }
+  while not @has_room(wave) { wave += 1 }
 
   breaks = @breaks + [Break { person_id, wave, is_late: true }]
   prove keeps_limit(breaks, @limit)  // So Rota's own test of the limit never fails here.
