@@ -8,6 +8,7 @@ The brief is silent on these. Each says what the app does until the owner decide
 - **Does a late request need the planner's approval?** No. It gets a free place at once.
 - **When does the count start again?** A day counts the 60 days before it, so all of this Ramadan counts and none of the last.
 - **Is waiting what the sheet says, or what happened?** What the published sheet says. Nobody clocks out, so a planner who wants it exact has to correct the sheet that evening.
+- **Can a corrected sunset or clock undo the start of an evening?** Yes, until the day is over, since the first one may have been a slip. So a planner who makes tonight's sunset later can take the sheet back again, and a break that was over can be due again, even if its owner has since changed desks.
 - **Should a printed sheet name people?** It does, for staff who have no account, though that shows who asked for a break. It leaves out their choices and minutes.
 
 ## Rules that always hold

@@ -9,29 +9,49 @@ Open http://127.0.0.1:8081 and sign in with those. Add the desks and the people,
     stet prove --thorough && stet test --thorough --scripts
 
 ## What's proved
-Of every change that the server can save, taking Stet's store on trust:
+The proofs take Stet's store and sign-in on trust, and say nothing of a call that panics, which saves nothing. They also take the hotel's date and minute from share/hotel_clock.stet, which is only tested.
+
+Of every change that the server can save, including any that's added later:
 - A published break changes only through a planner. All that staff can do to a published sheet is add a break of their own.
 - A change that makes a request moves nobody's break, even if a planner enters it.
+- While a sheet stays published, no change alters both a desk's breaks and its limit. So a move can't make room for itself.
 - Only you or a planner can change your request.
 - Only a planner changes the desks, who works at them, the days or the hotel's clock.
+- A day that's over never changes, and choosing another clock doesn't bring it back. Setting the machine's own clock back would.
+- Every break has a request, is on a published day and at a desk that exists, and ends by midnight. Nobody works at a desk, or has a request for a day, that doesn't exist.
 
-Of the functions that share out a desk's breaks:
-- Everyone who is passed in gets a break, in the order that NOTES.md gives. No wave is over the limit, and nobody waits while an earlier wave that hasn't left has room. Finding who asked, and adding up their minutes, is only tested.
-- A late request for iftar gets the earliest free place from the wave that it's given. That this is the next wave by the hotel's clock is only tested.
-- A move, a swap or a removal leaves everyone else in their wave.
-- An evening's waves don't overlap, and a wave's wait is the time since that evening's sunset. That each day is counted by its own evening is only tested.
+Of publishing:
+- Someone's minutes are the sum of their published waits in the 60 days before, at any desk, each counted from its own day's sunset.
+- The sheet that's saved has everyone at each desk who asked, and nobody else, in the order that NOTES.md gives. It fills each wave to that day's limit, from the first that hasn't left.
+- So on that sheet, if you asked for iftar, anyone at your desk who goes before you asked for it too, and has waited at least as long.
+- That a good draft isn't refused, and that it's the one that the planner saw, is only tested.
+
+Of asking for one day:
+- Nobody at a desk is refused for a draft, unless its day is over, and the choice that they made is the one that's saved.
+- A late request for iftar gets the first free place at their desk that hasn't left. A late offer gets the first such place that's ahead of nobody. That a late request isn't refused while there's room is only tested.
+
+Of the functions behind a planner's changes:
+- A move, a swap or a removal keeps the limit, adds nobody, and leaves everyone else in their wave. A new limit leaves the breaks alone.
+- They refuse a move, a swap or a limit only if it would overfill a wave. That they're given what the planner chose, and the server's other reasons to refuse, are only tested.
+
+Of what the server tells staff:
+- Each day in your overview has that day's evening, your own choice, and your own wave if you have one. Which days it lists is only tested.
+- With the published breaks as they are, a colleague's request makes no difference to your overview, or to the answer when you ask for a day.
 
 ## What's checked on every save
-No wave is over its desk's limit, whatever a planner does. Nobody has two breaks on one day. A day that's over doesn't change.
+No wave is over its desk's limit, whatever a planner does. It's proved that waves don't overlap, so at no minute are more of a desk's breaks under way than that. Nobody has two breaks on one day.
+
+A new release also checks that the saved rows agree with one another, as NOTES.md lists, and doesn't start if they don't.
 
 ## What's only tested
-Everything else, including all that the page shows, races, lost replies and restarts, and a month for 1,000 people.
+Everything else, including all that the page shows, the planner's view of a sheet and of the minutes, races, lost replies and restarts, and a month for 1,000 people. src/model.tests runs generated requests, changes, moves of desk and pauses on both the server and a plain model, and compares what's refused, every sheet and everyone's minutes.
 
-Privacy is tested too. The compiler lets only a few listed functions look inside a request or a rota, and tests compare what a colleague is sent with and without someone's request. Your own published time can still hint at how many at your desk asked, and a printed sheet shows everyone's name and time.
+The rest of privacy is tested too. The compiler lets only a few listed functions look inside a request or a rota, and tests compare what a colleague is sent with and without someone's request or break. Your own published time can still hint at how many at your desk asked, and a printed sheet shows everyone's name and time.
 
 ## Where to read
 - src/rota.stet shares out the breaks, and share/evening.stet turns waves into times.
 - src/state.stet has what's saved and its rules, and src/access.stet says who sees what.
+- src/fairness.stet defines a fair sheet, src/soundness.stet says how the saved rows agree, and src/privacy.stet proves that a request stays secret.
 - The other files in src/ export what the screens in site/src/ call.
 
 The page uses Stet's look, data tables, dialogs, menus, toasts and icons. It leaves out extra/sortable, since waves are usually full, so a planner's change is mostly a swap, which a drop can't say. The waves and the calendar are cards and not data tables, so that they wrap on a phone and on paper. It leaves out combobox, since a hotel has few enough desks for a select.
