@@ -26,7 +26,7 @@ Of publishing:
 - So on that sheet, if you asked for iftar, anyone at your desk who goes before you asked for it too, and has waited at least as long.
 - That a good draft isn't refused, and that it's the one that the planner saw, is only tested.
 
-Of asking for one day:
+Of the function that saves a request for one day (that it's given the day and the choice that were sent is only tested):
 - Nobody at a desk is refused for a draft, unless its day is over, and the choice that they made is the one that's saved.
 - A late request for iftar gets the first free place at their desk that hasn't left. A late offer gets the first such place that's ahead of nobody. That a late request isn't refused while there's room is only tested.
 
