@@ -4,6 +4,7 @@ import ../share/evening { evening_at }
 import ./desks { DeskDetails }
 import ./helpers { Hotel, march, open_hotel, refusal, staff_at }
 import ./main { play }
+import ./people
 
 fn change_evening(hotel: Hotel, sunset: Str, break_minutes: Int) {
   change = Edit.of(hotel.sheet(1).evening, evening_at(sunset, break_minutes))
@@ -86,6 +87,32 @@ test "once the breaks have begun, the sheet and the break length stay" with scen
     taking_back = Server.day_settings.take_back(Seen.of(hotel.sheet(1)))
     expect refusal(hotel.planner, taking_back).contains("one at a time")
     change_evening(hotel, "18:25", 20)
+  })
+}
+
+// It's 18:40. Ann has had her break in the kitchen, and has joined Bo at the spa, which only one
+// may leave. Both have the wave at sunset.
+pub fn hotel_after_ann_moved() -> Hotel {
+  hotel = open_hotel()
+  hotel.add_fasting(hotel.kitchen, ["ann"])
+  hotel.add_fasting(hotel.spa, ["bo"])
+  hotel.publish(1)
+  wait(5h + 40m)
+  hotel.planner.send(Server.people.set_desk(hotel.place(1, "ann").person_id, hotel.spa))
+  hotel
+}
+
+test "a later sunset doesn't bring back a break at someone's old desk" with scenarios {
+  play(() => {
+    hotel = hotel_after_ann_moved()
+    expect change_evening(hotel, "18:50", 20) fails e
+      and e.message.starts_with("ann now works at another desk")
+
+    wait(29m)
+    expect change_evening(hotel, "18:50", 20) fails e and e.kind is :invalid
+    wait(1m)  // Once the corrected wave is back, it's only a record of what happened.
+    change_evening(hotel, "18:50", 20)
+    expect hotel.times(1) == "bo 18:50, ann 18:50"
   })
 }
 

@@ -2,7 +2,7 @@ import calls { Edit }
 import test_tabs { css }
 import server/scenarios { wait }
 import ../share/evening { evening_at }
-import ./day_settings
+import ./day_settings { hotel_after_ann_moved }
 import ./account { signed_in }
 import ./helpers { march, open_hotel, refusal }
 import ./main { play }
@@ -79,6 +79,18 @@ test "choosing another clock doesn't bring back a day that's over" with scenario
     wait(1m)
     hotel.planner.send(Server.days.set_zone(:arabia))
     expect refusal(hotel.planner, correction) == "That day is over, so it can't change."
+  })
+}
+
+test "an earlier clock doesn't bring back a break at someone's old desk" with scenarios {
+  play(() => {
+    planner = hotel_after_ann_moved().planner
+    wait(59m)
+    expect refusal(planner, Server.days.set_zone(:arabia))
+      .starts_with("ann now works at another desk")
+
+    wait(1m)  // It's now 18:40 on the earlier clock.
+    planner.send(Server.days.set_zone(:arabia))
   })
 }
 
