@@ -6,6 +6,7 @@
 // read what's private to them. People choose their own passwords, by a link that's mailed to them.
 import calls
 import fields
+import time
 import server/backend { After, Tx }
 import server/members
 import server/password_reset
@@ -15,7 +16,7 @@ import ./account { UserName }
 import ./account_mail
 import ./roles
 import ./roles { Planner, Role }
-import ./state { database, State }
+import ./state { database, Day, State }
 
 // If the role went to whoever joined first, a stranger could take over a new server. If no admin
 // can sign in, a new ADMIN_EMAIL adds another, who can then disable the old ones.
@@ -80,6 +81,10 @@ export mutation set_desk(planner: Planner, edit db: State, edit tx: Tx, id: Text
 }
 
 fn post(edit db: State, planner: Planner, now: Moment, person_id: Str, desk_id: Text?) {
+  claim if succeeds and (old db).is_sound() and (old db).has_nobody_due_elsewhere(now) {
+    db.has_nobody_due_elsewhere(now)
+  }
+
   if desk_id is some(id) {
     _ = access.desk(db, planner, id)
     check_no_break_elsewhere(db, planner, now, person_id, id)
@@ -98,14 +103,43 @@ fn check_no_break_elsewhere(
   person_id: Str,
   desk_id: Str,
 ) {
+  claim if succeeds and db.is_sound() {
+    every date, day in db.days.contents() {
+      is_free_to_move(db, now, date, day, person_id, desk_id)
+    }
+  }
+
   local = db.zone.local(now)
-  for (date, day) in access.days(db, planner, local.date) {
+  season = access.days(db, planner, local.date)
+  for done, (date, day) in season {
+    invariant every i in 0..done {
+      is_free_to_move(db, now, season[i].0, season[i].1, person_id, desk_id)
+    }
+
     (at_desk, given) =
       access.own_break(db, access.on_behalf_of(planner, person_id), date) else continue
     if at_desk != desk_id and local.minutes_into(date) < day.evening.end_of(given.wave) {
       fail calls.invalid(
         "They have a break at another desk on {date}. Take them off that sheet first."
       )
+    }
+  }
+}
+
+// Whether any break that they have on that day is at this desk, or is over.
+spec fn is_free_to_move(
+  db: State,
+  now: Moment,
+  date: time.Date,
+  day: Day,
+  person_id: Str,
+  desk_id: Str,
+) -> Bool {
+  every at_desk: Text {
+    every taken in db.breaks_at(date, at_desk) {
+      taken.person_id != person_id
+        or at_desk == desk_id
+        or db.zone.local(now).minutes_into(date) >= day.evening.end_of(taken.wave)
     }
   }
 }

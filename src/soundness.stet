@@ -60,6 +60,27 @@ pub spec fn State.has_sound_postings(self) -> Bool {
 
 pub proof fn new_state_is_sound() { claim State {}.is_sound() }
 
+// A break counts toward the limit of the desk that it was published at. If its owner had moved
+// before taking it, their new desk could be left short.
+pub spec fn State.has_nobody_due_elsewhere(self, now: Moment) -> Bool {
+  every key: (time.Date, Text) {
+    every taken in @breaks_at(key.0, key.1) { not @is_due_elsewhere(now, key.0, key.1, taken) }
+  }
+}
+
+// Whether a break at this desk isn't over yet, though its owner works at another.
+pub spec fn State.is_due_elsewhere(
+  self,
+  now: Moment,
+  date: time.Date,
+  desk_id: Str,
+  taken: Break,
+) -> Bool {
+  day = @days.row(date) else return false
+  current = @postings.row(taken.person_id) else return false
+  current != desk_id and @zone.local(now).minutes_into(date) < day.evening.end_of(taken.wave)
+}
+
 // ## What's checked
 
 fn State.all_breaks_at(

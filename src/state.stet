@@ -212,6 +212,9 @@ pub State is saved_state.Stored {
     // No change needs `invariants` to stop it from making the rows unsound.
     if not tx.skips_proof {
       proved require if before.is_sound() { after.is_sound() }
+      proved require if before.is_sound() and before.has_nobody_due_elsewhere(tx.now) {
+        after.has_nobody_due_elsewhere(tx.now)
+      }
     }
   }
 
