@@ -8,7 +8,7 @@ The brief is silent on these. Each says what the app does until the owner decide
 - **Does a late request need the planner's approval?** No. It gets a free place at once.
 - **When does the count start again?** A day counts the 60 days before it, so all of this Ramadan counts and none of the last.
 - **Is waiting what the sheet says, or what happened?** What the published sheet says. Nobody clocks out, so a planner who wants it exact has to correct the sheet that evening.
-- **Can a corrected sunset or clock undo the start of an evening?** Yes, until the day is over, since the first one may have been a slip. So a planner who makes tonight's sunset later can take the sheet back again, and a break that was over can be due again, even if its owner has since changed desks.
+- **Can a corrected sunset or clock undo the start of an evening?** Yes, until the day is over, since the first one may have been a slip. So a planner who makes tonight's sunset later can take the sheet back again, and a break that was over can be due again.
 - **Should a printed sheet name people?** It does, for staff who have no account, though that shows who asked for a break. It leaves out their choices and minutes.
 
 ## Rules that always hold
@@ -30,6 +30,7 @@ The brief is silent on these. Each says what the app does until the owner decide
 7. Nobody but you or a planner can make, change or withdraw your request.
 8. Only a planner changes the desks, who works at them, the days or the hotel's clock.
 9. A day that's over, by the hotel's clock, never changes.
+10. Nobody has a break still to take at one desk while they work at another.
 
 ### The saved rows
 - Every break has a request, is on a published day and at a desk that exists, and ends by midnight.
@@ -37,7 +38,7 @@ The brief is silent on these. Each says what the app does until the owner decide
 - A request is private to the person that it's for, and a rota to the planners.
 
 ## Other rules
-- Nobody moves to another desk while they have a published break still to take at their old one. Once they have moved, that break can only be put in a wave that is already back.
+- To keep rule 10, a planner is refused a move of desk, a move or swap of a break, a later sunset or an earlier clock, until that break would be over or is taken off the sheet.
 - Someone who loses their desk, or is disabled, drops out of the drafts. Their published breaks stay until a planner takes them off.
 - Anyone can join with a code that's mailed to them, or be invited. A planner can also add someone who has no account, and ask for them. Their minutes don't pass to an account that they get later.
 - The hotel's clock is UTC+4 until a planner chooses UTC+3. A day is over at its midnight, and every break has to end by then. UTC+3 can't be chosen in the first hour of a day at UTC+4, since that would bring back the day before.

@@ -15,6 +15,7 @@ Of every change that the server can save, including any that's added later:
 - A published break changes only through a planner. All that staff can do to a published sheet is add a break of their own.
 - A change that makes a request moves nobody's break, even if a planner enters it.
 - While a sheet stays published, no change alters both a desk's breaks and its limit. So a move can't make room for itself.
+- No change leaves someone with a break still to take at one desk while they work at another.
 - Only you or a planner can change your request.
 - Only a planner changes the desks, who works at them, the days or the hotel's clock.
 - A day that's over never changes, and choosing another clock doesn't bring it back. Setting the machine's own clock back would.

@@ -93,8 +93,7 @@ fn save_moves(
 fn check_still_at_desk(db: State, now: Moment, slot: Slot, desk_id: Str, moves: [(Text, Wave)]) {
   minute = db.zone.local(now).minutes_into(slot.date)
   for (person_id, wave) in moves {
-    is_elsewhere = db.postings.get(person_id) is some(current) and current != desk_id
-    if is_elsewhere and minute < slot.evening.end_of(wave) {
+    if db.works_elsewhere(person_id, desk_id) and minute < slot.evening.end_of(wave) {
       name = account.name_of(db, person_id)
       fail calls.invalid(
         "{name} now works at another desk. Take them off this sheet, and ask for them there."

@@ -37,6 +37,7 @@ export mutation set_evening(
   }
 
   db.days.put(date, Day { ..day, evening })
+  days.check_nobody_due_elsewhere(db, planner, now, date)
   evening
 }
 

@@ -6,6 +6,7 @@ import ../share/evening { BreakMinutes, Evening }
 import ../share/hotel_clock { Zone }
 import ../share/timetable
 import ./access
+import ./account
 import ./roles { Planner }
 import ./state { Day, State }
 
@@ -58,10 +59,41 @@ export mutation add(
   }
 }
 
-export mutation set_zone(_: Planner, edit db: State, now: Now, zone: Zone) {
+export mutation set_zone(planner: Planner, edit db: State, now: Now, zone: Zone) {
   if zone.local(now).date < db.zone.local(now).date {
     fail calls.invalid("That would bring back a day that's over. Choose it after 01:00.")
   }
 
   db.zone = zone
+  check_nobody_due_elsewhere(db, planner, now, zone.local(now).date)
+}
+
+// A later sunset or an earlier clock can make a break that was over due again. If its owner has
+// changed desks since, that could leave the new one short.
+pub fn check_nobody_due_elsewhere(db: State, planner: Planner, now: Moment, date: time.Date) {
+  claim if succeeds {
+    every id: Text {
+      not db.desks.has(id) or has_none_due_elsewhere(db, now, date, id)
+    }
+  }
+
+  day = db.days.get(date) else return
+  minute = db.zone.local(now).minutes_into(date)
+  desks = access.desks(db, planner)
+  for done, (desk_id, _) in desks {
+    invariant every i in 0..done { has_none_due_elsewhere(db, now, date, desks[i].0) }
+
+    for taken in access.desk_rota(db, planner, date, desk_id).breaks {
+      if db.works_elsewhere(taken.person_id, desk_id) and minute < day.evening.end_of(taken.wave) {
+        name = account.name_of(db, taken.person_id)
+        fail calls.invalid(
+          "{name} now works at another desk, and their break would be due again. Try once it would be over, or take them off the sheet."
+        )
+      }
+    }
+  }
+}
+
+spec fn has_none_due_elsewhere(db: State, now: Moment, date: time.Date, desk_id: Str) -> Bool {
+  every taken in db.breaks_at(date, desk_id) { not db.is_due_elsewhere(now, date, desk_id, taken) }
 }

@@ -133,10 +133,9 @@ fn Model.ask(self, edit day: Day, number: Int, person: Person, wish: Choice?) {
   }
 }
 
-fn Model.move(self, edit day: Day, number: Int, person: Person, wave: Int) {
-  desk = day.break_of(person).desk
-  refuse_if((@desks.get(person) else desk) != desk and @minute(number) < day.start(wave + 1))
-  for edit taken in day.breaks {
+fn Day.move(edit self, person: Person, wave: Int) {
+  _ = @break_of(person)
+  for edit taken in @breaks {
     if taken.person == person { taken.wave = wave }
   }
 }
@@ -154,7 +153,20 @@ fn Model.with_day(self, number: Int, change: fn(edit Day) fails Refused) -> Mode
   next
 }
 
+// Whatever the action, it's refused if it leaves a break to be taken at someone's old desk.
 fn Model.after(self, action: Action) -> Model {
+  next = @with_action(action)
+  for index, day in next.days {
+    for taken in day.breaks {
+      has_left_desk = (next.desks.get(taken.person) else taken.desk) != taken.desk
+      refuse_if(has_left_desk and next.minute(index + 1) < day.start(taken.wave + 1))
+    }
+  }
+
+  next
+}
+
+fn Model.with_action(self, action: Action) -> Model {
   match action {
     :ask(number, person, wish) => @with_day(number, day => @ask(edit day, number, person, wish))
     :publish(number) => @with_day(number, day => {
@@ -165,12 +177,12 @@ fn Model.after(self, action: Action) -> Model {
       refuse_if(day.is_published and @minute(number) >= day.sunset)
       day = Day { ..day, is_published: false, breaks: [] }
     })
-    :move(number, person, wave) => @with_day(number, day => @move(edit day, number, person, wave))
+    :move(number, person, wave) => @with_day(number, day => day.move(person, wave))
     :swap(number, person, other) => @with_day(number, day => {
       (first, second) = (day.break_of(person), day.break_of(other))
       refuse_if(first.desk != second.desk)
-      @move(edit day, number, person, second.wave)
-      @move(edit day, number, other, first.wave)
+      day.move(person, second.wave)
+      day.move(other, first.wave)
     })
     :take_off(number, person) => @with_day(number, day => {
       _ = day.break_of(person)
@@ -196,14 +208,7 @@ fn Model.after(self, action: Action) -> Model {
 fn Model.with_desk(self, person: Person, new_desk: Desk?) -> Model {
   var next = self
   _ = next.desks.swap_remove(person)
-  desk = new_desk else return next
-  for index, day in @days {
-    for taken in day.breaks.filter(it => it.person == person and it.desk != desk) {
-      refuse_if(@minute(index + 1) < day.start(taken.wave + 1))
-    }
-  }
-
-  next.desks[person] = desk
+  if new_desk is some(desk) { next.desks[person] = desk }
   next
 }
 
