@@ -66,6 +66,40 @@ test "a desk's new limit changes the drafts, and no published sheet" with scenar
   })
 }
 
+pub fn set_usual_limit(hotel: Hotel, desk_id: Str, usual_limit: Limit) {
+  listed = hotel.planner.send(Server.desks.list())
+  details = (listed.first_where(desk => desk.id == desk_id) else panic("no such desk")).details
+  change = Edit.of(details, DeskDetails { ..details, usual_limit })
+  _ = hotel.planner.send(Server.desks.change(desk_id, change))
+}
+
+test "a sheet that's taken back gets its desk's new limit" with scenarios {
+  play(() => {
+    hotel = open_hotel()
+    hotel.add_fasting(hotel.kitchen, ["ann", "bo"])
+    hotel.publish(1)
+    set_usual_limit(hotel, hotel.kitchen, 1)
+    expect hotel.times(1) == "ann 18:20, bo 18:20"
+
+    hotel.planner.send(Server.day_settings.take_back(Seen.of(hotel.sheet(1))))
+    expect hotel.times(1) == "ann 18:20, bo 18:40"
+  })
+}
+
+test "a sheet that's taken back keeps its own limit, even if the desk's has become the same"
+    with scenarios {
+  play(() => {
+    hotel = open_hotel()
+    hotel.add_fasting(hotel.kitchen, ["ann", "bo"])
+    _ = hotel.planner.send(Server.day_settings.set_limit(march(1), hotel.kitchen, Edit.of(2, 1)))
+    set_usual_limit(hotel, hotel.kitchen, 1)
+    hotel.publish(1)
+    hotel.planner.send(Server.day_settings.take_back(Seen.of(hotel.sheet(1))))
+    set_usual_limit(hotel, hotel.kitchen, 2)
+    expect hotel.times(1) == "ann 18:20, bo 18:40"
+  })
+}
+
 test "a sheet isn't taken back from a screen that's out of date" with scenarios {
   play(() => {
     hotel = open_hotel()
