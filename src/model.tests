@@ -6,7 +6,7 @@ import server/scenarios { kill, start, wait }
 import ../share/evening { clock, evening_at }
 import ../share/hotel_clock { Zone }
 import ./changes { Slot }
-import ./day_settings
+import ./day_settings { set_usual_limit }
 import ./days
 import ./desk_requests
 import ./helpers { Hotel, march, open_hotel }
@@ -42,6 +42,7 @@ type Action =
   | swap(DayOfMarch, Person, Person)
   | take_off(DayOfMarch, Person)
   | set_limit(DayOfMarch, Desk, SmallLimit)
+  | set_usual_limit(Desk, SmallLimit)
   | set_evening(DayOfMarch, Timing)
   | set_desk(Person, Desk?)
   | set_zone(Zone)
@@ -58,15 +59,17 @@ data Day {
   sunset: Int,
   length: Int = 20,
   is_published: Bool = false,
-  limits: List<Int> = [1, 2],    // by desk
-  requests: List<Request> = [],  // in the order that they were made
+  own_limits: List<Int?> = [none, none],        // by desk, as set for this day alone
+  published_limits: List<Int?> = [none, none],  // by desk, for those that are on the sheet
+  requests: List<Request> = [],                 // in the order that they were made
   breaks: List<Break> = [],
 }
 
 data Model {
   days: List<Day>,
   desks: Map<Person, Desk> = Map(),
-  utc_minute: Int = 9 * 60,  // since 1 March began
+  usual_limits: List<Int> = [1, 2],  // by desk
+  utc_minute: Int = 9 * 60,          // since 1 March began
   hours_ahead: Int = 4,
 }
 
@@ -76,8 +79,16 @@ fn refuse_if(condition: Bool) {
 
 fn Day.start(self, wave: Int) -> Int { @sunset + wave * @length }
 
-fn Day.free_places(self, desk: Desk, wave: Int) -> Int {
-  @limits[Int(desk)] - @breaks.count(it => it.desk == desk and it.wave == wave)
+fn Model.limit(self, day: Day, desk: Desk) -> Int {
+  day.published_limits[Int(desk)] else day.own_limits[Int(desk)] else @usual_limits[Int(desk)]
+}
+
+fn Model.fix_limit(self, edit day: Day, desk: Desk) {
+  day.published_limits[Int(desk)] = @limit(day, desk)
+}
+
+fn Model.free_places(self, day: Day, desk: Desk, wave: Int) -> Int {
+  @limit(day, desk) - day.breaks.count(it => it.desk == desk and it.wave == wave)
 }
 
 fn Day.break_of(self, person: Person) -> Break {
@@ -100,7 +111,7 @@ fn Model.place(self, edit day: Day, number: Int, person: Person, first_wave: Int
   // A draft that was never published stays as midnight left it.
   now = min(@minute(number), 24 * 60)
   var wave = first_wave
-  while day.start(wave) < now or day.free_places(desk, wave) == 0 { wave += 1 }
+  while day.start(wave) < now or @free_places(day, desk, wave) == 0 { wave += 1 }
   day.breaks.push(Break { person, desk, wave })
 }
 
@@ -130,6 +141,7 @@ fn Model.ask(self, edit day: Day, number: Int, person: Person, wish: Choice?) {
   if day.is_published {
     last_wave = day.breaks.filter(it => it.desk == desk).map(it => it.wave).max() else 0
     @place(edit day, number, person, if choice is :later { last_wave } else { 0 })
+    @fix_limit(edit day, desk)
   }
 }
 
@@ -147,7 +159,7 @@ fn Model.with_day(self, number: Int, change: fn(edit Day) fails Refused) -> Mode
   edit day = next.days[number - 1]
   change(edit day)
   for taken in day.breaks {
-    refuse_if(day.free_places(taken.desk, taken.wave) < 0 or day.start(taken.wave + 1) > 24 * 60)
+    refuse_if(@free_places(day, taken.desk, taken.wave) < 0 or day.start(taken.wave + 1) > 24 * 60)
   }
 
   next
@@ -172,10 +184,11 @@ fn Model.with_action(self, action: Action) -> Model {
     :publish(number) => @with_day(number, day => {
       refuse_if(day.is_published)
       day = Day { ..@sheet(number), is_published: true }
+      for _, desk in @desks { @fix_limit(edit day, desk) }
     })
     :take_back(number) => @with_day(number, day => {
       refuse_if(day.is_published and @minute(number) >= day.sunset)
-      day = Day { ..day, is_published: false, breaks: [] }
+      day = Day { ..day, is_published: false, published_limits: [none, none], breaks: [] }
     })
     :move(number, person, wave) => @with_day(number, day => day.move(person, wave))
     :swap(number, person, other) => @with_day(number, day => {
@@ -189,7 +202,15 @@ fn Model.with_action(self, action: Action) -> Model {
       day.breaks.retain(it => it.person != person)
       day.requests.retain(it => it.person != person)
     })
-    :set_limit(number, desk, limit) => @with_day(number, day => { day.limits[Int(desk)] = limit })
+    :set_limit(number, desk, limit) => @with_day(number, day => {
+      day.own_limits[Int(desk)] = if limit == @usual_limits[Int(desk)] { none } else { limit }
+      if day.is_published { day.published_limits[Int(desk)] = limit }
+    })
+    :set_usual_limit(desk, limit) => {
+      var next = self
+      next.usual_limits[Int(desk)] = limit
+      next
+    }
     :set_evening(number, timing) => @with_day(number, day => {
       refuse_if(day.is_published and @minute(number) >= day.sunset and timing.length != day.length)
       day = Day { ..day, sunset: timing.sunset, length: timing.length }
@@ -240,9 +261,10 @@ fn Real.run(self, model: Model, action: Action) {
       planner.send(Server.changes.swap(@slot(day, person), @slot(day, other)))
     :take_off(day, person) => planner.send(Server.changes.remove(@slot(day, person)))
     :set_limit(day, desk, limit) => {
-      change = Edit<Limit>.of(model.days[day - 1].limits[Int(desk)], limit)
+      change = Edit<Limit>.of(model.limit(model.days[day - 1], desk), limit)
       _ = planner.send(Server.day_settings.set_limit(march(day), @desk_id(desk), change))
     }
+    :set_usual_limit(desk, limit) => set_usual_limit(@hotel, @desk_id(desk), limit)
     :set_evening(day, timing) => {
       change = Edit.of(@hotel.sheet(day).evening, evening_at(clock(timing.sunset), timing.length))
       _ = planner.send(Server.day_settings.set_evening(march(day), change))
@@ -268,7 +290,7 @@ fn Real.compare(self, model: Model) {
 
     expected = day.breaks.map((Break { person, desk, wave }) => {
       waited = model.waits(person, number).sum()
-      "{person.name} {desk.name} {day.limits[Int(desk)]} {day.start(wave)} {waited}"
+      "{person.name} {desk.name} {model.limit(day, desk)} {day.start(wave)} {waited}"
     })
 
     expect places.sorted() == expected.sorted()
@@ -306,10 +328,7 @@ fn Real.step(self, edit model: Model, action: Action) {
   model = next
 }
 
-type Actions = List<Action> where it.size <= 30
-
-test "the server agrees with a plain model" (actions: Actions) with scenarios {
-  set_time_limit(5m)
+fn compare_after_each(actions: [Action]) {
   play(() => {
     hotel = open_hotel()
     person_ids =
@@ -322,4 +341,28 @@ test "the server agrees with a plain model" (actions: Actions) with scenarios {
       real.compare(model)
     }
   })
+}
+
+type Actions = List<Action> where it.size <= 30
+
+test "the server agrees with a plain model" (actions: Actions) with scenarios {
+  set_time_limit(5m)
+  compare_after_each(actions)
+}
+
+// A limit only goes wrong after several steps at one desk on one day, which the test above seldom
+// draws.
+type LimitStep = publish | take_back | set_own(SmallLimit) | set_usual(SmallLimit) | ask_late
+type LimitSteps = List<LimitStep> where 15 <= it.size <= 30
+
+test "a day's limit agrees with the model's, however it was reached" (steps: LimitSteps)
+    with scenarios {
+  set_time_limit(5m)
+  compare_after_each(steps.map(step => match step {
+    :publish => Action.publish(1)
+    :take_back => :take_back(1)
+    :set_own(limit) => :set_limit(1, :spa, limit)
+    :set_usual(limit) => :set_usual_limit(:spa, limit)
+    :ask_late => :ask(1, :cy, :iftar)
+  }))
 }
