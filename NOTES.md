@@ -49,5 +49,6 @@ The brief is silent on these. Each says what the app does until the owner decide
 - A sheet that's published after sunset starts with the next wave that hasn't left.
 - A planner can move someone into a wave that has left, to record what happened. Taking someone off the sheet withdraws their request, and moves nobody up.
 - Correcting a published day's sunset or break length keeps everyone in their wave. From sunset on, the length is fixed and the sheet can't be taken back.
-- A desk's usual limit applies to each draft that has none of its own. A published sheet keeps its limit, which can't be lowered below one of its waves.
+- A desk's usual limit applies to each draft that has none of its own, including a sheet that's taken back. Setting a day's limit to the usual one makes it follow the desk again.
+- A published sheet keeps its limit, which can't be lowered below one of its waves. A desk that had nobody when it was published follows its usual limit until its first break.
 - A desk can't be removed while anyone works at it, or if it has a published break.

@@ -53,20 +53,21 @@ export mutation set_limit(
   day = days.open_day(db, now, date)
   saved = access.desk_rota(db, planner, date, desk_id)
   limit = change.over(saved.limit)
+  is_usual = limit == access.desk(db, planner, desk_id).usual_limit
   if day.is_published {
-    changed = rota.with_limit(saved.breaks, limit)
+    changed = rota.with_limit(saved.breaks, limit, is_usual)
       else fail calls.invalid("A published wave has more people than that. Move them first.")
     db.put_rota(date, desk_id, changed)
   } else {
-    set_draft_limit(edit db, planner, date, desk_id, limit)
+    set_draft_limit(edit db, date, desk_id, limit, is_usual)
   }
 
   limit
 }
 
 // A draft that has the desk's usual limit goes on following it.
-fn set_draft_limit(edit db: State, planner: Planner, date: time.Date, desk_id: Str, limit: Limit) {
-  if limit == access.desk(db, planner, desk_id).usual_limit {
+fn set_draft_limit(edit db: State, date: time.Date, desk_id: Str, limit: Limit, is_usual: Bool) {
+  if is_usual {
     db.rotas.remove((date, desk_id))
   } else {
     db.put_rota(date, desk_id, Rota { limit })
@@ -92,8 +93,8 @@ export mutation take_back(planner: Planner, edit db: State, now: Now, seen: Seen
       db.desks.has(id) or identical(db.rotas.row((date, id)), (old db).rotas.row((date, id)))
     }
 
-    limit = access.desk_rota(db, planner, date, desk_id).limit
-    set_draft_limit(edit db, planner, date, desk_id, limit)
+    Rota { limit, has_usual_limit, .. } = access.desk_rota(db, planner, date, desk_id)
+    set_draft_limit(edit db, date, desk_id, limit, has_usual_limit)
   }
 
   db.days.put(date, Day { ..day, is_published: false })

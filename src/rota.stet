@@ -12,8 +12,12 @@ pub data Break { person_id: Text, wave: Wave, is_late: Bool = false, moved_from:
 
 // No wave takes more people than the limit, and nobody has two breaks. A Rota that breaks either
 // rule can't be made, or loaded.
-pub data Rota { limit: Limit, breaks: List<Break> = [] }
-  where keeps_limit(@breaks, @limit) and has_nobody_twice(@breaks)
+pub data Rota {
+  limit: Limit,
+  breaks: List<Break> = [],
+  // The limit came from the desk, and wasn't set for this day alone.
+  has_usual_limit: Bool = false,
+} where keeps_limit(@breaks, @limit) and has_nobody_twice(@breaks)
 
 fn has_nobody_twice(breaks: [Break]) -> Bool {
   Set.of(breaks.map(it => it.person_id)).size == breaks.size
@@ -120,7 +124,8 @@ pub spec fn Rota.is_first_open(self, choice: Choice, next_wave: Wave, wave: Wave
 // Adds a break in the first wave from `next_wave` on that has room. An offer to go later starts
 // from the last wave in use, which leaves the earlier free places for those who want iftar.
 pub fn Rota.with_late_break(self, person_id: Str, choice: Choice, next_wave: Wave) -> Rota {
-  claim result.limit == @limit and result.breaks.size == @breaks.size + 1
+  claim result.limit == @limit and result.has_usual_limit == @has_usual_limit
+  claim result.breaks.size == @breaks.size + 1
   claim result.breaks[..@breaks.size] == @breaks
   claim result.breaks[@breaks.size].person_id == person_id
   claim @is_first_open(choice, next_wave, result.breaks[@breaks.size].wave)
@@ -132,7 +137,7 @@ pub fn Rota.with_late_break(self, person_id: Str, choice: Choice, next_wave: Wav
 
   breaks = @breaks + [Break { person_id, wave, is_late: true }]
   prove keeps_limit(breaks, @limit)  // So Rota's own test of the limit never fails here.
-  Rota { limit: @limit, breaks }
+  Rota { ..self, breaks }
 }
 
 fn Rota.has_room(self, wave: Wave) -> Bool { headcount(@breaks, wave) < @limit }
@@ -144,6 +149,7 @@ pub fn Rota.extends(self, earlier: Rota) -> Bool {
   }
 
   @limit == earlier.limit
+    and @has_usual_limit == earlier.has_usual_limit
     and @breaks.size >= earlier.breaks.size
     and @breaks[..earlier.breaks.size] == earlier.breaks
 }
@@ -151,11 +157,11 @@ pub fn Rota.extends(self, earlier: Rota) -> Bool {
 // ## A planner's changes
 
 // This is none if a wave would be over the limit.
-pub fn with_limit(breaks: [Break], limit: Limit) -> Rota? {
+pub fn with_limit(breaks: [Break], limit: Limit, has_usual_limit: Bool) -> Rota? {
   claim if result is some(changed) { changed.limit == limit and changed.breaks == breaks }
   claim (result is none) == any wave: Wave { breaks.count(it => it.wave == wave) > limit }
 
-  if keeps_limit(breaks, limit) { Rota { limit, breaks } } else { none }
+  if keeps_limit(breaks, limit) { Rota { limit, breaks, has_usual_limit } } else { none }
 }
 
 // `moves` has each person's new wave. A swap is two moves, which are made together.
@@ -172,7 +178,8 @@ pub fn Rota.with_moves(self, moves: Map<Text, Wave>) -> Rota? {
     @breaks.count(it => (moves.get(it.person_id) else it.wave) == wave) > @limit
   }
 
-  with_limit(@breaks.map(it => it.moved_to(moves.get(it.person_id) else it.wave)), @limit)
+  moved = @breaks.map(it => it.moved_to(moves.get(it.person_id) else it.wave))
+  with_limit(moved, @limit, @has_usual_limit)
 }
 
 fn Break.moved_to(self, wave: Wave) -> Break {
@@ -184,5 +191,5 @@ pub fn Rota.without(self, person_id: Str) -> Rota {
   claim every taken in @breaks { result.breaks.has(taken) == (taken.person_id != person_id) }
   claim every taken in result.breaks { @breaks.has(taken) }
 
-  Rota { limit: @limit, breaks: @breaks.filter(it => it.person_id != person_id) }
+  Rota { ..self, breaks: @breaks.filter(it => it.person_id != person_id) }
 }

@@ -167,7 +167,7 @@ fn draft(
       and result.limit == db.limit_at(date, desk_id)
   }
 
-  limit = access.desk_rota(db, planner, date, desk_id).limit
+  saved = access.desk_rota(db, planner, date, desk_id)
   here = access.people_at(db, planner, desk_id).filter_map(id => copy asking.get(id))
   prove every candidate in here {
     is_as_saved(db, date, candidate) and has_asked(db, date, desk_id, candidate.person_id)
@@ -179,10 +179,10 @@ fn draft(
     }
   }
 
-  arranged = rota.arrange(here, limit, first_wave)
+  arranged = rota.arrange(here, saved.limit, first_wave)
   prove fairness.has_all_who_asked(db, date, desk_id, arranged.breaks)
   prove fairness.is_in_order(db, date, arranged.breaks)
-  arranged
+  Rota { ..arranged, has_usual_limit: saved.has_usual_limit }
 }
 
 spec fn are_fair(db: State, date: time.Date, first_wave: Wave, rotas: Map<Text, Rota>) -> Bool {

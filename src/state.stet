@@ -97,7 +97,7 @@ pub fn State.read_rota(self, reader: Reader, date: time.Date, desk_id: Str) -> R
   }
 
   if @rotas.get((date, desk_id)) is some(stored) { return stored.read(reader) }
-  Rota { limit: (try @desks.get(desk_id)).usual_limit }
+  Rota { limit: (try @desks.get(desk_id)).usual_limit, has_usual_limit: true }
 }
 
 pub fn State.put_rota(edit self, date: time.Date, desk_id: Str, take saved: Rota) {
@@ -196,7 +196,8 @@ pub State is saved_state.Stored {
       if not before.is_published(key.0) or not after.is_published(key.0) { return true }
       old_rota = before.read_rota(reader, key.0, key.1) else return true
       new_rota = after.read_rota(reader, key.0, key.1) else return true
-      new_rota.limit == old_rota.limit or new_rota.breaks == old_rota.breaks
+      (new_rota.limit == old_rota.limit and new_rota.has_usual_limit == old_rota.has_usual_limit)
+        or new_rota.breaks == old_rota.breaks
     })
 
     kept_limit =

@@ -15,7 +15,7 @@ fn put_request(edit db: State, person_id: Str, day: Int, choice: Choice = :iftar
 
 fn put_breaks(edit db: State, day: Int, places: [(Str, Size)], limit: Limit = 2) {
   breaks = places.map(((name, wave)) => Break { person_id: name, wave })
-  db.put_rota(march(day), "front", Rota { limit, breaks })
+  db.put_rota(march(day), "front", Rota { limit, breaks, has_usual_limit: limit == 2 })
 }
 
 // Today is 2 March. Yesterday's sheet and today's are published, and Ann goes at sunset today.
@@ -121,6 +121,8 @@ test "a change to published breaks leaves their limit alone" {
   expect is_allowed("pat", db => put_breaks(edit db, 2, [("ann", 0)], limit: 3))
   expect not is_allowed("pat", db => put_breaks(edit db, 2, [("ann", 1)], limit: 3))
   expect not is_allowed("pat", db => put_breaks(edit db, 2, [], limit: 1))
+  own_limit = Rota { limit: 2, has_usual_limit: false }
+  expect not is_allowed("pat", db => db.put_rota(march(2), "front", own_limit))
 }
 
 test "nobody has breaks at two desks on one day" {
