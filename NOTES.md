@@ -3,13 +3,17 @@
 ## Open questions
 The brief is silent on these. Each says what the app does until the owner decides otherwise.
 
+- **Do minutes count when it's the request that was late?** Yes, since waiting is always counted from sunset. But anyone can gain by it: asking at 23:39 after a sunset at 18:20 earns 320 minutes, and so the sunset wave for days. The alternative is to count only from when they asked.
+- **May the sunset be corrected once people have left?** Yes, and every time moves with it, though people who are already away don't. Changing 18:20 to 18:05 at 18:25 sends the second wave while the first is out, so the desk is short. The alternative is to fix the sunset once the first wave has left.
 - **Do minutes count when someone offered to go later?** Yes, so a kindness is repaid on a later day.
 - **Who goes first when two people have waited equally?** Whoever has had fewer breaks at sunset, and then whoever asked first for that day.
 - **Does a late request need the planner's approval?** No. It gets a free place at once.
 - **When does the count start again?** A day counts the 60 days before it, so all of this Ramadan counts and none of the last.
 - **Is waiting what the sheet says, or what happened?** What the published sheet says. Nobody clocks out, so a planner who wants it exact has to correct the sheet that evening.
-- **Can a corrected sunset or clock undo the start of an evening?** Yes, until the day is over, since the first one may have been a slip. So a planner who makes tonight's sunset later can take the sheet back again, and a break that was over can be due again.
+- **Can a corrected sunset or clock undo the start of an evening?** Yes, until the day is over, since the first one may have been a slip. So a break that was over can be due again, and a planner who makes tonight's sunset later can take the sheet back, which erases that evening's minutes. The alternative is never to take back a sheet whose breaks once began.
+- **Should a late offer get an earlier place if there's none after the last wave?** No. It's told that there's no free place before midnight, though asking for iftar would get one.
 - **Should a printed sheet name people?** It does, for staff who have no account, though that shows who asked for a break. It leaves out their choices and minutes.
+- **May someone's own time show that a colleague is fasting?** It can. At a desk of two that one may leave, the second wave means that the other asked too.
 
 ## Rules that always hold
 

@@ -13,7 +13,7 @@ The proofs take Stet's store and sign-in on trust, and say nothing of a call tha
 
 Of every change that the server can save, including any that's added later:
 - A published break changes only through a planner. All that staff can do to a published sheet is add a break of their own.
-- A change that makes a request moves nobody's break, even if a planner enters it.
+- A change that makes a request leaves everyone in their wave, even if a planner enters it.
 - While a sheet stays published, no change alters both a desk's breaks and its limit. So a move can't make room for itself.
 - No change leaves someone with a break still to take at one desk while they work at another.
 - Only you or a planner can change your request.
@@ -25,11 +25,11 @@ Of publishing:
 - Someone's minutes are the sum of their published waits in the 60 days before, at any desk, each counted from its own day's sunset.
 - The sheet that's saved has everyone at each desk who asked, and nobody else, in the order that NOTES.md gives. It fills each wave to that day's limit, from the first that hasn't left.
 - So on that sheet, if you asked for iftar, anyone at your desk who goes before you asked for it too, and has waited at least as long.
-- That a good draft isn't refused, and that it's the one that the planner saw, is only tested.
+- That a good draft isn't refused, that it's the one that the planner saw, and that a day has the limit that was last chosen for it or its desk, are only tested.
 
 Of the function that saves a request for one day (that it's given the day and the choice that were sent is only tested):
 - Nobody at a desk is refused for a draft, unless its day is over, and the choice that they made is the one that's saved.
-- A late request for iftar gets the first free place at their desk that hasn't left. A late offer gets the first such place that's ahead of nobody. That a late request isn't refused while there's room is only tested.
+- A late request for iftar gets the first free place at their desk that hasn't left. A late offer gets the first such place that's ahead of nobody. That neither is refused while it has such a place is only tested.
 
 Of the functions behind a planner's changes:
 - A move, a swap or a removal keeps the limit, adds nobody, and leaves everyone else in their wave. A new limit leaves the breaks alone.
@@ -40,14 +40,16 @@ Of what the server tells staff:
 - With the published breaks as they are, a colleague's request makes no difference to your overview, or to the answer when you ask for a day.
 
 ## What's checked on every save
-No wave is over its desk's limit, whatever a planner does. It's proved that waves don't overlap, so at no minute are more of a desk's breaks under way than that. Nobody has two breaks on one day.
+No wave is over its desk's limit, whatever a planner does. It's proved that waves don't overlap, so at no minute does the sheet have more of a desk's breaks under way than that. Nobody has two breaks on one day.
+
+That's about the sheet as it stands, and not about who has really left. A planner who corrects the sunset, or moves someone who is already away, can still leave a desk short.
 
 A new release also checks that the saved rows agree with one another, as NOTES.md lists, and doesn't start if they don't.
 
 ## What's only tested
 Everything else, including all that the page shows, the planner's view of a sheet and of the minutes, races, lost replies and restarts, and a month for 1,000 people. src/model.tests runs generated requests, changes, moves of desk and pauses on both the server and a plain model, and compares what's refused, every sheet and everyone's minutes.
 
-The rest of privacy is tested too. The compiler lets only a few listed functions look inside a request or a rota, and tests compare what a colleague is sent with and without someone's request or break. Your own published time can still hint at how many at your desk asked, and a printed sheet shows everyone's name and time.
+The rest of privacy is tested too. The compiler lets only a few listed functions look inside a request or a rota, but any of the server's code can see who has one. So tests compare what a colleague is sent with and without someone's request or break. Your own published time can still hint at how many at your desk asked, and a printed sheet shows everyone's name and time.
 
 ## Where to read
 - src/rota.stet shares out the breaks, and share/evening.stet turns waves into times.
