@@ -6,7 +6,7 @@ import ./helpers { Hotel, march, open_hotel, refusal, staff_at }
 import ./main { play }
 import ./people
 
-fn change_evening(hotel: Hotel, sunset: Str, break_minutes: Int) {
+pub fn change_evening(hotel: Hotel, sunset: Str, break_minutes: Int) {
   change = Edit.of(hotel.sheet(1).evening, evening_at(sunset, break_minutes))
   _ = hotel.planner.send(Server.day_settings.set_evening(march(1), change))
 }

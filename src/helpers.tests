@@ -2,8 +2,9 @@
 import calls { ExportCall, Seen }
 import test_tabs { BrowserTab, css }
 import time
-import server/scenarios { TestClient }
-import ../share/evening { clock }
+import server/scenarios { TestClient, wait }
+import ../share/evening { clock, minute_of }
+import ../share/hotel_clock { Zone }
 import ./account { signed_in }
 import ./days
 import ./desk_requests
@@ -33,6 +34,12 @@ pub fn march(day: Int) -> time.Date {
   time.Date.of(2027, 3, day) else panic("March has no such day")
 }
 
+// Waits until later today, as a clock in that zone shows it.
+pub fn wait_until(shown: Str, zone: Zone = :gulf) {
+  minute = minute_of(time.TimeOfDay.parse(shown) else panic("that isn't a time"))
+  wait(1m * (minute - zone.local(Clock.now()).minute))
+}
+
 pub data Hotel { planner: TestClient, spa: Text, kitchen: Text }
 
 // One may leave the spa at a time, and two the kitchen. The sun sets at 18:20, 18:21 and 18:22 on
@@ -41,6 +48,14 @@ pub fn open_hotel() -> Hotel {
   planner = signed_in("admin")
   planner.send(Server.days.add(march(1), "18:20\n18:21\n18:22", 20))
   Hotel { spa: add_desk(planner, "Spa", 1), kitchen: add_desk(planner, "Kitchen", 2), planner }
+}
+
+// The first sheet is out, with Ann at 18:20 and Bo at 18:40 at the spa.
+pub fn hotel_with_sheet() -> Hotel {
+  hotel = open_hotel()
+  hotel.add_fasting(hotel.spa, ["ann", "bo"])
+  hotel.publish(1)
+  hotel
 }
 
 pub fn staff_at(desk_id: Str, name: Str) -> TestClient { invited(name, desk_id: desk_id).0 }

@@ -1,0 +1,145 @@
+import calls { Seen }
+import test_tabs
+import server/scenarios { kill, start, wait }
+import ../share/hotel_clock { Zone }
+import ./day_settings { change_evening }
+import ./days
+import ./helpers { Hotel, hotel_with_sheet, open_hotel, refusal, wait_until }
+import ./main { play }
+
+fn sunset_refusal(hotel: Hotel, sunset: Str) -> Text {
+  change_evening(hotel, sunset, 20) catch error { return copy error.message }
+  "It wasn't refused."
+}
+
+// ## The earliest sunset
+
+test "a new sunset waits for whoever is away" with scenarios, test_tabs {
+  play(() => {
+    hotel = hotel_with_sheet()
+    wait_until("18:25")
+    for sunset in ["18:05", "18:30", "18:39"] {
+      expect sunset_refusal(hotel, sunset).contains("can't be before 18:40")
+      expect hotel.times(1) == "ann 18:20, bo 18:40"
+    }
+
+    tab = hotel.planner.open_tab("/days/2027-03-01")
+    for step in ["Edit day", "Sunset and break length…"] { tab.click(step) }
+    tab.type("Sunset time", "18:05")
+    tab.click("Save")
+    expect tab.screen().contains("This sunset can't be before 18:40")
+    tab.type("Sunset time", "18:40")
+    tab.click("Save")
+    expect hotel.times(1) == "ann 18:40, bo 19:00"
+  })
+}
+
+test "a new sunset isn't a time that has gone" with scenarios {
+  play(() => {
+    hotel = hotel_with_sheet()
+    wait_until("18:10")
+    expect sunset_refusal(hotel, "18:05").contains("can't be before 18:10")
+    change_evening(hotel, "18:15", 20)
+    expect hotel.times(1) == "ann 18:15, bo 18:35"
+    wait_until("18:12")
+    hotel.planner.send(Server.day_settings.take_back(Seen.of(hotel.sheet(1))))
+  })
+}
+
+test "a break that had begun binds a second correction too, even after a restart" with scenarios {
+  play(() => {
+    hotel = hotel_with_sheet()
+    wait_until("18:45")
+    change_evening(hotel, "19:40", 20)
+    kill()
+    start([])
+    wait_until("18:46")
+    expect sunset_refusal(hotel, "18:50").contains("can't be before 19:00")
+    change_evening(hotel, "19:00", 20)
+    expect hotel.times(1) == "ann 19:00, bo 19:20"
+  })
+}
+
+test "a break counts at any desk, from its first minute" with scenarios {
+  play(() => {
+    hotel = open_hotel()
+    hotel.add_fasting(hotel.spa, ["ann"])
+    hotel.add_fasting(hotel.kitchen, ["bo", "cy", "di"])
+    hotel.publish(1)
+    wait_until("18:40")
+    expect sunset_refusal(hotel, "18:59").contains("can't be before 19:00")
+  })
+}
+
+test "after 19:59 no sunset is late enough, and the refusal says so" with scenarios {
+  play(() => {
+    hotel = hotel_with_sheet()
+    wait_until("19:59")
+    expect sunset_refusal(hotel, "19:58").contains("can't be before 19:59")
+    wait_until("20:00")
+    expect sunset_refusal(hotel, "19:59")
+      == "This sunset would have to be 20:00 or later, so it's too late to change it."
+  })
+}
+
+test "a draft's sunset can be one that has gone" with scenarios {
+  play(() => {
+    hotel = open_hotel()
+    hotel.add_fasting(hotel.spa, ["ann", "bo"])
+    wait_until("18:25")
+    change_evening(hotel, "18:05", 20)
+    expect hotel.times(1) == "ann 18:25, bo 18:45"
+  })
+}
+
+test "saving the same sunset or the same clock isn't a correction" with scenarios {
+  play(() => {
+    hotel = hotel_with_sheet()
+    wait_until("18:25")
+    expect change_evening(hotel, "18:20", 20) succeeds
+    expect hotel.planner.send(Server.days.set_zone(:gulf)) succeeds
+  })
+}
+
+// ## The hotel's clock
+
+test "an earlier clock is accepted while it puts sunset ahead, and a break keeps its real end"
+    with scenarios {
+  play(() => {
+    hotel = hotel_with_sheet()
+    wait_until("18:25")
+    hotel.planner.send(Server.days.set_zone(:arabia))
+    expect sunset_refusal(hotel, "17:39").contains("can't be before 17:40")
+    expect refusal(hotel.planner, Server.days.set_zone(:gulf)).contains("can't be before 18:40")
+    change_evening(hotel, "17:40", 20)
+
+    wait_until("19:30", zone: :arabia)
+    expect refusal(hotel.planner, Server.days.set_zone(:gulf)).contains("20:30 or later")
+  })
+}
+
+test "an earlier clock is refused if sunset would still have gone" with scenarios {
+  play(() => {
+    hotel = hotel_with_sheet()
+    wait_until("19:21")
+    expect refusal(hotel.planner, Server.days.set_zone(:arabia)).contains("can't be before 18:21")
+  })
+}
+
+test "a later clock is refused once it would put sunset in the past, until the day is over"
+    with scenarios, test_tabs {
+  play(() => {
+    hotel = hotel_with_sheet()
+    hotel.planner.send(Server.days.set_zone(:arabia))
+    wait_until("18:25", zone: :arabia)
+    tab = hotel.planner.open_tab("/days")
+    for step in ["The hotel's clock", Zone.gulf.label] { tab.click(step) }
+    expect tab.screen().contains("On that clock, today's sunset can't be before 19:40")
+    tab.close()
+
+    wait_until("23:59", zone: :arabia)  // It's already tomorrow on the later clock.
+    expect refusal(hotel.planner, Server.days.set_zone(:gulf)).contains("too late")
+    wait(1m)
+    hotel.planner.send(Server.days.set_zone(:gulf))
+  })
+}
