@@ -39,7 +39,8 @@ export mutation add(
 ) {
   for offset, sunset in timetable.read_sunsets(sunsets) {
     invariant every other: time.Date {
-      other >= db.zone.local(now).date or identical(db.days.row(other), (old db).days.row(other))
+      (other >= db.zone.local(now).date and not (old db).days.has(other))
+        or identical(db.days.row(other), (old db).days.row(other))
     }
 
     date = first_date.plus_days(offset)

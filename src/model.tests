@@ -20,6 +20,8 @@ type Desk = spa | kitchen
 type DayOfMarch = Int where 1 <= it <= 3
 type EarlyWave = Int where 0 <= it <= 4
 type SmallLimit = Int where 1 <= it <= 3
+type Sunset = Int where 16 * 60 <= it < 20 * 60
+type FewMinutes = Int where 1 <= it <= 40
 
 table Timing | sunset: Int  | length: Int {
   usual      | 18 * 60 + 20 | 20
@@ -44,14 +46,16 @@ type Action =
   | set_limit(DayOfMarch, Desk, SmallLimit)
   | set_usual_limit(Desk, SmallLimit)
   | set_evening(DayOfMarch, Timing)
+  | set_sunset(DayOfMarch, Sunset)
   | set_desk(Person, Desk?)
   | set_zone(Zone)
   | pause(Pause)
+  | wait(FewMinutes)
   | restart
 
 // ## The model
 
-data Refused {}
+data Refused { words: Text = "" }  // what the refusal has to include
 data Request { person: Person, choice: Choice }
 data Break { person: Person, desk: Desk, wave: Int }
 
@@ -63,6 +67,8 @@ data Day {
   published_limits: List<Int?> = [none, none],  // by desk, for those that are on the sheet
   requests: List<Request> = [],                 // in the order that they were made
   breaks: List<Break> = [],
+  // when each break ends that had begun at a correction, as a `utc_minute`
+  returns: List<Int> = [],
 }
 
 data Model {
@@ -165,9 +171,33 @@ fn Model.with_day(self, number: Int, change: fn(edit Day) fails Refused) -> Mode
   next
 }
 
+// Whatever moves a published sunset in real time, it's refused if that would then have gone, or if
+// anyone who had left would still be away.
+fn Model.check_correction(self, edit next: Model, number: Int) {
+  day = @days[number - 1]
+  edit corrected = next.days[number - 1]
+  (now, new_now) = (@minute(number), @minute(number) + (next.hours_ahead - @hours_ahead) * 60)
+  if not day.is_published or now >= 24 * 60 or corrected.sunset - new_now == day.sunset - now {
+    return
+  }
+
+  for taken in day.breaks {
+    if day.start(taken.wave) <= now {
+      corrected.returns.push(@utc_minute + day.start(taken.wave + 1) - now)
+    }
+  }
+
+  var earliest = new_now
+  while corrected.returns.any(it => it > @utc_minute + earliest - new_now) { earliest += 1 }
+  if corrected.sunset < earliest {
+    fail Refused { words: if earliest < 20 * 60 { "before {clock(earliest)}" } else { "too late" } }
+  }
+}
+
 // Whatever the action, it's refused if it leaves a break to be taken at someone's old desk.
 fn Model.after(self, action: Action) -> Model {
-  next = @with_action(action)
+  var next = @with_action(action)
+  for number in 1..=3 { @check_correction(edit next, number) }
   for index, day in next.days {
     for taken in day.breaks {
       has_left_desk = (next.desks.get(taken.person) else taken.desk) != taken.desk
@@ -215,6 +245,7 @@ fn Model.with_action(self, action: Action) -> Model {
       refuse_if(day.is_published and @minute(number) >= day.sunset and timing.length != day.length)
       day = Day { ..day, sunset: timing.sunset, length: timing.length }
     })
+    :set_sunset(number, sunset) => @with_day(number, day => { day.sunset = sunset })
     :set_desk(person, desk) => @with_desk(person, desk)
     :set_zone(zone) => {
       next = Model { ..self, hours_ahead: if zone is :gulf { 4 } else { 3 } }
@@ -222,6 +253,7 @@ fn Model.with_action(self, action: Action) -> Model {
       next
     }
     :pause(pause) => Model { ..self, utc_minute: @utc_minute + pause.minutes }
+    :wait(minutes) => Model { ..self, utc_minute: @utc_minute + minutes }
     :restart => self
   }
 }
@@ -250,6 +282,11 @@ fn Real.slot(self, day: Int, person: Person) -> Seen<Slot> {
   Seen.of(Slot { date: sheet.date, evening: sheet.evening, person_id: @id(person), wave })
 }
 
+fn Real.set_evening(self, day: Int, sunset: Int, length: Int) {
+  change = Edit.of(@hotel.sheet(day).evening, evening_at(clock(sunset), length))
+  _ = @hotel.planner.send(Server.day_settings.set_evening(march(day), change))
+}
+
 fn Real.run(self, model: Model, action: Action) {
   planner = @hotel.planner
   match action {
@@ -265,14 +302,13 @@ fn Real.run(self, model: Model, action: Action) {
       _ = planner.send(Server.day_settings.set_limit(march(day), @desk_id(desk), change))
     }
     :set_usual_limit(desk, limit) => set_usual_limit(@hotel, @desk_id(desk), limit)
-    :set_evening(day, timing) => {
-      change = Edit.of(@hotel.sheet(day).evening, evening_at(clock(timing.sunset), timing.length))
-      _ = planner.send(Server.day_settings.set_evening(march(day), change))
-    }
+    :set_evening(day, timing) => @set_evening(day, timing.sunset, timing.length)
+    :set_sunset(day, sunset) => @set_evening(day, sunset, model.days[day - 1].length)
     :set_desk(person, desk) =>
       planner.send(Server.people.set_desk(@id(person), desk.map(it => @desk_id(it))))
     :set_zone(zone) => planner.send(Server.days.set_zone(zone))
     :pause(pause) => wait(1m * pause.minutes)
+    :wait(minutes) => wait(1m * minutes)
     :restart => {
       kill()
       start([])
@@ -319,8 +355,10 @@ fn opening() -> List<Action> {
 
 fn Real.step(self, edit model: Model, action: Action) {
   wait(10ms)  // so that no two requests are made at the same moment
-  next = model.after(action) catch _ {
-    expect @run(model, action) fails e and e.kind is :invalid | :forbidden
+  next = model.after(action) catch refused {
+    expect @run(model, action) fails e
+      and e.kind is :invalid | :forbidden
+      and e.message.contains(refused.words)
     return
   }
 
@@ -328,14 +366,14 @@ fn Real.step(self, edit model: Model, action: Action) {
   model = next
 }
 
-fn compare_after_each(actions: [Action]) {
+fn compare_after_each(actions: [Action], lead_in: [Action] = []) {
   play(() => {
     hotel = open_hotel()
     person_ids =
       Person.all.map(it => hotel.planner.send(Server.people.add_without_account(it.name, none)))
     real = Real { hotel, person_ids }
     var model = Model { days: [20, 21, 22].map(minute => Day { sunset: 18 * 60 + minute }) }
-    for action in opening() { real.step(edit model, action) }
+    for action in opening() + lead_in { real.step(edit model, action) }
     for action in actions {
       real.step(edit model, action)
       real.compare(model)
@@ -365,4 +403,25 @@ test "a day's limit agrees with the model's, however it was reached" (steps: Lim
     :set_usual(limit) => :set_usual_limit(:spa, limit)
     :ask_late => :ask(1, :cy, :iftar)
   }))
+}
+
+// Nor does it often draw several corrections while people are away. These begin at 18:00.
+type Delay = Int where 0 <= it < 120
+type EveningStep = set_sunset(Delay) | set_zone(Zone) | wait(FewMinutes) | ask_late | restart
+type EveningSteps = List<EveningStep> where 8 <= it.size <= 20
+
+const until_six: List<Action> = List.filled(15, Action.pause(:short))
+
+test "an evening agrees with the model's, however it's corrected" (steps: EveningSteps)
+    with scenarios {
+  set_time_limit(5m)
+  actions = steps.map(step => match step {
+    :set_sunset(delay) => Action.set_sunset(1, 18 * 60 + delay)
+    :set_zone(zone) => :set_zone(zone)
+    :wait(minutes) => :wait(minutes)
+    :ask_late => :ask(1, :cy, :iftar)
+    :restart => :restart
+  })
+
+  compare_after_each(actions, lead_in: until_six)
 }

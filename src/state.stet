@@ -1,14 +1,15 @@
 // What the server saves, and the rules that it follows. Rows are held in memory, and each change is
 // synced to a log on disk before the reply is sent.
 part soundness
+part under_way
 
 import time
 import server/members
 import server/private_rows { Private, Reader }
 import server/saved_state
 import server/store
-import ../share/evening { Evening, midnight }
-import ../share/hotel_clock { Zone }
+import ../share/evening { Evening, midnight, Wave }
+import ../share/hotel_clock { LocalTime, Zone }
 import ./roles { Role }
 import ./rota { Break, Choice, Limit, Rota }
 
@@ -220,6 +221,8 @@ pub State is saved_state.Stored {
       proved require if before.is_sound() and before.has_nobody_due_elsewhere(tx.now) {
         after.has_nobody_due_elsewhere(tx.now)
       }
+
+      proved require if before.is_sound() { after.is_corrected_safely(before, tx.now) }
     }
   }
 

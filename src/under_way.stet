@@ -1,0 +1,34 @@
+// What no change may do to an evening that's under way. `State.rules` has these proved of every
+// change, and nothing here runs.
+part of state
+
+// Whether today's sheet is published, and a new sunset or clock has moved its times.
+spec fn State.is_correction_of(self, before: State, today: time.Date) -> Bool {
+  before.is_published(today)
+    and (@zone != before.zone
+      or @days.row(today)?.evening.sunset != before.days.row(today)?.evening.sunset)
+}
+
+// A minute on the hotel's clock, as one that means the same whichever clock is chosen.
+spec fn State.in_utc(self, minute: Int) -> Int { minute - @zone.offset / 1m }
+
+// After a correction, no wave has a time that has gone, or leaves while a break that had begun at
+// any desk is still running. That covers the waves that are only filled later.
+spec fn State.is_corrected_safely(self, before: State, now: Moment) -> Bool {
+  LocalTime { date: today, minute } = before.zone.local(now)
+  old_day = before.days.row(today) else return true
+  day = @days.row(today) else return true
+  if @is_correction_of(before, today) {
+    every wave: Wave {
+      day.evening.start_of(wave) >= @zone.local(now).minutes_into(today) and every desk_id: Text {
+        every taken in before.breaks_at(today, desk_id) {
+          old_day.evening.start_of(taken.wave) > minute
+            or before.in_utc(old_day.evening.end_of(taken.wave))
+              <= @in_utc(day.evening.start_of(wave))
+        }
+      }
+    }
+  } else {
+    true
+  }
+}
