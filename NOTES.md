@@ -4,7 +4,6 @@
 The brief is silent on these. Each says what the app does until the owner decides otherwise.
 
 - **Do minutes count when it's the request that was late?** Yes, since waiting is always counted from sunset. But anyone can gain by it: asking at 23:39 after a sunset at 18:20 earns 320 minutes, and so the sunset wave for days. The alternative is to count only from when they asked.
-- **May the sunset be corrected once people have left?** Yes, and every time moves with it, though people who are already away don't. Changing 18:20 to 18:05 at 18:25 sends the second wave while the first is out, so the desk is short. The alternative is to fix the sunset once the first wave has left.
 - **Do minutes count when someone offered to go later?** Yes, so a kindness is repaid on a later day.
 - **Who goes first when two people have waited equally?** Whoever has had fewer breaks at sunset, and then whoever asked first for that day.
 - **Does a late request need the planner's approval?** No. It gets a free place at once.
@@ -35,6 +34,7 @@ The brief is silent on these. Each says what the app does until the owner decide
 8. Only a planner changes the desks, who works at them, the days or the hotel's clock.
 9. A day that's over, by the hotel's clock, never changes.
 10. Nobody has a break still to take at one desk while they work at another.
+11. No correction of the sunset or the clock sends anyone out while a break that had already begun is still running, or gives anyone a time that has gone.
 
 ### The saved rows
 - Every break has a request, is on a published day and at a desk that exists, and ends by midnight.
@@ -42,7 +42,9 @@ The brief is silent on these. Each says what the app does until the owner decide
 - A request is private to the person that it's for, and a rota to the planners.
 
 ## Other rules
-- To keep rule 10, a planner is refused a move of desk, a move or swap of a break, a later sunset or an earlier clock, until that break would be over or is taken off the sheet.
+- To keep rule 10, a planner is refused a move of desk, or a move or swap of a break, until that break would be over or is taken off the sheet. A new sunset or clock makes every break due again, so it's refused while the sheet has a break at someone's old desk.
+- A published day's new sunset is no earlier than the present minute, or than the end of any break that has begun, at any desk. That's the end that the sheet gave before the correction, and it binds later corrections too. A refusal gives the earliest time, or says that it's too late if that's after 19:59. A draft's sunset can be one that has gone.
+- If today's sheet is published, choosing another clock is judged in the same way, and a refusal gives the earliest sunset on the new clock. Saving the same sunset or clock again isn't a correction.
 - Someone who loses their desk, or is disabled, drops out of the drafts. Their published breaks stay until a planner takes them off.
 - Anyone can join with a code that's mailed to them, or be invited. A planner can also add someone who has no account, and ask for them. Their minutes don't pass to an account that they get later.
 - The hotel's clock is UTC+4 until a planner chooses UTC+3. A day is over at its midnight, and every break has to end by then. UTC+3 can't be chosen in the first hour of a day at UTC+4, since that would bring back the day before.

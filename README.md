@@ -16,6 +16,7 @@ Of every change that the server can save, including any that's added later:
 - A change that makes a request leaves everyone in their wave, even if a planner enters it.
 - While a sheet stays published, no change alters both a desk's breaks and its limit. So a move can't make room for itself.
 - No change leaves someone with a break still to take at one desk while they work at another.
+- After a correction of today's sunset or of the clock, no wave on a published sheet has a time that has gone, or leaves before the end of a break that had begun, at any desk. That end binds later corrections too. That a safe correction is accepted, and which time a refusal names, are only tested.
 - Only you or a planner can change your request.
 - Only a planner changes the desks, who works at them, the days or the hotel's clock.
 - A day that's over never changes, and choosing another clock doesn't bring it back. Setting the machine's own clock back would.
@@ -42,7 +43,7 @@ Of what the server tells staff:
 ## What's checked on every save
 No wave is over its desk's limit, whatever a planner does. It's proved that waves don't overlap, so at no minute does the sheet have more of a desk's breaks under way than that. Nobody has two breaks on one day.
 
-That's about the sheet as it stands, and not about who has really left. A planner who corrects the sunset, or moves someone who is already away, can still leave a desk short.
+That's about the sheet as it stands, and not about who has really left. The app can't know who has when a planner moves or removes someone whose break is under way. So that's the planner's call, and it can leave a desk short.
 
 A new release also checks that the saved rows agree with one another, as NOTES.md lists, and doesn't start if they don't.
 
@@ -54,7 +55,7 @@ The rest of privacy is tested too. The compiler lets only a few listed functions
 ## Where to read
 - src/rota.stet shares out the breaks, and share/evening.stet turns waves into times.
 - src/state.stet has what's saved and its rules, and src/access.stet says who sees what.
-- src/fairness.stet defines a fair sheet, src/soundness.stet says how the saved rows agree, and src/privacy.stet proves that a request stays secret.
+- src/fairness.stet defines a fair sheet, src/soundness.stet says how the saved rows agree, src/under_way.stet says what can't happen to an evening that has begun, and src/privacy.stet proves that a request stays secret.
 - The other files in src/ export what the screens in site/src/ call.
 
 The page uses Stet's look, data tables, dialogs, menus, toasts and icons. It leaves out extra/sortable, since waves are usually full, so a planner's change is mostly a swap, which a drop can't say. The waves and the calendar are cards and not data tables, so that they wrap on a phone and on paper. It leaves out combobox, since a hotel has few enough desks for a select.

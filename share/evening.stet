@@ -7,6 +7,8 @@ pub const midnight = 24 * 60
 pub type Sunset = time.TimeOfDay
   where 16 <= it.hour < 20 and it.second == 0 and it.ms == 0, "Enter a time from 16:00 to 19:59."
 
+pub const latest_sunset = 19 * 60 + 59
+
 pub type BreakMinutes = Int where 5 <= it <= 120, "Enter from 5 to 120 minutes."
 
 // Wave 0 leaves at sunset, and each later one leaves as the one before it comes back.

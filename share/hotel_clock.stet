@@ -15,6 +15,10 @@ pub fn Zone.local(self, now: Moment) -> LocalTime {
   LocalTime { date: time.date(shifted), minute: minute_of(time.time_of_day(shifted)) }
 }
 
+// These convert a minute of the day between this clock and UTC.
+pub fn Zone.to_utc(self, minute: Int) -> Int { minute - @offset / 1m }
+pub fn Zone.from_utc(self, minute: Int) -> Int { minute + @offset / 1m }
+
 // How many minutes of `date` have gone by.
 pub fn LocalTime.minutes_into(self, date: time.Date) -> Size {
   if date > @date { 0 } else if date < @date { midnight } else { @minute }

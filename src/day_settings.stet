@@ -4,6 +4,7 @@ import time
 import server/backend { Now }
 import ../share/evening { Evening }
 import ./access
+import ./corrections
 import ./days
 import ./roles { Planner }
 import ./rota { Limit, Rota }
@@ -36,7 +37,7 @@ export mutation set_evening(
     sheets.check_ends_by_midnight(evening, access.desk_rota(db, planner, date, desk_id))
   }
 
-  db.days.put(date, Day { ..day, evening })
+  db.days.put(date, corrections.corrected_day(db, planner, now, date, day, evening, db.zone))
   days.check_nobody_due_elsewhere(db, planner, now, date)
   evening
 }

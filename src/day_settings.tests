@@ -1,6 +1,7 @@
 import test_tabs { css }
 import server/scenarios { wait }
 import ../share/evening { evening_at }
+import ./changes { slot }
 import ./desks { DeskDetails }
 import ./helpers { Hotel, march, open_hotel, refusal, staff_at }
 import ./main { play }
@@ -120,7 +121,7 @@ test "once the breaks have begun, the sheet and the break length stay" with scen
     expect change_evening(hotel, "18:20", 30) fails e and e.message.contains("length can't change")
     taking_back = Server.day_settings.take_back(Seen.of(hotel.sheet(1)))
     expect refusal(hotel.planner, taking_back).contains("one at a time")
-    change_evening(hotel, "18:25", 20)
+    change_evening(hotel, "18:40", 20)
   })
 }
 
@@ -144,9 +145,14 @@ test "a later sunset doesn't bring back a break at someone's old desk" with scen
 
     wait(29m)
     expect change_evening(hotel, "18:50", 20) fails e and e.kind is :invalid
-    wait(1m)  // Once the corrected wave is back, it's only a record of what happened.
-    change_evening(hotel, "18:50", 20)
-    expect hotel.times(1) == "bo 18:50, ann 18:50"
+    wait(1m)  // The corrected wave would now be back, but its time has gone.
+    expect change_evening(hotel, "18:50", 20) fails e and e.message.contains("before 19:10")
+    expect change_evening(hotel, "19:10", 20) fails e
+      and e.message.ends_with("Take them off the sheet first.")
+
+    hotel.planner.send(Server.changes.remove(slot(hotel, "ann")))
+    change_evening(hotel, "19:10", 20)
+    expect hotel.times(1) == "bo 19:10"
   })
 }
 

@@ -7,6 +7,7 @@ import ../share/hotel_clock { Zone }
 import ../share/timetable
 import ./access
 import ./account
+import ./corrections
 import ./roles { Planner }
 import ./state { Day, State }
 
@@ -61,8 +62,13 @@ export mutation add(
 }
 
 export mutation set_zone(planner: Planner, edit db: State, now: Now, zone: Zone) {
-  if zone.local(now).date < db.zone.local(now).date {
+  today = db.zone.local(now).date
+  if zone.local(now).date < today {
     fail calls.invalid("That would bring back a day that's over. Choose it after 01:00.")
+  }
+
+  if db.days.get(today) is some(day) {
+    db.days.put(today, corrections.corrected_day(db, planner, now, today, day, day.evening, zone))
   }
 
   db.zone = zone
@@ -88,7 +94,7 @@ pub fn check_nobody_due_elsewhere(db: State, planner: Planner, now: Moment, date
       if db.works_elsewhere(taken.person_id, desk_id) and minute < day.evening.end_of(taken.wave) {
         name = account.name_of(db, taken.person_id)
         fail calls.invalid(
-          "{name} now works at another desk, and their break would be due again. Try once it would be over, or take them off the sheet."
+          "{name} now works at another desk, and their break would be due again. Take them off the sheet first."
         )
       }
     }

@@ -85,12 +85,14 @@ test "choosing another clock doesn't bring back a day that's over" with scenario
 test "an earlier clock doesn't bring back a break at someone's old desk" with scenarios {
   play(() => {
     planner = hotel_after_ann_moved().planner
-    wait(59m)
+    wait(40m)  // It's now 18:20 on the earlier clock.
     expect refusal(planner, Server.days.set_zone(:arabia))
       .starts_with("ann now works at another desk")
 
-    wait(1m)  // It's now 18:40 on the earlier clock.
-    planner.send(Server.days.set_zone(:arabia))
+    for pause in [19m, 1m] {  // Her break would be over at 18:40, but its time has gone.
+      wait(pause)
+      expect refusal(planner, Server.days.set_zone(:arabia)).contains("can't be before")
+    }
   })
 }
 

@@ -10,7 +10,7 @@ import ./waiting { waits_before }
 // fair.
 pub spec fn is_published_fairly(before: State, after: State, now: Moment, date: time.Date) -> Bool {
   day = before.days.row(date) else return false
-  after.days.row(date) == Day { evening: day.evening, is_published: true } and every desk_id: Text {
+  after.days.row(date) == Day { ..day, is_published: true } and every desk_id: Text {
     if before.desks.has(desk_id) {
       is_fair(
         before,

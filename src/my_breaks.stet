@@ -5,7 +5,7 @@ import ../share/evening { Evening, Wave }
 import ../share/hotel_clock { LocalTime }
 import ./access
 import ./rota { Choice }
-import ./state { Day, State }
+import ./state { State }
 
 pub data MyBreak { wave: Wave, moved_from: Wave?, desk_name: Text }
 
@@ -22,7 +22,9 @@ pub data Overview { desk_name: Text, now: LocalTime, days: List<MyDay> }
 // A day shows its own evening, and the person's own choice. It shows their break if they have one,
 // and never anyone else's.
 spec fn is_as_saved(db: State, person_id: Str, shown: MyDay) -> Bool {
-  db.days.row(shown.date) == Day { evening: shown.evening, is_published: shown.is_published }
+  db.days.row(shown.date) is some(day)
+    and shown.evening == day.evening
+    and shown.is_published == day.is_published
     and shown.choice == db.request_of(shown.date, person_id)?.choice
     and is_own_break(db, person_id, shown.date, shown.given)
 }

@@ -28,7 +28,13 @@ pub PostingIndexes is store.Indexes<Text, Text> {
   fn add_keys(edit self, _person_id: Text, desk_id: Text) { @desk.add(desk_id) }
 }
 
-pub data Day { evening: Evening, is_published: Bool = false }
+pub data Day {
+  evening: Evening,
+  is_published: Bool = false,
+  // The minute by which everyone is back who had left before a correction, which the corrected
+  // sheet no longer shows. It's in UTC, so that choosing another clock doesn't move it.
+  back_by_utc: Int = 0,
+}
 
 pub data Request { choice: Choice, asked_at: Moment }
 

@@ -13,22 +13,24 @@ spec fn State.is_correction_of(self, before: State, today: time.Date) -> Bool {
 spec fn State.in_utc(self, minute: Int) -> Int { minute - @zone.offset / 1m }
 
 // After a correction, no wave has a time that has gone, or leaves while a break that had begun at
-// any desk is still running. That covers the waves that are only filled later.
+// any desk is still running. That covers the waves that are only filled later. Each such break's
+// end is saved and never forgotten, so it binds every later correction too.
 spec fn State.is_corrected_safely(self, before: State, now: Moment) -> Bool {
   LocalTime { date: today, minute } = before.zone.local(now)
   old_day = before.days.row(today) else return true
   day = @days.row(today) else return true
-  if @is_correction_of(before, today) {
-    every wave: Wave {
-      day.evening.start_of(wave) >= @zone.local(now).minutes_into(today) and every desk_id: Text {
-        every taken in before.breaks_at(today, desk_id) {
-          old_day.evening.start_of(taken.wave) > minute
-            or before.in_utc(old_day.evening.end_of(taken.wave))
-              <= @in_utc(day.evening.start_of(wave))
-        }
-      }
+  are_ends_saved = every desk_id: Text {
+    every taken in before.breaks_at(today, desk_id) {
+      old_day.evening.start_of(taken.wave) > minute
+        or before.in_utc(old_day.evening.end_of(taken.wave)) <= day.back_by_utc
     }
-  } else {
-    true
   }
+
+  waves_wait = every wave: Wave {
+    day.evening.start_of(wave) >= @zone.local(now).minutes_into(today)
+      and @in_utc(day.evening.start_of(wave)) >= day.back_by_utc
+  }
+
+  day.back_by_utc >= old_day.back_by_utc
+    and if @is_correction_of(before, today) { are_ends_saved and waves_wait }
 }
