@@ -1,5 +1,5 @@
 import calls { Seen }
-import test_tabs
+import test_tabs { role }
 import server/scenarios { kill, start, wait }
 import ../share/hotel_clock { Zone }
 import ./day_settings { change_evening }
@@ -10,6 +10,10 @@ import ./main { play }
 fn sunset_refusal(hotel: Hotel, sunset: Str) -> Text {
   change_evening(hotel, sunset, 20) catch error { return copy error.message }
   "It wasn't refused."
+}
+
+fn take_back(hotel: Hotel) {
+  hotel.planner.send(Server.day_settings.take_back(Seen.of(hotel.sheet(1))))
 }
 
 // ## The earliest sunset
@@ -42,7 +46,7 @@ test "a new sunset isn't a time that has gone" with scenarios {
     change_evening(hotel, "18:15", 20)
     expect hotel.times(1) == "ann 18:15, bo 18:35"
     wait_until("18:12")
-    hotel.planner.send(Server.day_settings.take_back(Seen.of(hotel.sheet(1))))
+    expect take_back(hotel) succeeds
   })
 }
 
@@ -141,5 +145,61 @@ test "a later clock is refused once it would put sunset in the past, until the d
     expect refusal(hotel.planner, Server.days.set_zone(:gulf)).contains("too late")
     wait(1m)
     hotel.planner.send(Server.days.set_zone(:gulf))
+  })
+}
+
+// ## A sheet whose breaks have begun
+
+test "a later sunset doesn't let an evening's minutes be erased, even after a restart"
+    with scenarios {
+  play(() => {
+    hotel = hotel_with_sheet()
+    wait_until("19:10")
+    change_evening(hotel, "19:30", 20)
+    for _ in 0..2 {
+      expect change_evening(hotel, "19:30", 30) fails e
+        and e.message.contains("length can't change")
+      expect take_back(hotel) fails e and e.message.starts_with("The breaks have begun")
+      kill()
+      start([])
+    }
+
+    expect hotel.place(2, "bo").waited == 20
+  })
+}
+
+test "nor does an earlier clock, and the menu doesn't offer it" with scenarios, test_tabs {
+  play(() => {
+    hotel = hotel_with_sheet()
+    wait_until("18:25")
+    hotel.planner.send(Server.days.set_zone(:arabia))
+    expect take_back(hotel) fails e and e.message.starts_with("The breaks have begun")
+    expect change_evening(hotel, "18:20", 30) fails e and e.message.contains("length can't change")
+
+    tab = hotel.planner.open_tab("/days/2027-03-01")
+    tab.click("Edit day")
+    expect tab.texts(role(:menuitem)) == ["Sunset and break length…"]
+  })
+}
+
+test "a sheet has begun at its sunset, even if nobody has left" with scenarios {
+  play(() => {
+    hotel = open_hotel()
+    hotel.publish(1)
+    wait_until("18:20")
+    change_evening(hotel, "19:30", 20)
+    expect take_back(hotel) fails e and e.message.starts_with("The breaks have begun")
+  })
+}
+
+test "a sunset that passed while the sheet was a draft doesn't count" with scenarios {
+  play(() => {
+    hotel = open_hotel()
+    hotel.add_fasting(hotel.spa, ["ann"])
+    wait_until("18:25")
+    change_evening(hotel, "19:20", 20)
+    hotel.publish(1)
+    expect change_evening(hotel, "19:20", 30) succeeds
+    expect take_back(hotel) succeeds
   })
 }
