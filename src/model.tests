@@ -21,6 +21,7 @@ type DayOfMarch = Int where 1 <= it <= 3
 type EarlyWave = Int where 0 <= it <= 4
 type SmallLimit = Int where 1 <= it <= 3
 type Sunset = Int where 16 * 60 <= it < 20 * 60
+type Length = Int where 5 <= it <= 40
 type FewMinutes = Int where 1 <= it <= 40
 
 table Timing | sunset: Int  | length: Int {
@@ -47,6 +48,7 @@ type Action =
   | set_usual_limit(Desk, SmallLimit)
   | set_evening(DayOfMarch, Timing)
   | set_sunset(DayOfMarch, Sunset)
+  | set_length(DayOfMarch, Length)
   | set_desk(Person, Desk?)
   | set_zone(Zone)
   | pause(Pause)
@@ -63,6 +65,7 @@ data Day {
   sunset: Int,
   length: Int = 20,
   is_published: Bool = false,
+  has_begun: Bool = false,
   own_limits: List<Int?> = [none, none],        // by desk, as set for this day alone
   published_limits: List<Int?> = [none, none],  // by desk, for those that are on the sheet
   requests: List<Request> = [],                 // in the order that they were made
@@ -197,7 +200,13 @@ fn Model.check_correction(self, edit next: Model, number: Int) {
 // Whatever the action, it's refused if it leaves a break to be taken at someone's old desk.
 fn Model.after(self, action: Action) -> Model {
   var next = @with_action(action)
-  for number in 1..=3 { @check_correction(edit next, number) }
+  for number in 1..=3 {
+    @check_correction(edit next, number)
+    if next.days[number - 1].is_published and next.minute(number) >= next.days[number - 1].sunset {
+      next.days[number - 1].has_begun = true
+    }
+  }
+
   for index, day in next.days {
     for taken in day.breaks {
       has_left_desk = (next.desks.get(taken.person) else taken.desk) != taken.desk
@@ -217,7 +226,7 @@ fn Model.with_action(self, action: Action) -> Model {
       for _, desk in @desks { @fix_limit(edit day, desk) }
     })
     :take_back(number) => @with_day(number, day => {
-      refuse_if(day.is_published and @minute(number) >= day.sunset)
+      refuse_if(day.has_begun)
       day = Day { ..day, is_published: false, published_limits: [none, none], breaks: [] }
     })
     :move(number, person, wave) => @with_day(number, day => day.move(person, wave))
@@ -242,10 +251,14 @@ fn Model.with_action(self, action: Action) -> Model {
       next
     }
     :set_evening(number, timing) => @with_day(number, day => {
-      refuse_if(day.is_published and @minute(number) >= day.sunset and timing.length != day.length)
+      refuse_if(day.has_begun and timing.length != day.length)
       day = Day { ..day, sunset: timing.sunset, length: timing.length }
     })
     :set_sunset(number, sunset) => @with_day(number, day => { day.sunset = sunset })
+    :set_length(number, length) => @with_day(number, day => {
+      refuse_if(day.has_begun and length != day.length)
+      day.length = length
+    })
     :set_desk(person, desk) => @with_desk(person, desk)
     :set_zone(zone) => {
       next = Model { ..self, hours_ahead: if zone is :gulf { 4 } else { 3 } }
@@ -304,6 +317,7 @@ fn Real.run(self, model: Model, action: Action) {
     :set_usual_limit(desk, limit) => set_usual_limit(@hotel, @desk_id(desk), limit)
     :set_evening(day, timing) => @set_evening(day, timing.sunset, timing.length)
     :set_sunset(day, sunset) => @set_evening(day, sunset, model.days[day - 1].length)
+    :set_length(day, length) => @set_evening(day, model.days[day - 1].sunset, length)
     :set_desk(person, desk) =>
       planner.send(Server.people.set_desk(@id(person), desk.map(it => @desk_id(it))))
     :set_zone(zone) => planner.send(Server.days.set_zone(zone))
@@ -407,7 +421,17 @@ test "a day's limit agrees with the model's, however it was reached" (steps: Lim
 
 // Nor does it often draw several corrections while people are away. These begin at 18:00.
 type Delay = Int where 0 <= it < 120
-type EveningStep = set_sunset(Delay) | set_zone(Zone) | wait(FewMinutes) | ask_late | restart
+
+type EveningStep =
+  | set_sunset(Delay)
+  | set_zone(Zone)
+  | wait(FewMinutes)
+  | ask_late
+  | set_length(Length)
+  | take_back
+  | publish
+  | restart
+
 type EveningSteps = List<EveningStep> where 8 <= it.size <= 20
 
 const until_six: List<Action> = List.filled(15, Action.pause(:short))
@@ -420,6 +444,9 @@ test "an evening agrees with the model's, however it's corrected" (steps: Evenin
     :set_zone(zone) => :set_zone(zone)
     :wait(minutes) => :wait(minutes)
     :ask_late => :ask(1, :cy, :iftar)
+    :set_length(length) => :set_length(1, length)
+    :take_back => :take_back(1)
+    :publish => :publish(1)
     :restart => :restart
   })
 

@@ -229,6 +229,7 @@ pub State is saved_state.Stored {
       }
 
       proved require if before.is_sound() { after.is_corrected_safely(before, tx.now) }
+      proved require after.keeps_begun_sheets(before, tx.now)
     }
   }
 

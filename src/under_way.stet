@@ -34,3 +34,19 @@ spec fn State.is_corrected_safely(self, before: State, now: Moment) -> Bool {
   day.back_by_utc >= old_day.back_by_utc
     and if @is_correction_of(before, today) { are_ends_saved and waves_wait }
 }
+
+// Whether a day's sheet is published, and has reached its sunset.
+spec fn State.has_begun(self, now: Moment, date: time.Date) -> Bool {
+  day = @days.row(date) else return false
+  day.is_published and @zone.local(now).minutes_into(date) >= day.evening.start_of(0)
+}
+
+// A sheet that had begun still has, so it's still published. Its length is as it was.
+spec fn State.keeps_begun_sheets(self, before: State, now: Moment) -> Bool {
+  every date: time.Date {
+    if before.has_begun(now, date) {
+      @has_begun(now, date)
+        and @days.row(date)?.evening.break_minutes == before.days.row(date)?.evening.break_minutes
+    }
+  }
+}
