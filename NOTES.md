@@ -9,7 +9,6 @@ The brief is silent on these. Each says what the app does until the owner decide
 - **Does a late request need the planner's approval?** No. It gets a free place at once.
 - **When does the count start again?** A day counts the 60 days before it, so all of this Ramadan counts and none of the last.
 - **Is waiting what the sheet says, or what happened?** What the published sheet says. Nobody clocks out, so a planner who wants it exact has to correct the sheet that evening.
-- **Can a corrected sunset or clock undo the start of an evening?** Yes, until the day is over, since the first one may have been a slip. So a break that was over can be due again, and a planner who makes tonight's sunset later can take the sheet back, which erases that evening's minutes. The alternative is never to take back a sheet whose breaks once began.
 - **Should a late offer get an earlier place if there's none after the last wave?** No. It's told that there's no free place before midnight, though asking for iftar would get one.
 - **Should a printed sheet name people?** It does, for staff who have no account, though that shows who asked for a break. It leaves out their choices and minutes.
 - **May someone's own time show that a colleague is fasting?** It can. At a desk of two that one may leave, the second wave means that the other asked too.
@@ -35,6 +34,7 @@ The brief is silent on these. Each says what the app does until the owner decide
 9. A day that's over, by the hotel's clock, never changes.
 10. Nobody has a break still to take at one desk while they work at another.
 11. No correction of the sunset or the clock sends anyone out while a break that had already begun is still running, or gives anyone a time that has gone.
+12. Once a published sheet has reached its sunset, it stays published with its length unchanged, whatever is then done to the sunset or the clock.
 
 ### The saved rows
 - Every break has a request, is on a published day and at a desk that exists, and ends by midnight.
@@ -54,7 +54,7 @@ The brief is silent on these. Each says what the app does until the owner decide
 - A late request for iftar gets the first free place that hasn't left. A late offer gets the desk's last wave, or one after it.
 - A sheet that's published after sunset starts with the next wave that hasn't left.
 - A planner can move someone into a wave that has left, to record what happened. Taking someone off the sheet withdraws their request, and moves nobody up.
-- Correcting a published day's sunset or break length keeps everyone in their wave. From sunset on, the length is fixed and the sheet can't be taken back.
+- Correcting a published day's sunset or break length keeps everyone in their wave. So a break that was over can be due again, and its minutes count from the new sunset.
 - A desk's usual limit applies to each draft that has none of its own, including a sheet that's taken back. Setting a day's limit to the usual one makes it follow the desk again.
 - A published sheet keeps its limit, which can't be lowered below one of its waves. A desk that had nobody when it was published follows its usual limit until its first break.
 - A desk can't be removed while anyone works at it, or if it has a published break.

@@ -17,6 +17,7 @@ Of every change that the server can save, including any that's added later:
 - While a sheet stays published, no change alters both a desk's breaks and its limit. So a move can't make room for itself.
 - No change leaves someone with a break still to take at one desk while they work at another.
 - After a correction of today's sunset or of the clock, no wave on a published sheet has a time that has gone, or leaves before the end of a break that had begun, at any desk. That end binds later corrections too. That a safe correction is accepted, and which time a refusal names, are only tested.
+- Once a published sheet has reached its sunset, it stays published with the same break length, whatever is done to the sunset or the clock.
 - Only you or a planner can change your request.
 - Only a planner changes the desks, who works at them, the days or the hotel's clock.
 - A day that's over never changes, and choosing another clock doesn't bring it back. Setting the machine's own clock back would.

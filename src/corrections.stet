@@ -28,7 +28,8 @@ pub fn corrected_day(
     fail calls.invalid(too_early(subject, earliest))
   }
 
-  Day { ..day, evening, back_by_utc }
+  had_begun = day.has_begun(db.zone.local(now).minutes_into(date))
+  Day { ..day, evening, back_by_utc, had_begun }
 }
 
 // The minute at which the last of the breaks that have begun ends, or 0 if none has.

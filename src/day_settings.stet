@@ -24,7 +24,8 @@ export mutation set_evening(
 
   day = days.open_day(db, now, date)
   evening = change.over(day.evening)
-  if evening.break_minutes != day.evening.break_minutes and is_under_way(db, now, date, day) {
+  has_begun = day.has_begun(db.zone.local(now).minutes_into(date))
+  if has_begun and evening.break_minutes != day.evening.break_minutes {
     fail calls.invalid("The breaks have begun, so their length can't change.")
   }
 
@@ -81,7 +82,7 @@ export mutation take_back(planner: Planner, edit db: State, now: Now, seen: Seen
 
   date = seen.value.date
   day = days.open_day(db, now, date)
-  if is_under_way(db, now, date, day) {
+  if day.has_begun(db.zone.local(now).minutes_into(date)) {
     fail calls.invalid("The breaks have begun, so they can only be changed one at a time.")
   }
 
@@ -110,8 +111,4 @@ export mutation remove(_: Planner, edit db: State, now: Now, date: time.Date) {
   _ = db.requests.remove_range(:under(date))
   _ = db.rotas.remove_range(:under(date))
   db.days.remove(date)
-}
-
-fn is_under_way(db: State, now: Moment, date: time.Date, day: Day) -> Bool {
-  day.is_published and db.zone.local(now).minutes_into(date) >= day.evening.start_of(0)
 }

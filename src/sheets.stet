@@ -32,6 +32,7 @@ pub data Sheet { date: time.Date, evening: Evening, is_published: Bool, desks: L
 pub data SheetPage {
   sheet: Sheet,
   now: LocalTime,
+  has_begun: Bool,
   previous: time.Date?,
   next: time.Date?,
   uncounted_day: time.Date?,
@@ -46,6 +47,7 @@ export query page(planner: Planner, db: State, now: Now, date: time.Date) -> She
   SheetPage {
     sheet: current(db, planner, now, date, day),
     now: local,
+    has_begun: day.has_begun(local.minutes_into(date)),
     previous: dates.last_where(other => other < date),
     next: dates.first_where(other => other > date),
     uncounted_day: drafts.first_where(other => local.date <= other < date),

@@ -34,6 +34,14 @@ pub data Day {
   // The minute by which everyone is back who had left before a correction, which the corrected
   // sheet no longer shows. It's in UTC, so that choosing another clock doesn't move it.
   back_by_utc: Int = 0,
+  // It had reached its sunset before a correction put that ahead again.
+  had_begun: Bool = false,
+}
+
+// Whether the sheet is published, and has ever reached its sunset. `minute` is how much of its day
+// has gone by.
+pub fn Day.has_begun(self, minute: Size) -> Bool {
+  @is_published and (@had_begun or minute >= @evening.start_of(0))
 }
 
 pub data Request { choice: Choice, asked_at: Moment }

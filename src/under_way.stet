@@ -35,10 +35,11 @@ spec fn State.is_corrected_safely(self, before: State, now: Moment) -> Bool {
     and if @is_correction_of(before, today) { are_ends_saved and waves_wait }
 }
 
-// Whether a day's sheet is published, and has reached its sunset.
+// Whether a day's sheet is published, and has reached its sunset or one that it had earlier.
 spec fn State.has_begun(self, now: Moment, date: time.Date) -> Bool {
   day = @days.row(date) else return false
-  day.is_published and @zone.local(now).minutes_into(date) >= day.evening.start_of(0)
+  day.is_published
+    and (day.had_begun or @zone.local(now).minutes_into(date) >= day.evening.start_of(0))
 }
 
 // A sheet that had begun still has, so it's still published. Its length is as it was.

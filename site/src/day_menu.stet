@@ -14,7 +14,6 @@ import ./layout { Field }
 pub view DayMenu(page: SheetPage) {
   live sheet = page.sheet
   live decision = calls.deciding_on(@sheet)
-  live has_sun_set = page.now.minutes_into(@sheet.date) >= @sheet.evening.start_of(0)
   var is_editing = false
 
   fn take_back() {
@@ -46,7 +45,7 @@ pub view DayMenu(page: SheetPage) {
     <MenuItem on.click={@is_editing = true}>"Sunset and break length…"</MenuItem>
     if not @sheet.is_published {
       <MenuItem on.click={await remove()}>"Remove this day…"</MenuItem>
-    } else if not @has_sun_set {
+    } else if not page.has_begun {
       <MenuItem on.click={await take_back()}>"Take the sheet back…"</MenuItem>
     }
   </Menu>
