@@ -1,11 +1,15 @@
 import calls { Seen }
 import tasks
 import test_tabs { BrowserTab, css }
-import server/scenarios { anonymous, kill, start, wait }
+import server/scenarios { anonymous, becomes_true, kill, start, wait }
 import ./account { joined }
-import ./helpers { ask, fasting_at, march, open_hotel, refusal, staff_at }
+import ./helpers {
+  ask, fasting_at, hotel_with_sheet, march, open_hotel, refusal, staff_at, wait_until,
+}
+import ./desk_requests
 import ./main { play }
 import ./my_breaks
+import ./people { invited }
 import ./sheets
 
 fn choices(tab: BrowserTab) -> List<Text> { tab.texts(css(".coming [aria-pressed=true]")) }
@@ -93,6 +97,70 @@ test "a late request isn't given a time that has gone, or one past midnight" wit
     expect refusal(bo, Server.requests.ask(march(1), :iftar))
       == "There's no free place left before midnight."
     expect hotel.times(1) == "ann 19:00" and hotel.place(1, "ann").wave == 2
+  })
+}
+
+test "staff can ask until an hour after sunset, and then only a planner can"
+    with scenarios, test_tabs {
+  play(() => {
+    hotel = hotel_with_sheet()
+    (cy, (di, di_id)) = (staff_at(hotel.spa, "cy"), invited("di", desk_id: hotel.spa))
+    wait_until("19:20")
+    ask(cy, 1, :iftar)
+    tab = di.open_tab("/")
+    expect tab.is_visible("Ask late for iftar, Today")
+
+    wait_until("19:21")
+    for choice in Choice.all {
+      expect refusal(di, Server.requests.ask(march(1), choice))
+        == "Requests for this sheet closed at 19:20. See a planner."
+    }
+
+    expect di.send(Server.my_breaks.overview())?.days[0].choice is none
+    expect becomes_true(1m, () => tab.texts(css(".coming .badge")) == ["See a planner"])
+    expect tab.texts(css(".tonight .news")) == [
+      "You aren't on today's sheet, and requests have closed. See a planner if you need a break.",
+    ]
+    expect tab.count(css(".coming li:first-child button")) == 0
+
+    hotel.planner.send(Server.desk_requests.ask(march(1), di_id, :iftar))
+    expect hotel.times(1) == "ann 18:20, bo 18:40, cy 19:20, di 19:40"
+    expect hotel.place(1, "di").is_late
+    ask(di, 2, :iftar)
+    expect hotel.place(2, "di").waited == 80
+  })
+}
+
+test "a planner can still ask for themselves at night, from either screen"
+    with scenarios, test_tabs {
+  play(() => {
+    hotel = hotel_with_sheet()
+    (pat, pat_id) = invited("pat", :planner, desk_id: hotel.spa)
+    wait_until("23:35")
+    if each(true, false) {
+      pat.send(Server.desk_requests.ask(march(1), pat_id, :iftar))
+    } else {
+      tab = pat.open_tab("/")
+      for step in ["Ask late for iftar, Today", "Join the sheet"] { tab.click(step) }
+    }
+
+    expect hotel.times(1) == "ann 18:20, bo 18:40, pat 23:40"
+  })
+}
+
+test "at night, staff can still ask for a draft, or for tomorrow's sheet"
+    with scenarios, test_tabs {
+  play(() => {
+    hotel = open_hotel()
+    cy = staff_at(hotel.spa, "cy")
+    hotel.publish(2)
+    wait_until("23:35")
+    tab = cy.open_tab("/")
+    for step in ["At iftar, Today", "Ask late for iftar, Tue 2 Mar", "Join the sheet"] {
+      tab.click(step)
+    }
+
+    expect hotel.times(1) == "cy 23:40" and hotel.times(2) == "cy 18:21"
   })
 }
 
