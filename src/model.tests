@@ -2,7 +2,7 @@
 // shares none of the server's logic. After each one, both have to give the same answer and the same
 // sheets.
 import calls { Edit, Seen }
-import server/scenarios { kill, start, wait }
+import server/scenarios { kill, start, TestClient, wait }
 import ../share/evening { clock, evening_at }
 import ../share/hotel_clock { Zone }
 import ./changes { Slot }
@@ -11,7 +11,8 @@ import ./days
 import ./desk_requests
 import ./helpers { Hotel, march, open_hotel }
 import ./main { play }
-import ./people
+import ./people { invited }
+import ./requests
 import ./rota { Choice, Limit }
 import ./waiting
 
@@ -38,7 +39,8 @@ table Pause | minutes: Int {
 }
 
 type Action =
-  | ask(DayOfMarch, Person, Choice?)
+  | ask(DayOfMarch, Person, Choice?)  // entered by the planner
+  | cy_asks(DayOfMarch, Choice?)
   | publish(DayOfMarch)
   | take_back(DayOfMarch)
   | move(DayOfMarch, Person, EarlyWave)
@@ -220,6 +222,10 @@ fn Model.after(self, action: Action) -> Model {
 fn Model.with_action(self, action: Action) -> Model {
   match action {
     :ask(number, person, wish) => @with_day(number, day => @ask(edit day, number, person, wish))
+    :cy_asks(number, wish) => @with_day(number, day => {
+      refuse_if(day.is_published and wish is not none and @minute(number) - day.sunset > 60)
+      @ask(edit day, number, :cy, wish)
+    })
     :publish(number) => @with_day(number, day => {
       refuse_if(day.is_published)
       day = Day { ..@sheet(number), is_published: true }
@@ -280,7 +286,8 @@ fn Model.with_desk(self, person: Person, new_desk: Desk?) -> Model {
 
 // ## The server
 
-data Real { hotel: Hotel, person_ids: List<Text> }
+// Only Cy has an account.
+data Real { hotel: Hotel, cy: TestClient, person_ids: List<Text> }
 
 fn Real.id(self, person: Person) -> Text { @person_ids[Int(person)] }
 
@@ -304,6 +311,7 @@ fn Real.run(self, model: Model, action: Action) {
   planner = @hotel.planner
   match action {
     :ask(day, person, wish) => planner.send(Server.desk_requests.ask(march(day), @id(person), wish))
+    :cy_asks(day, wish) => @cy.send(Server.requests.ask(march(day), wish))
     :publish(day) => @hotel.publish(day)
     :take_back(day) => planner.send(Server.day_settings.take_back(Seen.of(@hotel.sheet(day))))
     :move(day, person, wave) => planner.send(Server.changes.move(@slot(day, person), wave))
@@ -383,9 +391,13 @@ fn Real.step(self, edit model: Model, action: Action) {
 fn compare_after_each(actions: [Action], lead_in: [Action] = []) {
   play(() => {
     hotel = open_hotel()
-    person_ids =
-      Person.all.map(it => hotel.planner.send(Server.people.add_without_account(it.name, none)))
-    real = Real { hotel, person_ids }
+    (cy, cy_id) = invited("cy")
+    person_ids = Person.all.map(person => {
+      if person is :cy { return copy cy_id }
+      hotel.planner.send(Server.people.add_without_account(person.name, none))
+    })
+
+    real = Real { hotel, cy, person_ids }
     var model = Model { days: [20, 21, 22].map(minute => Day { sunset: 18 * 60 + minute }) }
     for action in opening() + lead_in { real.step(edit model, action) }
     for action in actions {
@@ -427,6 +439,8 @@ type EveningStep =
   | set_zone(Zone)
   | wait(FewMinutes)
   | ask_late
+  | cy_asks(Choice)
+  | take_cy_off
   | set_length(Length)
   | take_back
   | publish
@@ -444,6 +458,8 @@ test "an evening agrees with the model's, however it's corrected" (steps: Evenin
     :set_zone(zone) => :set_zone(zone)
     :wait(minutes) => :wait(minutes)
     :ask_late => :ask(1, :cy, :iftar)
+    :cy_asks(choice) => :cy_asks(1, choice)
+    :take_cy_off => :take_off(1, :cy)
     :set_length(length) => :set_length(1, length)
     :take_back => :take_back(1)
     :publish => :publish(1)

@@ -201,6 +201,18 @@ pub State is saved_state.Stored {
     )
     proved require kept_breaks
 
+    // Otherwise asking at night would earn hours of waiting.
+    joins_in_time = rotas.all_changes(before.rotas, (key, _, _) => {
+      days.get(key.0) is some(day)
+        and zone.local(tx.now).minutes_into(key.0) <= day.evening.start_of(0) + 60
+    })
+
+    kept_hour = tx.keeps_rule(
+      "an hour after sunset, only a planner can add a break",
+      is_planner or joins_in_time,
+    )
+    proved require kept_hour
+
     nobody_asks = requests.all_changes(before.requests, (_, _, request) => request is none)
     kept_places =
       tx.keeps_rule("a late request never displaces anyone", nobody_asks or nobody_is_moved)

@@ -110,6 +110,17 @@ test "staff can only add their own break, to a sheet that's published, within it
     == "a published break changes only through a planner"
 }
 
+test "an hour after sunset, only a planner can add a break" {
+  (user_id, minutes) = (each("bo", "pat"), each(60, 61))
+  now = march(2).start_of_day() - 4h + 18h + 20m + 1m * minutes
+  broken = broken_rule(user_id, db => put_breaks(edit db, 2, [("ann", 0), ("bo", 4)]), now: now)
+  if user_id == "bo" and minutes == 61 {
+    expect broken == "an hour after sunset, only a planner can add a break"
+  } else {
+    expect broken is none
+  }
+}
+
 test "a late request never displaces anyone, whoever enters it" {
   expect not is_allowed(each("bo", "pat"), db => {
     put_request(edit db, "bo", 2)
