@@ -3,7 +3,6 @@
 ## Open questions
 The brief is silent on these. Each says what the app does until the owner decides otherwise.
 
-- **Do minutes count when it's the request that was late?** Yes, since waiting is always counted from sunset. But anyone can gain by it: asking at 23:39 after a sunset at 18:20 earns 320 minutes, and so the sunset wave for days. The alternative is to count only from when they asked.
 - **Do minutes count when someone offered to go later?** Yes, so a kindness is repaid on a later day.
 - **Who goes first when two people have waited equally?** Whoever has had fewer breaks at sunset, and then whoever asked first for that day.
 - **Does a late request need the planner's approval?** No. It gets a free place at once.
@@ -19,7 +18,7 @@ The brief is silent on these. Each says what the app does until the owner decide
 - **A visitor** can only sign in, join or reset a password.
 - **Someone who has joined, but has no desk,** sees nothing of the hotel until a planner gives them one.
 - **Staff** see each day's sunset, and their own requests, breaks and minutes. They ask for themselves alone. They never see a colleague's request or break, since that would tell them who is fasting.
-- **A planner** sees every request and break. They keep the desks, the people and the days, enter a request for anyone, publish a sheet and change it. A planner who has a desk asks for breaks as anyone does.
+- **A planner** sees every request and break. They keep the desks, the people and the days, enter a request for anyone, publish a sheet and change it. A planner who has a desk asks for breaks as anyone does, but late requests never close for them.
 - **An admin** is a planner who also gives out roles.
 
 ### The sheet
@@ -35,6 +34,7 @@ The brief is silent on these. Each says what the app does until the owner decide
 10. Nobody has a break still to take at one desk while they work at another.
 11. No correction of the sunset or the clock sends anyone out while a break that had already begun is still running, or gives anyone a time that has gone.
 12. Once a published sheet has reached its sunset, it stays published with its length unchanged, whatever is then done to the sunset or the clock.
+13. Staff can make a late request or offer until 60 minutes after that day's sunset, that minute included. After that, only a planner can enter one, for anyone.
 
 ### The saved rows
 - Every break has a request, is on a published day and at a desk that exists, and ends by midnight.
@@ -51,6 +51,7 @@ The brief is silent on these. Each says what the app does until the owner decide
 - A sunset is from 16:00 to 19:59, a break lasts 5 to 120 minutes, and up to 31 days can be added at once.
 - Only published sheets count toward anyone's minutes. A draft warns if an earlier day is still to be published.
 - An offer to go later still gets the sunset wave if that has room when the sheet is published.
+- A late request's minutes count from sunset like any other's, whoever enters it. Once requests have closed, the screen of anyone who isn't on the sheet says to see a planner. A planner's own screen still lets them ask. The hour follows a corrected sunset, and a draft takes requests all day.
 - A late request for iftar gets the first free place that hasn't left. A late offer gets the desk's last wave, or one after it.
 - A sheet that's published after sunset starts with the next wave that hasn't left.
 - A planner can move someone into a wave that has left, to record what happened. Taking someone off the sheet withdraws their request, and moves nobody up.

@@ -12,7 +12,7 @@ Open http://127.0.0.1:8081 and sign in with those. Add the desks and the people,
 The proofs take Stet's store and sign-in on trust, and say nothing of a call that panics, which saves nothing. They also take the hotel's date and minute from share/hotel_clock.stet, which is only tested.
 
 Of every change that the server can save, including any that's added later:
-- A published break changes only through a planner. All that staff can do to a published sheet is add a break of their own.
+- A published break changes only through a planner. All that staff can do to a published sheet is add a break of their own, and only until 60 minutes after its sunset. That they aren't refused sooner is only tested.
 - A change that makes a request leaves everyone in their wave, even if a planner enters it.
 - While a sheet stays published, no change alters both a desk's breaks and its limit. So a move can't make room for itself.
 - No change leaves someone with a break still to take at one desk while they work at another.

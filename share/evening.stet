@@ -24,6 +24,9 @@ pub fn Evening.wait_for(self, wave: Wave) -> Int { wave * @break_minutes }
 pub fn Evening.start_of(self, wave: Wave) -> Int { minute_of(@sunset) + @wait_for(wave) }
 pub fn Evening.end_of(self, wave: Wave) -> Int { @start_of(wave) + @break_minutes }
 
+// The last minute in which staff can join a published sheet by themselves.
+pub fn Evening.last_call(self) -> Int { @start_of(0) + 60 }
+
 // How many waves are back by midnight.
 pub fn Evening.wave_count(self) -> Size {
   claim every wave: Wave { (wave < result) == (@end_of(wave) <= midnight) }

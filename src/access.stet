@@ -5,7 +5,7 @@ import time
 import server/backend { User }
 import server/private_rows
 import ../share/evening { Wave }
-import ./roles { Planner }
+import ./roles { Planner, Role }
 import ./rota { Break, Choice, Rota }
 import ./state { Day, Desk, Request, State }
 
@@ -85,15 +85,23 @@ fn open_rota(db: State, date: time.Date, desk_id: Str) -> Rota {
 
 // The person whose requests and breaks a call is about. Only this file can make one, so staff can't
 // ask about a colleague.
-pub check Subject { pub readonly id: Text }
+pub check Subject { pub readonly id: Text, is_caller_planner: Bool }
 
 pub fn myself(user: User) -> Subject {
   claim result.id == user.id
 
-  Subject { id: user.id }
+  Subject { id: user.id, is_caller_planner: user.role >= Role.planner.rank() }
 }
 
-pub fn on_behalf_of(_planner: Planner, person_id: Str) -> Subject { Subject { id: person_id } }
+pub fn on_behalf_of(_planner: Planner, person_id: Str) -> Subject {
+  Subject { id: person_id, is_caller_planner: true }
+}
+
+// Waiting is counted from sunset, so staff who asked at night would earn hours of it. `minute` is
+// how much of that day has gone by.
+pub fn is_closed_to(subject: Subject, day: Day, minute: Size) -> Bool {
+  day.is_published and minute > day.evening.last_call() and not subject.is_caller_planner
+}
 
 pub fn own_desk(db: State, subject: Subject) -> (Text, Desk)? {
   id = try db.postings.get(subject.id)

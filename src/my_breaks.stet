@@ -13,6 +13,7 @@ pub data MyDay {
   key date: time.Date,
   evening: Evening,
   is_published: Bool,
+  is_closed: Bool,  // to this person's late requests
   choice: Choice?,
   given: MyBreak?,
 }
@@ -58,6 +59,7 @@ export query overview(user: User, db: State, now: Now) -> Overview? {
     date,
     evening: day.evening,
     is_published: day.is_published,
+    is_closed: access.is_closed_to(me, day, local.minutes_into(date)),
     choice: access.own_request(db, me, date)?.choice,
     given: my_break(db, me, date),
   })

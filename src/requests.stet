@@ -3,6 +3,7 @@ import calls
 import time
 import server/backend { Now, User }
 import server/private_rows { Private }
+import ../share/evening { clock }
 import ./access
 import ./access { Subject }
 import ./days
@@ -67,13 +68,19 @@ pub fn set_request(
   }
 
   chosen = choice else return db.requests.remove((date, subject.id))
+  minute = db.zone.local(now).minutes_into(date)
+  if access.is_closed_to(subject, day, minute) {
+    fail calls.invalid(
+      "Requests for this sheet closed at {clock(day.evening.last_call())}. See a planner."
+    )
+  }
 
   // Changing one's mind doesn't lose one's place in a tie.
   asked_at = access.own_request(db, subject, date)?.asked_at else now
   db.requests.put((date, subject.id), Private(subject.id, Request { choice: chosen, asked_at }))
 
   if day.is_published {
-    next_wave = day.evening.next_wave(db.zone.local(now).minutes_into(date))
+    next_wave = day.evening.next_wave(minute)
     wave = access.add_own_late_break(edit db, subject, date, chosen, next_wave)
     if wave >= day.evening.wave_count() {
       fail calls.invalid("There's no free place left before midnight.")

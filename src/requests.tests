@@ -90,11 +90,11 @@ test "a late request isn't given a time that has gone, or one past midnight" wit
   play(() => {
     hotel = open_hotel()
     hotel.publish(1)
-    (ann, bo) = (staff_at(hotel.kitchen, "ann"), staff_at(hotel.kitchen, "bo"))
+    (ann, (_, bo_id)) = (staff_at(hotel.kitchen, "ann"), invited("bo", desk_id: hotel.kitchen))
     wait(5h + 41m)
     ask(ann, 1, :iftar)
     wait(5h)
-    expect refusal(bo, Server.requests.ask(march(1), :iftar))
+    expect refusal(hotel.planner, Server.desk_requests.ask(march(1), bo_id, :iftar))
       == "There's no free place left before midnight."
     expect hotel.times(1) == "ann 19:00" and hotel.place(1, "ann").wave == 2
   })

@@ -55,6 +55,8 @@ view ComingDay(day: MyDay, name: Str) {
         <span class="badge warning">"Moved"</span>
       }
       <time>{wording.span(day.evening, given.wave)}</time>
+    } else if day.is_closed {
+      <span class="badge">"See a planner"</span>
     } else if day.is_published {
       <button aria-label="Ask late for iftar, {name}" on.click={await ask_late(:iftar)}>
         "Ask late for iftar"

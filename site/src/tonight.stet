@@ -19,15 +19,18 @@ pub view Tonight(day: MyDay, minute: Int, desk_name: Str) {
       }
     } else {
       <h1>"Sunset " <time>{wording.sunset(@evening)}</time></h1>
-      <p class="news">{without_break(day.is_published, has_asked: day.choice is not none)}</p>
+      <p class="news">
+        {without_break(day.is_closed, day.is_published, has_asked: day.choice is not none)}
+      </p>
     }
   </DuskCard>
 }
 
-table without_break(is_published: Bool, has_asked: Bool) -> Str {
-  true  | _     => "You aren't on today's sheet, but you can still ask for a free place."
-  false | true  => "You've asked for a break. Your time will be here once the sheet is published."
-  false | false => "You haven't asked for a break today."
+table without_break(is_closed: Bool, is_published: Bool, has_asked: Bool) -> Str {
+  true  | _     | _     => "You aren't on today's sheet, and requests have closed. See a planner if you need a break."
+  false | true  | _     => "You aren't on today's sheet, but you can still ask for a free place."
+  false | false | true  => "You've asked for a break. Your time will be here once the sheet is published."
+  false | false | false => "You haven't asked for a break today."
 }
 
 fn countdown(evening: Evening, wave: Wave, minute: Int) -> Text {
