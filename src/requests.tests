@@ -6,6 +6,7 @@ import ./account { joined }
 import ./helpers {
   ask, fasting_at, hotel_with_sheet, march, open_hotel, refusal, staff_at, wait_until,
 }
+import ./changes { slot }
 import ./desk_requests
 import ./main { play }
 import ./my_breaks
@@ -97,6 +98,35 @@ test "a late request isn't given a time that has gone, or one past midnight" wit
     expect refusal(hotel.planner, Server.desk_requests.ask(march(1), bo_id, :iftar))
       == "There's no free place left before midnight."
     expect hotel.times(1) == "ann 19:00" and hotel.place(1, "ann").wave == 2
+  })
+}
+
+test "a late offer that has no place is told if asking for iftar would get one"
+    with scenarios, test_tabs {
+  play(() => {
+    hotel = hotel_with_sheet()
+    hotel.planner.send(Server.changes.move(slot(hotel, "bo"), 16))
+    tab = staff_at(hotel.spa, "cy").open_tab("/")
+    for step in ["Go last, Today", "Join the sheet"] { tab.click(step) }
+    expect tab.is_visible(
+      "Going last would run past midnight, but asking for iftar would get a place."
+    )
+    expect hotel.times(1) == "ann 18:20, bo 23:40"
+
+    for step in ["Ask late for iftar, Today", "Join the sheet"] { tab.click(step) }
+    expect hotel.times(1) == "ann 18:20, cy 18:40, bo 23:40"
+  })
+}
+
+test "an offer isn't pointed to a free place that has left" with scenarios {
+  play(() => {
+    hotel = hotel_with_sheet()
+    hotel.planner.send(Server.changes.move(slot(hotel, "bo"), 16))
+    offer = Server.desk_requests.ask(march(1), invited("cy", desk_id: hotel.spa).1, :later)
+    wait_until("23:20")
+    expect refusal(hotel.planner, offer).ends_with("asking for iftar would get a place.")
+    wait_until("23:21")
+    expect refusal(hotel.planner, offer) == "There's no free place left before midnight."
   })
 }
 
