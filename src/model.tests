@@ -277,6 +277,18 @@ fn Model.with_action(self, action: Action) -> Model {
   }
 }
 
+// Whether this is an offer to go later by someone who would get a place by asking for iftar.
+fn Model.could_ask_instead(self, action: Action) -> Bool {
+  instead: Action = match action {
+    :ask(number, person, some(:later)) => :ask(number, person, :iftar)
+    :cy_asks(number, some(:later)) => :cy_asks(number, :iftar)
+    else => return false
+  }
+
+  _ = @after(instead) catch _ { return false }
+  true
+}
+
 fn Model.with_desk(self, person: Person, new_desk: Desk?) -> Model {
   var next = self
   _ = next.desks.swap_remove(person)
@@ -381,6 +393,7 @@ fn Real.step(self, edit model: Model, action: Action) {
     expect @run(model, action) fails e
       and e.kind is :invalid | :forbidden
       and e.message.contains(refused.words)
+      and e.message.contains("iftar would get a place") == model.could_ask_instead(action)
     return
   }
 
@@ -467,4 +480,31 @@ test "an evening agrees with the model's, however it's corrected" (steps: Evenin
   })
 
   compare_after_each(actions, lead_in: until_six)
+}
+
+// Nor a sheet that's full up to midnight. This one has only three waves, and begins at 18:00.
+type CrowdedStep =
+  | ask(Person, Choice)
+  | cy_asks(Choice)
+  | move(Person, EarlyWave)
+  | take_off(Person)
+  | wait
+
+type CrowdedSteps = List<CrowdedStep> where 8 <= it.size <= 20
+
+test "a crowded sheet agrees with the model's, and so do its refusals" (steps: CrowdedSteps)
+    with scenarios {
+  set_time_limit(5m)
+  actions = steps.map(step => match step {
+    :ask(person, choice) => Action.ask(1, person, choice)
+    :cy_asks(choice) => :cy_asks(1, choice)
+    :move(person, wave) => :move(1, person, wave)
+    :take_off(person) => :take_off(1, person)
+    :wait => :wait(40)
+  })
+
+  compare_after_each(
+    actions,
+    lead_in: [Action.set_evening(1, :long), :set_desk(:di, :spa)] + until_six,
+  )
 }
