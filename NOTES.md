@@ -8,7 +8,6 @@ The brief is silent on these. Each says what the app does until the owner decide
 - **Does a late request need the planner's approval?** No. It gets a free place at once.
 - **When does the count start again?** A day counts the 60 days before it, so all of this Ramadan counts and none of the last.
 - **Is waiting what the sheet says, or what happened?** What the published sheet says. Nobody clocks out, so a planner who wants it exact has to correct the sheet that evening.
-- **Should a late offer get an earlier place if there's none after the last wave?** No. It's told that there's no free place before midnight, though asking for iftar would get one.
 - **Should a printed sheet name people?** It does, for staff who have no account, though that shows who asked for a break. It leaves out their choices and minutes.
 - **May someone's own time show that a colleague is fasting?** It can. At a desk of two that one may leave, the second wave means that the other asked too.
 
@@ -52,7 +51,7 @@ The brief is silent on these. Each says what the app does until the owner decide
 - Only published sheets count toward anyone's minutes. A draft warns if an earlier day is still to be published.
 - An offer to go later still gets the sunset wave if that has room when the sheet is published.
 - A late request's minutes count from sunset like any other's, whoever enters it. Once requests have closed, the screen of anyone who isn't on the sheet says to see a planner. A planner's own screen still lets them ask. The hour follows a corrected sunset, and a draft takes requests all day.
-- A late request for iftar gets the first free place that hasn't left. A late offer gets the desk's last wave, or one after it.
+- A late request for iftar gets the first free place that hasn't left. A late offer gets the desk's last wave, or one after it. If that would end after midnight, the offer is refused, and the refusal says whether asking for iftar would get a place.
 - A sheet that's published after sunset starts with the next wave that hasn't left.
 - A planner can move someone into a wave that has left, to record what happened. Taking someone off the sheet withdraws their request, and moves nobody up.
 - Correcting a published day's sunset or break length keeps everyone in their wave. So a break that was over can be due again, and its minutes count from the new sunset.

@@ -31,7 +31,7 @@ Of publishing:
 
 Of the function that saves a request for one day (that it's given the day and the choice that were sent is only tested):
 - Nobody at a desk is refused for a draft, unless its day is over, and the choice that they made is the one that's saved.
-- A late request for iftar gets the first free place at their desk that hasn't left. A late offer gets the first such place that's ahead of nobody. That neither is refused while it has such a place is only tested.
+- A late request for iftar gets the first free place at their desk that hasn't left. A late offer gets the first such place that's ahead of nobody. That neither is refused while it has such a place and requests are open, and what a refusal says, are only tested.
 
 Of the functions behind a planner's changes:
 - A move, a swap or a removal keeps the limit, adds nobody, and leaves everyone else in their wave. A new limit leaves the breaks alone.
@@ -51,7 +51,7 @@ A new release also checks that the saved rows agree with one another, as NOTES.m
 ## What's only tested
 Everything else, including all that the page shows, the planner's view of a sheet and of the minutes, races, lost replies and restarts, and a month for 1,000 people. src/model.tests runs generated requests, changes, moves of desk and pauses on both the server and a plain model, and compares what's refused, every sheet and everyone's minutes.
 
-The rest of privacy is tested too. The compiler lets only a few listed functions look inside a request or a rota, but any of the server's code can see who has one. So tests compare what a colleague is sent with and without someone's request or break. Your own published time can still hint at how many at your desk asked, and a printed sheet shows everyone's name and time.
+The rest of privacy is tested too. The compiler lets only a few listed functions look inside a request or a rota, but any of the server's code can see who has one. So tests compare what a colleague is sent with and without someone's request or break. Your own published time, or a refused late offer, can still hint at how many at your desk asked, and a printed sheet shows everyone's name and time.
 
 ## Where to read
 - src/rota.stet shares out the breaks, and share/evening.stet turns waves into times.

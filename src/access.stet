@@ -139,6 +139,16 @@ pub fn own_break(db: State, subject: Subject, date: time.Date) -> (Text, Break)?
   (desk_id, try saved.breaks.first_where(it => it.person_id == subject.id))
 }
 
+// The wave that a late request for iftar would get at their own desk.
+pub fn own_iftar_wave(db: State, subject: Subject, date: time.Date, next_wave: Wave) -> Wave {
+  claim db.postings.row(subject.id) is some(own_desk_id)
+    and db.rota_at(date, own_desk_id) is some(published)
+    and published.is_first_open(:iftar, next_wave, result)
+
+  desk_id = db.postings.get(subject.id) else panic("only someone at a desk can ask")
+  open_rota(db, date, desk_id).first_open(:iftar, next_wave)
+}
+
 // This is here so that staff can join a rota without being given it.
 pub fn add_own_late_break(
   edit db: State,

@@ -24,6 +24,7 @@ claim never uses private_rows.read_as except [
   access.desk_rota,
   access.own_request,
   access.own_break,
+  access.own_iftar_wave,
   access.add_own_late_break,
   state.State.rules,
   state.State.invariants,

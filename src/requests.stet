@@ -83,7 +83,13 @@ pub fn set_request(
     next_wave = day.evening.next_wave(minute)
     wave = access.add_own_late_break(edit db, subject, date, chosen, next_wave)
     if wave >= day.evening.wave_count() {
-      fail calls.invalid("There's no free place left before midnight.")
+      fail calls.invalid(
+        if access.own_iftar_wave(db, subject, date, next_wave) < day.evening.wave_count() {
+          "Going last would run past midnight, but asking for iftar would get a place."
+        } else {
+          "There's no free place left before midnight."
+        }
+      )
     }
   }
 }

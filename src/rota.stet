@@ -121,8 +121,18 @@ pub spec fn Rota.is_first_open(self, choice: Choice, next_wave: Wave, wave: Wave
     and every earlier in 0..wave { not @is_open(choice, next_wave, earlier) }
 }
 
-// Adds a break in the first wave from `next_wave` on that has room. An offer to go later starts
-// from the last wave in use, which leaves the earlier free places for those who want iftar.
+// The first wave from `next_wave` on that has room. An offer to go later starts from the last wave
+// in use, which leaves the earlier free places for those who want iftar.
+pub fn Rota.first_open(self, choice: Choice, next_wave: Wave) -> Wave {
+  claim @is_first_open(choice, next_wave, result)
+
+  last_in_use = @breaks.map(it => it.wave).max() else 0
+  first_tried = if choice is :later { max(next_wave, last_in_use) } else { next_wave }
+  var wave: Wave = first_tried
+  while not @has_room(wave) { wave += 1 }
+  wave
+}
+
 pub fn Rota.with_late_break(self, person_id: Str, choice: Choice, next_wave: Wave) -> Rota {
   claim result.limit == @limit and result.has_usual_limit == @has_usual_limit
   claim result.breaks.size == @breaks.size + 1
@@ -130,12 +140,7 @@ pub fn Rota.with_late_break(self, person_id: Str, choice: Choice, next_wave: Wav
   claim result.breaks[@breaks.size].person_id == person_id
   claim @is_first_open(choice, next_wave, result.breaks[@breaks.size].wave)
 
-  last_in_use = @breaks.map(it => it.wave).max() else 0
-  first_tried = if choice is :later { max(next_wave, last_in_use) } else { next_wave }
-  var wave: Wave = first_tried
-  while not @has_room(wave) { wave += 1 }
-
-  breaks = @breaks + [Break { person_id, wave, is_late: true }]
+  breaks = @breaks + [Break { person_id, wave: @first_open(choice, next_wave), is_late: true }]
   prove keeps_limit(breaks, @limit)  // So Rota's own test of the limit never fails here.
   Rota { ..self, breaks }
 }
