@@ -1,15 +1,7 @@
 # Notes
 
 ## Open questions
-The brief is silent on these. Each says what the app does until the owner decides otherwise.
-
-- **Do minutes count when someone offered to go later?** Yes, so a kindness is repaid on a later day.
-- **Who goes first when two people have waited equally?** Whoever has had fewer breaks at sunset, and then whoever asked first for that day.
-- **Does a late request need the planner's approval?** No. It gets a free place at once.
-- **When does the count start again?** A day counts the 60 days before it, so all of this Ramadan counts and none of the last.
-- **Is waiting what the sheet says, or what happened?** What the published sheet says. Nobody clocks out, so a planner who wants it exact has to correct the sheet that evening.
-- **Should a printed sheet name people?** It does, for staff who have no account, though that shows who asked for a break. It leaves out their choices and minutes.
-- **May someone's own time show that a colleague is fasting?** It can. At a desk of two that one may leave, the second wave means that the other asked too.
+There are none.
 
 ## Rules that always hold
 
@@ -49,12 +41,18 @@ The brief is silent on these. Each says what the app does until the owner decide
 - The hotel's clock is UTC+4 until a planner chooses UTC+3. A day is over at its midnight, and every break has to end by then. UTC+3 can't be chosen in the first hour of a day at UTC+4, since that would bring back the day before.
 - A sunset is from 16:00 to 19:59, a break lasts 5 to 120 minutes, and up to 31 days can be added at once.
 - Only published sheets count toward anyone's minutes. A draft warns if an earlier day is still to be published.
-- An offer to go later still gets the sunset wave if that has room when the sheet is published.
+- A day counts the 60 days before it, so all of this Ramadan counts and none of the last.
+- Waiting is what the published sheet says. Nobody clocks out, so a planner who wants it exact has to correct the sheet that evening.
+- Of two who have waited equally, whoever has had fewer breaks at sunset goes first, and then whoever asked first for that day.
+- An offer to go later still gets the sunset wave if that has room when the sheet is published. If it doesn't, its minutes count, so a kindness is repaid on a later day.
+- A late request needs no approval, and gets its place at once.
 - A late request's minutes count from sunset like any other's, whoever enters it. Once requests have closed, the screen of anyone who isn't on the sheet says to see a planner. A planner's own screen still lets them ask. The hour follows a corrected sunset, and a draft takes requests all day.
 - A late request for iftar gets the first free place that hasn't left. A late offer gets the desk's last wave, or one after it. If that would end after midnight, the offer is refused, and the refusal says whether asking for iftar would get a place.
 - A sheet that's published after sunset starts with the next wave that hasn't left.
-- A planner can move someone into a wave that has left, to record what happened. Taking someone off the sheet withdraws their request, and moves nobody up.
+- A planner can move someone into a wave that has left, to record what happened. Taking someone off the sheet withdraws their request, and moves nobody up. Moving or removing someone whose break is under way is the planner's call.
 - Correcting a published day's sunset or break length keeps everyone in their wave. So a break that was over can be due again, and its minutes count from the new sunset.
 - A desk's usual limit applies to each draft that has none of its own, including a sheet that's taken back. Setting a day's limit to the usual one makes it follow the desk again.
 - A published sheet keeps its limit, which can't be lowered below one of its waves. A desk that had nobody when it was published follows its usual limit until its first break.
 - A desk can't be removed while anyone works at it, or if it has a published break.
+- A printed sheet names people, for staff who have no account, though that shows who asked for a break. It leaves out their choices and minutes.
+- Someone's own time may show that a colleague is fasting. At a desk of two that one may leave, the second wave means that the other asked too.

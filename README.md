@@ -16,7 +16,7 @@ Of every change that the server can save, including any that's added later:
 - A change that makes a request leaves everyone in their wave, even if a planner enters it.
 - While a sheet stays published, no change alters both a desk's breaks and its limit. So a move can't make room for itself.
 - No change leaves someone with a break still to take at one desk while they work at another.
-- After a correction of today's sunset or of the clock, no wave on a published sheet has a time that has gone, or leaves before the end of a break that had begun, at any desk. That end binds later corrections too. That a safe correction is accepted, and which time a refusal names, are only tested.
+- After a correction of today's sunset or of the clock, no wave on today's published sheet has a time that has gone, or leaves before the end of a break that had begun, at any desk. That end binds later corrections too. That a safe correction is accepted, and which time a refusal names, are only tested.
 - Once a published sheet has reached its sunset, it stays published with the same break length, whatever is done to the sunset or the clock.
 - Only you or a planner can change your request.
 - Only a planner changes the desks, who works at them, the days or the hotel's clock.
@@ -49,7 +49,7 @@ That's about the sheet as it stands, and not about who has really left. The app 
 A new release also checks that the saved rows agree with one another, as NOTES.md lists, and doesn't start if they don't.
 
 ## What's only tested
-Everything else, including all that the page shows, the planner's view of a sheet and of the minutes, races, lost replies and restarts, and a month for 1,000 people. src/model.tests runs generated requests, changes, moves of desk and pauses on both the server and a plain model, and compares what's refused, every sheet and everyone's minutes.
+Everything else, including all that the page shows, the planner's view of a sheet and of the minutes, races, lost replies and restarts, and a month for 1,000 people. src/model.tests runs generated requests, corrections, changes, moves of desk and pauses on both the server and a plain model, and compares what's refused, the time or advice that a refusal gives, every sheet and everyone's minutes.
 
 The rest of privacy is tested too. The compiler lets only a few listed functions look inside a request or a rota, but any of the server's code can see who has one. So tests compare what a colleague is sent with and without someone's request or break. Your own published time, or a refused late offer, can still hint at how many at your desk asked, and a printed sheet shows everyone's name and time.
 
