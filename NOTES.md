@@ -1,36 +1,40 @@
 # Notes
 
 ## Open questions
-There are none.
+- Someone is at End of shift, and a planner changes their shift's end to a time that has already gone. A late request would be refused then. Should they come off? For now they get End of shift at the new end, so that they keep the minutes that they waited.
+- Should End of shift be given for a shift that ends after midnight? For now it isn't, since every break ends by midnight. It only arises once the evening has no wave left.
+- Does a run have "a day that's over" if that day isn't on a chosen weekday? For now it does, and is refused. A past date that has no sunset is just skipped.
+- Should the planner's sheet list everyone who isn't on duty? For now it lists those who asked.
 
 ## Rules that always hold
 
 ### Who may see and do what
 - **A visitor** can only sign in, join or reset a password.
 - **Someone who has joined, but has no desk,** sees nothing of the hotel until a planner gives them one.
-- **Staff** see each day's sunset, and their own requests, breaks and minutes. They ask for themselves alone. They never see a colleague's request or break, since that would tell them who is fasting.
-- **A planner** sees every request and break. They keep the desks, the people and the days, enter a request for anyone, publish a sheet and change it. A planner who has a desk asks for breaks as anyone does, but late requests never close for them.
+- **Staff** see each day's sunset, and their own shifts, requests, breaks and minutes. They ask for themselves alone. They never see a colleague's shift. Nor do they see a colleague's request or break, since that would tell them who is fasting.
+- **A planner** sees every shift, request and break. They keep the desks, the people, the days and the roster, enter a request for anyone, publish a sheet and change it. A planner who has a desk asks for breaks as anyone does, but late requests never close for them.
 - **An admin** is a planner who also gives out roles.
 
 ### The sheet
 1. No wave takes more people from a desk than that desk allows on that day.
 2. Waves follow one another from sunset and never overlap. Waiting is always counted from that day's own sunset.
 3. At each desk, those who asked for iftar go before those who offered to go later. Within each group, whoever has waited the most minutes on earlier days goes first.
-4. Everyone at a desk who asked gets a break when the sheet is published, and nobody has two on one day.
+4. Everyone at a desk who asked and is on duty gets one wave or End of shift when the sheet is published, and nobody has two breaks on one day.
 5. A published break changes only through a planner.
 6. A late request never displaces anyone, even if a planner enters it.
 7. Nobody but you or a planner can make, change or withdraw your request.
-8. Only a planner changes the desks, who works at them, the days or the hotel's clock.
+8. Only a planner changes the desks, who works at them, their shifts, the days or the hotel's clock.
 9. A day that's over, by the hotel's clock, never changes.
 10. Nobody has a break still to take at one desk while they work at another.
 11. No correction of the sunset or the clock sends anyone out while a break that had already begun is still running, or gives anyone a time that has gone.
 12. Once a published sheet has reached its sunset, it stays published with its length unchanged, whatever is then done to the sunset or the clock.
 13. Staff can make a late request or offer until 60 minutes after that day's sunset, that minute included. After that, only a planner can enter one, for anyone.
+14. Nobody has a break still to come in a wave that begins outside their shift.
 
 ### The saved rows
 - Every break has a request, is on a published day and at a desk that exists, and ends by midnight.
-- A desk exists while anyone works at it, and a day while it has a request.
-- A request is private to the person that it's for, and a rota to the planners.
+- A desk exists while anyone works at it, and a day while it has a request or a roster entry.
+- A request or a roster entry is private to the person that it's for, and a rota to the planners.
 
 ## Other rules
 - To keep rule 10, a planner is refused a move of desk, or a move or swap of a break, until that break would be over or is taken off the sheet. A new sunset or clock makes every break due again, so it's refused while the sheet has a break at someone's old desk.
@@ -50,9 +54,22 @@ There are none.
 - A late request for iftar gets the first free place that hasn't left. A late offer gets the desk's last wave, or one after it. If that would end after midnight, the offer is refused, and the refusal says whether asking for iftar would get a place.
 - A sheet that's published after sunset starts with the next wave that hasn't left.
 - A planner can move someone into a wave that has left, to record what happened. Taking someone off the sheet withdraws their request, and moves nobody up. Moving or removing someone whose break is under way is the planner's call.
-- Correcting a published day's sunset or break length keeps everyone in their wave. So a break that was over can be due again, and its minutes count from the new sunset.
+- Correcting a published day's sunset or break length keeps everyone in their wave, if their shift allows. So a break that was over can be due again, and its minutes count from the new sunset.
 - A desk's usual limit applies to each draft that has none of its own, including a sheet that's taken back. Setting a day's limit to the usual one makes it follow the desk again.
 - A published sheet keeps its limit, which can't be lowered below one of its waves. A desk that had nobody when it was published follows its usual limit until its first break.
 - A desk can't be removed while anyone works at it, or if it has a published break.
 - A printed sheet names people, for staff who have no account, though that shows who asked for a break. It leaves out their choices and minutes.
 - Someone's own time may show that a colleague is fasting. At a desk of two that one may leave, the second wave means that the other asked too.
+
+### Shifts
+- In one step, a planner gives any people a shift, marks them off or clears their entries, on chosen weekdays in a run of dates. Dates without a sunset are skipped, and a run with a day that's over is refused whole. Removing a day removes its entries.
+- A shift lasts from 1 minute to 16 hours on the hotel's clock. It belongs to the day that it starts on, and may pass midnight.
+- Someone is on duty if they have no entry, or if their shift starts at or before sunset and ends after it. Anyone else gets no place and no minutes, but can ask for a draft, and keeps their request. Their screen says why, and the planner's sheet lists them apart, though not in print.
+- A break may run past the end of a shift. If the wave that someone's turn would get begins at or after that end, they get End of shift, and the place goes to the next in turn.
+- End of shift takes no place and has no length. Otherwise it's their break for the day, and its minutes run from sunset to the shift's end. Until then it's still to take, so rule 10 holds up a move of desk.
+- A late request or offer gets End of shift if its usual place is too late. It's refused, whoever enters it, if the person isn't on duty or their shift has ended.
+- A move or swap is refused, naming the person, if the wave begins outside their shift, or if it's still to come and they aren't on duty. Someone at End of shift can be moved to a free place or taken off, but not swapped.
+- When a shift, or a published day's sunset, length or clock changes, whoever is no longer on duty comes off the sheet and keeps their request. A break that would begin too late becomes End of shift, and nobody else changes wave. Someone who comes on duty isn't added, but can make a late request.
+- A change of shift leaves alone a break in a wave that has left, which is once the minute that it leaves in is over. A later correction of the sunset or the clock makes that break due again, so it's then fitted like any other.
+- Someone at End of shift is placed afresh only when their shift's end changes, which includes clearing their entry. They're placed as a late request with their choice would be, at the desk that they now work at, and several go in the usual order. If there's no place before midnight, or they have no desk, they come off.
+- Before such a change is saved, the planner sees who would come off, go to End of shift or be placed afresh, and at what time. If that's no longer exactly what would happen when they confirm, nothing is saved.
