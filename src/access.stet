@@ -5,6 +5,7 @@ import time
 import server/backend { User }
 import server/private_rows
 import ../share/evening { Wave }
+import ../share/hours { Hours }
 import ./roles { Planner, Role }
 import ./rota { Break, Choice, Rota }
 import ./state { Day, Desk, Request, State }
@@ -46,7 +47,11 @@ pub fn days(db: State, _planner: Planner, date: time.Date) -> List<(time.Date, D
   season(db, date)
 }
 
-// ## Everyone's requests and breaks
+// ## Everyone's shifts, requests and breaks
+
+pub fn hours_of(db: State, planner: Planner, date: time.Date, person_id: Str) -> Hours {
+  own_hours(db, on_behalf_of(planner, person_id), date)
+}
 
 // A day's requests, by person.
 pub fn requests(db: State, planner: Planner, date: time.Date) -> Map<Text, Request> {
@@ -83,8 +88,8 @@ fn open_rota(db: State, date: time.Date, desk_id: Str) -> Rota {
 
 // ## One person's own rows
 
-// The person whose requests and breaks a call is about. Only this file can make one, so staff can't
-// ask about a colleague.
+// The person whose shifts, requests and breaks a call is about. Only this file can make one, so
+// staff can't ask about a colleague.
 pub check Subject { pub readonly id: Text, is_caller_planner: Bool }
 
 pub fn myself(user: User) -> Subject {
@@ -111,6 +116,14 @@ pub fn own_desk(db: State, subject: Subject) -> (Text, Desk)? {
 // Someone who has no desk may be a stranger who has just joined, so they get no days.
 pub fn own_days(db: State, subject: Subject, today: time.Date) -> List<(time.Date, Day)> {
   if db.postings.has(subject.id) { season(db, today) } else { [] }
+}
+
+pub fn own_hours(db: State, subject: Subject, date: time.Date) -> Hours {
+  claim if result is not :unset { db.roster.row((date, subject.id))?.owner == subject.id }
+  claim result == db.hours_of(date, subject.id)
+
+  stored = db.roster.get((date, subject.id)) else return :unset
+  stored.read(private_rows.read_as(subject.id)) else :unset
 }
 
 pub fn own_request(db: State, subject: Subject, date: time.Date) -> Request? {

@@ -2,6 +2,7 @@ import calls { Edit, Seen }
 import server/access_test { Customer }
 import server/scenarios { TestClient, anonymous }
 import server/two_worlds
+import ../share/hours { shift }
 import ./account { joined, signed_in }
 import ./changes { Slot }
 import ./day_settings
@@ -10,6 +11,7 @@ import ./helpers { add_desk, fasting_at, march, open_hotel, staff_at }
 import ./main { play }
 import ./people { invited }
 import ./requests
+import ./roster { change_for, RosterChange }
 import ./sheets { Sheet }
 
 // This fails if a user can see or change what's another's, or use what's only for planners. It
@@ -51,6 +53,24 @@ test "a colleague at the same desk can't tell whether someone has asked" with sc
   })
 }
 
+test "before anything is published, a colleague can't tell whether someone has a shift"
+    with scenarios {
+  set_time_limit(5m)
+  two_worlds.run(play, worlds => {
+    hotel = open_hotel()
+    (_, ann) = (fasting_at(hotel.spa, "bo"), fasting_at(hotel.spa, "ann"))
+    (sheet, bo_id) = (hotel.sheet(1), hotel.id_of("bo"))
+    giving = Server.roster.set(change_for(hotel, ["bo"], shift("09:00", "17:00")))
+    _ = worlds.secretly(
+      owner: hotel.planner,
+      outsiders: [ann, anonymous()],
+      () => hotel.planner.post_call(giving),
+    )
+
+    for outsider in [ann, anonymous()] { guess_as_planner(outsider, sheet, bo_id) }
+  })
+}
+
 // At the same desk, a colleague's own time can depend on it.
 test "nobody at another desk can tell whether someone has a break" with scenarios {
   set_time_limit(5m)
@@ -76,11 +96,20 @@ fn guess_as_planner(outsider: TestClient, guess: Sheet, person_id: Str) {
   _ = outsider.post_call(Server.changes.move(slot, 0))
   _ = outsider.post_call(Server.changes.swap(slot, slot))
   _ = outsider.post_call(Server.changes.remove(slot))
+  marking_off = RosterChange {
+    person_ids: [person_id],
+    first_date: date,
+    last_date: date,
+    weekdays: [1],
+    hours: :off,
+  }
+
+  _ = outsider.post_call(Server.roster.set(marking_off))
 }
 
 const only_for_planners = """
   /_calls/days/* /_calls/desk_requests/* /_calls/desks/* /_calls/people/* /_calls/sheets/*
-  /_calls/changes/* /_calls/day_settings/* /_calls/waiting/*
+  /_calls/changes/* /_calls/day_settings/* /_calls/roster/* /_calls/waiting/*
   """
 
 // List what a lower role may use after `except`, so that a route that's added later is refused too.

@@ -108,6 +108,7 @@ export mutation remove(_: Planner, edit db: State, now: Now, date: time.Date) {
     fail calls.invalid("That day's sheet has been published. Take it back first.")
   }
 
+  _ = db.roster.remove_range(:under(date))
   _ = db.requests.remove_range(:under(date))
   _ = db.rotas.remove_range(:under(date))
   db.days.remove(date)

@@ -79,6 +79,11 @@ pub fn Hotel.add_fasting(self, desk_id: Str, names: [Str]) {
   }
 }
 
+pub fn Hotel.id_of(self, name: Str) -> Text {
+  everyone = @planner.send(Server.people.list())
+  everyone.first_where(person => person.name == name)?.id else panic("nobody has that name")
+}
+
 pub fn Hotel.sheet(self, day: Int) -> Sheet { @planner.send(Server.sheets.page(march(day))).sheet }
 
 pub fn Hotel.publish(self, day: Int) { @planner.send(Server.sheets.publish(Seen.of(@sheet(day)))) }

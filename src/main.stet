@@ -18,10 +18,11 @@ import ./privacy
 import ./routes
 import ./state { database }
 
-// Only these functions can look inside a saved request or rota. This doesn't cover a copy, or a
-// key.
+// Only these functions can look inside a saved shift, request or rota. This doesn't cover a copy,
+// or a key.
 claim never uses private_rows.read_as except [
   access.desk_rota,
+  access.own_hours,
   access.own_request,
   access.own_break,
   access.own_iftar_wave,

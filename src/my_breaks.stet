@@ -3,6 +3,7 @@ import time
 import server/backend { Now, User }
 import ../share/evening { Evening, Wave }
 import ../share/hotel_clock { LocalTime }
+import ../share/hours { Hours }
 import ./access
 import ./rota { Choice }
 import ./state { State }
@@ -14,18 +15,20 @@ pub data MyDay {
   evening: Evening,
   is_published: Bool,
   is_closed: Bool,  // to this person's late requests
+  hours: Hours,
   choice: Choice?,
   given: MyBreak?,
 }
 
 pub data Overview { desk_name: Text, now: LocalTime, days: List<MyDay> }
 
-// A day shows its own evening, and the person's own choice. It shows their break if they have one,
-// and never anyone else's.
+// A day shows its own evening, and the person's own hours and choice. It shows their break if they
+// have one, and never anyone else's.
 spec fn is_as_saved(db: State, person_id: Str, shown: MyDay) -> Bool {
   db.days.row(shown.date) is some(day)
     and shown.evening == day.evening
     and shown.is_published == day.is_published
+    and shown.hours == db.hours_of(shown.date, person_id)
     and shown.choice == db.request_of(shown.date, person_id)?.choice
     and is_own_break(db, person_id, shown.date, shown.given)
 }
@@ -60,6 +63,7 @@ export query overview(user: User, db: State, now: Now) -> Overview? {
     evening: day.evening,
     is_published: day.is_published,
     is_closed: access.is_closed_to(me, day, local.minutes_into(date)),
+    hours: access.own_hours(db, me, date),
     choice: access.own_request(db, me, date)?.choice,
     given: my_break(db, me, date),
   })

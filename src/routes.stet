@@ -12,6 +12,7 @@ import ./my_breaks
 import ./people
 import ./requests
 import ./reset
+import ./roster
 import ./sheets
 import ./state { database }
 import ./waiting
@@ -35,6 +36,7 @@ pub fn add(edit router: backend.Router) {
   people.add_routes(edit router)
   requests.add_routes(edit router)
   reset.add_routes(edit router)
+  roster.add_routes(edit router)
   sheets.add_routes(edit router)
   waiting.add_routes(edit router)
   backend.add_sign_out(edit router, database)

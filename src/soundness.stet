@@ -24,10 +24,15 @@ pub spec fn State.request_of(self, date: time.Date, person_id: Str) -> Request? 
   stored.read(private_rows.read_as(person_id))
 }
 
+pub spec fn State.hours_of(self, date: time.Date, person_id: Str) -> Hours {
+  stored = @roster.row((date, person_id)) else return :unset
+  stored.read(private_rows.read_as(person_id)) else :unset
+}
+
 // ## What's proved
 
 pub spec fn State.is_sound(self) -> Bool {
-  @has_sound_breaks() and @has_sound_requests() and @has_sound_postings()
+  @has_sound_breaks() and @has_sound_requests() and @has_sound_postings() and @has_sound_roster()
 }
 
 pub spec fn State.has_sound_breaks(self) -> Bool {
@@ -49,6 +54,13 @@ pub spec fn State.can_hold(self, date: time.Date, desk_id: Str, breaks: [Break])
 pub spec fn State.has_sound_requests(self) -> Bool {
   every key: (time.Date, Text) {
     if @requests.row(key) is some(stored) { stored.owner == key.1 and @days.has(key.0) }
+  }
+}
+
+// The same goes for every entry in the roster.
+pub spec fn State.has_sound_roster(self) -> Bool {
+  every key: (time.Date, Text) {
+    if @roster.row(key) is some(stored) { stored.owner == key.1 and @days.has(key.0) }
   }
 }
 
@@ -147,10 +159,21 @@ fn State.requests_have_days(self, before: State) -> Bool {
     })
 }
 
+fn State.roster_has_days(self, before: State) -> Bool {
+  @roster.all_changes(before.roster, (key, _, entry) => entry is none or @days.has(key.0))
+    and @days.all_changes(before.days, (date, _, day) => {
+      day is not none or @roster.count_under(date) == 0
+    })
+}
+
 // A private row can be read by its owner, whatever its key says.
 fn State.has_right_owners(self, before: State) -> Bool {
   @rotas.all_new_values(before.rotas, stored => stored.owner, owner => owner == planners)
     and @requests.all_changes(before.requests, (key, _, request) => {
       request is none or request?.owner == key.1
     })
+    and @roster.all_changes(
+      before.roster,
+      (key, _, entry) => entry is none or entry?.owner == key.1,
+    )
 }

@@ -10,6 +10,7 @@ import server/saved_state
 import server/store
 import ../share/evening { Evening, midnight, Wave }
 import ../share/hotel_clock { LocalTime, Zone }
+import ../share/hours { Hours }
 import ./roles { Role }
 import ./rota { Break, Choice, Limit, Rota }
 
@@ -87,6 +88,9 @@ pub type State {
 
   pub days: store.Table<time.Date, Day> = store.Table(),
 
+  // By day and person, who owns it. Someone whose hours are unset has no row.
+  pub roster: store.Table<(time.Date, Text), Private<Hours>> = store.Table(),
+
   // By day and person, who owns it. These are private, since they show who is fasting.
   pub requests: store.Table<(time.Date, Text), Private<Request>> = store.Table(),
 
@@ -158,7 +162,7 @@ pub State is saved_state.Stored {
   // nothing is saved. A `proved require` also has the prover show that no change can break its
   // rule.
   fn rules(before: State, after: State, edit tx: saved_state.Tx) {
-    State { zone, names, desks, postings, without_accounts, days, requests, rotas } = after
+    State { zone, names, desks, postings, without_accounts, days, roster, requests, rotas } = after
     is_planner = tx.role >= Role.planner.rank()
 
     only_own_name = names.all_changes(before.names, (person_id, _, _) => person_id == tx.user_id)
@@ -173,6 +177,10 @@ pub State is saved_state.Stored {
       and without_accounts.all_changes(before.without_accounts, (_, _, _) => false)
     kept_hotel = tx.keeps_rule("only a planner sets up the hotel", is_planner or same_hotel)
     proved require kept_hotel
+
+    same_roster = roster.all_changes(before.roster, (_, _, _) => false)
+    kept_roster = tx.keeps_rule("only a planner changes a shift", is_planner or same_roster)
+    proved require kept_roster
 
     only_own_requests = requests.all_changes(before.requests, (key, _, _) => key.1 == tx.user_id)
     kept_requests = tx.keeps_rule(
@@ -233,6 +241,7 @@ pub State is saved_state.Stored {
 
     today = before.zone.local(tx.now).date
     past_is_fixed = days.all_changes(before.days, (date, _, _) => date >= today)
+      and roster.all_changes(before.roster, (key, _, _) => key.0 >= today)
       and requests.all_changes(before.requests, (key, _, _) => key.0 >= today)
       and rotas.all_changes(before.rotas, (key, _, _) => key.0 >= today)
     kept_past = tx.keeps_rule("a day that's over never changes", past_is_fixed)
@@ -259,6 +268,7 @@ pub State is saved_state.Stored {
     checks.guard_rule("a private row has the right owner", after.has_right_owners(before))
     checks.guard_rule("a desk that has people exists", after.postings_have_desks(before))
     checks.guard_rule("a day that has requests exists", after.requests_have_days(before))
+    checks.guard_rule("a day that has shifts exists", after.roster_has_days(before))
     checks.guard_rule("every break has a request", after.breaks_have_requests(before, reader))
     checks.guard_rule("a desk that has breaks exists", after.breaks_have_desks(before, reader))
 
@@ -275,5 +285,6 @@ pub State is saved_state.Stored {
     proved require if before.is_sound() and checks.have_passed() { after.has_sound_breaks() }
     proved require if before.is_sound() and checks.have_passed() { after.has_sound_requests() }
     proved require if before.is_sound() and checks.have_passed() { after.has_sound_postings() }
+    proved require if before.is_sound() and checks.have_passed() { after.has_sound_roster() }
   }
 }

@@ -70,7 +70,16 @@ test "only a planner sets up the hotel" {
   expect is_only_for_planners(db => { db.zone = :arabia })
 }
 
+fn mark_off(edit db: State, person_id: Str, day: Int) {
+  db.roster.put((march(day), person_id), Private(person_id, Hours.off))
+}
+
+test "only a planner changes a shift, even one's own" {
+  expect is_only_for_planners(db => mark_off(edit db, "ann", 3))
+}
+
 test "a day that's over never changes" {
+  expect broken_rule("pat", db => mark_off(edit db, "ann", 1)) == "a day that's over never changes"
   later = Day { evening: evening_at("18:30", 20), is_published: true }
   expect is_allowed("pat", db => db.days.put(march(2), later))
   expect not is_allowed("pat", db => db.days.put(march(1), later))
@@ -188,8 +197,14 @@ test "a desk that has people stays, and so does a day that has requests" {
   expect broken_rule("pat", db => db.days.remove(march(3))) == "a day that has requests exists"
 }
 
+test "nobody has a shift on a day that doesn't exist" {
+  expect broken_rule("pat", db => mark_off(edit db, "ann", 4)) == "a day that has shifts exists"
+}
+
 test "a private row has the right owner" {
   rule = "a private row has the right owner"
+  entry = Private("bo", Hours.off)
+  expect broken_rule("pat", db => db.roster.put((march(3), "ann"), entry)) == rule
   request = Private("bo", Request { choice: :iftar, asked_at: Moment.epoch() })
   expect broken_rule("pat", db => db.requests.put((march(3), "ann"), request)) == rule
   expect broken_rule("pat", db => db.rotas.put((march(3), "front"), Private("bo", Rota {

@@ -31,7 +31,7 @@ pub view DayMenu(page: SheetPage) {
   fn remove() {
     if await dialog.confirm(
       "Remove this day?",
-      detail: "Its requests go with it.",
+      detail: "Its shifts and requests go with it.",
       accept: "Remove",
       is_destructive: true,
     ) {

@@ -1,0 +1,78 @@
+// Who is at work on which day, which planners keep.
+import calls
+import fields
+import time
+import server/backend { Now }
+import server/private_rows { Private }
+import ../share/hours { Hours }
+import ./access
+import ./account
+import ./days
+import ./roles { Planner }
+import ./state { State }
+
+// `hours` has an item for each of the roster's dates.
+pub data RosterRow { key id: Text, name: Text, hours: List<Hours> }
+
+pub RosterRow is fields.Fields
+
+pub data Roster { today: time.Date, dates: List<time.Date>, rows: List<RosterRow> }
+
+export query of_desk(planner: Planner, db: State, now: Now, desk_id: Text) -> Roster {
+  today = db.zone.local(now).date
+  dates = access.days(db, planner, today).map(it => it.0)
+  rows = access.people_at(db, planner, desk_id).map(id => RosterRow {
+    id,
+    name: account.name_of(db, id),
+    hours: dates.map(date => access.hours_of(db, planner, date, id)),
+  })
+
+  Roster { today, dates, rows }
+}
+
+// Monday is 1.
+pub type Weekday = Int where 1 <= it <= 7
+
+pub data RosterChange {
+  person_ids: List<Text>,
+  first_date: time.Date,
+  last_date: time.Date,
+  weekdays: List<Weekday>,
+  hours: Hours,
+}
+
+// Returns how many days it was for.
+// allow(mass-assignment): A planner sets both ends of a shift, and it has nothing else.
+export mutation set(planner: Planner, edit db: State, now: Now, change: RosterChange) -> Size {
+  if change.person_ids.is_empty() { fail calls.invalid("Choose at least one person.") }
+  if not change.person_ids.all(id => db.names.has(id)) {
+    fail calls.not_found("One of those people isn't at this hotel.")
+  }
+
+  dates = chosen_dates(db, now, change)
+  for date in dates { put_hours(edit db, date, change.person_ids, change.hours) }
+  dates.size
+}
+
+fn chosen_dates(db: State, now: Moment, change: RosterChange) -> List<time.Date> {
+  RosterChange { first_date, last_date, weekdays, .. } = change
+  if last_date < first_date { fail calls.invalid("The last day is before the first.") }
+  if weekdays.is_empty() { fail calls.invalid("Choose at least one weekday.") }
+
+  run = db.days.all().keys().filter(date => first_date <= date <= last_date)
+  if run.first_where(date => date < db.zone.local(now).date) is some(date) {
+    fail calls.invalid("{date} is over, so its shifts can't change.")
+  }
+
+  run.filter(date => weekdays.has(date.weekday()))
+}
+
+fn put_hours(edit db: State, date: time.Date, person_ids: [Text], hours: Hours) {
+  for id in person_ids {
+    if hours is :unset {
+      db.roster.remove((date, id))
+    } else {
+      db.roster.put((date, id), Private(id, hours))
+    }
+  }
+}

@@ -1,0 +1,130 @@
+import server/scenarios { kill, start, wait }
+import ../share/hours { shift }
+import ./day_settings
+import ./helpers { fasting_at, Hotel, march, open_hotel, refusal }
+import ./main { play }
+import ./my_breaks
+
+pub fn change_for(
+  hotel: Hotel,
+  names: [Str],
+  hours: Hours,
+  first_day: Int = 1,
+  last_day: Int = 1,
+) -> RosterChange {
+  RosterChange {
+    person_ids: names.map(name => hotel.id_of(name)),
+    first_date: march(first_day),
+    last_date: march(last_day),
+    weekdays: [1, 2, 3, 4, 5, 6, 7],
+    hours,
+  }
+}
+
+// Sets these people's hours for 1 March.
+pub fn set_hours(hotel: Hotel, names: [Str], hours: Hours) {
+  _ = hotel.planner.send(Server.roster.set(change_for(hotel, names, hours)))
+}
+
+fn hours_at_spa(hotel: Hotel, name: Str) -> List<Hours> {
+  rows = hotel.planner.send(Server.roster.of_desk(hotel.spa)).rows
+  (rows.first_where(row => row.name == name) else panic("they aren't at the spa")).hours
+}
+
+test "a shift is given on the chosen weekdays that have a sunset, and outlasts a restart"
+    with scenarios {
+  play(() => {
+    hotel = open_hotel()
+    hotel.add_fasting(hotel.spa, ["ann", "bo", "cy"])
+    night = shift("14:00", "06:00")
+    change = RosterChange {
+      ..change_for(hotel, ["ann", "bo"], night, last_day: 7),
+      weekdays: [1, 3],
+    }
+
+    expect hotel.planner.send(Server.roster.set(change)) == 2
+    kill()
+    start([])
+    for name in ["ann", "bo"] { expect hours_at_spa(hotel, name) == [night, :unset, night] }
+    expect hours_at_spa(hotel, "cy") == [Hours.unset, :unset, :unset]
+
+    wait(24h)
+    marking_off = Server.roster.set(change_for(hotel, ["ann"], :off, last_day: 3))
+    expect refusal(hotel.planner, marking_off) == "2027-03-01 is over, so its shifts can't change."
+    expect hours_at_spa(hotel, "ann") == [night, :unset, night]
+  })
+}
+
+// A Shift of the wrong length can't be made, so this writes the call by hand.
+test "a shift lasts from 1 minute to 16 hours" with scenarios {
+  play(() => {
+    hotel = open_hotel()
+    hotel.add_fasting(hotel.spa, ["ann"])
+    sent = `{"change": {"person_ids": ["ID"], "first_date": "2027-03-01", "last_date": "2027-03-01", "weekdays": [1], "hours": {"shift": {"start": "14:00", "end": "END"}}}}`.replace(
+      "ID",
+      hotel.id_of("ann"),
+    )
+    for (end, status) in [("14:01", 200), ("06:00", 200), ("06:01", 400), ("14:00", 400)] {
+      reply = hotel.planner.post("/_calls/roster/set", sent.replace("END", end))
+      expect reply.status() == status
+    }
+
+    expect hours_at_spa(hotel, "ann")[0] == shift("14:00", "06:00")
+  })
+}
+
+test "a run can cover every date there is, and name someone twice" with scenarios {
+  play(() => {
+    hotel = open_hotel()
+    hotel.add_fasting(hotel.spa, ["ann"])
+    change = RosterChange {
+      ..change_for(hotel, ["ann", "ann"], :off),
+      first_date: time.Date.of(0, 1, 1) else never,
+      last_date: time.Date.of(9999, 12, 31) else never,
+    }
+
+    expect hotel.planner.send(Server.roster.set(change)) == 3
+    set_hours(hotel, ["ann"], :unset)
+    expect hours_at_spa(hotel, "ann") == [Hours.unset, :off, :off]
+  })
+}
+
+test "a change needs people who exist, a weekday and dates in order" with scenarios {
+  play(() => {
+    hotel = open_hotel()
+    hotel.add_fasting(hotel.spa, ["ann"])
+    good = change_for(hotel, ["ann"], :off)
+    (bad, words) = each(
+      (RosterChange { ..good, person_ids: [] }, "at least one person"),
+      (RosterChange { ..good, person_ids: good.person_ids + ["nobody"] }, "isn't at this hotel"),
+      (RosterChange { ..good, weekdays: [] }, "at least one weekday"),
+      (RosterChange { ..good, first_date: march(2) }, "before the first"),
+    )
+    expect refusal(hotel.planner, Server.roster.set(bad)).contains(words)
+    expect hours_at_spa(hotel, "ann")[0] is :unset
+  })
+}
+
+test "removing a day removes its entries" with scenarios {
+  play(() => {
+    hotel = open_hotel()
+    hotel.add_fasting(hotel.spa, ["ann"])
+    _ = hotel.planner.send(Server.roster.set(change_for(hotel, ["ann"], :off, last_day: 3)))
+    hotel.planner.send(Server.day_settings.remove(march(2)))
+    hotel.planner.send(Server.days.add(march(2), "18:21", 20))
+    expect hours_at_spa(hotel, "ann") == [Hours.off, :unset, :off]
+  })
+}
+
+test "staff are sent their own shift, and can't change it or read the roster" with scenarios {
+  play(() => {
+    hotel = open_hotel()
+    ann = fasting_at(hotel.spa, "ann")
+    set_hours(hotel, ["ann"], shift("10:00", "19:00"))
+    expect ann.send(Server.roster.set(change_for(hotel, ["ann"], :off))) fails e
+      and e.kind is :forbidden
+    expect ann.send(Server.roster.of_desk(hotel.spa)) fails e and e.kind is :forbidden
+    mine = ann.send(Server.my_breaks.overview()) else never
+    expect mine.days.map(day => day.hours) == [shift("10:00", "19:00"), :unset, :unset]
+  })
+}
