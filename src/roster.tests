@@ -1,7 +1,8 @@
+import test_tabs { css, role }
 import server/scenarios { kill, start, wait }
 import ../share/hours { shift }
 import ./day_settings
-import ./helpers { fasting_at, Hotel, march, open_hotel, refusal }
+import ./helpers { column, fasting_at, Hotel, march, open_hotel, refusal }
 import ./main { play }
 import ./my_breaks
 
@@ -126,5 +127,64 @@ test "staff are sent their own shift, and can't change it or read the roster" wi
     expect ann.send(Server.roster.of_desk(hotel.spa)) fails e and e.kind is :forbidden
     mine = ann.send(Server.my_breaks.overview()) else never
     expect mine.days.map(day => day.hours) == [shift("10:00", "19:00"), :unset, :unset]
+  })
+}
+
+// ## Through the page
+
+test "a planner sets shifts at two desks at once, and reads each desk's roster"
+    with scenarios, test_tabs {
+  set_time_limit(120s)
+  play(() => {
+    hotel = open_hotel()
+    hotel.add_fasting(hotel.spa, ["bo", "ann"])
+    hotel.add_fasting(hotel.kitchen, ["cy"])
+    tab = hotel.planner.open_tab("/roster")
+    for step in ["Select ann", "Set shifts"] { tab.click(step) }
+    tab.type("People", "cy")
+    tab.click(role(:option, name: "cy, Kitchen"))
+    tab.type("Last day", "2027-03-07")
+    tab.click("Tue")
+    tab.type("Starts", "14:00")
+    for end in ["06:01", "14:00"] {
+      tab.type("Ends", end)
+      tab.click("Save")
+      expect tab.screen().contains("A shift lasts from 1 minute to 16 hours.")
+    }
+
+    tab.type("Ends", "06:00")
+    tab.click("Save")
+    expect tab.is_visible("Saved for 2 days.")
+    expect tab.texts(css("thead th"))[1..] == ["Name", "Mon 1 Mar", "Tue 2 Mar", "Wed 3 Mar"]
+    expect tab.texts(css("tbody tr:first-child > *"))[1..]
+      == ["ann", "14:00–06:00", "–", "14:00–06:00"]
+
+    for step in ["Select bo", "Set shifts"] { tab.click(step) }
+    tab.type("Entry", "Off")
+    tab.click("Save")
+    expect column(tab, 3) == ["14:00–06:00", "Off"]
+
+    for step in ["Select ann", "Set shifts"] { tab.click(step) }
+    tab.type("Entry", "Clear the entry")
+    tab.click("Save")
+    expect column(tab, 3) == ["–", "Off"] and column(tab, 5) == ["14:00–06:00", "–"]
+
+    tab.type("Desk", "Kitchen")
+    expect column(tab, 2) == ["cy"] and column(tab, 3) == ["14:00–06:00"]
+  })
+}
+
+test "the roster leaves out days that are over, until they're asked for" with scenarios, test_tabs {
+  play(() => {
+    hotel = open_hotel()
+    hotel.add_fasting(hotel.spa, ["ann"])
+    set_hours(hotel, ["ann"], :off)
+    wait(24h)
+    tab = hotel.planner.open_tab("/roster")
+    expect tab.texts(css("tbody tr > *"))[1..] == ["ann", "–", "–"]
+    tab.click("Days that are over")
+    expect tab.texts(css("tbody tr > *"))[1..] == ["ann", "Off", "–", "–"]
+    tab.type("Desk", "Kitchen")
+    expect tab.is_visible("Nobody works at this desk yet.")
   })
 }

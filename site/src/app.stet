@@ -8,6 +8,7 @@ import ./home_screen
 import ./layout { Backdrop, Layout }
 import ./people_screen
 import ./reset_screens
+import ./roster_screen
 import ./sheet_screen
 import ./sign_in { SignInForm }
 import ./waiting_screen

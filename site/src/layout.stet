@@ -69,6 +69,9 @@ view PlannerLinks() {
     <a href="/days" aria-current={if @section == "days" { "page" }}>
       <Icon name={icons.calendar_days}/>"Sheets"
     </a>
+    <a href="/roster" aria-current={if @section == "roster" { "page" }}>
+      <Icon name={icons.calendar_clock}/>"Roster"
+    </a>
     <a href="/waiting" aria-current={if @section == "waiting" { "page" }}>
       <Icon name={icons.hourglass}/>"Waiting"
     </a>
