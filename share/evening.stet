@@ -14,6 +14,14 @@ pub type BreakMinutes = Int where 5 <= it <= 120, "Enter from 5 to 120 minutes."
 // Wave 0 leaves at sunset, and each later one leaves as the one before it comes back.
 pub type Wave = Size
 
+// When someone goes: with a wave, or in the minute that their shift ends. End of shift takes no
+// place, and has no length.
+pub type Turn = wave(Wave) | end_of_shift(Size)
+
+pub fn Turn.as_wave(self) -> Wave? {
+  if self is :wave(wave) { wave } else { none }
+}
+
 pub data Evening { sunset: Sunset, break_minutes: BreakMinutes }
 
 pub fn minute_of(of_day: time.TimeOfDay) -> Int { of_day.hour * 60 + of_day.minute }
@@ -23,6 +31,19 @@ pub fn Evening.wait_for(self, wave: Wave) -> Int { wave * @break_minutes }
 
 pub fn Evening.start_of(self, wave: Wave) -> Int { minute_of(@sunset) + @wait_for(wave) }
 pub fn Evening.end_of(self, wave: Wave) -> Int { @start_of(wave) + @break_minutes }
+
+pub fn Evening.leaves_at(self, turn: Turn) -> Int {
+  match turn {
+    :wave(wave) => @start_of(wave)
+    :end_of_shift(minute) => minute
+  }
+}
+
+pub fn Evening.over_at(self, turn: Turn) -> Int {
+  if turn is :wave(wave) { @end_of(wave) } else { @leaves_at(turn) }
+}
+
+pub fn Evening.wait_until(self, turn: Turn) -> Int { @leaves_at(turn) - minute_of(@sunset) }
 
 // The last minute in which staff can join a published sheet by themselves.
 pub fn Evening.last_call(self) -> Int { @start_of(0) + 60 }

@@ -179,11 +179,11 @@ pub fn add_own_late_break(
     and identical(
       db.breaks_at(date, own_desk_id),
       (old db).breaks_at(date, own_desk_id)
-        + [Break { person_id: subject.id, wave: result, is_late: true }],
+        + [Break { person_id: subject.id, turn: :wave(result), is_late: true }],
     )
 
   desk_id = db.postings.get(subject.id) else panic("only someone at a desk can ask")
   joined = open_rota(db, date, desk_id).with_late_break(subject.id, choice, next_wave)
   db.put_rota(date, desk_id, joined)
-  joined.breaks[joined.breaks.size - 1].wave
+  joined.breaks[joined.breaks.size - 1].turn.as_wave() else never
 }

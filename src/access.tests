@@ -88,7 +88,7 @@ test "nobody at another desk can tell whether someone has a break" with scenario
 // `guess`, and whether that person has the break at sunset.
 fn guess_as_planner(outsider: TestClient, guess: Sheet, person_id: Str) {
   Sheet { date, evening, .. } = guess
-  slot = Seen.of(Slot { date, evening, person_id, wave: 0 })
+  slot = Seen.of(Slot { date, evening, person_id, turn: :wave(0) })
   _ = outsider.post_call(Server.days.add(date, "18:20", 20))
   _ = outsider.post_call(Server.day_settings.set_evening(date, Edit.of(evening, evening)))
   _ = outsider.post_call(Server.day_settings.take_back(Seen.of(guess)))

@@ -2,7 +2,7 @@
 import calls { Seen }
 import time
 import server/backend { Now }
-import ../share/evening { Evening, Wave }
+import ../share/evening { Evening, Turn, Wave }
 import ./access
 import ./account
 import ./days
@@ -11,7 +11,7 @@ import ./sheets
 import ./state { State }
 
 // A break as the planner saw it. Another planner may have changed it since.
-pub data Slot { date: time.Date, evening: Evening, person_id: Text, wave: Wave }
+pub data Slot { date: time.Date, evening: Evening, person_id: Text, turn: Turn }
 
 export mutation move(planner: Planner, edit db: State, now: Now, seen: Seen<Slot>, wave: Wave) {
   desk_id = desk_of(db, planner, now, seen)
@@ -31,7 +31,11 @@ export mutation swap(
     fail calls.invalid("Two breaks can only be swapped if they're at one desk on one day.")
   }
 
-  moves = [(first.person_id, second.wave), (second.person_id, first.wave)]
+  (:wave(first_wave), :wave(second_wave)) = (first.turn, second.turn) else fail calls.invalid(
+    "End of shift can't be swapped. Move them to a free place, or take them off the sheet."
+  )
+
+  moves = [(first.person_id, second_wave), (second.person_id, first_wave)]
   save_moves(edit db, planner, now, first, desk_id, moves)
 }
 
@@ -61,7 +65,7 @@ fn desk_of(db: State, planner: Planner, now: Moment, seen: Seen<Slot>) -> Text {
     else fail calls.invalid("That break is no longer on a published sheet.")
 
   seen.check_unchanged(
-    Slot { date, evening: day.evening, person_id, wave: saved.wave },
+    Slot { date, evening: day.evening, person_id, turn: saved.turn },
     message: "That break has changed since you looked. Check the sheet, and try again.",
   )
 
@@ -80,7 +84,8 @@ fn save_moves(
     db.has_sound_breaks()
   }
 
-  changed = access.desk_rota(db, planner, slot.date, desk_id).with_moves(Map.of(moves, it => it))
+  turns = Map.of(moves, ((person_id, wave)) => (copy person_id, Turn.wave(wave)))
+  changed = access.desk_rota(db, planner, slot.date, desk_id).with_moves(turns)
     else fail calls.invalid("That wave is full. Swap with someone who is in it instead.")
 
   sheets.check_ends_by_midnight(slot.evening, changed)

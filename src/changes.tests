@@ -12,7 +12,7 @@ pub fn slot(hotel: Hotel, name: Str, day: Int = 1) -> Seen<Slot> {
     date: march(day),
     evening: hotel.sheet(day).evening,
     person_id: place.person_id,
-    wave: place.wave,
+    turn: place.turn,
   })
 }
 
@@ -99,7 +99,7 @@ test "someone who has changed desks isn't given a later wave at their old one" w
 
     wait(1m)  // Once that wave is back, it's only a record of what happened.
     planner.send(change)
-    expect hotel.place(1, "ann").wave == 1
+    expect hotel.place(1, "ann").turn == :wave(1)
   })
 }
 

@@ -47,8 +47,8 @@ fn last_return(db: State, planner: Planner, now: Moment, date: time.Date, day: D
     invariant every i in 0..done { are_back_by(db, now, date, day, desks[i].0, last) }
 
     breaks = access.desk_rota(db, planner, date, desk_id).breaks
-    begun = breaks.filter(it => day.evening.start_of(it.wave) <= minute)
-    last = max(last, begun.map(it => day.evening.end_of(it.wave)).max() else 0)
+    begun = breaks.filter(it => day.evening.leaves_at(it.turn) <= minute)
+    last = max(last, begun.map(it => day.evening.over_at(it.turn)).max() else 0)
   }
 
   last
@@ -63,8 +63,8 @@ spec fn are_back_by(
   end: Int,
 ) -> Bool {
   every taken in db.breaks_at(date, desk_id) {
-    day.evening.start_of(taken.wave) > db.zone.local(now).minutes_into(date)
-      or day.evening.end_of(taken.wave) <= end
+    day.evening.leaves_at(taken.turn) > db.zone.local(now).minutes_into(date)
+      or day.evening.over_at(taken.turn) <= end
   }
 }
 

@@ -91,7 +91,7 @@ pub fn check_nobody_due_elsewhere(db: State, planner: Planner, now: Moment, date
     invariant every i in 0..done { has_none_due_elsewhere(db, now, date, desks[i].0) }
 
     for taken in access.desk_rota(db, planner, date, desk_id).breaks {
-      if db.works_elsewhere(taken.person_id, desk_id) and minute < day.evening.end_of(taken.wave) {
+      if db.works_elsewhere(taken.person_id, desk_id) and minute < day.evening.over_at(taken.turn) {
         name = account.name_of(db, taken.person_id)
         fail calls.invalid(
           "{name} now works at another desk, and their break would be due again. Take them off the sheet first."

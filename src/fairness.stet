@@ -38,7 +38,8 @@ pub spec fn has_joined_fairly(
   added = after.breaks_at(date, desk_id).last() else return false
   after.breaks_at(date, desk_id) == before.breaks_at(date, desk_id) + [added]
     and added.person_id == person_id
-    and published.is_first_open(choice, next_wave(before, now, date, day), added.wave)
+    and added.turn is :wave(wave)
+    and published.is_first_open(choice, next_wave(before, now, date, day), wave)
 }
 
 // The first wave that hasn't left, by the hotel's clock.
@@ -57,7 +58,7 @@ pub spec fn is_fair(
   has_all_who_asked(db, date, desk_id, breaks)
     and is_in_order(db, date, breaks)
     and every turn, taken in breaks {
-      db.limit_at(date, desk_id) is some(limit) and taken.wave == first_wave + turn / limit
+      db.limit_at(date, desk_id) is some(limit) and taken.turn == :wave(first_wave + turn / limit)
     }
 }
 
@@ -110,7 +111,9 @@ pub proof fn nobody_is_passed_over(
   require is_fair(db, date, desk_id, first_wave, breaks)
   require my_turn < breaks.size and your_turn < breaks.size
   require db.request_of(date, breaks[my_turn].person_id)?.choice == Choice.iftar
-  require breaks[your_turn].wave < breaks[my_turn].wave
+  require breaks[your_turn].turn is :wave(yours)
+    and breaks[my_turn].turn is :wave(mine)
+    and yours < mine
 
   claim db.request_of(date, breaks[your_turn].person_id)?.choice == Choice.iftar
   claim waits_before(db, date, breaks[your_turn].person_id).sum()

@@ -93,9 +93,19 @@ pub fn Hotel.place(self, day: Int, name: Str) -> Place {
   places.first_where(place => place.name == name) else panic("they have no break")
 }
 
-// Everyone's time on a day's sheet, as in "ann 18:20, bo 18:40".
+// Everyone's time on a day's sheet, as in "ann 18:20, bo 18:40, cy ends 19:00".
 pub fn Hotel.times(self, day: Int) -> Text {
   sheet = @sheet(day)
-  places = sheet.desks.flat_map(desk => desk.places.sorted_by(place => place.wave))
-  places.map(place => "{place.name} {clock(sheet.evening.start_of(place.wave))}").join(", ")
+  places = sheet.desks.flat_map(desk => {
+    desk.places.sorted_by(
+      place => (place.turn is :end_of_shift(_), sheet.evening.leaves_at(place.turn))
+    )
+  })
+
+  places
+    .map(place => {
+      kind = if place.turn is :end_of_shift(_) { "ends " } else { "" }
+      "{place.name} {kind}{clock(sheet.evening.leaves_at(place.turn))}"
+    })
+    .join(", ")
 }

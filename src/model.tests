@@ -310,8 +310,8 @@ fn Real.desk_id(self, desk: Desk) -> Text {
 fn Real.slot(self, day: Int, person: Person) -> Seen<Slot> {
   sheet = @hotel.sheet(day)
   places = sheet.desks.flat_map(desk => desk.places)
-  wave = places.first_where(place => place.name == person.name)?.wave else 0
-  Seen.of(Slot { date: sheet.date, evening: sheet.evening, person_id: @id(person), wave })
+  turn = places.first_where(place => place.name == person.name)?.turn else :wave(0)
+  Seen.of(Slot { date: sheet.date, evening: sheet.evening, person_id: @id(person), turn })
 }
 
 fn Real.set_evening(self, day: Int, sunset: Int, length: Int) {
@@ -355,7 +355,7 @@ fn Real.compare(self, model: Model) {
     (shown, day) = (@hotel.sheet(number), model.sheet(number))
     expect shown.is_published == day.is_published
     places = shown.desks.flat_map(desk => desk.places.map(place => {
-      "{place.name} {desk.name.lower_ascii()} {desk.limit} {shown.evening.start_of(place.wave)} {place.waited}"
+      "{place.name} {desk.name.lower_ascii()} {desk.limit} {shown.evening.leaves_at(place.turn)} {place.waited}"
     }))
 
     expected = day.breaks.map((Break { person, desk, wave }) => {

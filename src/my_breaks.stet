@@ -1,14 +1,14 @@
 // What someone sees of their own Ramadan.
 import time
 import server/backend { Now, User }
-import ../share/evening { Evening, Wave }
+import ../share/evening { Evening, Turn }
 import ../share/hotel_clock { LocalTime }
 import ../share/hours { Hours }
 import ./access
 import ./rota { Choice }
 import ./state { State }
 
-pub data MyBreak { wave: Wave, moved_from: Wave?, desk_name: Text }
+pub data MyBreak { turn: Turn, moved_from: Turn?, desk_name: Text }
 
 pub data MyDay {
   key date: time.Date,
@@ -40,7 +40,7 @@ spec fn is_own_break(db: State, person_id: Str, date: time.Date, shown: MyBreak?
     and if shown is some(given) {
       any desk_id: Text {
         any taken in db.breaks_at(date, desk_id) {
-          taken.person_id == person_id and taken.wave == given.wave
+          taken.person_id == person_id and taken.turn == given.turn
         }
       }
     }
@@ -76,5 +76,5 @@ fn my_break(db: State, me: access.Subject, date: time.Date) -> MyBreak? {
 
   (desk_id, given) = try access.own_break(db, me, date)
   desk = db.desks.get(desk_id) else panic("a desk that has breaks is never removed")
-  MyBreak { wave: given.wave, moved_from: given.moved_from, desk_name: desk.name }
+  MyBreak { turn: given.turn, moved_from: given.moved_from, desk_name: desk.name }
 }

@@ -118,7 +118,7 @@ fn check_no_break_elsewhere(
 
     (at_desk, given) =
       access.own_break(db, access.on_behalf_of(planner, person_id), date) else continue
-    if at_desk != desk_id and local.minutes_into(date) < day.evening.end_of(given.wave) {
+    if at_desk != desk_id and local.minutes_into(date) < day.evening.over_at(given.turn) {
       fail calls.invalid(
         "They have a break at another desk on {date}. Take them off that sheet first."
       )
@@ -139,7 +139,7 @@ spec fn is_free_to_move(
     every taken in db.breaks_at(date, at_desk) {
       taken.person_id != person_id
         or at_desk == desk_id
-        or db.zone.local(now).minutes_into(date) >= day.evening.end_of(taken.wave)
+        or db.zone.local(now).minutes_into(date) >= day.evening.over_at(taken.turn)
     }
   }
 }

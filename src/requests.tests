@@ -2,6 +2,7 @@ import calls { Seen }
 import tasks
 import test_tabs { BrowserTab, css }
 import server/scenarios { anonymous, becomes_true, kill, start, wait }
+import ../share/evening { Turn }
 import ./account { joined }
 import ./helpers {
   ask, fasting_at, hotel_with_sheet, march, open_hotel, refusal, staff_at, wait_until,
@@ -97,7 +98,7 @@ test "a late request isn't given a time that has gone, or one past midnight" wit
     wait(5h)
     expect refusal(hotel.planner, Server.desk_requests.ask(march(1), bo_id, :iftar))
       == "There's no free place left before midnight."
-    expect hotel.times(1) == "ann 19:00" and hotel.place(1, "ann").wave == 2
+    expect hotel.times(1) == "ann 19:00" and hotel.place(1, "ann").turn == :wave(2)
   })
 }
 
@@ -201,8 +202,9 @@ test "of four who ask at once for the last place at sunset, one gets it" with sc
     late = ["bo", "cy", "di", "ed"].map(name => staff_at(hotel.kitchen, name))
     hotel.publish(1)
     simulate(only: [], () => { _ = tasks.map_index(late.size, i => ask(late[i], 1, :iftar)) })
-    expect hotel.sheet(1).desks[0].places.map(place => place.wave) == [0, 0, 1, 1, 2]
-    expect hotel.place(1, "ann").wave == 0
+    expect hotel.sheet(1).desks[0].places.map(place => place.turn)
+      == [0, 0, 1, 1, 2].map(wave => Turn.wave(wave))
+    expect hotel.place(1, "ann").turn == :wave(0)
   })
 }
 

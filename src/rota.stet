@@ -1,5 +1,6 @@
 // One desk's breaks on one day, and how they're shared out. Nothing here knows of the store.
-import ../share/evening { Evening, Wave }
+import server/store
+import ../share/evening { Evening, Turn, Wave }
 
 // How many people may leave a desk together.
 pub type Limit = Int where 1 <= it <= 999, "Enter a number from 1 to 999."
@@ -7,8 +8,22 @@ pub type Limit = Int where 1 <= it <= 999, "Enter a number from 1 to 999."
 // Staff ask for a break at iftar, or offer to go later.
 pub type Choice = iftar | later
 
-// `moved_from` is the wave that it had before a planner last moved it.
-pub data Break { person_id: Text, wave: Wave, is_late: Bool = false, moved_from: Wave? = none }
+// `moved_from` is the turn that it had before a planner last moved it.
+pub data Break { person_id: Text, turn: Turn, is_late: Bool = false, moved_from: Turn? = none }
+
+pub Break is store.Row {
+  version = 2
+
+  fn upgrade(take old: BreakV1) -> Break {
+    BreakV1 { person_id, wave, is_late, moved_from } = take old
+    Break { person_id, turn: :wave(wave), is_late, moved_from: moved_from.map(it => Turn.wave(it)) }
+  }
+}
+
+// Before there were shifts, every break was in a wave.
+data BreakV1 { person_id: Text, wave: Wave, is_late: Bool = false, moved_from: Wave? = none }
+
+pub BreakV1 is store.Row
 
 // No wave takes more people than the limit, and nobody has two breaks. A Rota that breaks either
 // rule can't be made, or loaded.
@@ -25,17 +40,17 @@ fn has_nobody_twice(breaks: [Break]) -> Bool {
 
 fn keeps_limit(breaks: [Break], limit: Int) -> Bool {
   claim if limit >= 0 {
-    result == every wave: Wave { breaks.count(it => it.wave == wave) <= limit }
+    result == every wave: Wave { breaks.count(it => it.turn == :wave(wave)) <= limit }
   }
 
-  breaks.all(it => headcount(breaks, it.wave) <= limit)
+  breaks.all(it => it.turn is not :wave(wave) or headcount(breaks, wave) <= limit)
 }
 
-fn headcount(breaks: [Break], wave: Wave) -> Int { breaks.count(it => it.wave == wave) }
+fn headcount(breaks: [Break], wave: Wave) -> Int { breaks.count(it => it.turn == :wave(wave)) }
 
 // A desk is never short: at no minute are more people away than its limit.
 pub proof fn enough_stay_on_duty(saved: Rota, evening: Evening, minute: Int) {
-  claim saved.breaks.count(it => evening.start_of(it.wave) <= minute < evening.end_of(it.wave))
+  claim saved.breaks.count(it => evening.leaves_at(it.turn) <= minute < evening.over_at(it.turn))
     <= saved.limit
 }
 
@@ -79,12 +94,14 @@ pub fn arrange(candidates: [Candidate], limit: Limit, first_wave: Wave) -> Rota 
   claim result.limit == limit and result.breaks.size == candidates.size
   claim every i in 0..turns.size {
     result.breaks[i].person_id == turns[i].person_id
-      and result.breaks[i].wave == first_wave + i / limit
+      and result.breaks[i].turn == :wave(first_wave + i / limit)
   }
 
   // Nobody waits while an earlier wave has room.
   claim every taken in result.breaks {
-    every wave in first_wave..taken.wave { result.breaks.count(it => it.wave == wave) == limit }
+    every wave in first_wave..(taken.turn.as_wave() else 0) {
+      result.breaks.count(it => it.turn == :wave(wave)) == limit
+    }
   }
 
   var breaks = List<Break>()
@@ -100,7 +117,7 @@ pub fn arrange(candidates: [Candidate], limit: Limit, first_wave: Wave) -> Rota 
         }
     }
 
-    breaks.push(Break { person_id: candidate.person_id, wave: first_wave + turn / limit })
+    breaks.push(Break { person_id: candidate.person_id, turn: :wave(first_wave + turn / limit) })
   }
 
   prove keeps_limit(breaks, limit)  // So Rota's own test of the limit never fails here.
@@ -112,8 +129,8 @@ pub fn arrange(candidates: [Candidate], limit: Limit, first_wave: Wave) -> Rota 
 // A late request may have a wave that hasn't left and isn't full. An offer goes ahead of nobody.
 spec fn Rota.is_open(self, choice: Choice, next_wave: Wave, wave: Wave) -> Bool {
   wave >= next_wave
-    and @breaks.count(it => it.wave == wave) < @limit
-    and (choice is :iftar or every taken in @breaks { taken.wave <= wave })
+    and @breaks.count(it => it.turn == :wave(wave)) < @limit
+    and (choice is :iftar or every taken in @breaks { (taken.turn.as_wave() else 0) <= wave })
 }
 
 pub spec fn Rota.is_first_open(self, choice: Choice, next_wave: Wave, wave: Wave) -> Bool {
@@ -126,7 +143,7 @@ pub spec fn Rota.is_first_open(self, choice: Choice, next_wave: Wave, wave: Wave
 pub fn Rota.first_open(self, choice: Choice, next_wave: Wave) -> Wave {
   claim @is_first_open(choice, next_wave, result)
 
-  last_in_use = @breaks.map(it => it.wave).max() else 0
+  last_in_use = @breaks.map(it => it.turn.as_wave() else 0).max() else 0
   first_tried = if choice is :later { max(next_wave, last_in_use) } else { next_wave }
   var wave: Wave = first_tried
   while not @has_room(wave) { wave += 1 }
@@ -138,9 +155,10 @@ pub fn Rota.with_late_break(self, person_id: Str, choice: Choice, next_wave: Wav
   claim result.breaks.size == @breaks.size + 1
   claim result.breaks[..@breaks.size] == @breaks
   claim result.breaks[@breaks.size].person_id == person_id
-  claim @is_first_open(choice, next_wave, result.breaks[@breaks.size].wave)
+  claim result.breaks[@breaks.size].turn is :wave(wave) and @is_first_open(choice, next_wave, wave)
 
-  breaks = @breaks + [Break { person_id, wave: @first_open(choice, next_wave), is_late: true }]
+  breaks =
+    @breaks + [Break { person_id, turn: :wave(@first_open(choice, next_wave)), is_late: true }]
   prove keeps_limit(breaks, @limit)  // So Rota's own test of the limit never fails here.
   Rota { ..self, breaks }
 }
@@ -164,31 +182,31 @@ pub fn Rota.extends(self, earlier: Rota) -> Bool {
 // This is none if a wave would be over the limit.
 pub fn with_limit(breaks: [Break], limit: Limit, has_usual_limit: Bool) -> Rota? {
   claim if result is some(changed) { changed.limit == limit and changed.breaks == breaks }
-  claim (result is none) == any wave: Wave { breaks.count(it => it.wave == wave) > limit }
+  claim (result is none) == any wave: Wave { breaks.count(it => it.turn == :wave(wave)) > limit }
 
   if keeps_limit(breaks, limit) { Rota { limit, breaks, has_usual_limit } } else { none }
 }
 
-// `moves` has each person's new wave. A swap is two moves, which are made together.
-pub fn Rota.with_moves(self, moves: Map<Text, Wave>) -> Rota? {
+// `moves` has each person's new turn. A swap is two moves, which are made together.
+pub fn Rota.with_moves(self, moves: Map<Text, Turn>) -> Rota? {
   claim if result is some(changed) {
     changed.limit == @limit and changed.breaks.size == @breaks.size and every i, before in @breaks {
       changed.breaks[i].person_id == before.person_id
-        and changed.breaks[i].wave == (moves.get(before.person_id) else before.wave)
+        and changed.breaks[i].turn == (moves.get(before.person_id) else before.turn)
     }
   }
 
   // The moves are only refused if they would overfill a wave.
   claim (result is none) == any wave: Wave {
-    @breaks.count(it => (moves.get(it.person_id) else it.wave) == wave) > @limit
+    @breaks.count(it => (moves.get(it.person_id) else it.turn) == :wave(wave)) > @limit
   }
 
-  moved = @breaks.map(it => it.moved_to(moves.get(it.person_id) else it.wave))
+  moved = @breaks.map(it => it.moved_to(moves.get(it.person_id) else it.turn))
   with_limit(moved, @limit, @has_usual_limit)
 }
 
-fn Break.moved_to(self, wave: Wave) -> Break {
-  if wave == @wave { self } else { Break { ..self, wave, moved_from: @wave } }
+fn Break.moved_to(self, turn: Turn) -> Break {
+  if turn == @turn { self } else { Break { ..self, turn, moved_from: @turn } }
 }
 
 pub fn Rota.without(self, person_id: Str) -> Rota {

@@ -12,7 +12,9 @@ fn candidate(
   }
 }
 
-fn waves(rota: Rota) -> Text { rota.breaks.map(it => "{it.person_id}:{it.wave}").join(" ") }
+fn waves(rota: Rota) -> Text {
+  rota.breaks.map(it => "{it.person_id}:{it.turn.as_wave() else never}").join(" ")
+}
 
 test "those who have waited most go first, and offers to go later come last" {
   candidates = [
@@ -41,7 +43,7 @@ test "over a month the minutes stay within one evening's wait, and everyone gets
   for _ in 0..30 {
     rota = arrange(team, limit, 0)
     for taken in rota.breaks {
-      team[taken.person_id.to_int() else never].history.add(taken.wave * 20)
+      team[taken.person_id.to_int() else never].history.add((taken.turn.as_wave() else never) * 20)
     }
 
     waited = team.map(it => it.history.waited)
@@ -52,7 +54,7 @@ test "over a month the minutes stay within one evening's wait, and everyone gets
 }
 
 fn rota_of(limit: Limit, places: [(Str, Wave)]) -> Rota {
-  Rota { limit, breaks: places.map(((name, wave)) => Break { person_id: name, wave }) }
+  Rota { limit, breaks: places.map(((name, wave)) => Break { person_id: name, turn: :wave(wave) }) }
 }
 
 test "a late request takes the first free place that hasn't left, and a late offer goes last" {
@@ -64,6 +66,13 @@ test "a late request takes the first free place that hasn't left, and a late off
 }
 
 test "a rota has nobody twice" {
-  (ann, bo) = (Break { person_id: "ann", wave: 0 }, Break { person_id: "bo", wave: 0 })
-  expect has_nobody_twice([ann, bo]) and not has_nobody_twice([ann, bo, ann.moved_to(1)])
+  (ann, bo) =
+    (Break { person_id: "ann", turn: :wave(0) }, Break { person_id: "bo", turn: :wave(0) })
+  expect has_nobody_twice([ann, bo]) and not has_nobody_twice([ann, bo, ann.moved_to(:wave(1))])
+}
+
+test "a break that was saved before there were shifts keeps its wave" {
+  saved = BreakV1 { person_id: "ann", wave: 2, is_late: true, moved_from: 1 }
+  expect Break.upgrade(saved)
+    == Break { person_id: "ann", turn: :wave(2), is_late: true, moved_from: Turn.wave(1) }
 }

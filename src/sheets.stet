@@ -3,7 +3,7 @@
 import calls { Seen }
 import time
 import server/backend { Now }
-import ../share/evening { Evening, midnight, Wave }
+import ../share/evening { Evening, midnight, Turn, Wave }
 import ../share/hotel_clock { LocalTime }
 import ./access
 import ./account
@@ -18,7 +18,7 @@ import ./waiting
 pub data Place {
   key person_id: Text,
   name: Text,
-  wave: Wave,
+  turn: Turn,
   has_offered: Bool,
   waited: Int,
   is_late: Bool,
@@ -92,13 +92,13 @@ export mutation publish(planner: Planner, edit db: State, now: Now, seen: Seen<S
 }
 
 pub spec fn ends_by_midnight(evening: Evening, breaks: [Break]) -> Bool {
-  every taken in breaks { evening.end_of(taken.wave) <= midnight }
+  every taken in breaks { evening.over_at(taken.turn) <= midnight }
 }
 
 pub fn check_ends_by_midnight(evening: Evening, checked: Rota) {
   claim succeeds == ends_by_midnight(evening, checked.breaks)
 
-  if checked.breaks.any(it => it.wave >= evening.wave_count()) {
+  if checked.breaks.any(it => evening.over_at(it.turn) > midnight) {
     fail calls.invalid(
       "The waves would run past midnight. Shorten the break, or let more leave together."
     )
@@ -256,7 +256,7 @@ fn describe(
       Place {
         person_id: taken.person_id,
         name: account.name_of(db, taken.person_id),
-        wave: taken.wave,
+        turn: taken.turn,
         has_offered: candidate.choice is :later,
         waited: candidate.history.waited,
         is_late: taken.is_late,

@@ -46,7 +46,7 @@ pub spec fn State.can_hold(self, date: time.Date, desk_id: Str, breaks: [Break])
       and day.is_published
       and @desks.has(desk_id)
       and @requests.has((date, taken.person_id))
-      and day.evening.end_of(taken.wave) <= midnight
+      and day.evening.over_at(taken.turn) <= midnight
   }
 }
 
@@ -90,7 +90,7 @@ pub spec fn State.is_due_elsewhere(
 ) -> Bool {
   day = @days.row(date) else return false
   current = @postings.row(taken.person_id) else return false
-  current != desk_id and @zone.local(now).minutes_into(date) < day.evening.end_of(taken.wave)
+  current != desk_id and @zone.local(now).minutes_into(date) < day.evening.over_at(taken.turn)
 }
 
 // ## What's checked

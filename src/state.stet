@@ -276,7 +276,7 @@ pub State is saved_state.Stored {
     checks.guard_rule("a draft has no breaks", are_published)
 
     end_in_time = after.breaks_suit_days(before, reader, (day, taken) => {
-      taken.wave < day.evening.wave_count()
+      day.evening.over_at(taken.turn) <= midnight
     })
 
     checks.guard_rule("every break ends by midnight", end_in_time)

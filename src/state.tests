@@ -14,7 +14,7 @@ fn put_request(edit db: State, person_id: Str, day: Int, choice: Choice = :iftar
 }
 
 fn put_breaks(edit db: State, day: Int, places: [(Str, Size)], limit: Limit = 2) {
-  breaks = places.map(((name, wave)) => Break { person_id: name, wave })
+  breaks = places.map(((name, wave)) => Break { person_id: name, turn: :wave(wave) })
   db.put_rota(march(day), "front", Rota { limit, breaks, has_usual_limit: limit == 2 })
 }
 
@@ -146,7 +146,8 @@ test "a change to published breaks leaves their limit alone" {
 }
 
 test "nobody has breaks at two desks on one day" {
-  at_spa = Private(planners, Rota { limit: 1, breaks: [Break { person_id: "ann", wave: 1 }] })
+  at_spa =
+    Private(planners, Rota { limit: 1, breaks: [Break { person_id: "ann", turn: :wave(1) }] })
   expect sample_state().rotas.has_conflict((march(2), "spa"), at_spa)
   expect not sample_state().rotas.has_conflict((march(3), "spa"), at_spa)
 }
@@ -171,7 +172,7 @@ test "a draft has no breaks" {
 
 test "a desk that has breaks exists" {
   rule = "a desk that has breaks exists"
-  at_spa = Rota { limit: 1, breaks: [Break { person_id: "bo", wave: 0 }] }
+  at_spa = Rota { limit: 1, breaks: [Break { person_id: "bo", turn: :wave(0) }] }
   expect broken_rule("pat", db => db.put_rota(march(2), "spa", at_spa)) == rule
   expect broken_rule("pat", db => db.desks.remove("front")) == rule
 }

@@ -21,8 +21,8 @@ spec fn State.is_corrected_safely(self, before: State, now: Moment) -> Bool {
   day = @days.row(today) else return true
   are_ends_saved = every desk_id: Text {
     every taken in before.breaks_at(today, desk_id) {
-      old_day.evening.start_of(taken.wave) > minute
-        or before.in_utc(old_day.evening.end_of(taken.wave)) <= day.back_by_utc
+      old_day.evening.leaves_at(taken.turn) > minute
+        or before.in_utc(old_day.evening.over_at(taken.turn)) <= day.back_by_utc
     }
   }
 

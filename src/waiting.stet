@@ -27,7 +27,14 @@ spec fn waits_at(db: State, desk_id: Str, days: [(time.Date, Day)], person_id: S
 }
 
 spec fn waits_in(breaks: [Break], evening: Evening, person_id: Str) -> [Int] {
-  breaks.filter(it => it.person_id == person_id).map(it => it.wave * evening.break_minutes)
+  breaks.filter(it => it.person_id == person_id).map(it => wait_of(it, evening))
+}
+
+spec fn wait_of(taken: Break, evening: Evening) -> Int {
+  match taken.turn {
+    :wave(wave) => wave * evening.break_minutes
+    :end_of_shift(minute) => minute - (evening.sunset.hour * 60 + evening.sunset.minute)
+  }
 }
 
 pub spec fn adds_up(history: History, minutes: [Int]) -> Bool {
@@ -88,7 +95,7 @@ fn add_waits(edit found: Map<Text, History>, breaks: [Break], evening: Evening) 
       )
     }
 
-    found.get_or_insert(taken.person_id, History {}).add(evening.wait_for(taken.wave))
+    found.get_or_insert(taken.person_id, History {}).add(evening.wait_until(taken.turn))
   }
 }
 

@@ -43,8 +43,8 @@ def set_up_hotel(first_date):
 
 def check_desk(places, waited):
     assert len({place["person_id"] for place in places}) == PEOPLE_AT_EACH
-    assert max(collections.Counter(place["wave"] for place in places).values()) == LIMIT
-    in_order = [waited[place["person_id"]] for place in sorted(places, key=lambda place: place["wave"])]
+    assert max(collections.Counter(place["turn"]["wave"] for place in places).values()) == LIMIT
+    in_order = [waited[place["person_id"]] for place in sorted(places, key=lambda place: place["turn"]["wave"])]
     assert in_order == sorted(in_order, reverse=True)
 
 
@@ -56,7 +56,7 @@ def publish_month(first_date):
         for desk in call("sheets/page", date=date)["sheet"]["desks"]:
             check_desk(desk["places"], waited)
             for place in desk["places"]:
-                waited[place["person_id"]] += place["wave"] * BREAK_MINUTES
+                waited[place["person_id"]] += place["turn"]["wave"] * BREAK_MINUTES
 
     assert len(waited) == DESKS * PEOPLE_AT_EACH
     assert {tally["id"]: tally["history"]["waited"] for tally in call("waiting/tallies")} == waited

@@ -3,15 +3,16 @@ import calls { Seen }
 import icons { Icon }
 import widgets/dialog
 import widgets/menus { Menu, MenuItem, Submenu }
-import ../../share/evening { clock, Wave }
+import ../../share/evening { clock, Turn, Wave }
 import ../../src/changes { Slot }
 import ../../src/sheets { DeskSheet, Place, Sheet, SheetPage }
 
 pub view BreakMenu(place: Place, desk: DeskSheet, page: SheetPage) {
   live decision = calls.deciding_on(slot_of(page.sheet, place))
-  live targets = waves_with_room(page, desk).filter(wave => wave != place.wave)
-  live partners =
-    desk.places.filter(other => other.wave != place.wave).sorted_by(other => other.wave)
+  live targets = waves_with_room(page, desk).filter(wave => place.turn != :wave(wave))
+  live partners = desk.places
+    .filter(other => place.turn is :wave(mine) and other.turn is :wave(theirs) and mine != theirs)
+    .sorted_by(other => page.sheet.evening.leaves_at(other.turn))
 
   fn swap_with(other: Place) {
     // allow(unchecked-edit): The item that was pressed names the other person's time.
@@ -35,7 +36,7 @@ pub view BreakMenu(place: Place, desk: DeskSheet, page: SheetPage) {
       view label() { "Move to" }
       for wave in @targets {
         <MenuItem on.click={await Server.changes.move(@decision.seen, wave)}>
-          {wave_name(page, wave)}
+          {turn_name(page, :wave(wave))}
         </MenuItem>
       }
     </Submenu>
@@ -43,7 +44,7 @@ pub view BreakMenu(place: Place, desk: DeskSheet, page: SheetPage) {
       view label() { "Swap with" }
       for other in @partners {
         <MenuItem on.click={await swap_with(other)}>
-          "{other.name}, {wave_name(page, other.wave)}"
+          "{other.name}, {turn_name(page, other.turn)}"
         </MenuItem>
       }
     </Submenu>
@@ -52,25 +53,25 @@ pub view BreakMenu(place: Place, desk: DeskSheet, page: SheetPage) {
 }
 
 fn slot_of(sheet: Sheet, place: Place) -> Slot {
-  Slot { date: sheet.date, evening: sheet.evening, person_id: place.person_id, wave: place.wave }
+  Slot { date: sheet.date, evening: sheet.evening, person_id: place.person_id, turn: place.turn }
 }
 
 // This goes one wave past those in use, or further if that one has already left.
 fn waves_with_room(page: SheetPage, desk: DeskSheet) -> List<Wave> {
   evening = page.sheet.evening
-  last_in_use = desk.places.map(place => place.wave).max() else 0
+  last_in_use = desk.places.filter_map(place => place.turn.as_wave()).max() else 0
   last = max(last_in_use + 1, evening.next_wave(page.now.minutes_into(page.sheet.date)))
   var waves = List<Wave>()
   for wave in 0..min(last + 1, evening.wave_count()) {
-    if desk.places.count(place => place.wave == wave) < desk.limit { waves.push(wave) }
+    if desk.places.count(place => place.turn == :wave(wave)) < desk.limit { waves.push(wave) }
   }
 
   waves
 }
 
 // A wave that has left is still offered, so that the planner can record what really happened.
-fn wave_name(page: SheetPage, wave: Wave) -> Text {
-  start = page.sheet.evening.start_of(wave)
+fn turn_name(page: SheetPage, turn: Turn) -> Text {
+  start = page.sheet.evening.leaves_at(turn)
   if start < page.now.minutes_into(page.sheet.date) {
     "{clock(start)} (has left)"
   } else {

@@ -54,7 +54,7 @@ view ComingDay(day: MyDay, name: Str) {
       } else {
         <span class="badge warning">"Moved"</span>
       }
-      <time>{wording.span(day.evening, given.wave)}</time>
+      <time>{wording.span(day.evening, given.turn)}</time>
     } else if day.is_closed {
       <span class="badge">"See a planner"</span>
     } else if day.is_published {

@@ -6,7 +6,7 @@ import ./day_menu { LimitEditor }
 import ./requests_dialog { RequestsDialog }
 
 pub view DeskWaves(desk: DeskSheet, page: SheetPage) {
-  live waves = desk.places.map(place => place.wave)
+  live waves = desk.places.filter_map(place => place.turn.as_wave())
 
   <section class="desk" aria-label={desk.name}>
     <header>
@@ -52,7 +52,7 @@ view DeskButtons(desk: DeskSheet, sheet: Sheet) {
 
 view WaveCard(wave: Wave, desk: DeskSheet, page: SheetPage) {
   live evening = page.sheet.evening
-  live places = desk.places.filter(place => place.wave == wave)
+  live places = desk.places.filter(place => place.turn == :wave(wave))
 
   <li class="wave">
     <h3 class="sky-{min(wave, 4)}">

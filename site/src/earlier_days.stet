@@ -5,7 +5,7 @@ import ./wording
 
 pub view EarlierDays(days: List<MyDay>) {
   live waits = days.reversed()
-    .filter_map(day => day.given.map(given => (day.date, day.evening.wait_for(given.wave))))
+    .filter_map(day => day.given.map(given => (day.date, day.evening.wait_until(given.turn))))
   live longest = @waits.map(wait => wait.1).max() else 0
 
   <section>

@@ -85,7 +85,7 @@ view PublishButton(sheet: Sheet) {
 }
 
 fn last_wave(sheet: Sheet) -> Size? {
-  sheet.desks.flat_map(desk => desk.places.map(place => place.wave)).max()
+  sheet.desks.flat_map(desk => desk.places.filter_map(place => place.turn.as_wave())).max()
 }
 
 view Figures(sheet: Sheet) {
@@ -97,7 +97,7 @@ view Figures(sheet: Sheet) {
     <div><dt>"Break length"</dt><dd>"{@evening.break_minutes} min"</dd></div>
     <div>
       <dt>"Leave at sunset"</dt>
-      <dd>"{@places.count(place => place.wave == 0)} of {@places.size}"</dd>
+      <dd>"{@places.count(place => place.turn == :wave(0))} of {@places.size}"</dd>
     </div>
     if last_wave(sheet) is some(wave) {
       <div><dt>"Longest wait"</dt><dd>"{@evening.wait_for(wave)} min"</dd></div>

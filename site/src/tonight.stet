@@ -1,5 +1,5 @@
 // The card at the top of someone's own screen, which says when they go tonight.
-import ../../share/evening { clock, Evening, Wave }
+import ../../share/evening { clock, Evening, Turn }
 import ../../src/my_breaks { MyDay }
 import ./dusk_card { DuskCard }
 import ./wording
@@ -10,12 +10,12 @@ pub view Tonight(day: MyDay, minute: Int, desk_name: Str) {
   <DuskCard sunset={wording.sunset(@evening)}>
     <p class="where">"{wording.long_date(day.date)} · {day.given?.desk_name else desk_name}"</p>
     if day.given is some(given) {
-      <h1>"Your break " <time>{wording.span(@evening, given.wave)}</time></h1>
+      <h1>"Your break " <time>{wording.span(@evening, given.turn)}</time></h1>
       <p class="news">
-        "{wording.wait(@evening.wait_for(given.wave))}. {countdown(@evening, given.wave, minute)}"
+        "{wording.wait(@evening.wait_until(given.turn))}. {countdown(@evening, given.turn, minute)}"
       </p>
-      if given.moved_from is some(wave) {
-        <p class="moved">"The planner moved this from {clock(@evening.start_of(wave))}."</p>
+      if given.moved_from is some(turn) {
+        <p class="moved">"The planner moved this from {clock(@evening.leaves_at(turn))}."</p>
       }
     } else {
       <h1>"Sunset " <time>{wording.sunset(@evening)}</time></h1>
@@ -33,11 +33,11 @@ table without_break(is_closed: Bool, is_published: Bool, has_asked: Bool) -> Str
   false | false | false => "You haven't asked for a break today."
 }
 
-fn countdown(evening: Evening, wave: Wave, minute: Int) -> Text {
-  if minute < evening.start_of(wave) {
-    "Starts in {wording.length(evening.start_of(wave) - minute)}."
-  } else if minute < evening.end_of(wave) {
-    "It's your break now. Be back by {clock(evening.end_of(wave))}."
+fn countdown(evening: Evening, turn: Turn, minute: Int) -> Text {
+  if minute < evening.leaves_at(turn) {
+    "Starts in {wording.length(evening.leaves_at(turn) - minute)}."
+  } else if minute < evening.over_at(turn) {
+    "It's your break now. Be back by {clock(evening.over_at(turn))}."
   } else {
     "Your break is over."
   }

@@ -1,7 +1,7 @@
 // How the screens write dates, times and choices.
 import locale
 import time
-import ../../share/evening { clock, Evening, Wave }
+import ../../share/evening { clock, Evening, Turn }
 import ../../src/rota { Choice }
 
 // As in "Mon 1 Mar".
@@ -29,8 +29,11 @@ pub fn wait(minutes: Int) -> Text {
   if minutes == 0 { "At sunset" } else { "{minutes} min after sunset" }
 }
 
-pub fn span(evening: Evening, wave: Wave) -> Text {
-  "{clock(evening.start_of(wave))}–{clock(evening.end_of(wave))}"
+pub fn span(evening: Evening, turn: Turn) -> Text {
+  match turn {
+    :wave(wave) => "{clock(evening.start_of(wave))}–{clock(evening.end_of(wave))}"
+    :end_of_shift(minute) => "End of shift, {clock(minute)}"
+  }
 }
 
 pub fn length(minutes: Int) -> Text {
