@@ -1,8 +1,8 @@
 // What a fair sheet is, in terms of the saved rows alone. The claims in sheets.stet and
 // requests.stet use this, and nothing here runs.
 import time
-import ../share/evening { Wave }
-import ./rota { Break, Choice }
+import ../share/evening { Evening, Wave }
+import ./rota { Break, Choice, is_given, places_taken }
 import ./state { Day, State }
 import ./waiting { waits_before }
 
@@ -15,6 +15,7 @@ pub spec fn is_published_fairly(before: State, after: State, now: Moment, date: 
       is_fair(
         before,
         date,
+        day.evening,
         desk_id,
         next_wave(before, now, date, day),
         after.breaks_at(date, desk_id),
@@ -47,31 +48,53 @@ pub spec fn next_wave(db: State, now: Moment, date: time.Date, day: Day) -> Wave
   day.evening.next_wave(db.zone.local(now).minutes_into(date))
 }
 
-// Rules 1, 3 and 4 of NOTES.md, for one desk's breaks.
+// Rules 1, 3, 4 and 14 of NOTES.md, for one desk's breaks.
 pub spec fn is_fair(
   db: State,
   date: time.Date,
+  evening: Evening,
   desk_id: Str,
   first_wave: Wave,
   breaks: [Break],
 ) -> Bool {
-  has_all_who_asked(db, date, desk_id, breaks)
+  has_all_who_are_owed(db, date, evening, desk_id, breaks)
     and is_in_order(db, date, breaks)
     and every turn, taken in breaks {
-      db.limit_at(date, desk_id) is some(limit) and taken.turn == :wave(first_wave + turn / limit)
+      db.limit_at(date, desk_id) is some(limit)
+        and is_given(
+          taken.turn,
+          db.hours_of(date, taken.person_id),
+          evening,
+          first_wave + places_taken(breaks[..turn]) / limit,
+        )
     }
 }
 
-pub spec fn has_all_who_asked(db: State, date: time.Date, desk_id: Str, breaks: [Break]) -> Bool {
-  (every taken in breaks { has_asked(db, date, desk_id, taken.person_id) }) and every id: Text {
-    if has_asked(db, date, desk_id, id) {
-      any taken in breaks { taken.person_id == id }
+pub spec fn has_all_who_are_owed(
+  db: State,
+  date: time.Date,
+  evening: Evening,
+  desk_id: Str,
+  breaks: [Break],
+) -> Bool {
+  (every taken in breaks { is_owed_break(db, date, evening, desk_id, taken.person_id) })
+    and every id: Text {
+      if is_owed_break(db, date, evening, desk_id, id) {
+        any taken in breaks { taken.person_id == id }
+      }
     }
-  }
 }
 
-pub spec fn has_asked(db: State, date: time.Date, desk_id: Str, person_id: Str) -> Bool {
-  db.postings.row(person_id) == desk_id and db.request_of(date, person_id) is not none
+pub spec fn is_owed_break(
+  db: State,
+  date: time.Date,
+  evening: Evening,
+  desk_id: Str,
+  person_id: Str,
+) -> Bool {
+  db.postings.row(person_id) == desk_id
+    and db.request_of(date, person_id) is not none
+    and db.hours_of(date, person_id).is_on_duty(evening)
 }
 
 pub spec fn is_in_order(db: State, date: time.Date, breaks: [Break]) -> Bool {
@@ -98,17 +121,19 @@ pub spec fn goes_before(db: State, date: time.Date, my_id: Str, your_id: Str) ->
   mine.asked_at < yours.asked_at
 }
 
-// If I asked for iftar, whoever eats before me asked for it too, and has waited at least as long.
+// If I asked for iftar, whoever has an earlier wave asked for it too, and has waited at least as
+// long.
 pub proof fn nobody_is_passed_over(
   db: State,
   date: time.Date,
+  evening: Evening,
   desk_id: Str,
   first_wave: Wave,
   breaks: [Break],
   my_turn: Size,
   your_turn: Size,
 ) {
-  require is_fair(db, date, desk_id, first_wave, breaks)
+  require is_fair(db, date, evening, desk_id, first_wave, breaks)
   require my_turn < breaks.size and your_turn < breaks.size
   require db.request_of(date, breaks[my_turn].person_id)?.choice == Choice.iftar
   require breaks[your_turn].turn is :wave(yours)

@@ -58,6 +58,17 @@ pub fn hotel_with_sheet() -> Hotel {
   hotel
 }
 
+// Ann, Bo, Cy and Di asked for iftar on every day, in that order. Ed and Fay haven't asked.
+pub fn spa_of_six() -> Hotel {
+  hotel = open_hotel()
+  hotel.add_fasting(hotel.spa, ["ann", "bo", "cy", "di"])
+  for name in ["ed", "fay"] {
+    _ = hotel.planner.send(Server.people.add_without_account(name, hotel.spa))
+  }
+
+  hotel
+}
+
 pub fn staff_at(desk_id: Str, name: Str) -> TestClient { invited(name, desk_id: desk_id).0 }
 
 // Adds someone who asks for iftar on every day.

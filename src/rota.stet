@@ -1,6 +1,7 @@
 // One desk's breaks on one day, and how they're shared out. Nothing here knows of the store.
 import server/store
 import ../share/evening { Evening, Turn, Wave }
+import ../share/hours { Hours }
 
 // How many people may leave a desk together.
 pub type Limit = Int where 1 <= it <= 999, "Enter a number from 1 to 999."
@@ -67,7 +68,13 @@ pub fn History.add(edit self, minutes: Size) {
 }
 
 // Someone who has asked for a break.
-pub data Candidate { person_id: Text, choice: Choice, history: History, asked_at: Moment }
+pub data Candidate {
+  person_id: Text,
+  choice: Choice,
+  history: History,
+  asked_at: Moment,
+  hours: Hours,
+}
 
 spec fn deserves_earlier(a: Candidate, b: Candidate) -> Bool {
   if a.choice != b.choice { return a.choice is :iftar }
@@ -88,13 +95,22 @@ fn in_turn(candidates: [Candidate]) -> List<Candidate> {
   )
 }
 
-// Fills each wave in turn, beginning with `first_wave`.
-pub fn arrange(candidates: [Candidate], limit: Limit, first_wave: Wave) -> Rota {
+// How many of these breaks take a place.
+pub spec fn places_taken(breaks: [Break]) -> Int { breaks.count(it => it.turn is :wave(_)) }
+
+// Fills each wave in turn, beginning with `first_wave`. If the next place is too late for someone's
+// shift, it goes to whoever follows them.
+pub fn arrange(candidates: [Candidate], evening: Evening, limit: Limit, first_wave: Wave) -> Rota {
   spec turns = in_turn(candidates)
   claim result.limit == limit and result.breaks.size == candidates.size
   claim every i in 0..turns.size {
     result.breaks[i].person_id == turns[i].person_id
-      and result.breaks[i].turn == :wave(first_wave + i / limit)
+      and is_given(
+        result.breaks[i].turn,
+        turns[i].hours,
+        evening,
+        first_wave + places_taken(result.breaks[..i]) / limit,
+      )
   }
 
   // Nobody waits while an earlier wave has room.
@@ -104,24 +120,35 @@ pub fn arrange(candidates: [Candidate], limit: Limit, first_wave: Wave) -> Rota 
     }
   }
 
-  var breaks = List<Break>()
-  for turn, candidate in in_turn(candidates) {
+  var breaks = List<Break>(), placed: Size = 0
+  for candidate in in_turn(candidates) {
     invariant every wave: Wave {
       headcount(breaks, wave)
-        == if wave < first_wave or wave > first_wave + turn / limit {
+        == if wave < first_wave or wave > first_wave + placed / limit {
           0
-        } else if wave < first_wave + turn / limit {
+        } else if wave < first_wave + placed / limit {
           limit
         } else {
-          turn % limit
+          placed % limit
         }
     }
 
-    breaks.push(Break { person_id: candidate.person_id, turn: :wave(first_wave + turn / limit) })
+    turn = candidate.hours.turn_for(evening, first_wave + placed / limit)
+    if turn is :wave(_) { placed += 1 }
+    breaks.push(Break { person_id: candidate.person_id, turn })
   }
 
   prove keeps_limit(breaks, limit)  // So Rota's own test of the limit never fails here.
   Rota { limit, breaks }
+}
+
+// Whether `turn` is the wave that they're due, or End of shift if that would begin too late.
+pub spec fn is_given(turn: Turn, hours: Hours, evening: Evening, due: Int) -> Bool {
+  start = evening.start_of(0) + due * evening.break_minutes
+  match turn {
+    :wave(wave) => wave == due and if hours.end() is some(end) { start < end }
+    :end_of_shift(minute) => hours.end() == minute and start >= minute
+  }
 }
 
 // ## Late requests

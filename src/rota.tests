@@ -1,3 +1,8 @@
+import ../share/evening { evening_at }
+import ../share/hours { shift }
+
+fn six_o_clock() -> Evening { evening_at("18:00", 20) }
+
 fn candidate(
   name: Str,
   waited: Size,
@@ -9,11 +14,19 @@ fn candidate(
     choice,
     history: History { waited },
     asked_at: Moment.epoch() + asked_after,
+    hours: :unset,
+  }
+}
+
+fn shown(turn: Turn) -> Text {
+  match turn {
+    :wave(wave) => "{wave}"
+    :end_of_shift(_) => "end"
   }
 }
 
 fn waves(rota: Rota) -> Text {
-  rota.breaks.map(it => "{it.person_id}:{it.turn.as_wave() else never}").join(" ")
+  rota.breaks.map(it => "{it.person_id}:{shown(it.turn)}").join(" ")
 }
 
 test "those who have waited most go first, and offers to go later come last" {
@@ -25,23 +38,35 @@ test "those who have waited most go first, and offers to go later come last" {
     candidate("ed", 95, choice: :later),
   ]
 
-  expect waves(arrange(candidates, 2, 0)) == "cy:0 di:0 ann:1 ed:1 bo:2"
-  expect waves(arrange(candidates, 4, 3)) == "cy:3 di:3 ann:3 ed:3 bo:4"
-  expect waves(arrange([], 2, 0)) == ""
+  expect waves(arrange(candidates, six_o_clock(), 2, 0)) == "cy:0 di:0 ann:1 ed:1 bo:2"
+  expect waves(arrange(candidates, six_o_clock(), 4, 3)) == "cy:3 di:3 ann:3 ed:3 bo:4"
+  expect waves(arrange([], six_o_clock(), 2, 0)) == ""
 }
 
 test "a tie goes to whoever has had fewer breaks at sunset, and then to whoever asked first" {
   var candidates: List<Candidate> = [candidate("ann", 20, asked_after: 1s), candidate("bo", 20)]
-  expect waves(arrange(candidates, 1, 0)) == "bo:0 ann:1"
+  expect waves(arrange(candidates, six_o_clock(), 1, 0)) == "bo:0 ann:1"
   candidates[1].history.add(0)
-  expect waves(arrange(candidates, 1, 0)) == "ann:0 bo:1"
+  expect waves(arrange(candidates, six_o_clock(), 1, 0)) == "ann:0 bo:1"
+}
+
+test "a place that's too late for someone's shift goes to the next in turn" {
+  ends = ["18:01", "18:01", "18:20", "18:21", "18:20", "02:00", "18:40"]
+  candidates = List.filled_by(ends.size, i => Candidate {
+    ..candidate("{i}", 90 - i),
+    hours: shift("12:00", ends[i]),
+  })
+
+  expect waves(arrange(candidates, six_o_clock(), 2, 0)) == "0:0 1:0 2:end 3:1 4:end 5:1 6:end"
+  expect waves(arrange(candidates, six_o_clock(), 2, 2))
+    == "0:end 1:end 2:end 3:end 4:end 5:2 6:end"
 }
 
 test "over a month the minutes stay within one evening's wait, and everyone gets a sunset" {
   (people, limit) = (each(1..=12), each(1..=4))
   var team = List.filled_by(people, i => candidate("{i}", 0))
   for _ in 0..30 {
-    rota = arrange(team, limit, 0)
+    rota = arrange(team, six_o_clock(), limit, 0)
     for taken in rota.breaks {
       team[taken.person_id.to_int() else never].history.add((taken.turn.as_wave() else never) * 20)
     }

@@ -8,7 +8,7 @@ import ../share/hotel_clock { LocalTime }
 import ./access
 import ./account
 import ./days
-import ./fairness { has_asked, is_fair }
+import ./fairness { is_fair, is_owed_break }
 import ./roles { Planner }
 import ./rota { Break, Candidate, History, Limit, Rota }
 import ./state { Day, State }
@@ -25,7 +25,18 @@ pub data Place {
   is_moved: Bool,
 }
 
-pub data DeskSheet { key id: Text, name: Text, limit: Limit, places: List<Place> }
+// Someone who asked, and has no break because they aren't on duty. They have no shift if they're
+// off.
+pub data Absentee { key person_id: Text, name: Text, shift_span: Text? }
+
+pub data DeskSheet {
+  key id: Text,
+  name: Text,
+  limit: Limit,
+  places: List<Place>,
+  off_duty: List<Absentee>,
+}
+
 pub data Sheet { date: time.Date, evening: Evening, is_published: Bool, desks: List<DeskSheet> }
 
 // `uncounted_day` is the first earlier day that's still to be published.
@@ -118,7 +129,7 @@ fn rotas_for(
   day: Day,
 ) -> Map<Text, Rota> {
   claim if succeeds and not day.is_published {
-    are_fair(db, date, fairness.next_wave(db, now, date, day), result)
+    are_fair(db, date, day.evening, fairness.next_wave(db, now, date, day), result)
   }
 
   // No desk that has people is left out.
@@ -136,7 +147,7 @@ fn rotas_for(
   var rotas = Map<Text, Rota>()
   desks = access.desks(db, planner)
   for done, (desk_id, _) in desks {
-    invariant day.is_published or are_fair(db, date, first_wave, rotas)
+    invariant day.is_published or are_fair(db, date, day.evening, first_wave, rotas)
     invariant every i in 0..done {
       rotas.has(desks[i].0) or every id: Text { db.postings.row(id) != desks[i].0 }
     }
@@ -148,7 +159,7 @@ fn rotas_for(
     rotas[desk_id] = if day.is_published {
       saved
     } else {
-      draft(db, planner, date, desk_id, asking, first_wave)
+      draft(db, planner, date, day.evening, desk_id, asking, first_wave)
     }
   }
 
@@ -159,38 +170,48 @@ fn draft(
   db: State,
   planner: Planner,
   date: time.Date,
+  evening: Evening,
   desk_id: Str,
   asking: Map<Text, Candidate>,
   first_wave: Wave,
 ) -> Rota {
   proved require are_all_asking(db, date, asking)
   claim if succeeds {
-    is_fair(db, date, desk_id, first_wave, result.breaks)
+    is_fair(db, date, evening, desk_id, first_wave, result.breaks)
       and result.limit == db.limit_at(date, desk_id)
   }
 
   saved = access.desk_rota(db, planner, date, desk_id)
-  here = access.people_at(db, planner, desk_id).filter_map(id => copy asking.get(id))
+  here = access.people_at(db, planner, desk_id)
+    .filter_map(id => copy asking.get(id))
+    .filter(it => it.hours.is_on_duty(evening))
   prove every candidate in here {
-    is_as_saved(db, date, candidate) and has_asked(db, date, desk_id, candidate.person_id)
+    is_as_saved(db, date, candidate)
+      and is_owed_break(db, date, evening, desk_id, candidate.person_id)
   }
 
   prove every id: Text {
-    if has_asked(db, date, desk_id, id) {
+    if is_owed_break(db, date, evening, desk_id, id) {
       asking.get(id) is some(candidate) and here.has(candidate)
     }
   }
 
-  arranged = rota.arrange(here, saved.limit, first_wave)
-  prove fairness.has_all_who_asked(db, date, desk_id, arranged.breaks)
+  arranged = rota.arrange(here, evening, saved.limit, first_wave)
+  prove fairness.has_all_who_are_owed(db, date, evening, desk_id, arranged.breaks)
   prove fairness.is_in_order(db, date, arranged.breaks)
   Rota { ..arranged, has_usual_limit: saved.has_usual_limit }
 }
 
-spec fn are_fair(db: State, date: time.Date, first_wave: Wave, rotas: Map<Text, Rota>) -> Bool {
+spec fn are_fair(
+  db: State,
+  date: time.Date,
+  evening: Evening,
+  first_wave: Wave,
+  rotas: Map<Text, Rota>,
+) -> Bool {
   every id, drafted in rotas {
     db.desks.has(id)
-      and is_fair(db, date, id, first_wave, drafted.breaks)
+      and is_fair(db, date, evening, id, first_wave, drafted.breaks)
       and drafted.limit == db.limit_at(date, id)
   }
 }
@@ -199,6 +220,7 @@ spec fn is_as_saved(db: State, date: time.Date, candidate: Candidate) -> Bool {
   db.request_of(date, candidate.person_id) is some(request)
     and candidate.choice == request.choice
     and candidate.asked_at == request.asked_at
+    and candidate.hours == db.hours_of(date, candidate.person_id)
     and waiting.adds_up(candidate.history, waiting.waits_before(db, date, candidate.person_id))
 }
 
@@ -233,6 +255,7 @@ fn candidates(db: State, planner: Planner, date: time.Date) -> Map<Text, Candida
       choice: request.choice,
       history: histories.get(person_id) else History {},
       asked_at: request.asked_at,
+      hours: access.hours_of(db, planner, date, person_id),
     }
   }
 
@@ -262,6 +285,18 @@ fn describe(
         is_late: taken.is_late,
         is_moved: taken.moved_from is not none,
       }
+    }),
+    off_duty: access.people_at(db, planner, id).filter_map(person_id => {
+      hours = (try asking.get(person_id)).hours
+      if hours.is_on_duty(day.evening) { return none }
+
+      // A break in a wave that had left outlasts a change of shift.
+      if access.own_break(db, access.on_behalf_of(planner, person_id), date) is not none {
+        return none
+      }
+
+      shift_span = if hours is :shift(shift) { some(shift.span()) } else { none }
+      Absentee { person_id, name: account.name_of(db, person_id), shift_span }
     }),
   })
 

@@ -1,10 +1,13 @@
 import test_tabs { css }
 import server/scenarios { becomes_true, kill, start, wait }
+import ../share/hours { shift }
+import ./day_settings { change_evening }
 import ./desks
-import ./helpers { ask, fasting_at, march, open_hotel, refusal }
+import ./helpers { ask, fasting_at, march, Hotel, open_hotel, refusal, spa_of_six, wait_until }
 import ./main { play }
 import ./people
 import ./requests
+import ./roster { set_hours }
 
 test "those who have waited most on earlier days go first, from each day's own sunset"
     with scenarios {
@@ -141,6 +144,87 @@ test "a sheet isn't published if it runs past midnight, or its day is over" with
     expect hotel.publish(4) fails e and e.message.starts_with("The waves would run past midnight.")
     wait(11h)
     expect hotel.publish(1) fails e and e.message == "That day is over, so it can't change."
+  })
+}
+
+// ## Shifts
+
+pub fn off_duty(hotel: Hotel) -> List<Text> {
+  hotel.sheet(1).desks[0].off_duty.map(it => it.name).sorted()
+}
+
+// It's published with Ann at 18:20, Bo at 18:40, Di at 19:00, and Cy at End of shift, 19:00.
+pub fn sheet_with_end_of_shift() -> Hotel {
+  hotel = spa_of_six()
+  set_hours(hotel, ["cy"], shift("10:00", "19:00"))
+  hotel.publish(1)
+  hotel
+}
+
+test "only those who are at work at sunset get a place, and the rest who asked are listed apart"
+    with scenarios {
+  play(() => {
+    hotel = spa_of_six()
+    set_hours(hotel, ["ann", "fay"], :off)
+    set_hours(hotel, ["bo"], shift("09:00", "18:20"))
+    set_hours(hotel, ["cy"], shift("18:21", "02:00"))
+    set_hours(hotel, ["di"], shift("18:20", "02:00"))
+    expect hotel.times(1) == "di 18:20" and off_duty(hotel) == ["ann", "bo", "cy"]
+
+    set_hours(hotel, ["ann"], :unset)
+    hotel.publish(1)
+    expect hotel.times(1) == "ann 18:20, di 18:40" and off_duty(hotel) == ["bo", "cy"]
+    expect ["bo", "cy", "di"].map(name => hotel.place(2, name).waited) == [0, 0, 20]
+  })
+}
+
+test "a turn that comes too late is End of shift, whose minutes count" with scenarios {
+  play(() => {
+    hotel = spa_of_six()
+    set_hours(hotel, ["cy"], shift("10:00", "19:01"))
+    expect hotel.times(1) == "ann 18:20, bo 18:40, cy 19:00, di 19:20"
+    set_hours(hotel, ["cy"], shift("10:00", "19:00"))
+    hotel.publish(1)
+    kill()
+    start([])
+    expect hotel.times(1) == "ann 18:20, bo 18:40, di 19:00, cy ends 19:00"
+    expect hotel.times(2) == "cy 18:21, di 18:41, bo 19:01, ann 19:21"
+    expect ["cy", "di", "bo", "ann"].map(name => hotel.place(2, name).waited) == [40, 40, 20, 0]
+  })
+}
+
+test "a sheet isn't published if a shift has changed its waves since the planner looked"
+    with scenarios {
+  play(() => {
+    hotel = spa_of_six()
+    stale = Server.sheets.publish(Seen.of(hotel.sheet(1)))
+    set_hours(hotel, ["di"], shift("10:00", "19:00"))
+    expect refusal(hotel.planner, stale).starts_with("The waves have changed since you looked.")
+  })
+}
+
+test "a sheet that's published late can have End of shift, but not after midnight" with scenarios {
+  play(() => {
+    hotel = spa_of_six()
+    set_hours(hotel, ["ann"], shift("10:00", "18:30"))
+    set_hours(hotel, ["bo", "cy", "di"], shift("12:00", "00:01"))
+    change_evening(hotel, "18:25", 20)
+    wait_until("23:50")  // The next wave would leave at 00:05.
+    expect hotel.publish(1) fails e and e.message.contains("past midnight")
+    set_hours(hotel, ["bo", "cy", "di"], shift("12:00", "00:00"))
+    hotel.publish(1)
+    expect ["ann", "bo"].map(name => hotel.place(2, name).waited) == [5, 335]
+  })
+}
+
+test "someone at End of shift stays at their desk until it comes" with scenarios {
+  play(() => {
+    hotel = sheet_with_end_of_shift()
+    moving = Server.people.set_desk(hotel.id_of("cy"), hotel.kitchen)
+    wait_until("18:59")
+    expect refusal(hotel.planner, moving).starts_with("They have a break at another desk")
+    wait_until("19:00")
+    hotel.planner.send(moving)
   })
 }
 
