@@ -4,7 +4,7 @@ import calls
 import time
 import server/backend { User }
 import server/private_rows
-import ../share/evening { Wave }
+import ../share/evening { Evening, Turn, Wave }
 import ../share/hours { Hours }
 import ./roles { Planner, Role }
 import ./rota { Break, Choice, Rota }
@@ -167,23 +167,30 @@ pub fn add_own_late_break(
   edit db: State,
   subject: Subject,
   date: time.Date,
+  evening: Evening,
   choice: Choice,
   next_wave: Wave,
-) -> Wave {
+) -> Turn {
   claim db.postings.row(subject.id) is some(own_desk_id)
     and db.rotas.differs_only_at(old db.rotas, (date, own_desk_id))
     and db.rota_at(date, own_desk_id) is some(after)
     and (old db).rota_at(date, own_desk_id) is some(before)
     and after.extends(before)
-    and before.is_first_open(choice, next_wave, result)
+    and before.is_late_turn(choice, next_wave, db.hours_of(date, subject.id), evening, result)
     and identical(
       db.breaks_at(date, own_desk_id),
       (old db).breaks_at(date, own_desk_id)
-        + [Break { person_id: subject.id, turn: :wave(result), is_late: true }],
+        + [Break { person_id: subject.id, turn: result, is_late: true }],
     )
 
   desk_id = db.postings.get(subject.id) else panic("only someone at a desk can ask")
-  joined = open_rota(db, date, desk_id).with_late_break(subject.id, choice, next_wave)
-  db.put_rota(date, desk_id, joined)
-  joined.breaks[joined.breaks.size - 1].turn.as_wave() else never
+  published = open_rota(db, date, desk_id)
+  turn = published.late_turn(choice, next_wave, own_hours(db, subject, date), evening)
+  db.put_rota(date, desk_id, published.with_break(Break {
+    person_id: subject.id,
+    turn,
+    is_late: true,
+  }))
+
+  turn
 }

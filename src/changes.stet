@@ -2,7 +2,7 @@
 import calls { Seen }
 import time
 import server/backend { Now }
-import ../share/evening { Evening, Turn, Wave }
+import ../share/evening { clock, Evening, Turn, Wave }
 import ./access
 import ./account
 import ./days
@@ -89,8 +89,25 @@ fn save_moves(
     else fail calls.invalid("That wave is full. Swap with someone who is in it instead.")
 
   sheets.check_ends_by_midnight(slot.evening, changed)
+  check_in_shifts(db, planner, now, slot, moves)
   check_still_at_desk(db, now, slot, desk_id, moves)
   db.put_rota(slot.date, desk_id, changed)
+}
+
+fn check_in_shifts(db: State, planner: Planner, now: Moment, slot: Slot, moves: [(Text, Wave)]) {
+  minute = db.zone.local(now).minutes_into(slot.date)
+  for (person_id, wave) in moves {
+    (name, start) = (account.name_of(db, person_id), slot.evening.start_of(wave))
+    hours = access.hours_of(db, planner, slot.date, person_id)
+    if not hours.covers(start) {
+      fail calls.invalid("{name} isn't at work at {clock(start)}, when that wave leaves.")
+    }
+
+    // They're only on the sheet because their wave had left when their shift was changed.
+    if start >= minute and not hours.is_on_duty(slot.evening) {
+      fail calls.invalid("{name} isn't on duty at sunset, so they can't be given a place.")
+    }
+  }
 }
 
 // A break that's still to be taken, by someone who has since moved, could leave their new desk

@@ -5,6 +5,7 @@ import ./helpers { ask, fasting_at, Hotel, march, open_hotel, refusal, staff_at 
 import ./main { play }
 import ./people
 import ./requests
+import ./sheets { sheet_with_end_of_shift }
 
 pub fn slot(hotel: Hotel, name: Str, day: Int = 1) -> Seen<Slot> {
   place = hotel.place(day, name)
@@ -100,6 +101,34 @@ test "someone who has changed desks isn't given a later wave at their old one" w
     wait(1m)  // Once that wave is back, it's only a record of what happened.
     planner.send(change)
     expect hotel.place(1, "ann").turn == :wave(1)
+  })
+}
+
+test "End of shift can be moved or taken off but not swapped, and nobody is put outside their shift"
+    with scenarios {
+  play(() => {
+    hotel = sheet_with_end_of_shift()
+    (planner, bo, cy) = (hotel.planner, slot(hotel, "bo"), slot(hotel, "cy"))
+    for swapping in [Server.changes.swap(cy, bo), Server.changes.swap(bo, cy)] {
+      expect refusal(planner, swapping).starts_with("End of shift can't be swapped.")
+    }
+
+    expect refusal(planner, Server.changes.move(cy, 1)).starts_with("That wave is full.")
+    expect refusal(planner, Server.changes.move(cy, 3))
+      == "cy isn't at work at 19:20, when that wave leaves."
+    if each(true, false) {
+      planner.send(Server.changes.remove(cy))
+      expect hotel.times(1) == "ann 18:20, bo 18:40, di 19:00" and hotel.place(2, "cy").waited == 0
+    } else {
+      planner.send(Server.changes.remove(slot(hotel, "ann")))
+      planner.send(Server.changes.move(cy, 0))
+      (moved, di) = (slot(hotel, "cy"), slot(hotel, "di"))
+      for swapping in [Server.changes.swap(moved, di), Server.changes.swap(di, moved)] {
+        expect refusal(planner, swapping) == "cy isn't at work at 19:00, when that wave leaves."
+      }
+
+      expect hotel.times(1) == "cy 18:20, bo 18:40, di 19:00"
+    }
   })
 }
 

@@ -24,7 +24,8 @@ pub spec fn is_published_fairly(before: State, after: State, now: Moment, date: 
   }
 }
 
-// Their desk's rota has gained one break, which is theirs and is in the first wave open to them.
+// They're on duty and their shift hasn't ended. Their desk's rota has gained one break, which is
+// theirs, and is in the first wave open to them or at End of shift if that's too late.
 pub spec fn has_joined_fairly(
   before: State,
   after: State,
@@ -36,11 +37,19 @@ pub spec fn has_joined_fairly(
   day = before.days.row(date) else return false
   desk_id = before.postings.row(person_id) else return false
   published = before.rota_at(date, desk_id) else return false
+  hours = before.hours_of(date, person_id)
   added = after.breaks_at(date, desk_id).last() else return false
   after.breaks_at(date, desk_id) == before.breaks_at(date, desk_id) + [added]
     and added.person_id == person_id
-    and added.turn is :wave(wave)
-    and published.is_first_open(choice, next_wave(before, now, date, day), wave)
+    and hours.is_on_duty(day.evening)
+    and (if hours.end() is some(end) { before.zone.local(now).minutes_into(date) < end })
+    and published.is_late_turn(
+      choice,
+      next_wave(before, now, date, day),
+      hours,
+      day.evening,
+      added.turn,
+    )
 }
 
 // The first wave that hasn't left, by the hotel's clock.

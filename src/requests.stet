@@ -3,7 +3,8 @@ import calls
 import time
 import server/backend { Now, User }
 import server/private_rows { Private }
-import ../share/evening { clock }
+import ../share/evening { clock, Evening, midnight }
+import ../share/hours { Hours }
 import ./access
 import ./access { Subject }
 import ./days
@@ -69,6 +70,10 @@ pub fn set_request(
 
   chosen = choice else return db.requests.remove((date, subject.id))
   minute = db.zone.local(now).minutes_into(date)
+  if day.is_published {
+    check_at_work(access.own_hours(db, subject, date), day.evening, minute)
+  }
+
   if access.is_closed_to(subject, day, minute) {
     fail calls.invalid(
       "Requests for this sheet closed at {clock(day.evening.last_call())}. See a planner."
@@ -81,8 +86,8 @@ pub fn set_request(
 
   if day.is_published {
     next_wave = day.evening.next_wave(minute)
-    wave = access.add_own_late_break(edit db, subject, date, chosen, next_wave)
-    if wave >= day.evening.wave_count() {
+    turn = access.add_own_late_break(edit db, subject, date, day.evening, chosen, next_wave)
+    if day.evening.over_at(turn) > midnight {
       fail calls.invalid(
         if access.own_iftar_wave(db, subject, date, next_wave) < day.evening.wave_count() {
           "Going last would run past midnight, but asking for iftar would get a place."
@@ -91,5 +96,15 @@ pub fn set_request(
         }
       )
     }
+  }
+}
+
+fn check_at_work(hours: Hours, evening: Evening, minute: Size) {
+  if not hours.is_on_duty(evening) {
+    fail calls.invalid("Only someone who is on duty at sunset can join a published sheet.")
+  }
+
+  if hours.end() is some(end) and end <= minute {
+    fail calls.invalid("That shift ended at {clock(end)}, so it's too late for a break.")
   }
 }

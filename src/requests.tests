@@ -3,16 +3,19 @@ import tasks
 import test_tabs { BrowserTab, css }
 import server/scenarios { anonymous, becomes_true, kill, start, wait }
 import ../share/evening { Turn }
+import ../share/hours { shift }
 import ./account { joined }
 import ./helpers {
   ask, fasting_at, hotel_with_sheet, march, open_hotel, refusal, staff_at, wait_until,
 }
 import ./changes { slot }
+import ./day_settings { change_evening }
 import ./desk_requests
 import ./main { play }
 import ./my_breaks
 import ./people { invited }
-import ./sheets
+import ./roster { set_hours }
+import ./sheets { sheet_with_end_of_shift }
 
 fn choices(tab: BrowserTab) -> List<Text> { tab.texts(css(".coming [aria-pressed=true]")) }
 
@@ -192,6 +195,61 @@ test "at night, staff can still ask for a draft, or for tomorrow's sheet"
     }
 
     expect hotel.times(1) == "cy 23:40" and hotel.times(2) == "cy 18:21"
+  })
+}
+
+test "a late request whose place is too late gets End of shift, until the shift ends"
+    with scenarios {
+  play(() => {
+    hotel = sheet_with_end_of_shift()
+    (gus, gus_id) = invited("gus", desk_id: hotel.spa)
+    ask(gus, 2, :iftar)
+    set_hours(hotel, ["gus"], shift("10:00", "19:10"))
+    (asked_at, choice) = (each("18:25", "19:09", "19:10"), each(Choice.iftar, Choice.later))
+    wait_until(asked_at)
+    if asked_at == "19:10" {
+      ended = "That shift ended at 19:10, so it's too late for a break."
+      expect refusal(gus, Server.requests.ask(march(1), choice)) == ended
+      expect refusal(hotel.planner, Server.desk_requests.ask(march(1), gus_id, choice)) == ended
+      expect hotel.place(2, "gus").waited == 0
+    } else {
+      ask(gus, 1, choice)
+      expect hotel.times(1) == "ann 18:20, bo 18:40, di 19:00, cy ends 19:00, gus ends 19:10"
+      expect hotel.place(2, "gus").waited == 50
+    }
+  })
+}
+
+test "someone who isn't on duty can ask for a draft, but never late" with scenarios {
+  play(() => {
+    hotel = open_hotel()
+    (fay, fay_id) = invited("fay", desk_id: hotel.spa)
+    set_hours(hotel, ["fay"], each(:off, shift("18:21", "02:00"), shift("09:00", "18:20")))
+    ask(fay, 1, :later)
+    hotel.publish(1)
+    for asked_at in ["13:00", "18:25", "21:00"] {
+      wait_until(asked_at)
+      expect refusal(fay, Server.requests.ask(march(1), :iftar)).contains("on duty at sunset")
+      expect refusal(hotel.planner, Server.desk_requests.ask(march(1), fay_id, :iftar))
+        .contains("on duty at sunset")
+    }
+
+    expect fay.send(Server.my_breaks.overview())?.days[0].choice == Choice.later
+  })
+}
+
+test "with no wave left, a late request gets End of shift unless that's after midnight"
+    with scenarios {
+  play(() => {
+    hotel = hotel_with_sheet()
+    change_evening(hotel, "18:25", 20)
+    asking = Server.desk_requests.ask(march(1), invited("cy", desk_id: hotel.spa).1, :iftar)
+    wait_until("23:50")  // The next wave would leave at 00:05.
+    set_hours(hotel, ["cy"], shift("12:00", "00:01"))
+    expect refusal(hotel.planner, asking) == "There's no free place left before midnight."
+    set_hours(hotel, ["cy"], shift("12:00", "00:00"))
+    hotel.planner.send(asking)
+    expect hotel.times(1) == "ann 18:25, bo 18:45, cy ends 00:00"
   })
 }
 

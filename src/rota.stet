@@ -177,15 +177,38 @@ pub fn Rota.first_open(self, choice: Choice, next_wave: Wave) -> Wave {
   wave
 }
 
-pub fn Rota.with_late_break(self, person_id: Str, choice: Choice, next_wave: Wave) -> Rota {
-  claim result.limit == @limit and result.has_usual_limit == @has_usual_limit
-  claim result.breaks.size == @breaks.size + 1
-  claim result.breaks[..@breaks.size] == @breaks
-  claim result.breaks[@breaks.size].person_id == person_id
-  claim result.breaks[@breaks.size].turn is :wave(wave) and @is_first_open(choice, next_wave, wave)
+// Whether `turn` is the first open wave, or End of shift if that would begin too late.
+pub spec fn Rota.is_late_turn(
+  self,
+  choice: Choice,
+  next_wave: Wave,
+  hours: Hours,
+  evening: Evening,
+  turn: Turn,
+) -> Bool {
+  any wave: Wave {
+    @is_first_open(choice, next_wave, wave) and is_given(turn, hours, evening, wave)
+  }
+}
 
-  breaks =
-    @breaks + [Break { person_id, turn: :wave(@first_open(choice, next_wave)), is_late: true }]
+pub fn Rota.late_turn(
+  self,
+  choice: Choice,
+  next_wave: Wave,
+  hours: Hours,
+  evening: Evening,
+) -> Turn {
+  claim @is_late_turn(choice, next_wave, hours, evening, result)
+
+  hours.turn_for(evening, @first_open(choice, next_wave))
+}
+
+pub fn Rota.with_break(self, added: Break) -> Rota {
+  proved require if added.turn is :wave(wave) { @has_room(wave) }
+  claim result.limit == @limit and result.has_usual_limit == @has_usual_limit
+  claim identical(result.breaks, @breaks + [added])
+
+  breaks = @breaks + [added]
   prove keeps_limit(breaks, @limit)  // So Rota's own test of the limit never fails here.
   Rota { ..self, breaks }
 }

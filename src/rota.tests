@@ -84,10 +84,14 @@ fn rota_of(limit: Limit, places: [(Str, Wave)]) -> Rota {
 
 test "a late request takes the first free place that hasn't left, and a late offer goes last" {
   rota = rota_of(2, [("ann", 0), ("bo", 0), ("cy", 1), ("di", 2), ("ed", 2), ("flo", 3)])
-  expect waves(rota.with_late_break("gus", :iftar, 0)) == waves(rota) + " gus:1"
-  expect waves(rota.with_late_break("gus", :iftar, 2)) == waves(rota) + " gus:3"
-  expect waves(rota.with_late_break("gus", :later, 0)) == waves(rota) + " gus:3"
-  expect waves(rota.with_late_break("gus", :later, 7)) == waves(rota) + " gus:7"
+  expect rota.late_turn(:iftar, 0, :unset, six_o_clock()) == :wave(1)
+  expect rota.late_turn(:iftar, 2, :unset, six_o_clock()) == :wave(3)
+  expect rota.late_turn(:later, 0, :unset, six_o_clock()) == :wave(3)
+  expect rota.late_turn(:later, 7, :unset, six_o_clock()) == :wave(7)
+
+  until_seven = shift("10:00", "19:00")
+  expect rota.late_turn(:iftar, 0, until_seven, six_o_clock()) == :wave(1)
+  expect rota.late_turn(:later, 0, until_seven, six_o_clock()) == :end_of_shift(19 * 60)
 }
 
 test "a rota has nobody twice" {
