@@ -37,6 +37,8 @@ pub fn Hours.covers(self, minute: Int) -> Bool {
 
 pub fn Hours.is_on_duty(self, evening: Evening) -> Bool { @covers(evening.start_of(0)) }
 
+pub fn Hours.has_ended(self, minute: Int) -> Bool { @end() is some(end) and end <= minute }
+
 // What someone on duty gets when this is the wave that they're due.
 pub fn Hours.turn_for(self, evening: Evening, wave: Wave) -> Turn {
   claim if @is_on_duty(evening) {

@@ -1,8 +1,10 @@
 import test_tabs { BrowserTab, css, open_blank_tab }
 import server/scenarios { becomes_true, wait }
+import ../share/hours { shift }
 import ./account { sign_in_by_form }
 import ./helpers { ask, fasting_at, open_hotel, staff_at }
 import ./main { play }
+import ./roster { set_hours }
 
 fn news(tab: BrowserTab) -> Text { tab.texts(css(".tonight .news")).join(" ") }
 
@@ -59,5 +61,65 @@ test "someone's minutes are listed and added up, without today's" with scenarios
     expect tab.texts(css(".waits span")) == ["Tue 2 Mar", "20 min", "Mon 1 Mar", "40 min"]
     expect tab.attribute(css(".waits li:first-child .bar"), "style")?.contains("50%") == true
     expect tab.texts(css(".coming time")) == ["19:02–19:22"]
+  })
+}
+
+// ## Shifts
+
+test "someone sees their own shift, and End of shift with its minutes" with scenarios, test_tabs {
+  play(() => {
+    hotel = open_hotel()
+    hotel.add_fasting(hotel.spa, ["ann"])
+    bo = fasting_at(hotel.spa, "bo")
+    set_hours(hotel, ["bo"], shift("10:00", "18:35"))
+    hotel.publish(1)
+    tab = bo.open_tab("/")
+    expect tab.is_visible("Monday 1 March · Spa · Shift 10:00–18:35")
+    expect tab.texts(css("h1")) == ["End of shift 18:35"]
+    expect news(tab) == "15 min after sunset. Starts in 5 h 35 min."
+    expect tab.texts(css(".coming small"))
+      == ["Sunset 18:20", "Shift 10:00–18:35", "Sunset 18:21", "Sunset 18:22"]
+    expect tab.texts(css(".coming time")) == ["End of shift, 18:35"]
+
+    come_back_after(tab, 5h + 35m)
+    expect news(tab).ends_with("Your shift is over.")
+    come_back_after(tab, 6h)
+    expect tab.is_visible("You've waited 15 min so far")
+  })
+}
+
+test "someone who isn't on duty is told why they have no break" with scenarios, test_tabs {
+  play(() => {
+    hotel = open_hotel()
+    ann = staff_at(hotel.spa, "ann")
+    (hours, why) = each(
+      (Hours.off, "You're off today, so you have no break."),
+      (shift("18:21", "02:00"), "Your shift doesn't cover sunset, so you have no break today."),
+    )
+    set_hours(hotel, ["ann"], hours)
+    tab = ann.open_tab("/")
+    tab.click("At iftar, Today")
+    expect news(tab) == why and tab.texts(css(".coming [aria-pressed=true]"))[0] == "At iftar"
+
+    hotel.publish(1)
+    expect becomes_true(5s, () => tab.count(css(".coming li:first-child button")) == 0)
+    expect news(tab) == why
+    expect tab.texts(css(".coming .badge")) == ["No break: not on duty at sunset"]
+  })
+}
+
+test "once someone's shift has ended, they aren't offered a late request"
+    with scenarios, test_tabs {
+  play(() => {
+    hotel = open_hotel()
+    ann = staff_at(hotel.spa, "ann")
+    set_hours(hotel, ["ann"], shift("10:00", "18:30"))
+    hotel.publish(1)
+    wait(5h + 29m)
+    tab = ann.open_tab("/")
+    expect tab.is_visible("Ask late for iftar, Today")
+    come_back_after(tab, 1m)
+    expect news(tab) == "Your shift has ended, so it's too late to ask for a break."
+    expect tab.count(css(".coming li:first-child button")) == 0
   })
 }

@@ -280,3 +280,26 @@ test "a draft follows new requests, and says when it's too late for it" with sce
     expect not tab.is_visible("Publish sheet") and not tab.is_visible("Edit day")
   })
 }
+
+test "the sheet shows End of shift, and keeps those who aren't on duty out of print"
+    with scenarios, test_tabs {
+  play(() => {
+    hotel = spa_of_six()
+    set_hours(hotel, ["ann"], :off)
+    set_hours(hotel, ["bo"], shift("09:00", "18:20"))
+    set_hours(hotel, ["di"], shift("10:00", "18:35"))
+    tab = hotel.planner.open_tab("/days/2027-03-01")
+    for step in ["Publish sheet", "Publish"] { tab.click(step) }
+    expect tab.texts(css(".wave time")) == ["18:20", "18:35"]
+    expect tab.texts(css(".wave h3 small")) == ["Sunset", "End of shift"]
+    expect tab.texts(css(".place b")) == ["cy", "di"]
+    expect tab.texts(css(".stats dd")) == ["18:20", "20 min", "1 of 2", "15 min", "18:40"]
+    expect tab.texts(css(".screen-only.off-duty li")) == ["ann Off", "bo 09:00–18:20"]
+    expect tab.count(css(".screen-only .place, .screen-only .wave")) == 0
+
+    tab.click("Change the break of di")
+    expect tab.is_disabled("Swap with")
+    for step in ["Take off the sheet…", "Take off"] { tab.click(step) }
+    expect tab.texts(css(".place b")) == ["cy"]
+  })
+}

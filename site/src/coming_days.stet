@@ -1,13 +1,13 @@
 // The days that someone can still ask about.
-import time
 import widgets/dialog
+import ../../share/hotel_clock { LocalTime }
 import ../../src/my_breaks { MyDay }
 import ../../src/requests
 import ../../src/rota { Choice }
 import ./choice_buttons { ChoiceButtons }
 import ./wording
 
-pub view ComingDays(days: List<MyDay>, today: time.Date) {
+pub view ComingDays(days: List<MyDay>, now: LocalTime) {
   live open_count = days.count(day => not day.is_published and day.choice is none)
 
   <section class="wide">
@@ -27,13 +27,19 @@ pub view ComingDays(days: List<MyDay>, today: time.Date) {
     }
     <ul class="list coming">
       for day in days {
-        <ComingDay day={day} name={wording.day_name(day.date, today)}/>
+        <ComingDay
+          day={day}
+          name={wording.day_name(day.date, now.date)}
+          minute={now.minutes_into(day.date)}
+        />
       }
     </ul>
   </section>
 }
 
-view ComingDay(day: MyDay, name: Str) {
+view ComingDay(day: MyDay, name: Str, minute: Int) {
+  live is_on_duty = day.hours.is_on_duty(day.evening)
+
   fn ask_late(choice: Choice) {
     detail =
       "You'll get a free place, and nobody is moved for you. Only a planner can then change it."
@@ -47,7 +53,14 @@ view ComingDay(day: MyDay, name: Str) {
   }
 
   <li>
-    <div><b>{name}</b><small>"Sunset {wording.sunset(day.evening)}"</small></div>
+    <div>
+      <b>{name}</b>
+      <small>"Sunset {wording.sunset(day.evening)}"</small>
+      if wording.hours(day.hours) is some(hours) { <small>{hours}</small> }
+    </div>
+    if day.given is none and not @is_on_duty {
+      <span class="badge">"No break: not on duty at sunset"</span>
+    }
     if day.given is some(given) {
       if given.moved_from is none {
         <span class="badge success">"Published"</span>
@@ -55,21 +68,25 @@ view ComingDay(day: MyDay, name: Str) {
         <span class="badge warning">"Moved"</span>
       }
       <time>{wording.span(day.evening, given.turn)}</time>
-    } else if day.is_closed {
-      <span class="badge">"See a planner"</span>
-    } else if day.is_published {
-      <button aria-label="Ask late for iftar, {name}" on.click={await ask_late(:iftar)}>
-        "Ask late for iftar"
-      </button>
-      <button class="ghost" aria-label="Go last, {name}" on.click={await ask_late(:later)}>
-        "Go last"
-      </button>
-    } else {
+    } else if not day.is_published {
       <ChoiceButtons
         about={name}
         chosen={day.choice}
         on.choose={await Server.requests.ask(day.date, value)}
       />
+    } else if @is_on_duty {
+      if day.hours.has_ended(minute) {
+        <span class="badge">"Shift has ended"</span>
+      } else if day.is_closed {
+        <span class="badge">"See a planner"</span>
+      } else {
+        <button aria-label="Ask late for iftar, {name}" on.click={await ask_late(:iftar)}>
+          "Ask late for iftar"
+        </button>
+        <button class="ghost" aria-label="Go last, {name}" on.click={await ask_late(:later)}>
+          "Go last"
+        </button>
+      }
     }
   </li>
 }

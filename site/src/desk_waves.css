@@ -24,6 +24,11 @@
 .sky-2 { background: #a8456c; color: white }
 .sky-3 { background: #5b3585; color: white }
 .sky-4 { background: #2b2559; color: white }
+.shift-end { background: var(--muted) }
+
+.off-duty h3 { margin: 0; color: var(--muted-foreground); font: 600 .85rem var(--font-sans) }
+.off-duty ul { display: flex; flex-wrap: wrap; gap: .15rem 1.25rem; margin: .25rem 0 0; padding: 0; list-style: none }
+.off-duty small { color: var(--muted-foreground) }
 
 .place, .free { padding: .5rem .75rem }
 .place { display: flex; align-items: center; justify-content: space-between; padding-inline-end: .25rem; overflow-wrap: anywhere }

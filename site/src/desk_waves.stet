@@ -7,6 +7,8 @@ import ./requests_dialog { RequestsDialog }
 
 pub view DeskWaves(desk: DeskSheet, page: SheetPage) {
   live waves = desk.places.filter_map(place => place.turn.as_wave())
+  live shift_ends =
+    desk.places.filter_map(place => if place.turn is :end_of_shift(end) { some(end) } else { none })
 
   <section class="desk" aria-label={desk.name}>
     <header>
@@ -16,14 +18,33 @@ pub view DeskWaves(desk: DeskSheet, page: SheetPage) {
       </hgroup>
       if page.sheet.date >= page.now.date { <DeskButtons desk={desk} sheet={page.sheet}/> }
     </header>
-    if (@waves.min(), @waves.max()) is (some(first), some(last)) {
-      <ol class="waves">
-        for wave in first..=last { <WaveCard wave={wave} desk={desk} page={page}/> }
-      </ol>
-    } else {
-      <p class="muted">"Nobody here has asked for a break."</p>
-    }
+    <div class="stack">
+      if not desk.places.is_empty() {
+        <ol class="waves">
+          if (@waves.min(), @waves.max()) is (some(first), some(last)) {
+            for wave in first..=last { <WaveCard wave={wave} desk={desk} page={page}/> }
+          }
+          for end in Set.of(@shift_ends.sorted()) { <EndCard end={end} desk={desk} page={page}/> }
+        </ol>
+      } else if desk.off_duty.is_empty() {
+        <p class="muted">"Nobody here has asked for a break."</p>
+      } else {
+        <p class="muted">"Nobody here has a break."</p>
+      }
+      if not desk.off_duty.is_empty() { <OffDuty desk={desk}/> }
+    </div>
   </section>
+}
+
+view OffDuty(desk: DeskSheet) {
+  <div class="off-duty screen-only">
+    <h3>"Asked, but not on duty at sunset"</h3>
+    <ul>
+      for absentee in desk.off_duty.sorted_by(it => it.name[..]) {
+        <li>"{absentee.name} " <small>{absentee.shift_span else "Off"}</small></li>
+      }
+    </ul>
+  </div>
 }
 
 view DeskButtons(desk: DeskSheet, sheet: Sheet) {
@@ -62,18 +83,32 @@ view WaveCard(wave: Wave, desk: DeskSheet, page: SheetPage) {
       </small>
     </h3>
     <ul>
-      for place in @places {
-        <li class="place">
-          <PlaceText place={place}/>
-          if page.sheet.is_published and page.sheet.date >= page.now.date {
-            <BreakMenu place={place} desk={desk} page={page}/>
-          }
-        </li>
-      }
+      for place in @places { <PlaceRow place={place} desk={desk} page={page}/> }
       if @places.size < desk.limit {
         <li class="free">{(desk.limit - @places.size).with_noun("free place", "free places")}</li>
       }
     </ul>
+  </li>
+}
+
+// Those whose shifts end in this minute, before their turn would come.
+view EndCard(end: Size, desk: DeskSheet, page: SheetPage) {
+  <li class="wave">
+    <h3 class="shift-end"><time>{clock(end)}</time><small>"End of shift"</small></h3>
+    <ul>
+      for place in desk.places if place.turn == :end_of_shift(end) {
+        <PlaceRow place={place} desk={desk} page={page}/>
+      }
+    </ul>
+  </li>
+}
+
+view PlaceRow(place: Place, desk: DeskSheet, page: SheetPage) {
+  <li class="place">
+    <PlaceText place={place}/>
+    if page.sheet.is_published and page.sheet.date >= page.now.date {
+      <BreakMenu place={place} desk={desk} page={page}/>
+    }
   </li>
 }
 

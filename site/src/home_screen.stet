@@ -19,7 +19,7 @@ view HomeScreen() at "/" in Shell {
       <Tonight day={day} minute={mine.now.minute} desk_name={mine.desk_name}/>
     }
     <div class="columns">
-      <ComingDays days={mine.days.filter(day => day.date >= today)} today={today}/>
+      <ComingDays days={mine.days.filter(day => day.date >= today)} now={mine.now}/>
       <EarlierDays days={mine.days.filter(day => day.date < today)}/>
     </div>
   } else if @me.is_planner {

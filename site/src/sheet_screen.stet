@@ -4,7 +4,7 @@ import icons { Icon }
 import time
 import widgets/dialog
 import widgets/toasts
-import ../../share/evening { clock }
+import ../../share/evening { clock, midnight }
 import ../../src/sheets { Sheet, SheetPage }
 import ./day_menu { DayMenu }
 import ./desk_waves { DeskWaves }
@@ -99,8 +99,10 @@ view Figures(sheet: Sheet) {
       <dt>"Leave at sunset"</dt>
       <dd>"{@places.count(place => place.turn == :wave(0))} of {@places.size}"</dd>
     </div>
+    if @places.map(place => @evening.wait_until(place.turn)).max() is some(minutes) {
+      <div><dt>"Longest wait"</dt><dd>"{minutes} min"</dd></div>
+    }
     if last_wave(sheet) is some(wave) {
-      <div><dt>"Longest wait"</dt><dd>"{@evening.wait_for(wave)} min"</dd></div>
       <div><dt>"All back by"</dt><dd>{clock(@evening.end_of(wave))}</dd></div>
     }
   </dl>
@@ -109,7 +111,9 @@ view Figures(sheet: Sheet) {
 view DraftWarnings(page: SheetPage) {
   live evening = page.sheet.evening
 
-  if (last_wave(page.sheet) else 0) >= @evening.wave_count() {
+  if page.sheet.desks.any(
+    desk => desk.places.any(place => @evening.over_at(place.turn) > midnight)
+  ) {
     <p class="alert danger">"These waves run past midnight, so they can't be published."</p>
   }
   if @evening.next_wave(page.now.minutes_into(page.sheet.date)) > 0 {

@@ -2,6 +2,7 @@
 import locale
 import time
 import ../../share/evening { clock, Evening, Turn }
+import ../../share/hours { Hours }
 import ../../src/rota { Choice }
 
 // As in "Mon 1 Mar".
@@ -33,6 +34,14 @@ pub fn span(evening: Evening, turn: Turn) -> Text {
   match turn {
     :wave(wave) => "{clock(evening.start_of(wave))}–{clock(evening.end_of(wave))}"
     :end_of_shift(minute) => "End of shift, {clock(minute)}"
+  }
+}
+
+pub fn hours(shown: Hours) -> Text? {
+  match shown {
+    :unset => none
+    :off => "Off"
+    :shift(shift) => "Shift {shift.span()}"
   }
 }
 
