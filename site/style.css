@@ -16,6 +16,7 @@
 .desk-choice { min-width: 11rem }
 .timetable { min-height: 8rem; max-height: 14rem }
 dialog { text-align: start; white-space: normal }
+dialog.confirm p { max-height: 50dvh; overflow-y: auto; white-space: pre-line }
 dialog.roomy { width: 40rem }
 .short-form { max-width: 28rem }
 @media print { .screen-only, .shell > header { display: none !important } }

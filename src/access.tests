@@ -7,7 +7,7 @@ import ./account { joined, signed_in }
 import ./changes { Slot }
 import ./day_settings
 import ./days
-import ./helpers { add_desk, fasting_at, march, open_hotel, staff_at }
+import ./helpers { add_desk, fasting_at, march, open_hotel }
 import ./main { play }
 import ./people { invited }
 import ./requests
@@ -96,15 +96,18 @@ fn guess_as_planner(outsider: TestClient, guess: Sheet, person_id: Str) {
   _ = outsider.post_call(Server.changes.move(slot, 0))
   _ = outsider.post_call(Server.changes.swap(slot, slot))
   _ = outsider.post_call(Server.changes.remove(slot))
-  marking_off = RosterChange {
+  _ = outsider.post_call(Server.roster.preview(marking_off(person_id)))
+  _ = outsider.post_call(Server.roster.set(marking_off(person_id)))
+}
+
+fn marking_off(person_id: Str) -> RosterChange {
+  RosterChange {
     person_ids: [person_id],
-    first_date: date,
-    last_date: date,
+    first_date: march(1),
+    last_date: march(1),
     weekdays: [1],
     hours: :off,
   }
-
-  _ = outsider.post_call(Server.roster.set(marking_off))
 }
 
 const only_for_planners = """
@@ -129,7 +132,9 @@ fn play_in_hotel(scene: fn()) {
 // prints a line to add here, and a release waits for that.
 fn set_up_users(name: Str) -> Customer {
   (signed_out, admin) = (joined("old-{name}"), signed_in("admin"))
-  user = staff_at(add_desk(admin, "Desk of {name}", 1), name)
+  (user, user_id) = invited(name, desk_id: add_desk(admin, "Desk of {name}", 1))
+  _ = admin.send(Server.roster.preview(marking_off(user_id)))
+  _ = admin.send(Server.roster.set(marking_off(user_id)))
   user.send(Server.requests.ask(march(1), :iftar))
   expect signed_out.post("/_calls/sign_out", "").status() == 204
   ((planner, _), (leaver, leaver_id)) =

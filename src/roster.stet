@@ -8,6 +8,7 @@ import ../share/hours { Hours }
 import ./access
 import ./account
 import ./days
+import ./fitting { Effect, Preview }
 import ./roles { Planner }
 import ./state { State }
 
@@ -41,17 +42,40 @@ pub data RosterChange {
   hours: Hours,
 }
 
-// Returns how many days it was for.
 // allow(mass-assignment): A planner sets both ends of a shift, and it has nothing else.
-export mutation set(planner: Planner, edit db: State, now: Now, change: RosterChange) -> Size {
+export query preview(planner: Planner, db: State, now: Now, change: RosterChange) -> Preview {
+  var trial = copy db
+
+  // allow(lost-edit): This is a dry run.
+  Preview(apply(edit trial, planner, now, change))
+}
+
+// `confirmed` is the preview's digest. Returns how many days the change was for.
+// allow(mass-assignment): As above.
+export mutation set(
+  planner: Planner,
+  edit db: State,
+  now: Now,
+  change: RosterChange,
+  confirmed: Text = "",
+) -> Size {
+  fitting.check_confirmed(apply(edit db, planner, now, change), confirmed)
+  chosen_dates(db, now, change).size
+}
+
+fn apply(edit db: State, planner: Planner, now: Moment, change: RosterChange) -> List<Effect> {
   if change.person_ids.is_empty() { fail calls.invalid("Choose at least one person.") }
   if not change.person_ids.all(id => db.names.has(id)) {
     fail calls.not_found("One of those people isn't at this hotel.")
   }
 
-  dates = chosen_dates(db, now, change)
-  for date in dates { put_hours(edit db, date, change.person_ids, change.hours) }
-  dates.size
+  // The days are taken in order, since each one's minutes decide the turns on those after it.
+  var effects = List<Effect>()
+  for date in chosen_dates(db, now, change) {
+    effects.append(set_on_day(edit db, planner, now, date, change))
+  }
+
+  effects
 }
 
 fn chosen_dates(db: State, now: Moment, change: RosterChange) -> List<time.Date> {
@@ -65,6 +89,18 @@ fn chosen_dates(db: State, now: Moment, change: RosterChange) -> List<time.Date>
   }
 
   run.filter(date => weekdays.has(date.weekday()))
+}
+
+fn set_on_day(
+  edit db: State,
+  planner: Planner,
+  now: Moment,
+  date: time.Date,
+  change: RosterChange,
+) -> List<Effect> {
+  day = days.open_day(db, now, date)
+  put_hours(edit db, date, change.person_ids, change.hours)
+  fitting.refit(edit db, planner, date, day.evening, db.zone.local(now).minutes_into(date))
 }
 
 fn put_hours(edit db: State, date: time.Date, person_ids: [Text], hours: Hours) {

@@ -22,7 +22,7 @@ pub fn change_for(
   }
 }
 
-// Sets these people's hours for 1 March.
+// Sets these people's hours for 1 March, which has to leave every published break as it is.
 pub fn set_hours(hotel: Hotel, names: [Str], hours: Hours) {
   _ = hotel.planner.send(Server.roster.set(change_for(hotel, names, hours)))
 }

@@ -83,7 +83,7 @@ spec fn deserves_earlier(a: Candidate, b: Candidate) -> Bool {
   a.asked_at < b.asked_at
 }
 
-fn in_turn(candidates: [Candidate]) -> List<Candidate> {
+pub fn in_turn(candidates: [Candidate]) -> List<Candidate> {
   // Nobody is left out, and nobody is behind someone who deserves it less.
   claim is_permutation(result, candidates)
   claim every j in 0..result.size {
@@ -255,7 +255,7 @@ pub fn Rota.with_moves(self, moves: Map<Text, Turn>) -> Rota? {
   with_limit(moved, @limit, @has_usual_limit)
 }
 
-fn Break.moved_to(self, turn: Turn) -> Break {
+pub fn Break.moved_to(self, turn: Turn) -> Break {
   if turn == @turn { self } else { Break { ..self, turn, moved_from: @turn } }
 }
 

@@ -235,7 +235,7 @@ spec fn are_all_asking(db: State, date: time.Date, asking: Map<Text, Candidate>)
   }
 }
 
-fn candidates(db: State, planner: Planner, date: time.Date) -> Map<Text, Candidate> {
+pub fn candidates(db: State, planner: Planner, date: time.Date) -> Map<Text, Candidate> {
   claim succeeds and are_all_asking(db, date, result)
 
   histories = waiting.histories_before(db, planner, date)

@@ -5,6 +5,7 @@ import widgets/combobox { MultiSelect, Option }
 import widgets/toasts
 import ../../src/people
 import ../../src/roster { RosterChange }
+import ./effects { confirm_effects }
 import ./form_dialog { FormButtons, FormDialog }
 import ./layout { Field }
 
@@ -23,7 +24,10 @@ pub view RosterDialog(ticked: List<Option>, first_date: time.Date, on.save, on.c
   })
 
   fn save(change: RosterChange) {
-    day_count = await Server.roster.set(change)
+    preview = await Server.roster.preview(change)
+    if not await confirm_effects(preview) { return }
+
+    day_count = await Server.roster.set(change, preview.digest)
     if day_count == 0 {
       toasts.show("None of those days has a sunset, so nothing has changed.")
     } else {

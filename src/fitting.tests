@@ -1,0 +1,221 @@
+import tasks
+import test_tabs { css }
+import server/scenarios { wait }
+import ../share/evening { clock }
+import ../share/hours { shift }
+import ./changes { slot }
+import ./desk_requests
+import ./helpers { Hotel, march, refusal, spa_of_six, wait_until }
+import ./main { play }
+import ./people
+import ./roster { change_for, set_hours }
+import ./sheets { off_duty, sheet_with_end_of_shift }
+
+// As in "ann off, bo ends 18:30, cy 18:40".
+pub fn told(preview: Preview) -> Text {
+  lines = preview.effects.map(effect => match effect.outcome {
+    :comes_off => "{effect.name} off"
+    :end_of_shift(minute) => "{effect.name} ends {clock(minute)}"
+    :placed_at(minute) => "{effect.name} {clock(minute)}"
+  })
+
+  lines.sorted().join(", ")
+}
+
+// Changes these people's hours from 1 March on, and returns what the planner confirmed.
+fn change_hours(hotel: Hotel, names: [Str], hours: Hours, last_day: Int = 1) -> Text {
+  change = change_for(hotel, names, hours, last_day: last_day)
+  preview = hotel.planner.send(Server.roster.preview(change))
+  _ = hotel.planner.send(Server.roster.set(change, preview.digest))
+  told(preview)
+}
+
+fn ask_for(hotel: Hotel, name: Str, choice: rota.Choice = :iftar) {
+  hotel.planner.send(Server.desk_requests.ask(march(1), hotel.id_of(name), choice))
+}
+
+// ## A change of shift
+
+test "someone who is marked off comes off the sheet, and isn't put back" with scenarios {
+  play(() => {
+    hotel = sheet_with_end_of_shift()
+    expect change_hours(hotel, ["ann"], :off) == "ann off"
+    expect hotel.times(1) == "bo 18:40, di 19:00, cy ends 19:00" and off_duty(hotel) == ["ann"]
+
+    planner = hotel.planner
+    expect planner.send(Server.changes.swap(slot(hotel, "cy"), slot(hotel, "bo"))) fails _
+    planner.send(Server.changes.move(slot(hotel, "cy"), 0))
+    expect refusal(planner, Server.changes.swap(slot(hotel, "cy"), slot(hotel, "di")))
+      .starts_with("cy isn't at work")
+
+    expect change_hours(hotel, ["ann"], :unset) == ""
+    expect hotel.times(1) == "cy 18:20, bo 18:40, di 19:00"
+    ask_for(hotel, "ann")
+    expect hotel.times(1) == "cy 18:20, bo 18:40, di 19:00, ann 19:20"
+  })
+}
+
+test "during the evening, a wave that has left stays and the rest follow their shifts"
+    with scenarios {
+  play(() => {
+    hotel = sheet_with_end_of_shift()
+    wait_until("18:25")
+    expect change_hours(hotel, ["ann", "bo"], :off) == "bo off"
+    expect hotel.times(1) == "ann 18:20, di 19:00, cy ends 19:00" and off_duty(hotel) == ["bo"]
+    expect change_hours(hotel, ["cy"], shift("10:00", "23:00")) == "cy 18:40"
+    expect change_hours(hotel, ["di"], shift("10:00", "18:50")) == "di ends 18:50"
+    expect hotel.times(1) == "ann 18:20, cy 18:40, di ends 18:50"
+    expect ["ann", "bo", "cy", "di"].map(name => hotel.place(2, name).waited) == [0, 0, 20, 30]
+  })
+}
+
+test "a wave has left once its minute is over" with scenarios {
+  play(() => {
+    hotel = sheet_with_end_of_shift()
+    (changed_at, expected) = each(("18:40", "bo off"), ("18:41", ""))
+    wait_until(changed_at)
+    expect change_hours(hotel, ["bo"], :off) == expected
+  })
+}
+
+test "someone who kept a wave that had left isn't given another unless they're on duty"
+    with scenarios {
+  play(() => {
+    hotel = sheet_with_end_of_shift()
+    wait_until("18:25")
+    set_hours(hotel, ["ann"], shift("19:00", "23:00"))
+    moving = Server.changes.move(slot(hotel, "ann"), 3)
+    expect refusal(hotel.planner, moving).starts_with("ann isn't on duty at sunset")
+    wait_until("19:21")  // It's now only a record of what happened.
+    hotel.planner.send(moving)
+  })
+}
+
+test "End of shift is only placed afresh when that end changes" with scenarios {
+  play(() => {
+    hotel = sheet_with_end_of_shift()
+    expect change_hours(hotel, ["ann"], :off) == "ann off"
+    expect change_hours(hotel, ["cy"], shift("11:00", "19:00")) == ""
+    (hours, expected) = each(
+      (shift("10:00", "18:59"), "cy 18:20"),
+      (Hours.unset, "cy 18:20"),
+      (shift("18:21", "19:00"), "cy off"),
+    )
+    expect change_hours(hotel, ["cy"], hours) == expected
+  })
+}
+
+test "several are placed afresh in the usual order, each with their own choice" with scenarios {
+  play(() => {
+    hotel = spa_of_six()
+    ask_for(hotel, "bo", :later)
+    set_hours(hotel, ["bo", "cy", "di"], shift("10:00", "18:30"))
+    hotel.publish(1)
+    set_hours(hotel, ["ed"], shift("10:00", "18:30"))
+    ask_for(hotel, "ed")
+    ask_for(hotel, "fay")
+    hotel.planner.send(Server.changes.move(slot(hotel, "fay"), 5))
+    expect change_hours(hotel, ["ed", "di", "cy", "bo"], :unset)
+      == "bo 20:20, cy 18:40, di 19:00, ed 19:20"
+  })
+}
+
+test "a shift that's corrected after it has ended keeps the minutes that were waited"
+    with scenarios {
+  play(() => {
+    hotel = sheet_with_end_of_shift()
+    wait_until("19:30")
+    expect change_hours(hotel, ["cy"], shift("10:00", "19:15")) == "cy ends 19:15"
+    expect hotel.place(2, "cy").waited == 55
+  })
+}
+
+test "someone is placed afresh at the desk that they now work at, or else comes off"
+    with scenarios {
+  play(() => {
+    hotel = sheet_with_end_of_shift()
+    wait_until("19:00")
+    has_desk = each(true, false)
+    desk_id = if has_desk { some(copy hotel.kitchen) } else { none }
+    hotel.planner.send(Server.people.set_desk(hotel.id_of("cy"), desk_id))
+    expect change_hours(hotel, ["cy"], :unset) == if has_desk { "cy 19:00" } else { "cy off" }
+    expect hotel.sheet(1).desks[0].places.map(place => place.name) == ["ann", "bo", "di"]
+  })
+}
+
+test "with no place before midnight, they come off and keep their request" with scenarios {
+  play(() => {
+    hotel = sheet_with_end_of_shift()
+    wait_until("23:41")
+    expect change_hours(hotel, ["cy"], shift("10:00", "02:00")) == "cy off"
+    expect hotel.place(2, "cy").waited == 0
+    set_hours(hotel, ["cy"], :off)
+    expect off_duty(hotel) == ["cy"]
+  })
+}
+
+test "one change reaches every published day in its run" with scenarios {
+  play(() => {
+    hotel = sheet_with_end_of_shift()
+    hotel.publish(2)
+    expect change_hours(hotel, ["di"], shift("10:00", "18:30"), last_day: 3)
+      == "di ends 18:30, di ends 18:30"
+    expect hotel.times(2) == "cy 18:21, bo 19:01, ann 19:21, di ends 18:30"
+  })
+}
+
+// ## Confirming
+
+test "a change is only saved if it does just what was confirmed" with scenarios {
+  play(() => {
+    hotel = sheet_with_end_of_shift()
+    (planner, change) = (hotel.planner, change_for(hotel, ["cy"], :unset))
+    preview = planner.send(Server.roster.preview(change))
+    expect told(preview) == "cy 19:20"
+    expect refusal(planner, Server.roster.set(change)).contains("than those you confirmed")
+
+    ask_for(hotel, "ed")
+    expect refusal(planner, Server.roster.set(change, preview.digest))
+      .contains("than those you confirmed")
+    expect hotel.times(1) == "ann 18:20, bo 18:40, di 19:00, ed 19:20, cy ends 19:00"
+    expect change_hours(hotel, ["cy"], :unset) == "cy 19:40"
+  })
+}
+
+test "a change of shift that races with a late request never leaves a break outside it"
+    with scenarios {
+  play(() => {
+    hotel = sheet_with_end_of_shift()
+    racing = [
+      hotel.planner.new_call(Server.roster.set(change_for(hotel, ["ed"], shift("10:00", "19:10")))),
+      hotel.planner.new_call(Server.desk_requests.ask(march(1), hotel.id_of("ed"), :iftar)),
+    ]
+
+    simulate(only: [], () => { _ = tasks.map_index(2, i => racing[i].send()) })
+    rows = hotel.planner.send(Server.roster.of_desk(hotel.spa)).rows
+    has_shift = rows.any(row => row.name == "ed" and row.hours[0] is :shift(_))
+    expect hotel.times(1).contains(if has_shift { "ed ends 19:10" } else { "ed 19:20" })
+  })
+}
+
+test "the planner is shown who a change of shift affects, and can go back"
+    with scenarios, test_tabs {
+  set_time_limit(120s)
+  play(() => {
+    hotel = sheet_with_end_of_shift()
+    hotel.planner.send(Server.changes.remove(slot(hotel, "ann")))
+    tab = hotel.planner.open_tab("/roster")
+    for step in ["Select bo", "Select cy", "Set shifts"] { tab.click(step) }
+    tab.type("Starts", "10:00")
+    tab.type("Ends", "18:30")
+    tab.click("Save")
+    expect tab.is_visible("Change 2 published breaks?")
+    expect tab.has_text(css("dialog.confirm"), "Mon 1 Mar: bo goes to End of shift, 18:30.")
+    expect tab.has_text(css("dialog.confirm"), "Mon 1 Mar: cy is placed afresh, at 18:20.")
+    tab.click("Go back")
+    expect hotel.times(1) == "bo 18:40, di 19:00, cy ends 19:00"
+
+    for step in ["Save", "Confirm"] { tab.click(step) }
+    expect hotel.times(1) == "cy 18:20, di 19:00, bo ends 18:30"
+  })
+}
