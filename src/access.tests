@@ -1,8 +1,9 @@
 import calls { Edit, Seen }
+import time
 import server/access_test { Customer }
 import server/scenarios { TestClient, anonymous }
 import server/two_worlds
-import ../share/hours { shift }
+import ../share/hours { Hours, shift }
 import ./account { joined, signed_in }
 import ./changes { Slot }
 import ./day_settings
@@ -13,6 +14,7 @@ import ./people { invited }
 import ./requests
 import ./roster { change_for, RosterChange }
 import ./sheets { Sheet }
+import ./desks
 
 // This fails if a user can see or change what's another's, or use what's only for planners. It
 // finds each export by itself.
@@ -90,6 +92,7 @@ fn guess_as_planner(outsider: TestClient, guess: Sheet, person_id: Str) {
   Sheet { date, evening, .. } = guess
   slot = Seen.of(Slot { date, evening, person_id, turn: :wave(0) })
   _ = outsider.post_call(Server.days.add(date, "18:20", 20))
+  _ = outsider.post_call(Server.day_settings.preview_evening(date, evening))
   _ = outsider.post_call(Server.day_settings.set_evening(date, Edit.of(evening, evening)))
   _ = outsider.post_call(Server.day_settings.take_back(Seen.of(guess)))
   _ = outsider.post_call(Server.sheets.publish(Seen.of(guess)))
@@ -123,7 +126,13 @@ const only_for_admins = """
 
 fn play_in_hotel(scene: fn()) {
   play(() => {
-    _ = open_hotel()
+    // Both users' desks are there from the start, so that they publish sheets of the same shape.
+    hotel = open_hotel()
+    for name in access_test.names {
+      desk_id = add_desk(hotel.planner, "Desk of {name}", 1)
+      _ = hotel.planner.send(Server.people.add_without_account("Colleague", desk_id))
+    }
+
     scene()
   })
 }
@@ -132,13 +141,18 @@ fn play_in_hotel(scene: fn()) {
 // prints a line to add here, and a release waits for that.
 fn set_up_users(name: Str) -> Customer {
   (signed_out, admin) = (joined("old-{name}"), signed_in("admin"))
-  (user, user_id) = invited(name, desk_id: add_desk(admin, "Desk of {name}", 1))
-  _ = admin.send(Server.roster.preview(marking_off(user_id)))
-  _ = admin.send(Server.roster.set(marking_off(user_id)))
+  desk = admin.send(Server.desks.list()).first_where(it => it.details.name == "Desk of {name}")
+  (user, user_id) = invited(name, desk_id: desk?.id)
+  for hours in [Hours.off, :unset, shift("10:00", "23:00")] {
+    change = RosterChange { ..marking_off(user_id), hours }
+    _ = admin.send(Server.roster.set(change, admin.send(Server.roster.preview(change)).digest))
+  }
+
   user.send(Server.requests.ask(march(1), :iftar))
   expect signed_out.post("/_calls/sign_out", "").status() == 204
   ((planner, _), (leaver, leaver_id)) =
     (invited("planner-{name}", :planner), invited("left-{name}", :planner))
+  change_own_sheet(admin, user, user_id, march(if name == access_test.names[0] { 2 } else { 3 }))
   Customer {
     people: [user],
     staff: [copy admin, copy planner],  // They may see every user's data.
@@ -146,4 +160,14 @@ fn set_up_users(name: Str) -> Customer {
     refused: [(signed_out, "/_calls/account/me"), (planner, only_for_admins)],
     leavers: [(leaver, admin.new_call(Server.people.set_disabled(leaver_id, true)))],
   }
+}
+
+// The test's own search doesn't get as far as these calls.
+fn change_own_sheet(planner: TestClient, user: TestClient, person_id: Str, date: time.Date) {
+  sheet = planner.send(Server.sheets.page(date)).sheet
+  planner.send(Server.sheets.publish(Seen.of(sheet)))
+  user.send(Server.requests.ask(date, :iftar))
+  slot = Slot { date, evening: sheet.evening, person_id, turn: :wave(0) }
+  planner.send(Server.changes.move(Seen.of(slot), 1))
+  planner.send(Server.changes.remove(Seen.of(Slot { ..slot, turn: :wave(1) })))
 }

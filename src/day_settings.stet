@@ -6,41 +6,62 @@ import ../share/evening { Evening }
 import ./access
 import ./corrections
 import ./days
+import ./fitting { Effect, Preview }
 import ./roles { Planner }
 import ./rota { Limit, Rota }
 import ./sheets
 import ./sheets { Sheet }
 import ./state { Day, State }
 
-// Everyone on a published sheet keeps their wave, so their times move with the sunset.
+export query preview_evening(
+  planner: Planner,
+  db: State,
+  now: Now,
+  date: time.Date,
+  evening: Evening,
+) -> Preview {
+  var trial = copy db
+
+  // allow(lost-edit): This is a dry run.
+  Preview(apply_evening(edit trial, planner, now, date, evening))
+}
+
+// Everyone on a published sheet keeps their wave if their shift allows, so their times move with
+// the sunset. `confirmed` is the preview's digest.
 export mutation set_evening(
   planner: Planner,
   edit db: State,
   now: Now,
   date: time.Date,
   change: Edit<Evening>,
+  confirmed: Text = "",
 ) -> Evening {
+  evening = change.over(days.open_day(db, now, date).evening)
+  fitting.check_confirmed(apply_evening(edit db, planner, now, date, evening), confirmed)
+  evening
+}
+
+fn apply_evening(
+  edit db: State,
+  planner: Planner,
+  now: Moment,
+  date: time.Date,
+  evening: Evening,
+) -> List<Effect> {
   claim if succeeds and (old db).is_sound() { db.has_sound_breaks() }
 
   day = days.open_day(db, now, date)
-  evening = change.over(day.evening)
-  has_begun = day.has_begun(db.zone.local(now).minutes_into(date))
-  if has_begun and evening.break_minutes != day.evening.break_minutes {
+  minute = db.zone.local(now).minutes_into(date)
+  if day.has_begun(minute) and evening.break_minutes != day.evening.break_minutes {
     fail calls.invalid("The breaks have begun, so their length can't change.")
   }
 
-  desks = access.desks(db, planner)
-  for done, (desk_id, _) in desks {
-    invariant every i in 0..done {
-      sheets.ends_by_midnight(evening, db.breaks_at(date, desks[i].0))
-    }
-
-    sheets.check_ends_by_midnight(evening, access.desk_rota(db, planner, date, desk_id))
-  }
-
-  db.days.put(date, corrections.corrected_day(db, planner, now, date, day, evening, db.zone))
+  // A correction has to wait for whoever has left, even if it takes them off the sheet.
+  before = copy db
+  effects = fitting.refit(edit db, planner, date, evening, minute)
+  db.days.put(date, corrections.corrected_day(before, planner, now, date, day, evening, db.zone))
   days.check_nobody_due_elsewhere(db, planner, now, date)
-  evening
+  effects
 }
 
 // Sets how many may leave a desk together, for this day alone.

@@ -8,6 +8,7 @@ import ../share/timetable
 import ./access
 import ./account
 import ./corrections
+import ./fitting { Effect, Preview }
 import ./roles { Planner }
 import ./state { Day, State }
 
@@ -61,18 +62,42 @@ export mutation add(
   }
 }
 
-export mutation set_zone(planner: Planner, edit db: State, now: Now, zone: Zone) {
+export query preview_zone(planner: Planner, db: State, now: Now, zone: Zone) -> Preview {
+  var trial = copy db
+
+  // allow(lost-edit): This is a dry run.
+  Preview(apply_zone(edit trial, planner, now, zone))
+}
+
+// `confirmed` is the preview's digest.
+export mutation set_zone(
+  planner: Planner,
+  edit db: State,
+  now: Now,
+  zone: Zone,
+  confirmed: Text = "",
+) {
+  fitting.check_confirmed(apply_zone(edit db, planner, now, zone), confirmed)
+}
+
+fn apply_zone(edit db: State, planner: Planner, now: Moment, zone: Zone) -> List<Effect> {
   today = db.zone.local(now).date
   if zone.local(now).date < today {
     fail calls.invalid("That would bring back a day that's over. Choose it after 01:00.")
   }
 
+  var effects = List<Effect>()
   if db.days.get(today) is some(day) {
     db.days.put(today, corrections.corrected_day(db, planner, now, today, day, day.evening, zone))
+
+    // An earlier clock can bring back a wave that had left when someone's shift was changed.
+    effects =
+      fitting.refit(edit db, planner, today, day.evening, zone.local(now).minutes_into(today))
   }
 
   db.zone = zone
   check_nobody_due_elsewhere(db, planner, now, zone.local(now).date)
+  effects
 }
 
 // A later sunset or an earlier clock can make a break that was over due again. If its owner has

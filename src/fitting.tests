@@ -1,9 +1,13 @@
+import calls { Edit }
 import tasks
 import test_tabs { css }
 import server/scenarios { wait }
-import ../share/evening { clock }
+import ../share/evening { clock, evening_at }
+import ../share/hotel_clock { Zone }
 import ../share/hours { shift }
 import ./changes { slot }
+import ./day_settings { change_evening }
+import ./days
 import ./desk_requests
 import ./helpers { Hotel, march, refusal, spa_of_six, wait_until }
 import ./main { play }
@@ -161,6 +165,90 @@ test "one change reaches every published day in its run" with scenarios {
     expect change_hours(hotel, ["di"], shift("10:00", "18:30"), last_day: 3)
       == "di ends 18:30, di ends 18:30"
     expect hotel.times(2) == "cy 18:21, bo 19:01, ann 19:21, di ends 18:30"
+  })
+}
+
+// ## A change of sunset, length or clock
+
+// Returns what the planner confirmed.
+fn correct(hotel: Hotel, sunset: Str, break_minutes: Int = 20) -> Text {
+  evening = evening_at(sunset, break_minutes)
+  preview = hotel.planner.send(Server.day_settings.preview_evening(march(1), evening))
+  change = Edit.of(hotel.sheet(1).evening, evening)
+  _ = hotel.planner.send(Server.day_settings.set_evening(march(1), change, preview.digest))
+  told(preview)
+}
+
+test "a later sunset sends people to End of shift, and then off the sheet"
+    with scenarios, test_tabs {
+  play(() => {
+    hotel = sheet_with_end_of_shift()
+    expect change_hours(hotel, ["bo"], shift("10:00", "18:45")) == ""
+    expect hotel.times(1) == "ann 18:20, bo 18:40, di 19:00, cy ends 19:00"
+    expect change_evening(hotel, "18:25", 20) fails e and e.message.contains("you confirmed")
+    expect correct(hotel, "18:25") == "bo ends 18:45"
+    expect hotel.times(1) == "ann 18:25, di 19:05, bo ends 18:45, cy ends 19:00"
+    expect ["bo", "cy"].map(name => hotel.place(2, name).waited) == [20, 35]
+
+    tab = hotel.planner.open_tab("/days/2027-03-01")
+    for step in ["Edit day", "Sunset and break length…"] { tab.click(step) }
+    tab.type("Sunset time", "18:45")
+    tab.click("Save")
+    expect tab.is_visible("Mon 1 Mar: bo comes off the sheet.")
+    tab.click("Go back")
+    expect hotel.times(1).starts_with("ann 18:25") and tab.value("Sunset time") == "18:45"
+    for step in ["Save", "Confirm"] { tab.click(step) }
+    expect hotel.times(1) == "ann 18:45, di 19:25, cy ends 19:00"
+    expect hotel.place(2, "cy").waited == 15 and off_duty(hotel) == ["bo"]
+  })
+}
+
+test "a shorter break or an earlier sunset gives nobody a place, and may take one away"
+    with scenarios {
+  play(() => {
+    hotel = sheet_with_end_of_shift()
+    set_hours(hotel, ["bo"], shift("18:15", "23:00"))
+    expect correct(hotel, "18:20", break_minutes: 5) == ""
+    expect correct(hotel, "18:14", break_minutes: 5) == "bo off"
+    expect correct(hotel, "18:20", break_minutes: 5) == ""
+    expect hotel.times(1) == "ann 18:20, di 18:30, cy ends 19:00"
+  })
+}
+
+test "a longer break can pass midnight only in a wave that it leaves empty" with scenarios {
+  play(() => {
+    hotel = sheet_with_end_of_shift()
+    expect correct(hotel, "18:20", break_minutes: 120) fails e
+      and e.message.contains("past midnight")
+    set_hours(hotel, ["di"], shift("10:00", "22:00"))
+    expect correct(hotel, "18:20", break_minutes: 120) == "di ends 22:00"
+  })
+}
+
+test "a correction waits for someone who is away, even though it takes them off" with scenarios {
+  play(() => {
+    hotel = sheet_with_end_of_shift()
+    wait_until("18:25")
+    set_hours(hotel, ["ann"], :off)
+    expect correct(hotel, "18:20") == ""
+    expect correct(hotel, "18:30") fails e and e.message.contains("can't be before 18:40")
+    expect correct(hotel, "18:40") == "ann off"
+  })
+}
+
+test "an earlier clock doesn't bring back a wave outside someone's shift"
+    with scenarios, test_tabs {
+  play(() => {
+    hotel = sheet_with_end_of_shift()
+    wait_until("18:25")
+    set_hours(hotel, ["ann"], :off)
+    expect refusal(hotel.planner, Server.days.set_zone(:arabia)).contains("you confirmed")
+
+    tab = hotel.planner.open_tab("/days")
+    for step in ["The hotel's clock", Zone.arabia.label] { tab.click(step) }
+    expect tab.is_visible("Mon 1 Mar: ann comes off the sheet.")
+    tab.click("Confirm")
+    expect hotel.times(1) == "bo 18:40, di 19:00, cy ends 19:00"
   })
 }
 

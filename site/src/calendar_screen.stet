@@ -4,6 +4,7 @@ import time
 import widgets/menus
 import ../../share/hotel_clock { Zone }
 import ../../src/days { ListedDay }
+import ./effects { confirm_effects }
 import ./layout { Shell }
 import ./new_days { NewDaysDialog }
 import ./wording
@@ -66,12 +67,17 @@ view DayTile(day: ListedDay, today: time.Date) {
 }
 
 view ZoneChoice(chosen: Zone) {
+  fn choose(zone: Zone) {
+    preview = await Server.days.preview_zone(zone)
+    if await confirm_effects(preview) { await Server.days.set_zone(zone, preview.digest) }
+  }
+
   <div class="row">
     <span class="muted">"The hotel's clock"</span>
     <menus.Select aria-label="The hotel's clock">
       view label() { {chosen.label} }
       for zone in Zone.all {
-        <menus.Option selected={zone == chosen} on.click={await Server.days.set_zone(zone)}>
+        <menus.Option selected={zone == chosen} on.click={await choose(zone)}>
           {zone.label}
         </menus.Option>
       }

@@ -1,13 +1,16 @@
 // The menu and the forms with which a planner changes a whole day.
-import calls
+import calls { Edit }
 import editing { Draft }
+import form_state
 import icons { Icon }
 import router
 import time
 import widgets/dialog
 import widgets/menus { Menu, MenuItem }
+import ../../share/evening { Evening }
 import ../../src/day_settings
 import ../../src/sheets { DeskSheet, Sheet, SheetPage }
+import ./effects { confirm_effects }
 import ./form_dialog { FormButtons, FormDialog }
 import ./layout { Field }
 
@@ -57,15 +60,16 @@ pub view DayMenu(page: SheetPage) {
 view EveningEditor(sheet: Sheet, on.close) {
   var draft = Draft.of(sheet.evening)
 
+  fn save(change: Edit<Evening>) {
+    preview = await Server.day_settings.preview_evening(sheet.date, form_state.typed(change))
+    if not await confirm_effects(preview) { return }
+
+    await Server.day_settings.set_evening(sheet.date, change, preview.digest)
+    await on.close()
+  }
+
   <FormDialog title="Sunset and break length" on.close={on.close()}>
-    <form
-      edits={edit @draft}
-      key={sheet.date}
-      on.submit={
-        await Server.day_settings.set_evening(sheet.date, form)
-        on.close()
-      }
-    >
+    <form edits={edit @draft} key={sheet.date} on.submit={await save(form)}>
       <Field label="Sunset time" type="time" value={edit @draft.sunset} required/>
       <Field
         label="Break length in minutes"
@@ -75,7 +79,7 @@ view EveningEditor(sheet: Sheet, on.close) {
       />
       if sheet.is_published {
         <p class="alert warning">
-          "This sheet is published. Everyone keeps their wave, and its time changes."
+          "This sheet is published. Everyone keeps their wave if their shift allows, and its time changes."
         </p>
       }
       <FormButtons accept="Save" on.cancel={on.close()}/>
