@@ -5,14 +5,17 @@ import calls { Edit, Seen }
 import server/scenarios { kill, start, TestClient, wait }
 import ../share/evening { clock, evening_at }
 import ../share/hotel_clock { Zone }
+import ../share/hours { Hours, shift }
 import ./changes { Slot }
 import ./day_settings { set_usual_limit }
 import ./days
 import ./desk_requests
+import ./fitting { told }
 import ./helpers { Hotel, march, open_hotel }
 import ./main { play }
 import ./people { invited }
 import ./requests
+import ./roster { RosterChange }
 import ./rota { Choice, Limit }
 import ./waiting
 
@@ -31,6 +34,26 @@ table Timing | sunset: Int  | length: Int {
   short      | 18 * 60 + 20 | 7
   long       | 18 * 60      | 120
 }
+
+table Start     | minute: Int {
+  morning       | 10 * 60
+  early_evening | 18 * 60 + 20
+  evening       | 18 * 60 + 30
+}
+
+// A shift mostly ends while the waves are leaving, at a multiple of 5 minutes after 18:00.
+type FiveMinutes = Int where 1 <= it <= 24
+type Entry = clear | off | day_shift(FiveMinutes) | night_shift(Start) | until_midnight
+
+table Entry.span(self) -> (Int, Int)? {
+  :clear              => none
+  :off                => (0, 0)
+  :day_shift(count)   => (9 * 60, 18 * 60 + 5 * count)
+  :night_shift(start) => (start.minute, 26 * 60)
+  :until_midnight     => (12 * 60, 24 * 60)
+}
+
+type People = Set<Person>
 
 // From 13:00, a long pause ends just after sunset, and a second one just after midnight.
 table Pause | minutes: Int {
@@ -51,6 +74,7 @@ type Action =
   | set_evening(DayOfMarch, Timing)
   | set_sunset(DayOfMarch, Sunset)
   | set_length(DayOfMarch, Length)
+  | set_hours(DayOfMarch, DayOfMarch, People, Entry)  // from the first day to the second
   | set_desk(Person, Desk?)
   | set_zone(Zone)
   | pause(Pause)
@@ -61,7 +85,7 @@ type Action =
 
 data Refused { words: Text = "" }  // what the refusal has to include
 data Request { person: Person, choice: Choice }
-data Break { person: Person, desk: Desk, wave: Int }
+data Break { person: Person, desk: Desk, wave: Int? }  // End of shift has no wave.
 
 data Day {
   sunset: Int,
@@ -72,6 +96,7 @@ data Day {
   published_limits: List<Int?> = [none, none],  // by desk, for those that are on the sheet
   requests: List<Request> = [],                 // in the order that they were made
   breaks: List<Break> = [],
+  shifts: List<(Int, Int)?> = [none, none, none, none],  // by person, and empty if they're off
   // when each break ends that had begun at a correction, as a `utc_minute`
   returns: List<Int> = [],
 }
@@ -89,6 +114,27 @@ fn refuse_if(condition: Bool) {
 }
 
 fn Day.start(self, wave: Int) -> Int { @sunset + wave * @length }
+
+fn Day.shift_end(self, person: Person) -> Int? { @shifts[Int(person)]?.1 }
+
+fn Day.is_at_work(self, person: Person, minute: Int) -> Bool {
+  (start, end) = @shifts[Int(person)] else return true
+  start <= minute < end
+}
+
+fn Day.leaves(self, taken: Break) -> Int {
+  if taken.wave is some(wave) { @start(wave) } else { @shift_end(taken.person) else never }
+}
+
+fn Day.ends(self, taken: Break) -> Int {
+  @leaves(taken) + if taken.wave is none { 0 } else { @length }
+}
+
+// As in "ann 18:20" or "cy ends 19:00".
+fn Day.time_of(self, person: Person) -> Text {
+  taken = @breaks.first_where(it => it.person == person) else return "{person.name} off"
+  "{person.name} {if taken.wave is none { "ends " } else { "" }}{clock(@leaves(taken))}"
+}
 
 fn Model.limit(self, day: Day, desk: Desk) -> Int {
   day.published_limits[Int(desk)] else day.own_limits[Int(desk)] else @usual_limits[Int(desk)]
@@ -111,11 +157,11 @@ fn Model.minute(self, number: Int) -> Int { @utc_minute + (@hours_ahead - (numbe
 
 fn Model.waits(self, person: Person, before: Int) -> List<Int> {
   @days[..before - 1].flat_map(
-    day => day.breaks.filter(it => it.person == person).map(it => day.start(it.wave) - day.sunset)
+    day => day.breaks.filter(it => it.person == person).map(it => day.leaves(it) - day.sunset)
   )
 }
 
-// Gives someone the first free place that hasn't left, from `first_wave` on.
+// Gives someone the first free place that hasn't left, from `first_wave` on, or End of shift.
 fn Model.place(self, edit day: Day, number: Int, person: Person, first_wave: Int) {
   desk = @desks.get(person) else return
 
@@ -123,24 +169,72 @@ fn Model.place(self, edit day: Day, number: Int, person: Person, first_wave: Int
   now = min(@minute(number), 24 * 60)
   var wave = first_wave
   while day.start(wave) < now or @free_places(day, desk, wave) == 0 { wave += 1 }
-  day.breaks.push(Break { person, desk, wave })
+  is_in_time = day.is_at_work(person, day.start(wave))
+  day.breaks.push(Break { person, desk, wave: if is_in_time { wave } else { none } })
+}
+
+fn Model.place_late(self, edit day: Day, number: Int, request: Request) {
+  desk = @desks.get(request.person) else return
+  last_wave = day.breaks.filter(it => it.desk == desk).filter_map(it => it.wave).max() else 0
+  @place(edit day, number, request.person, if request.choice is :later { last_wave } else { 0 })
+  if day.breaks.all(it => day.ends(it) <= 24 * 60) { @fix_limit(edit day, desk) }
+}
+
+fn Model.in_turn(self, number: Int) -> List<Request> {
+  @days[number - 1].requests.sorted_by(request => {
+    waits = @waits(request.person, number)
+    (request.choice is :later, -waits.sum(), waits.count(it => it == 0))
+  })
+}
+
+// Whoever isn't on duty comes off, and a wave that's too late becomes End of shift.
+fn Day.refit(edit self, is_left_alone: fn(Break) -> Bool) {
+  before = copy self
+  @breaks.retain(it => is_left_alone(it) or before.is_at_work(it.person, before.sunset))
+  for edit taken in @breaks {
+    if not is_left_alone(taken) and not before.is_at_work(taken.person, before.leaves(taken)) {
+      taken.wave = none
+    }
+  }
+}
+
+fn Model.set_hours(self, edit day: Day, number: Int, people: People, entry: Entry) {
+  before = copy day
+  for person in people { day.shifts[Int(person)] = entry.span() }
+  afresh = Person.all.filter(person => {
+    day.breaks.any(it => it.person == person and it.wave is none)
+      and day.is_at_work(person, day.sunset)
+      and day.shift_end(person) != before.shift_end(person)
+  })
+
+  day.breaks.retain(it => not afresh.has(it.person))
+  day.refit(it => it.wave is some(wave) and before.start(wave) < @minute(number))
+  for request in @in_turn(number) {
+    if afresh.has(request.person) { @place_late(edit day, number, request) }
+    if day.breaks.last() is some(last) and day.ends(last) > 24 * 60 { _ = day.breaks.pop() }
+  }
+}
+
+fn Day.set_evening(edit self, sunset: Int, length: Int) {
+  refuse_if(@has_begun and length != @length)
+  if (sunset, length) == (@sunset, @length) { return }
+  (@sunset, @length) = (sunset, length)
+  @refit(_ => false)
 }
 
 // The day as it's published, or as it would be.
 fn Model.sheet(self, number: Int) -> Day {
   var day = @days[number - 1]
   if day.is_published { return day }
-  in_turn = day.requests.sorted_by(request => {
-    waits = @waits(request.person, number)
-    (request.choice is :later, -waits.sum(), waits.count(it => it == 0))
-  })
+  for request in @in_turn(number) {
+    if day.is_at_work(request.person, day.sunset) { @place(edit day, number, request.person, 0) }
+  }
 
-  for request in in_turn { @place(edit day, number, request.person, 0) }
   day
 }
 
 fn Model.ask(self, edit day: Day, number: Int, person: Person, wish: Choice?) {
-  desk = @desks.get(person) else fail Refused {}
+  refuse_if(not @desks.has(person))
   refuse_if(day.breaks.any(it => it.person == person))
   choice = wish else return day.requests.retain(it => it.person != person)
   if day.requests.find_where(it => it.person == person) is some(at) {
@@ -150,14 +244,16 @@ fn Model.ask(self, edit day: Day, number: Int, person: Person, wish: Choice?) {
   }
 
   if day.is_published {
-    last_wave = day.breaks.filter(it => it.desk == desk).map(it => it.wave).max() else 0
-    @place(edit day, number, person, if choice is :later { last_wave } else { 0 })
-    @fix_limit(edit day, desk)
+    refuse_if(not day.is_at_work(person, day.sunset))
+    refuse_if(day.shift_end(person) is some(end) and end <= @minute(number))
+    @place_late(edit day, number, Request { person, choice })
   }
 }
 
-fn Day.move(edit self, person: Person, wave: Int) {
+fn Day.move(edit self, person: Person, wave: Int, now: Int) {
   _ = @break_of(person)
+  refuse_if(not @is_at_work(person, @start(wave)))
+  refuse_if(@start(wave) >= now and not @is_at_work(person, @sunset))
   for edit taken in @breaks {
     if taken.person == person { taken.wave = wave }
   }
@@ -170,7 +266,8 @@ fn Model.with_day(self, number: Int, change: fn(edit Day) fails Refused) -> Mode
   edit day = next.days[number - 1]
   change(edit day)
   for taken in day.breaks {
-    refuse_if(@free_places(day, taken.desk, taken.wave) < 0 or day.start(taken.wave + 1) > 24 * 60)
+    refuse_if(taken.wave is some(wave) and @free_places(day, taken.desk, wave) < 0)
+    refuse_if(day.ends(taken) > 24 * 60)
   }
 
   next
@@ -187,8 +284,8 @@ fn Model.check_correction(self, edit next: Model, number: Int) {
   }
 
   for taken in day.breaks {
-    if day.start(taken.wave) <= now {
-      corrected.returns.push(@utc_minute + day.start(taken.wave + 1) - now)
+    if taken.wave is some(wave) and day.start(wave) <= now {
+      corrected.returns.push(@utc_minute + day.start(wave + 1) - now)
     }
   }
 
@@ -212,7 +309,7 @@ fn Model.after(self, action: Action) -> Model {
   for index, day in next.days {
     for taken in day.breaks {
       has_left_desk = (next.desks.get(taken.person) else taken.desk) != taken.desk
-      refuse_if(has_left_desk and next.minute(index + 1) < day.start(taken.wave + 1))
+      refuse_if(has_left_desk and next.minute(index + 1) < day.ends(taken))
     }
   }
 
@@ -235,12 +332,12 @@ fn Model.with_action(self, action: Action) -> Model {
       refuse_if(day.has_begun)
       day = Day { ..day, is_published: false, published_limits: [none, none], breaks: [] }
     })
-    :move(number, person, wave) => @with_day(number, day => day.move(person, wave))
+    :move(number, person, wave) => @with_day(number, day => day.move(person, wave, @minute(number)))
     :swap(number, person, other) => @with_day(number, day => {
       (first, second) = (day.break_of(person), day.break_of(other))
       refuse_if(first.desk != second.desk)
-      day.move(person, second.wave)
-      day.move(other, first.wave)
+      day.move(person, second.wave else fail Refused {}, @minute(number))
+      day.move(other, first.wave else fail Refused {}, @minute(number))
     })
     :take_off(number, person) => @with_day(number, day => {
       _ = day.break_of(person)
@@ -256,19 +353,29 @@ fn Model.with_action(self, action: Action) -> Model {
       next.usual_limits[Int(desk)] = limit
       next
     }
-    :set_evening(number, timing) => @with_day(number, day => {
-      refuse_if(day.has_begun and timing.length != day.length)
-      day = Day { ..day, sunset: timing.sunset, length: timing.length }
-    })
-    :set_sunset(number, sunset) => @with_day(number, day => { day.sunset = sunset })
-    :set_length(number, length) => @with_day(number, day => {
-      refuse_if(day.has_begun and length != day.length)
-      day.length = length
-    })
+    :set_evening(number, timing) =>
+      @with_day(number, day => day.set_evening(timing.sunset, timing.length))
+    :set_sunset(number, sunset) => @with_day(number, day => day.set_evening(sunset, day.length))
+    :set_length(number, length) => @with_day(number, day => day.set_evening(day.sunset, length))
+    :set_hours(first, last, people, entry) => {
+      refuse_if(last < first or people.is_empty())
+      var next = self
+      for number in first..=last {
+        so_far = copy next
+        next = so_far.with_day(number, day => so_far.set_hours(edit day, number, people, entry))
+      }
+
+      next
+    }
     :set_desk(person, desk) => @with_desk(person, desk)
     :set_zone(zone) => {
-      next = Model { ..self, hours_ahead: if zone is :gulf { 4 } else { 3 } }
+      var next = Model { ..self, hours_ahead: if zone is :gulf { 4 } else { 3 } }
       refuse_if(next.minute(1) / (24 * 60) < @minute(1) / (24 * 60))
+      is_changed = next.hours_ahead != @hours_ahead
+      for index, edit day in next.days {
+        if is_changed and @minute(index + 1) < 24 * 60 { day.refit(_ => false) }
+      }
+
       next
     }
     :pause(pause) => Model { ..self, utc_minute: @utc_minute + pause.minutes }
@@ -287,6 +394,21 @@ fn Model.could_ask_instead(self, action: Action) -> Bool {
 
   _ = @after(instead) catch _ { return false }
   true
+}
+
+// Whose published time isn't what it was, other than by moving with its wave.
+fn Model.changes_to(self, next: Model) -> Text {
+  var lines = List<Text>()
+  for index, day in @days {
+    after = next.days[index]
+    for taken in day.breaks {
+      is_same = after.breaks.has(taken)
+        and (taken.wave is not none or after.leaves(taken) == day.leaves(taken))
+      if not is_same { lines.push(after.time_of(taken.person)) }
+    }
+  }
+
+  lines.sorted().join(", ")
 }
 
 fn Model.with_desk(self, person: Person, new_desk: Desk?) -> Model {
@@ -314,12 +436,42 @@ fn Real.slot(self, day: Int, person: Person) -> Seen<Slot> {
   Seen.of(Slot { date: sheet.date, evening: sheet.evening, person_id: @id(person), turn })
 }
 
-fn Real.set_evening(self, day: Int, sunset: Int, length: Int) {
-  change = Edit.of(@hotel.sheet(day).evening, evening_at(clock(sunset), length))
-  _ = @hotel.planner.send(Server.day_settings.set_evening(march(day), change))
+fn Real.set_evening(self, day: Int, sunset: Int, length: Int) -> Text {
+  evening = evening_at(clock(sunset), length)
+  preview = @hotel.planner.send(Server.day_settings.preview_evening(march(day), evening))
+  change = Edit.of(@hotel.sheet(day).evening, evening)
+  _ = @hotel.planner.send(Server.day_settings.set_evening(march(day), change, preview.digest))
+  told(preview)
 }
 
-fn Real.run(self, model: Model, action: Action) {
+fn Real.set_hours(self, first: Int, last: Int, people: People, entry: Entry) -> Text {
+  hours: Hours = match entry.span() {
+    none => :unset
+    some((0, 0)) => :off
+    some((start, end)) => shift(clock(start), clock(end))
+  }
+
+  change = RosterChange {
+    person_ids: Person.all.filter(person => people.has(person)).map(person => @id(person)),
+    first_date: march(first),
+    last_date: march(last),
+    weekdays: [1, 2, 3],
+    hours,
+  }
+
+  preview = @hotel.planner.send(Server.roster.preview(change))
+  _ = @hotel.planner.send(Server.roster.set(change, preview.digest))
+  told(preview)
+}
+
+fn Real.set_zone(self, zone: Zone) -> Text {
+  preview = @hotel.planner.send(Server.days.preview_zone(zone))
+  @hotel.planner.send(Server.days.set_zone(zone, preview.digest))
+  told(preview)
+}
+
+// Returns what the planner was shown and confirmed, if the action has a preview.
+fn Real.run(self, model: Model, action: Action) -> Text? {
   planner = @hotel.planner
   match action {
     :ask(day, person, wish) => planner.send(Server.desk_requests.ask(march(day), @id(person), wish))
@@ -335,12 +487,13 @@ fn Real.run(self, model: Model, action: Action) {
       _ = planner.send(Server.day_settings.set_limit(march(day), @desk_id(desk), change))
     }
     :set_usual_limit(desk, limit) => set_usual_limit(@hotel, @desk_id(desk), limit)
-    :set_evening(day, timing) => @set_evening(day, timing.sunset, timing.length)
-    :set_sunset(day, sunset) => @set_evening(day, sunset, model.days[day - 1].length)
-    :set_length(day, length) => @set_evening(day, model.days[day - 1].sunset, length)
+    :set_evening(day, timing) => return @set_evening(day, timing.sunset, timing.length)
+    :set_sunset(day, sunset) => return @set_evening(day, sunset, model.days[day - 1].length)
+    :set_length(day, length) => return @set_evening(day, model.days[day - 1].sunset, length)
+    :set_hours(first, last, people, entry) => return @set_hours(first, last, people, entry)
     :set_desk(person, desk) =>
       planner.send(Server.people.set_desk(@id(person), desk.map(it => @desk_id(it))))
-    :set_zone(zone) => planner.send(Server.days.set_zone(zone))
+    :set_zone(zone) => return @set_zone(zone)
     :pause(pause) => wait(1m * pause.minutes)
     :wait(minutes) => wait(1m * minutes)
     :restart => {
@@ -348,6 +501,8 @@ fn Real.run(self, model: Model, action: Action) {
       start([])
     }
   }
+
+  none
 }
 
 fn Real.compare(self, model: Model) {
@@ -355,15 +510,25 @@ fn Real.compare(self, model: Model) {
     (shown, day) = (@hotel.sheet(number), model.sheet(number))
     expect shown.is_published == day.is_published
     places = shown.desks.flat_map(desk => desk.places.map(place => {
-      "{place.name} {desk.name.lower_ascii()} {desk.limit} {shown.evening.leaves_at(place.turn)} {place.waited}"
+      "{place.name} {desk.name.lower_ascii()} {desk.limit} {shown.evening.leaves_at(place.turn)} {place.turn is :wave(_)} {place.waited}"
     }))
 
-    expected = day.breaks.map((Break { person, desk, wave }) => {
+    expected = day.breaks.map(taken => {
+      Break { person, desk, wave } = taken
       waited = model.waits(person, number).sum()
-      "{person.name} {desk.name} {model.limit(day, desk)} {day.start(wave)} {waited}"
+      "{person.name} {desk.name} {model.limit(day, desk)} {day.leaves(taken)} {wave is not none} {waited}"
     })
 
     expect places.sorted() == expected.sorted()
+
+    apart = day.requests.map(it => it.person).filter(person => {
+      model.desks.has(person)
+        and not day.is_at_work(person, day.sunset)
+        and day.breaks.all(it => it.person != person)
+    })
+
+    expect shown.desks.flat_map(desk => desk.off_duty.map(it => it.name)).sorted()
+      == apart.map(it => Text(it.name)).sorted()
   }
 
   tallies = @hotel.planner.send(Server.waiting.tallies()).map(it => "{it.name} {it.history.waited}")
@@ -397,7 +562,7 @@ fn Real.step(self, edit model: Model, action: Action) {
     return
   }
 
-  @run(model, action)
+  if @run(model, action) is some(confirmed) { expect confirmed == model.changes_to(next) }
   model = next
 }
 
@@ -488,6 +653,7 @@ type CrowdedStep =
   | cy_asks(Choice)
   | move(Person, EarlyWave)
   | take_off(Person)
+  | set_hours(People, Entry)
   | wait
 
 type CrowdedSteps = List<CrowdedStep> where 8 <= it.size <= 20
@@ -500,6 +666,7 @@ test "a crowded sheet agrees with the model's, and so do its refusals" (steps: C
     :cy_asks(choice) => :cy_asks(1, choice)
     :move(person, wave) => :move(1, person, wave)
     :take_off(person) => :take_off(1, person)
+    :set_hours(people, entry) => :set_hours(1, 1, people, entry)
     :wait => :wait(40)
   })
 
@@ -507,4 +674,48 @@ test "a crowded sheet agrees with the model's, and so do its refusals" (steps: C
     actions,
     lead_in: [Action.set_evening(1, :long), :set_desk(:di, :spa)] + until_six,
   )
+}
+
+// Nor several changes of shift at a busy desk. These begin at 18:00, with all four at the spa, and
+// Bo and Di at End of shift.
+type ShiftStep =
+  | set_hours(People, Entry)
+  | set_end(Person, FiveMinutes)
+  | set_hours_for_two_days(People, Entry)
+  | ask(Person, Choice)
+  | move(Person, EarlyWave)
+  | swap(Person, Person)
+  | set_sunset(Delay)
+  | set_zone(Zone)
+  | set_desk(Person, Desk?)
+  | wait(FewMinutes)
+
+type ShiftSteps = List<ShiftStep> where 8 <= it.size <= 20
+
+test "a sheet follows its shifts as the model's does, and so does what's confirmed" (
+  steps: ShiftSteps,
+) with scenarios {
+  set_time_limit(5m)
+  actions = steps.map(step => match step {
+    :set_hours(people, entry) => Action.set_hours(1, 1, people, entry)
+    :set_end(person, count) => :set_hours(1, 1, Set.of([person]), :day_shift(count))
+    :set_hours_for_two_days(people, entry) => :set_hours(1, 2, people, entry)
+    :ask(person, choice) => :ask(1, person, choice)
+    :move(person, wave) => :move(1, person, wave)
+    :swap(person, other) => :swap(1, person, other)
+    :set_sunset(delay) => :set_sunset(1, 18 * 60 + delay)
+    :set_zone(zone) => :set_zone(zone)
+    :set_desk(person, desk) => :set_desk(person, desk)
+    :wait(minutes) => :wait(minutes)
+  })
+
+  lead_in: List<Action> = [
+    :take_back(1),
+    :set_desk(:di, :spa),
+    :set_hours(1, 2, Set.of([Person.bo, :di]), :day_shift(8)),
+    :publish(1),
+    :publish(2),
+  ]
+
+  compare_after_each(actions, lead_in: lead_in + until_six)
 }
