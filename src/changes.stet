@@ -8,7 +8,7 @@ import ./account
 import ./days
 import ./roles { Planner }
 import ./sheets
-import ./state { State }
+import ./state { fits, State }
 
 // A break as the planner saw it. Another planner may have changed it since.
 pub data Slot { date: time.Date, evening: Evening, person_id: Text, turn: Turn }
@@ -84,6 +84,18 @@ fn save_moves(
     db.has_sound_breaks()
   }
 
+  claim if succeeds
+      and (old db).has_nobody_due_elsewhere(now)
+      and db.days.row(slot.date)?.evening == slot.evening {
+    db.has_nobody_due_elsewhere(now)
+  }
+
+  claim if succeeds
+      and (old db).keeps_to_shifts(now)
+      and db.days.row(slot.date)?.evening == slot.evening {
+    db.keeps_to_shifts(now)
+  }
+
   turns = Map.of(moves, ((person_id, wave)) => (copy person_id, Turn.wave(wave)))
   changed = access.desk_rota(db, planner, slot.date, desk_id).with_moves(turns)
     else fail calls.invalid("That wave is full. Swap with someone who is in it instead.")
@@ -91,10 +103,26 @@ fn save_moves(
   sheets.check_ends_by_midnight(slot.evening, changed)
   check_in_shifts(db, planner, now, slot, moves)
   check_still_at_desk(db, now, slot, desk_id, moves)
+  prove every taken in changed.breaks {
+    db.breaks_at(slot.date, desk_id).has(taken)
+      or (taken.turn is :wave(wave) and moves.has((taken.person_id, wave)))
+  }
+
   db.put_rota(slot.date, desk_id, changed)
 }
 
 fn check_in_shifts(db: State, planner: Planner, now: Moment, slot: Slot, moves: [(Text, Wave)]) {
+  claim if succeeds {
+    every (person_id, wave) in moves {
+      fits(
+        :wave(wave),
+        db.hours_of(slot.date, person_id),
+        slot.evening,
+        db.zone.local(now).minutes_into(slot.date),
+      )
+    }
+  }
+
   minute = db.zone.local(now).minutes_into(slot.date)
   for (person_id, wave) in moves {
     (name, start) = (account.name_of(db, person_id), slot.evening.start_of(wave))
@@ -113,6 +141,13 @@ fn check_in_shifts(db: State, planner: Planner, now: Moment, slot: Slot, moves: 
 // A break that's still to be taken, by someone who has since moved, could leave their new desk
 // short.
 fn check_still_at_desk(db: State, now: Moment, slot: Slot, desk_id: Str, moves: [(Text, Wave)]) {
+  claim if succeeds {
+    every (person_id, wave) in moves {
+      not db.works_elsewhere(person_id, desk_id)
+        or slot.evening.end_of(wave) <= db.zone.local(now).minutes_into(slot.date)
+    }
+  }
+
   minute = db.zone.local(now).minutes_into(slot.date)
   for (person_id, wave) in moves {
     if db.works_elsewhere(person_id, desk_id) and minute < slot.evening.end_of(wave) {

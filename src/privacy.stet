@@ -1,19 +1,26 @@
-// Proves that staff aren't told who has asked for a break. Nothing calls this code, so add a proof
-// for each new export that staff may call.
+// Proves that staff aren't told a colleague's shift, or who has asked for a break. Nothing calls
+// this code, so add a proof for each new export that staff may call.
 import time
 import server/backend { Now, User }
 import server/private_rows { Private }
+import ../share/hours { Hours }
 import ./my_breaks
 import ./requests
 import ./rota { Choice }
 import ./state { Request, State }
 
-// Someone's request for a day, or that they have none.
-pub data Secret { date: time.Date, person_id: Text, request: Private<Request>? }
+// Someone's request and roster entry for a day, or that they have none.
+pub data Secret {
+  date: time.Date,
+  person_id: Text,
+  request: Private<Request>?,
+  entry: Private<Hours>?,
+}
 
 fn Secret.save(self, edit db: State) {
   key = (@date, @person_id)
   if @request is some(stored) { db.requests.put(key, stored) } else { db.requests.remove(key) }
+  if @entry is some(stored) { db.roster.put(key, stored) } else { db.roster.remove(key) }
 }
 
 type Outcome<T, E> = replied(T) | refused(E)
@@ -22,7 +29,7 @@ fn outcome<T, E>(call: fn() -> T fails E) -> Outcome<T, E> {
   :replied(call() catch refusal { return :refused(refusal) })
 }
 
-// A colleague's request makes no difference to a user's own screen.
+// A colleague's request or shift makes no difference to a user's own screen.
 pub fn overview_keeps_secret(
   user: User,
   edit db: State,

@@ -64,6 +64,8 @@ export mutation set(
 }
 
 fn apply(edit db: State, planner: Planner, now: Moment, change: RosterChange) -> List<Effect> {
+  claim if succeeds { is_safe_change(db, old db, now) }
+
   if change.person_ids.is_empty() { fail calls.invalid("Choose at least one person.") }
   if not change.person_ids.all(id => db.names.has(id)) {
     fail calls.not_found("One of those people isn't at this hotel.")
@@ -72,6 +74,8 @@ fn apply(edit db: State, planner: Planner, now: Moment, change: RosterChange) ->
   // The days are taken in order, since each one's minutes decide the turns on those after it.
   var effects = List<Effect>()
   for date in chosen_dates(db, now, change) {
+    invariant is_safe_change(db, old db, now)
+
     effects.append(set_on_day(edit db, planner, now, date, change))
   }
 
@@ -98,17 +102,49 @@ fn set_on_day(
   date: time.Date,
   change: RosterChange,
 ) -> List<Effect> {
+  claim if succeeds { is_safe_change(db, old db, now) }
+
   day = days.open_day(db, now, date)
   put_hours(edit db, date, change.person_ids, change.hours)
   fitting.refit(edit db, planner, date, day.evening, db.zone.local(now).minutes_into(date))
 }
 
 fn put_hours(edit db: State, date: time.Date, person_ids: [Text], hours: Hours) {
+  claim has_only_changed_day(db, old db, date)
+
   for id in person_ids {
+    invariant has_only_changed_day(db, old db, date)
+
     if hours is :unset {
       db.roster.remove((date, id))
     } else {
       db.roster.put((date, id), Private(id, hours))
     }
   }
+}
+
+// ## What the proofs of `State.rules` need
+
+spec fn has_only_changed_day(db: State, before: State, date: time.Date) -> Bool {
+  every key: (time.Date, Text) {
+    identical(db.roster.row(key), before.roster.row(key))
+      or (key.0 == date and if db.roster.row(key) is some(stored) { stored.owner == key.1 })
+  }
+}
+
+// The days that are over and every limit are as they were, and each rule that held still does.
+spec fn is_safe_change(db: State, before: State, now: Moment) -> Bool {
+  (every key: (time.Date, Text) {
+    db.rota_at(key.0, key.1)?.limit == before.rota_at(key.0, key.1)?.limit
+      and db.rota_at(key.0, key.1)?.has_usual_limit == before.rota_at(key.0, key.1)?.has_usual_limit
+      and if key.0 < db.zone.local(now).date {
+        identical(db.rotas.row(key), before.rotas.row(key))
+          and identical(db.roster.row(key), before.roster.row(key))
+      }
+  })
+    and if before.is_sound() {
+      db.is_sound()
+        and (if before.keeps_to_shifts(now) { db.keeps_to_shifts(now) })
+        and (if before.has_nobody_due_elsewhere(now) { db.has_nobody_due_elsewhere(now) })
+    }
 }

@@ -121,7 +121,19 @@ pub fn arrange(candidates: [Candidate], evening: Evening, limit: Limit, first_wa
   }
 
   var breaks = List<Break>(), placed: Size = 0
-  for candidate in in_turn(candidates) {
+  for done, candidate in in_turn(candidates) {
+    invariant breaks.size == done and placed == places_taken(breaks)
+    invariant every i in 0..done {
+      breaks[i].person_id == turns[i].person_id
+        and is_given(
+          breaks[i].turn,
+          turns[i].hours,
+          evening,
+          first_wave + places_taken(breaks[..i]) / limit,
+        )
+    }
+
+    invariant every taken in breaks { (taken.turn.as_wave() else 0) <= first_wave + placed / limit }
     invariant every wave: Wave {
       headcount(breaks, wave)
         == if wave < first_wave or wave > first_wave + placed / limit {

@@ -72,6 +72,9 @@ export mutation publish(planner: Planner, edit db: State, now: Now, seen: Seen<S
   }
 
   claim if succeeds and (old db).is_sound() { db.has_sound_breaks() }
+  claim if succeeds and (old db).is_sound() and (old db).keeps_to_shifts(now) {
+    db.keeps_to_shifts(now)
+  }
 
   date = seen.value.date
   day = days.open_day(db, now, date)
@@ -181,6 +184,8 @@ fn draft(
       and result.limit == db.limit_at(date, desk_id)
   }
 
+  claim if succeeds { db.all_fit(date, evening, 0, result.breaks) }
+
   saved = access.desk_rota(db, planner, date, desk_id)
   here = access.people_at(db, planner, desk_id)
     .filter_map(id => copy asking.get(id))
@@ -212,6 +217,7 @@ spec fn are_fair(
   every id, drafted in rotas {
     db.desks.has(id)
       and is_fair(db, date, evening, id, first_wave, drafted.breaks)
+      and db.all_fit(date, evening, 0, drafted.breaks)
       and drafted.limit == db.limit_at(date, id)
   }
 }

@@ -93,6 +93,37 @@ pub spec fn State.is_due_elsewhere(
   current != desk_id and @zone.local(now).minutes_into(date) < day.evening.over_at(taken.turn)
 }
 
+// Rule 14 of NOTES.md. Nor has anyone a break still to come, or End of shift, unless they're on
+// duty.
+pub spec fn State.keeps_to_shifts(self, now: Moment) -> Bool {
+  every key: (time.Date, Text) {
+    if @days.row(key.0) is some(day) {
+      @all_fit(key.0, day.evening, @zone.local(now).minutes_into(key.0), @breaks_at(key.0, key.1))
+    }
+  }
+}
+
+pub spec fn State.all_fit(
+  self,
+  date: time.Date,
+  evening: Evening,
+  minute: Int,
+  breaks: [Break],
+) -> Bool {
+  every taken in breaks {
+    fits(taken.turn, @hours_of(date, taken.person_id), evening, minute)
+  }
+}
+
+// A wave has left or begins in their shift, and End of shift is when their shift really ends.
+pub spec fn fits(turn: Turn, hours: Hours, evening: Evening, minute: Int) -> Bool {
+  match turn {
+    :wave(wave) => evening.start_of(wave) < minute
+      or (hours.is_on_duty(evening) and hours.covers(evening.start_of(wave)))
+    :end_of_shift(end) => hours.is_on_duty(evening) and hours.end() == end
+  }
+}
+
 // ## What's checked
 
 fn State.all_breaks_at(

@@ -8,7 +8,7 @@ import server/members
 import server/private_rows { Private, Reader }
 import server/saved_state
 import server/store
-import ../share/evening { Evening, midnight, Wave }
+import ../share/evening { Evening, midnight, Turn, Wave }
 import ../share/hotel_clock { LocalTime, Zone }
 import ../share/hours { Hours }
 import ./roles { Role }
@@ -255,6 +255,10 @@ pub State is saved_state.Stored {
       proved require if before.is_sound() { after.is_sound() }
       proved require if before.is_sound() and before.has_nobody_due_elsewhere(tx.now) {
         after.has_nobody_due_elsewhere(tx.now)
+      }
+
+      proved require if before.is_sound() and before.keeps_to_shifts(tx.now) {
+        after.keeps_to_shifts(tx.now)
       }
 
       proved require if before.is_sound() { after.is_corrected_safely(before, tx.now) }
