@@ -9,7 +9,7 @@ import ../share/hours { Hours }
 import ./access
 import ./account
 import ./roles { Planner }
-import ./rota { Break, Choice, Rota }
+import ./rota { Break, Rota }
 import ./sheets
 import ./state { fits, State }
 
@@ -250,37 +250,36 @@ fn place_afresh(
 
   asking = sheets.candidates(db, planner, date)
   breaks = Map.of(waiting, taken => (copy taken.person_id, copy taken))
-  for candidate in rota.in_turn(waiting.filter_map(taken => copy asking.get(taken.person_id))) {
+  in_turn = rota.in_turn(waiting.filter_map(taken => copy asking.get(taken.person_id)))
+  for (desk_id, _) in access.desks(db, planner) {
     invariant db.keeps_other_rotas(old db, date)
     invariant every id: Text { has_only_gained(db, old db, date, evening, minute, id) }
 
-    taken = breaks.get(candidate.person_id) else never
-    place(edit db, planner, date, evening, minute, taken, candidate.choice)
+    here = in_turn.filter(it => db.postings.get(it.person_id) == desk_id)
+    late = here.map(it => (breaks.get(it.person_id) else never, copy it))
+    saved = access.desk_rota(db, planner, date, desk_id)
+    joined = saved.with_late_breaks(late, evening.next_wave(minute), evening)
+    prove every added in joined.breaks {
+      saved.breaks.has(added) or may_be_added(db, date, evening, minute, desk_id, added)
+    }
+
+    if joined != saved { db.put_rota(date, desk_id, joined) }
   }
 }
 
-// Gives this break the turn that a late request would get, unless there's none.
-fn place(
-  edit db: State,
-  planner: Planner,
+spec fn may_be_added(
+  db: State,
   date: time.Date,
   evening: Evening,
   minute: Size,
-  taken: Break,
-  choice: Choice,
-) {
-  proved require db.hours_of(date, taken.person_id).is_on_duty(evening)
-  proved require db.requests.has((date, taken.person_id))
-  claim db.keeps_other_rotas(old db, date)
-  claim every id: Text { has_only_gained(db, old db, date, evening, minute, id) }
-
-  desk_id = db.postings.get(taken.person_id) else return
-  saved = access.desk_rota(db, planner, date, desk_id)
-  hours = access.hours_of(db, planner, date, taken.person_id)
-  turn = saved.late_turn(choice, evening.next_wave(minute), hours, evening)
-  if evening.over_at(turn) <= midnight {
-    db.put_rota(date, desk_id, saved.with_break(taken.moved_to(turn)))
-  }
+  desk_id: Str,
+  added: Break,
+) -> Bool {
+  fits(added.turn, db.hours_of(date, added.person_id), evening, minute)
+    and evening.over_at(added.turn) <= midnight
+    and db.requests.has((date, added.person_id))
+    and db.desks.has(desk_id)
+    and db.postings.row(added.person_id) == desk_id
 }
 
 // The desk has its limit and its breaks, and any new one is sound and for someone who works there.
@@ -297,11 +296,7 @@ spec fn has_only_gained(
     and (every taken in before.breaks_at(date, desk_id) { db.breaks_at(date, desk_id).has(taken) })
     and every taken in db.breaks_at(date, desk_id) {
       before.breaks_at(date, desk_id).has(taken)
-        or (fits(taken.turn, db.hours_of(date, taken.person_id), evening, minute)
-          and evening.over_at(taken.turn) <= midnight
-          and db.requests.has((date, taken.person_id))
-          and db.desks.has(desk_id)
-          and db.postings.row(taken.person_id) == desk_id)
+        or may_be_added(db, date, evening, minute, desk_id, taken)
     }
 }
 

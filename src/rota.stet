@@ -1,6 +1,6 @@
 // One desk's breaks on one day, and how they're shared out. Nothing here knows of the store.
 import server/store
-import ../share/evening { Evening, Turn, Wave }
+import ../share/evening { Evening, midnight, Turn, Wave }
 import ../share/hours { Hours }
 
 // How many people may leave a desk together.
@@ -182,10 +182,14 @@ pub spec fn Rota.is_first_open(self, choice: Choice, next_wave: Wave, wave: Wave
 pub fn Rota.first_open(self, choice: Choice, next_wave: Wave) -> Wave {
   claim @is_first_open(choice, next_wave, result)
 
-  last_in_use = @breaks.map(it => it.turn.as_wave() else 0).max() else 0
+  first_open_among(@breaks, @limit, choice, next_wave)
+}
+
+fn first_open_among(breaks: [Break], limit: Limit, choice: Choice, next_wave: Wave) -> Wave {
+  last_in_use = breaks.map(it => it.turn.as_wave() else 0).max() else 0
   first_tried = if choice is :later { max(next_wave, last_in_use) } else { next_wave }
   var wave: Wave = first_tried
-  while not @has_room(wave) { wave += 1 }
+  while headcount(breaks, wave) >= limit { wave += 1 }
   wave
 }
 
@@ -216,7 +220,7 @@ pub fn Rota.late_turn(
 }
 
 pub fn Rota.with_break(self, added: Break) -> Rota {
-  proved require if added.turn is :wave(wave) { @has_room(wave) }
+  proved require if added.turn is :wave(wave) { headcount(@breaks, wave) < @limit }
   claim result.limit == @limit and result.has_usual_limit == @has_usual_limit
   claim identical(result.breaks, @breaks + [added])
 
@@ -225,7 +229,39 @@ pub fn Rota.with_break(self, added: Break) -> Rota {
   Rota { ..self, breaks }
 }
 
-fn Rota.has_room(self, wave: Wave) -> Bool { headcount(@breaks, wave) < @limit }
+// Gives each of these breaks, in order, the turn that a late request by its owner would get. One
+// that has no place before midnight is left out.
+pub fn Rota.with_late_breaks(
+  self,
+  late: [(Break, Candidate)],
+  next_wave: Wave,
+  evening: Evening,
+) -> Rota {
+  claim result.limit == @limit and result.has_usual_limit == @has_usual_limit
+  claim every kept in @breaks { result.breaks.has(kept) }
+  claim every added in result.breaks { @breaks.has(added) or is_one_of(added, late, evening) }
+
+  // A Rota tests its rules whenever one is made, which would be slow to do for each of these.
+  var breaks = copy @breaks
+  for (taken, owner) in late {
+    invariant keeps_limit(breaks, @limit)
+    invariant every kept in @breaks { breaks.has(kept) }
+    invariant every added in breaks { @breaks.has(added) or is_one_of(added, late, evening) }
+
+    wave = first_open_among(breaks, @limit, owner.choice, next_wave)
+    turn = owner.hours.turn_for(evening, wave)
+    if evening.over_at(turn) <= midnight { breaks.push(taken.moved_to(turn)) }
+  }
+
+  Rota { ..self, breaks }
+}
+
+spec fn is_one_of(added: Break, late: [(Break, Candidate)], evening: Evening) -> Bool {
+  evening.over_at(added.turn) <= midnight and any (taken, owner) in late {
+    taken.person_id == added.person_id
+      and any wave: Wave { added.turn == owner.hours.turn_for(evening, wave) }
+  }
+}
 
 // Whether this has the limit and all the breaks of `earlier`, and perhaps more after them.
 pub fn Rota.extends(self, earlier: Rota) -> Bool {
@@ -267,7 +303,7 @@ pub fn Rota.with_moves(self, moves: Map<Text, Turn>) -> Rota? {
   with_limit(moved, @limit, @has_usual_limit)
 }
 
-pub fn Break.moved_to(self, turn: Turn) -> Break {
+fn Break.moved_to(self, turn: Turn) -> Break {
   if turn == @turn { self } else { Break { ..self, turn, moved_from: @turn } }
 }
 

@@ -276,6 +276,10 @@ fn describe(
   rotas: Map<Text, Rota>,
 ) -> Sheet {
   asking = candidates(db, planner, date)
+  absentees = asking
+    .filter((_, it) => not it.hours.is_on_duty(day.evening))
+    .values()
+    .filter_map(it => absentee(db, planner, date, it))
   desks = rotas.map((id, shown) => DeskSheet {
     id,
     name: access.desk(db, planner, id).name,
@@ -292,19 +296,16 @@ fn describe(
         is_moved: taken.moved_from is not none,
       }
     }),
-    off_duty: access.people_at(db, planner, id).filter_map(person_id => {
-      hours = (try asking.get(person_id)).hours
-      if hours.is_on_duty(day.evening) { return none }
-
-      // A break in a wave that had left outlasts a change of shift.
-      if access.own_break(db, access.on_behalf_of(planner, person_id), date) is not none {
-        return none
-      }
-
-      shift_span = if hours is :shift(shift) { some(shift.span()) } else { none }
-      Absentee { person_id, name: account.name_of(db, person_id), shift_span }
-    }),
+    off_duty: absentees.filter(it => db.postings.get(it.person_id) == id),
   })
 
   Sheet { date, evening: day.evening, is_published: day.is_published, desks }
+}
+
+// A break in a wave that had left outlasts a change of shift, so its owner isn't listed apart.
+fn absentee(db: State, planner: Planner, date: time.Date, candidate: Candidate) -> Absentee? {
+  Candidate { person_id, hours, .. } = candidate
+  if access.own_break(db, access.on_behalf_of(planner, person_id), date) is not none { return none }
+  shift_span = if hours is :shift(shift) { some(shift.span()) } else { none }
+  Absentee { person_id, name: account.name_of(db, person_id), shift_span }
 }

@@ -1,5 +1,8 @@
 #!/usr/bin/env python3
-"""Publishes a whole Ramadan for 1,000 people on the built server, and checks every sheet."""
+"""Publishes a whole Ramadan for 1,000 people on the built server, and checks every sheet.
+
+It then changes all of their shifts at once, three times.
+"""
 import collections
 import datetime
 import http.cookiejar
@@ -62,6 +65,36 @@ def publish_month(first_date):
     assert {tally["id"]: tally["history"]["waited"] for tally in call("waiting/tallies")} == waited
 
 
+def set_everyones_hours(first_date, hours):
+    """Returns how many breaks were to have each kind of outcome."""
+    change = {
+        "person_ids": [tally["id"] for tally in call("waiting/tallies")],
+        "first_date": str(first_date),
+        "last_date": str(first_date + datetime.timedelta(days=DAYS)),
+        "weekdays": [1, 2, 3, 4, 5, 6, 7],
+        "hours": hours,
+    }
+    preview = call("roster/preview", change=change)
+    assert call("roster/set", change=change, confirmed=preview["digest"]) == DAYS
+    outcomes = (effect["outcome"] for effect in preview["effects"])
+    return collections.Counter(outcome if isinstance(outcome, str) else min(outcome) for outcome in outcomes)
+
+
+def total_wait():
+    return sum(tally["history"]["waited"] for tally in call("waiting/tallies"))
+
+
+def change_shifts(first_date):
+    after_sunset, published_wait = DAYS * DESKS * (PEOPLE_AT_EACH - LIMIT), total_wait()
+    short_shift = {"shift": {"start": "10:00", "end": "18:10"}}
+    assert set_everyones_hours(first_date, short_shift) == {"end_of_shift": after_sunset}
+    assert total_wait() == after_sunset * 10
+    assert set_everyones_hours(first_date, "unset") == {"placed_at": after_sunset}
+    assert total_wait() == published_wait
+    assert set_everyones_hours(first_date, "off") == {"comes_off": DAYS * DESKS * PEOPLE_AT_EACH}
+    assert total_wait() == 0
+
+
 settings = {"ADMIN_EMAIL": "admin@example.com", "ADMIN_PASSWORD": str(uuid.uuid4())}
 server = subprocess.Popen([os.environ["PROGRAM"]], env=os.environ | settings)
 try:
@@ -70,6 +103,7 @@ try:
     start = datetime.date.today() + datetime.timedelta(days=2)
     set_up_hotel(start)
     publish_month(start)
+    change_shifts(start)
 finally:
     server.terminate()
     server.wait()
