@@ -58,7 +58,7 @@
 - A desk's usual limit applies to each draft that has none of its own, including a sheet that's taken back. Setting a day's limit to the usual one makes it follow the desk again.
 - A published sheet keeps its limit, which can't be lowered below one of its waves. A desk that had nobody when it was published follows its usual limit until its first break.
 - A desk can't be removed while anyone works at it, or if it has a published break.
-- A printed sheet names people, for staff who have no account, though that shows who asked for a break. It leaves out their choices and minutes.
+- A printed sheet names people, for staff who have no account, though that shows who asked for a break. It leaves out their choices and minutes. It has End of shift with its time, and so shows when those people's shifts end.
 - Someone's own time may show that a colleague is fasting. At a desk of two that one may leave, the second wave means that the other asked too.
 
 ### Shifts
