@@ -68,6 +68,14 @@ pub proof fn waiting_counts_from_sunset(evening: Evening, wave: Wave) {
   claim evening.wait_for(0) == 0
 }
 
+// The rules and the code both time a turn with these, so only this would notice a mistake in them.
+pub proof fn end_of_shift_has_no_length(evening: Evening, wave: Wave, minute: Size) {
+  claim evening.leaves_at(:end_of_shift(minute)) == minute
+    and evening.over_at(:end_of_shift(minute)) == minute
+  claim evening.leaves_at(:wave(wave)) == evening.start_of(wave)
+  claim evening.over_at(:wave(wave)) == evening.start_of(wave) + evening.break_minutes
+}
+
 // So a limit on each wave is a limit on how many are away at any minute.
 pub proof fn waves_never_overlap(evening: Evening, earlier: Wave, later: Wave) {
   claim if earlier < later { evening.end_of(earlier) <= evening.start_of(later) }

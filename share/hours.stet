@@ -63,6 +63,10 @@ pub proof fn duty_is_judged_at_sunset(shift: Shift, evening: Evening) {
   spec sunset = evening.sunset.hour * 60 + evening.sunset.minute
   claim Hours.shift(shift).end() == start + length
   claim Hours.shift(shift).is_on_duty(evening) == (start <= sunset and start + length > sunset)
+  claim every minute: Int {
+    Hours.shift(shift).covers(minute) == (start <= minute < start + length)
+  }
+
   claim Hours.unset.is_on_duty(evening) and not Hours.off.is_on_duty(evening)
 }
 
