@@ -1,10 +1,7 @@
 # Notes
 
 ## Open questions
-- Someone is at End of shift, and a planner changes their shift's end to a time that has already gone. A late request would be refused then. Should they come off? For now they get End of shift at the new end, so that they keep the minutes that they waited.
-- Should End of shift be given for a shift that ends after midnight? For now it isn't, since every break ends by midnight. It only arises once the evening has no wave left.
-- Does a run have "a day that's over" if that day isn't on a chosen weekday? For now it does, and is refused. A past date that has no sunset is just skipped.
-- Should the planner's sheet list everyone who isn't on duty? For now it lists those who asked.
+There are none.
 
 ## Rules that always hold
 
@@ -62,14 +59,14 @@
 - Someone's own time may show that a colleague is fasting. At a desk of two that one may leave, the second wave means that the other asked too.
 
 ### Shifts
-- In one step, a planner gives any people a shift, marks them off or clears their entries, on chosen weekdays in a run of dates. Dates without a sunset are skipped, and a run with a day that's over is refused whole. Removing a day removes its entries.
+- In one step, a planner gives any people a shift, marks them off or clears their entries, on chosen weekdays in a run of dates. Dates without a sunset are skipped, even past ones. A run with a day that's over is refused whole, even if that day isn't on a chosen weekday. Removing a day removes its entries.
 - A shift lasts from 1 minute to 16 hours on the hotel's clock. It belongs to the day that it starts on, and may pass midnight.
-- Someone is on duty if they have no entry, or if their shift starts at or before sunset and ends after it. Anyone else gets no place and no minutes, but can ask for a draft, and keeps their request. Their screen says why, and the planner's sheet lists them apart, though not in print.
+- Someone is on duty if they have no entry, or if their shift starts at or before sunset and ends after it. Anyone else gets no place and no minutes, but can ask for a draft, and keeps their request. Their screen says why, and the planner's sheet lists apart those of them who asked, though not in print.
 - A break may run past the end of a shift. If the wave that someone's turn would get begins at or after that end, they get End of shift, and the place goes to the next in turn.
-- End of shift takes no place and has no length. Otherwise it's their break for the day, and its minutes run from sunset to the shift's end. Until then it's still to take, so rule 10 holds up a move of desk.
+- End of shift takes no place and has no length. Otherwise it's their break for the day, and its minutes run from sunset to the shift's end. Until then it's still to take, so rule 10 holds up a move of desk. It isn't given for a shift that ends after midnight, since every break ends by then.
 - A late request or offer gets End of shift if its usual place is too late. It's refused, whoever enters it, if the person isn't on duty or their shift has ended.
 - A move or swap is refused, naming the person, if the wave begins outside their shift, or if it's still to come and they aren't on duty. Someone at End of shift can be moved to a free place or taken off, but not swapped.
 - When a shift, or a published day's sunset, length or clock changes, whoever is no longer on duty comes off the sheet and keeps their request. A break that would begin too late becomes End of shift, and nobody else changes wave. Someone who comes on duty isn't added, but can make a late request.
 - A change of shift leaves alone a break in a wave that has left, which is once the minute that it leaves in is over. A later correction of the sunset or the clock makes that break due again, so it's then fitted like any other.
-- Someone at End of shift is placed afresh only when their shift's end changes, which includes clearing their entry. They're placed as a late request with their choice would be, at the desk that they now work at, and several go in the usual order. If there's no place before midnight, or they have no desk, they come off.
+- Someone at End of shift is placed afresh only when their shift's end changes, which includes clearing their entry. They're placed as a late request with their choice would be, at the desk that they now work at, and several go in the usual order. If the new end has already gone, they get End of shift at that end, and so keep the minutes that they waited. If there's no place before midnight, or they have no desk, they come off.
 - Before such a change is saved, the planner sees who would come off, go to End of shift or be placed afresh, and at what time. If that's no longer exactly what would happen when they confirm, nothing is saved.
