@@ -1,7 +1,7 @@
 # Notes
 
 ## Open questions
-There are none.
+- What should "No break for a run of days" do with a day on which they already have a published break? The ticket withdraws every request in the run, but by rule 5 only a planner changes a published break. For now that break stays, with its request and its minutes, the rest of the run is withdrawn, and the screen names the days to see a planner about. The other ways are to refuse the whole run, or to let staff give up a published break.
 
 ## Rules that always hold
 
@@ -27,6 +27,7 @@ There are none.
 12. Once a published sheet has reached its sunset, it stays published with its length unchanged, whatever is then done to the sunset or the clock.
 13. Staff can make a late request or offer until 60 minutes after that day's sunset, that minute included. After that, only a planner can enter one, for anyone.
 14. Nobody has a break still to come in a wave that begins outside their shift.
+15. "No break for a run of days" never changes a colleague's request, even when a planner uses it, and colleagues aren't told of it. A run that's refused changes nothing.
 
 ### The saved rows
 - Every break has a request, is on a published day and at a desk that exists, and ends by midnight.
@@ -57,6 +58,13 @@ There are none.
 - A desk can't be removed while anyone works at it, or if it has a published break.
 - A printed sheet names people, for staff who have no account, though that shows who asked for a break. It leaves out their choices and minutes. It has End of shift with its time, and so shows when those people's shifts end.
 - Someone's own time may show that a colleague is fasting. At a desk of two that one may leave, the second wave means that the other asked too.
+
+### No break for a run of days
+- Anyone who has a desk can withdraw their own requests and offers from a first day to a last, both included, in one step. That includes days when they aren't on duty, even on a published sheet. No reason is asked for, and the roster doesn't change.
+- The screen says how many were withdrawn, which may be none. Dates without a sunset or a request are skipped.
+- A published break stays, as does a published End of shift. It isn't counted as withdrawn, and a notice names its day until it's dismissed.
+- The run is refused if its last day is before its first, or if it has a day that's over, even one without a request. As with the roster, a past date that has no sunset is just skipped.
+- Nothing is remembered of the run. Asking again, for a day or for all open days, makes a new request, which in a tie goes behind those already made.
 
 ### Shifts
 - In one step, a planner gives any people a shift, marks them off or clears their entries, on chosen weekdays in a run of dates. Dates without a sunset are skipped, even past ones. A run with a day that's over is refused whole, even if that day isn't on a chosen weekday. Removing a day removes its entries.
