@@ -55,6 +55,19 @@ test "a colleague at the same desk can't tell whether someone has asked" with sc
   })
 }
 
+test "a colleague at the same desk can't tell whether someone has withdrawn a run of days"
+    with scenarios {
+  set_time_limit(5m)
+  two_worlds.run(play, worlds => {
+    hotel = open_hotel()
+    [ann, bo, _] = ["ann", "bo", "cy"].map(name => fasting_at(hotel.spa, name)) else never
+    (sheet, ann_id) = (hotel.sheet(2), hotel.id_of("ann"))
+    withdrawing = Server.requests.withdraw_run(march(2), march(3))
+    _ = worlds.secretly(owner: ann, outsiders: [bo, anonymous()], () => ann.post_call(withdrawing))
+    for outsider in [bo, anonymous()] { guess_as_planner(outsider, sheet, ann_id) }
+  })
+}
+
 test "before anything is published, a colleague can't tell whether someone has a shift"
     with scenarios {
   set_time_limit(5m)

@@ -22,6 +22,31 @@ export mutation ask_for_open_days(user: User, edit db: State, now: Now) {
   fill_open_days(edit db, now, access.myself(user))
 }
 
+// `kept` are the days on which they have a published break, which only a planner can change.
+pub data Withdrawal { count: Size, kept: List<time.Date> }
+
+// Withdraws the user's own requests and offers from `first_date` to `last_date`, both included.
+export mutation withdraw_run(
+  user: User,
+  edit db: State,
+  now: Now,
+  first_date: time.Date,
+  last_date: time.Date,
+) -> Withdrawal {
+  me = access.myself(user)
+  check_has_desk(db, me)
+  run = days.in_run(db, first_date, last_date)
+  if run.first_where(date => date < db.zone.local(now).date) is some(date) {
+    fail calls.invalid("{date} is over, so its requests can't change.")
+  }
+
+  kept = run.filter(date => access.own_break(db, me, date) is not none)
+  withdrawn =
+    run.filter(date => access.own_request(db, me, date) is not none and not kept.has(date))
+  for date in withdrawn { db.requests.remove((date, me.id)) }
+  Withdrawal { count: withdrawn.size, kept }
+}
+
 // Asks for iftar on each day whose sheet isn't out yet, unless it already has their request.
 pub fn fill_open_days(edit db: State, now: Moment, subject: Subject) {
   today = db.zone.local(now).date
@@ -59,10 +84,7 @@ pub fn set_request(
     succeeds == (date >= before.zone.local(now).date)
   }
 
-  if access.own_desk(db, subject) is none {
-    fail calls.forbidden("Only someone who works at a desk can have a break.")
-  }
-
+  check_has_desk(db, subject)
   day = days.open_day(db, now, date)
   if access.own_break(db, subject, date) is not none {
     fail calls.invalid("The sheet has been published, so only a planner can change this break.")
@@ -96,6 +118,12 @@ pub fn set_request(
         }
       )
     }
+  }
+}
+
+fn check_has_desk(db: State, subject: Subject) {
+  if access.own_desk(db, subject) is none {
+    fail calls.forbidden("Only someone who works at a desk can have a break.")
   }
 }
 

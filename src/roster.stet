@@ -84,10 +84,8 @@ fn apply(edit db: State, planner: Planner, now: Moment, change: RosterChange) ->
 
 fn chosen_dates(db: State, now: Moment, change: RosterChange) -> List<time.Date> {
   RosterChange { first_date, last_date, weekdays, .. } = change
-  if last_date < first_date { fail calls.invalid("The last day is before the first.") }
+  run = days.in_run(db, first_date, last_date)
   if weekdays.is_empty() { fail calls.invalid("Choose at least one weekday.") }
-
-  run = db.days.all().keys().filter(date => first_date <= date <= last_date)
   if run.first_where(date => date < db.zone.local(now).date) is some(date) {
     fail calls.invalid("{date} is over, so its shifts can't change.")
   }
