@@ -64,6 +64,7 @@ table Pause | minutes: Int {
 type Action =
   | ask(DayOfMarch, Person, Choice?)  // entered by the planner
   | cy_asks(DayOfMarch, Choice?)
+  | cy_withdraws(DayOfMarch, DayOfMarch)  // from the first day to the second
   | publish(DayOfMarch)
   | take_back(DayOfMarch)
   | move(DayOfMarch, Person, EarlyWave)
@@ -250,6 +251,11 @@ fn Model.ask(self, edit day: Day, number: Int, person: Person, wish: Choice?) {
   }
 }
 
+// Only a planner changes a published break, so its request stays.
+fn Day.withdraw(edit self, person: Person) {
+  if @breaks.all(it => it.person != person) { @requests.retain(it => it.person != person) }
+}
+
 fn Day.move(edit self, person: Person, wave: Int, now: Int) {
   _ = @break_of(person)
   refuse_if(not @is_at_work(person, @start(wave)))
@@ -323,6 +329,12 @@ fn Model.with_action(self, action: Action) -> Model {
       refuse_if(day.is_published and wish is not none and @minute(number) - day.sunset > 60)
       @ask(edit day, number, :cy, wish)
     })
+    :cy_withdraws(first, last) => {
+      refuse_if(last < first or not @desks.has(:cy))
+      var next = self
+      for number in first..=last { next = next.with_day(number, day => day.withdraw(:cy)) }
+      next
+    }
     :publish(number) => @with_day(number, day => {
       refuse_if(day.is_published)
       day = Day { ..@sheet(number), is_published: true }
@@ -470,12 +482,23 @@ fn Real.set_zone(self, zone: Zone) -> Text {
   told(preview)
 }
 
+fn Real.withdraw(self, model: Model, first: Int, last: Int) {
+  answer = @cy.send(Server.requests.withdraw_run(march(first), march(last)))
+  asked = [1, 2, 3].filter(number => {
+    first <= number <= last and model.days[number - 1].requests.any(it => it.person == :cy)
+  })
+
+  kept = asked.filter(number => model.days[number - 1].breaks.any(it => it.person == :cy))
+  expect answer.count == asked.size - kept.size and answer.kept == kept.map(march)
+}
+
 // Returns what the planner was shown and confirmed, if the action has a preview.
 fn Real.run(self, model: Model, action: Action) -> Text? {
   planner = @hotel.planner
   match action {
     :ask(day, person, wish) => planner.send(Server.desk_requests.ask(march(day), @id(person), wish))
     :cy_asks(day, wish) => @cy.send(Server.requests.ask(march(day), wish))
+    :cy_withdraws(first, last) => @withdraw(model, first, last)
     :publish(day) => @hotel.publish(day)
     :take_back(day) => planner.send(Server.day_settings.take_back(Seen.of(@hotel.sheet(day))))
     :move(day, person, wave) => planner.send(Server.changes.move(@slot(day, person), wave))
@@ -718,4 +741,30 @@ test "a sheet follows its shifts as the model's does, and so does what's confirm
   ]
 
   compare_after_each(actions, lead_in: lead_in + until_six)
+}
+
+// Nor several runs of days with no break, over sheets that are published and taken back.
+type RunStep =
+  | cy_withdraws(DayOfMarch, DayOfMarch)
+  | cy_asks(DayOfMarch, Choice)
+  | publish(DayOfMarch)
+  | take_back(DayOfMarch)
+  | set_cys_hours(DayOfMarch, Entry)
+  | set_cys_desk(Desk?)
+  | pause(Pause)
+
+type RunSteps = List<RunStep> where 8 <= it.size <= 20
+
+test "a run of days is withdrawn as the model's is, and so is what's said of it" (steps: RunSteps)
+    with scenarios {
+  set_time_limit(5m)
+  compare_after_each(steps.map(step => match step {
+    :cy_withdraws(first, last) => Action.cy_withdraws(first, last)
+    :cy_asks(day, choice) => :cy_asks(day, choice)
+    :publish(day) => :publish(day)
+    :take_back(day) => :take_back(day)
+    :set_cys_hours(day, entry) => :set_hours(day, day, Set.of([Person.cy]), entry)
+    :set_cys_desk(desk) => :set_desk(:cy, desk)
+    :pause(pause) => :pause(pause)
+  }))
 }
