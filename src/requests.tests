@@ -52,7 +52,9 @@ test "a stranger who joins sees nothing, and can't ask" with scenarios, test_tab
   play(() => {
     (_, stranger) = (open_hotel(), joined("mal"))
     asking = Server.requests.ask(march(1), :iftar)
-    expect stranger.open_tab("/").is_visible("You aren't at a desk yet")
+    tab = stranger.open_tab("/")
+    expect tab.is_visible("You aren't at a desk yet")
+    expect not tab.is_visible("No break for a run of days")
     expect stranger.send(Server.my_breaks.overview()) is none
     expect refusal(stranger, asking) == "Only someone who works at a desk can have a break."
     expect anonymous().send(asking) fails e and e.kind is :signed_out
@@ -451,5 +453,53 @@ test "a run is withdrawn whole or not at all, through crashes and a failing disk
     start([])
     expect days_asked(ann) == [1, 2, 3] or days_asked(ann).is_empty()
     expect retrying.send(withdrawing(1, 3)) == withdrew(3) and days_asked(ann).is_empty()
+  })
+}
+
+fn choose_run(tab: BrowserTab, first_day: Int, last_day: Int) {
+  tab.click("No break for a run of days")
+  tab.type("First day", "{march(first_day)}")
+  tab.type("Last day", "{march(last_day)}")
+}
+
+test "the screen says how many were withdrawn, even if the first reply is lost"
+    with scenarios, test_tabs {
+  play(() => {
+    tab = fasting_at(open_hotel().spa, "ann").open_tab("/")
+    choose_run(tab, 2, 3)
+    tab.set_network(each(:ok, :lost_request(1), :lost_reply(1)))
+    tab.click("Withdraw")
+    expect becomes_true(45s, () => tab.is_visible("2 requests were withdrawn."))
+    expect choices(tab) == ["At iftar", "No break", "No break"]
+    expect not tab.is_visible("Withdraw") and not tab.screen().contains("You still have")
+
+    choose_run(tab, 2, 3)
+    tab.click("Withdraw")
+    expect tab.is_visible("No requests were withdrawn.")
+    tab.click("Iftar on all 2 open days")
+    expect choices(tab) == ["At iftar", "At iftar", "At iftar"]
+  })
+}
+
+test "the screen says why a run is refused, and names the published breaks that stay"
+    with scenarios, test_tabs {
+  play(() => {
+    (hotel, ann, _, _) = spa_of_three()
+    for day in [1, 2] { hotel.publish(day) }
+    tab = ann.open_tab("/")
+    choose_run(tab, 3, 2)
+    tab.click("Withdraw")
+    expect tab.is_visible("The last day is before the first.") and days_asked(ann) == [1, 2, 3]
+
+    tab.type("First day", "2027-03-01")
+    tab.type("Last day", "2027-03-03")
+    tab.click("Withdraw")
+    expect tab.is_visible("1 request was withdrawn.")
+    wait(1m)
+    expect tab.is_visible(
+      "You still have a published break on Mon 1 Mar, Tue 2 Mar. Only a planner can change that."
+    )
+    expect tab.texts(css(".coming time")) == ["18:20–18:40", "19:01–19:21"]
+    expect choices(tab) == ["No break"]
   })
 }

@@ -5,9 +5,11 @@ import ../../src/my_breaks { MyDay }
 import ../../src/requests
 import ../../src/rota { Choice }
 import ./choice_buttons { ChoiceButtons }
+import ./no_break_dialog { NoBreakDialog }
 import ./wording
 
 pub view ComingDays(days: List<MyDay>, now: LocalTime) {
+  var is_withdrawing = false
   live open_count = days.count(day => not day.is_published and day.choice is none)
 
   <section class="wide">
@@ -16,11 +18,14 @@ pub view ComingDays(days: List<MyDay>, now: LocalTime) {
         <h2>"Coming days"</h2>
         <p>"Ask for the days that you work. Colleagues can't see your answers here."</p>
       </hgroup>
-      if @open_count > 1 {
-        <button on.click={await Server.requests.ask_for_open_days()}>
-          "Iftar on all {@open_count} open days"
-        </button>
-      }
+      <div class="row">
+        if @open_count > 1 {
+          <button on.click={await Server.requests.ask_for_open_days()}>
+            "Iftar on all {@open_count} open days"
+          </button>
+        }
+        <button on.click={@is_withdrawing = true}>"No break for a run of days"</button>
+      </div>
     </header>
     if days.is_empty() {
       <p class="empty">"The planner hasn't entered any more sunsets yet."</p>
@@ -35,6 +40,7 @@ pub view ComingDays(days: List<MyDay>, now: LocalTime) {
       }
     </ul>
   </section>
+  if @is_withdrawing { <NoBreakDialog today={now.date} on.close={@is_withdrawing = false}/> }
 }
 
 view ComingDay(day: MyDay, name: Str, minute: Int) {
