@@ -40,7 +40,9 @@ pub view ComingDays(days: List<MyDay>, now: LocalTime) {
       }
     </ul>
   </section>
-  if @is_withdrawing { <NoBreakDialog today={now.date} on.close={@is_withdrawing = false}/> }
+  if @is_withdrawing {
+    <NoBreakDialog today={now.date} on.close={@is_withdrawing = false}/>
+  }
 }
 
 view ComingDay(day: MyDay, name: Str, minute: Int) {

@@ -12,7 +12,10 @@ pub view NoBreakDialog(today: time.Date, on.close) {
     if answer.count == 0 {
       toasts.show("No requests were withdrawn.")
     } else {
-      toasts.show("{answer.count.with_noun("request was", "requests were")} withdrawn.", kind: :success)
+      toasts.show(
+        "{answer.count.with_noun("request was", "requests were")} withdrawn.",
+        kind: :success,
+      )
     }
 
     // This one stays until it's dismissed, since there's still something for them to do.
@@ -34,6 +37,7 @@ pub view NoBreakDialog(today: time.Date, on.close) {
       "Only a planner can change a break that's already published."
     </p>
     // Nothing is remembered of a run, so the device doesn't keep what's typed either.
+    // allow(unchecked-edit): The fields only suggest today's date.
     <form data-never-store="" on.submit={await withdraw(form)}>
       <Field label="First day" name="first_date" type="date" value="{today}" required/>
       <Field label="Last day" name="last_date" type="date" value="{today}" required/>
