@@ -32,6 +32,12 @@ pub fn open_day(db: State, now: Moment, date: time.Date) -> Day {
 
 // The dates that have a sunset from `first_date` to `last_date`, both included.
 pub fn in_run(db: State, first_date: time.Date, last_date: time.Date) -> List<time.Date> {
+  claim if succeeds {
+    every date: time.Date {
+      result.has(date) == (db.days.has(date) and first_date <= date <= last_date)
+    }
+  }
+
   if last_date < first_date { fail calls.invalid("The last day is before the first.") }
   db.days.all().keys().filter(date => first_date <= date <= last_date)
 }

@@ -67,3 +67,44 @@ pub fn asking_keeps_secret(
   after = outcome(() => requests.ask(user, edit other, now, date, choice))
   proof_only(identical(before, after))
 }
+
+// Nor to the answer when they withdraw a run of days.
+pub fn withdrawing_keeps_secret(
+  user: User,
+  db: State,
+  now: Now,
+  first_date: time.Date,
+  last_date: time.Date,
+  secret: Secret,
+) -> ProofOnly<Bool> fails nothing {
+  claim result
+
+  if secret.person_id == user.id { return proof_only(true) }
+  var one = copy db, other = copy db
+
+  // allow(lost-edit): This copy is only for comparing the two replies.
+  secret.save(edit other)
+
+  // allow(lost-edit): So is this one.
+  before = outcome(() => requests.withdraw_run(user, edit one, now, first_date, last_date))
+  after = outcome(() => requests.withdraw_run(user, edit other, now, first_date, last_date))
+  proof_only(identical(before, after))
+}
+
+// A colleague's whole run makes no difference to a user's own screen either.
+pub fn overview_hides_run(
+  user: User,
+  colleague: User,
+  edit db: State,
+  now: Now,
+  first_date: time.Date,
+  last_date: time.Date,
+) -> ProofOnly<Bool> fails nothing {
+  claim result
+
+  if colleague.id == user.id { return proof_only(true) }
+  before = outcome(() => my_breaks.overview(user, db, now))
+  _ = outcome(() => requests.withdraw_run(colleague, edit db, now, first_date, last_date))
+  after = outcome(() => my_breaks.overview(user, db, now))
+  proof_only(identical(before, after))
+}
