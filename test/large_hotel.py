@@ -1,7 +1,8 @@
 #!/usr/bin/env python3
 """Publishes a whole Ramadan for 1,000 people on the built server, and checks every sheet.
 
-It then changes all of their shifts at once, three times.
+One more person first withdraws the whole month. It then changes all of the others' shifts at once,
+three times.
 """
 import collections
 import datetime
@@ -42,6 +43,16 @@ def set_up_hotel(first_date):
             name = f"Mohammed Abdul Rahman {desk}-{person}"
             person_id = call("people/add_without_account", name=name, desk_id=desk_id)
             call("desk_requests/ask_for_open_days", person_id=person_id)
+
+
+def withdraw_own_month():
+    own_id = next(person["id"] for person in call("people/list") if person["role"] == "admin")
+    call("people/set_desk", id=own_id, desk_id=call("desks/list")[0]["id"])
+    call("requests/ask_for_open_days")
+    answer = call("requests/withdraw_run", first_date="0000-01-01", last_date="9999-12-31")
+    assert answer == {"count": DAYS, "kept": []}
+    assert all(day.get("choice") is None for day in call("my_breaks/overview")["days"])
+    call("people/set_desk", id=own_id, desk_id=None)
 
 
 def check_desk(places, waited):
@@ -102,6 +113,7 @@ try:
     call("account/sign_in", email=settings["ADMIN_EMAIL"], password=settings["ADMIN_PASSWORD"])
     start = datetime.date.today() + datetime.timedelta(days=2)
     set_up_hotel(start)
+    withdraw_own_month()
     publish_month(start)
     change_shifts(start)
 finally:
