@@ -1,6 +1,6 @@
 # Breaks at Sunset
 
-A Gulf hotel's Ramadan break sheet. Staff ask for a break at iftar, or offer to go later. The app arranges each desk's waves from sunset, with those who have waited most on earlier days first. A planner keeps a roster of shifts, so that only those at work get a place, and publishes the sheet. Everyone sees their own time. NOTES.md has the rules.
+A Gulf hotel's Ramadan break sheet. Staff ask for a break at iftar, or offer to go later, and can withdraw a run of days in one step. The app arranges each desk's waves from sunset, with those who have waited most on earlier days first. A planner keeps a roster of shifts, so that only those at work get a place, and publishes the sheet. Everyone sees their own time. NOTES.md has the rules.
 
     ADMIN_EMAIL=you@example.com ADMIN_PASSWORD=a-long-password stet run --watch
 
@@ -34,6 +34,11 @@ Of the function that saves a request for one day (that it's given the day and th
 - Nobody at a desk is refused for a draft, unless its day is over, and the choice that they made is the one that's saved.
 - A late request for iftar gets the first free place at their desk that hasn't left. A late offer gets the first such place that's ahead of nobody in a wave. Either gets End of shift if that place is too late, and is refused if the person isn't on duty or their shift has ended. That neither is refused while it has such a place and requests are open, and what a refusal says, are only tested.
 
+Of "No break for a run of days":
+- It withdraws each of your requests and offers in the run, except on a day when you have a published break. Its answer names just those days. How many it says were withdrawn is only tested.
+- It changes nothing else, so no colleague's request, no shift and no published break, even if you're a planner.
+- It's refused just when you have no desk, the last day is before the first, or the run has a day with a sunset that's over. It then changes nothing.
+
 Of the functions behind a planner's changes:
 - A move, a swap or a removal keeps the limit, adds nobody, and leaves everyone else in their wave. A new limit leaves the breaks alone.
 - They refuse a move, a swap or a limit only if it would overfill a wave. That they're given what the planner chose, and the server's other reasons to refuse, are only tested.
@@ -45,7 +50,8 @@ Of the function that fits a published sheet to a new shift, sunset, length or cl
 
 Of what the server tells staff:
 - Each day in your overview has that day's evening, your own shift and choice, and your own wave or End of shift if you have one. Which days it lists is only tested.
-- With the published breaks as they are, a colleague's request or shift makes no difference to your overview, or to the answer when you ask for a day.
+- With the published breaks as they are, a colleague's request or shift makes no difference to your overview, or to the answer when you ask for a day or withdraw a run of days.
+- When a colleague withdraws a run of days, your overview stays as it was. Your time on a sheet that's published afterward can still depend on it.
 
 ## What's checked on every save
 No wave is over its desk's limit, whatever a planner does. It's proved that waves don't overlap, so at no minute does the sheet have more of a desk's breaks under way than that. Nobody has two breaks on one day.
@@ -55,9 +61,9 @@ That's about the sheet as it stands, and not about who has really left. The app 
 A new release also checks that the saved rows agree with one another, as NOTES.md lists, and doesn't start if they don't.
 
 ## What's only tested
-Everything else, including all that the page shows, the planner's view of a sheet and of the minutes, races, lost replies and restarts, and a month for 1,000 people whose shifts then all change. src/model.tests runs generated requests, shifts, corrections, changes, moves of desk and pauses on both the server and a plain model, and compares what's refused, the time or advice that a refusal gives, what a planner is asked to confirm, every sheet and everyone's minutes.
+Everything else, including all that the page shows, the planner's view of a sheet and of the minutes, races, lost replies and restarts, and a month for 1,000 people whose shifts then all change. src/model.tests runs generated requests, withdrawn runs, shifts, corrections, changes, moves of desk and pauses on both the server and a plain model, and compares what's refused, the time or advice that a refusal gives, what a planner is asked to confirm, every sheet and everyone's minutes.
 
-The rest of privacy is tested too. The compiler lets only a few listed functions look inside a shift, a request or a rota, but any of the server's code can see who has one. So tests compare what a colleague is sent with and without someone's shift, request or break. Your own published time, or a refused late offer, can still hint at how many at your desk asked, and a printed sheet shows everyone's name and time, including End of shift.
+The rest of privacy is tested too. The compiler lets only a few listed functions look inside a shift, a request or a rota, but any of the server's code can see who has one. So tests compare what a colleague is sent with and without someone's shift, request, withdrawn run or break. Your own published time, or a refused late offer, can still hint at how many at your desk asked, and a printed sheet shows everyone's name and time, including End of shift.
 
 ## Where to read
 - src/rota.stet shares out the breaks, share/evening.stet turns waves into times, and share/hours.stet says who is on duty.
