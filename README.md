@@ -9,54 +9,67 @@ Open http://127.0.0.1:8081 and sign in with those. Add the desks and the people,
     stet prove --thorough && stet test --thorough --scripts
 
 ## What's proved
-The proofs take Stet's store and sign-in on trust, and say nothing of a call that panics, which saves nothing. They also take the hotel's date and minute from share/hotel_clock.stet, which is only tested.
+A *wave* is the people who leave a desk together, and a desk's *limit* is how many that may be. Someone whose shift ends before their turn gets *End of shift* in place of a wave. A sheet is a *draft* until it's published, and a request after that is *late*.
+
+These gaps apply throughout:
+- The proofs take Stet's store and sign-in on trust. They say nothing of a call that panics, which saves nothing.
+- Working out the hotel's date and minute, in share/hotel_clock.stet, is only tested.
+- Most of the rules say what can't happen. Unless one says otherwise, it's only tested that a good change is accepted, and what a refusal says.
+- The proofs know people and desks by their ids, and don't cover their names. A name can change, even on a past sheet.
 
 Of every change that the server can save, including any that's added later:
-- A published break changes only through a planner. All that staff can do to a published sheet is add a break of their own, and only until 60 minutes after its sunset. That they aren't refused sooner is only tested.
-- A change that makes a request leaves everyone in their wave, even if a planner enters it.
-- While a sheet stays published, no change alters both a desk's breaks and its limit. So a move can't make room for itself.
-- No change leaves someone with a break still to take at one desk while they work at another.
-- No change leaves a break still to come in a wave that begins outside its owner's shift, or for someone who isn't on duty. Anyone at End of shift is on duty, and has it at the minute that their shift ends.
-- After a correction of today's sunset or of the clock, no wave on today's published sheet has a time that has gone, or leaves before the end of a break that had begun, at any desk. That end binds later corrections too. That a safe correction is accepted, and which time a refusal names, are only tested.
+- A published break changes only through a planner. Staff can only add a break of their own, and only until 60 minutes after that day's sunset.
+- Making a request moves nobody who has a published break, even if a planner enters it.
+- On a published sheet, a desk's breaks and its limit never change in the same step. So a move can't make room for itself.
+- Nobody has a break still to take at one desk while they work at another.
+- A wave that's still to come has only people who are on duty at sunset, and begins within each one's shift. Anyone at End of shift is on duty too, and has it at the minute that their shift ends.
+- After a correction of today's sunset or of the clock, no wave on today's published sheet has a time that has gone. Nor does one leave before a break that had begun at any desk is over, however many corrections follow.
 - Once a published sheet has reached its sunset, it stays published with the same break length, whatever is done to the sunset or the clock.
 - Only you or a planner can change your request.
 - Only a planner changes the desks, who works at them, their shifts, the days or the hotel's clock.
-- A day that's over never changes, and choosing another clock doesn't bring it back. Setting the machine's own clock back would.
-- Every break has a request, is on a published day and at a desk that exists, and ends by midnight. Nobody works at a desk, or has a request or a shift on a day, that doesn't exist.
+- Once a day is over, its sunset, break length, shifts, requests and breaks never change. Choosing another clock doesn't bring it back, though setting the machine's own clock back would.
+- Every break has a request, is on a published day and at a desk that exists, and ends by midnight. Everyone's desk exists, and so does the day of each request and shift.
 
-Of publishing:
+Of a sheet at the moment that it's published:
+- It has everyone at each desk who asked and is on duty, and nobody else.
+- Those who asked for iftar go before those who offered to go later. Within each group, the most minutes go first, then the fewest breaks at sunset, and then the earliest request.
 - Someone's minutes are the sum of their published waits in the 60 days before, at any desk, each counted from its own day's sunset.
-- The sheet that's saved has everyone at each desk who asked and is on duty, and nobody else, in the order that NOTES.md gives. It fills each wave to that day's limit, from the first that hasn't left. Someone gets End of shift just when the next place would begin at or after their shift's end.
-- So on that sheet, if you asked for iftar and have a wave, anyone at your desk in an earlier wave asked for it too, and has waited at least as long.
-- That a good draft isn't refused, that it's the one that the planner saw, and that a day has the limit that was last chosen for it or its desk, are only tested.
-
-Of the function that saves a request for one day (that it's given the day and the choice that were sent is only tested):
-- Nobody at a desk is refused for a draft, unless its day is over, and the choice that they made is the one that's saved.
-- A late request for iftar gets the first free place at their desk that hasn't left. A late offer gets the first such place that's ahead of nobody in a wave. Either gets End of shift if that place is too late, and is refused if the person isn't on duty or their shift has ended. That neither is refused while it has such a place and requests are open, and what a refusal says, are only tested.
+- Each wave is filled to that day's limit, beginning with the first that hasn't left. Someone gets End of shift exactly when the next place would begin at or after their shift's end.
+- So if you asked for iftar and have a wave, anyone at your desk in an earlier wave asked for it too, and has waited at least as long.
+- It's only tested that this is the draft that the planner saw, and that its limits are the ones that were last chosen.
 
 Of "No break for a run of days":
-- It withdraws each of your requests and offers in the run, except on a day when you have a published break. Its answer names just those days. How many it says were withdrawn is only tested.
+- It withdraws each of your requests and offers in the run, except on days when you have a published break. Its answer names exactly those days. Its count of what was withdrawn is only tested.
 - It changes nothing else, so no colleague's request, no shift and no published break, even if you're a planner.
-- It's refused just when you have no desk, the last day is before the first, or the run has a day with a sunset that's over. It then changes nothing.
+- It's refused exactly when you have no desk, the last day is before the first, or the run has a day that's over. A past date with no sunset doesn't count. A refused run changes nothing.
 
-Of the functions behind a planner's changes:
+Of what the server sends to your own screen:
+- Each day has its own sunset and break length, your shift and choice, and your wave or End of shift if you have one. Which days are listed is only tested.
+- A colleague's request or shift makes no difference to that, or to the answer when you ask for a day or withdraw a run. Nor does a colleague's run change your screen. Either can still affect the time that you're given on a published sheet.
+
+The rest is proved of the functions that work out a change. It's only tested that they're given what the person chose, and that what they work out is all that's saved.
+
+Asking for one day:
+- Nobody at a desk is refused for a draft, unless its day is over, and their choice is saved.
+- A late request for iftar gets the first free place at their desk that hasn't left. A late offer gets the first such place that isn't ahead of anyone's wave.
+- Either gets End of shift if that place is too late for their shift. Either is refused if they aren't on duty, or their shift has ended.
+
+A planner's move, swap, removal or new limit:
 - A move, a swap or a removal keeps the limit, adds nobody, and leaves everyone else in their wave. A new limit leaves the breaks alone.
-- They refuse a move, a swap or a limit only if it would overfill a wave. That they're given what the planner chose, and the server's other reasons to refuse, are only tested.
+- A move, a swap or a limit is refused for lack of room exactly when it would overfill a wave.
 
-Of the function that fits a published sheet to a new shift, sunset, length or clock:
-- It leaves alone each limit, each wave that has left, and each break that still suits its owner's shift.
-- Everyone whose break it changes is in the list that it returns.
-- What that list says of each, that the planner is shown it and nothing else is saved, that nobody new is added, and where and in what order people are placed afresh, are only tested. So is which people and days a change to the roster reaches.
-
-Of what the server tells staff:
-- Each day in your overview has that day's evening, your own shift and choice, and your own wave or End of shift if you have one. Which days it lists is only tested.
-- With the published breaks as they are, a colleague's request or shift makes no difference to your overview, or to the answer when you ask for a day or withdraw a run of days.
-- When a colleague withdraws a run of days, your overview stays as it was. Your time on a sheet that's published afterward can still depend on it.
+Fitting a published sheet to a new shift, sunset, break length or clock:
+- Each limit stays, and so does each break that still suits its owner's shift.
+- A change of shift leaves alone a wave that has left. A correction of the sunset or the clock makes every wave due again, so it can take off someone who has already had their break.
+- Everyone whose break changes is on the list for the planner to confirm.
+- Whether they come off, go to End of shift or are placed afresh, and where, is only tested. It's also only tested that the planner is shown this correctly, and that nobody new is added.
 
 ## What's checked on every save
 No wave is over its desk's limit, whatever a planner does. It's proved that waves don't overlap, so at no minute does the sheet have more of a desk's breaks under way than that. Nobody has two breaks on one day.
 
 That's about the sheet as it stands, and not about who has really left. The app can't know who has when a planner moves or removes someone whose break is under way. So that's the planner's call, and it can leave a desk short.
+
+Nothing compares a limit with how many people are at work. If two may leave and only two are on duty, both can be given the same wave.
 
 A new release also checks that the saved rows agree with one another, as NOTES.md lists, and doesn't start if they don't.
 
