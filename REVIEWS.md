@@ -35,3 +35,46 @@ I saw each of these. They follow the rules as written, but could hurt someone.
 5. **Should a swap warn when a break is under way?** At 18:25, with Ann away, the planner swaps her with Bo. The sheet then has him out until 18:40, so both may be away. NOTES.md leaves this to the planner.
 6. **Should someone who loses their desk still see their published time?** Ann keeps 18:20 on the sheet, but her screen says only "You aren't at a desk yet".
 7. **Should each printed page carry its times?** For a desk of 300 that 30 may leave, the waves run over several pages, and some pages have names with no time, desk or date.
+
+## 8 January 2027, second review, at 2468361
+Four more bugs, all in the page. I found no wrong wave or count of minutes. The code hasn't changed since the review above, so its bugs and questions still stand.
+
+### What I tried
+- **Accounts:** invitations that had expired or been withdrawn, or whose owner was disabled or tried to join instead. Also a planner acting on an invited admin, being demoted or disabled with a sheet open, and Back after signing out. All were handled rightly.
+- **Forms and tables:** Back with a dialog open, slow calls and lost replies to a planner's changes, going offline, a colleague's save or midnight while a form is open, pasted timetables, searching and ticking.
+- **In Chromium:** Arabic and long names, phone widths, and printing from dark mode, which comes out dark on white as it should.
+- **On the built server:** 500 invited staff each fetching their own days once a second while sheets were published. None was refused, and all 15,000 of their times matched the planner's sheets. A sheet of 8,000 Arabic names was published too. The server wouldn't start on data that was cut short, altered or partly missing, and waited for data that was in use.
+- **Not tried:** a real mail relay, and README.md's steps for a release and a backup.
+
+The examples use the same hotel as above.
+
+### Bugs, worst first
+**1. An open form's dates change by themselves, so it saves to other days than the planner meant.**
+- **Input:** a planner opens "Add sunsets", which offers 4 March, and pastes 6:23 and 6:24. The form says "2 days, ending on Fri 5 Mar at 18:24." Meanwhile a second planner adds those same two days. The first then presses Add.
+- **Right answer:** "2027-03-04 already has a sunset", or at least no days other than those that the form says it will add.
+- **What it did:** First day changed to 6 March with no notice, while the form still said "ending on Fri 5 Mar". Add then saved 6 and 7 March with the sunsets of 4 and 5 March. With a month's timetable that would be a second month of wrong days, each to be removed by hand. The break length also changed from 20 to 30 when the colleague had used 30. A date that the planner had typed stayed as it was.
+- **Midnight does the same, with one planner.** At 23:59 on 1 March, open "Set shifts" for Bo, which offers 1 to 1 March, and choose Off. Save two minutes later. It should be refused, as that day is over, but Bo is marked off on 2 March. Likewise, Ann's "No break for a run of days", opened for 1 March, withdrew her request for 2 March.
+
+**2. A shift is shown backwards beside a name in Arabic.**
+- **Input:** Ann and فاطمة have both asked for iftar, and both work 06:00–14:00 on 1 March. The planner opens that sheet, and reads "Asked, but not on duty at sunset".
+- **Right answer:** both shifts read 06:00–14:00, as they do on the roster.
+- **What it did:** Ann's reads 06:00–14:00, and the one next to it reads 14:00–06:00. That's an allowed shift too, and it covers sunset, so the sheet seems to have left out someone who is at work. The page's text is in the right order, so this only shows in a picture.
+
+**3. On a phone, one long name hides the whole desk's roster.**
+- **Input:** add "Mohammed Abdul Rahman bin Khalid Al Hashimi" to the spa, give Ann a shift, and open Roster on a screen that's 390 pixels wide. That name has 43 of the 100 characters allowed.
+- **Right answer:** the planner can read the shifts, if need be by scrolling.
+- **What it did:** the names fill the screen and stay in place while the days scroll behind them. No date or shift can be read, for anyone at that desk. With "Mohammed Abdul Rahman Al Hashimi", only part of one shift shows at a time.
+
+**4. Searching People for a word that it shows finds nobody.**
+- **Input:** Ann was added without an email, so her row reads "Staff" and "No account". Search for either.
+- **Right answer:** her row, as "Planner" and "Active" find theirs. That's how a planner would list those whose breaks they have to ask for.
+- **What it did:** "No results". She's found by "member" and "absent", which are nowhere on the screen.
+
+### For the owner to decide
+I saw each of these. No rule forbids them, but they could hurt someone.
+1. **Should a planner be able to correct a name?** No screen offers it. Two people called Mohammed Ali, with no accounts and at one desk, look the same under People, and the printed sheet has that name at both 18:20 and 18:40. Removing one and adding them again would lose their minutes.
+2. **Should removing someone warn of their published breaks?** With 2 March published, "Remove cy?" says nothing of them. Cy leaves People and still holds that day's sunset wave, while Bo and Ann wait. NOTES.md has the planner take him off, but nothing reminds them.
+3. **Should a rehearsal count toward Ramadan?** A sheet published on 1 March put Cy first and Ann last on 31 March, with no sheet in between. So a trial in the 60 days before Ramadan decides its first turns, and once that day is over it can't be removed.
+4. **Should staff be told when a correction changes their time?** When sunset is corrected to 18:05, Ann's 18:20 becomes 18:05, and is still marked just "Published". If she had been moved from 18:20, and sunset is corrected to 18:25, she reads "The planner moved this from 18:25", a time that she never had.
+5. **Should a pasted dawn time be questioned?** A timetable's Fajr column, 05:22 and 05:21, is saved as sunsets of 17:22 and 17:21, the day after one of 18:22. That would send people to iftar an hour early. The form shows the last time, but gives no warning.
+6. **Should the roster keep its ticks through a search?** Search for Ann and tick her, then search for Bo and tick him. "Set shifts" lists only Bo, and marks only him off, so Ann would still get a place.
