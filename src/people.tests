@@ -1,8 +1,9 @@
 import calls { Seen }
-import test_tabs { open_tab }
-import server/scenarios { TestClient, anonymous, checkpoint }
+import test_tabs { BrowserTab, css, open_tab }
+import server/scenarios { TestClient, anonymous, checkpoint, wait }
 import ./account { mailed_code, signed_in }
-import ./helpers { add_desk, column, refusal }
+import ./desk_requests
+import ./helpers { add_desk, column, Hotel, march, open_hotel, refusal }
 import ./main { play }
 import ./people
 import ./reset
@@ -104,5 +105,66 @@ test "a desk stays while anyone works at it, and someone who is disabled leaves 
     planner.send(removal)
     planner.send(Server.people.set_disabled(ann_id, false))
     expect refusal(planner, posting) == "That desk has been removed."
+  })
+}
+
+// ## An address that's already invited
+
+// Ann hasn't opened her invitation to spa@example.com. It's 2 March, and two sheets are out.
+fn hotel_with_ann_invited() -> Hotel {
+  (hotel, since) = (open_hotel(), checkpoint())
+  hotel.add_fasting(hotel.spa, ["Cy"])
+  hotel.planner.send(Server.people.invite("Ann", "spa@example.com", :member, hotel.spa))
+  _ = mailed_code("spa", since)
+  hotel.planner.send(Server.desk_requests.ask_for_open_days(hotel.id_of("Ann")))
+  hotel.publish(1)
+  wait(24h)
+  hotel.publish(2)
+  hotel
+}
+
+fn add_by_form(tab: BrowserTab, name: Str, email: Str, desk: Str) {
+  tab.click("Add someone")
+  tab.type("Their name", name)
+  tab.type("Their email", email)
+  tab.type("Their desk", desk)
+  tab.click("Add")
+}
+
+test "adding someone at an address that's invited is refused, and names who was"
+    with scenarios, test_tabs {
+  play(() => {
+    hotel = hotel_with_ann_invited()
+    (everyone, since) = (hotel.planner.send(Server.people.list()), checkpoint())
+    tab = hotel.planner.open_tab("/people")
+    add_by_form(tab, "Bo", "SPA@example.com", "Spa")
+    wait(1m)
+    expect (hotel.times(1), hotel.times(2)) == ("Cy 18:20, Ann 18:40", "Ann 18:21, Cy 18:41")
+    expect hotel.planner.send(Server.people.list()) == everyone
+    expect tab.texts(css("dialog .field-error"))
+      == ["Ann has already been invited at that address."]
+    expect since.outgoing_calls("MAIL spa@example.com").is_empty()
+  })
+}
+
+test "adding the same person again only sends a new link, and removing them frees the address"
+    with scenarios, test_tabs {
+  play(() => {
+    hotel = hotel_with_ann_invited()
+    (everyone, since) = (hotel.planner.send(Server.people.list()), checkpoint())
+    tab = hotel.planner.open_tab("/people")
+    add_by_form(tab, "Ann", "spa@example.com", "Kitchen")
+    expect tab.is_visible(
+      "Ann was already invited, so we've sent a new link. Nothing else has changed."
+    )
+    _ = mailed_code("spa", since)
+    expect hotel.planner.send(Server.people.list()) == everyone
+
+    for step in ["More for Ann", "Remove…", "Remove"] { tab.click(step) }
+    add_by_form(tab, "Bo", "spa@example.com", "Spa")
+    hotel.planner.send(Server.desk_requests.ask(march(3), hotel.id_of("Bo"), :iftar))
+    expect hotel.times(3) == "Cy 18:22, Bo 18:42"
+    expect (hotel.place(3, "Cy").waited, hotel.place(3, "Bo").waited) == (20, 0)
+    expect (hotel.times(1), hotel.times(2)) == ("Cy 18:20, Ann 18:40", "Ann 18:21, Cy 18:41")
   })
 }
