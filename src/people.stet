@@ -144,6 +144,22 @@ spec fn is_free_to_move(
   }
 }
 
+// Whether everyone who was known `before` has the name and the desk that they had, and no shift,
+// request, break or day has changed.
+spec fn leaves_others_alone(db: State, before: State) -> Bool {
+  identical(db, State {
+    ..before,
+    names: db.names,
+    postings: db.postings,
+    without_accounts: db.without_accounts,
+  })
+    and every id: Text {
+      if before.names.has(id) {
+        db.names.row(id) == before.names.row(id) and db.postings.row(id) == before.postings.row(id)
+      }
+    }
+}
+
 // For someone who has no email address, and reads their time from the printed sheet.
 export mutation add_without_account(
   planner: Planner,
@@ -152,6 +168,8 @@ export mutation add_without_account(
   name: UserName,
   desk_id: Text?,
 ) -> Text {
+  claim if succeeds { leaves_others_alone(db, old db) }
+
   id = tx.new_id()
   db.names.insert(id, name)
   db.without_accounts.insert(id, tx.now)
@@ -177,6 +195,8 @@ data Invitation { name: UserName, email: Text, role: Role, desk_id: Text? }
 
 Invitation is backend.Change {
   fn save(self, planner: Planner, edit db: State, edit tx: Tx) {
+    claim if succeeds { leaves_others_alone(db, old db) }
+
     if @role is not :member { roles.check_is_admin(planner.role) }
     member = password_reset.invite(edit tx, @email, members.as_staff(planner), database)
     members.set_role(edit tx, member.id, @role.rank(), members.as_staff(planner), database)

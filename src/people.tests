@@ -168,3 +168,58 @@ test "adding the same person again only sends a new link, and removing them free
     expect (hotel.times(1), hotel.times(2)) == ("Cy 18:20, Ann 18:40", "Ann 18:21, Cy 18:41")
   })
 }
+
+// Either it's refused, or one person is added as they were entered, or that's who is invited there.
+fn check_addition(adder: TestClient, name: Str, email: Str, role: Role, desk_id: Text?) {
+  before = adder.send(Server.people.list())
+  reply = if email.is_empty() {
+    adder.post_call(Server.people.add_without_account(name, desk_id))
+  } else {
+    adder.post_call(Server.people.invite(name, email, role, desk_id))
+  }
+
+  after = adder.send(Server.people.list())
+  expect reply.status() < 500 and before.all(person => after.has(person))
+
+  added = after.filter(person => not before.has(person)).map(it => (copy it.name, copy it.desk_id))
+  holder =
+    before.first_where(it => it.account is not :absent and it.email == email.trim().lower_ascii())
+  if holder is some(person) {
+    expect added.is_empty()
+    if person.name != name { expect reply.status() >= 400 }
+  } else {
+    expect added == if reply.status() < 400 { [(Text(name), desk_id)] } else { [] }
+  }
+}
+
+type Invitee = waiting | expired | disabled
+
+// A role is kept with the account, where no claim can see it.
+test "however someone is added, everyone else keeps their name, desk and role" with scenarios {
+  set_time_limit(5m)
+  play(() => {
+    (hotel, (planner, _)) = (open_hotel(), invited("pat", :planner))
+    hotel.planner.send(
+      Server.people.invite("Ann", "spa@example.com", each(Role.member, :admin), hotel.spa)
+    )
+    match each(Invitee.waiting, :expired, :disabled) {
+      :waiting => {}
+      :expired => wait(24h * 8)
+      :disabled => hotel.planner.send(Server.people.set_disabled(hotel.id_of("Ann"), true))
+    }
+
+    emails = [
+      "spa@example.com", "SPA@Example.com", " spa@example.com ", "pat@example.com",
+      "bo@example.com", "",
+    ]
+    for adder in [hotel.planner, planner] {
+      for name in ["Ann", "ann", "Bo"] {
+        for email in emails {
+          check_addition(adder, name, email, :member, none)
+          check_addition(adder, name, email, :member, hotel.kitchen)
+          check_addition(adder, name, email, :planner, hotel.spa)
+        }
+      }
+    }
+  })
+}

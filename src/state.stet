@@ -170,6 +170,11 @@ pub State is saved_state.Stored {
       tx.keeps_rule("only a planner sets someone else's name", is_planner or only_own_name)
     proved require kept_names
 
+    // Otherwise one person's breaks and minutes could pass to another, even on a day that's over.
+    names_stay = names.all_old_rows(before.names, _ => false)
+    kept_people = tx.keeps_rule("nobody's name is replaced or removed", names_stay)
+    proved require kept_people
+
     same_hotel = zone == before.zone
       and days.all_changes(before.days, (_, _, _) => false)
       and desks.all_changes(before.desks, (_, _, _) => false)

@@ -28,6 +28,7 @@ fn sample_state() -> State {
   for person_id in ["ann", "bo", "cy"] { put_request(edit sample, person_id, 2, choice: :later) }
   put_breaks(edit sample, 2, [("ann", 0)])
   sample.desks.insert("bar", Desk { name: "Bar", usual_limit: 1 })
+  sample.names.insert("ed", "Ed")
   sample.postings.insert("ed", "bar")
   put_request(edit sample, "ed", 3)
   sample
@@ -58,6 +59,14 @@ fn is_only_for_planners(make_edit: fn(edit State)) -> Bool {
 test "only a planner sets someone else's name" {
   expect is_allowed("ann", db => db.names.put("ann", "Ann"))
   expect is_only_for_planners(db => db.names.put("bo", "Bo"))
+}
+
+test "nobody's name is replaced or removed" {
+  for user_id in ["pat", "ed"] {
+    expect broken_rule(user_id, db => db.names.put("ed", "Bo"))
+      == "nobody's name is replaced or removed"
+    expect not is_allowed(user_id, db => db.names.remove("ed"))
+  }
 }
 
 test "only a planner sets up the hotel" {
