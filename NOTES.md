@@ -29,6 +29,9 @@
 14. Nobody has a break still to come in a wave that begins outside their shift.
 15. "No break for a run of days" never changes a colleague's request, even when a planner uses it, and colleagues aren't told of it. A run that's refused changes nothing.
 
+### People and screens
+16. Adding someone never changes anyone else's name, desk, role, requests, breaks or minutes. No person's name is ever replaced.
+
 ### The saved rows
 - Every break has a request, is on a published day and at a desk that exists, and ends by midnight.
 - A desk exists while anyone works at it, and a day while it has a request or a roster entry.
@@ -40,6 +43,7 @@
 - If today's sheet is published, choosing another clock is judged in the same way, and a refusal gives the earliest sunset on the new clock. Saving the same sunset or clock again isn't a correction.
 - Someone who loses their desk, or is disabled, drops out of the drafts. Their published breaks stay until a planner takes them off.
 - Anyone can join with a code that's mailed to them, or be invited. A planner can also add someone who has no account, and ask for them. Their minutes don't pass to an account that they get later.
+- Adding someone at an address that's already invited is refused, naming who was, however the address is capitalised and even if the link has expired. If the name is exactly the same, they're sent a new link, which ends the old one, and the screen says so. Their desk and role stay, whatever the form had. Removing them frees the address.
 - The hotel's clock is UTC+4 until a planner chooses UTC+3. A day is over at its midnight, and every break has to end by then. UTC+3 can't be chosen in the first hour of a day at UTC+4, since that would bring back the day before.
 - A sunset is from 16:00 to 19:59, a break lasts 5 to 120 minutes, and up to 31 days can be added at once.
 - Only published sheets count toward anyone's minutes. A draft warns if an earlier day is still to be published.

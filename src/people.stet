@@ -177,7 +177,11 @@ export mutation add_without_account(
   id
 }
 
-// Adds a member, and mails them a link. Until they've used it, inviting them again sends a new one.
+pub type Invited = first_time | again
+
+// Adds a member, and mails them a link. Until they've used it, inviting them again by the same name
+// sends a new one, and changes nothing else.
+//
 // Checking the mail settings needs a port, which a transaction can't use. So this returns `After`,
 // and Invitation's `save` is the transaction.
 export mutation invite(
@@ -186,7 +190,7 @@ export mutation invite(
   email: Text,
   role: Role = :member,
   desk_id: Text? = none,
-) -> After<Invitation, ()> {
+) -> After<Invitation, Invited> {
   account_mail.check_can_send()
   After(Invitation { name, email, role, desk_id })
 }
@@ -194,14 +198,24 @@ export mutation invite(
 data Invitation { name: UserName, email: Text, role: Role, desk_id: Text? }
 
 Invitation is backend.Change {
-  fn save(self, planner: Planner, edit db: State, edit tx: Tx) {
+  fn save(self, planner: Planner, edit db: State, edit tx: Tx) -> Invited {
     claim if succeeds { leaves_others_alone(db, old db) }
 
     if @role is not :member { roles.check_is_admin(planner.role) }
+    if tx.members.by_name(@email) is some(holder) and holder.invited {
+      name = account.name_of(db, holder.id)
+      if name != @name {
+        fail calls.invalid("{name} has already been invited at that address.", field: "email")
+      }
+    }
+
     member = password_reset.invite(edit tx, @email, members.as_staff(planner), database)
+    if db.names.has(member.id) { return :again }
+
     members.set_role(edit tx, member.id, @role.rank(), members.as_staff(planner), database)
-    db.names.put(member.id, @name)
+    db.names.insert(member.id, @name)
     if @desk_id is not none { post(edit db, planner, tx.now, member.id, @desk_id) }
+    :first_time
   }
 }
 

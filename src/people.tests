@@ -13,7 +13,7 @@ import ./desks
 // Returns someone whom the admin has invited, and their account's id.
 pub fn invited(name: Str, role: Role = :member, desk_id: Text? = none) -> (TestClient, Text) {
   (admin, since) = (signed_in("admin"), checkpoint())
-  admin.send(Server.people.invite(name, "{name}@example.com", role, desk_id))
+  _ = admin.send(Server.people.invite(name, "{name}@example.com", role, desk_id))
   anonymous().send(Server.reset.set_password(mailed_code(name, since), "a-password"))
   (signed_in(name), id_of(admin, name))
 }
@@ -114,7 +114,7 @@ test "a desk stays while anyone works at it, and someone who is disabled leaves 
 fn hotel_with_ann_invited() -> Hotel {
   (hotel, since) = (open_hotel(), checkpoint())
   hotel.add_fasting(hotel.spa, ["Cy"])
-  hotel.planner.send(Server.people.invite("Ann", "spa@example.com", :member, hotel.spa))
+  _ = hotel.planner.send(Server.people.invite("Ann", "spa@example.com", :member, hotel.spa))
   _ = mailed_code("spa", since)
   hotel.planner.send(Server.desk_requests.ask_for_open_days(hotel.id_of("Ann")))
   hotel.publish(1)
@@ -169,6 +169,22 @@ test "adding the same person again only sends a new link, and removing them free
   })
 }
 
+test "a refusal names whoever is invited, whatever their rank, and leaves their link working"
+    with scenarios {
+  play(() => {
+    ((planner, _), admin, since) = (invited("pat", :planner), signed_in("admin"), checkpoint())
+    _ = admin.send(Server.people.invite("Ann", "spa@example.com", :admin))
+    code = mailed_code("spa", since)
+    for adder in [admin, planner] {
+      expect refusal(adder, Server.people.invite("ann", "Spa@example.com"))
+        == "Ann has already been invited at that address."
+    }
+
+    anonymous().send(Server.reset.set_password(code, "a-password"))
+    expect signed_in("spa").send(Server.account.me()).name == "Ann"
+  })
+}
+
 // Either it's refused, or one person is added as they were entered, or that's who is invited there.
 fn check_addition(adder: TestClient, name: Str, email: Str, role: Role, desk_id: Text?) {
   before = adder.send(Server.people.list())
@@ -199,7 +215,7 @@ test "however someone is added, everyone else keeps their name, desk and role" w
   set_time_limit(5m)
   play(() => {
     (hotel, (planner, _)) = (open_hotel(), invited("pat", :planner))
-    hotel.planner.send(
+    _ = hotel.planner.send(
       Server.people.invite("Ann", "spa@example.com", each(Role.member, :admin), hotel.spa)
     )
     match each(Invitee.waiting, :expired, :disabled) {

@@ -1,5 +1,6 @@
 // The form that invites someone, or adds them without an account.
 import calls
+import widgets/toasts
 import ../../src/account { UserName }
 import ../../src/desks { ListedDesk }
 import ../../src/people
@@ -9,7 +10,9 @@ import ./layout { Field }
 
 fn add_person(name: UserName, email: Text?, desk_id: Text?, role: Role = :member) {
   if email is some(address) {
-    await Server.people.invite(name, address, role, desk_id)
+    if await Server.people.invite(name, address, role, desk_id) is :again {
+      toasts.show("{name} was already invited, so we've sent a new link. Nothing else has changed.")
+    }
   } else if role is :member {
     _ = await Server.people.add_without_account(name, desk_id)
   } else {
