@@ -1,9 +1,12 @@
 // Forms that are left open while a colleague works, or midnight passes.
+import calls { Edit }
 import test_tabs { BrowserTab, css }
 import server/scenarios { wait }
+import ../share/evening { evening_at }
 import ../share/hours { Hours }
+import ./day_settings
 import ./days
-import ./helpers { fasting_at, march, open_hotel, wait_until }
+import ./helpers { fasting_at, Hotel, march, open_hotel, wait_until }
 import ./main { play }
 import ./my_breaks
 import ./people { invited }
@@ -60,5 +63,75 @@ test "a run that was opened for a day is refused once that day is over" with sce
     expect mine.days.all(day => day.choice is some(:iftar))
     rows = hotel.planner.send(Server.roster.of_desk(hotel.spa)).rows
     expect rows.flat_map(row => row.hours) == List.filled(6, Hours.unset)
+  })
+}
+
+// ## Every form, whatever happens meanwhile
+
+table Form   | address: Str       | steps: [Str] {
+  new_days   | "/days"            | ["Add sunsets"]
+  shifts     | "/roster"          | ["Set shifts"]
+  no_break   | "/"                | ["No break for a run of days"]
+  new_person | "/people"          | ["Add someone"]
+  new_desk   | "/desks"           | ["Add a desk"]
+  desk       | "/desks"           | ["More for Spa", "Edit…"]
+  evening    | "/days/2027-03-02" | ["Edit day", "Sunset and break length…"]
+  limit      | "/days/2027-03-02" | ["Change the limit at Spa"]
+}
+
+type Event = length_changes | last_day_is_removed | days_are_added | first_day_is_removed | midnight
+
+fn happen(event: Event, hotel: Hotel) {
+  match event {
+    :length_changes => {
+      change = Edit.of(hotel.sheet(3).evening, evening_at("18:22", 45))
+      _ = hotel.planner.send(Server.day_settings.set_evening(march(3), change))
+    }
+    :last_day_is_removed => hotel.planner.send(Server.day_settings.remove(march(3)))
+    :days_are_added => hotel.planner.send(Server.days.add(march(4), "6:23\n6:24", 30))
+    :first_day_is_removed => hotel.planner.send(Server.day_settings.remove(march(1)))
+    :midnight => wait(2m)
+  }
+
+  wait(5s)
+}
+
+fn open_form(tab: BrowserTab, form: Form) {
+  for step in form.steps { tab.click(step) }
+}
+
+// Each field's label and what it holds, as in `First day: "2027-03-04"`. Those behind the dialog
+// are left out.
+fn fields(tab: BrowserTab) -> List<Text> {
+  shown = tab.screen().split('<').list()[1..].map(part => Text(part.cut('>').0))
+  shown.filter(field => not field.ends_with(", disabled"))
+}
+
+test "a form keeps what it opened with, and suggests afresh when it's opened again"
+    with scenarios, test_tabs {
+  set_time_limit(5m)
+  play(() => {
+    hotel = open_hotel()
+    (planner, _) = invited("pat", :planner, desk_id: hotel.spa)
+    wait_until("23:59")
+    tabs = Form.all.map(form => planner.open_tab(form.address))
+    for index, form in Form.all { open_form(tabs[index], form) }
+    opened_with = tabs.map(fields)
+    expect opened_with.all(shown => not shown.is_empty())
+
+    for event in Event.all {
+      happen(event, hotel)
+      for index, tab in tabs { expect fields(tab) == opened_with[index] }
+    }
+
+    for index, form in Form.all {
+      tab = tabs[index]
+      tab.click("Cancel")
+      open_form(tab, form)
+      reopened_with = fields(tab)
+      tab.reload()
+      open_form(tab, form)
+      expect reopened_with == fields(tab)
+    }
   })
 }
