@@ -1,7 +1,7 @@
 # Notes
 
 ## Open questions
-- What should "No break for a run of days" do with a day on which they already have a published break? The ticket withdraws every request in the run, but by rule 5 only a planner changes a published break. For now that break stays, with its request and its minutes, the rest of the run is withdrawn, and the screen names the days to see a planner about. The other ways are to refuse the whole run, or to let staff give up a published break.
+- Should a form that edits something saved, which is a desk, a day's sunset and break length or its limit, also hold still when a colleague changes that same thing? Rule 17 is taken to be about suggestions, and these forms show what's saved. So for now the colleague's change appears in the form. If its user had begun, their first Save is stopped to point that out. Holding still would undo the colleague's change, or have to refuse the save.
 
 ## Rules that always hold
 
@@ -31,6 +31,7 @@
 
 ### People and screens
 16. Adding someone never changes anyone else's name, desk, role, requests, breaks or minutes. No person's name is ever replaced.
+17. A form saves only to the days that it showed or that its user typed. What it suggests when it opens stays until its user changes it, and opening it again suggests afresh.
 
 ### The saved rows
 - Every break has a request, is on a published day and at a desk that exists, and ends by midnight.
@@ -66,7 +67,7 @@
 ### No break for a run of days
 - Anyone who has a desk can withdraw their own requests and offers from a first day to a last, both included, in one step. That includes days when they aren't on duty, even on a published sheet. No reason is asked for, and the roster doesn't change.
 - The screen says how many were withdrawn, which may be none. Dates without a sunset or a request are skipped.
-- A published break stays, as does a published End of shift. It isn't counted as withdrawn, and a notice names its day until it's dismissed.
+- A published break stays, as does a published End of shift, and the rest of the run goes. One that stays isn't counted as withdrawn, and a notice names its day until it's dismissed.
 - The run is refused if its last day is before its first, or if it has a day that's over, even one without a request. As with the roster, a past date that has no sunset is just skipped.
 - Nothing is remembered of the run. Asking again, for a day or for all open days, makes a new request, which in a tie goes behind those already made.
 

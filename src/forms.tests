@@ -36,6 +36,37 @@ test "Add sunsets keeps the day and the length that it offered, though a colleag
   })
 }
 
+test "what was typed in a form that was closed isn't suggested the next time"
+    with scenarios, test_tabs {
+  play(() => {
+    tab = open_hotel().planner.open_tab("/days")
+    tab.click("Add sunsets")
+    tab.type("First day", "2027-03-09")
+    tab.type(sunsets, "6:23")
+    if each(true, false) { tab.click("Cancel") } else { tab.press("escape") }
+    tab.click("Add sunsets")
+    expect (tab.value("First day"), tab.value(sunsets)) == ("2027-03-04", "")
+  })
+}
+
+test "a form that edits a saved value shows a colleague's change, and stops the first Save"
+    with scenarios, test_tabs {
+  play(() => {
+    (hotel, (colleague, _)) = (open_hotel(), invited("pat", :planner))
+    tab = hotel.planner.open_tab("/days/2027-03-02")
+    open_form(tab, :evening)
+    tab.type("Sunset time", "18:25")
+    change = Edit.of(hotel.sheet(2).evening, evening_at("18:21", 30))
+    _ = colleague.send(Server.day_settings.set_evening(march(2), change))
+    wait(5s)
+    tab.click("Save")
+    expect tab.value("Break length in minutes") == "30"
+    expect hotel.sheet(2).evening == evening_at("18:21", 30)
+    tab.click("Save")
+    expect hotel.sheet(2).evening == evening_at("18:25", 30)
+  })
+}
+
 fn run_shown(tab: BrowserTab) -> (Text, Text) { (tab.value("First day"), tab.value("Last day")) }
 
 test "a run that was opened for a day is refused once that day is over" with scenarios, test_tabs {
@@ -114,24 +145,21 @@ test "a form keeps what it opened with, and suggests afresh when it's opened aga
     hotel = open_hotel()
     (planner, _) = invited("pat", :planner, desk_id: hotel.spa)
     wait_until("23:59")
-    tabs = Form.all.map(form => planner.open_tab(form.address))
-    for index, form in Form.all { open_form(tabs[index], form) }
-    opened_with = tabs.map(fields)
-    expect opened_with.all(shown => not shown.is_empty())
-
+    form = each(Form.all)
+    tab = planner.open_tab(form.address)
+    open_form(tab, form)
+    opened_with = fields(tab)
+    expect not opened_with.is_empty()
     for event in Event.all {
       happen(event, hotel)
-      for index, tab in tabs { expect fields(tab) == opened_with[index] }
+      expect fields(tab) == opened_with
     }
 
-    for index, form in Form.all {
-      tab = tabs[index]
-      tab.click("Cancel")
-      open_form(tab, form)
-      reopened_with = fields(tab)
-      tab.reload()
-      open_form(tab, form)
-      expect reopened_with == fields(tab)
-    }
+    tab.click("Cancel")
+    open_form(tab, form)
+    reopened_with = fields(tab)
+    tab.reload()
+    open_form(tab, form)
+    expect reopened_with == fields(tab)
   })
 }

@@ -3,8 +3,7 @@ import time
 import ../../share/evening { clock, minute_of }
 import ../../share/timetable
 import ../../src/days
-import ./form_dialog { FormButtons, FormDialog }
-import ./layout { Field }
+import ./form_dialog { FormButtons, FormDialog, SuggestedField }
 import ./wording
 
 pub view NewDaysDialog(first_date: time.Date, break_minutes: Int, on.close) {
@@ -19,19 +18,19 @@ pub view NewDaysDialog(first_date: time.Date, break_minutes: Int, on.close) {
         on.close()
       }
     >
-      <Field
+      <SuggestedField
         label="First day"
         name="first_date"
         type="date"
-        value="{first_date}"
+        suggestion="{first_date}"
         required
         on.input={@typed_date = value}
       />
-      <Field
+      <SuggestedField
         label="Break length in minutes"
         name="break_minutes"
         type="number"
-        value="{break_minutes}"
+        suggestion="{break_minutes}"
         required
       />
       <div>

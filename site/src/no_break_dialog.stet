@@ -2,8 +2,7 @@
 import time
 import widgets/toasts
 import ../../src/requests
-import ./form_dialog { FormButtons, FormDialog }
-import ./layout { Field }
+import ./form_dialog { FormButtons, FormDialog, SuggestedField }
 import ./wording
 
 pub view NoBreakDialog(today: time.Date, on.close) {
@@ -39,8 +38,14 @@ pub view NoBreakDialog(today: time.Date, on.close) {
     // Nothing is remembered of a run, so the device doesn't keep what's typed either.
     // allow(unchecked-edit): The fields only suggest today's date.
     <form data-never-store="" on.submit={await withdraw(form)}>
-      <Field label="First day" name="first_date" type="date" value="{today}" required/>
-      <Field label="Last day" name="last_date" type="date" value="{today}" required/>
+      <SuggestedField
+        label="First day"
+        name="first_date"
+        type="date"
+        suggestion="{today}"
+        required
+      />
+      <SuggestedField label="Last day" name="last_date" type="date" suggestion="{today}" required/>
       <FormButtons accept="Withdraw" on.cancel={on.close()}/>
     </form>
   </FormDialog>

@@ -6,7 +6,7 @@ import widgets/toasts
 import ../../src/people
 import ../../src/roster { RosterChange }
 import ./effects { confirm_effects }
-import ./form_dialog { FormButtons, FormDialog }
+import ./form_dialog { FormButtons, FormDialog, SuggestedField }
 import ./layout { Field }
 
 const weekday_names: [Str] = ["Mon", "Tue", "Wed", "Thu", "Fri", "Sat", "Sun"]
@@ -53,8 +53,20 @@ pub view RosterDialog(ticked: List<Option>, first_date: time.Date, on.save, on.c
         />
       </div>
       <div class="pair">
-        <Field label="First day" name="first_date" type="date" value="{first_date}" required/>
-        <Field label="Last day" name="last_date" type="date" value="{first_date}" required/>
+        <SuggestedField
+          label="First day"
+          name="first_date"
+          type="date"
+          suggestion="{first_date}"
+          required
+        />
+        <SuggestedField
+          label="Last day"
+          name="last_date"
+          type="date"
+          suggestion="{first_date}"
+          required
+        />
       </div>
       <fieldset class="row">
         <legend>"On these weekdays"</legend>
