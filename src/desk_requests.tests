@@ -1,5 +1,6 @@
-import test_tabs { css }
+import test_tabs { BrowserTab, css }
 import server/scenarios
+import ./fitting { change_hours }
 import ./helpers { fasting_at, march, open_hotel, refusal }
 import ./main { play }
 import ./people
@@ -56,5 +57,64 @@ test "someone who has no desk is left off the sheet, and can ask late once they'
 
     hotel.planner.send(Server.desk_requests.ask(march(1), ann_id, :iftar))
     expect hotel.times(1) == "bo 18:20, ann 18:40"
+  })
+}
+
+// ## Asked, on duty, and without a place
+
+fn without_place(tab: BrowserTab) -> List<Text> { tab.texts(css(".unplaced li")) }
+fn chosen(tab: BrowserTab) -> List<Text> { tab.texts(css("dialog [aria-pressed=true]")) }
+fn badges(tab: BrowserTab) -> List<Text> { tab.texts(css("dialog .list .badge")) }
+
+test "those who are back on duty are listed apart, until they get a place or are withdrawn"
+    with scenarios, test_tabs {
+  play(() => {
+    hotel = open_hotel()
+    hotel.add_fasting(hotel.spa, ["ann", "bo", "cy", "di"])
+    hotel.publish(1)
+    expect change_hours(hotel, ["ann", "bo"], :off) == "ann off, bo off"
+    expect change_hours(hotel, ["ann", "bo"], :unset) == ""
+    expect hotel.times(1) == "cy 19:00, di 19:20"
+
+    tab = hotel.planner.open_tab("/days/2027-03-01")
+    expect without_place(tab) == ["ann", "bo"]
+    tab.set_printing(true)
+    expect without_place(tab).is_empty() and tab.texts(css(".place b")) == ["cy", "di"]
+    tab.set_printing(false)
+
+    tab.click("Enter requests at Spa")
+    expect chosen(tab) == ["At iftar", "At iftar"]
+    expect badges(tab) == ["No place yet", "No place yet", "On the sheet", "On the sheet"]
+    tab.click("Give a place to bo")
+    tab.click("No break, ann")
+    expect chosen(tab) == ["No break"] and badges(tab) == List.filled(3, Text("On the sheet"))
+    tab.click("Done")
+    expect without_place(tab).is_empty() and hotel.times(1) == "bo 18:20, cy 19:00, di 19:20"
+  })
+}
+
+test "someone who had no desk when the sheet was published is listed apart, with their offer"
+    with scenarios, test_tabs {
+  play(() => {
+    hotel = open_hotel()
+    ann_id = hotel.planner.send(Server.people.add_without_account("ann", hotel.spa))
+    hotel.planner.send(Server.desk_requests.ask(march(1), ann_id, :later))
+    hotel.planner.send(Server.people.set_desk(ann_id, none))
+    hotel.publish(1)
+    hotel.planner.send(Server.people.set_desk(ann_id, hotel.spa))
+
+    tab = hotel.planner.open_tab("/days/2027-03-01")
+    expect not tab.is_visible("Nobody here has asked for a break.")
+      and without_place(tab) == ["ann"]
+    tab.click("Enter requests at Spa")
+    expect chosen(tab) == ["Can go later"] and badges(tab) == ["No place yet"]
+
+    if each(true, false) {
+      tab.click("Give a place to ann")
+      expect hotel.times(1) == "ann 18:20" and hotel.place(1, "ann").has_offered
+    } else {
+      for step in ["No break, ann", "Done"] { tab.click(step) }
+      expect tab.is_visible("Nobody here has asked for a break.")
+    }
   })
 }

@@ -27,7 +27,7 @@ pub fn told(preview: Preview) -> Text {
 }
 
 // Changes these people's hours from 1 March on, and returns what the planner confirmed.
-fn change_hours(hotel: Hotel, names: [Str], hours: Hours, last_day: Int = 1) -> Text {
+pub fn change_hours(hotel: Hotel, names: [Str], hours: Hours, last_day: Int = 1) -> Text {
   change = change_for(hotel, names, hours, last_day: last_day)
   preview = hotel.planner.send(Server.roster.preview(change))
   _ = hotel.planner.send(Server.roster.set(change, preview.digest))
