@@ -12,6 +12,10 @@ import ./state { State }
 pub data Colleague { key id: Text, name: Text, choice: Choice?, has_break: Bool }
 
 export query list(planner: Planner, db: State, date: time.Date, desk_id: Text) -> List<Colleague> {
+  claim if succeeds {
+    every colleague in result { colleague.choice == db.request_of(date, colleague.id)?.choice }
+  }
+
   colleagues = access.people_at(db, planner, desk_id).map(id => {
     subject = access.on_behalf_of(planner, id)
     has_break = access.own_break(db, subject, date) is not none

@@ -552,6 +552,11 @@ fn Real.compare(self, model: Model) {
 
     expect shown.desks.flat_map(desk => desk.off_duty.map(it => it.name)).sorted()
       == apart.map(it => Text(it.name)).sorted()
+
+    named = shown.desks.flat_map(
+      desk => desk.places.map(it => it.name) + desk.off_duty.map(it => it.name)
+    )
+    expect day.requests.all(it => not model.desks.has(it.person) or named.has(it.person.name))
   }
 
   tallies = @hotel.planner.send(Server.waiting.tallies()).map(it => "{it.name} {it.history.waited}")
@@ -741,6 +746,42 @@ test "a sheet follows its shifts as the model's does, and so does what's confirm
   ]
 
   compare_after_each(actions, lead_in: lead_in + until_six)
+}
+
+// Nor people who leave a published sheet, or miss it, and then come back.
+type AbsenceStep =
+  | mark_off(Person)
+  | clear(Person)
+  | set_desk(Person, Desk?)
+  | ask(Person, Choice?)
+  | publish_again
+  | pause(Pause)
+
+type AbsenceSteps = List<AbsenceStep> where 8 <= it.size <= 20
+
+test "whoever asked is named on the sheet as the model says, however they left it" (
+  steps: AbsenceSteps,
+) with scenarios {
+  set_time_limit(5m)
+  actions = steps.flat_map(step => match step {
+    :mark_off(person) => List.filled(1, Action.set_hours(1, 1, Set.of([person]), :off))
+    :clear(person) => [:set_hours(1, 1, Set.of([person]), :clear)]
+    :set_desk(person, desk) => [:set_desk(person, desk)]
+    :ask(person, choice) => [:ask(1, person, choice)]
+    :publish_again => [:take_back(1), :publish(1)]
+    :pause(pause) => [:pause(pause)]
+  })
+
+  // Ann is off and Di has no desk when the sheet is published, and both are back at the end.
+  compare_after_each(
+    actions + [Action.set_hours(1, 1, Set.of(Person.all), :clear), :set_desk(:di, :spa)],
+    lead_in: [
+      Action.take_back(1),
+      :set_hours(1, 1, Set.of([Person.ann]), :off),
+      :set_desk(:di, none),
+      :publish(1),
+    ],
+  )
 }
 
 // Nor several runs of days with no break, over sheets that are published and taken back.

@@ -50,6 +50,10 @@ pub data SheetPage {
 }
 
 export query page(planner: Planner, db: State, now: Now, date: time.Date) -> SheetPage {
+  claim if succeeds and db.is_sound() and db.is_published(date) {
+    names_all_who_asked(db, date, result.sheet.desks)
+  }
+
   day = db.days.get(date) else fail calls.not_found("That day has no sheet.")
   local = db.zone.local(now)
   season = access.days(db, planner, date)
@@ -63,6 +67,22 @@ export query page(planner: Planner, db: State, now: Now, date: time.Date) -> She
     next: dates.first_where(other => other > date),
     uncounted_day: drafts.first_where(other => local.date <= other < date),
   }
+}
+
+// Everyone at a desk who asked has a break on the sheet, or is listed apart at their own desk.
+spec fn names_all_who_asked(db: State, date: time.Date, desks: [DeskSheet]) -> Bool {
+  every id: Text {
+    if db.postings.row(id) is some(desk_id) and db.request_of(date, id) is not none {
+      any desk in desks {
+        (any place in desk.places { place.person_id == id })
+          or (desk.id == desk_id and is_listed_apart(desk, id))
+      }
+    }
+  }
+}
+
+spec fn is_listed_apart(desk: DeskSheet, person_id: Str) -> Bool {
+  any listed in desk.off_duty { listed.person_id == person_id }
 }
 
 // Saves the draft, as long as it's still the one that the planner was looking at.
