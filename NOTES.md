@@ -32,6 +32,7 @@
 ### People and screens
 16. Adding someone never changes anyone else's name, desk, role, requests, breaks or minutes. No person's name is ever replaced.
 17. A form saves only to the days that it showed or that its user typed. What it suggests when it opens stays until its user changes it, and opening it again suggests afresh.
+18. Everyone at a desk who asked for a day is named on the planner's published sheet for it, with a break or listed apart.
 
 ### The saved rows
 - Every break has a request, is on a published day and at a desk that exists, and ends by midnight.
@@ -52,6 +53,7 @@
 - Waiting is what the published sheet says. Nobody clocks out, so a planner who wants it exact has to correct the sheet that evening.
 - Of two who have waited equally, whoever has had fewer breaks at sunset goes first, and then whoever asked first for that day.
 - An offer to go later still gets the sunset wave if that has room when the sheet is published. If it doesn't, its minutes count, so a kindness is repaid on a later day.
+- A published sheet lists apart, at the desk that they now work at, everyone who asked, is on duty and has no break that day. The list isn't printed, and nobody on it is added automatically. Under Requests, a planner sees what each chose, and can give them a place as for a late request, or withdraw their request. Requests also shows the choice of someone who isn't on duty.
 - A late request needs no approval, and gets its place at once.
 - A late request's minutes count from sunset like any other's, whoever enters it. Once requests have closed, the screen of anyone who isn't on the sheet says to see a planner. A planner's own screen still lets them ask. The hour follows a corrected sunset, and a draft takes requests all day.
 - A late request for iftar gets the first free place that hasn't left. A late offer gets the desk's last wave, or one after it. If that would end after midnight, the offer is refused, and the refusal says whether asking for iftar would get a place.
@@ -79,7 +81,7 @@
 - End of shift takes no place and has no length. Otherwise it's their break for the day, and its minutes run from sunset to the shift's end. Until then it's still to take, so rule 10 holds up a move of desk. It isn't given for a shift that ends after midnight, since every break ends by then.
 - A late request or offer gets End of shift if its usual place is too late. It's refused, whoever enters it, if the person isn't on duty or their shift has ended.
 - A move or swap is refused, naming the person, if the wave begins outside their shift, or if it's still to come and they aren't on duty. Someone at End of shift can be moved to a free place or taken off, but not swapped.
-- When a shift, or a published day's sunset, length or clock changes, whoever is no longer on duty comes off the sheet and keeps their request. A break that would begin too late becomes End of shift, and nobody else changes wave. Someone who comes on duty isn't added, but can make a late request.
+- When a shift, or a published day's sunset, length or clock changes, whoever is no longer on duty comes off the sheet and keeps their request. A break that would begin too late becomes End of shift, and nobody else changes wave. Someone who comes on duty isn't added, but is listed apart if they had asked, and can make a late request.
 - A change of shift leaves alone a break in a wave that has left, which is once the minute that it leaves in is over. A later correction of the sunset or the clock makes that break due again, so it's then fitted like any other.
 - Someone at End of shift is placed afresh only when their shift's end changes, which includes clearing their entry. They're placed as a late request with their choice would be, at the desk that they now work at, and several go in the usual order. If the new end has already gone, they get End of shift at that end, and so keep the minutes that they waited. If there's no place before midnight, or they have no desk, they come off.
 - Before such a change is saved, the planner sees who would come off, go to End of shift or be placed afresh, and at what time. If that's no longer exactly what would happen when they confirm, nothing is saved.

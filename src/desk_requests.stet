@@ -13,16 +13,15 @@ pub data Colleague { key id: Text, name: Text, choice: Choice?, has_break: Bool 
 
 export query list(planner: Planner, db: State, date: time.Date, desk_id: Text) -> List<Colleague> {
   claim if succeeds {
-    every colleague in result { colleague.choice == db.request_of(date, colleague.id)?.choice }
+    every colleague in result {
+      colleague.choice == db.request_of(date, colleague.id)?.choice
+    }
   }
 
   colleagues = access.people_at(db, planner, desk_id).map(id => {
     subject = access.on_behalf_of(planner, id)
     has_break = access.own_break(db, subject, date) is not none
-
-    // Someone who had no desk when the sheet was published was left off it, and has to ask again.
-    is_left_off = not has_break and db.is_published(date)
-    choice = if is_left_off { none } else { access.own_request(db, subject, date)?.choice }
+    choice = access.own_request(db, subject, date)?.choice
     Colleague { id, name: account.name_of(db, id), choice, has_break }
   })
 

@@ -1,7 +1,8 @@
 import test_tabs { BrowserTab, css }
 import server/scenarios
+import ../share/hours { shift }
 import ./fitting { change_hours }
-import ./helpers { fasting_at, march, open_hotel, refusal }
+import ./helpers { fasting_at, march, open_hotel, refusal, wait_until }
 import ./main { play }
 import ./people
 
@@ -53,7 +54,8 @@ test "someone who has no desk is left off the sheet, and can ask late once they'
     hotel.planner.send(Server.people.set_desk(ann_id, none))
     hotel.publish(1)
     hotel.planner.send(Server.people.set_desk(ann_id, hotel.spa))
-    expect hotel.planner.send(Server.desk_requests.list(march(1), hotel.spa))[0].choice is none
+    ann = hotel.planner.send(Server.desk_requests.list(march(1), hotel.spa))[0]
+    expect ann.choice is some(:iftar) and not ann.has_break
 
     hotel.planner.send(Server.desk_requests.ask(march(1), ann_id, :iftar))
     expect hotel.times(1) == "bo 18:20, ann 18:40"
@@ -116,5 +118,27 @@ test "someone who had no desk when the sheet was published is listed apart, with
       for step in ["No break, ann", "Done"] { tab.click(step) }
       expect tab.is_visible("Nobody here has asked for a break.")
     }
+  })
+}
+
+test "Requests shows what someone who is off has chosen, and gives a place only by the rules for a late request"
+    with scenarios, test_tabs {
+  play(() => {
+    hotel = open_hotel()
+    hotel.add_fasting(hotel.spa, ["ann", "bo"])
+    _ = change_hours(hotel, ["ann", "bo"], :off)
+    hotel.publish(1)
+    _ = change_hours(hotel, ["bo"], shift("10:00", "19:00"))
+    wait_until("19:00")
+
+    tab = hotel.planner.open_tab("/days/2027-03-01")
+    expect without_place(tab) == ["bo"] and tab.texts(css(".off-duty li")) == ["ann Off"]
+    tab.click("Enter requests at Spa")
+    expect chosen(tab) == ["At iftar", "At iftar"]
+      and badges(tab) == ["Not on duty", "No place yet"]
+    expect not tab.is_visible("Give a place to ann")
+    tab.click("Give a place to bo")
+    expect tab.screen().contains("That shift ended at 19:00, so it's too late for a break.")
+    expect without_place(tab) == ["bo"] and hotel.times(1) == ""
   })
 }

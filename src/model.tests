@@ -544,19 +544,18 @@ fn Real.compare(self, model: Model) {
 
     expect places.sorted() == expected.sorted()
 
-    apart = day.requests.map(it => it.person).filter(person => {
-      model.desks.has(person)
-        and not day.is_at_work(person, day.sunset)
-        and day.breaks.all(it => it.person != person)
+    // Whoever asked and has no break is listed apart at their desk, in one list or the other.
+    listed = shown.desks.flat_map(desk => {
+      desk.off_duty.map(it => "{it.name} {desk.name.lower_ascii()} false")
+        + desk.unplaced.map(it => "{it.name} {desk.name.lower_ascii()} true")
     })
 
-    expect shown.desks.flat_map(desk => desk.off_duty.map(it => it.name)).sorted()
-      == apart.map(it => Text(it.name)).sorted()
+    apart = day.requests.map(it => it.person).filter_map(person => {
+      if day.breaks.any(it => it.person == person) { return none }
+      "{person.name} {(try model.desks.get(person)).name} {day.is_at_work(person, day.sunset)}"
+    })
 
-    named = shown.desks.flat_map(
-      desk => desk.places.map(it => it.name) + desk.off_duty.map(it => it.name)
-    )
-    expect day.requests.all(it => not model.desks.has(it.person) or named.has(it.person.name))
+    expect listed.sorted() == apart.sorted()
   }
 
   tallies = @hotel.planner.send(Server.waiting.tallies()).map(it => "{it.name} {it.history.waited}")

@@ -2,7 +2,7 @@
 """Publishes a whole Ramadan for 1,000 people on the built server, and checks every sheet.
 
 One more person first withdraws the whole month. It then changes all of the others' shifts at once,
-three times.
+four times, which leaves them all on duty without a place.
 """
 import collections
 import datetime
@@ -104,6 +104,17 @@ def change_shifts(first_date):
     assert total_wait() == published_wait
     assert set_everyones_hours(first_date, "off") == {"comes_off": DAYS * DESKS * PEOPLE_AT_EACH}
     assert total_wait() == 0
+    assert set_everyones_hours(first_date, "unset") == {}
+
+
+def give_a_place(date):
+    desks = call("sheets/page", date=date)["sheet"]["desks"]
+    assert [len(desk["unplaced"]) for desk in desks] == [PEOPLE_AT_EACH] * DESKS
+    colleagues = call("desk_requests/list", date=date, desk_id=desks[0]["id"])
+    assert [colleague["choice"] for colleague in colleagues] == ["iftar"] * PEOPLE_AT_EACH
+    call("desk_requests/ask", date=date, person_id=colleagues[0]["id"], choice="iftar")
+    desk = call("sheets/page", date=date)["sheet"]["desks"][0]
+    assert (len(desk["places"]), len(desk["unplaced"])) == (1, PEOPLE_AT_EACH - 1)
 
 
 settings = {"ADMIN_EMAIL": "admin@example.com", "ADMIN_PASSWORD": str(uuid.uuid4())}
@@ -116,6 +127,7 @@ try:
     withdraw_own_month()
     publish_month(start)
     change_shifts(start)
+    give_a_place(str(start))
 finally:
     server.terminate()
     server.wait()

@@ -26,9 +26,10 @@
 .sky-4 { background: #2b2559; color: white }
 .shift-end { background: var(--muted) }
 
-.off-duty h3 { margin: 0; color: var(--muted-foreground); font: 600 .85rem var(--font-sans) }
-.off-duty ul { display: flex; flex-wrap: wrap; gap: .15rem 1.25rem; margin: .25rem 0 0; padding: 0; list-style: none }
+.apart h3 { margin: 0; color: var(--muted-foreground); font: 600 .85rem var(--font-sans) }
+.apart ul { display: flex; flex-wrap: wrap; gap: .15rem 1.25rem; margin: .25rem 0 0; padding: 0; list-style: none }
 .off-duty small { color: var(--muted-foreground) }
+.unplaced h3 { color: var(--warning) }
 
 .place, .free { padding: .5rem .75rem }
 .place { display: flex; align-items: center; justify-content: space-between; padding-inline-end: .25rem; overflow-wrap: anywhere }

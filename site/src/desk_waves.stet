@@ -26,18 +26,28 @@ pub view DeskWaves(desk: DeskSheet, page: SheetPage) {
           }
           for end in Set.of(@shift_ends.sorted()) { <EndCard end={end} desk={desk} page={page}/> }
         </ol>
-      } else if desk.off_duty.is_empty() {
+      } else if desk.unplaced.is_empty() and desk.off_duty.is_empty() {
         <p class="muted">"Nobody here has asked for a break."</p>
       } else {
         <p class="muted">"Nobody here has a break."</p>
       }
+      if not desk.unplaced.is_empty() { <WithoutPlace desk={desk}/> }
       if not desk.off_duty.is_empty() { <OffDuty desk={desk}/> }
     </div>
   </section>
 }
 
+view WithoutPlace(desk: DeskSheet) {
+  <div class="apart unplaced screen-only">
+    <h3>"Asked and on duty, but without a place"</h3>
+    <ul>
+      for person in desk.unplaced.sorted_by(it => it.name[..]) { <li>{person.name}</li> }
+    </ul>
+  </div>
+}
+
 view OffDuty(desk: DeskSheet) {
-  <div class="off-duty screen-only">
+  <div class="apart off-duty screen-only">
     <h3>"Asked, but not on duty at sunset"</h3>
     <ul>
       for absentee in desk.off_duty.sorted_by(it => it.name[..]) {
