@@ -60,6 +60,16 @@ async function visit(path, text) {
   await shown(text);
 }
 
+// Presses the first control whose label or text begins with these words.
+function click(words) {
+  return until(words, () => inPage((words) => {
+    const control = [...document.querySelectorAll("button, [role=menuitem]")]
+      .find((it) => it.checkVisibility() && (it.ariaLabel ?? it.textContent).startsWith(words));
+    control.click();
+    return true;
+  }, words));
+}
+
 function call(name, values = {}) {
   return inPage(async (name, values) => {
     const headers = { "Content-Type": "application/json", "Idempotency-Key": crypto.randomUUID() };
@@ -100,7 +110,33 @@ function linesWithTimes() {
     .filter(({ written }) => /\d:\d|\d-\d|\d[A-Z][a-z]{2}/.test(written));
 }
 
+const backwards = [];
+
+// `sample` is part of a line that has to be there, so that the check can't pass on an empty screen.
+async function checkScreen(screen, sample = "") {
+  let lines;
+  await until(`${sample} on ${screen}`, async () => {
+    lines = await inPage(linesWithTimes);
+    return sample === "" || lines.some(({ written }) => written.includes(sample));
+  });
+  for (const { written, drawn } of lines) {
+    if (written !== drawn) backwards.push(`${screen}: ${written} is drawn as ${drawn}`);
+  }
+}
+
 // ## The hotel
+
+// Text that's pasted from a chat or a document often has marks that set its direction.
+const names = [
+  "زينب",
+  "שרה",
+  "مطبخ ٢",
+  "\u202Bمريم", // an embedding that's never closed
+  "\u202Eهند", // an override
+  "\u2067نور", // an isolate
+  "\u2069\u202Eسارة", // the end of an isolate that the page may have begun
+  "علي\u2029\u202Eحسن", // a new paragraph
+];
 
 async function setHours(person_ids, first_date, last_date, hours) {
   await call("roster/set", { change: { person_ids, first_date, last_date, weekdays: [1, 2, 3, 4, 5, 6, 7], hours } });
@@ -122,6 +158,58 @@ async function checkShiftsOfThoseOffDuty(date) {
   assert.deepEqual(shifts.map(({ drawn }) => drawn), ["Ann06:00–14:00", "@06:00–14:00"]);
 }
 
+// At a desk of that name, one person of that name goes at sunset, one at 18:40, and one is off duty.
+async function addDesk(name, date) {
+  const desk_id = await call("desks/add", { details: { name, usual_limit: 1 } });
+  await setHours([await addFasting(name, desk_id)], date, date, shift("10:00", "18:50"));
+  await setHours([await addFasting(name, desk_id)], date, date, shift("10:00", "18:50"));
+  await setHours([await addFasting(name, desk_id)], date, date, shift("06:00", "14:00"));
+  return desk_id;
+}
+
+async function checkEveryScreen(date, own_id) {
+  const desks = [];
+  for (const name of names) desks.push({ name, id: await addDesk(name, date) });
+  await call("sheets/publish", { seen: (await call("sheets/page", { date })).sheet });
+
+  for (const { name, id } of desks) {
+    await call("people/set_desk", { id: own_id, desk_id: id });
+    await visit("/", "Coming days");
+    await checkScreen("Home", "·@");
+    await visit(`/roster?desk=${id}`, "Roster");
+    await checkScreen("Roster", "06:00–14:00");
+
+    await visit(`/days/${date}`, "Published");
+    for (const words of [`Change the break of ${name}`, "Swap with"]) await click(words);
+    await checkScreen("Swap with", ",18:40");
+    for (const words of ["Move to", "19:00"]) await click(words);
+    await checkScreen("a refused move", "atworkat19:00");
+  }
+
+  await visit(`/days/${date}`, "Published");
+  await checkScreen("the sheet", "@06:00–14:00");
+  await send("Emulation.setEmulatedMedia", { media: "print" });
+  await checkScreen("the printed sheet", "18:40");
+  await send("Emulation.setEmulatedMedia", { media: "" });
+
+  for (const words of ["Edit day", "Sunset and break length"]) await click(words);
+  await shown("Sunset time");
+  await inPage(() => {
+    const field = document.querySelector("input[type=time]");
+    field.value = "18:40";
+    field.dispatchEvent(new Event("input", { bubbles: true }));
+  });
+  await click("Save");
+  await checkScreen("the list to confirm", "@goestoEndofshift,18:50");
+
+  for (const [path, text] of [["/days", "Add sunsets"], ["/waiting", "Waited"], ["/desks", "Add a desk"], ["/people", "Add someone"]]) {
+    await visit(path, text);
+    await checkScreen(path);
+  }
+
+  assert.deepEqual([...new Set(backwards)], []);
+}
+
 const settings = { ADMIN_EMAIL: "admin@example.com", ADMIN_PASSWORD: randomUUID() };
 const server = spawn(process.env.PROGRAM, { env: { ...process.env, ...settings }, stdio: "ignore" });
 try {
@@ -131,10 +219,16 @@ try {
   await visit("/", "Welcome");
   await call("account/sign_in", { email: settings.ADMIN_EMAIL, password: settings.ADMIN_PASSWORD });
 
+  // Home needs a shift for today, so that mustn't end before it's entered. The hotel is at UTC+4.
+  while (new Date().toISOString().includes("T19:59:5")) await sleep(500);
   const { today } = await call("days/calendar");
   const inDays = (count) => new Date(Date.parse(today) + count * 86_400_000).toISOString().slice(0, 10);
-  await call("days/add", { first_date: inDays(2), sunsets: "18:20", break_minutes: 20 });
+  const [admin] = await call("people/list");
+  await call("days/add", { first_date: today, sunsets: "18:20\n".repeat(3), break_minutes: 20 });
+  await setHours([admin.id], today, inDays(2), shift("10:00", "19:00"));
+
   await checkShiftsOfThoseOffDuty(inDays(2));
+  await checkEveryScreen(inDays(2), admin.id);
 } finally {
   for (const child of [chromium, server]) child.kill();
 }
