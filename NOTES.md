@@ -33,6 +33,7 @@
 16. Adding someone never changes anyone else's name, desk, role, requests, breaks or minutes. No person's name is ever replaced.
 17. A form saves only to the days that it showed or that its user typed. What it suggests when it opens stays until its user changes it, and opening it again suggests afresh.
 18. Everyone at a desk who asked for a day is named on the planner's published sheet for it, with a break or listed apart.
+19. Times and dates are drawn in the same order beside any person's or desk's name, on every screen and in print.
 
 ### The saved rows
 - Every break has a request, is on a published day and at a desk that exists, and ends by midnight.

@@ -3,6 +3,7 @@ import calls { Seen }
 import time
 import server/backend { Now }
 import ../share/evening { clock, Evening, Turn, Wave }
+import ../share/names
 import ./access
 import ./account
 import ./days
@@ -128,7 +129,9 @@ fn check_in_shifts(db: State, planner: Planner, now: Moment, slot: Slot, moves: 
     (name, start) = (account.name_of(db, person_id), slot.evening.start_of(wave))
     hours = access.hours_of(db, planner, slot.date, person_id)
     if not hours.covers(start) {
-      fail calls.invalid("{name} isn't at work at {clock(start)}, when that wave leaves.")
+      fail calls.invalid(
+        "{names.isolated(name)} isn't at work at {clock(start)}, when that wave leaves."
+      )
     }
 
     // They're only on the sheet because their wave had left when their shift was changed.

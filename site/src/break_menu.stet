@@ -6,6 +6,7 @@ import widgets/menus { Menu, MenuItem, Submenu }
 import ../../share/evening { clock, Turn, Wave }
 import ../../src/changes { Slot }
 import ../../src/sheets { DeskSheet, Place, Sheet, SheetPage }
+import ./name { Name }
 
 pub view BreakMenu(place: Place, desk: DeskSheet, page: SheetPage) {
   live decision = calls.deciding_on(slot_of(page.sheet, place))
@@ -44,7 +45,7 @@ pub view BreakMenu(place: Place, desk: DeskSheet, page: SheetPage) {
       view label() { "Swap with" }
       for other in @partners {
         <MenuItem on.click={await swap_with(other)}>
-          "{other.name}, {turn_name(page, other.turn)}"
+          <span><Name name={other.name}/> ", {turn_name(page, other.turn)}"</span>
         </MenuItem>
       }
     </Submenu>

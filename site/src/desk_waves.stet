@@ -3,6 +3,7 @@ import ../../share/evening { clock, Wave }
 import ../../src/sheets { DeskSheet, Place, Sheet, SheetPage }
 import ./break_menu { BreakMenu }
 import ./day_menu { LimitEditor }
+import ./name { Name }
 import ./requests_dialog { RequestsDialog }
 
 pub view DeskWaves(desk: DeskSheet, page: SheetPage) {
@@ -51,7 +52,7 @@ view OffDuty(desk: DeskSheet) {
     <h3>"Asked, but not on duty at sunset"</h3>
     <ul>
       for absentee in desk.off_duty.sorted_by(it => it.name[..]) {
-        <li>"{absentee.name} " <small>{absentee.shift_span else "Off"}</small></li>
+        <li><Name name={absentee.name}/> " " <small>{absentee.shift_span else "Off"}</small></li>
       }
     </ul>
   </div>

@@ -1,6 +1,7 @@
 // Asks a planner to confirm what a change would do to the published breaks.
 import widgets/dialog
 import ../../share/evening { clock }
+import ../../share/names
 import ../../src/fitting { Effect, Preview }
 import ./wording
 
@@ -22,5 +23,5 @@ fn line_for(effect: Effect) -> Text {
     :placed_at(minute) => "is placed afresh, at {clock(minute)}"
   }
 
-  "{wording.short_date(effect.date)}: {effect.name} {what}."
+  "{wording.short_date(effect.date)}: {names.isolated(effect.name)} {what}."
 }

@@ -2,6 +2,7 @@
 import ../../share/evening { clock, Evening, Turn }
 import ../../src/my_breaks { MyDay }
 import ./dusk_card { DuskCard }
+import ./name { Name }
 import ./wording
 
 pub view Tonight(day: MyDay, minute: Int, desk_name: Str) {
@@ -9,7 +10,8 @@ pub view Tonight(day: MyDay, minute: Int, desk_name: Str) {
 
   <DuskCard sunset={wording.sunset(@evening)}>
     <p class="where">
-      "{wording.long_date(day.date)} · {day.given?.desk_name else desk_name}"
+      "{wording.long_date(day.date)} · "
+      <Name name={day.given?.desk_name else desk_name}/>
       if wording.hours(day.hours) is some(hours) { " · {hours}" }
     </p>
     if day.given is some(given) {
