@@ -34,6 +34,7 @@
 17. A form saves only to the days that it showed or that its user typed. What it suggests when it opens stays until its user changes it, and opening it again suggests afresh.
 18. Everyone at a desk who asked for a day is named on the planner's published sheet for it, with a break or listed apart.
 19. Times and dates are drawn in the same order beside any person's or desk's name, on every screen and in print.
+20. On a phone, the roster shows each whole name, however long, and each day's date and whole shifts can be scrolled to beside the names.
 
 ### The saved rows
 - Every break has a request, is on a published day and at a desk that exists, and ends by midnight.

@@ -15,10 +15,12 @@
 .person small { display: block }
 .desk-choice { min-width: 11rem }
 .timetable { min-height: 8rem; max-height: 14rem }
-dialog { text-align: start; white-space: normal }
+dialog { text-align: start }
 dialog.confirm p { max-height: 50dvh; overflow-y: auto; white-space: pre-line }
 dialog.roomy { width: 40rem }
 .short-form { max-width: 28rem }
+/* A name may be wider than a phone, and have no space to break at. */
+h2, bdi, dialog, [role=option], .desk-choice > span { white-space: normal; overflow-wrap: anywhere }
 @media print { .screen-only, .shell > header { display: none !important } }
 
 /* Signing in */

@@ -27,7 +27,7 @@
 .shift-end { background: var(--muted) }
 
 .apart h3 { margin: 0; color: var(--muted-foreground); font: 600 .85rem var(--font-sans) }
-.apart ul { display: flex; flex-wrap: wrap; gap: .15rem 1.25rem; margin: .25rem 0 0; padding: 0; list-style: none }
+.apart ul { display: flex; flex-wrap: wrap; gap: .15rem 1.25rem; margin: .25rem 0 0; padding: 0; list-style: none; overflow-wrap: anywhere }
 .off-duty small { color: var(--muted-foreground) }
 .unplaced h3 { color: var(--warning) }
 

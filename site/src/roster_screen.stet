@@ -65,7 +65,7 @@ view RosterTable(roster: Roster) {
           :shift(shift) => <span class="number">{shift.span()}</span>
         }
       } else {
-        {row.name}
+        <span class="name">{row.name}</span>
       }
     }
     view filters() {
