@@ -4,7 +4,7 @@ A Gulf hotel's Ramadan break sheet. Staff ask for a break at iftar, or offer to 
 
     ADMIN_EMAIL=you@example.com ADMIN_PASSWORD=a-long-password stet run --watch
 
-Open http://127.0.0.1:8081 and sign in with those. Add the desks and the people, then paste the month's sunsets under Sheets, where you also choose the hotel's clock. Shifts are optional, and go under Roster. Mail is printed in the terminal. This and the tests need Node 22.15 or later, and one script needs Python 3.
+Open http://127.0.0.1:8081 and sign in with those. Add the desks and the people, then paste the month's sunsets under Sheets, where you also choose the hotel's clock. Shifts are optional, and go under Roster. Mail is printed in the terminal. This and the tests need Node 22.15 or later, and one script needs Python 3. The tests of layout need Chromium.
 
     stet prove --thorough && stet test --thorough --scripts
 
@@ -15,7 +15,7 @@ These gaps apply throughout:
 - The proofs take Stet's store and sign-in on trust. They say nothing of a call that panics, which saves nothing.
 - Working out the hotel's date and minute, in share/hotel_clock.stet, is only tested.
 - Most of the rules say what can't happen. Unless one says otherwise, it's only tested that a good change is accepted, and what a refusal says.
-- The proofs know people and desks by their ids, and don't cover their names. A name can change, even on a past sheet.
+- The proofs know people and desks by their ids. It's only tested that the right name is shown for each, and a desk's name can change, even on a past sheet.
 
 Of every change that the server can save, including any that's added later:
 - A published break changes only through a planner. Staff can only add a break of their own, and only until 60 minutes after that day's sunset.
@@ -26,6 +26,7 @@ Of every change that the server can save, including any that's added later:
 - After a correction of today's sunset or of the clock, no wave on today's published sheet has a time that has gone. Nor does one leave before a break that had begun at any desk is over, however many corrections follow.
 - Once a published sheet has reached its sunset, it stays published with the same break length, whatever is done to the sunset or the clock.
 - Only you or a planner can change your request.
+- A person's name is never replaced or removed.
 - Only a planner changes the desks, who works at them, their shifts, the days or the hotel's clock.
 - Once a day is over, its sunset, break length, shifts, requests and breaks never change. Choosing another clock doesn't bring it back, though setting the machine's own clock back would.
 - Every break has a request, is on a published day and at a desk that exists, and ends by midnight. Everyone's desk exists, and so does the day of each request and shift.
@@ -37,6 +38,14 @@ Of a sheet at the moment that it's published:
 - Each wave is filled to that day's limit, beginning with the first that hasn't left. Someone gets End of shift exactly when the next place would begin at or after their shift's end.
 - So if you asked for iftar and have a wave, anyone at your desk in an earlier wave asked for it too, and has waited at least as long.
 - It's only tested that this is the draft that the planner saw, and that its limits are the ones that were last chosen.
+
+Of what the server sends to a planner:
+- A day's sheet has everyone at a desk who asked, either with a break or listed apart at their own desk. Which of the two lists they're in, and that nobody else is in them, is only tested.
+- Requests has the saved choice of each person that it lists.
+
+Of a planner's adding or inviting someone:
+- Nobody who was already there gets another name or desk, and no shift, request, break or day changes. So nobody's minutes do.
+- It's only tested that roles stay too, and that an address that's invited under another name is refused.
 
 Of "No break for a run of days":
 - It withdraws each of your requests and offers in the run, except on days when you have a published break. Its answer names exactly those days. Its count of what was withdrawn is only tested.
@@ -74,7 +83,9 @@ Nothing compares a limit with how many people are at work. If two may leave and 
 A new release also checks that the saved rows agree with one another, as NOTES.md lists, and doesn't start if they don't.
 
 ## What's only tested
-Everything else, including all that the page shows, the planner's view of a sheet and of the minutes, races, lost replies and restarts, and a month for 1,000 people whose shifts then all change. src/model.tests runs generated requests, withdrawn runs, shifts, corrections, changes, moves of desk and pauses on both the server and a plain model, and compares what's refused, the time or advice that a refusal gives, what a planner is asked to confirm, every sheet and everyone's minutes.
+Everything else, including all that the page shows, the planner's view of a sheet and of the minutes, races, lost replies and restarts, and a month for 1,000 people whose shifts then all change. src/model.tests runs generated requests, withdrawn runs, shifts, corrections, changes, moves of desk and pauses on both the server and a plain model, and compares what's refused, the time or advice that a refusal gives, what a planner is asked to confirm, every sheet, who is listed apart on it, and everyone's minutes.
+
+src/forms.tests leaves the hotel's forms open while the days change and midnight passes. In Chromium, src/long_names.tests tries the longest names on narrow screens, and test/drawn_order.mjs checks the order in which times and dates are drawn beside names that read from right to left.
 
 The rest of privacy is tested too. The compiler lets only a few listed functions look inside a shift, a request or a rota, but any of the server's code can see who has one. So tests compare what a colleague is sent with and without someone's shift, request, withdrawn run or break. Your own published time, or a refused late offer, can still hint at how many at your desk asked, and a printed sheet shows everyone's name and time, including End of shift.
 
