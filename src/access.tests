@@ -183,4 +183,6 @@ fn change_own_sheet(planner: TestClient, user: TestClient, person_id: Str, date:
   slot = Slot { date, evening: sheet.evening, person_id, turn: :wave(0) }
   planner.send(Server.changes.move(Seen.of(slot), 1))
   planner.send(Server.changes.remove(Seen.of(Slot { ..slot, turn: :wave(1) })))
+  planner.send(Server.days.add(march(9), "18:25", 20))
+  planner.send(Server.day_settings.remove(march(9)))
 }
