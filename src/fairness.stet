@@ -57,7 +57,7 @@ pub spec fn next_wave(db: State, now: Moment, date: time.Date, day: Day) -> Wave
   day.evening.next_wave(db.zone.local(now).minutes_into(date))
 }
 
-// Rules 1, 3, 4 and 14 of NOTES.md, for one desk's breaks.
+// Rules 1, 3, 4 and 12 of NOTES.md, for one desk's breaks.
 pub spec fn is_fair(
   db: State,
   date: time.Date,

@@ -93,7 +93,7 @@ pub spec fn State.is_due_elsewhere(
   current != desk_id and @zone.local(now).minutes_into(date) < day.evening.over_at(taken.turn)
 }
 
-// Rule 14 of NOTES.md. Nor has anyone a break still to come, or End of shift, unless they're on
+// Rule 12 of NOTES.md. Nor has anyone a break still to come, or End of shift, unless they're on
 // duty.
 pub spec fn State.keeps_to_shifts(self, now: Moment) -> Bool {
   every key: (time.Date, Text) {
