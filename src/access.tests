@@ -4,15 +4,14 @@ import server/access_test { Customer }
 import server/scenarios { TestClient, anonymous }
 import server/two_worlds
 import ../share/hours { Hours, shift }
-import ./account { joined, signed_in }
 import ./changes { Slot }
 import ./day_settings
 import ./days
-import ./helpers { add_desk, fasting_at, march, open_hotel }
+import ./helpers { add_desk, change_for, fasting_at, invited, joined, march, open_hotel, signed_in }
 import ./main { play }
-import ./people { invited }
+import ./people
 import ./requests
-import ./roster { change_for, RosterChange }
+import ./roster { RosterChange }
 import ./sheets { Sheet }
 import ./desks
 

@@ -1,21 +1,10 @@
 import tasks
 import test_tabs { css, role }
 import server/scenarios { becomes_true, wait }
-import ./helpers { ask, fasting_at, Hotel, march, open_hotel, refusal, staff_at }
+import ./helpers { fasting_at, march, open_hotel, refusal, sheet_with_end_of_shift, slot, staff_at }
 import ./main { play }
 import ./people
 import ./requests
-import ./sheets { sheet_with_end_of_shift }
-
-pub fn slot(hotel: Hotel, name: Str, day: Int = 1) -> Seen<Slot> {
-  place = hotel.place(day, name)
-  Seen.of(Slot {
-    date: march(day),
-    evening: hotel.sheet(day).evening,
-    person_id: place.person_id,
-    turn: place.turn,
-  })
-}
 
 test "a planner swaps, removes and moves, and the person is told" with scenarios, test_tabs {
   play(() => {

@@ -2,9 +2,9 @@ import calls { Seen }
 import test_tabs { role }
 import server/scenarios { kill, start, wait }
 import ../share/hotel_clock { Zone }
-import ./day_settings { change_evening }
+import ./day_settings
 import ./days
-import ./helpers { Hotel, hotel_with_sheet, open_hotel, refusal, wait_until }
+import ./helpers { change_evening, Hotel, hotel_with_sheet, open_hotel, refusal, wait_until }
 import ./main { play }
 
 fn sunset_refusal(hotel: Hotel, sunset: Str) -> Text {

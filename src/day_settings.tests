@@ -1,16 +1,13 @@
 import test_tabs { css }
 import server/scenarios { wait }
 import ../share/evening { evening_at }
-import ./changes { slot }
+import ./changes
 import ./desks { DeskDetails }
-import ./helpers { Hotel, march, open_hotel, refusal, staff_at }
-import ./main { play }
-import ./people
-
-pub fn change_evening(hotel: Hotel, sunset: Str, break_minutes: Int) {
-  change = Edit.of(hotel.sheet(1).evening, evening_at(sunset, break_minutes))
-  _ = hotel.planner.send(Server.day_settings.set_evening(march(1), change))
+import ./helpers {
+  change_evening, hotel_after_ann_moved, march, open_hotel, refusal, set_usual_limit, slot,
+  staff_at,
 }
+import ./main { play }
 
 test "a corrected sunset moves the times, and nobody's wait changes" with scenarios, test_tabs {
   play(() => {
@@ -67,13 +64,6 @@ test "a desk's new limit changes the drafts, and no published sheet" with scenar
   })
 }
 
-pub fn set_usual_limit(hotel: Hotel, desk_id: Str, usual_limit: Limit) {
-  listed = hotel.planner.send(Server.desks.list())
-  details = (listed.first_where(desk => desk.id == desk_id) else panic("no such desk")).details
-  change = Edit.of(details, DeskDetails { ..details, usual_limit })
-  _ = hotel.planner.send(Server.desks.change(desk_id, change))
-}
-
 test "a sheet that's taken back gets its desk's new limit" with scenarios {
   play(() => {
     hotel = open_hotel()
@@ -123,18 +113,6 @@ test "once the breaks have begun, the sheet and the break length stay" with scen
     expect refusal(hotel.planner, taking_back).contains("one at a time")
     change_evening(hotel, "18:40", 20)
   })
-}
-
-// It's 18:40. Ann has had her break in the kitchen, and has joined Bo at the spa, which only one
-// may leave. Both have the wave at sunset.
-pub fn hotel_after_ann_moved() -> Hotel {
-  hotel = open_hotel()
-  hotel.add_fasting(hotel.kitchen, ["ann"])
-  hotel.add_fasting(hotel.spa, ["bo"])
-  hotel.publish(1)
-  wait(5h + 40m)
-  hotel.planner.send(Server.people.set_desk(hotel.place(1, "ann").person_id, hotel.spa))
-  hotel
 }
 
 test "a later sunset doesn't bring back a break at someone's old desk" with scenarios {

@@ -2,9 +2,8 @@ import calls { Edit }
 import test_tabs { css }
 import server/scenarios { wait }
 import ../share/evening { evening_at }
-import ./day_settings { hotel_after_ann_moved }
-import ./account { signed_in }
-import ./helpers { march, open_hotel, refusal }
+import ./day_settings
+import ./helpers { hotel_after_ann_moved, march, open_hotel, refusal, signed_in }
 import ./main { play }
 
 test "a planner pastes a timetable, and each sunset lands on its own day"

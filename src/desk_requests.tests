@@ -1,10 +1,13 @@
 import test_tabs { BrowserTab, css }
 import server/scenarios
 import ../share/hours { shift }
-import ./fitting { change_hours }
-import ./helpers { fasting_at, march, open_hotel, refusal, wait_until }
+import ./helpers { change_hours, fasting_at, march, open_hotel, refusal, wait_until }
 import ./main { play }
 import ./people
+
+fn without_place(tab: BrowserTab) -> List<Text> { tab.texts(css(".unplaced li")) }
+fn chosen(tab: BrowserTab) -> List<Text> { tab.texts(css("dialog [aria-pressed=true]")) }
+fn badges(tab: BrowserTab) -> List<Text> { tab.texts(css("dialog .list .badge")) }
 
 test "a planner enters requests before and after publishing" with scenarios, test_tabs {
   play(() => {
@@ -63,10 +66,6 @@ test "someone who has no desk is left off the sheet, and can ask late once they'
 }
 
 // ## Asked, on duty, and without a place
-
-fn without_place(tab: BrowserTab) -> List<Text> { tab.texts(css(".unplaced li")) }
-fn chosen(tab: BrowserTab) -> List<Text> { tab.texts(css("dialog [aria-pressed=true]")) }
-fn badges(tab: BrowserTab) -> List<Text> { tab.texts(css("dialog .list .badge")) }
 
 test "those who are back on duty are listed apart, until they get a place or are withdrawn"
     with scenarios, test_tabs {

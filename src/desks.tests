@@ -1,7 +1,6 @@
 import test_tabs
 import server/scenarios
-import ./account { joined, signed_in }
-import ./helpers { add_desk, column, refusal }
+import ./helpers { add_desk, column, joined, refusal, signed_in }
 import ./main { play }
 
 test "a new hotel has no desks, and only a planner may look" with scenarios, test_tabs {

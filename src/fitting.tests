@@ -5,37 +5,29 @@ import server/scenarios { wait }
 import ../share/evening { clock, evening_at }
 import ../share/hotel_clock { Zone }
 import ../share/hours { shift }
-import ./changes { slot }
-import ./day_settings { change_evening }
+import ./changes
+import ./day_settings
 import ./days
 import ./desk_requests
-import ./helpers { Hotel, march, refusal, spa_of_six, wait_until }
+import ./helpers {
+  change_evening, change_for, change_hours, Hotel, march, off_duty, refusal, set_hours,
+  sheet_with_end_of_shift, slot, spa_of_six, told, wait_until,
+}
 import ./main { play }
 import ./people
-import ./roster { change_for, set_hours }
-import ./sheets { off_duty, sheet_with_end_of_shift }
-
-// As in "ann off, bo ends 18:30, cy 18:40".
-pub fn told(preview: Preview) -> Text {
-  lines = preview.effects.map(effect => match effect.outcome {
-    :comes_off => "{effect.name} off"
-    :end_of_shift(minute) => "{effect.name} ends {clock(minute)}"
-    :placed_at(minute) => "{effect.name} {clock(minute)}"
-  })
-
-  lines.sorted().join(", ")
-}
-
-// Changes these people's hours from 1 March on, and returns what the planner confirmed.
-pub fn change_hours(hotel: Hotel, names: [Str], hours: Hours, last_day: Int = 1) -> Text {
-  change = change_for(hotel, names, hours, last_day: last_day)
-  preview = hotel.planner.send(Server.roster.preview(change))
-  _ = hotel.planner.send(Server.roster.set(change, preview.digest))
-  told(preview)
-}
+import ./roster
 
 fn ask_for(hotel: Hotel, name: Str, choice: rota.Choice = :iftar) {
   hotel.planner.send(Server.desk_requests.ask(march(1), hotel.id_of(name), choice))
+}
+
+// Returns what the planner confirmed.
+fn correct(hotel: Hotel, sunset: Str, break_minutes: Int = 20) -> Text {
+  evening = evening_at(sunset, break_minutes)
+  preview = hotel.planner.send(Server.day_settings.preview_evening(march(1), evening))
+  change = Edit.of(hotel.sheet(1).evening, evening)
+  _ = hotel.planner.send(Server.day_settings.set_evening(march(1), change, preview.digest))
+  told(preview)
 }
 
 // ## A change of shift
@@ -169,15 +161,6 @@ test "one change reaches every published day in its run" with scenarios {
 }
 
 // ## A change of sunset, length or clock
-
-// Returns what the planner confirmed.
-fn correct(hotel: Hotel, sunset: Str, break_minutes: Int = 20) -> Text {
-  evening = evening_at(sunset, break_minutes)
-  preview = hotel.planner.send(Server.day_settings.preview_evening(march(1), evening))
-  change = Edit.of(hotel.sheet(1).evening, evening)
-  _ = hotel.planner.send(Server.day_settings.set_evening(march(1), change, preview.digest))
-  told(preview)
-}
 
 test "a later sunset sends people to End of shift, and then off the sheet"
     with scenarios, test_tabs {

@@ -6,13 +6,53 @@ import ../share/evening { evening_at }
 import ../share/hours { Hours }
 import ./day_settings
 import ./days
-import ./helpers { fasting_at, Hotel, march, open_hotel, wait_until }
+import ./helpers { fasting_at, Hotel, invited, march, open_hotel, wait_until }
 import ./main { play }
 import ./my_breaks
-import ./people { invited }
 import ./roster
 
 const sunsets = "Sunsets, one day on each line"
+
+table Form   | address: Str       | steps: [Str] {
+  new_days   | "/days"            | ["Add sunsets"]
+  shifts     | "/roster"          | ["Set shifts"]
+  no_break   | "/"                | ["No break for a run of days"]
+  new_person | "/people"          | ["Add someone"]
+  new_desk   | "/desks"           | ["Add a desk"]
+  desk       | "/desks"           | ["More for Spa", "Edit…"]
+  evening    | "/days/2027-03-02" | ["Edit day", "Sunset and break length…"]
+  limit      | "/days/2027-03-02" | ["Change the limit at Spa"]
+}
+
+fn open_form(tab: BrowserTab, form: Form) {
+  for step in form.steps { tab.click(step) }
+}
+
+type Event = length_changes | last_day_is_removed | days_are_added | first_day_is_removed | midnight
+
+fn happen(event: Event, hotel: Hotel) {
+  match event {
+    :length_changes => {
+      change = Edit.of(hotel.sheet(3).evening, evening_at("18:22", 45))
+      _ = hotel.planner.send(Server.day_settings.set_evening(march(3), change))
+    }
+    :last_day_is_removed => hotel.planner.send(Server.day_settings.remove(march(3)))
+    :days_are_added => hotel.planner.send(Server.days.add(march(4), "6:23\n6:24", 30))
+    :first_day_is_removed => hotel.planner.send(Server.day_settings.remove(march(1)))
+    :midnight => wait(2m)
+  }
+
+  wait(5s)
+}
+
+fn run_shown(tab: BrowserTab) -> (Text, Text) { (tab.value("First day"), tab.value("Last day")) }
+
+// Each field's label and what it holds, as in `First day: "2027-03-04"`. Those behind the dialog
+// are left out.
+fn fields(tab: BrowserTab) -> List<Text> {
+  shown = tab.screen().split('<').list()[1..].map(part => Text(part.cut('>').0))
+  shown.filter(field => not field.ends_with(", disabled"))
+}
 
 test "Add sunsets keeps the day and the length that it offered, though a colleague adds that day"
     with scenarios, test_tabs {
@@ -67,8 +107,6 @@ test "a form that edits a saved value shows a colleague's change, and stops the 
   })
 }
 
-fn run_shown(tab: BrowserTab) -> (Text, Text) { (tab.value("First day"), tab.value("Last day")) }
-
 test "a run that was opened for a day is refused once that day is over" with scenarios, test_tabs {
   set_time_limit(120s)
   play(() => {
@@ -98,45 +136,6 @@ test "a run that was opened for a day is refused once that day is over" with sce
 }
 
 // ## Every form, whatever happens meanwhile
-
-table Form   | address: Str       | steps: [Str] {
-  new_days   | "/days"            | ["Add sunsets"]
-  shifts     | "/roster"          | ["Set shifts"]
-  no_break   | "/"                | ["No break for a run of days"]
-  new_person | "/people"          | ["Add someone"]
-  new_desk   | "/desks"           | ["Add a desk"]
-  desk       | "/desks"           | ["More for Spa", "Edit…"]
-  evening    | "/days/2027-03-02" | ["Edit day", "Sunset and break length…"]
-  limit      | "/days/2027-03-02" | ["Change the limit at Spa"]
-}
-
-type Event = length_changes | last_day_is_removed | days_are_added | first_day_is_removed | midnight
-
-fn happen(event: Event, hotel: Hotel) {
-  match event {
-    :length_changes => {
-      change = Edit.of(hotel.sheet(3).evening, evening_at("18:22", 45))
-      _ = hotel.planner.send(Server.day_settings.set_evening(march(3), change))
-    }
-    :last_day_is_removed => hotel.planner.send(Server.day_settings.remove(march(3)))
-    :days_are_added => hotel.planner.send(Server.days.add(march(4), "6:23\n6:24", 30))
-    :first_day_is_removed => hotel.planner.send(Server.day_settings.remove(march(1)))
-    :midnight => wait(2m)
-  }
-
-  wait(5s)
-}
-
-fn open_form(tab: BrowserTab, form: Form) {
-  for step in form.steps { tab.click(step) }
-}
-
-// Each field's label and what it holds, as in `First day: "2027-03-04"`. Those behind the dialog
-// are left out.
-fn fields(tab: BrowserTab) -> List<Text> {
-  shown = tab.screen().split('<').list()[1..].map(part => Text(part.cut('>').0))
-  shown.filter(field => not field.ends_with(", disabled"))
-}
 
 test "a form keeps what it opened with, and suggests afresh when it's opened again"
     with scenarios, test_tabs {

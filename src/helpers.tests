@@ -1,33 +1,92 @@
-// What the scenes share.
-import calls { ExportCall, Seen }
+// Every helper that scenes in more than one file use, apart from `play` in main.tests. One that
+// only a single file uses is at the top of that file.
+import calls { Edit, ExportCall, Seen }
 import test_tabs { BrowserTab, css }
 import time
-import server/scenarios { TestClient, wait }
-import ../share/evening { clock, minute_of }
+import server/scenarios {
+  anonymous, as_user, becomes_true, checkpoint, Checkpoint, last_as_reply, Reply, TestClient, wait,
+}
+import ../share/evening { clock, evening_at, minute_of }
 import ../share/hotel_clock { Zone }
-import ./account { signed_in }
+import ../share/hours { Hours, shift }
+import ../share/joining { anyone_may_join }
+import ./account
+import ./changes { Slot }
+import ./day_settings
 import ./days
 import ./desk_requests
 import ./desks { DeskDetails }
-import ./people { invited }
+import ./fitting { Preview }
+import ./people
 import ./requests
-import ./rota { Choice }
+import ./reset
+import ./roles { Role }
+import ./roster { RosterChange }
+import ./rota { Choice, Limit }
 import ./sheets { Place, Sheet }
 
-// The words that a call is refused with.
-pub fn refusal<T: Owned>(client: TestClient, call: ExportCall<T>) -> Text {
-  _ = client.send(call) catch error { return copy error.message }
-  "It wasn't refused."
+// ## Accounts
+
+// `Server.FILE.NAME(…)` makes the call that the page would. A client's `send` sends it and returns
+// the result, or fails as it would on the page. `post_call` returns the whole reply.
+pub fn joined(name: Str) -> TestClient {
+  if not anyone_may_join { return invited(name).0 }
+  since = checkpoint()
+  _ = post_join(name, none)
+  as_user(name).with_login(post_join(name, mailed_code(name, since)))
 }
 
-// The cells of a table's column, which are numbered from 1.
-pub fn column(tab: BrowserTab, number: Int) -> List<Text> {
-  tab.texts(css("tbody tr > :nth-child({number})"))
+pub fn post_join(name: Str, code: Text?) -> Reply {
+  anonymous().post_call(Server.account.join(name, "{name}@example.com", "a-password", code))
 }
 
-pub fn add_desk(planner: TestClient, name: Str, limit: Int) -> Text {
-  planner.send(Server.desks.add(DeskDetails { name, usual_limit: limit }))
+// Returns someone whom the admin has invited, and their account's id.
+pub fn invited(name: Str, role: Role = :member, desk_id: Text? = none) -> (TestClient, Text) {
+  (admin, since) = (signed_in("admin"), checkpoint())
+  _ = admin.send(Server.people.invite(name, "{name}@example.com", role, desk_id))
+  anonymous().send(Server.reset.set_password(mailed_code(name, since), "a-password"))
+  listed = admin.send(Server.people.list()).first_where(it => it.email == "{name}@example.com")
+  (signed_in(name), listed?.id else panic("they aren't listed"))
 }
+
+// The settings in `play` add an admin, who is `signed_in("admin")`.
+pub fn signed_in(name: Str) -> TestClient {
+  signing_in = Server.account.sign_in("{name}@example.com", "a-password")
+  as_user(name).with_login(anonymous().post_call(signing_in))
+}
+
+// Returns the code in the newest mail to them, which starts with that or with a link that ends in
+// it.
+pub fn mailed_code(name: Str, since: Checkpoint) -> Text {
+  to_them: Text = "MAIL {name.lower_ascii()}@example.com"
+  expect becomes_true(20s, () => not since.outgoing_calls(to_them).is_empty())
+  line = copy last_as_reply(since.outgoing_calls(to_them)).body.lines()[0]
+  Text(line.cut('#').1 else line)
+}
+
+pub fn join_by_form(tab: BrowserTab, name: Str) {
+  if not anyone_may_join {
+    _ = invited(name)
+    return sign_in_by_form(tab, name, "a-password")
+  }
+
+  tab.click("Create an account")
+  tab.type("Email", "{name}@example.com")
+  tab.type("Name", name)
+  tab.type("Password", "a-password")
+  since = checkpoint()
+  tab.click("Join")
+  tab.type("Code", mailed_code(name, since))
+  tab.click("Join")
+}
+
+pub fn sign_in_by_form(tab: BrowserTab, name: Str, password: Str) {
+  tab.type("Email", "{name}@example.com")
+  tab.type("Password", password)
+  tab.click("Sign in")
+}
+
+// ## Dates and times
 
 // A scene starts on 1 March 2027, at 13:00 on the hotel's clock.
 pub fn march(day: Int) -> time.Date {
@@ -39,6 +98,8 @@ pub fn wait_until(shown: Str, zone: Zone = :gulf) {
   minute = minute_of(time.TimeOfDay.parse(shown) else panic("that isn't a time"))
   wait(1m * (minute - zone.local(Clock.now()).minute))
 }
+
+// ## Hotels to start from
 
 pub data Hotel { planner: TestClient, spa: Text, kitchen: Text }
 
@@ -69,6 +130,39 @@ pub fn spa_of_six() -> Hotel {
   hotel
 }
 
+// It's published with Ann at 18:20, Bo at 18:40, Di at 19:00, and Cy at End of shift, 19:00.
+pub fn sheet_with_end_of_shift() -> Hotel {
+  hotel = spa_of_six()
+  set_hours(hotel, ["cy"], shift("10:00", "19:00"))
+  hotel.publish(1)
+  hotel
+}
+
+// It's 18:40. Ann has had her break in the kitchen, and has joined Bo at the spa, which only one
+// may leave. Both have the wave at sunset.
+pub fn hotel_after_ann_moved() -> Hotel {
+  hotel = open_hotel()
+  hotel.add_fasting(hotel.kitchen, ["ann"])
+  hotel.add_fasting(hotel.spa, ["bo"])
+  hotel.publish(1)
+  wait(5h + 40m)
+  hotel.planner.send(Server.people.set_desk(hotel.place(1, "ann").person_id, hotel.spa))
+  hotel
+}
+
+// ## Desks, people and requests
+
+pub fn add_desk(planner: TestClient, name: Str, limit: Int) -> Text {
+  planner.send(Server.desks.add(DeskDetails { name, usual_limit: limit }))
+}
+
+pub fn set_usual_limit(hotel: Hotel, desk_id: Str, usual_limit: Limit) {
+  listed = hotel.planner.send(Server.desks.list())
+  details = (listed.first_where(desk => desk.id == desk_id) else panic("no such desk")).details
+  change = Edit.of(details, DeskDetails { ..details, usual_limit })
+  _ = hotel.planner.send(Server.desks.change(desk_id, change))
+}
+
 pub fn staff_at(desk_id: Str, name: Str) -> TestClient { invited(name, desk_id: desk_id).0 }
 
 // Adds someone who asks for iftar on every day.
@@ -76,10 +170,6 @@ pub fn fasting_at(desk_id: Str, name: Str) -> TestClient {
   person = staff_at(desk_id, name)
   person.send(Server.requests.ask_for_open_days())
   person
-}
-
-pub fn ask(person: TestClient, day: Int, choice: Choice?) {
-  person.send(Server.requests.ask(march(day), choice))
 }
 
 // Adds people who have no accounts, and asks for iftar for each on every day, in this order.
@@ -95,6 +185,12 @@ pub fn Hotel.id_of(self, name: Str) -> Text {
   everyone.first_where(person => person.name == name)?.id else panic("nobody has that name")
 }
 
+pub fn ask(person: TestClient, day: Int, choice: Choice?) {
+  person.send(Server.requests.ask(march(day), choice))
+}
+
+// ## Sheets
+
 pub fn Hotel.sheet(self, day: Int) -> Sheet { @planner.send(Server.sheets.page(march(day))).sheet }
 
 pub fn Hotel.publish(self, day: Int) { @planner.send(Server.sheets.publish(Seen.of(@sheet(day)))) }
@@ -102,6 +198,16 @@ pub fn Hotel.publish(self, day: Int) { @planner.send(Server.sheets.publish(Seen.
 pub fn Hotel.place(self, day: Int, name: Str) -> Place {
   places = @sheet(day).desks.flat_map(desk => desk.places)
   places.first_where(place => place.name == name) else panic("they have no break")
+}
+
+pub fn slot(hotel: Hotel, name: Str, day: Int = 1) -> Seen<Slot> {
+  place = hotel.place(day, name)
+  Seen.of(Slot {
+    date: march(day),
+    evening: hotel.sheet(day).evening,
+    person_id: place.person_id,
+    turn: place.turn,
+  })
 }
 
 // Everyone's time on a day's sheet, as in "ann 18:20, bo 18:40, cy ends 19:00".
@@ -119,4 +225,68 @@ pub fn Hotel.times(self, day: Int) -> Text {
       "{place.name} {kind}{clock(sheet.evening.leaves_at(place.turn))}"
     })
     .join(", ")
+}
+
+pub fn off_duty(hotel: Hotel) -> List<Text> {
+  hotel.sheet(1).desks[0].off_duty.map(it => it.name).sorted()
+}
+
+// ## Shifts and corrections
+
+pub fn change_for(
+  hotel: Hotel,
+  names: [Str],
+  hours: Hours,
+  first_day: Int = 1,
+  last_day: Int = 1,
+) -> RosterChange {
+  RosterChange {
+    person_ids: names.map(name => hotel.id_of(name)),
+    first_date: march(first_day),
+    last_date: march(last_day),
+    weekdays: [1, 2, 3, 4, 5, 6, 7],
+    hours,
+  }
+}
+
+// Sets these people's hours for 1 March, which has to leave every published break as it is.
+pub fn set_hours(hotel: Hotel, names: [Str], hours: Hours) {
+  _ = hotel.planner.send(Server.roster.set(change_for(hotel, names, hours)))
+}
+
+// Changes these people's hours from 1 March on, and returns what the planner confirmed.
+pub fn change_hours(hotel: Hotel, names: [Str], hours: Hours, last_day: Int = 1) -> Text {
+  change = change_for(hotel, names, hours, last_day: last_day)
+  preview = hotel.planner.send(Server.roster.preview(change))
+  _ = hotel.planner.send(Server.roster.set(change, preview.digest))
+  told(preview)
+}
+
+pub fn change_evening(hotel: Hotel, sunset: Str, break_minutes: Int) {
+  change = Edit.of(hotel.sheet(1).evening, evening_at(sunset, break_minutes))
+  _ = hotel.planner.send(Server.day_settings.set_evening(march(1), change))
+}
+
+// As in "ann off, bo ends 18:30, cy 18:40".
+pub fn told(preview: Preview) -> Text {
+  lines = preview.effects.map(effect => match effect.outcome {
+    :comes_off => "{effect.name} off"
+    :end_of_shift(minute) => "{effect.name} ends {clock(minute)}"
+    :placed_at(minute) => "{effect.name} {clock(minute)}"
+  })
+
+  lines.sorted().join(", ")
+}
+
+// ## Reading an answer
+
+// The words that a call is refused with.
+pub fn refusal<T: Owned>(client: TestClient, call: ExportCall<T>) -> Text {
+  _ = client.send(call) catch error { return copy error.message }
+  "It wasn't refused."
+}
+
+// The cells of a table's column, which are numbered from 1.
+pub fn column(tab: BrowserTab, number: Int) -> List<Text> {
+  tab.texts(css("tbody tr > :nth-child({number})"))
 }

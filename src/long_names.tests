@@ -2,8 +2,7 @@
 import test_tabs { BrowserTab, css }
 import server/scenarios { wait }
 import ../share/hours { shift }
-import ./fitting { change_hours }
-import ./helpers { add_desk, column, open_hotel }
+import ./helpers { add_desk, change_hours, column, open_hotel }
 import ./main { play }
 import ./people
 
@@ -38,6 +37,20 @@ fn check_roster(tab: BrowserTab, width: Int, day_count: Int) {
   }
 }
 
+// The longest that are allowed, in wide letters, with and without somewhere to break.
+fn longest_names(length: Int) -> List<Text> {
+  parts: [Str] = ["W", "Mm ", "ش", "عبد الرحمن ", "山", "W\u{A0}", "🌙"]
+  parts.map(part => part.repeat(length / part.char_count()))
+}
+
+fn check_fits(tab: BrowserTab) {
+  boxes: [Str] = [
+    "html", "dialog", "[role=menu]", "[role=listbox]", ".tonight", ".wave", ":has(> table)",
+  ]
+  expect boxes.filter(box => tab.is_visible(css(box)) and tab.overflows_horizontally(css(box)))
+    == []
+}
+
 test "on a phone, the roster shows each whole name, and each day beside them"
     with scenarios, test_tabs {
   set_time_limit(120s)
@@ -58,12 +71,6 @@ test "on a phone, the roster shows each whole name, and each day beside them"
 
 // ## Any name, on any screen
 
-// The longest that are allowed, in wide letters, with and without somewhere to break.
-fn longest_names(length: Int) -> List<Text> {
-  parts: [Str] = ["W", "Mm ", "ش", "عبد الرحمن ", "山", "W\u{A0}", "🌙"]
-  parts.map(part => part.repeat(length / part.char_count()))
-}
-
 test "the roster can be read with any name, at any width" with scenarios, test_tabs {
   set_time_limit(5m)
   play(() => {
@@ -78,14 +85,6 @@ test "the roster can be read with any name, at any width" with scenarios, test_t
       check_roster(tab, width, 3)
     }
   })
-}
-
-fn check_fits(tab: BrowserTab) {
-  boxes: [Str] = [
-    "html", "dialog", "[role=menu]", "[role=listbox]", ".tonight", ".wave", ":has(> table)",
-  ]
-  expect boxes.filter(box => tab.is_visible(css(box)) and tab.overflows_horizontally(css(box)))
-    == []
 }
 
 test "no name pushes anything off a phone's other screens" with scenarios, test_tabs {

@@ -7,13 +7,12 @@ import ../share/evening { clock, evening_at }
 import ../share/hotel_clock { Zone }
 import ../share/hours { Hours, shift }
 import ./changes { Slot }
-import ./day_settings { set_usual_limit }
+import ./day_settings
 import ./days
 import ./desk_requests
-import ./fitting { told }
-import ./helpers { Hotel, march, open_hotel }
+import ./helpers { Hotel, invited, march, open_hotel, set_usual_limit, told }
 import ./main { play }
-import ./people { invited }
+import ./people
 import ./requests
 import ./roster { RosterChange }
 import ./rota { Choice, Limit }

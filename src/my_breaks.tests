@@ -1,10 +1,8 @@
 import test_tabs { BrowserTab, css, open_blank_tab }
 import server/scenarios { becomes_true, wait }
 import ../share/hours { shift }
-import ./account { sign_in_by_form }
-import ./helpers { ask, fasting_at, open_hotel, staff_at }
+import ./helpers { ask, fasting_at, open_hotel, set_hours, sign_in_by_form, staff_at }
 import ./main { play }
-import ./roster { set_hours }
 
 fn news(tab: BrowserTab) -> Text { tab.texts(css(".tonight .news")).join(" ") }
 

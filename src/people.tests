@@ -1,27 +1,62 @@
 import calls { Seen }
 import test_tabs { BrowserTab, css, open_tab }
 import server/scenarios { TestClient, anonymous, checkpoint, wait }
-import ./account { mailed_code, signed_in }
+import ./account
 import ./desk_requests
-import ./helpers { add_desk, column, Hotel, march, open_hotel, refusal }
+import ./helpers {
+  add_desk, column, Hotel, invited, mailed_code, march, open_hotel, refusal, signed_in,
+}
 import ./main { play }
 import ./people
 import ./reset
 import ./roles { Role }
 import ./desks
 
-// Returns someone whom the admin has invited, and their account's id.
-pub fn invited(name: Str, role: Role = :member, desk_id: Text? = none) -> (TestClient, Text) {
-  (admin, since) = (signed_in("admin"), checkpoint())
-  _ = admin.send(Server.people.invite(name, "{name}@example.com", role, desk_id))
-  anonymous().send(Server.reset.set_password(mailed_code(name, since), "a-password"))
-  (signed_in(name), id_of(admin, name))
+// Ann hasn't opened her invitation to spa@example.com. It's 2 March, and two sheets are out.
+fn hotel_with_ann_invited() -> Hotel {
+  (hotel, since) = (open_hotel(), checkpoint())
+  hotel.add_fasting(hotel.spa, ["Cy"])
+  _ = hotel.planner.send(Server.people.invite("Ann", "spa@example.com", :member, hotel.spa))
+  _ = mailed_code("spa", since)
+  hotel.planner.send(Server.desk_requests.ask_for_open_days(hotel.id_of("Ann")))
+  hotel.publish(1)
+  wait(24h)
+  hotel.publish(2)
+  hotel
 }
 
-fn id_of(planner: TestClient, name: Str) -> Text {
-  everyone = planner.send(Server.people.list())
-  copy (everyone.first_where(it => it.email == "{name}@example.com") else panic("not listed")).id
+fn add_by_form(tab: BrowserTab, name: Str, email: Str, desk: Str) {
+  tab.click("Add someone")
+  tab.type("Their name", name)
+  tab.type("Their email", email)
+  tab.type("Their desk", desk)
+  tab.click("Add")
 }
+
+// Either it's refused, or one person is added as they were entered, or that's who is invited there.
+fn check_addition(adder: TestClient, name: Str, email: Str, role: Role, desk_id: Text?) {
+  before = adder.send(Server.people.list())
+  reply = if email.is_empty() {
+    adder.post_call(Server.people.add_without_account(name, desk_id))
+  } else {
+    adder.post_call(Server.people.invite(name, email, role, desk_id))
+  }
+
+  after = adder.send(Server.people.list())
+  expect reply.status() < 500 and before.all(person => after.has(person))
+
+  added = after.filter(person => not before.has(person)).map(it => (copy it.name, copy it.desk_id))
+  holder =
+    before.first_where(it => it.account is not :absent and it.email == email.trim().lower_ascii())
+  if holder is some(person) {
+    expect added.is_empty()
+    if person.name != name { expect reply.status() >= 400 }
+  } else {
+    expect added == if reply.status() < 400 { [(Text(name), desk_id)] } else { [] }
+  }
+}
+
+type Invitee = waiting | expired | disabled
 
 test "an admin invites someone as a planner, demotes them, and disables them"
     with scenarios, test_tabs {
@@ -60,7 +95,8 @@ test "a planner can't give a role, or change their equals or an admin" with scen
 test "an admin can disable another, even the first, but not themselves" with scenarios {
   play(() => {
     ((ann, ann_id), first) = (invited("ann", :admin), signed_in("admin"))
-    ann.send(Server.people.set_disabled(id_of(ann, "admin"), true))
+    first_id = ann.send(Server.people.list()).first_where(it => it.name == "Admin")?.id else never
+    ann.send(Server.people.set_disabled(first_id, true))
     expect first.send(Server.people.list()) fails e and e.kind is :signed_out
     expect ann.send(Server.people.set_disabled(ann_id, true)) fails e and e.kind is :forbidden
   })
@@ -109,27 +145,6 @@ test "a desk stays while anyone works at it, and someone who is disabled leaves 
 }
 
 // ## An address that's already invited
-
-// Ann hasn't opened her invitation to spa@example.com. It's 2 March, and two sheets are out.
-fn hotel_with_ann_invited() -> Hotel {
-  (hotel, since) = (open_hotel(), checkpoint())
-  hotel.add_fasting(hotel.spa, ["Cy"])
-  _ = hotel.planner.send(Server.people.invite("Ann", "spa@example.com", :member, hotel.spa))
-  _ = mailed_code("spa", since)
-  hotel.planner.send(Server.desk_requests.ask_for_open_days(hotel.id_of("Ann")))
-  hotel.publish(1)
-  wait(24h)
-  hotel.publish(2)
-  hotel
-}
-
-fn add_by_form(tab: BrowserTab, name: Str, email: Str, desk: Str) {
-  tab.click("Add someone")
-  tab.type("Their name", name)
-  tab.type("Their email", email)
-  tab.type("Their desk", desk)
-  tab.click("Add")
-}
 
 test "adding someone at an address that's invited is refused, and names who was"
     with scenarios, test_tabs {
@@ -184,31 +199,6 @@ test "a refusal names whoever is invited, whatever their rank, and leaves their 
     expect signed_in("spa").send(Server.account.me()).name == "Ann"
   })
 }
-
-// Either it's refused, or one person is added as they were entered, or that's who is invited there.
-fn check_addition(adder: TestClient, name: Str, email: Str, role: Role, desk_id: Text?) {
-  before = adder.send(Server.people.list())
-  reply = if email.is_empty() {
-    adder.post_call(Server.people.add_without_account(name, desk_id))
-  } else {
-    adder.post_call(Server.people.invite(name, email, role, desk_id))
-  }
-
-  after = adder.send(Server.people.list())
-  expect reply.status() < 500 and before.all(person => after.has(person))
-
-  added = after.filter(person => not before.has(person)).map(it => (copy it.name, copy it.desk_id))
-  holder =
-    before.first_where(it => it.account is not :absent and it.email == email.trim().lower_ascii())
-  if holder is some(person) {
-    expect added.is_empty()
-    if person.name != name { expect reply.status() >= 400 }
-  } else {
-    expect added == if reply.status() < 400 { [(Text(name), desk_id)] } else { [] }
-  }
-}
-
-type Invitee = waiting | expired | disabled
 
 // A role is kept with the account, where no claim can see it.
 test "however someone is added, everyone else keeps their name, desk and role" with scenarios {

@@ -5,20 +5,45 @@ import time
 import server/scenarios { anonymous, becomes_true, kill, start, TestClient, wait }
 import ../share/evening { Turn }
 import ../share/hours { shift }
-import ./account { joined }
 import ./helpers {
-  ask, fasting_at, Hotel, hotel_with_sheet, march, open_hotel, refusal, staff_at, wait_until,
+  ask, change_evening, change_for, fasting_at, Hotel, hotel_with_sheet, invited, joined, march,
+  open_hotel, refusal, set_hours, sheet_with_end_of_shift, slot, staff_at, wait_until,
 }
-import ./changes { slot }
-import ./day_settings { change_evening }
+import ./changes
 import ./desk_requests
 import ./main { play }
 import ./my_breaks
-import ./people { invited }
-import ./roster { change_for, set_hours }
-import ./sheets { sheet_with_end_of_shift }
+import ./people
+import ./roster
+import ./sheets
 
 fn choices(tab: BrowserTab) -> List<Text> { tab.texts(css(".coming [aria-pressed=true]")) }
+
+// Ann, Bo and Cy work at the spa, and asked for iftar on every day, in that order.
+fn spa_of_three() -> (Hotel, TestClient, TestClient, TestClient) {
+  hotel = open_hotel()
+  [ann, bo, cy] = ["ann", "bo", "cy"].map(name => fasting_at(hotel.spa, name)) else never
+  (hotel, ann, bo, cy)
+}
+
+fn withdrawing(first_day: Int, last_day: Int) -> ExportCall<Withdrawal> {
+  Server.requests.withdraw_run(march(first_day), march(last_day))
+}
+
+fn withdrew(count: Size, kept_days: [Int] = []) -> Withdrawal {
+  Withdrawal { count, kept: kept_days.map(march) }
+}
+
+fn days_asked(person: TestClient) -> List<Int> {
+  mine = person.send(Server.my_breaks.overview()) else panic("they have no desk")
+  mine.days.filter(day => day.choice is not none).map(day => Int(day.date.day))
+}
+
+fn choose_run(tab: BrowserTab, first_day: Int, last_day: Int) {
+  tab.click("No break for a run of days")
+  tab.type("First day", "{march(first_day)}")
+  tab.type("Last day", "{march(last_day)}")
+}
 
 test "staff choose day by day, or ask for all the open days at once" with scenarios, test_tabs {
   play(() => {
@@ -300,26 +325,6 @@ test "a late request gets one break, through crashes and a failing disk" with sc
 
 // ## No break for a run of days
 
-// Ann, Bo and Cy work at the spa, and asked for iftar on every day, in that order.
-fn spa_of_three() -> (Hotel, TestClient, TestClient, TestClient) {
-  hotel = open_hotel()
-  [ann, bo, cy] = ["ann", "bo", "cy"].map(name => fasting_at(hotel.spa, name)) else never
-  (hotel, ann, bo, cy)
-}
-
-fn withdrawing(first_day: Int, last_day: Int) -> ExportCall<Withdrawal> {
-  Server.requests.withdraw_run(march(first_day), march(last_day))
-}
-
-fn withdrew(count: Size, kept_days: [Int] = []) -> Withdrawal {
-  Withdrawal { count, kept: kept_days.map(march) }
-}
-
-fn days_asked(person: TestClient) -> List<Int> {
-  mine = person.send(Server.my_breaks.overview()) else panic("they have no desk")
-  mine.days.filter(day => day.choice is not none).map(day => Int(day.date.day))
-}
-
 test "a run withdraws each request in it, for good, and then has none to withdraw" with scenarios {
   play(() => {
     (hotel, ann, _, _) = spa_of_three()
@@ -454,12 +459,6 @@ test "a run is withdrawn whole or not at all, through crashes and a failing disk
     expect days_asked(ann) == [1, 2, 3] or days_asked(ann).is_empty()
     expect retrying.send(withdrawing(1, 3)) == withdrew(3) and days_asked(ann).is_empty()
   })
-}
-
-fn choose_run(tab: BrowserTab, first_day: Int, last_day: Int) {
-  tab.click("No break for a run of days")
-  tab.type("First day", "{march(first_day)}")
-  tab.type("Last day", "{march(last_day)}")
 }
 
 test "the screen says how many were withdrawn, even if the first reply is lost"

@@ -2,30 +2,9 @@ import test_tabs { css, role }
 import server/scenarios { kill, start, wait }
 import ../share/hours { shift }
 import ./day_settings
-import ./helpers { column, fasting_at, Hotel, march, open_hotel, refusal }
+import ./helpers { change_for, column, fasting_at, Hotel, march, open_hotel, refusal, set_hours }
 import ./main { play }
 import ./my_breaks
-
-pub fn change_for(
-  hotel: Hotel,
-  names: [Str],
-  hours: Hours,
-  first_day: Int = 1,
-  last_day: Int = 1,
-) -> RosterChange {
-  RosterChange {
-    person_ids: names.map(name => hotel.id_of(name)),
-    first_date: march(first_day),
-    last_date: march(last_day),
-    weekdays: [1, 2, 3, 4, 5, 6, 7],
-    hours,
-  }
-}
-
-// Sets these people's hours for 1 March, which has to leave every published break as it is.
-pub fn set_hours(hotel: Hotel, names: [Str], hours: Hours) {
-  _ = hotel.planner.send(Server.roster.set(change_for(hotel, names, hours)))
-}
 
 fn hours_at_spa(hotel: Hotel, name: Str) -> List<Hours> {
   rows = hotel.planner.send(Server.roster.of_desk(hotel.spa)).rows

@@ -29,6 +29,10 @@ fn waves(rota: Rota) -> Text {
   rota.breaks.map(it => "{it.person_id}:{shown(it.turn)}").join(" ")
 }
 
+fn rota_of(limit: Limit, places: [(Str, Wave)]) -> Rota {
+  Rota { limit, breaks: places.map(((name, wave)) => Break { person_id: name, turn: :wave(wave) }) }
+}
+
 test "those who have waited most go first, and offers to go later come last" {
   candidates = [
     candidate("ann", 0),
@@ -76,10 +80,6 @@ test "over a month the minutes stay within one evening's wait, and everyone gets
   }
 
   expect team.all(it => it.history.at_sunset > 0)
-}
-
-fn rota_of(limit: Limit, places: [(Str, Wave)]) -> Rota {
-  Rota { limit, breaks: places.map(((name, wave)) => Break { person_id: name, turn: :wave(wave) }) }
 }
 
 test "a late request takes the first free place that hasn't left, and a late offer goes last" {

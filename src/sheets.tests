@@ -1,13 +1,14 @@
 import test_tabs { css }
 import server/scenarios { becomes_true, kill, start, wait }
 import ../share/hours { shift }
-import ./day_settings { change_evening }
 import ./desks
-import ./helpers { ask, fasting_at, march, Hotel, open_hotel, refusal, spa_of_six, wait_until }
+import ./helpers {
+  ask, change_evening, fasting_at, march, off_duty, open_hotel, refusal, set_hours,
+  sheet_with_end_of_shift, spa_of_six, wait_until,
+}
 import ./main { play }
 import ./people
 import ./requests
-import ./roster { set_hours }
 
 test "those who have waited most on earlier days go first, from each day's own sunset"
     with scenarios {
@@ -148,18 +149,6 @@ test "a sheet isn't published if it runs past midnight, or its day is over" with
 }
 
 // ## Shifts
-
-pub fn off_duty(hotel: Hotel) -> List<Text> {
-  hotel.sheet(1).desks[0].off_duty.map(it => it.name).sorted()
-}
-
-// It's published with Ann at 18:20, Bo at 18:40, Di at 19:00, and Cy at End of shift, 19:00.
-pub fn sheet_with_end_of_shift() -> Hotel {
-  hotel = spa_of_six()
-  set_hours(hotel, ["cy"], shift("10:00", "19:00"))
-  hotel.publish(1)
-  hotel
-}
 
 test "only those who are at work at sunset get a place, and the rest who asked are listed apart"
     with scenarios {

@@ -56,6 +56,10 @@ fn is_only_for_planners(make_edit: fn(edit State)) -> Bool {
   is_allowed("pat", make_edit) and not is_allowed("ann", make_edit)
 }
 
+fn mark_off(edit db: State, person_id: Str, day: Int) {
+  db.roster.put((march(day), person_id), Private(person_id, Hours.off))
+}
+
 test "only a planner sets someone else's name" {
   expect is_allowed("ann", db => db.names.put("ann", "Ann"))
   expect is_only_for_planners(db => db.names.put("bo", "Bo"))
@@ -77,10 +81,6 @@ test "only a planner sets up the hotel" {
   expect is_only_for_planners(db => db.days.put(march(4), a_day()))
   expect is_only_for_planners(db => db.days.put(march(3), a_day(is_published: true)))
   expect is_only_for_planners(db => { db.zone = :arabia })
-}
-
-fn mark_off(edit db: State, person_id: Str, day: Int) {
-  db.roster.put((march(day), person_id), Private(person_id, Hours.off))
 }
 
 test "only a planner changes a shift, even one's own" {
