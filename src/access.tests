@@ -7,7 +7,7 @@ import ../share/hours { Hours, shift }
 import ./changes { Slot }
 import ./day_settings
 import ./days
-import ./helpers { add_desk, change_for, fasting_at, invited, joined, march, open_hotel, signed_in }
+import ./helpers { add_desk, fasting_at, invited, joined, march, open_hotel, signed_in }
 import ./main { play }
 import ./people
 import ./requests
@@ -74,7 +74,7 @@ test "before anything is published, a colleague can't tell whether someone has a
     hotel = open_hotel()
     (_, ann) = (fasting_at(hotel.spa, "bo"), fasting_at(hotel.spa, "ann"))
     (sheet, bo_id) = (hotel.sheet(1), hotel.id_of("bo"))
-    giving = Server.roster.set(change_for(hotel, ["bo"], shift("09:00", "17:00")))
+    giving = Server.roster.set(hotel.roster_change(["bo"], shift("09:00", "17:00")))
     _ = worlds.secretly(
       owner: hotel.planner,
       outsiders: [ann, anonymous()],

@@ -1,7 +1,7 @@
 import tasks
 import test_tabs { css, role }
 import server/scenarios { becomes_true, wait }
-import ./helpers { fasting_at, march, open_hotel, refusal, sheet_with_end_of_shift, slot, staff_at }
+import ./helpers { fasting_at, march, open_hotel, refusal, sheet_with_end_of_shift, staff_at }
 import ./main { play }
 import ./people
 import ./requests
@@ -54,17 +54,17 @@ test "a move can't overfill a wave, pass midnight or cross desks or days" with s
     hotel.add_fasting(hotel.kitchen, ["cy"])
     hotel.publish(1)
     hotel.publish(2)
-    (planner, bo) = (hotel.planner, slot(hotel, "bo"))
+    (planner, bo) = (hotel.planner, hotel.slot("bo"))
     expect refusal(planner, Server.changes.move(bo, 0)).starts_with("That wave is full.")
     for wave in [17, 1 << 50] {
       expect refusal(planner, Server.changes.move(bo, wave)).contains("past midnight")
     }
 
-    for other in [slot(hotel, "cy"), slot(hotel, "ann", day: 2)] {
+    for other in [hotel.slot("cy"), hotel.slot("ann", day: 2)] {
       expect refusal(planner, Server.changes.swap(bo, other)).contains("at one desk on one day")
     }
 
-    expect refusal(planner, Server.changes.remove(slot(hotel, "bo", day: 3)))
+    expect refusal(planner, Server.changes.remove(hotel.slot("bo", day: 3)))
       .contains("no longer on a published sheet")
     expect hotel.times(1) == "ann 18:20, bo 18:40, cy 18:20"
   })
@@ -77,7 +77,7 @@ test "someone who has changed desks isn't given a later wave at their old one" w
     hotel.add_fasting(hotel.spa, ["di", "ed"])
     hotel.publish(1)
     wait(5h + 40m)
-    (planner, ann, cy) = (hotel.planner, slot(hotel, "ann"), slot(hotel, "cy"))
+    (planner, ann, cy) = (hotel.planner, hotel.slot("ann"), hotel.slot("cy"))
     planner.send(Server.people.set_desk(ann.value.person_id, hotel.spa))
 
     // Ann would then leave the spa with Ed, though only one may.
@@ -97,7 +97,7 @@ test "End of shift can be moved or taken off but not swapped, and nobody is put 
     with scenarios {
   play(() => {
     hotel = sheet_with_end_of_shift()
-    (planner, bo, cy) = (hotel.planner, slot(hotel, "bo"), slot(hotel, "cy"))
+    (planner, bo, cy) = (hotel.planner, hotel.slot("bo"), hotel.slot("cy"))
     for swapping in [Server.changes.swap(cy, bo), Server.changes.swap(bo, cy)] {
       expect refusal(planner, swapping).starts_with("End of shift can't be swapped.")
     }
@@ -109,9 +109,9 @@ test "End of shift can be moved or taken off but not swapped, and nobody is put 
       planner.send(Server.changes.remove(cy))
       expect hotel.times(1) == "ann 18:20, bo 18:40, di 19:00" and hotel.place(2, "cy").waited == 0
     } else {
-      planner.send(Server.changes.remove(slot(hotel, "ann")))
+      planner.send(Server.changes.remove(hotel.slot("ann")))
       planner.send(Server.changes.move(cy, 0))
-      (moved, di) = (slot(hotel, "cy"), slot(hotel, "di"))
+      (moved, di) = (hotel.slot("cy"), hotel.slot("di"))
       for swapping in [Server.changes.swap(moved, di), Server.changes.swap(di, moved)] {
         expect refusal(planner, swapping) == "cy isn't at work at 19:00, when that wave leaves."
       }
@@ -127,7 +127,7 @@ test "a change is refused from staff, from a stale screen, and after midnight" w
     ann = fasting_at(hotel.spa, "ann")
     hotel.add_fasting(hotel.spa, ["bo"])
     hotel.publish(1)
-    (stale, bo) = (slot(hotel, "ann"), slot(hotel, "bo"))
+    (stale, bo) = (hotel.slot("ann"), hotel.slot("bo"))
     change = each(
       Server.changes.move(stale, 3),
       Server.changes.swap(bo, stale),
@@ -148,9 +148,9 @@ test "a planner and a late request race for a free place, and one of them gets i
     hotel.add_fasting(hotel.spa, ["ann", "bo"])
     cy = staff_at(hotel.spa, "cy")
     hotel.publish(1)
-    hotel.planner.send(Server.changes.remove(slot(hotel, "ann")))
+    hotel.planner.send(Server.changes.remove(hotel.slot("ann")))
     racing = [
-      hotel.planner.new_call(Server.changes.move(slot(hotel, "bo"), 0)),
+      hotel.planner.new_call(Server.changes.move(hotel.slot("bo"), 0)),
       cy.new_call(Server.requests.ask(march(1), :iftar)),
     ]
 

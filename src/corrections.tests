@@ -2,18 +2,13 @@ import calls { Seen }
 import test_tabs { role }
 import server/scenarios { kill, start, wait }
 import ../share/hotel_clock { Zone }
-import ./day_settings
 import ./days
-import ./helpers { change_evening, Hotel, hotel_with_sheet, open_hotel, refusal, wait_until }
+import ./helpers { Hotel, hotel_with_sheet, open_hotel, refusal, wait_until }
 import ./main { play }
 
 fn sunset_refusal(hotel: Hotel, sunset: Str) -> Text {
-  change_evening(hotel, sunset, 20) catch error { return copy error.message }
+  hotel.set_evening(sunset, 20) catch error { return copy error.message }
   "It wasn't refused."
-}
-
-fn take_back(hotel: Hotel) {
-  hotel.planner.send(Server.day_settings.take_back(Seen.of(hotel.sheet(1))))
 }
 
 // ## The earliest sunset
@@ -43,10 +38,10 @@ test "a new sunset isn't a time that has gone" with scenarios {
     hotel = hotel_with_sheet()
     wait_until("18:10")
     expect sunset_refusal(hotel, "18:05").contains("can't be before 18:10")
-    change_evening(hotel, "18:15", 20)
+    hotel.set_evening("18:15", 20)
     expect hotel.times(1) == "ann 18:15, bo 18:35"
     wait_until("18:12")
-    expect take_back(hotel) succeeds
+    expect hotel.take_back(1) succeeds
   })
 }
 
@@ -54,12 +49,12 @@ test "a break that had begun binds a second correction too, even after a restart
   play(() => {
     hotel = hotel_with_sheet()
     wait_until("18:45")
-    change_evening(hotel, "19:40", 20)
+    hotel.set_evening("19:40", 20)
     kill()
     start([])
     wait_until("18:46")
     expect sunset_refusal(hotel, "18:50").contains("can't be before 19:00")
-    change_evening(hotel, "19:00", 20)
+    hotel.set_evening("19:00", 20)
     expect hotel.times(1) == "ann 19:00, bo 19:20"
   })
 }
@@ -91,7 +86,7 @@ test "a draft's sunset can be one that has gone" with scenarios {
     hotel = open_hotel()
     hotel.add_fasting(hotel.spa, ["ann", "bo"])
     wait_until("18:25")
-    change_evening(hotel, "18:05", 20)
+    hotel.set_evening("18:05", 20)
     expect hotel.times(1) == "ann 18:25, bo 18:45"
   })
 }
@@ -100,7 +95,7 @@ test "saving the same sunset or the same clock isn't a correction" with scenario
   play(() => {
     hotel = hotel_with_sheet()
     wait_until("18:25")
-    expect change_evening(hotel, "18:20", 20) succeeds
+    expect hotel.set_evening("18:20", 20) succeeds
     expect hotel.planner.send(Server.days.set_zone(:gulf)) succeeds
   })
 }
@@ -115,7 +110,7 @@ test "an earlier clock is accepted while it puts sunset ahead, and a break keeps
     hotel.planner.send(Server.days.set_zone(:arabia))
     expect sunset_refusal(hotel, "17:39").contains("can't be before 17:40")
     expect refusal(hotel.planner, Server.days.set_zone(:gulf)).contains("can't be before 18:40")
-    change_evening(hotel, "17:40", 20)
+    hotel.set_evening("17:40", 20)
 
     wait_until("19:30", zone: :arabia)
     expect refusal(hotel.planner, Server.days.set_zone(:gulf)).contains("20:30 or later")
@@ -155,11 +150,10 @@ test "a later sunset doesn't let an evening's minutes be erased, even after a re
   play(() => {
     hotel = hotel_with_sheet()
     wait_until("19:10")
-    change_evening(hotel, "19:30", 20)
+    hotel.set_evening("19:30", 20)
     for _ in 0..2 {
-      expect change_evening(hotel, "19:30", 30) fails e
-        and e.message.contains("length can't change")
-      expect take_back(hotel) fails e and e.message.starts_with("The breaks have begun")
+      expect hotel.set_evening("19:30", 30) fails e and e.message.contains("length can't change")
+      expect hotel.take_back(1) fails e and e.message.starts_with("The breaks have begun")
       kill()
       start([])
     }
@@ -173,8 +167,8 @@ test "nor does an earlier clock, and the menu doesn't offer it" with scenarios, 
     hotel = hotel_with_sheet()
     wait_until("18:25")
     hotel.planner.send(Server.days.set_zone(:arabia))
-    expect take_back(hotel) fails e and e.message.starts_with("The breaks have begun")
-    expect change_evening(hotel, "18:20", 30) fails e and e.message.contains("length can't change")
+    expect hotel.take_back(1) fails e and e.message.starts_with("The breaks have begun")
+    expect hotel.set_evening("18:20", 30) fails e and e.message.contains("length can't change")
 
     tab = hotel.planner.open_tab("/days/2027-03-01")
     tab.click("Edit day")
@@ -187,8 +181,8 @@ test "a sheet has begun at its sunset, even if nobody has left" with scenarios {
     hotel = open_hotel()
     hotel.publish(1)
     wait_until("18:20")
-    change_evening(hotel, "19:30", 20)
-    expect take_back(hotel) fails e and e.message.starts_with("The breaks have begun")
+    hotel.set_evening("19:30", 20)
+    expect hotel.take_back(1) fails e and e.message.starts_with("The breaks have begun")
   })
 }
 
@@ -197,9 +191,9 @@ test "a sunset that passed while the sheet was a draft doesn't count" with scena
     hotel = open_hotel()
     hotel.add_fasting(hotel.spa, ["ann"])
     wait_until("18:25")
-    change_evening(hotel, "19:20", 20)
+    hotel.set_evening("19:20", 20)
     hotel.publish(1)
-    expect change_evening(hotel, "19:20", 30) succeeds
-    expect take_back(hotel) succeeds
+    expect hotel.set_evening("19:20", 30) succeeds
+    expect hotel.take_back(1) succeeds
   })
 }

@@ -3,10 +3,7 @@ import server/scenarios { wait }
 import ../share/evening { evening_at }
 import ./changes
 import ./desks { DeskDetails }
-import ./helpers {
-  change_evening, hotel_after_ann_moved, march, open_hotel, refusal, set_usual_limit, slot,
-  staff_at,
-}
+import ./helpers { hotel_after_ann_moved, march, open_hotel, refusal, staff_at }
 import ./main { play }
 
 test "a corrected sunset moves the times, and nobody's wait changes" with scenarios, test_tabs {
@@ -52,7 +49,7 @@ test "a desk's new limit changes the drafts, and no published sheet" with scenar
     hotel.add_fasting(hotel.spa, ["ann", "bo"])
     hotel.publish(1)
     hotel.publish(2)
-    hotel.planner.send(Server.day_settings.take_back(Seen.of(hotel.sheet(2))))
+    hotel.take_back(2)
     expect hotel.place(3, "ann").waited == 0
 
     change = Edit.of(
@@ -69,10 +66,10 @@ test "a sheet that's taken back gets its desk's new limit" with scenarios {
     hotel = open_hotel()
     hotel.add_fasting(hotel.kitchen, ["ann", "bo"])
     hotel.publish(1)
-    set_usual_limit(hotel, hotel.kitchen, 1)
+    hotel.set_usual_limit(hotel.kitchen, 1)
     expect hotel.times(1) == "ann 18:20, bo 18:20"
 
-    hotel.planner.send(Server.day_settings.take_back(Seen.of(hotel.sheet(1))))
+    hotel.take_back(1)
     expect hotel.times(1) == "ann 18:20, bo 18:40"
   })
 }
@@ -83,10 +80,10 @@ test "a sheet that's taken back keeps its own limit, even if the desk's has beco
     hotel = open_hotel()
     hotel.add_fasting(hotel.kitchen, ["ann", "bo"])
     _ = hotel.planner.send(Server.day_settings.set_limit(march(1), hotel.kitchen, Edit.of(2, 1)))
-    set_usual_limit(hotel, hotel.kitchen, 1)
+    hotel.set_usual_limit(hotel.kitchen, 1)
     hotel.publish(1)
-    hotel.planner.send(Server.day_settings.take_back(Seen.of(hotel.sheet(1))))
-    set_usual_limit(hotel, hotel.kitchen, 2)
+    hotel.take_back(1)
+    hotel.set_usual_limit(hotel.kitchen, 2)
     expect hotel.times(1) == "ann 18:20, bo 18:40"
   })
 }
@@ -95,8 +92,8 @@ test "a sheet isn't taken back from a screen that's out of date" with scenarios 
   play(() => {
     hotel = open_hotel()
     hotel.publish(1)
-    stale = Server.day_settings.take_back(Seen.of(hotel.sheet(1)))
-    change_evening(hotel, "18:25", 20)
+    stale = hotel.taking_back(1)
+    hotel.set_evening("18:25", 20)
     expect hotel.planner.send(stale) fails e and e.code == "changed_elsewhere"
   })
 }
@@ -106,30 +103,29 @@ test "once the breaks have begun, the sheet and the break length stay" with scen
     hotel = open_hotel()
     hotel.add_fasting(hotel.spa, ["ann", "bo", "cy"])
     hotel.publish(1)
-    expect change_evening(hotel, "18:20", 120) fails e and e.message.contains("past midnight")
+    expect hotel.set_evening("18:20", 120) fails e and e.message.contains("past midnight")
     wait(5h + 20m)
-    expect change_evening(hotel, "18:20", 30) fails e and e.message.contains("length can't change")
-    taking_back = Server.day_settings.take_back(Seen.of(hotel.sheet(1)))
-    expect refusal(hotel.planner, taking_back).contains("one at a time")
-    change_evening(hotel, "18:40", 20)
+    expect hotel.set_evening("18:20", 30) fails e and e.message.contains("length can't change")
+    expect refusal(hotel.planner, hotel.taking_back(1)).contains("one at a time")
+    hotel.set_evening("18:40", 20)
   })
 }
 
 test "a later sunset doesn't bring back a break at someone's old desk" with scenarios {
   play(() => {
     hotel = hotel_after_ann_moved()
-    expect change_evening(hotel, "18:50", 20) fails e
+    expect hotel.set_evening("18:50", 20) fails e
       and e.message.starts_with("ann now works at another desk")
 
     wait(29m)
-    expect change_evening(hotel, "18:50", 20) fails e and e.kind is :invalid
+    expect hotel.set_evening("18:50", 20) fails e and e.kind is :invalid
     wait(1m)  // The corrected wave would now be back, but its time has gone.
-    expect change_evening(hotel, "18:50", 20) fails e and e.message.contains("before 19:10")
-    expect change_evening(hotel, "19:10", 20) fails e
+    expect hotel.set_evening("18:50", 20) fails e and e.message.contains("before 19:10")
+    expect hotel.set_evening("19:10", 20) fails e
       and e.message.ends_with("Take them off the sheet first.")
 
-    hotel.planner.send(Server.changes.remove(slot(hotel, "ann")))
-    change_evening(hotel, "19:10", 20)
+    hotel.planner.send(Server.changes.remove(hotel.slot("ann")))
+    hotel.set_evening("19:10", 20)
     expect hotel.times(1) == "bo 19:10"
   })
 }
@@ -161,7 +157,6 @@ test "staff can't add days, change an evening or take a sheet back" with scenari
     expect ann.send(Server.days.add(march(4), "18:23", 20)) fails e and e.kind is :forbidden
     expect ann.send(Server.day_settings.set_evening(march(1), change)) fails e
       and e.kind is :forbidden
-    expect ann.send(Server.day_settings.take_back(Seen.of(hotel.sheet(1)))) fails e
-      and e.kind is :forbidden
+    expect ann.send(hotel.taking_back(1)) fails e and e.kind is :forbidden
   })
 }

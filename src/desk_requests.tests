@@ -1,7 +1,7 @@
 import test_tabs { BrowserTab, css }
 import server/scenarios
 import ../share/hours { shift }
-import ./helpers { change_hours, fasting_at, march, open_hotel, refusal, wait_until }
+import ./helpers { fasting_at, march, open_hotel, refusal, wait_until }
 import ./main { play }
 import ./people
 
@@ -73,8 +73,8 @@ test "those who are back on duty are listed apart, until they get a place or are
     hotel = open_hotel()
     hotel.add_fasting(hotel.spa, ["ann", "bo", "cy", "di"])
     hotel.publish(1)
-    expect change_hours(hotel, ["ann", "bo"], :off) == "ann off, bo off"
-    expect change_hours(hotel, ["ann", "bo"], :unset) == ""
+    expect hotel.set_hours_and_confirm(["ann", "bo"], :off) == "ann off, bo off"
+    expect hotel.set_hours_and_confirm(["ann", "bo"], :unset) == ""
     expect hotel.times(1) == "cy 19:00, di 19:20"
 
     tab = hotel.planner.open_tab("/days/2027-03-01")
@@ -125,9 +125,9 @@ test "Requests shows what someone who is off has chosen, and gives a place only 
   play(() => {
     hotel = open_hotel()
     hotel.add_fasting(hotel.spa, ["ann", "bo"])
-    _ = change_hours(hotel, ["ann", "bo"], :off)
+    _ = hotel.set_hours_and_confirm(["ann", "bo"], :off)
     hotel.publish(1)
-    _ = change_hours(hotel, ["bo"], shift("10:00", "19:00"))
+    _ = hotel.set_hours_and_confirm(["bo"], shift("10:00", "19:00"))
     wait_until("19:00")
 
     tab = hotel.planner.open_tab("/days/2027-03-01")

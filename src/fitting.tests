@@ -2,51 +2,32 @@ import calls { Edit }
 import tasks
 import test_tabs { css }
 import server/scenarios { wait }
-import ../share/evening { clock, evening_at }
 import ../share/hotel_clock { Zone }
 import ../share/hours { shift }
 import ./changes
-import ./day_settings
 import ./days
 import ./desk_requests
-import ./helpers {
-  change_evening, change_for, change_hours, Hotel, march, off_duty, refusal, set_hours,
-  sheet_with_end_of_shift, slot, spa_of_six, told, wait_until,
-}
+import ./helpers { march, refusal, sheet_with_end_of_shift, spa_of_six, told, wait_until }
 import ./main { play }
-import ./people
 import ./roster
-
-fn ask_for(hotel: Hotel, name: Str, choice: rota.Choice = :iftar) {
-  hotel.planner.send(Server.desk_requests.ask(march(1), hotel.id_of(name), choice))
-}
-
-// Returns what the planner confirmed.
-fn correct(hotel: Hotel, sunset: Str, break_minutes: Int = 20) -> Text {
-  evening = evening_at(sunset, break_minutes)
-  preview = hotel.planner.send(Server.day_settings.preview_evening(march(1), evening))
-  change = Edit.of(hotel.sheet(1).evening, evening)
-  _ = hotel.planner.send(Server.day_settings.set_evening(march(1), change, preview.digest))
-  told(preview)
-}
 
 // ## A change of shift
 
 test "someone who is marked off comes off the sheet, and isn't put back" with scenarios {
   play(() => {
     hotel = sheet_with_end_of_shift()
-    expect change_hours(hotel, ["ann"], :off) == "ann off"
-    expect hotel.times(1) == "bo 18:40, di 19:00, cy ends 19:00" and off_duty(hotel) == ["ann"]
+    expect hotel.set_hours_and_confirm(["ann"], :off) == "ann off"
+    expect hotel.times(1) == "bo 18:40, di 19:00, cy ends 19:00" and hotel.off_duty(1) == ["ann"]
 
     planner = hotel.planner
-    expect planner.send(Server.changes.swap(slot(hotel, "cy"), slot(hotel, "bo"))) fails _
-    planner.send(Server.changes.move(slot(hotel, "cy"), 0))
-    expect refusal(planner, Server.changes.swap(slot(hotel, "cy"), slot(hotel, "di")))
+    expect planner.send(Server.changes.swap(hotel.slot("cy"), hotel.slot("bo"))) fails _
+    planner.send(Server.changes.move(hotel.slot("cy"), 0))
+    expect refusal(planner, Server.changes.swap(hotel.slot("cy"), hotel.slot("di")))
       .starts_with("cy isn't at work")
 
-    expect change_hours(hotel, ["ann"], :unset) == ""
+    expect hotel.set_hours_and_confirm(["ann"], :unset) == ""
     expect hotel.times(1) == "cy 18:20, bo 18:40, di 19:00"
-    ask_for(hotel, "ann")
+    hotel.ask_for("ann")
     expect hotel.times(1) == "cy 18:20, bo 18:40, di 19:00, ann 19:20"
   })
 }
@@ -56,10 +37,10 @@ test "during the evening, a wave that has left stays and the rest follow their s
   play(() => {
     hotel = sheet_with_end_of_shift()
     wait_until("18:25")
-    expect change_hours(hotel, ["ann", "bo"], :off) == "bo off"
-    expect hotel.times(1) == "ann 18:20, di 19:00, cy ends 19:00" and off_duty(hotel) == ["bo"]
-    expect change_hours(hotel, ["cy"], shift("10:00", "23:00")) == "cy 18:40"
-    expect change_hours(hotel, ["di"], shift("10:00", "18:50")) == "di ends 18:50"
+    expect hotel.set_hours_and_confirm(["ann", "bo"], :off) == "bo off"
+    expect hotel.times(1) == "ann 18:20, di 19:00, cy ends 19:00" and hotel.off_duty(1) == ["bo"]
+    expect hotel.set_hours_and_confirm(["cy"], shift("10:00", "23:00")) == "cy 18:40"
+    expect hotel.set_hours_and_confirm(["di"], shift("10:00", "18:50")) == "di ends 18:50"
     expect hotel.times(1) == "ann 18:20, cy 18:40, di ends 18:50"
     expect ["ann", "bo", "cy", "di"].map(name => hotel.place(2, name).waited) == [0, 0, 20, 30]
   })
@@ -70,7 +51,7 @@ test "a wave has left once its minute is over" with scenarios {
     hotel = sheet_with_end_of_shift()
     (changed_at, expected) = each(("18:40", "bo off"), ("18:41", ""))
     wait_until(changed_at)
-    expect change_hours(hotel, ["bo"], :off) == expected
+    expect hotel.set_hours_and_confirm(["bo"], :off) == expected
   })
 }
 
@@ -79,8 +60,8 @@ test "someone who kept a wave that had left isn't given another unless they're o
   play(() => {
     hotel = sheet_with_end_of_shift()
     wait_until("18:25")
-    set_hours(hotel, ["ann"], shift("19:00", "23:00"))
-    moving = Server.changes.move(slot(hotel, "ann"), 3)
+    hotel.set_hours(["ann"], shift("19:00", "23:00"))
+    moving = Server.changes.move(hotel.slot("ann"), 3)
     expect refusal(hotel.planner, moving).starts_with("ann isn't on duty at sunset")
     wait_until("19:21")  // It's now only a record of what happened.
     hotel.planner.send(moving)
@@ -90,28 +71,28 @@ test "someone who kept a wave that had left isn't given another unless they're o
 test "End of shift is only placed afresh when that end changes" with scenarios {
   play(() => {
     hotel = sheet_with_end_of_shift()
-    expect change_hours(hotel, ["ann"], :off) == "ann off"
-    expect change_hours(hotel, ["cy"], shift("11:00", "19:00")) == ""
+    expect hotel.set_hours_and_confirm(["ann"], :off) == "ann off"
+    expect hotel.set_hours_and_confirm(["cy"], shift("11:00", "19:00")) == ""
     (hours, expected) = each(
       (shift("10:00", "18:59"), "cy 18:20"),
       (Hours.unset, "cy 18:20"),
       (shift("18:21", "19:00"), "cy off"),
     )
-    expect change_hours(hotel, ["cy"], hours) == expected
+    expect hotel.set_hours_and_confirm(["cy"], hours) == expected
   })
 }
 
 test "several are placed afresh in the usual order, each with their own choice" with scenarios {
   play(() => {
     hotel = spa_of_six()
-    ask_for(hotel, "bo", :later)
-    set_hours(hotel, ["bo", "cy", "di"], shift("10:00", "18:30"))
+    hotel.ask_for("bo", :later)
+    hotel.set_hours(["bo", "cy", "di"], shift("10:00", "18:30"))
     hotel.publish(1)
-    set_hours(hotel, ["ed"], shift("10:00", "18:30"))
-    ask_for(hotel, "ed")
-    ask_for(hotel, "fay")
-    hotel.planner.send(Server.changes.move(slot(hotel, "fay"), 5))
-    expect change_hours(hotel, ["ed", "di", "cy", "bo"], :unset)
+    hotel.set_hours(["ed"], shift("10:00", "18:30"))
+    hotel.ask_for("ed")
+    hotel.ask_for("fay")
+    hotel.planner.send(Server.changes.move(hotel.slot("fay"), 5))
+    expect hotel.set_hours_and_confirm(["ed", "di", "cy", "bo"], :unset)
       == "bo 20:20, cy 18:40, di 19:00, ed 19:20"
   })
 }
@@ -121,7 +102,7 @@ test "a shift that's corrected after it has ended keeps the minutes that were wa
   play(() => {
     hotel = sheet_with_end_of_shift()
     wait_until("19:30")
-    expect change_hours(hotel, ["cy"], shift("10:00", "19:15")) == "cy ends 19:15"
+    expect hotel.set_hours_and_confirm(["cy"], shift("10:00", "19:15")) == "cy ends 19:15"
     expect hotel.place(2, "cy").waited == 55
   })
 }
@@ -133,8 +114,9 @@ test "someone is placed afresh at the desk that they now work at, or else comes 
     wait_until("19:00")
     has_desk = each(true, false)
     desk_id = if has_desk { some(copy hotel.kitchen) } else { none }
-    hotel.planner.send(Server.people.set_desk(hotel.id_of("cy"), desk_id))
-    expect change_hours(hotel, ["cy"], :unset) == if has_desk { "cy 19:00" } else { "cy off" }
+    hotel.set_desk("cy", desk_id)
+    expect hotel.set_hours_and_confirm(["cy"], :unset)
+      == if has_desk { "cy 19:00" } else { "cy off" }
     expect hotel.sheet(1).desks[0].places.map(place => place.name) == ["ann", "bo", "di"]
   })
 }
@@ -143,10 +125,10 @@ test "with no place before midnight, they come off and keep their request" with 
   play(() => {
     hotel = sheet_with_end_of_shift()
     wait_until("23:41")
-    expect change_hours(hotel, ["cy"], shift("10:00", "02:00")) == "cy off"
+    expect hotel.set_hours_and_confirm(["cy"], shift("10:00", "02:00")) == "cy off"
     expect hotel.place(2, "cy").waited == 0
-    set_hours(hotel, ["cy"], :off)
-    expect off_duty(hotel) == ["cy"]
+    hotel.set_hours(["cy"], :off)
+    expect hotel.off_duty(1) == ["cy"]
   })
 }
 
@@ -154,7 +136,7 @@ test "one change reaches every published day in its run" with scenarios {
   play(() => {
     hotel = sheet_with_end_of_shift()
     hotel.publish(2)
-    expect change_hours(hotel, ["di"], shift("10:00", "18:30"), last_day: 3)
+    expect hotel.set_hours_and_confirm(["di"], shift("10:00", "18:30"), last_day: 3)
       == "di ends 18:30, di ends 18:30"
     expect hotel.times(2) == "cy 18:21, bo 19:01, ann 19:21, di ends 18:30"
   })
@@ -166,10 +148,10 @@ test "a later sunset sends people to End of shift, and then off the sheet"
     with scenarios, test_tabs {
   play(() => {
     hotel = sheet_with_end_of_shift()
-    expect change_hours(hotel, ["bo"], shift("10:00", "18:45")) == ""
+    expect hotel.set_hours_and_confirm(["bo"], shift("10:00", "18:45")) == ""
     expect hotel.times(1) == "ann 18:20, bo 18:40, di 19:00, cy ends 19:00"
-    expect change_evening(hotel, "18:25", 20) fails e and e.message.contains("you confirmed")
-    expect correct(hotel, "18:25") == "bo ends 18:45"
+    expect hotel.set_evening("18:25", 20) fails e and e.message.contains("you confirmed")
+    expect hotel.set_evening_and_confirm("18:25", 20) == "bo ends 18:45"
     expect hotel.times(1) == "ann 18:25, di 19:05, bo ends 18:45, cy ends 19:00"
     expect ["bo", "cy"].map(name => hotel.place(2, name).waited) == [20, 35]
 
@@ -182,7 +164,7 @@ test "a later sunset sends people to End of shift, and then off the sheet"
     expect hotel.times(1).starts_with("ann 18:25") and tab.value("Sunset time") == "18:45"
     for step in ["Save", "Confirm"] { tab.click(step) }
     expect hotel.times(1) == "ann 18:45, di 19:25, cy ends 19:00"
-    expect hotel.place(2, "cy").waited == 15 and off_duty(hotel) == ["bo"]
+    expect hotel.place(2, "cy").waited == 15 and hotel.off_duty(1) == ["bo"]
   })
 }
 
@@ -190,10 +172,10 @@ test "a shorter break or an earlier sunset gives nobody a place, and may take on
     with scenarios {
   play(() => {
     hotel = sheet_with_end_of_shift()
-    set_hours(hotel, ["bo"], shift("18:15", "23:00"))
-    expect correct(hotel, "18:20", break_minutes: 5) == ""
-    expect correct(hotel, "18:14", break_minutes: 5) == "bo off"
-    expect correct(hotel, "18:20", break_minutes: 5) == ""
+    hotel.set_hours(["bo"], shift("18:15", "23:00"))
+    expect hotel.set_evening_and_confirm("18:20", 5) == ""
+    expect hotel.set_evening_and_confirm("18:14", 5) == "bo off"
+    expect hotel.set_evening_and_confirm("18:20", 5) == ""
     expect hotel.times(1) == "ann 18:20, di 18:30, cy ends 19:00"
   })
 }
@@ -201,10 +183,10 @@ test "a shorter break or an earlier sunset gives nobody a place, and may take on
 test "a longer break can pass midnight only in a wave that it leaves empty" with scenarios {
   play(() => {
     hotel = sheet_with_end_of_shift()
-    expect correct(hotel, "18:20", break_minutes: 120) fails e
+    expect hotel.set_evening_and_confirm("18:20", 120) fails e
       and e.message.contains("past midnight")
-    set_hours(hotel, ["di"], shift("10:00", "22:00"))
-    expect correct(hotel, "18:20", break_minutes: 120) == "di ends 22:00"
+    hotel.set_hours(["di"], shift("10:00", "22:00"))
+    expect hotel.set_evening_and_confirm("18:20", 120) == "di ends 22:00"
   })
 }
 
@@ -212,10 +194,11 @@ test "a correction waits for someone who is away, even though it takes them off"
   play(() => {
     hotel = sheet_with_end_of_shift()
     wait_until("18:25")
-    set_hours(hotel, ["ann"], :off)
-    expect correct(hotel, "18:20") == ""
-    expect correct(hotel, "18:30") fails e and e.message.contains("can't be before 18:40")
-    expect correct(hotel, "18:40") == "ann off"
+    hotel.set_hours(["ann"], :off)
+    expect hotel.set_evening_and_confirm("18:20", 20) == ""
+    expect hotel.set_evening_and_confirm("18:30", 20) fails e
+      and e.message.contains("can't be before 18:40")
+    expect hotel.set_evening_and_confirm("18:40", 20) == "ann off"
   })
 }
 
@@ -224,7 +207,7 @@ test "an earlier clock doesn't bring back a wave outside someone's shift"
   play(() => {
     hotel = sheet_with_end_of_shift()
     wait_until("18:25")
-    set_hours(hotel, ["ann"], :off)
+    hotel.set_hours(["ann"], :off)
     expect refusal(hotel.planner, Server.days.set_zone(:arabia)).contains("you confirmed")
 
     tab = hotel.planner.open_tab("/days")
@@ -240,16 +223,16 @@ test "an earlier clock doesn't bring back a wave outside someone's shift"
 test "a change is only saved if it does just what was confirmed" with scenarios {
   play(() => {
     hotel = sheet_with_end_of_shift()
-    (planner, change) = (hotel.planner, change_for(hotel, ["cy"], :unset))
+    (planner, change) = (hotel.planner, hotel.roster_change(["cy"], :unset))
     preview = planner.send(Server.roster.preview(change))
     expect told(preview) == "cy 19:20"
     expect refusal(planner, Server.roster.set(change)).contains("than those you confirmed")
 
-    ask_for(hotel, "ed")
+    hotel.ask_for("ed")
     expect refusal(planner, Server.roster.set(change, preview.digest))
       .contains("than those you confirmed")
     expect hotel.times(1) == "ann 18:20, bo 18:40, di 19:00, ed 19:20, cy ends 19:00"
-    expect change_hours(hotel, ["cy"], :unset) == "cy 19:40"
+    expect hotel.set_hours_and_confirm(["cy"], :unset) == "cy 19:40"
   })
 }
 
@@ -258,13 +241,14 @@ test "a change of shift that races with a late request never leaves a break outs
   play(() => {
     hotel = sheet_with_end_of_shift()
     racing = [
-      hotel.planner.new_call(Server.roster.set(change_for(hotel, ["ed"], shift("10:00", "19:10")))),
+      hotel.planner.new_call(
+        Server.roster.set(hotel.roster_change(["ed"], shift("10:00", "19:10")))
+      ),
       hotel.planner.new_call(Server.desk_requests.ask(march(1), hotel.id_of("ed"), :iftar)),
     ]
 
     simulate(only: [], () => { _ = tasks.map_index(2, i => racing[i].send()) })
-    rows = hotel.planner.send(Server.roster.of_desk(hotel.spa)).rows
-    has_shift = rows.any(row => row.name == "ed" and row.hours[0] is :shift(_))
+    has_shift = hotel.hours_at_spa("ed")[0] is :shift(_)
     expect hotel.times(1).contains(if has_shift { "ed ends 19:10" } else { "ed 19:20" })
   })
 }
@@ -274,7 +258,7 @@ test "the planner is shown who a change of shift affects, and can go back"
   set_time_limit(120s)
   play(() => {
     hotel = sheet_with_end_of_shift()
-    hotel.planner.send(Server.changes.remove(slot(hotel, "ann")))
+    hotel.planner.send(Server.changes.remove(hotel.slot("ann")))
     tab = hotel.planner.open_tab("/roster")
     for step in ["Select bo", "Select cy", "Set shifts"] { tab.click(step) }
     tab.type("Starts", "10:00")

@@ -32,10 +32,7 @@ type Event = length_changes | last_day_is_removed | days_are_added | first_day_i
 
 fn happen(event: Event, hotel: Hotel) {
   match event {
-    :length_changes => {
-      change = Edit.of(hotel.sheet(3).evening, evening_at("18:22", 45))
-      _ = hotel.planner.send(Server.day_settings.set_evening(march(3), change))
-    }
+    :length_changes => hotel.set_evening("18:22", 45, day: 3)
     :last_day_is_removed => hotel.planner.send(Server.day_settings.remove(march(3)))
     :days_are_added => hotel.planner.send(Server.days.add(march(4), "6:23\n6:24", 30))
     :first_day_is_removed => hotel.planner.send(Server.day_settings.remove(march(1)))

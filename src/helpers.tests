@@ -133,7 +133,7 @@ pub fn spa_of_six() -> Hotel {
 // It's published with Ann at 18:20, Bo at 18:40, Di at 19:00, and Cy at End of shift, 19:00.
 pub fn sheet_with_end_of_shift() -> Hotel {
   hotel = spa_of_six()
-  set_hours(hotel, ["cy"], shift("10:00", "19:00"))
+  hotel.set_hours(["cy"], shift("10:00", "19:00"))
   hotel.publish(1)
   hotel
 }
@@ -146,7 +146,7 @@ pub fn hotel_after_ann_moved() -> Hotel {
   hotel.add_fasting(hotel.spa, ["bo"])
   hotel.publish(1)
   wait(5h + 40m)
-  hotel.planner.send(Server.people.set_desk(hotel.place(1, "ann").person_id, hotel.spa))
+  hotel.set_desk("ann", hotel.spa)
   hotel
 }
 
@@ -156,11 +156,11 @@ pub fn add_desk(planner: TestClient, name: Str, limit: Int) -> Text {
   planner.send(Server.desks.add(DeskDetails { name, usual_limit: limit }))
 }
 
-pub fn set_usual_limit(hotel: Hotel, desk_id: Str, usual_limit: Limit) {
-  listed = hotel.planner.send(Server.desks.list())
+pub fn Hotel.set_usual_limit(self, desk_id: Str, usual_limit: Limit) {
+  listed = @planner.send(Server.desks.list())
   details = (listed.first_where(desk => desk.id == desk_id) else panic("no such desk")).details
   change = Edit.of(details, DeskDetails { ..details, usual_limit })
-  _ = hotel.planner.send(Server.desks.change(desk_id, change))
+  _ = @planner.send(Server.desks.change(desk_id, change))
 }
 
 pub fn staff_at(desk_id: Str, name: Str) -> TestClient { invited(name, desk_id: desk_id).0 }
@@ -185,8 +185,17 @@ pub fn Hotel.id_of(self, name: Str) -> Text {
   everyone.first_where(person => person.name == name)?.id else panic("nobody has that name")
 }
 
+pub fn Hotel.set_desk(self, name: Str, desk_id: Text?) {
+  @planner.send(Server.people.set_desk(@id_of(name), desk_id))
+}
+
 pub fn ask(person: TestClient, day: Int, choice: Choice?) {
   person.send(Server.requests.ask(march(day), choice))
+}
+
+// The planner enters the request.
+pub fn Hotel.ask_for(self, name: Str, choice: Choice = :iftar, day: Int = 1) {
+  @planner.send(Server.desk_requests.ask(march(day), @id_of(name), choice))
 }
 
 // ## Sheets
@@ -195,19 +204,22 @@ pub fn Hotel.sheet(self, day: Int) -> Sheet { @planner.send(Server.sheets.page(m
 
 pub fn Hotel.publish(self, day: Int) { @planner.send(Server.sheets.publish(Seen.of(@sheet(day)))) }
 
+pub fn Hotel.take_back(self, day: Int) { @planner.send(@taking_back(day)) }
+
+// The call alone, to send later or as someone else.
+pub fn Hotel.taking_back(self, day: Int) -> ExportCall<()> {
+  Server.day_settings.take_back(Seen.of(@sheet(day)))
+}
+
 pub fn Hotel.place(self, day: Int, name: Str) -> Place {
   places = @sheet(day).desks.flat_map(desk => desk.places)
   places.first_where(place => place.name == name) else panic("they have no break")
 }
 
-pub fn slot(hotel: Hotel, name: Str, day: Int = 1) -> Seen<Slot> {
-  place = hotel.place(day, name)
-  Seen.of(Slot {
-    date: march(day),
-    evening: hotel.sheet(day).evening,
-    person_id: place.person_id,
-    turn: place.turn,
-  })
+// Someone's break as a planner sees it now, which is what a move, a swap or a removal takes.
+pub fn Hotel.slot(self, name: Str, day: Int = 1) -> Seen<Slot> {
+  Place { person_id, turn, .. } = @place(day, name)
+  Seen.of(Slot { date: march(day), evening: @sheet(day).evening, person_id, turn })
 }
 
 // Everyone's time on a day's sheet, as in "ann 18:20, bo 18:40, cy ends 19:00".
@@ -227,21 +239,22 @@ pub fn Hotel.times(self, day: Int) -> Text {
     .join(", ")
 }
 
-pub fn off_duty(hotel: Hotel) -> List<Text> {
-  hotel.sheet(1).desks[0].off_duty.map(it => it.name).sorted()
+// The names of those at the first desk who asked, but aren't on duty.
+pub fn Hotel.off_duty(self, day: Int) -> List<Text> {
+  @sheet(day).desks[0].off_duty.map(it => it.name).sorted()
 }
 
 // ## Shifts and corrections
 
-pub fn change_for(
-  hotel: Hotel,
+pub fn Hotel.roster_change(
+  self,
   names: [Str],
   hours: Hours,
   first_day: Int = 1,
   last_day: Int = 1,
 ) -> RosterChange {
   RosterChange {
-    person_ids: names.map(name => hotel.id_of(name)),
+    person_ids: names.map(name => @id_of(name)),
     first_date: march(first_day),
     last_date: march(last_day),
     weekdays: [1, 2, 3, 4, 5, 6, 7],
@@ -249,22 +262,45 @@ pub fn change_for(
   }
 }
 
-// Sets these people's hours for 1 March, which has to leave every published break as it is.
-pub fn set_hours(hotel: Hotel, names: [Str], hours: Hours) {
-  _ = hotel.planner.send(Server.roster.set(change_for(hotel, names, hours)))
+// Someone's entry for each day.
+pub fn Hotel.hours_at_spa(self, name: Str) -> List<Hours> {
+  rows = @planner.send(Server.roster.of_desk(@spa)).rows
+  (rows.first_where(row => row.name == name) else panic("they aren't at the spa")).hours
 }
 
-// Changes these people's hours from 1 March on, and returns what the planner confirmed.
-pub fn change_hours(hotel: Hotel, names: [Str], hours: Hours, last_day: Int = 1) -> Text {
-  change = change_for(hotel, names, hours, last_day: last_day)
-  preview = hotel.planner.send(Server.roster.preview(change))
-  _ = hotel.planner.send(Server.roster.set(change, preview.digest))
+// These two confirm nothing, so they're refused if a published break would change.
+pub fn Hotel.set_hours(self, names: [Str], hours: Hours, first_day: Int = 1, last_day: Int = 1) {
+  _ = @planner.send(Server.roster.set(@roster_change(names, hours, first_day, last_day)))
+}
+
+pub fn Hotel.set_evening(self, sunset: Str, break_minutes: Int, day: Int = 1) {
+  change = Edit.of(@sheet(day).evening, evening_at(sunset, break_minutes))
+  _ = @planner.send(Server.day_settings.set_evening(march(day), change))
+}
+
+// These confirm whatever the planner is shown, and return that as `told` writes it.
+pub fn Hotel.set_hours_and_confirm(self, names: [Str], hours: Hours, last_day: Int = 1) -> Text {
+  @set_roster_and_confirm(@roster_change(names, hours, last_day: last_day))
+}
+
+pub fn Hotel.set_roster_and_confirm(self, change: RosterChange) -> Text {
+  preview = @planner.send(Server.roster.preview(change))
+  _ = @planner.send(Server.roster.set(change, preview.digest))
   told(preview)
 }
 
-pub fn change_evening(hotel: Hotel, sunset: Str, break_minutes: Int) {
-  change = Edit.of(hotel.sheet(1).evening, evening_at(sunset, break_minutes))
-  _ = hotel.planner.send(Server.day_settings.set_evening(march(1), change))
+pub fn Hotel.set_evening_and_confirm(self, sunset: Str, break_minutes: Int, day: Int = 1) -> Text {
+  evening = evening_at(sunset, break_minutes)
+  preview = @planner.send(Server.day_settings.preview_evening(march(day), evening))
+  change = Edit.of(@sheet(day).evening, evening)
+  _ = @planner.send(Server.day_settings.set_evening(march(day), change, preview.digest))
+  told(preview)
+}
+
+pub fn Hotel.set_zone_and_confirm(self, zone: Zone) -> Text {
+  preview = @planner.send(Server.days.preview_zone(zone))
+  @planner.send(Server.days.set_zone(zone, preview.digest))
+  told(preview)
 }
 
 // As in "ann off, bo ends 18:30, cy 18:40".

@@ -2,9 +2,8 @@
 import test_tabs { BrowserTab, css }
 import server/scenarios { wait }
 import ../share/hours { shift }
-import ./helpers { add_desk, change_hours, column, open_hotel }
+import ./helpers { add_desk, column, open_hotel }
 import ./main { play }
-import ./people
 
 const mohammed = "Mohammed Abdul Rahman bin Khalid Al Hashimi"
 
@@ -59,7 +58,7 @@ test "on a phone, the roster shows each whole name, and each day beside them"
     unbroken = "Z".repeat(100)
     names: [Str] = ["Ann", mohammed, unbroken]
     hotel.add_fasting(hotel.spa, names)
-    _ = change_hours(hotel, names, shift("14:00", "22:00"), last_day: 3)
+    _ = hotel.set_hours_and_confirm(names, shift("14:00", "22:00"), last_day: 3)
 
     tab = hotel.planner.open_tab("/roster")
     tab.resize(390, 800)
@@ -77,7 +76,7 @@ test "the roster can be read with any name, at any width" with scenarios, test_t
     hotel = open_hotel()
     names = longest_names(100)
     hotel.add_fasting(hotel.spa, names.map(it => it[..]))
-    _ = change_hours(hotel, names.map(it => it[..]), shift("14:00", "22:00"), last_day: 3)
+    _ = hotel.set_hours_and_confirm(names.map(it => it[..]), shift("14:00", "22:00"), last_day: 3)
     tab = hotel.planner.open_tab("/roster")
     for width in [320, 390, 768, 1280] {
       tab.resize(width, 800)
@@ -93,13 +92,13 @@ test "no name pushes anything off a phone's other screens" with scenarios, test_
     hotel = open_hotel()
     (desk_name, names) = ("W".repeat(40), ["A", "H", "M", "W"].map(letter => letter.repeat(100)))
     desk_id = add_desk(hotel.planner, desk_name, 1)
-    hotel.planner.send(Server.people.set_desk(hotel.id_of("Admin"), desk_id))
+    hotel.set_desk("Admin", desk_id)
     hotel.add_fasting(desk_id, names.map(it => it[..]))
     hotel.publish(1)
 
     // Two have breaks, one is off, and one is back on duty without a place.
-    _ = change_hours(hotel, [names[2], names[3]], :off)
-    _ = change_hours(hotel, [names[3]], :unset)
+    _ = hotel.set_hours_and_confirm([names[2], names[3]], :off)
+    _ = hotel.set_hours_and_confirm([names[3]], :unset)
 
     sheet = "/days/2027-03-01"
     visits: List<(Text, List<Text>)> = [

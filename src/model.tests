@@ -8,9 +8,8 @@ import ../share/hotel_clock { Zone }
 import ../share/hours { Hours, shift }
 import ./changes { Slot }
 import ./day_settings
-import ./days
 import ./desk_requests
-import ./helpers { Hotel, invited, march, open_hotel, set_usual_limit, told }
+import ./helpers { Hotel, invited, march, open_hotel }
 import ./main { play }
 import ./people
 import ./requests
@@ -440,6 +439,7 @@ fn Real.desk_id(self, desk: Desk) -> Text {
   if desk is :spa { @hotel.spa } else { @hotel.kitchen }
 }
 
+// Unlike `Hotel.slot`, this makes one up for someone who has no break.
 fn Real.slot(self, day: Int, person: Person) -> Seen<Slot> {
   sheet = @hotel.sheet(day)
   places = sheet.desks.flat_map(desk => desk.places)
@@ -448,11 +448,7 @@ fn Real.slot(self, day: Int, person: Person) -> Seen<Slot> {
 }
 
 fn Real.set_evening(self, day: Int, sunset: Int, length: Int) -> Text {
-  evening = evening_at(clock(sunset), length)
-  preview = @hotel.planner.send(Server.day_settings.preview_evening(march(day), evening))
-  change = Edit.of(@hotel.sheet(day).evening, evening)
-  _ = @hotel.planner.send(Server.day_settings.set_evening(march(day), change, preview.digest))
-  told(preview)
+  @hotel.set_evening_and_confirm(clock(sunset), length, day)
 }
 
 fn Real.set_hours(self, first: Int, last: Int, people: People, entry: Entry) -> Text {
@@ -462,23 +458,13 @@ fn Real.set_hours(self, first: Int, last: Int, people: People, entry: Entry) -> 
     some((start, end)) => shift(clock(start), clock(end))
   }
 
-  change = RosterChange {
+  @hotel.set_roster_and_confirm(RosterChange {
     person_ids: Person.all.filter(person => people.has(person)).map(person => @id(person)),
     first_date: march(first),
     last_date: march(last),
     weekdays: [1, 2, 3],
     hours,
-  }
-
-  preview = @hotel.planner.send(Server.roster.preview(change))
-  _ = @hotel.planner.send(Server.roster.set(change, preview.digest))
-  told(preview)
-}
-
-fn Real.set_zone(self, zone: Zone) -> Text {
-  preview = @hotel.planner.send(Server.days.preview_zone(zone))
-  @hotel.planner.send(Server.days.set_zone(zone, preview.digest))
-  told(preview)
+  })
 }
 
 fn Real.withdraw(self, model: Model, first: Int, last: Int) {
@@ -499,7 +485,7 @@ fn Real.run(self, model: Model, action: Action) -> Text? {
     :cy_asks(day, wish) => @cy.send(Server.requests.ask(march(day), wish))
     :cy_withdraws(first, last) => @withdraw(model, first, last)
     :publish(day) => @hotel.publish(day)
-    :take_back(day) => planner.send(Server.day_settings.take_back(Seen.of(@hotel.sheet(day))))
+    :take_back(day) => @hotel.take_back(day)
     :move(day, person, wave) => planner.send(Server.changes.move(@slot(day, person), wave))
     :swap(day, person, other) =>
       planner.send(Server.changes.swap(@slot(day, person), @slot(day, other)))
@@ -508,14 +494,14 @@ fn Real.run(self, model: Model, action: Action) -> Text? {
       change = Edit<Limit>.of(model.limit(model.days[day - 1], desk), limit)
       _ = planner.send(Server.day_settings.set_limit(march(day), @desk_id(desk), change))
     }
-    :set_usual_limit(desk, limit) => set_usual_limit(@hotel, @desk_id(desk), limit)
+    :set_usual_limit(desk, limit) => @hotel.set_usual_limit(@desk_id(desk), limit)
     :set_evening(day, timing) => return @set_evening(day, timing.sunset, timing.length)
     :set_sunset(day, sunset) => return @set_evening(day, sunset, model.days[day - 1].length)
     :set_length(day, length) => return @set_evening(day, model.days[day - 1].sunset, length)
     :set_hours(first, last, people, entry) => return @set_hours(first, last, people, entry)
     :set_desk(person, desk) =>
       planner.send(Server.people.set_desk(@id(person), desk.map(it => @desk_id(it))))
-    :set_zone(zone) => return @set_zone(zone)
+    :set_zone(zone) => return @hotel.set_zone_and_confirm(zone)
     :pause(pause) => wait(1m * pause.minutes)
     :wait(minutes) => wait(1m * minutes)
     :restart => {

@@ -1,7 +1,7 @@
 import test_tabs { BrowserTab, css, open_blank_tab }
 import server/scenarios { becomes_true, wait }
 import ../share/hours { shift }
-import ./helpers { ask, fasting_at, open_hotel, set_hours, sign_in_by_form, staff_at }
+import ./helpers { ask, fasting_at, open_hotel, sign_in_by_form, staff_at }
 import ./main { play }
 
 fn news(tab: BrowserTab) -> Text { tab.texts(css(".tonight .news")).join(" ") }
@@ -69,7 +69,7 @@ test "someone sees their own shift, and End of shift with its minutes" with scen
     hotel = open_hotel()
     hotel.add_fasting(hotel.spa, ["ann"])
     bo = fasting_at(hotel.spa, "bo")
-    set_hours(hotel, ["bo"], shift("10:00", "18:35"))
+    hotel.set_hours(["bo"], shift("10:00", "18:35"))
     hotel.publish(1)
     tab = bo.open_tab("/")
     expect tab.is_visible("Monday 1 March · Spa · Shift 10:00–18:35")
@@ -94,7 +94,7 @@ test "someone who isn't on duty is told why they have no break" with scenarios, 
       (Hours.off, "You're off today, so you have no break."),
       (shift("18:21", "02:00"), "Your shift doesn't cover sunset, so you have no break today."),
     )
-    set_hours(hotel, ["ann"], hours)
+    hotel.set_hours(["ann"], hours)
     tab = ann.open_tab("/")
     tab.click("At iftar, Today")
     expect news(tab) == why and tab.texts(css(".coming [aria-pressed=true]"))[0] == "At iftar"
@@ -111,7 +111,7 @@ test "once someone's shift has ended, they aren't offered a late request"
   play(() => {
     hotel = open_hotel()
     ann = staff_at(hotel.spa, "ann")
-    set_hours(hotel, ["ann"], shift("10:00", "18:30"))
+    hotel.set_hours(["ann"], shift("10:00", "18:30"))
     hotel.publish(1)
     wait(5h + 29m)
     tab = ann.open_tab("/")

@@ -3,9 +3,7 @@ import test_tabs { BrowserTab, css, open_tab }
 import server/scenarios { TestClient, anonymous, checkpoint, wait }
 import ./account
 import ./desk_requests
-import ./helpers {
-  add_desk, column, Hotel, invited, mailed_code, march, open_hotel, refusal, signed_in,
-}
+import ./helpers { add_desk, column, Hotel, invited, mailed_code, open_hotel, refusal, signed_in }
 import ./main { play }
 import ./people
 import ./reset
@@ -177,7 +175,7 @@ test "adding the same person again only sends a new link, and removing them free
 
     for step in ["More for Ann", "Remove…", "Remove"] { tab.click(step) }
     add_by_form(tab, "Bo", "spa@example.com", "Spa")
-    hotel.planner.send(Server.desk_requests.ask(march(3), hotel.id_of("Bo"), :iftar))
+    hotel.ask_for("Bo", day: 3)
     expect hotel.times(3) == "Cy 18:22, Bo 18:42"
     expect (hotel.place(3, "Cy").waited, hotel.place(3, "Bo").waited) == (20, 0)
     expect (hotel.times(1), hotel.times(2)) == ("Cy 18:20, Ann 18:40", "Ann 18:21, Cy 18:41")

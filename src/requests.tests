@@ -6,15 +6,13 @@ import server/scenarios { anonymous, becomes_true, kill, start, TestClient, wait
 import ../share/evening { Turn }
 import ../share/hours { shift }
 import ./helpers {
-  ask, change_evening, change_for, fasting_at, Hotel, hotel_with_sheet, invited, joined, march,
-  open_hotel, refusal, set_hours, sheet_with_end_of_shift, slot, staff_at, wait_until,
+  ask, fasting_at, Hotel, hotel_with_sheet, invited, joined, march, open_hotel, refusal,
+  sheet_with_end_of_shift, staff_at, wait_until,
 }
 import ./changes
 import ./desk_requests
 import ./main { play }
 import ./my_breaks
-import ./people
-import ./roster
 import ./sheets
 
 fn choices(tab: BrowserTab) -> List<Text> { tab.texts(css(".coming [aria-pressed=true]")) }
@@ -137,7 +135,7 @@ test "a late offer that has no place is told if asking for iftar would get one"
     with scenarios, test_tabs {
   play(() => {
     hotel = hotel_with_sheet()
-    hotel.planner.send(Server.changes.move(slot(hotel, "bo"), 16))
+    hotel.planner.send(Server.changes.move(hotel.slot("bo"), 16))
     tab = staff_at(hotel.spa, "cy").open_tab("/")
     for step in ["Go last, Today", "Join the sheet"] { tab.click(step) }
     expect tab.is_visible(
@@ -153,7 +151,7 @@ test "a late offer that has no place is told if asking for iftar would get one"
 test "an offer isn't pointed to a free place that has left" with scenarios {
   play(() => {
     hotel = hotel_with_sheet()
-    hotel.planner.send(Server.changes.move(slot(hotel, "bo"), 16))
+    hotel.planner.send(Server.changes.move(hotel.slot("bo"), 16))
     offer = Server.desk_requests.ask(march(1), invited("cy", desk_id: hotel.spa).1, :later)
     wait_until("23:20")
     expect refusal(hotel.planner, offer).ends_with("asking for iftar would get a place.")
@@ -232,7 +230,7 @@ test "a late request whose place is too late gets End of shift, until the shift 
     hotel = sheet_with_end_of_shift()
     (gus, gus_id) = invited("gus", desk_id: hotel.spa)
     ask(gus, 2, :iftar)
-    set_hours(hotel, ["gus"], shift("10:00", "19:10"))
+    hotel.set_hours(["gus"], shift("10:00", "19:10"))
     (asked_at, choice) = (each("18:25", "19:09", "19:10"), each(Choice.iftar, Choice.later))
     wait_until(asked_at)
     if asked_at == "19:10" {
@@ -252,7 +250,7 @@ test "someone who isn't on duty can ask for a draft, but never late" with scenar
   play(() => {
     hotel = open_hotel()
     (fay, fay_id) = invited("fay", desk_id: hotel.spa)
-    set_hours(hotel, ["fay"], each(:off, shift("18:21", "02:00"), shift("09:00", "18:20")))
+    hotel.set_hours(["fay"], each(:off, shift("18:21", "02:00"), shift("09:00", "18:20")))
     ask(fay, 1, :later)
     hotel.publish(1)
     for asked_at in ["13:00", "18:25", "21:00"] {
@@ -270,12 +268,12 @@ test "with no wave left, a late request gets End of shift unless that's after mi
     with scenarios {
   play(() => {
     hotel = hotel_with_sheet()
-    change_evening(hotel, "18:25", 20)
+    hotel.set_evening("18:25", 20)
     asking = Server.desk_requests.ask(march(1), invited("cy", desk_id: hotel.spa).1, :iftar)
     wait_until("23:50")  // The next wave would leave at 00:05.
-    set_hours(hotel, ["cy"], shift("12:00", "00:01"))
+    hotel.set_hours(["cy"], shift("12:00", "00:01"))
     expect refusal(hotel.planner, asking) == "There's no free place left before midnight."
-    set_hours(hotel, ["cy"], shift("12:00", "00:00"))
+    hotel.set_hours(["cy"], shift("12:00", "00:00"))
     hotel.planner.send(asking)
     expect hotel.times(1) == "ann 18:25, bo 18:45, cy ends 00:00"
   })
@@ -356,14 +354,13 @@ test "a run takes in offers and days off, and leaves the roster alone" with scen
   play(() => {
     (hotel, _, bo, _) = spa_of_three()
     ask(bo, 2, :later)
-    _ = hotel.planner.send(Server.roster.set(change_for(hotel, ["bo"], :off, 3, 3)))
+    hotel.set_hours(["bo"], :off, first_day: 3, last_day: 3)
     if each(false, true) { hotel.publish(3) }
-    expect hotel.sheet(3).desks[0].off_duty.map(it => it.name) == ["bo"]
+    expect hotel.off_duty(3) == ["bo"]
 
     expect bo.send(withdrawing(2, 31)) == withdrew(2) and days_asked(bo) == [1]
-    expect hotel.sheet(3).desks[0].off_duty.is_empty()
-    rows = hotel.planner.send(Server.roster.of_desk(hotel.spa)).rows
-    expect rows.first_where(row => row.name == "bo")?.hours[2] == Hours.off
+    expect hotel.off_duty(3).is_empty()
+    expect hotel.hours_at_spa("bo")[2] == Hours.off
   })
 }
 
@@ -392,7 +389,7 @@ test "a run needs a desk, dates in order and no day that's over" with scenarios 
 
     expect days_asked(ann) == [1, 2, 3] and days_asked(bo) == [2, 3]
 
-    hotel.planner.send(Server.people.set_desk(hotel.id_of("ann"), none))
+    hotel.set_desk("ann", none)
     for person in [ann, joined("mal"), hotel.planner] {
       for (first_day, last_day) in [(2, 3), (10, 12), (1, 3)] {
         expect refusal(person, withdrawing(first_day, last_day))
@@ -418,7 +415,7 @@ test "a run leaves a published break, even a planner's own, and withdraws the re
     hotel.add_fasting(hotel.spa, ["bo"])
     ann.send(Server.requests.ask_for_open_days())
     (end, times) = each(("23:00", "bo 18:20, ann 18:40"), ("18:30", "bo 18:20, ann ends 18:30"))
-    set_hours(hotel, ["ann"], shift("10:00", end))
+    hotel.set_hours(["ann"], shift("10:00", end))
     hotel.publish(1)
 
     expect ann.send(withdrawing(1, 3)) == withdrew(2, kept_days: [1])

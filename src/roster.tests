@@ -2,14 +2,9 @@ import test_tabs { css, role }
 import server/scenarios { kill, start, wait }
 import ../share/hours { shift }
 import ./day_settings
-import ./helpers { change_for, column, fasting_at, Hotel, march, open_hotel, refusal, set_hours }
+import ./helpers { column, fasting_at, march, open_hotel, refusal }
 import ./main { play }
 import ./my_breaks
-
-fn hours_at_spa(hotel: Hotel, name: Str) -> List<Hours> {
-  rows = hotel.planner.send(Server.roster.of_desk(hotel.spa)).rows
-  (rows.first_where(row => row.name == name) else panic("they aren't at the spa")).hours
-}
 
 test "a shift is given on the chosen weekdays that have a sunset, and outlasts a restart"
     with scenarios {
@@ -18,20 +13,20 @@ test "a shift is given on the chosen weekdays that have a sunset, and outlasts a
     hotel.add_fasting(hotel.spa, ["ann", "bo", "cy"])
     night = shift("14:00", "06:00")
     change = RosterChange {
-      ..change_for(hotel, ["ann", "bo"], night, last_day: 7),
+      ..hotel.roster_change(["ann", "bo"], night, last_day: 7),
       weekdays: [1, 3],
     }
 
     expect hotel.planner.send(Server.roster.set(change)) == 2
     kill()
     start([])
-    for name in ["ann", "bo"] { expect hours_at_spa(hotel, name) == [night, :unset, night] }
-    expect hours_at_spa(hotel, "cy") == [Hours.unset, :unset, :unset]
+    for name in ["ann", "bo"] { expect hotel.hours_at_spa(name) == [night, :unset, night] }
+    expect hotel.hours_at_spa("cy") == [Hours.unset, :unset, :unset]
 
     wait(24h)
-    marking_off = Server.roster.set(change_for(hotel, ["ann"], :off, last_day: 3))
+    marking_off = Server.roster.set(hotel.roster_change(["ann"], :off, last_day: 3))
     expect refusal(hotel.planner, marking_off) == "2027-03-01 is over, so its shifts can't change."
-    expect hours_at_spa(hotel, "ann") == [night, :unset, night]
+    expect hotel.hours_at_spa("ann") == [night, :unset, night]
   })
 }
 
@@ -49,7 +44,7 @@ test "a shift lasts from 1 minute to 16 hours" with scenarios {
       expect reply.status() == status
     }
 
-    expect hours_at_spa(hotel, "ann")[0] == shift("14:00", "06:00")
+    expect hotel.hours_at_spa("ann")[0] == shift("14:00", "06:00")
   })
 }
 
@@ -58,14 +53,14 @@ test "a run can cover every date there is, and name someone twice" with scenario
     hotel = open_hotel()
     hotel.add_fasting(hotel.spa, ["ann"])
     change = RosterChange {
-      ..change_for(hotel, ["ann", "ann"], :off),
+      ..hotel.roster_change(["ann", "ann"], :off),
       first_date: time.Date.of(0, 1, 1) else never,
       last_date: time.Date.of(9999, 12, 31) else never,
     }
 
     expect hotel.planner.send(Server.roster.set(change)) == 3
-    set_hours(hotel, ["ann"], :unset)
-    expect hours_at_spa(hotel, "ann") == [Hours.unset, :off, :off]
+    hotel.set_hours(["ann"], :unset)
+    expect hotel.hours_at_spa("ann") == [Hours.unset, :off, :off]
   })
 }
 
@@ -73,7 +68,7 @@ test "a change needs people who exist, a weekday and dates in order" with scenar
   play(() => {
     hotel = open_hotel()
     hotel.add_fasting(hotel.spa, ["ann"])
-    good = change_for(hotel, ["ann"], :off)
+    good = hotel.roster_change(["ann"], :off)
     (bad, words) = each(
       (RosterChange { ..good, person_ids: [] }, "at least one person"),
       (RosterChange { ..good, person_ids: good.person_ids + ["nobody"] }, "isn't at this hotel"),
@@ -81,7 +76,7 @@ test "a change needs people who exist, a weekday and dates in order" with scenar
       (RosterChange { ..good, first_date: march(2) }, "before the first"),
     )
     expect refusal(hotel.planner, Server.roster.set(bad)).contains(words)
-    expect hours_at_spa(hotel, "ann")[0] is :unset
+    expect hotel.hours_at_spa("ann")[0] is :unset
   })
 }
 
@@ -89,10 +84,10 @@ test "removing a day removes its entries" with scenarios {
   play(() => {
     hotel = open_hotel()
     hotel.add_fasting(hotel.spa, ["ann"])
-    _ = hotel.planner.send(Server.roster.set(change_for(hotel, ["ann"], :off, last_day: 3)))
+    hotel.set_hours(["ann"], :off, last_day: 3)
     hotel.planner.send(Server.day_settings.remove(march(2)))
     hotel.planner.send(Server.days.add(march(2), "18:21", 20))
-    expect hours_at_spa(hotel, "ann") == [Hours.off, :unset, :off]
+    expect hotel.hours_at_spa("ann") == [Hours.off, :unset, :off]
   })
 }
 
@@ -100,8 +95,8 @@ test "staff are sent their own shift, and can't change it or read the roster" wi
   play(() => {
     hotel = open_hotel()
     ann = fasting_at(hotel.spa, "ann")
-    set_hours(hotel, ["ann"], shift("10:00", "19:00"))
-    expect ann.send(Server.roster.set(change_for(hotel, ["ann"], :off))) fails e
+    hotel.set_hours(["ann"], shift("10:00", "19:00"))
+    expect ann.send(Server.roster.set(hotel.roster_change(["ann"], :off))) fails e
       and e.kind is :forbidden
     expect ann.send(Server.roster.of_desk(hotel.spa)) fails e and e.kind is :forbidden
     mine = ann.send(Server.my_breaks.overview()) else never
@@ -157,7 +152,7 @@ test "the roster leaves out days that are over, until they're asked for" with sc
   play(() => {
     hotel = open_hotel()
     hotel.add_fasting(hotel.spa, ["ann"])
-    set_hours(hotel, ["ann"], :off)
+    hotel.set_hours(["ann"], :off)
     wait(24h)
     tab = hotel.planner.open_tab("/roster")
     expect tab.texts(css("tbody tr > *"))[1..] == ["ann", "–", "–"]

@@ -3,8 +3,7 @@ import server/scenarios { becomes_true, kill, start, wait }
 import ../share/hours { shift }
 import ./desks
 import ./helpers {
-  ask, change_evening, fasting_at, march, off_duty, open_hotel, refusal, set_hours,
-  sheet_with_end_of_shift, spa_of_six, wait_until,
+  ask, fasting_at, march, open_hotel, refusal, sheet_with_end_of_shift, spa_of_six, wait_until,
 }
 import ./main { play }
 import ./people
@@ -40,7 +39,7 @@ test "minutes count and not waves, they follow someone to a new desk, and later 
 
     wait(96h)
     ask(ann, 5, none)
-    hotel.planner.send(Server.people.set_desk(hotel.place(5, "bo").person_id, hotel.kitchen))
+    hotel.set_desk("bo", hotel.kitchen)
     expect hotel.times(5) == "bo 18:31, cy 18:31, di 18:36"
   })
 }
@@ -154,15 +153,15 @@ test "only those who are at work at sunset get a place, and the rest who asked a
     with scenarios {
   play(() => {
     hotel = spa_of_six()
-    set_hours(hotel, ["ann", "fay"], :off)
-    set_hours(hotel, ["bo"], shift("09:00", "18:20"))
-    set_hours(hotel, ["cy"], shift("18:21", "02:00"))
-    set_hours(hotel, ["di"], shift("18:20", "02:00"))
-    expect hotel.times(1) == "di 18:20" and off_duty(hotel) == ["ann", "bo", "cy"]
+    hotel.set_hours(["ann", "fay"], :off)
+    hotel.set_hours(["bo"], shift("09:00", "18:20"))
+    hotel.set_hours(["cy"], shift("18:21", "02:00"))
+    hotel.set_hours(["di"], shift("18:20", "02:00"))
+    expect hotel.times(1) == "di 18:20" and hotel.off_duty(1) == ["ann", "bo", "cy"]
 
-    set_hours(hotel, ["ann"], :unset)
+    hotel.set_hours(["ann"], :unset)
     hotel.publish(1)
-    expect hotel.times(1) == "ann 18:20, di 18:40" and off_duty(hotel) == ["bo", "cy"]
+    expect hotel.times(1) == "ann 18:20, di 18:40" and hotel.off_duty(1) == ["bo", "cy"]
     expect ["bo", "cy", "di"].map(name => hotel.place(2, name).waited) == [0, 0, 20]
   })
 }
@@ -170,9 +169,9 @@ test "only those who are at work at sunset get a place, and the rest who asked a
 test "a turn that comes too late is End of shift, whose minutes count" with scenarios {
   play(() => {
     hotel = spa_of_six()
-    set_hours(hotel, ["cy"], shift("10:00", "19:01"))
+    hotel.set_hours(["cy"], shift("10:00", "19:01"))
     expect hotel.times(1) == "ann 18:20, bo 18:40, cy 19:00, di 19:20"
-    set_hours(hotel, ["cy"], shift("10:00", "19:00"))
+    hotel.set_hours(["cy"], shift("10:00", "19:00"))
     hotel.publish(1)
     kill()
     start([])
@@ -187,7 +186,7 @@ test "a sheet isn't published if a shift has changed its waves since the planner
   play(() => {
     hotel = spa_of_six()
     stale = Server.sheets.publish(Seen.of(hotel.sheet(1)))
-    set_hours(hotel, ["di"], shift("10:00", "19:00"))
+    hotel.set_hours(["di"], shift("10:00", "19:00"))
     expect refusal(hotel.planner, stale).starts_with("The waves have changed since you looked.")
   })
 }
@@ -195,12 +194,12 @@ test "a sheet isn't published if a shift has changed its waves since the planner
 test "a sheet that's published late can have End of shift, but not after midnight" with scenarios {
   play(() => {
     hotel = spa_of_six()
-    set_hours(hotel, ["ann"], shift("10:00", "18:30"))
-    set_hours(hotel, ["bo", "cy", "di"], shift("12:00", "00:01"))
-    change_evening(hotel, "18:25", 20)
+    hotel.set_hours(["ann"], shift("10:00", "18:30"))
+    hotel.set_hours(["bo", "cy", "di"], shift("12:00", "00:01"))
+    hotel.set_evening("18:25", 20)
     wait_until("23:50")  // The next wave would leave at 00:05.
     expect hotel.publish(1) fails e and e.message.contains("past midnight")
-    set_hours(hotel, ["bo", "cy", "di"], shift("12:00", "00:00"))
+    hotel.set_hours(["bo", "cy", "di"], shift("12:00", "00:00"))
     hotel.publish(1)
     expect ["ann", "bo"].map(name => hotel.place(2, name).waited) == [5, 335]
   })
@@ -274,9 +273,9 @@ test "the sheet shows End of shift, and keeps those who aren't on duty out of pr
     with scenarios, test_tabs {
   play(() => {
     hotel = spa_of_six()
-    set_hours(hotel, ["ann"], :off)
-    set_hours(hotel, ["bo"], shift("09:00", "18:20"))
-    set_hours(hotel, ["di"], shift("10:00", "18:35"))
+    hotel.set_hours(["ann"], :off)
+    hotel.set_hours(["bo"], shift("09:00", "18:20"))
+    hotel.set_hours(["di"], shift("10:00", "18:35"))
     tab = hotel.planner.open_tab("/days/2027-03-01")
     for step in ["Publish sheet", "Publish"] { tab.click(step) }
     expect tab.texts(css(".wave time")) == ["18:20", "18:35"]
