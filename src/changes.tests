@@ -1,7 +1,9 @@
 import tasks
 import test_tabs { css, role }
-import server/scenarios { becomes_true, wait }
-import ./helpers { fasting_at, march, open_hotel, refusal, sheet_with_end_of_shift, staff_at }
+import server/scenarios { becomes_true }
+import ./helpers {
+  fasting_at, march, open_hotel, refusal, sheet_with_end_of_shift, staff_at, wait_until,
+}
 import ./main { play }
 import ./people
 import ./requests
@@ -36,13 +38,13 @@ test "waves that have left are marked, and at midnight the buttons go" with scen
     hotel = open_hotel()
     hotel.add_fasting(hotel.spa, ["ann"])
     hotel.publish(1)
-    wait(5h + 45m)
+    wait_until("18:45")
     tab = hotel.planner.open_tab("/days/2027-03-01")
     for step in ["Change the break of ann", "Move to"] { tab.click(step) }
     expect tab.texts(role(:menuitem)).filter(text => text.has(':')) == ["18:40 (has left)", "19:00"]
 
     tab.close()
-    wait(6h)
+    wait_until("00:45", day: 2)
     expect hotel.planner.open_tab("/days/2027-03-01").texts(css("main button")) == ["Print"]
   })
 }
@@ -76,18 +78,18 @@ test "someone who has changed desks isn't given a later wave at their old one" w
     hotel.add_fasting(hotel.kitchen, ["ann", "bo", "cy"])
     hotel.add_fasting(hotel.spa, ["di", "ed"])
     hotel.publish(1)
-    wait(5h + 40m)
+    wait_until("18:40")
     (planner, ann, cy) = (hotel.planner, hotel.slot("ann"), hotel.slot("cy"))
     planner.send(Server.people.set_desk(ann.value.person_id, hotel.spa))
 
     // Ann would then leave the spa with Ed, though only one may.
     change =
       each(Server.changes.move(ann, 1), Server.changes.swap(ann, cy), Server.changes.swap(cy, ann))
-    wait(19m)
+    wait_until("18:59")
     expect refusal(planner, change)
       == "ann now works at another desk. Take them off this sheet, and ask for them there."
 
-    wait(1m)  // Once that wave is back, it's only a record of what happened.
+    wait_until("19:00")  // Once that wave is back, it's only a record of what happened.
     planner.send(change)
     expect hotel.place(1, "ann").turn == :wave(1)
   })
@@ -137,7 +139,7 @@ test "a change is refused from staff, from a stale screen, and after midnight" w
 
     hotel.planner.send(Server.changes.move(stale, 2))
     expect refusal(hotel.planner, change).starts_with("That break has changed since you looked.")
-    wait(11h)
+    wait_until("00:00", day: 2)
     expect refusal(hotel.planner, change) == "That day is over, so it can't change."
   })
 }

@@ -1,6 +1,6 @@
 import calls { Seen }
 import test_tabs { role }
-import server/scenarios { kill, start, wait }
+import server/scenarios { kill, start }
 import ../share/hotel_clock { Zone }
 import ./days
 import ./helpers { Hotel, hotel_with_sheet, open_hotel, refusal, wait_until }
@@ -138,7 +138,7 @@ test "a later clock is refused once it would put sunset in the past, until the d
 
     wait_until("23:59", zone: :arabia)  // It's already tomorrow on the later clock.
     expect refusal(hotel.planner, Server.days.set_zone(:gulf)).contains("too late")
-    wait(1m)
+    wait_until("00:00", day: 2, zone: :arabia)
     hotel.planner.send(Server.days.set_zone(:gulf))
   })
 }

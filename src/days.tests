@@ -1,9 +1,9 @@
 import calls { Edit }
 import test_tabs { css }
-import server/scenarios { wait }
+import server/scenarios
 import ../share/evening { evening_at }
 import ./day_settings
-import ./helpers { hotel_after_ann_moved, march, open_hotel, refusal, signed_in }
+import ./helpers { hotel_after_ann_moved, march, open_hotel, refusal, signed_in, wait_until }
 import ./main { play }
 
 test "a planner pastes a timetable, and each sunset lands on its own day"
@@ -37,7 +37,7 @@ test "no day is added if one of them is over, taken or off the calendar" with sc
     last_date = time.Date.of(9999, 12, 31) else never
     expect refusal(planner, Server.days.add(last_date, "18:21\n18:22", 20))
       == "That's too far ahead."
-    wait(11h)
+    wait_until("00:00", day: 2)
     expect refusal(planner, Server.days.add(march(1), "18:20\n18:21", 20)) == "That day is over."
     expect planner.send(Server.days.calendar()).days.map(day => day.date) == [march(3)]
   })
@@ -48,7 +48,7 @@ test "today follows the clock that the planner chooses" with scenarios, test_tab
     planner = signed_in("admin")
     planner.send(Server.days.add(march(1), "18:20\n18:21", 20))
     planner.send(Server.days.set_zone(:arabia))
-    wait(11h)
+    wait_until("23:00", zone: :arabia)
     tab = planner.open_tab("/days")
     expect tab.texts(css(".date")) == ["Today", "Tue 2 Mar"]
     tab.click("The hotel's clock")
@@ -68,14 +68,14 @@ test "choosing another clock doesn't bring back a day that's over" with scenario
     hotel.publish(1)
     change = Edit.of(hotel.sheet(1).evening, evening_at("18:00", 20))
     correction = Server.day_settings.set_evening(march(1), change)
-    for pause in [11h, 10m, 49m] {  // until 00:00, 00:10 and 00:59
-      wait(pause)
+    for shown in ["00:00", "00:10", "00:59"] {
+      wait_until(shown, day: 2)
       expect refusal(hotel.planner, Server.days.set_zone(:arabia))
         == "That would bring back a day that's over. Choose it after 01:00."
       expect refusal(hotel.planner, correction) == "That day is over, so it can't change."
     }
 
-    wait(1m)
+    wait_until("01:00", day: 2)
     hotel.planner.send(Server.days.set_zone(:arabia))
     expect refusal(hotel.planner, correction) == "That day is over, so it can't change."
   })
@@ -84,12 +84,12 @@ test "choosing another clock doesn't bring back a day that's over" with scenario
 test "an earlier clock doesn't bring back a break at someone's old desk" with scenarios {
   play(() => {
     planner = hotel_after_ann_moved().planner
-    wait(40m)  // It's now 18:20 on the earlier clock.
+    wait_until("18:20", zone: :arabia)
     expect refusal(planner, Server.days.set_zone(:arabia))
       .starts_with("ann now works at another desk")
 
-    for pause in [19m, 1m] {  // Her break would be over at 18:40, but its time has gone.
-      wait(pause)
+    for shown in ["18:39", "18:40"] {  // Her break would be over at 18:40, but its time has gone.
+      wait_until(shown, zone: :arabia)
       expect refusal(planner, Server.days.set_zone(:arabia)).contains("can't be before")
     }
   })
@@ -105,7 +105,7 @@ test "a planner's first screen leads to the next sheet to publish" with scenario
     hotel = open_hotel()
     hotel.add_fasting(hotel.spa, ["ann", "bo", "cy"])
     hotel.publish(2)
-    wait(11h)
+    wait_until("00:00", day: 2)
     home = hotel.planner.open_tab("/")
     expect home.texts(css(".card h2")) == ["2 desks", "3 people at desks", "2 days to come"]
     expect home.texts(css("h1")) == ["Next to publish Wed 3 Mar"] and home.is_visible("18:21")

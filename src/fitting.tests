@@ -1,7 +1,7 @@
 import calls { Edit }
 import tasks
 import test_tabs { css }
-import server/scenarios { wait }
+import server/scenarios
 import ../share/hotel_clock { Zone }
 import ../share/hours { shift }
 import ./changes

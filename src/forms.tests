@@ -36,7 +36,7 @@ fn happen(event: Event, hotel: Hotel) {
     :last_day_is_removed => hotel.planner.send(Server.day_settings.remove(march(3)))
     :days_are_added => hotel.planner.send(Server.days.add(march(4), "6:23\n6:24", 30))
     :first_day_is_removed => hotel.planner.send(Server.day_settings.remove(march(1)))
-    :midnight => wait(2m)
+    :midnight => wait_until("00:01", day: 2)
   }
 
   wait(5s)
@@ -116,7 +116,7 @@ test "a run that was opened for a day is refused once that day is over" with sce
     for step in ["Select bo", "Set shifts"] { office.click(step) }
     office.type("Entry", "Off")
 
-    wait(2m)
+    wait_until("00:01", day: 2)
     expect phone.texts(css(".coming b")) == ["Today", "Wed 3 Mar"]
     expect office.texts(css("thead th"))[2..] == ["Tue 2 Mar", "Wed 3 Mar"]
     for tab in [phone, office] { expect run_shown(tab) == ("2027-03-01", "2027-03-01") }

@@ -93,10 +93,11 @@ pub fn march(day: Int) -> time.Date {
   time.Date.of(2027, 3, day) else panic("March has no such day")
 }
 
-// Waits until later today, as a clock in that zone shows it.
-pub fn wait_until(shown: Str, zone: Zone = :gulf) {
+// Waits until that time on a day of March, as a clock in that zone shows it.
+pub fn wait_until(shown: Str, day: Int = 1, zone: Zone = :gulf) {
+  now = zone.local(Clock.now())
   minute = minute_of(time.TimeOfDay.parse(shown) else panic("that isn't a time"))
-  wait(1m * (minute - zone.local(Clock.now()).minute))
+  wait(24h * time.days_between(now.date, march(day)) + 1m * (minute - now.minute))
 }
 
 // ## Hotels to start from
@@ -145,7 +146,7 @@ pub fn hotel_after_ann_moved() -> Hotel {
   hotel.add_fasting(hotel.kitchen, ["ann"])
   hotel.add_fasting(hotel.spa, ["bo"])
   hotel.publish(1)
-  wait(5h + 40m)
+  wait_until("18:40")
   hotel.set_desk("ann", hotel.spa)
   hotel
 }

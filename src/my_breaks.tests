@@ -1,15 +1,15 @@
 import test_tabs { BrowserTab, css, open_blank_tab }
-import server/scenarios { becomes_true, wait }
+import server/scenarios { becomes_true }
 import ../share/hours { shift }
-import ./helpers { ask, fasting_at, open_hotel, sign_in_by_form, staff_at }
+import ./helpers { ask, fasting_at, open_hotel, sign_in_by_form, staff_at, wait_until }
 import ./main { play }
 
 fn news(tab: BrowserTab) -> Text { tab.texts(css(".tonight .news")).join(" ") }
 
 // A hidden tab doesn't keep asking the server, so hours pass quickly.
-fn come_back_after(tab: BrowserTab, absence: Duration) {
+fn come_back_at(tab: BrowserTab, shown: Str, day: Int = 1) {
   tab.hide()
-  wait(absence)
+  wait_until(shown, day)
   tab.show()
 }
 
@@ -33,11 +33,11 @@ test "someone's time appears when it's published, and counts down" with scenario
     expect news(tab) == "20 min after sunset. Starts in 5 h 40 min."
     expect not tab.is_visible("No break, Today")
 
-    come_back_after(tab, 5h + 39m)
+    come_back_at(tab, "18:39")
     expect news(tab).ends_with("Starts in 1 min.")
-    come_back_after(tab, 1m)
+    come_back_at(tab, "18:40")
     expect news(tab).ends_with("It's your break now. Be back by 19:00.")
-    come_back_after(tab, 20m)
+    come_back_at(tab, "19:00")
     expect news(tab).ends_with("Your break is over.")
   })
 }
@@ -53,7 +53,7 @@ test "someone's minutes are listed and added up, without today's" with scenarios
       hotel.publish(day)
     }
 
-    wait(48h)
+    wait_until("13:00", day: 3)
     tab = cy.open_tab("/")
     expect tab.is_visible("You've waited 60 min so far") and hotel.place(3, "cy").waited == 60
     expect tab.texts(css(".waits span")) == ["Tue 2 Mar", "20 min", "Mon 1 Mar", "40 min"]
@@ -79,9 +79,9 @@ test "someone sees their own shift, and End of shift with its minutes" with scen
       == ["Sunset 18:20", "Shift 10:00–18:35", "Sunset 18:21", "Sunset 18:22"]
     expect tab.texts(css(".coming time")) == ["End of shift, 18:35"]
 
-    come_back_after(tab, 5h + 35m)
+    come_back_at(tab, "18:35")
     expect news(tab).ends_with("Your shift is over.")
-    come_back_after(tab, 6h)
+    come_back_at(tab, "00:35", day: 2)
     expect tab.is_visible("You've waited 15 min so far")
   })
 }
@@ -113,10 +113,10 @@ test "once someone's shift has ended, they aren't offered a late request"
     ann = staff_at(hotel.spa, "ann")
     hotel.set_hours(["ann"], shift("10:00", "18:30"))
     hotel.publish(1)
-    wait(5h + 29m)
+    wait_until("18:29")
     tab = ann.open_tab("/")
     expect tab.is_visible("Ask late for iftar, Today")
-    come_back_after(tab, 1m)
+    come_back_at(tab, "18:30")
     expect news(tab) == "Your shift has ended, so it's too late to ask for a break."
     expect tab.count(css(".coming li:first-child button")) == 0
   })

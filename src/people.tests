@@ -3,7 +3,9 @@ import test_tabs { BrowserTab, css, open_tab }
 import server/scenarios { TestClient, anonymous, checkpoint, wait }
 import ./account
 import ./desk_requests
-import ./helpers { add_desk, column, Hotel, invited, mailed_code, open_hotel, refusal, signed_in }
+import ./helpers {
+  add_desk, column, Hotel, invited, mailed_code, open_hotel, refusal, signed_in, wait_until,
+}
 import ./main { play }
 import ./people
 import ./reset
@@ -18,7 +20,7 @@ fn hotel_with_ann_invited() -> Hotel {
   _ = mailed_code("spa", since)
   hotel.planner.send(Server.desk_requests.ask_for_open_days(hotel.id_of("Ann")))
   hotel.publish(1)
-  wait(24h)
+  wait_until("13:00", day: 2)
   hotel.publish(2)
   hotel
 }

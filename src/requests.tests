@@ -62,7 +62,7 @@ test "nobody asks for a day that's over, or that has no sunset" with scenarios {
   play(() => {
     ann = staff_at(open_hotel().spa, "ann")
     expect refusal(ann, Server.requests.ask(march(9), :iftar)) == "That day has no sheet."
-    wait(11h)
+    wait_until("00:00", day: 2)
     expect refusal(ann, Server.requests.ask(march(1), :iftar))
       == "That day is over, so it can't change."
     ann.send(Server.requests.ask_for_open_days())
@@ -122,9 +122,9 @@ test "a late request isn't given a time that has gone, or one past midnight" wit
     hotel = open_hotel()
     hotel.publish(1)
     (ann, (_, bo_id)) = (staff_at(hotel.kitchen, "ann"), invited("bo", desk_id: hotel.kitchen))
-    wait(5h + 41m)
+    wait_until("18:41")
     ask(ann, 1, :iftar)
-    wait(5h)
+    wait_until("23:41")
     expect refusal(hotel.planner, Server.desk_requests.ask(march(1), bo_id, :iftar))
       == "There's no free place left before midnight."
     expect hotel.times(1) == "ann 19:00" and hotel.place(1, "ann").turn == :wave(2)
@@ -381,7 +381,7 @@ test "a run needs a desk, dates in order and no day that's over" with scenarios 
     expect ann.send(withdrawing(10, 12)) == withdrew(0)
     expect refusal(ann, withdrawing(3, 2)) == "The last day is before the first."
     ask(bo, 1, none)
-    wait(11h)
+    wait_until("00:00", day: 2)
     for person in [ann, bo] {
       expect refusal(person, withdrawing(1, 3))
         == "2027-03-01 is over, so its requests can't change."

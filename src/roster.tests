@@ -1,8 +1,8 @@
 import test_tabs { css, role }
-import server/scenarios { kill, start, wait }
+import server/scenarios { kill, start }
 import ../share/hours { shift }
 import ./day_settings
-import ./helpers { column, fasting_at, march, open_hotel, refusal }
+import ./helpers { column, fasting_at, march, open_hotel, refusal, wait_until }
 import ./main { play }
 import ./my_breaks
 
@@ -23,7 +23,7 @@ test "a shift is given on the chosen weekdays that have a sunset, and outlasts a
     for name in ["ann", "bo"] { expect hotel.hours_at_spa(name) == [night, :unset, night] }
     expect hotel.hours_at_spa("cy") == [Hours.unset, :unset, :unset]
 
-    wait(24h)
+    wait_until("13:00", day: 2)
     marking_off = Server.roster.set(hotel.roster_change(["ann"], :off, last_day: 3))
     expect refusal(hotel.planner, marking_off) == "2027-03-01 is over, so its shifts can't change."
     expect hotel.hours_at_spa("ann") == [night, :unset, night]
@@ -153,7 +153,7 @@ test "the roster leaves out days that are over, until they're asked for" with sc
     hotel = open_hotel()
     hotel.add_fasting(hotel.spa, ["ann"])
     hotel.set_hours(["ann"], :off)
-    wait(24h)
+    wait_until("13:00", day: 2)
     tab = hotel.planner.open_tab("/roster")
     expect tab.texts(css("tbody tr > *"))[1..] == ["ann", "–", "–"]
     tab.click("Days that are over")

@@ -37,7 +37,7 @@ test "minutes count and not waves, they follow someone to a new desk, and later 
     expect hotel.times(5).starts_with("bo 18:31, ann 18:36")
     expect hotel.times(2).starts_with("ann 18:21, bo 18:41")
 
-    wait(96h)
+    wait_until("13:00", day: 5)
     ask(ann, 5, none)
     hotel.set_desk("bo", hotel.kitchen)
     expect hotel.times(5) == "bo 18:31, cy 18:31, di 18:36"
@@ -113,10 +113,10 @@ test "a published break outlasts a restart, its owner's wishes and a move of des
       == "The sheet has been published, so only a planner can change this break."
 
     moving = Server.people.set_desk(hotel.place(1, "ann").person_id, hotel.kitchen)
-    wait(5h + 39m)
+    wait_until("18:39")
     expect refusal(hotel.planner, moving)
       .starts_with("They have a break at another desk on 2027-03-01.")
-    wait(1m)
+    wait_until("18:40")
     hotel.planner.send(moving)
     expect hotel.sheet(1).desks.map(desk => desk.places.size) == [1, 0]
     spa = Seen.of(hotel.planner.send(Server.desks.list())[0].details)
@@ -130,7 +130,7 @@ test "a sheet published after sunset starts at the next wave, and counts from su
   play(() => {
     hotel = open_hotel()
     _ = fasting_at(hotel.spa, "ann")
-    wait(5h + 25m)
+    wait_until("18:25")
     hotel.publish(1)
     expect hotel.times(1) == "ann 18:40" and hotel.place(2, "ann").waited == 20
   })
@@ -142,7 +142,7 @@ test "a sheet isn't published if it runs past midnight, or its day is over" with
     hotel.planner.send(Server.days.add(march(4), "18:01", 120))
     for name in ["ann", "bo", "cy"] { _ = fasting_at(hotel.spa, name) }
     expect hotel.publish(4) fails e and e.message.starts_with("The waves would run past midnight.")
-    wait(11h)
+    wait_until("00:00", day: 2)
     expect hotel.publish(1) fails e and e.message == "That day is over, so it can't change."
   })
 }
@@ -257,12 +257,12 @@ test "a draft follows new requests, and says when it's too late for it" with sce
     expect tab.texts(css(".stats dd")) == ["18:20", "20 min", "1 of 1", "0 min", "18:40"]
 
     tab.hide()
-    wait(10h + 50m)
+    wait_until("23:50")
     tab.show()
     expect tab.is_visible("These waves run past midnight, so they can't be published.")
     expect tab.is_visible("The sun has set, so this draft skips the waves that have left.")
     tab.hide()
-    wait(10m)
+    wait_until("00:00", day: 2)
     tab.show()
     expect tab.is_visible("This sheet was never published, so nobody's waiting was counted.")
     expect not tab.is_visible("Publish sheet") and not tab.is_visible("Edit day")
