@@ -1,9 +1,9 @@
 import calls { Seen }
 import test_tabs { role }
-import server/scenarios { kill, start }
+import server/scenarios { becomes_true, kill, start }
 import ../share/hotel_clock { Zone }
 import ./days
-import ./helpers { Hotel, hotel_with_sheet, open_hotel, refusal, wait_until }
+import ./helpers { fasting_at, Hotel, hotel_with_sheet, open_hotel, refusal, wait_until }
 import ./main { play }
 
 fn sunset_refusal(hotel: Hotel, sunset: Str) -> Text {
@@ -42,6 +42,20 @@ test "a new sunset isn't a time that has gone" with scenarios {
     expect hotel.times(1) == "ann 18:15, bo 18:35"
     wait_until("18:12")
     expect hotel.take_back(1) succeeds
+  })
+}
+
+test "waves that would pass midnight are named before a sunset that's too early" with scenarios {
+  play(() => {
+    hotel = open_hotel()
+    hotel.add_fasting(hotel.spa, ["ann", "bo", "cy"])
+    hotel.publish(1)
+    wait_until("18:10")
+    expect hotel.set_evening("18:05", 120) fails e
+      and e.message.starts_with("The waves would run past midnight.")
+    expect hotel.set_evening("18:05", 30) fails e
+      and e.message.starts_with("This sunset can't be before 18:10")
+    expect hotel.times(1) == "ann 18:20, bo 18:40, cy 19:00"
   })
 }
 
@@ -101,6 +115,20 @@ test "saving the same sunset or the same clock isn't a correction" with scenario
 }
 
 // ## The hotel's clock
+
+test "another clock keeps every sheet's times, and moves the countdown" with scenarios, test_tabs {
+  play(() => {
+    hotel = open_hotel()
+    hotel.add_fasting(hotel.spa, ["ann"])
+    phone = fasting_at(hotel.spa, "bo").open_tab("/")
+    for day in [1, 2] { hotel.publish(day) }
+    expect becomes_true(5s, () => phone.screen().contains("Starts in 5 h 40 min."))
+
+    expect hotel.set_zone_and_confirm(:arabia) == ""
+    expect hotel.times(1) == "ann 18:20, bo 18:40" and hotel.times(2) == "bo 18:21, ann 18:41"
+    expect becomes_true(5s, () => phone.screen().contains("Starts in 6 h 40 min."))
+  })
+}
 
 test "an earlier clock is accepted while it puts sunset ahead, and a break keeps its real end"
     with scenarios {

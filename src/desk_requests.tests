@@ -141,3 +141,24 @@ test "Requests shows what someone who is off has chosen, and gives a place only 
     expect without_place(tab) == ["bo"] and hotel.times(1) == ""
   })
 }
+
+test "someone is listed apart at a desk that was empty, whose limit follows it until its first break"
+    with scenarios {
+  play(() => {
+    hotel = open_hotel()
+    hotel.add_fasting(hotel.spa, ["ann", "bo"])
+    hotel.set_hours(["ann"], :off)
+    hotel.publish(1)
+    hotel.set_hours(["ann"], :unset)
+    hotel.set_desk("ann", hotel.kitchen)
+    hotel.set_usual_limit(hotel.kitchen, 3)
+    [spa, kitchen] = hotel.sheet(1).desks else panic("both desks are on the sheet")
+    expect spa.unplaced.is_empty() and kitchen.unplaced.map(it => it.name) == ["ann"]
+    expect (kitchen.name, kitchen.limit) == ("Kitchen", 3)
+
+    hotel.ask_for("ann")
+    expect hotel.times(1) == "bo 18:20, ann 18:20" and hotel.place(1, "ann").is_late
+    hotel.set_usual_limit(hotel.kitchen, 1)
+    expect [1, 2].map(day => hotel.sheet(day).desks[1].limit) == [3, 1]
+  })
+}

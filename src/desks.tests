@@ -1,6 +1,6 @@
 import test_tabs
 import server/scenarios
-import ./helpers { add_desk, column, joined, refusal, signed_in }
+import ./helpers { add_desk, column, hotel_with_sheet, joined, refusal, signed_in, wait_until }
 import ./main { play }
 
 test "a new hotel has no desks, and only a planner may look" with scenarios, test_tabs {
@@ -52,5 +52,19 @@ test "a desk isn't edited or removed from a screen that's out of date" with scen
     expect planner.send(Server.desks.change(id, change)) fails e and e.code == "changed_elsewhere"
     expect planner.send(Server.desks.remove(id, Seen.of(stale))) fails e
       and e.code == "changed_elsewhere"
+  })
+}
+
+test "a past sheet takes a desk's new name, but keeps its limit and its times" with scenarios {
+  play(() => {
+    hotel = hotel_with_sheet()
+    wait_until("13:00", day: 2)
+    change = Edit.of(
+      DeskDetails { name: "Spa", usual_limit: 1 },
+      DeskDetails { name: "Wellness", usual_limit: 2 },
+    )
+    _ = hotel.planner.send(Server.desks.change(hotel.spa, change))
+    expect hotel.sheet(1).desks.map(it => "{it.name} {it.limit}") == ["Wellness 1"]
+    expect hotel.times(1) == "ann 18:20, bo 18:40" and hotel.times(2) == "bo 18:21, ann 18:21"
   })
 }

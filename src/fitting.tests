@@ -142,6 +142,22 @@ test "one change reaches every published day in its run" with scenarios {
   })
 }
 
+test "when one change places people on two days, the first day's new minutes decide the second"
+    with scenarios {
+  play(() => {
+    hotel = spa_of_six()
+    hotel.set_hours(["bo", "cy", "di"], shift("10:00", "18:30"), last_day: 2)
+    for day in [1, 2] { hotel.publish(day) }
+    expect hotel.times(1) == "ann 18:20, bo ends 18:30, cy ends 18:30, di ends 18:30"
+    expect hotel.times(2) == "bo 18:21, ann 18:41, cy ends 18:30, di ends 18:30"
+
+    expect hotel.set_hours_and_confirm(["bo", "cy", "di"], :unset, last_day: 2)
+      == "bo 18:40, cy 19:00, cy 19:21, di 19:01, di 19:20"
+    expect hotel.times(1) == "ann 18:20, bo 18:40, cy 19:00, di 19:20"
+    expect hotel.times(2) == "bo 18:21, ann 18:41, di 19:01, cy 19:21"
+  })
+}
+
 // ## A change of sunset, length or clock
 
 test "a later sunset sends people to End of shift, and then off the sheet"

@@ -246,6 +246,26 @@ test "a late request whose place is too late gets End of shift, until the shift 
   })
 }
 
+test "a shift's end is named before the closing of requests, and a run still withdraws after both"
+    with scenarios {
+  play(() => {
+    hotel = open_hotel()
+    (ann, bo) = (fasting_at(hotel.spa, "ann"), staff_at(hotel.spa, "bo"))
+    hotel.set_hours(["ann"], :off)
+    hotel.set_hours(["bo"], shift("10:00", "19:00"))
+    hotel.publish(1)
+    hotel.set_hours(["ann"], :unset)
+    wait_until("19:21")
+    asking = Server.requests.ask(march(1), :iftar)
+    expect refusal(ann, asking) == "Requests for this sheet closed at 19:20. See a planner."
+    expect refusal(bo, asking) == "That shift ended at 19:00, so it's too late for a break."
+    expect hotel.sheet(1).desks[0].unplaced.map(it => it.name) == ["ann"]
+
+    expect ann.send(Server.requests.withdraw_run(march(1), march(1))).count == 1
+    expect hotel.sheet(1).desks[0].unplaced.is_empty() and hotel.off_duty(1).is_empty()
+  })
+}
+
 test "someone who isn't on duty can ask for a draft, but never late" with scenarios {
   play(() => {
     hotel = open_hotel()

@@ -1,6 +1,6 @@
 import test_tabs
 import server/scenarios
-import ./helpers { ask, column, open_hotel, staff_at }
+import ./helpers { ask, column, hotel_with_sheet, open_hotel, staff_at, wait_until }
 import ./main { play }
 
 test "the table adds up the published sheets, with the longest wait first"
@@ -24,5 +24,21 @@ test "the table adds up the published sheets, with the longest wait first"
     expect column(tab, 3) == ["2", "1", "2", "0"]
     expect column(tab, 4) == ["0", "0", "2", "0"]
     expect column(tab, 5) == ["60 min", "20 min", "0 min", "0 min"]
+  })
+}
+
+test "someone who loses their desk isn't listed, and comes back with their minutes and requests"
+    with scenarios, test_tabs {
+  play(() => {
+    hotel = hotel_with_sheet()
+    wait_until("13:00", day: 2)
+    hotel.set_desk("bo", none)
+    tab = hotel.planner.open_tab("/waiting")
+    expect column(tab, 1) == ["ann"] and hotel.times(2) == "ann 18:21"
+
+    hotel.set_desk("bo", hotel.spa)
+    tab.reload()
+    expect column(tab, 1) == ["bo", "ann"] and column(tab, 5) == ["20 min", "0 min"]
+    expect hotel.times(2) == "bo 18:21, ann 18:41"
   })
 }
