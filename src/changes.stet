@@ -7,6 +7,7 @@ import ../share/names
 import ./access
 import ./account
 import ./days
+import ./due_elsewhere
 import ./roles { Planner }
 import ./sheets
 import ./state { fits, State }
@@ -103,7 +104,7 @@ fn save_moves(
 
   sheets.check_ends_by_midnight(slot.evening, changed)
   check_in_shifts(db, planner, now, slot, moves)
-  check_still_at_desk(db, now, slot, desk_id, moves)
+  due_elsewhere.check_new_waves(db, now, slot.date, slot.evening, desk_id, moves)
   prove every taken in changed.breaks {
     db.breaks_at(slot.date, desk_id).has(taken)
       or (taken.turn is :wave(wave) and moves.has((taken.person_id, wave)))
@@ -137,27 +138,6 @@ fn check_in_shifts(db: State, planner: Planner, now: Moment, slot: Slot, moves: 
     // They're only on the sheet because their wave had left when their shift was changed.
     if start >= minute and not hours.is_on_duty(slot.evening) {
       fail calls.invalid("{name} isn't on duty at sunset, so they can't be given a place.")
-    }
-  }
-}
-
-// A break that's still to be taken, by someone who has since moved, could leave their new desk
-// short.
-fn check_still_at_desk(db: State, now: Moment, slot: Slot, desk_id: Str, moves: [(Text, Wave)]) {
-  claim if succeeds {
-    every (person_id, wave) in moves {
-      not db.works_elsewhere(person_id, desk_id)
-        or slot.evening.end_of(wave) <= db.zone.local(now).minutes_into(slot.date)
-    }
-  }
-
-  minute = db.zone.local(now).minutes_into(slot.date)
-  for (person_id, wave) in moves {
-    if db.works_elsewhere(person_id, desk_id) and minute < slot.evening.end_of(wave) {
-      name = account.name_of(db, person_id)
-      fail calls.invalid(
-        "{name} now works at another desk. Take them off this sheet, and ask for them there."
-      )
     }
   }
 }

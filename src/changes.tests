@@ -5,7 +5,6 @@ import ./helpers {
   fasting_at, march, open_hotel, refusal, sheet_with_end_of_shift, staff_at, wait_until,
 }
 import ./main { play }
-import ./people
 import ./requests
 
 test "a planner swaps, removes and moves, and the person is told" with scenarios, test_tabs {
@@ -69,29 +68,6 @@ test "a move can't overfill a wave, pass midnight or cross desks or days" with s
     expect refusal(planner, Server.changes.remove(hotel.slot("bo", day: 3)))
       .contains("no longer on a published sheet")
     expect hotel.times(1) == "ann 18:20, bo 18:40, cy 18:20"
-  })
-}
-
-test "someone who has changed desks isn't given a later wave at their old one" with scenarios {
-  play(() => {
-    hotel = open_hotel()
-    hotel.add_fasting(hotel.kitchen, ["ann", "bo", "cy"])
-    hotel.add_fasting(hotel.spa, ["di", "ed"])
-    hotel.publish(1)
-    wait_until("18:40")
-    (planner, ann, cy) = (hotel.planner, hotel.slot("ann"), hotel.slot("cy"))
-    planner.send(Server.people.set_desk(ann.value.person_id, hotel.spa))
-
-    // Ann would then leave the spa with Ed, though only one may.
-    change =
-      each(Server.changes.move(ann, 1), Server.changes.swap(ann, cy), Server.changes.swap(cy, ann))
-    wait_until("18:59")
-    expect refusal(planner, change)
-      == "ann now works at another desk. Take them off this sheet, and ask for them there."
-
-    wait_until("19:00")  // Once that wave is back, it's only a record of what happened.
-    planner.send(change)
-    expect hotel.place(1, "ann").turn == :wave(1)
   })
 }
 

@@ -6,6 +6,7 @@ import ../share/evening { Evening }
 import ./access
 import ./corrections
 import ./days
+import ./due_elsewhere
 import ./fitting { Effect, Preview }
 import ./roles { Planner }
 import ./rota { Limit, Rota }
@@ -60,7 +61,7 @@ fn apply_evening(
   before = copy db
   effects = fitting.refit(edit db, planner, date, evening, minute)
   db.days.put(date, corrections.corrected_day(before, planner, now, date, day, evening, db.zone))
-  days.check_nobody_due_elsewhere(db, planner, now, date)
+  due_elsewhere.check_new_times(db, planner, now, date)
   effects
 }
 

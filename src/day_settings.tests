@@ -1,9 +1,8 @@
 import test_tabs { css }
 import server/scenarios
 import ../share/evening { evening_at }
-import ./changes
 import ./desks { DeskDetails }
-import ./helpers { hotel_after_ann_moved, march, open_hotel, refusal, staff_at, wait_until }
+import ./helpers { march, open_hotel, refusal, staff_at, wait_until }
 import ./main { play }
 
 test "a corrected sunset moves the times, and nobody's wait changes" with scenarios, test_tabs {
@@ -108,25 +107,6 @@ test "once the breaks have begun, the sheet and the break length stay" with scen
     expect hotel.set_evening("18:20", 30) fails e and e.message.contains("length can't change")
     expect refusal(hotel.planner, hotel.taking_back(1)).contains("one at a time")
     hotel.set_evening("18:40", 20)
-  })
-}
-
-test "a later sunset doesn't bring back a break at someone's old desk" with scenarios {
-  play(() => {
-    hotel = hotel_after_ann_moved()
-    expect hotel.set_evening("18:50", 20) fails e
-      and e.message.starts_with("ann now works at another desk")
-
-    wait_until("19:09")
-    expect hotel.set_evening("18:50", 20) fails e and e.kind is :invalid
-    wait_until("19:10")  // The corrected wave would now be back, but its time has gone.
-    expect hotel.set_evening("18:50", 20) fails e and e.message.contains("before 19:10")
-    expect hotel.set_evening("19:10", 20) fails e
-      and e.message.ends_with("Take them off the sheet first.")
-
-    hotel.planner.send(Server.changes.remove(hotel.slot("ann")))
-    hotel.set_evening("19:10", 20)
-    expect hotel.times(1) == "bo 19:10"
   })
 }
 

@@ -8,6 +8,7 @@ import ../share/timetable
 import ./access
 import ./account
 import ./corrections
+import ./due_elsewhere
 import ./fitting { Effect, Preview }
 import ./roles { Planner }
 import ./state { Day, State }
@@ -108,36 +109,6 @@ fn apply_zone(edit db: State, planner: Planner, now: Moment, zone: Zone) -> List
   }
 
   db.zone = zone
-  check_nobody_due_elsewhere(db, planner, now, zone.local(now).date)
+  due_elsewhere.check_new_times(db, planner, now, zone.local(now).date)
   effects
-}
-
-// A later sunset or an earlier clock can make a break that was over due again. If its owner has
-// changed desks since, that could leave the new one short.
-pub fn check_nobody_due_elsewhere(db: State, planner: Planner, now: Moment, date: time.Date) {
-  claim if succeeds {
-    every id: Text {
-      not db.desks.has(id) or has_none_due_elsewhere(db, now, date, id)
-    }
-  }
-
-  day = db.days.get(date) else return
-  minute = db.zone.local(now).minutes_into(date)
-  desks = access.desks(db, planner)
-  for done, (desk_id, _) in desks {
-    invariant every i in 0..done { has_none_due_elsewhere(db, now, date, desks[i].0) }
-
-    for taken in access.desk_rota(db, planner, date, desk_id).breaks {
-      if db.works_elsewhere(taken.person_id, desk_id) and minute < day.evening.over_at(taken.turn) {
-        name = account.name_of(db, taken.person_id)
-        fail calls.invalid(
-          "{name} now works at another desk, and their break would be due again. Take them off the sheet first."
-        )
-      }
-    }
-  }
-}
-
-spec fn has_none_due_elsewhere(db: State, now: Moment, date: time.Date, desk_id: Str) -> Bool {
-  every taken in db.breaks_at(date, desk_id) { not db.is_due_elsewhere(now, date, desk_id, taken) }
 }

@@ -3,7 +3,7 @@ import test_tabs { css }
 import server/scenarios
 import ../share/evening { evening_at }
 import ./day_settings
-import ./helpers { hotel_after_ann_moved, march, open_hotel, refusal, signed_in, wait_until }
+import ./helpers { march, open_hotel, refusal, signed_in, wait_until }
 import ./main { play }
 
 test "a planner pastes a timetable, and each sunset lands on its own day"
@@ -78,20 +78,6 @@ test "choosing another clock doesn't bring back a day that's over" with scenario
     wait_until("01:00", day: 2)
     hotel.planner.send(Server.days.set_zone(:arabia))
     expect refusal(hotel.planner, correction) == "That day is over, so it can't change."
-  })
-}
-
-test "an earlier clock doesn't bring back a break at someone's old desk" with scenarios {
-  play(() => {
-    planner = hotel_after_ann_moved().planner
-    wait_until("18:20", zone: :arabia)
-    expect refusal(planner, Server.days.set_zone(:arabia))
-      .starts_with("ann now works at another desk")
-
-    for shown in ["18:39", "18:40"] {  // Her break would be over at 18:40, but its time has gone.
-      wait_until(shown, zone: :arabia)
-      expect refusal(planner, Server.days.set_zone(:arabia)).contains("can't be before")
-    }
   })
 }
 

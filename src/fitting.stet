@@ -62,18 +62,6 @@ spec fn is_settled(
     and every taken in breaks { db.requests.has((date, taken.person_id)) }
 }
 
-spec fn has_none_due_elsewhere(
-  db: State,
-  date: time.Date,
-  evening: Evening,
-  minute: Size,
-  desk_id: Str,
-) -> Bool {
-  every taken in db.breaks_at(date, desk_id) {
-    not db.works_elsewhere(taken.person_id, desk_id) or evening.over_at(taken.turn) <= minute
-  }
-}
-
 // The desk has the limit that it had and every break that still fits, and rule 10 isn't broken
 // anew.
 pub spec fn is_undisturbed(
@@ -91,8 +79,8 @@ pub spec fn is_undisturbed(
         db.breaks_at(date, desk_id).has(taken)
       }
     })
-    and if has_none_due_elsewhere(before, date, evening, minute, desk_id) {
-      has_none_due_elsewhere(db, date, evening, minute, desk_id)
+    and if before.desk_has_nobody_due_elsewhere(date, evening, minute, desk_id) {
+      db.desk_has_nobody_due_elsewhere(date, evening, minute, desk_id)
     }
 }
 

@@ -139,18 +139,6 @@ pub fn sheet_with_end_of_shift() -> Hotel {
   hotel
 }
 
-// It's 18:40. Ann has had her break in the kitchen, and has joined Bo at the spa, which only one
-// may leave. Both have the wave at sunset.
-pub fn hotel_after_ann_moved() -> Hotel {
-  hotel = open_hotel()
-  hotel.add_fasting(hotel.kitchen, ["ann"])
-  hotel.add_fasting(hotel.spa, ["bo"])
-  hotel.publish(1)
-  wait_until("18:40")
-  hotel.set_desk("ann", hotel.spa)
-  hotel
-}
-
 // ## Desks, people and requests
 
 pub fn add_desk(planner: TestClient, name: Str, limit: Int) -> Text {

@@ -6,7 +6,6 @@
 // read what's private to them. People choose their own passwords, by a link that's mailed to them.
 import calls
 import fields
-import time
 import server/backend { After, Tx }
 import server/members
 import server/password_reset
@@ -14,9 +13,10 @@ import ./access
 import ./account
 import ./account { UserName }
 import ./account_mail
+import ./due_elsewhere
 import ./roles
 import ./roles { Planner, Role }
-import ./state { database, Day, State }
+import ./state { database, State }
 
 // If the role went to whoever joined first, a stranger could take over a new server. If no admin
 // can sign in, a new ADMIN_EMAIL adds another, who can then disable the old ones.
@@ -87,60 +87,10 @@ fn post(edit db: State, planner: Planner, now: Moment, person_id: Str, desk_id: 
 
   if desk_id is some(id) {
     _ = access.desk(db, planner, id)
-    check_no_break_elsewhere(db, planner, now, person_id, id)
+    due_elsewhere.check_new_desk(db, planner, now, person_id, id)
     db.postings.put(person_id, id)
   } else {
     db.postings.remove(person_id)
-  }
-}
-
-// A break counts toward the limit of the desk that it was published at. Taken from another desk, it
-// could leave that one short.
-fn check_no_break_elsewhere(
-  db: State,
-  planner: Planner,
-  now: Moment,
-  person_id: Str,
-  desk_id: Str,
-) {
-  claim if succeeds and db.is_sound() {
-    every date, day in db.days.contents() {
-      is_free_to_move(db, now, date, day, person_id, desk_id)
-    }
-  }
-
-  local = db.zone.local(now)
-  season = access.days(db, planner, local.date)
-  for done, (date, day) in season {
-    invariant every i in 0..done {
-      is_free_to_move(db, now, season[i].0, season[i].1, person_id, desk_id)
-    }
-
-    (at_desk, given) =
-      access.own_break(db, access.on_behalf_of(planner, person_id), date) else continue
-    if at_desk != desk_id and local.minutes_into(date) < day.evening.over_at(given.turn) {
-      fail calls.invalid(
-        "They have a break at another desk on {date}. Take them off that sheet first."
-      )
-    }
-  }
-}
-
-// Whether any break that they have on that day is at this desk, or is over.
-spec fn is_free_to_move(
-  db: State,
-  now: Moment,
-  date: time.Date,
-  day: Day,
-  person_id: Str,
-  desk_id: Str,
-) -> Bool {
-  every at_desk: Text {
-    every taken in db.breaks_at(date, at_desk) {
-      taken.person_id != person_id
-        or at_desk == desk_id
-        or db.zone.local(now).minutes_into(date) >= day.evening.over_at(taken.turn)
-    }
   }
 }
 

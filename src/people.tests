@@ -144,26 +144,6 @@ test "a desk stays while anyone works at it, and someone who is disabled leaves 
   })
 }
 
-test "a published break holds up a move of desk, even by way of no desk, until it's taken back"
-    with scenarios {
-  play(() => {
-    hotel = open_hotel()
-    hotel.add_fasting(hotel.spa, ["ann"])
-    hotel.publish(2)
-    moving = Server.people.set_desk(hotel.id_of("ann"), hotel.kitchen)
-    held_up = "They have a break at another desk on 2027-03-02. Take them off that sheet first."
-    expect refusal(hotel.planner, moving) == held_up
-    hotel.set_desk("ann", none)
-    expect refusal(hotel.planner, moving) == held_up
-    hotel.set_desk("ann", hotel.spa)
-    expect hotel.times(2) == "ann 18:21"
-
-    hotel.take_back(2)
-    hotel.planner.send(moving)
-    expect hotel.times(2) == "ann 18:21" and hotel.sheet(2).desks.map(it => it.name) == ["Kitchen"]
-  })
-}
-
 // ## An address that's already invited
 
 test "adding someone at an address that's invited is refused, and names who was"

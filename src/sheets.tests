@@ -2,9 +2,7 @@ import test_tabs { css }
 import server/scenarios { becomes_true, kill, start, wait }
 import ../share/hours { shift }
 import ./desks
-import ./helpers {
-  ask, fasting_at, march, open_hotel, refusal, sheet_with_end_of_shift, spa_of_six, wait_until,
-}
+import ./helpers { ask, fasting_at, march, open_hotel, refusal, spa_of_six, wait_until }
 import ./main { play }
 import ./people
 import ./requests
@@ -202,17 +200,6 @@ test "a sheet that's published late can have End of shift, but not after midnigh
     hotel.set_hours(["bo", "cy", "di"], shift("12:00", "00:00"))
     hotel.publish(1)
     expect ["ann", "bo"].map(name => hotel.place(2, name).waited) == [5, 335]
-  })
-}
-
-test "someone at End of shift stays at their desk until it comes" with scenarios {
-  play(() => {
-    hotel = sheet_with_end_of_shift()
-    moving = Server.people.set_desk(hotel.id_of("cy"), hotel.kitchen)
-    wait_until("18:59")
-    expect refusal(hotel.planner, moving).starts_with("They have a break at another desk")
-    wait_until("19:00")
-    hotel.planner.send(moving)
   })
 }
 

@@ -29,7 +29,7 @@ pub spec fn State.hours_of(self, date: time.Date, person_id: Str) -> Hours {
   stored.read(private_rows.read_as(person_id)) else :unset
 }
 
-// ## What's proved
+// ## The rows agree
 
 pub spec fn State.is_sound(self) -> Bool {
   @has_sound_breaks() and @has_sound_requests() and @has_sound_postings() and @has_sound_roster()
@@ -72,26 +72,49 @@ pub spec fn State.has_sound_postings(self) -> Bool {
 
 pub proof fn new_state_is_sound() { claim State {}.is_sound() }
 
-// A break counts toward the limit of the desk that it was published at. If its owner had moved
-// before taking it, their new desk could be left short.
+// ## Nobody is due at another desk
+
+// Rule 10 of NOTES.md, which due_elsewhere.stet checks. A break counts toward the limit of the desk
+// that it was published at. If its owner had moved before taking it, their new desk could be left
+// short.
 pub spec fn State.has_nobody_due_elsewhere(self, now: Moment) -> Bool {
   every key: (time.Date, Text) {
-    every taken in @breaks_at(key.0, key.1) { not @is_due_elsewhere(now, key.0, key.1, taken) }
+    if @days.row(key.0) is some(day) {
+      @desk_has_nobody_due_elsewhere(
+        key.0,
+        day.evening,
+        @zone.local(now).minutes_into(key.0),
+        key.1,
+      )
+    }
   }
 }
 
-// Whether a break at this desk isn't over yet, though its owner works at another.
-pub spec fn State.is_due_elsewhere(
+// The same, for one desk's breaks once `minute` of their day has gone by.
+pub spec fn State.desk_has_nobody_due_elsewhere(
   self,
-  now: Moment,
   date: time.Date,
+  evening: Evening,
+  minute: Int,
   desk_id: Str,
-  taken: Break,
 ) -> Bool {
-  day = @days.row(date) else return false
-  current = @postings.row(taken.person_id) else return false
-  current != desk_id and @zone.local(now).minutes_into(date) < day.evening.over_at(taken.turn)
+  every taken in @breaks_at(date, desk_id) {
+    not is_due_elsewhere(@postings.row(taken.person_id), desk_id, taken.turn, evening, minute)
+  }
 }
+
+// Whether a break at `desk_id` isn't over yet, though its owner works at another desk.
+pub spec fn is_due_elsewhere(
+  works_at: Text?,
+  desk_id: Str,
+  turn: Turn,
+  evening: Evening,
+  minute: Int,
+) -> Bool {
+  works_at is some(current) and current != desk_id and minute < evening.over_at(turn)
+}
+
+// ## Breaks keep to shifts
 
 // Rule 12 of NOTES.md. Nor has anyone a break still to come, or End of shift, unless they're on
 // duty.
@@ -124,7 +147,7 @@ pub spec fn fits(turn: Turn, hours: Hours, evening: Evening, minute: Int) -> Boo
   }
 }
 
-// ## What's checked
+// ## What `State.invariants` checks
 
 fn State.all_breaks_at(
   self,

@@ -103,10 +103,6 @@ pub State is store.Tables
 
 pub fn State.is_published(self, date: time.Date) -> Bool { @days.get(date)?.is_published == true }
 
-pub fn State.works_elsewhere(self, person_id: Str, desk_id: Str) -> Bool {
-  @postings.get(person_id) is some(current) and current != desk_id
-}
-
 // A desk that has no rota for the day yet has its usual limit, and no breaks.
 pub fn State.read_rota(self, reader: Reader, date: time.Date, desk_id: Str) -> Rota? {
   // The rules and the code both call this, so only this claim would notice a mistake in it.
