@@ -9,7 +9,6 @@ import ./account
 import ./days
 import ./due_elsewhere
 import ./roles { Planner }
-import ./sheets
 import ./state { fits, State }
 
 // A break as the planner saw it. Another planner may have changed it since.
@@ -102,7 +101,7 @@ fn save_moves(
   changed = access.desk_rota(db, planner, slot.date, desk_id).with_moves(turns)
     else fail calls.invalid("That wave is full. Swap with someone who is in it instead.")
 
-  sheets.check_ends_by_midnight(slot.evening, changed)
+  changed.check_ends_by_midnight(slot.evening)
   check_in_shifts(db, planner, now, slot, moves)
   due_elsewhere.check_new_waves(db, now, slot.date, slot.evening, desk_id, moves)
   prove every taken in changed.breaks {

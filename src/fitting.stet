@@ -8,9 +8,9 @@ import ../share/evening { Evening, midnight, Turn }
 import ../share/hours { Hours }
 import ./access
 import ./account
+import ./candidates
 import ./roles { Planner }
 import ./rota { Break, Rota }
-import ./sheets
 import ./state { fits, State }
 
 // ## Confirming
@@ -58,7 +58,7 @@ spec fn is_settled(
 ) -> Bool {
   breaks = db.breaks_at(date, desk_id)
   db.all_fit(date, evening, minute, breaks)
-    and sheets.ends_by_midnight(evening, breaks)
+    and rota.ends_by_midnight(evening, breaks)
     and every taken in breaks { db.requests.has((date, taken.person_id)) }
 }
 
@@ -197,7 +197,7 @@ fn refit_desk(
   }
 
   changed = Rota { ..saved, breaks }
-  sheets.check_ends_by_midnight(evening, changed)
+  changed.check_ends_by_midnight(evening)
   if not misfits.is_empty() { db.put_rota(date, desk_id, changed) }
   misfits
 }
@@ -236,7 +236,7 @@ fn place_afresh(
   claim db.keeps_other_rotas(old db, date)
   claim every id: Text { has_only_gained(db, old db, date, evening, minute, id) }
 
-  asking = sheets.candidates(db, planner, date)
+  asking = candidates.for_day(db, planner, date)
   breaks = Map.of(waiting, taken => (copy taken.person_id, copy taken))
   in_turn = rota.in_turn(waiting.filter_map(taken => copy asking.get(taken.person_id)))
   for (desk_id, _) in access.desks(db, planner) {

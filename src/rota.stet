@@ -1,4 +1,5 @@
 // One desk's breaks on one day, and how they're shared out. Nothing here knows of the store.
+import calls
 import server/store
 import ../share/evening { Evening, midnight, Turn, Wave }
 import ../share/hours { Hours }
@@ -53,6 +54,22 @@ fn headcount(breaks: [Break], wave: Wave) -> Int { breaks.count(it => it.turn ==
 pub proof fn enough_stay_on_duty(saved: Rota, evening: Evening, minute: Int) {
   claim saved.breaks.count(it => evening.leaves_at(it.turn) <= minute < evening.over_at(it.turn))
     <= saved.limit
+}
+
+// ## Every break ends by midnight
+
+pub spec fn ends_by_midnight(evening: Evening, breaks: [Break]) -> Bool {
+  every taken in breaks { evening.over_at(taken.turn) <= midnight }
+}
+
+pub fn Rota.check_ends_by_midnight(self, evening: Evening) {
+  claim succeeds == ends_by_midnight(evening, @breaks)
+
+  if @breaks.any(it => evening.over_at(it.turn) > midnight) {
+    fail calls.invalid(
+      "The waves would run past midnight. Shorten the break, or let more leave together."
+    )
+  }
 }
 
 // ## Arranging the waves

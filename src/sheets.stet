@@ -1,18 +1,18 @@
-// A day's sheet, as planners see it. A draft is worked out afresh from the requests each time, and
-// publishing saves it.
+// A day's sheet, as planners see it, and publishing it.
 import calls { Seen }
 import time
 import server/backend { Now }
-import ../share/evening { Evening, midnight, Turn, Wave }
+import ../share/evening { Evening, Turn }
 import ../share/hotel_clock { LocalTime }
 import ./access
 import ./account
+import ./candidates
 import ./days
-import ./fairness { is_fair, is_owed_break }
+import ./drafts
+import ./fairness
 import ./roles { Planner }
-import ./rota { Break, Candidate, History, Limit, Rota }
+import ./rota { Break, Candidate, Limit, Rota }
 import ./state { Day, State }
-import ./waiting
 
 // Someone's break. `waited` is their minutes on earlier days.
 pub data Place {
@@ -61,14 +61,14 @@ export query page(planner: Planner, db: State, now: Now, date: time.Date) -> She
   local = db.zone.local(now)
   season = access.days(db, planner, date)
   dates = season.map(it => it.0)
-  drafts = season.filter(it => not it.1.is_published).map(it => it.0)
+  unpublished = season.filter(it => not it.1.is_published).map(it => it.0)
   SheetPage {
     sheet: current(db, planner, now, date, day),
     now: local,
     has_begun: day.has_begun(local.minutes_into(date)),
     previous: dates.last_where(other => other < date),
     next: dates.first_where(other => other > date),
-    uncounted_day: drafts.first_where(other => local.date <= other < date),
+    uncounted_day: unpublished.first_where(other => local.date <= other < date),
   }
 }
 
@@ -107,7 +107,7 @@ export mutation publish(planner: Planner, edit db: State, now: Now, seen: Seen<S
   day = days.open_day(db, now, date)
   if day.is_published { fail calls.invalid("This sheet has already been published.") }
 
-  rotas = rotas_for(db, planner, now, date, day)
+  rotas = drafts.rotas_for(db, planner, now, date, day)
   seen.check_unchanged(
     describe(db, planner, date, day, rotas),
     message: "The waves have changed since you looked. Check them, and publish again.",
@@ -119,182 +119,23 @@ export mutation publish(planner: Planner, edit db: State, now: Now, seen: Seen<S
       if rotas.get(id) is some(saved) and not _rest.has(id) {
         identical(db.breaks_at(date, id), saved.breaks)
           and db.limit_at(date, id) == saved.limit
-          and ends_by_midnight(day.evening, saved.breaks)
+          and rota.ends_by_midnight(day.evening, saved.breaks)
       } else {
         identical(db.rotas.row((date, id)), (old db).rotas.row((date, id)))
       }
     }
 
-    check_ends_by_midnight(day.evening, arranged)
+    arranged.check_ends_by_midnight(day.evening)
     db.put_rota(date, desk_id, arranged)
   }
 
   db.days.put(date, Day { ..day, is_published: true })
 }
 
-pub spec fn ends_by_midnight(evening: Evening, breaks: [Break]) -> Bool {
-  every taken in breaks { evening.over_at(taken.turn) <= midnight }
-}
-
-pub fn check_ends_by_midnight(evening: Evening, checked: Rota) {
-  claim succeeds == ends_by_midnight(evening, checked.breaks)
-
-  if checked.breaks.any(it => evening.over_at(it.turn) > midnight) {
-    fail calls.invalid(
-      "The waves would run past midnight. Shorten the break, or let more leave together."
-    )
-  }
-}
-
 pub fn current(db: State, planner: Planner, now: Moment, date: time.Date, day: Day) -> Sheet {
   claim if succeeds and db.is_sound() { names_all_who_asked(db, date, result.desks) }
 
-  describe(db, planner, date, day, rotas_for(db, planner, now, date, day))
-}
-
-// The published or drafted rota of each desk that has people or breaks, by the desk's id.
-fn rotas_for(
-  db: State,
-  planner: Planner,
-  now: Moment,
-  date: time.Date,
-  day: Day,
-) -> Map<Text, Rota> {
-  claim if succeeds and not day.is_published {
-    are_fair(db, date, day.evening, fairness.next_wave(db, now, date, day), result)
-  }
-
-  // No desk that has people is left out.
-  claim if succeeds {
-    every person_id: Text {
-      if db.postings.row(person_id) is some(desk_id) and db.desks.has(desk_id) {
-        result.has(desk_id)
-      }
-    }
-  }
-
-  // If the sun has already set, nobody is given a time that has gone.
-  first_wave = day.evening.next_wave(db.zone.local(now).minutes_into(date))
-  asking = candidates(db, planner, date)
-  var rotas = Map<Text, Rota>()
-  desks = access.desks(db, planner)
-  for done, (desk_id, _) in desks {
-    invariant day.is_published or are_fair(db, date, day.evening, first_wave, rotas)
-    invariant every i in 0..done {
-      rotas.has(desks[i].0) or every id: Text { db.postings.row(id) != desks[i].0 }
-    }
-
-    saved = access.desk_rota(db, planner, date, desk_id)
-    people = access.people_at(db, planner, desk_id)
-    if people.is_empty() and saved.breaks.is_empty() { continue }
-
-    rotas[desk_id] = if day.is_published {
-      saved
-    } else {
-      draft(db, planner, date, day.evening, desk_id, asking, first_wave)
-    }
-  }
-
-  rotas
-}
-
-fn draft(
-  db: State,
-  planner: Planner,
-  date: time.Date,
-  evening: Evening,
-  desk_id: Str,
-  asking: Map<Text, Candidate>,
-  first_wave: Wave,
-) -> Rota {
-  proved require are_all_asking(db, date, asking)
-  claim if succeeds {
-    is_fair(db, date, evening, desk_id, first_wave, result.breaks)
-      and result.limit == db.limit_at(date, desk_id)
-  }
-
-  claim if succeeds { db.all_fit(date, evening, 0, result.breaks) }
-
-  saved = access.desk_rota(db, planner, date, desk_id)
-  here = access.people_at(db, planner, desk_id)
-    .filter_map(id => copy asking.get(id))
-    .filter(it => it.hours.is_on_duty(evening))
-  prove every candidate in here {
-    is_as_saved(db, date, candidate)
-      and is_owed_break(db, date, evening, desk_id, candidate.person_id)
-  }
-
-  prove every id: Text {
-    if is_owed_break(db, date, evening, desk_id, id) {
-      asking.get(id) is some(candidate) and here.has(candidate)
-    }
-  }
-
-  arranged = rota.arrange(here, evening, saved.limit, first_wave)
-  prove fairness.has_all_who_are_owed(db, date, evening, desk_id, arranged.breaks)
-  prove fairness.is_in_order(db, date, arranged.breaks)
-  Rota { ..arranged, has_usual_limit: saved.has_usual_limit }
-}
-
-spec fn are_fair(
-  db: State,
-  date: time.Date,
-  evening: Evening,
-  first_wave: Wave,
-  rotas: Map<Text, Rota>,
-) -> Bool {
-  every id, drafted in rotas {
-    db.desks.has(id)
-      and is_fair(db, date, evening, id, first_wave, drafted.breaks)
-      and db.all_fit(date, evening, 0, drafted.breaks)
-      and drafted.limit == db.limit_at(date, id)
-  }
-}
-
-spec fn is_as_saved(db: State, date: time.Date, candidate: Candidate) -> Bool {
-  db.request_of(date, candidate.person_id) is some(request)
-    and candidate.choice == request.choice
-    and candidate.asked_at == request.asked_at
-    and candidate.hours == db.hours_of(date, candidate.person_id)
-    and waiting.adds_up(candidate.history, waiting.waits_before(db, date, candidate.person_id))
-}
-
-// Whether `asking` has just those who have asked for that day, each under their own id.
-spec fn are_all_asking(db: State, date: time.Date, asking: Map<Text, Candidate>) -> Bool {
-  every id: Text {
-    if asking.get(id) is some(candidate) {
-      candidate.person_id == id and is_as_saved(db, date, candidate)
-    } else {
-      db.request_of(date, id) is none
-    }
-  }
-}
-
-pub fn candidates(db: State, planner: Planner, date: time.Date) -> Map<Text, Candidate> {
-  claim succeeds and are_all_asking(db, date, result)
-
-  histories = waiting.histories_before(db, planner, date)
-  requests = access.requests(db, planner, date)
-  var found = Map<Text, Candidate>()
-  for person_id, request in requests {
-    invariant every id, candidate in found {
-      candidate.person_id == id and is_as_saved(db, date, candidate)
-    }
-
-    invariant every id: Text {
-      found.has(id) or _rest.has(id) or db.request_of(date, id) is none
-    }
-
-    found[person_id] = Candidate {
-      person_id,
-      choice: request.choice,
-      history: histories.get(person_id) else History {},
-      asked_at: request.asked_at,
-      hours: access.hours_of(db, planner, date, person_id),
-    }
-  }
-
-  found
+  describe(db, planner, date, day, drafts.rotas_for(db, planner, now, date, day))
 }
 
 spec fn has_every_staffed_desk(db: State, rotas: Map<Text, Rota>) -> Bool {
@@ -314,7 +155,7 @@ fn describe(
     names_all_who_asked(db, date, result.desks)
   }
 
-  asking = candidates(db, planner, date)
+  asking = candidates.for_day(db, planner, date)
   left_out = without_breaks(asking, rotas)
   var desks = List<DeskSheet>()
   for id, shown in rotas {
