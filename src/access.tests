@@ -12,7 +12,8 @@ import ./main { play }
 import ./people
 import ./requests
 import ./roster { RosterChange }
-import ./sheets { Sheet }
+import ./sheet_view { Sheet }
+import ./sheets
 import ./desks
 
 // This fails if a user can see or change what's another's, or use what's only for planners. It

@@ -10,8 +10,8 @@ import ./due_elsewhere
 import ./fitting { Effect, Preview }
 import ./roles { Planner }
 import ./rota { Limit, Rota }
+import ./sheet_view { Sheet }
 import ./sheets
-import ./sheets { Sheet }
 import ./state { Day, State }
 
 export query preview_evening(

@@ -5,7 +5,7 @@ import ./helpers { fasting_at, march, open_hotel, refusal, wait_until }
 import ./main { play }
 import ./people
 
-fn without_place(tab: BrowserTab) -> List<Text> { tab.texts(css(".unplaced li")) }
+fn unplaced(tab: BrowserTab) -> List<Text> { tab.texts(css(".unplaced li")) }
 fn chosen(tab: BrowserTab) -> List<Text> { tab.texts(css("dialog [aria-pressed=true]")) }
 fn badges(tab: BrowserTab) -> List<Text> { tab.texts(css("dialog .list .badge")) }
 
@@ -78,9 +78,9 @@ test "those who are back on duty are listed apart, until they get a place or are
     expect hotel.times(1) == "cy 19:00, di 19:20"
 
     tab = hotel.planner.open_tab("/days/2027-03-01")
-    expect without_place(tab) == ["ann", "bo"]
+    expect unplaced(tab) == ["ann", "bo"]
     tab.set_printing(true)
-    expect without_place(tab).is_empty() and tab.texts(css(".place b")) == ["cy", "di"]
+    expect unplaced(tab).is_empty() and tab.texts(css(".place b")) == ["cy", "di"]
     tab.set_printing(false)
 
     tab.click("Enter requests at Spa")
@@ -90,7 +90,7 @@ test "those who are back on duty are listed apart, until they get a place or are
     tab.click("No break, ann")
     expect chosen(tab) == ["No break"] and badges(tab) == List.filled(3, Text("On the sheet"))
     tab.click("Done")
-    expect without_place(tab).is_empty() and hotel.times(1) == "bo 18:20, cy 19:00, di 19:20"
+    expect unplaced(tab).is_empty() and hotel.times(1) == "bo 18:20, cy 19:00, di 19:20"
   })
 }
 
@@ -105,8 +105,7 @@ test "someone who had no desk when the sheet was published is listed apart, with
     hotel.planner.send(Server.people.set_desk(ann_id, hotel.spa))
 
     tab = hotel.planner.open_tab("/days/2027-03-01")
-    expect not tab.is_visible("Nobody here has asked for a break.")
-      and without_place(tab) == ["ann"]
+    expect not tab.is_visible("Nobody here has asked for a break.") and unplaced(tab) == ["ann"]
     tab.click("Enter requests at Spa")
     expect chosen(tab) == ["Can go later"] and badges(tab) == ["No place yet"]
 
@@ -131,14 +130,14 @@ test "Requests shows what someone who is off has chosen, and gives a place only 
     wait_until("19:00")
 
     tab = hotel.planner.open_tab("/days/2027-03-01")
-    expect without_place(tab) == ["bo"] and tab.texts(css(".off-duty li")) == ["ann Off"]
+    expect unplaced(tab) == ["bo"] and tab.texts(css(".off-duty li")) == ["ann Off"]
     tab.click("Enter requests at Spa")
     expect chosen(tab) == ["At iftar", "At iftar"]
       and badges(tab) == ["Not on duty", "No place yet"]
     expect not tab.is_visible("Give a place to ann")
     tab.click("Give a place to bo")
     expect tab.screen().contains("That shift ended at 19:00, so it's too late for a break.")
-    expect without_place(tab) == ["bo"] and hotel.times(1) == ""
+    expect unplaced(tab) == ["bo"] and hotel.times(1) == ""
   })
 }
 

@@ -23,7 +23,8 @@ import ./reset
 import ./roles { Role }
 import ./roster { RosterChange }
 import ./rota { Choice, Limit }
-import ./sheets { Place, Sheet }
+import ./sheet_view { Place, Sheet }
+import ./sheets
 
 // ## Accounts
 

@@ -5,7 +5,8 @@ import widgets/dialog
 import widgets/menus { Menu, MenuItem, Submenu }
 import ../../share/evening { clock, Turn, Wave }
 import ../../src/changes { Slot }
-import ../../src/sheets { DeskSheet, Place, Sheet, SheetPage }
+import ../../src/sheet_view { DeskSheet, Place, Sheet }
+import ../../src/sheets { SheetPage }
 import ./name { Name }
 
 pub view BreakMenu(place: Place, desk: DeskSheet, page: SheetPage) {

@@ -9,7 +9,8 @@ import widgets/dialog
 import widgets/menus { Menu, MenuItem }
 import ../../share/evening { Evening }
 import ../../src/day_settings
-import ../../src/sheets { DeskSheet, Sheet, SheetPage }
+import ../../src/sheet_view { DeskSheet, Sheet }
+import ../../src/sheets { SheetPage }
 import ./effects { confirm_effects }
 import ./form_dialog { FormButtons, FormDialog }
 import ./layout { Field }

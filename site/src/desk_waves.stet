@@ -1,6 +1,7 @@
 // One desk's part of a sheet, with a card for each wave.
 import ../../share/evening { clock, Wave }
-import ../../src/sheets { DeskSheet, Place, Sheet, SheetPage }
+import ../../src/sheet_view { DeskSheet, Place, Sheet }
+import ../../src/sheets { SheetPage }
 import ./break_menu { BreakMenu }
 import ./day_menu { LimitEditor }
 import ./name { Name }
@@ -32,13 +33,13 @@ pub view DeskWaves(desk: DeskSheet, page: SheetPage) {
       } else {
         <p class="muted">"Nobody here has a break."</p>
       }
-      if not desk.unplaced.is_empty() { <WithoutPlace desk={desk}/> }
-      if not desk.off_duty.is_empty() { <OffDuty desk={desk}/> }
+      if not desk.unplaced.is_empty() { <UnplacedList desk={desk}/> }
+      if not desk.off_duty.is_empty() { <OffDutyList desk={desk}/> }
     </div>
   </section>
 }
 
-view WithoutPlace(desk: DeskSheet) {
+view UnplacedList(desk: DeskSheet) {
   <div class="apart unplaced screen-only">
     <h3>"Asked and on duty, but without a place"</h3>
     <ul>
@@ -47,12 +48,12 @@ view WithoutPlace(desk: DeskSheet) {
   </div>
 }
 
-view OffDuty(desk: DeskSheet) {
+view OffDutyList(desk: DeskSheet) {
   <div class="apart off-duty screen-only">
     <h3>"Asked, but not on duty at sunset"</h3>
     <ul>
-      for absentee in desk.off_duty.sorted_by(it => it.name[..]) {
-        <li><Name name={absentee.name}/> " " <small>{absentee.shift_span else "Off"}</small></li>
+      for person in desk.off_duty.sorted_by(it => it.name[..]) {
+        <li><Name name={person.name}/> " " <small>{person.shift_span else "Off"}</small></li>
       }
     </ul>
   </div>

@@ -5,7 +5,7 @@ import widgets/dialog
 import widgets/menus { Menu, MenuItem }
 import widgets/toasts
 import ../../src/desk_requests { Colleague }
-import ../../src/sheets { DeskSheet, Sheet }
+import ../../src/sheet_view { DeskSheet, Sheet }
 import ./choice_buttons { ChoiceButtons }
 
 pub view RequestsDialog(sheet: Sheet, desk: DeskSheet, on.close) {

@@ -5,7 +5,8 @@ import time
 import widgets/dialog
 import widgets/toasts
 import ../../share/evening { clock, midnight }
-import ../../src/sheets { Sheet, SheetPage }
+import ../../src/sheet_view { Sheet }
+import ../../src/sheets { SheetPage }
 import ./day_menu { DayMenu }
 import ./desk_waves { DeskWaves }
 import ./layout { Shell }
