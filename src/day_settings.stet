@@ -4,10 +4,11 @@ import time
 import server/backend { Now }
 import ../share/evening { Evening }
 import ./access
+import ./confirming { Effect, Preview }
 import ./corrections
 import ./days
 import ./due_elsewhere
-import ./fitting { Effect, Preview }
+import ./fitting
 import ./roles { Planner }
 import ./rota { Limit, Rota }
 import ./sheet_view { Sheet }
@@ -21,10 +22,7 @@ export query preview_evening(
   date: time.Date,
   evening: Evening,
 ) -> Preview {
-  var trial = copy db
-
-  // allow(lost-edit): This is a dry run.
-  Preview(apply_evening(edit trial, planner, now, date, evening))
+  confirming.preview(db, trial => apply_evening(edit trial, planner, now, date, evening))
 }
 
 // Everyone on a published sheet keeps their wave if their shift allows, so their times move with
@@ -38,7 +36,7 @@ export mutation set_evening(
   confirmed: Text = "",
 ) -> Evening {
   evening = change.over(days.open_day(db, now, date).evening)
-  fitting.check_confirmed(apply_evening(edit db, planner, now, date, evening), confirmed)
+  confirming.check_confirmed(apply_evening(edit db, planner, now, date, evening), confirmed)
   evening
 }
 

@@ -7,9 +7,10 @@ import ../share/hotel_clock { Zone }
 import ../share/timetable
 import ./access
 import ./account
+import ./confirming { Effect, Preview }
 import ./corrections
 import ./due_elsewhere
-import ./fitting { Effect, Preview }
+import ./fitting
 import ./roles { Planner }
 import ./state { Day, State }
 
@@ -76,10 +77,7 @@ export mutation add(
 }
 
 export query preview_zone(planner: Planner, db: State, now: Now, zone: Zone) -> Preview {
-  var trial = copy db
-
-  // allow(lost-edit): This is a dry run.
-  Preview(apply_zone(edit trial, planner, now, zone))
+  confirming.preview(db, trial => apply_zone(edit trial, planner, now, zone))
 }
 
 // `confirmed` is the preview's digest.
@@ -90,7 +88,7 @@ export mutation set_zone(
   zone: Zone,
   confirmed: Text = "",
 ) {
-  fitting.check_confirmed(apply_zone(edit db, planner, now, zone), confirmed)
+  confirming.check_confirmed(apply_zone(edit db, planner, now, zone), confirmed)
 }
 
 fn apply_zone(edit db: State, planner: Planner, now: Moment, zone: Zone) -> List<Effect> {

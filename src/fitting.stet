@@ -1,104 +1,15 @@
 // Fitting a published sheet to its people's shifts again, once a planner has changed those or the
-// evening. The planner is shown what that would do, and has to confirm it.
-import calls
-import codec
-import sha256
+// evening. It returns whose breaks changed, for the planner to confirm.
 import time
 import ../share/evening { Evening, midnight, Turn }
 import ../share/hours { Hours }
 import ./access
 import ./account
 import ./candidates
+import ./confirming { Effect, Outcome }
 import ./roles { Planner }
 import ./rota { Break, Rota }
 import ./state { fits, State }
-
-// ## Confirming
-
-// What happens to someone's break. A time is a minute of the day.
-pub type Outcome = comes_off | end_of_shift(Int) | placed_at(Int)
-pub data Effect { date: time.Date, person_id: Text, name: Text, outcome: Outcome }
-
-// The planner confirms by sending back `digest`, since a month's effects may not fit in a request.
-pub data Preview { effects: List<Effect>, digest: Text }
-
-pub fn Preview.new(take effects: List<Effect>) -> Preview {
-  Preview { digest: digest_of(effects), effects }
-}
-
-// A change that affects nobody needs no confirming, so its digest is empty.
-fn digest_of(effects: [Effect]) -> Text {
-  if effects.is_empty() { return "" }
-  lines = effects.map(effect => match effect.outcome {
-    :comes_off => "{effect.date} {effect.person_id} off"
-    :end_of_shift(minute) => "{effect.date} {effect.person_id} end {minute}"
-    :placed_at(minute) => "{effect.date} {effect.person_id} wave {minute}"
-  })
-
-  codec.hex(sha256.sha256(lines.join("\n")))
-}
-
-pub fn check_confirmed(effects: [Effect], confirmed: Str) {
-  if digest_of(effects) != confirmed {
-    fail calls.invalid(
-      "This would now change other breaks than those you confirmed. Try again, and check the list."
-    )
-  }
-}
-
-// ## What fitting has to achieve
-
-// Each of a desk's breaks fits its owner's shift, ends by midnight and has a request.
-spec fn is_settled(
-  db: State,
-  date: time.Date,
-  evening: Evening,
-  minute: Size,
-  desk_id: Str,
-) -> Bool {
-  breaks = db.breaks_at(date, desk_id)
-  db.all_fit(date, evening, minute, breaks)
-    and rota.ends_by_midnight(evening, breaks)
-    and every taken in breaks { db.requests.has((date, taken.person_id)) }
-}
-
-// The desk has the limit that it had and every break that still fits, and rule 10 isn't broken
-// anew.
-pub spec fn is_undisturbed(
-  db: State,
-  before: State,
-  date: time.Date,
-  evening: Evening,
-  minute: Size,
-  desk_id: Str,
-) -> Bool {
-  db.rota_at(date, desk_id)?.limit == before.rota_at(date, desk_id)?.limit
-    and db.rota_at(date, desk_id)?.has_usual_limit == before.rota_at(date, desk_id)?.has_usual_limit
-    and (every taken in before.breaks_at(date, desk_id) {
-      if fits(taken.turn, before.hours_of(date, taken.person_id), evening, minute) {
-        db.breaks_at(date, desk_id).has(taken)
-      }
-    })
-    and if before.desk_has_nobody_due_elsewhere(date, evening, minute, desk_id) {
-      db.desk_has_nobody_due_elsewhere(date, evening, minute, desk_id)
-    }
-}
-
-// Whether `misfits` has each of the desk's breaks that doesn't fit.
-spec fn are_listed(
-  misfits: [Break],
-  db: State,
-  date: time.Date,
-  evening: Evening,
-  minute: Size,
-  desk_id: Str,
-) -> Bool {
-  every taken in db.breaks_at(date, desk_id) {
-    misfits.has(taken) or fits(taken.turn, db.hours_of(date, taken.person_id), evening, minute)
-  }
-}
-
-// ## Fitting
 
 // `evening` and `minute` are the day's evening and how much of it has gone by, after the change.
 pub fn refit(
@@ -255,6 +166,75 @@ fn place_afresh(
   }
 }
 
+fn effect_on(
+  db: State,
+  planner: Planner,
+  date: time.Date,
+  evening: Evening,
+  person_id: Str,
+) -> Effect {
+  turn = access.own_break(db, access.on_behalf_of(planner, person_id), date)?.1.turn
+  outcome: Outcome = match turn {
+    none => :comes_off
+    some(:end_of_shift(minute)) => :end_of_shift(minute)
+    some(:wave(wave)) => :placed_at(evening.start_of(wave))
+  }
+
+  Effect { date, person_id, name: account.name_of(db, person_id), outcome }
+}
+
+// ## What fitting has to achieve
+
+// Each of a desk's breaks fits its owner's shift, ends by midnight and has a request.
+spec fn is_settled(
+  db: State,
+  date: time.Date,
+  evening: Evening,
+  minute: Size,
+  desk_id: Str,
+) -> Bool {
+  breaks = db.breaks_at(date, desk_id)
+  db.all_fit(date, evening, minute, breaks)
+    and rota.ends_by_midnight(evening, breaks)
+    and every taken in breaks { db.requests.has((date, taken.person_id)) }
+}
+
+// The desk has the limit that it had and every break that still fits, and rule 10 isn't broken
+// anew.
+pub spec fn is_undisturbed(
+  db: State,
+  before: State,
+  date: time.Date,
+  evening: Evening,
+  minute: Size,
+  desk_id: Str,
+) -> Bool {
+  db.rota_at(date, desk_id)?.limit == before.rota_at(date, desk_id)?.limit
+    and db.rota_at(date, desk_id)?.has_usual_limit == before.rota_at(date, desk_id)?.has_usual_limit
+    and (every taken in before.breaks_at(date, desk_id) {
+      if fits(taken.turn, before.hours_of(date, taken.person_id), evening, minute) {
+        db.breaks_at(date, desk_id).has(taken)
+      }
+    })
+    and if before.desk_has_nobody_due_elsewhere(date, evening, minute, desk_id) {
+      db.desk_has_nobody_due_elsewhere(date, evening, minute, desk_id)
+    }
+}
+
+// Whether `misfits` has each of the desk's breaks that doesn't fit.
+spec fn are_listed(
+  misfits: [Break],
+  db: State,
+  date: time.Date,
+  evening: Evening,
+  minute: Size,
+  desk_id: Str,
+) -> Bool {
+  every taken in db.breaks_at(date, desk_id) {
+    misfits.has(taken) or fits(taken.turn, db.hours_of(date, taken.person_id), evening, minute)
+  }
+}
+
 spec fn may_be_added(
   db: State,
   date: time.Date,
@@ -286,21 +266,4 @@ spec fn has_only_gained(
       before.breaks_at(date, desk_id).has(taken)
         or may_be_added(db, date, evening, minute, desk_id, taken)
     }
-}
-
-fn effect_on(
-  db: State,
-  planner: Planner,
-  date: time.Date,
-  evening: Evening,
-  person_id: Str,
-) -> Effect {
-  turn = access.own_break(db, access.on_behalf_of(planner, person_id), date)?.1.turn
-  outcome: Outcome = match turn {
-    none => :comes_off
-    some(:end_of_shift(minute)) => :end_of_shift(minute)
-    some(:wave(wave)) => :placed_at(evening.start_of(wave))
-  }
-
-  Effect { date, person_id, name: account.name_of(db, person_id), outcome }
 }

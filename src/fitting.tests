@@ -7,7 +7,7 @@ import ../share/hours { shift }
 import ./changes
 import ./days
 import ./desk_requests
-import ./helpers { march, refusal, sheet_with_end_of_shift, spa_of_six, told, wait_until }
+import ./helpers { march, refusal, sheet_with_end_of_shift, spa_of_six, wait_until }
 import ./main { play }
 import ./roster
 
@@ -158,6 +158,23 @@ test "when one change places people on two days, the first day's new minutes dec
   })
 }
 
+test "a change of shift that races with a late request never leaves a break outside it"
+    with scenarios {
+  play(() => {
+    hotel = sheet_with_end_of_shift()
+    racing = [
+      hotel.planner.new_call(
+        Server.roster.set(hotel.roster_change(["ed"], shift("10:00", "19:10")))
+      ),
+      hotel.planner.new_call(Server.desk_requests.ask(march(1), hotel.id_of("ed"), :iftar)),
+    ]
+
+    simulate(only: [], () => { _ = tasks.map_index(2, i => racing[i].send()) })
+    has_shift = hotel.hours_at_spa("ed")[0] is :shift(_)
+    expect hotel.times(1).contains(if has_shift { "ed ends 19:10" } else { "ed 19:20" })
+  })
+}
+
 // ## A change of sunset, length or clock
 
 test "a later sunset sends people to End of shift, and then off the sheet"
@@ -231,62 +248,5 @@ test "an earlier clock doesn't bring back a wave outside someone's shift"
     expect tab.is_visible("Mon 1 Mar: ann comes off the sheet.")
     tab.click("Confirm")
     expect hotel.times(1) == "bo 18:40, di 19:00, cy ends 19:00"
-  })
-}
-
-// ## Confirming
-
-test "a change is only saved if it does just what was confirmed" with scenarios {
-  play(() => {
-    hotel = sheet_with_end_of_shift()
-    (planner, change) = (hotel.planner, hotel.roster_change(["cy"], :unset))
-    preview = planner.send(Server.roster.preview(change))
-    expect told(preview) == "cy 19:20"
-    expect refusal(planner, Server.roster.set(change)).contains("than those you confirmed")
-
-    hotel.ask_for("ed")
-    expect refusal(planner, Server.roster.set(change, preview.digest))
-      .contains("than those you confirmed")
-    expect hotel.times(1) == "ann 18:20, bo 18:40, di 19:00, ed 19:20, cy ends 19:00"
-    expect hotel.set_hours_and_confirm(["cy"], :unset) == "cy 19:40"
-  })
-}
-
-test "a change of shift that races with a late request never leaves a break outside it"
-    with scenarios {
-  play(() => {
-    hotel = sheet_with_end_of_shift()
-    racing = [
-      hotel.planner.new_call(
-        Server.roster.set(hotel.roster_change(["ed"], shift("10:00", "19:10")))
-      ),
-      hotel.planner.new_call(Server.desk_requests.ask(march(1), hotel.id_of("ed"), :iftar)),
-    ]
-
-    simulate(only: [], () => { _ = tasks.map_index(2, i => racing[i].send()) })
-    has_shift = hotel.hours_at_spa("ed")[0] is :shift(_)
-    expect hotel.times(1).contains(if has_shift { "ed ends 19:10" } else { "ed 19:20" })
-  })
-}
-
-test "the planner is shown who a change of shift affects, and can go back"
-    with scenarios, test_tabs {
-  set_time_limit(120s)
-  play(() => {
-    hotel = sheet_with_end_of_shift()
-    hotel.planner.send(Server.changes.remove(hotel.slot("ann")))
-    tab = hotel.planner.open_tab("/roster")
-    for step in ["Select bo", "Select cy", "Set shifts"] { tab.click(step) }
-    tab.type("Starts", "10:00")
-    tab.type("Ends", "18:30")
-    tab.click("Save")
-    expect tab.is_visible("Change 2 published breaks?")
-    expect tab.has_text(css("dialog.confirm"), "Mon 1 Mar: bo goes to End of shift, 18:30.")
-    expect tab.has_text(css("dialog.confirm"), "Mon 1 Mar: cy is placed afresh, at 18:20.")
-    tab.click("Go back")
-    expect hotel.times(1) == "bo 18:40, di 19:00, cy ends 19:00"
-
-    for step in ["Save", "Confirm"] { tab.click(step) }
-    expect hotel.times(1) == "cy 18:20, di 19:00, bo ends 18:30"
   })
 }

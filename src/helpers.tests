@@ -12,11 +12,11 @@ import ../share/hours { Hours, shift }
 import ../share/joining { anyone_may_join }
 import ./account
 import ./changes { Slot }
+import ./confirming { Preview }
 import ./day_settings
 import ./days
 import ./desk_requests
 import ./desks { DeskDetails }
-import ./fitting { Preview }
 import ./people
 import ./requests
 import ./reset

@@ -7,8 +7,9 @@ import server/private_rows { Private }
 import ../share/hours { Hours }
 import ./access
 import ./account
+import ./confirming { Effect, Preview }
 import ./days
-import ./fitting { Effect, Preview }
+import ./fitting
 import ./roles { Planner }
 import ./state { State }
 
@@ -44,10 +45,7 @@ pub data RosterChange {
 
 // allow(mass-assignment): A planner sets both ends of a shift, and it has nothing else.
 export query preview(planner: Planner, db: State, now: Now, change: RosterChange) -> Preview {
-  var trial = copy db
-
-  // allow(lost-edit): This is a dry run.
-  Preview(apply(edit trial, planner, now, change))
+  confirming.preview(db, trial => apply(edit trial, planner, now, change))
 }
 
 // `confirmed` is the preview's digest. Returns how many days the change was for.
@@ -59,7 +57,7 @@ export mutation set(
   change: RosterChange,
   confirmed: Text = "",
 ) -> Size {
-  fitting.check_confirmed(apply(edit db, planner, now, change), confirmed)
+  confirming.check_confirmed(apply(edit db, planner, now, change), confirmed)
   chosen_dates(db, now, change).size
 }
 

@@ -2,7 +2,7 @@
 import widgets/dialog
 import ../../share/evening { clock }
 import ../../share/names
-import ../../src/fitting { Effect, Preview }
+import ../../src/confirming { Effect, Preview }
 import ./wording
 
 // This doesn't ask if nobody would be affected.
