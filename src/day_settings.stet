@@ -4,11 +4,9 @@ import time
 import server/backend { Now }
 import ../share/evening { Evening }
 import ./access
-import ./confirming { Effect, Preview }
+import ./confirming { Preview }
 import ./corrections
 import ./days
-import ./due_elsewhere
-import ./fitting
 import ./roles { Planner }
 import ./rota { Limit, Rota }
 import ./sheet_view { Sheet }
@@ -22,7 +20,10 @@ export query preview_evening(
   date: time.Date,
   evening: Evening,
 ) -> Preview {
-  confirming.preview(db, trial => apply_evening(edit trial, planner, now, date, evening))
+  confirming.preview(
+    db,
+    trial => corrections.apply_evening(edit trial, planner, now, date, evening),
+  )
 }
 
 // Everyone on a published sheet keeps their wave if their shift allows, so their times move with
@@ -36,31 +37,11 @@ export mutation set_evening(
   confirmed: Text = "",
 ) -> Evening {
   evening = change.over(days.open_day(db, now, date).evening)
-  confirming.check_confirmed(apply_evening(edit db, planner, now, date, evening), confirmed)
+  confirming.check_confirmed(
+    corrections.apply_evening(edit db, planner, now, date, evening),
+    confirmed,
+  )
   evening
-}
-
-fn apply_evening(
-  edit db: State,
-  planner: Planner,
-  now: Moment,
-  date: time.Date,
-  evening: Evening,
-) -> List<Effect> {
-  claim if succeeds and (old db).is_sound() { db.has_sound_breaks() }
-
-  day = days.open_day(db, now, date)
-  minute = db.zone.local(now).minutes_into(date)
-  if day.has_begun(minute) and evening.break_minutes != day.evening.break_minutes {
-    fail calls.invalid("The breaks have begun, so their length can't change.")
-  }
-
-  // A correction has to wait for whoever has left, even if it takes them off the sheet.
-  before = copy db
-  effects = fitting.refit(edit db, planner, date, evening, minute)
-  db.days.put(date, corrections.corrected_day(before, planner, now, date, day, evening, db.zone))
-  due_elsewhere.check_new_times(db, planner, now, date)
-  effects
 }
 
 // Sets how many may leave a desk together, for this day alone.

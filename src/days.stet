@@ -7,10 +7,8 @@ import ../share/hotel_clock { Zone }
 import ../share/timetable
 import ./access
 import ./account
-import ./confirming { Effect, Preview }
+import ./confirming { Preview }
 import ./corrections
-import ./due_elsewhere
-import ./fitting
 import ./roles { Planner }
 import ./state { Day, State }
 
@@ -77,7 +75,7 @@ export mutation add(
 }
 
 export query preview_zone(planner: Planner, db: State, now: Now, zone: Zone) -> Preview {
-  confirming.preview(db, trial => apply_zone(edit trial, planner, now, zone))
+  confirming.preview(db, trial => corrections.apply_zone(edit trial, planner, now, zone))
 }
 
 // `confirmed` is the preview's digest.
@@ -88,25 +86,5 @@ export mutation set_zone(
   zone: Zone,
   confirmed: Text = "",
 ) {
-  confirming.check_confirmed(apply_zone(edit db, planner, now, zone), confirmed)
-}
-
-fn apply_zone(edit db: State, planner: Planner, now: Moment, zone: Zone) -> List<Effect> {
-  today = db.zone.local(now).date
-  if zone.local(now).date < today {
-    fail calls.invalid("That would bring back a day that's over. Choose it after 01:00.")
-  }
-
-  var effects = List<Effect>()
-  if db.days.get(today) is some(day) {
-    db.days.put(today, corrections.corrected_day(db, planner, now, today, day, day.evening, zone))
-
-    // An earlier clock can bring back a wave that had left when someone's shift was changed.
-    effects =
-      fitting.refit(edit db, planner, today, day.evening, zone.local(now).minutes_into(today))
-  }
-
-  db.zone = zone
-  due_elsewhere.check_new_times(db, planner, now, zone.local(now).date)
-  effects
+  confirming.check_confirmed(corrections.apply_zone(edit db, planner, now, zone), confirmed)
 }
