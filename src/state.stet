@@ -1,5 +1,6 @@
 // What the server saves, and the rules that it follows. Rows are held in memory, and each change is
 // synced to a log on disk before the reply is sent.
+part rules
 part soundness
 part under_way
 
@@ -155,104 +156,29 @@ pub State is saved_state.Stored {
   staff_role = Role.planner.rank()  // The lowest rank for an export that takes `Planner`.
 
   // This runs after every change, whichever mutation, job or sign-up made it. If a rule is broken,
-  // nothing is saved. A `proved require` also has the prover show that no change can break its
-  // rule.
+  // nothing is saved. Those that run are in rules.stet.
   fn rules(before: State, after: State, edit tx: saved_state.Tx) {
-    State { zone, names, desks, postings, without_accounts, days, roster, requests, rotas } = after
-    is_planner = tx.role >= Role.planner.rank()
-
-    only_own_name = names.all_changes(before.names, (person_id, _, _) => person_id == tx.user_id)
-    kept_names =
-      tx.keeps_rule("only a planner sets someone else's name", is_planner or only_own_name)
-    proved require kept_names
-
-    // Otherwise one person's breaks and minutes could pass to another, even on a day that's over.
-    names_stay = names.all_old_rows(before.names, _ => false)
-    kept_people = tx.keeps_rule("nobody's name is replaced or removed", names_stay)
-    proved require kept_people
-
-    same_hotel = zone == before.zone
-      and days.all_changes(before.days, (_, _, _) => false)
-      and desks.all_changes(before.desks, (_, _, _) => false)
-      and postings.all_changes(before.postings, (_, _, _) => false)
-      and without_accounts.all_changes(before.without_accounts, (_, _, _) => false)
-    kept_hotel = tx.keeps_rule("only a planner sets up the hotel", is_planner or same_hotel)
-    proved require kept_hotel
-
-    same_roster = roster.all_changes(before.roster, (_, _, _) => false)
-    kept_roster = tx.keeps_rule("only a planner changes a shift", is_planner or same_roster)
-    proved require kept_roster
-
-    only_own_requests = requests.all_changes(before.requests, (key, _, _) => key.1 == tx.user_id)
-    kept_requests = tx.keeps_rule(
-      "only you or a planner can change your request",
-      is_planner or only_own_requests,
-    )
-    proved require kept_requests
+    // A new table won't compile until it's listed here. Give it a rule when you add it.
+    State {
+      zone: _,
+      names: _,
+      desks: _,
+      postings: _,
+      without_accounts: _,
+      days: _,
+      roster: _,
+      requests: _,
+      rotas: _,
+    } = after
 
     reader = private_rows.read_as(planners)
-    nobody_is_moved = rotas.all_changes(before.rotas, (key, _, _) => {
-      after.read_rota(reader, key.0, key.1) is some(new_rota)
-        and before.read_rota(reader, key.0, key.1) is some(old_rota)
-        and new_rota.extends(old_rota)
-    })
+    keep_rules_for_staff(before, after, edit tx, reader)
+    keep_rules_for_everyone(before, after, edit tx, reader)
 
-    adds_own_break = rotas.all_changes(before.rotas, (key, _, _) => {
-      before.is_published(key.0)
-        and after.read_rota(reader, key.0, key.1) is some(new_rota)
-        and before.read_rota(reader, key.0, key.1)?.breaks.size == new_rota.breaks.size - 1
-        and new_rota.breaks.last()?.person_id == tx.user_id
-    })
-
-    kept_breaks = tx.keeps_rule(
-      "a published break changes only through a planner",
-      is_planner or (nobody_is_moved and adds_own_break),
-    )
-    proved require kept_breaks
-
-    // Otherwise asking at night would earn hours of waiting.
-    joins_in_time = rotas.all_changes(before.rotas, (key, _, _) => {
-      days.get(key.0) is some(day)
-        and zone.local(tx.now).minutes_into(key.0) <= day.evening.start_of(0) + 60
-    })
-
-    kept_hour = tx.keeps_rule(
-      "an hour after sunset, only a planner can add a break",
-      is_planner or joins_in_time,
-    )
-    proved require kept_hour
-
-    nobody_asks = requests.all_changes(before.requests, (_, _, request) => request is none)
-    kept_places =
-      tx.keeps_rule("a late request never displaces anyone", nobody_asks or nobody_is_moved)
-    proved require kept_places
-
-    // Otherwise a move could make room for itself by raising the limit.
-    limit_is_apart = rotas.all_changes(before.rotas, (key, _, _) => {
-      if not before.is_published(key.0) or not after.is_published(key.0) { return true }
-      old_rota = before.read_rota(reader, key.0, key.1) else return true
-      new_rota = after.read_rota(reader, key.0, key.1) else return true
-      (new_rota.limit == old_rota.limit and new_rota.has_usual_limit == old_rota.has_usual_limit)
-        or new_rota.breaks == old_rota.breaks
-    })
-
-    kept_limit =
-      tx.keeps_rule("a change to published breaks leaves their limit alone", limit_is_apart)
-    proved require kept_limit
-
-    today = before.zone.local(tx.now).date
-    past_is_fixed = days.all_changes(before.days, (date, _, _) => date >= today)
-      and roster.all_changes(before.roster, (key, _, _) => key.0 >= today)
-      and requests.all_changes(before.requests, (key, _, _) => key.0 >= today)
-      and rotas.all_changes(before.rotas, (key, _, _) => key.0 >= today)
-    kept_past = tx.keeps_rule("a day that's over never changes", past_is_fixed)
-    proved require kept_past
-
-    kept_date = tx.keeps_rule("a day that's over stays over", zone.local(tx.now).date >= today)
-    proved require kept_date
-
-    // No change needs `invariants` to stop it from making the rows unsound.
+    // These are only proved, and never run. `skips_proof` lets off state.tests, which breaks the
+    // rules on purpose. package.stet forbids the program itself to set it.
     if not tx.skips_proof {
+      // No change needs `invariants` to stop it from making the rows unsound.
       proved require if before.is_sound() { after.is_sound() }
       proved require if before.is_sound() and before.has_nobody_due_elsewhere(tx.now) {
         after.has_nobody_due_elsewhere(tx.now)
