@@ -312,6 +312,9 @@ pub fn refusal<T: Owned>(client: TestClient, call: ExportCall<T>) -> Text {
   "It wasn't refused."
 }
 
+// What someone's own screen shows as their choice for each day.
+pub fn choices(tab: BrowserTab) -> List<Text> { tab.texts(css(".coming [aria-pressed=true]")) }
+
 // The cells of a table's column, which are numbered from 1.
 pub fn column(tab: BrowserTab, number: Int) -> List<Text> {
   tab.texts(css("tbody tr > :nth-child({number})"))
