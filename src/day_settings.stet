@@ -73,7 +73,7 @@ fn set_draft_limit(edit db: State, date: time.Date, desk_id: Str, limit: Limit, 
   if is_usual {
     db.rotas.remove((date, desk_id))
   } else {
-    db.put_rota(date, desk_id, Rota { limit })
+    db.put_rota(date, desk_id, rota.for_draft(limit))
   }
 }
 

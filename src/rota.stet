@@ -294,6 +294,12 @@ pub fn Rota.extends(self, earlier: Rota) -> Bool {
 
 // ## A planner's changes
 
+// A draft's own limit for the day. It starts from a constant, which is tested as the program is
+// built, so that the Rota's rules needn't be tested here.
+pub fn for_draft(limit: Limit) -> Rota { Rota { ..no_breaks, limit } }
+
+const no_breaks = Rota { limit: 1 }
+
 // This is none if a wave would be over the limit.
 pub fn with_limit(breaks: [Break], limit: Limit, has_usual_limit: Bool) -> Rota? {
   claim if result is some(changed) { changed.limit == limit and changed.breaks == breaks }
