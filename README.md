@@ -40,6 +40,19 @@ The *roster* says who is at work, and a *rota* says when they take their breaks.
 
 Only those who are at work at sunset are *on duty*, and get a break. Someone whose shift ends before their turn gets *End of shift* in place of a wave. NOTES.md has the rules in full.
 
+## Known limits
+- A wave can take everyone who is on duty. If two may leave and only two are at work, both go at sunset, with no warning.
+- A pasted 05:22 is saved as 17:22, so check that you've copied the timetable's Maghrib column and not its Fajr.
+- A trial sheet counts for 60 days, like any other, and can't be taken back once its sunset has come.
+- Someone who is removed keeps their published breaks until you take them off each sheet, and nobody can be renamed.
+- Changing today's shift or sunset afterwards can change the minutes that someone has already waited. The list that you confirm doesn't mention minutes.
+- Searching the roster drops the ticks of those whom the search hides, and searching People misses "Staff" and "No account".
+- "None of those days has a sunset" also appears when no weekday matched.
+- The app can't know who has really left. So moving or removing someone whose break is under way is your call, and can leave a desk short.
+- Staff see their new time after a correction, but aren't told that it changed, and "The planner moved this from" can then give a time that they never had.
+- Someone who has lost their desk doesn't see their published time.
+- On a long printed sheet, a page can have names without their time, desk or date.
+
 ## What's proved, and what's only tested
 This command runs the proofs and the tests. The tests also need Python 3 and Chromium.
 
