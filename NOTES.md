@@ -52,13 +52,14 @@ There are none.
 - The hotel's clock is UTC+4 until a planner chooses UTC+3. A day is over at its midnight. UTC+3 can't be chosen in the first hour of a day at UTC+4, since that would bring back the day before.
 - A sunset is from 16:00 to 19:59, a break lasts 5 to 120 minutes, and up to 31 days can be added at once.
 - A draft warns if an earlier day is still to be published.
+- An offer to go later still gets the sunset wave if that has room when the sheet is published.
 - Waiting is what the published sheet says, so a late request and an offer count from sunset too. Nobody clocks out, so a planner who wants it exact has to correct the sheet that evening.
 - A planner can move someone into a wave that has left, to record what happened. Taking someone off the sheet withdraws their request, and moves nobody up.
 - Those who are listed apart are in two lists, by whether they're on duty, and neither is printed. Nobody is added from them automatically, even on coming on duty. Under Requests, a planner sees what each chose, and can withdraw it, or give a place to one who is on duty, as for a late request.
 - A printed sheet has names and times, including End of shift, for staff who have no account. It leaves out their choices and minutes.
 
 ### Late requests
-- A late request for iftar at once gets the first free place that hasn't left, and a late offer gets the desk's last wave, or one after it. Either gets End of shift if that place is too late for their shift.
+- A late request or offer gets its place at once. An offer's is in the desk's last wave, or one after it.
 - Whoever enters it, it's refused if the person isn't on duty, their shift has ended, or the break would end after midnight. An offer's refusal then says whether asking for iftar would get a place.
 - The hour of rule 6 follows a corrected sunset. Once it's over, the screen of staff who aren't on the sheet says to see a planner.
 
@@ -68,7 +69,7 @@ There are none.
 - By rule 11, the new sunset is no earlier than the present minute, or than the end of any break that has begun, at any desk. That's the end that the sheet gave before the correction, and it binds later corrections too. A refusal gives the earliest sunset, on the new clock if there is one, or says that it's too late if that's after 19:59.
 
 ### No break for a run of days
-- Anyone who has a desk can withdraw their requests and offers from a first day to a last, both included. That includes days when they aren't on duty, even on a published sheet. Dates without a sunset are skipped, even past ones, but a day that's over refuses the run, even if it has no request.
+- A run includes its first day and its last, offers as well as requests, and days when its owner isn't on duty, even on a published sheet. Dates without a sunset are skipped, even past ones, but a day that's over refuses the run, even if it has no request.
 - The screen says how many were withdrawn, which may be none. A published break or End of shift stays and isn't counted, and a notice names its day until it's dismissed.
 - Asking again, for a day or for all open days, makes a new request, which in a tie goes behind those already made.
 
@@ -76,7 +77,7 @@ There are none.
 - In one step, a planner gives any people a shift, marks them off or clears their entries, on chosen weekdays in a run of dates. Dates without a sunset are skipped, even past ones. A run with a day that's over is refused whole, even if that day isn't on a chosen weekday. Removing a day removes its entries.
 - A shift lasts from 1 minute to 16 hours on the hotel's clock. It belongs to the day that it starts on, and may pass midnight.
 - Someone is on duty if they have no entry, or if their shift starts at or before sunset and ends after it. Anyone else gets no place and no minutes, but can ask for a draft, and keeps their request. Their screen says why.
-- A break may run past the end of a shift. If the wave that someone's turn would get begins at or after that end, they get End of shift, and the place goes to the next in turn.
+- A break may run past the end of a shift. A wave is only too late if it begins at or after that end, and the place then goes to the next in turn.
 - End of shift takes no place and has no length. Otherwise it's their break for the day, and its minutes run from sunset to the shift's end. It isn't given for a shift that ends after midnight, since every break ends by then.
 - A move or swap is refused, naming the person, if the wave begins outside their shift, or if it's still to come and they aren't on duty. Someone at End of shift can be moved to a free place or taken off, but not swapped.
 - After a change of shift or a correction, whoever is no longer on duty comes off the published sheet and keeps their request. A break that would begin too late becomes End of shift, and nobody else changes wave. A change of shift leaves alone a wave that has left, which is once the minute that it leaves in is over.

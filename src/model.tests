@@ -1,6 +1,6 @@
 // Runs generated actions on the server, and on a plain model that's written from NOTES.md and
-// shares none of the server's logic. After each one, both have to give the same answer and the same
-// sheets.
+// README.md, and shares none of the server's logic. After each one, both have to give the same
+// answer and the same sheets.
 import calls { Edit, Seen }
 import server/scenarios { kill, start, TestClient, wait }
 import ../share/evening { clock, evening_at }
