@@ -1,5 +1,5 @@
-// Every helper that scenes in more than one file use, apart from `play` in main.tests. One that
-// only a single file uses is at the top of that file.
+// What the scenes share. A helper that only one file needs stays in that file. `play` is beside
+// main, and `evening_at` and `shift` are beside their types in share/.
 import calls { Edit, ExportCall, Seen }
 import test_tabs { BrowserTab, css }
 import time
@@ -269,8 +269,14 @@ pub fn Hotel.set_evening(self, sunset: Str, break_minutes: Int, day: Int = 1) {
 }
 
 // These confirm whatever the planner is shown, and return that as `told` writes it.
-pub fn Hotel.set_hours_and_confirm(self, names: [Str], hours: Hours, last_day: Int = 1) -> Text {
-  @set_roster_and_confirm(@roster_change(names, hours, last_day: last_day))
+pub fn Hotel.set_hours_and_confirm(
+  self,
+  names: [Str],
+  hours: Hours,
+  first_day: Int = 1,
+  last_day: Int = 1,
+) -> Text {
+  @set_roster_and_confirm(@roster_change(names, hours, first_day, last_day))
 }
 
 pub fn Hotel.set_roster_and_confirm(self, change: RosterChange) -> Text {
